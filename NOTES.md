@@ -1,0 +1,27 @@
+# Notes
+
+## Open questions
+The brief leaves these open. Each says what the app does today.
+
+1. **May other members know that an item has been claimed?** They see that it's "on hold", since they'd otherwise expect it to be drawn. They don't see who claimed it, when, what was said, how many claims there are, or whom it was returned to.
+2. **How strongly does the draw favor those who have won nothing?** Completely. If any of an item's entrants has won nothing, one of those gets it. Otherwise all of its entrants are in the hat. A win earlier in the same draw counts.
+3. **Does "won nothing yet" mean ever?** It means this season. The steward says when a new season begins. Getting your own property back isn't a win.
+4. **May the steward take part?** No, since she knows the hidden details and runs the draw. A member who becomes a steward keeps the answers they'd given, and may withdraw them. Another steward has to decide their claims. A steward who goes back to being a member may still remember the details.
+
+## Rules that must always hold
+Who may see and do what:
+- A visitor can only sign in or ask to join. Someone who has asked sees nothing of the club until a steward lets them in.
+- A member sees the items, who has entered for each, and the results. They enter, claim and withdraw only for themselves.
+- Only a steward lists or changes an item, decides a claim, runs the draw, begins a season or manages people.
+- Only a steward sees an item's hidden detail.
+- Only a steward and the claimant see a claim.
+
+The draw and the claims:
+- An item with an open claim is never drawn, even if the claim arrived a moment earlier. Nor does it leave the cupboard in any other way until every claim on it is settled.
+- Making, rejecting or withdrawing a claim leaves every entry as it was.
+- Nobody can redraw a result. What became of an item is never changed or removed, and nor is its description.
+- A draw gives every free item that has an entrant to one of its entrants.
+- Nobody who has won this season beats an entrant who hasn't.
+- Nobody decides their own claim.
+
+## Other rules
