@@ -25,3 +25,4 @@ The draw and the claims:
 - Nobody decides their own claim.
 
 ## Other rules
+- Anyone may change the name that others see. A steward sees their email address too.

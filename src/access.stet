@@ -1,8 +1,27 @@
 // Who may see and do what. Queries and mutations ask these functions, and don't test the user
 // themselves.
 import calls
+import server/backend { User }
+import ./roles { Role }
 import ./state { Item, State }
 
-pub fn item(db: State, number: Int) -> Item {
+// Someone who has been let in. Only this module can make one, so a query can't ask as someone else.
+pub check Viewer { pub readonly id: Text, pub readonly is_steward: Bool }
+
+pub fn viewer(user: User) -> Viewer {
+  claim succeeds == (user.role >= Role.member.rank())
+  claim if succeeds {
+    result.id == user.id and result.is_steward == (user.role >= Role.steward.rank())
+  }
+
+  if user.role < Role.member.rank() {
+    fail calls.forbidden("You've asked to join. The steward hasn't let you in yet.")
+      .with_code("waiting")
+  }
+
+  Viewer { id: user.id, is_steward: user.role >= Role.steward.rank() }
+}
+
+pub fn item(db: State, _viewer: Viewer, number: Int) -> Item {
   db.items.get(number) else fail calls.not_found("There's no item with that number.")
 }

@@ -8,8 +8,9 @@ import ./state { Item, Kind, Place, State, Title }
 // An item as the steward types it.
 pub data Listing { title: Title, kind: Kind, place: Place, found_on: time.Date }
 
-export query list(_user: User, db: State) -> List<Text> {
-  db.items.all().keys().map(number => Text(access.item(db, number).title))
+export query list(user: User, db: State) -> List<Text> {
+  viewer = access.viewer(user)
+  db.items.all().keys().map(number => Text(access.item(db, viewer, number).title))
 }
 
 // Returns the item's number, to write on its tag.

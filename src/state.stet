@@ -10,6 +10,9 @@ import ./roles { Role }
 pub type UserName = Text
   where not it.is_blank() and it.char_count() <= 100, "Enter a name of up to 100 characters."
 
+// Show a name to other members, and never an email address.
+pub data Person { name: UserName }
+
 pub type Title = Text
   where not it.is_blank() and it.char_count() <= 60, "Say what it is, in up to 60 characters."
 
@@ -22,9 +25,8 @@ pub type Kind = clothing | flask | eyewear | footwear | gadget | bag | tool | ot
 pub data Item { title: Title, kind: Kind, place: Place, found_on: time.Date }
 
 pub type State {
-  // By user id. Show these to others, and not email addresses.
-  pub names: store.Table<Text, UserName> = store.Table(),
-  pub items: store.Table<Int, Item> = store.Table(),  // by number, from 1
+  pub people: store.Table<Text, Person> = store.Table(),  // by account id
+  pub items: store.Table<Int, Item> = store.Table(),      // by number, from 1
 }
 
 pub State is store.Tables
@@ -36,30 +38,25 @@ pub const store_options: saved_state.Options = saved_state.Options {
   members: members.Options {
     token_transport: :cookie,
     names: :confirmed_emails,
-    // So that an admin who leaves can be removed by another. Any admin can then demote or disable
-    // the rest, so say that in your README.
-    top_role: Role.admin.rank(),
+    // A steward can hand over to another, who can then make her an ordinary member.
+    top_role: Role.steward.rank(),
   },
 }
 
 pub State is saved_state.Stored {
   keeps_members = true
   keeps_jobs = true
-  staff_role = Role.staff.rank()  // The lowest rank for an export that takes `Staff`.
+  staff_role = Role.steward.rank()  // The lowest rank for an export that takes `Staff`.
 
   // This runs after every change, whichever mutation, job or sign-up made it. If a rule is broken,
-  // nothing is saved. To add a rule, copy one of these, and test it in state.tests.
+  // nothing is saved.
   fn rules(before: State, after: State, edit tx: saved_state.Tx) {
-    // A new table won't compile until it's listed here. Give it a rule, or write `name: _`.
-    State { names, items } = after
+    State { people, items } = after
+    is_steward = tx.role >= Role.steward.rank()
 
-    only_own_name = names.all_changes(before.names, (member_id, _, _) => member_id == tx.user_id)
-    tx.guard_rule(
-      "only staff can set someone else's name",
-      only_own_name or tx.role >= Role.staff.rank(),
-    )
+    only_own_name = people.all_changes(before.people, (id, _, _) => id == tx.user_id)
+    tx.guard_rule("only a steward can set someone else's name", only_own_name or is_steward)
 
-    is_steward = tx.role >= Role.staff.rank()
     kept_items = tx.keeps_rule(
       "only a steward lists or changes an item",
       is_steward or items.all_changes(before.items, (_, _, _) => false),

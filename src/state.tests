@@ -15,14 +15,14 @@ fn is_allowed(user_id: Str, role: Int = 0, make_edit: fn(edit State)) -> Bool {
   tx.broken_rule is none  // It's an Error, whose text() is the rule's message, or else its name.
 }
 
-test "only staff can set someone else's name" {
-  expect is_allowed("ann", current => current.names.put("ann", "Ann"))
-  expect not is_allowed("bo", current => current.names.put("ann", "Ann"))
-  expect is_allowed("bo", Role.staff.rank(), current => current.names.put("ann", "Ann"))
+test "only a steward can set someone else's name" {
+  expect is_allowed("ann", db => db.people.put("ann", Person { name: "Ann" }))
+  expect not is_allowed("bo", db => db.people.put("ann", Person { name: "Ann" }))
+  expect is_allowed("bo", Role.steward.rank(), db => db.people.put("ann", Person { name: "Ann" }))
 }
 
 test "only a steward lists or changes an item" {
-  expect is_allowed("sue", Role.staff.rank(), db => db.items.put(2, flask()))
+  expect is_allowed("sue", Role.steward.rank(), db => db.items.put(2, flask()))
   expect not is_allowed("ann", db => db.items.put(2, flask()))
   expect not is_allowed("ann", db => db.items.remove(1))
 }

@@ -18,8 +18,11 @@ view ErrorPage(error: CallError) at else in Layout {
   // If a session has just ended, the layout is already offering a sign-in.
   if error.kind is :signed_out and not Server.session_ended {
     <SignInForm/>
+  } else if error.code == "waiting" {
+    <h1>"Nearly there"</h1>
+    <p>{error.message}</p>
   } else {
     <h1>{error.message}</h1>
-    <a href="/">"Go to the list"</a>
+    <a href="/">"Back to the chart"</a>
   }
 }
