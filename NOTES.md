@@ -26,3 +26,4 @@ The draw and the claims:
 
 ## Other rules
 - Anyone may change the name that others see. A steward sees their email address too.
+- Items are numbered from 1, and a number is never used again. An item can't have been found on a day that hasn't come. Days are those of the server's time zone.

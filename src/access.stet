@@ -1,9 +1,10 @@
 // Who may see and do what. Queries and mutations ask these functions, and don't test the user
 // themselves.
 import calls
-import server/backend { User }
+import server/backend { Staff, User }
+import server/private_rows { Private }
 import ./roles { Role }
-import ./state { Item, State }
+import ./state { Detail, Item, State }
 
 // Someone who has been let in. Only this module can make one, so a query can't ask as someone else.
 pub check Viewer { pub readonly id: Text, pub readonly is_steward: Bool }
@@ -22,6 +23,19 @@ pub fn viewer(user: User) -> Viewer {
   Viewer { id: user.id, is_steward: user.role >= Role.steward.rank() }
 }
 
+pub fn steward(staff: Staff) -> Viewer { viewer(User.of_staff(staff)) }
+
 pub fn item(db: State, _viewer: Viewer, number: Int) -> Item {
   db.items.get(number) else fail calls.not_found("There's no item with that number.")
+}
+
+pub fn hidden_detail(db: State, who: Viewer, number: Int) -> Detail {
+  claim if succeeds { who.is_steward }
+
+  if not who.is_steward {
+    fail calls.forbidden("Only the steward may see the hidden detail.")
+  }
+
+  stored = db.details.get(number) else fail calls.not_found("There's no item with that number.")
+  stored.read(private_rows.read_as(stored.owner)) else never
 }

@@ -2,6 +2,8 @@ import server/access_test { Customer }
 import server/scenarios { anonymous }
 import server/two_worlds
 import ./account { applied, joined, signed_in }
+import ./helpers { list_item, listing }
+import ./items { Listing }
 import ./main { play }
 import ./people { id_of, invited }
 
@@ -31,6 +33,22 @@ test "only a steward can tell what a member's email address is" with scenarios {
   })
 }
 
+test "only a steward can tell what an item's hidden detail is" with scenarios {
+  set_time_limit(5m)
+  two_worlds.run(play, worlds => {
+    (steward, bo) = (signed_in("steward"), joined("bo"))
+    _ = worlds.secretly_either(
+      owner: steward,
+      outsiders: [copy bo, anonymous()],
+      () => steward.post_call(Server.items.add(Listing { ..listing("Flask"), detail: "A dent" })),
+      () => steward.post_call(Server.items.add(Listing {
+        ..listing("Flask"),
+        detail: "Blue tape",
+      })),
+    )
+  })
+}
+
 // What an outsider may use comes after `except`, so that a route that's added later is refused too.
 const only_for_members =
   "/_calls/* except /_calls/account/* /_calls/reset/* /_calls/session /_calls/sign_out"
@@ -44,10 +62,13 @@ fn set_up_users(name: Str) -> Customer {
   steward.send(Server.people.set_disabled(leaver_id, true))
   steward.send(Server.people.invite("Someone", "asked-{name}@example.com"))
   steward.send(Server.people.withdraw(id_of(steward, "asked-{name}")))
+  _ = list_item(steward, "Flask")
   Customer {
     people: [user],
     staff: [steward],  // She may see every user's data.
-    staff_only: ["/_calls/people/*", "/_calls/items/add"],
+    staff_only: [
+      "/_calls/people/*", "/_calls/items/add", "/_calls/items/as_listed", "/_calls/items/update",
+    ],
     refused: [
       (signed_out, "/_calls/account/me"),
       (applied("new-{name}"), only_for_members),

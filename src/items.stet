@@ -1,12 +1,13 @@
 // The steward lists what's in the cupboard.
-import calls
+import calls { Edit }
 import time
 import server/backend { Now, ServerZone, Staff, User }
-import ./access
-import ./state { Item, Kind, Place, State, Title }
+import server/private_rows { Private }
+import ./access { Viewer }
+import ./state { Detail, Item, Kind, Place, State, Title }
 
 // An item as the steward types it.
-pub data Listing { title: Title, kind: Kind, place: Place, found_on: time.Date }
+pub data Listing { title: Title, kind: Kind, place: Place, found_on: time.Date, detail: Detail }
 
 export query list(user: User, db: State) -> List<Text> {
   viewer = access.viewer(user)
@@ -20,11 +21,34 @@ export mutation add(_: Staff, now: Now, zone: ServerZone, edit db: State, listin
   number
 }
 
+export query as_listed(staff: Staff, db: State, number: Int) -> Listing {
+  saved_listing(db, access.steward(staff), number)
+}
+
+export mutation update(
+  staff: Staff,
+  now: Now,
+  zone: ServerZone,
+  edit db: State,
+  number: Int,
+  change: Edit<Listing>,
+) -> Listing {
+  edited = change.over(saved_listing(db, access.steward(staff), number))
+  save(edit db, number, edited, today: zone.to_local(now).date)
+  edited
+}
+
+fn saved_listing(db: State, viewer: Viewer, number: Int) -> Listing {
+  Item { title, kind, place, found_on } = access.item(db, viewer, number)
+  Listing { title, kind, place, found_on, detail: access.hidden_detail(db, viewer, number) }
+}
+
 fn save(edit db: State, number: Int, listing: Listing, today: time.Date) {
-  Listing { title, kind, place, found_on } = listing
+  Listing { title, kind, place, found_on, detail } = listing
   if found_on > today {
     fail calls.invalid("That day hasn't come yet.", field: "found_on")
   }
 
   db.items.put(number, Item { title, kind, place, found_on })
+  db.details.put(number, Private(state.the_stewards, detail))
 }

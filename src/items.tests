@@ -1,16 +1,57 @@
 import test_tabs { css }
-import time
-import server/scenarios
+import server/scenarios { kill, start }
 import ./account { joined, signed_in }
+import ./helpers { list_item, listing }
 import ./main { play }
 
-test "the steward lists an item, and a member sees it" with scenarios, test_tabs {
+with scenarios
+
+test "the steward lists an item, and a member sees it" with test_tabs {
   play(() => {
-    found_on = time.Date.parse("2027-02-19") else never
-    flask = Listing { title: "Flask", kind: :flask, place: "Dock", found_on }
-    expect signed_in("steward").send(Server.items.add(flask)) == 1
-    ann = joined("ann")
-    expect ann.open_tab("/").texts(css("li")) == ["Flask"]
-    expect ann.send(Server.items.add(flask)) fails e and e.kind is :forbidden
+    expect list_item(signed_in("steward"), "Flask") == 1
+    expect joined("ann").open_tab("/").texts(css("li")) == ["Flask"]
+  })
+}
+
+test "a member can't list or edit an item, or read its hidden detail" {
+  play(() => {
+    (ann, flask) = (joined("ann"), list_item(signed_in("steward"), "Flask"))
+    change = Edit.of(listing("Flask"), listing("Mug"))
+    expect list_item(ann, "Cap") fails e and e.kind is :forbidden
+    expect ann.send(Server.items.update(flask, change)) fails e and e.kind is :forbidden
+    expect ann.send(Server.items.as_listed(flask)) fails e and e.kind is :forbidden
+  })
+}
+
+test "an item may have been found today, but not tomorrow" {
+  play(() => {
+    steward = signed_in("steward")
+    expect list_item(steward, "Cap", found_on: "2027-03-02") fails e
+      and e.message == "That day hasn't come yet."
+    expect list_item(steward, "Cap", found_on: "2027-03-01") == 1
+  })
+}
+
+test "an edit from a screen that's behind doesn't undo another" {
+  play(() => {
+    steward = signed_in("steward")
+    flask = list_item(steward, "Flask")
+    corrected = Listing { ..listing("Flask"), detail: "Two dents" }
+    _ = steward.send(Server.items.update(flask, Edit.of(listing("Flask"), corrected)))
+    late = Server.items.update(flask, Edit.of(listing("Flask"), listing("Mug")))
+    expect steward.send(late) fails e and e.code == "changed_elsewhere"
+    expect steward.send(Server.items.as_listed(flask)) == corrected
+  })
+}
+
+test "an item is listed once, even if it's sent again after the server is killed" {
+  play(() => {
+    steward = signed_in("steward")
+    same_call = steward.with_header("idempotency-key", "k1")
+    expect list_item(same_call, "Flask") == 1
+    kill()
+    start([])
+    expect list_item(same_call, "Flask") == 1
+    expect list_item(steward, "Cap") == 2
   })
 }

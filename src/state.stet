@@ -2,6 +2,7 @@
 // synced to a log on disk before the reply is sent.
 import time
 import server/members
+import server/private_rows { Private }
 import server/saved_state
 import server/store
 import ./roles { Role }
@@ -19,14 +20,22 @@ pub type Title = Text
 pub type Place = Text
   where not it.is_blank() and it.char_count() <= 60, "Say where, in up to 60 characters."
 
+// Something about an item that only its owner would know.
+pub type Detail = Text
+  where not it.is_blank() and it.char_count() <= 500, "Describe it, in up to 500 characters."
+
 pub type Kind = clothing | flask | eyewear | footwear | gadget | bag | tool | other
 
 // What every member may know about something in the cupboard.
 pub data Item { title: Title, kind: Kind, place: Place, found_on: time.Date }
 
+// The owner of each hidden detail. No account has this id.
+pub const the_stewards = "stewards"
+
 pub type State {
-  pub people: store.Table<Text, Person> = store.Table(),  // by account id
-  pub items: store.Table<Int, Item> = store.Table(),      // by number, from 1
+  pub people: store.Table<Text, Person> = store.Table(),           // by account id
+  pub items: store.Table<Int, Item> = store.Table(),               // by number, from 1
+  pub details: store.Table<Int, Private<Detail>> = store.Table(),  // by item
 }
 
 pub State is store.Tables
@@ -51,7 +60,7 @@ pub State is saved_state.Stored {
   // This runs after every change, whichever mutation, job or sign-up made it. If a rule is broken,
   // nothing is saved.
   fn rules(before: State, after: State, edit tx: saved_state.Tx) {
-    State { people, items } = after
+    State { people, items, details } = after
     is_steward = tx.role >= Role.steward.rank()
 
     only_own_name = people.all_changes(before.people, (id, _, _) => id == tx.user_id)
@@ -59,7 +68,9 @@ pub State is saved_state.Stored {
 
     kept_items = tx.keeps_rule(
       "only a steward lists or changes an item",
-      is_steward or items.all_changes(before.items, (_, _, _) => false),
+      is_steward
+        or (items.all_changes(before.items, (_, _, _) => false)
+          and details.all_changes(before.details, (_, _, _) => false)),
     )
     proved require kept_items
   }

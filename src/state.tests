@@ -25,4 +25,5 @@ test "only a steward lists or changes an item" {
   expect is_allowed("sue", Role.steward.rank(), db => db.items.put(2, flask()))
   expect not is_allowed("ann", db => db.items.put(2, flask()))
   expect not is_allowed("ann", db => db.items.remove(1))
+  expect not is_allowed("ann", db => db.details.put(1, Private<Detail>.new("ann", "A dent")))
 }
