@@ -27,3 +27,4 @@ The draw and the claims:
 ## Other rules
 - Anyone may change the name that others see. A steward sees their email address too.
 - Items are numbered from 1, and a number is never used again. An item can't have been found on a day that hasn't come. Days are those of the server's time zone.
+- A member has at most one entry for an item, and may withdraw it until the item is drawn. The entries of someone who has been disabled don't count, unless they're enabled again.

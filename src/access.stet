@@ -29,6 +29,23 @@ pub fn item(db: State, _viewer: Viewer, number: Int) -> Item {
   db.items.get(number) else fail calls.not_found("There's no item with that number.")
 }
 
+// What a member can do about an item.
+pub type Action = enter | withdraw_entry
+
+// Returns why someone may not do `action`, or none if they may. The chart asks this too, so the
+// page offers only what the server would allow.
+pub fn refusal(who: Viewer, action: Action) -> Str? { refusals(action, who.is_steward) }
+
+table refusals(action: Action, is_steward: Bool) -> Str? {
+  :enter | true => "The steward can't take part in her own draw."
+  _      | _    => none
+}
+
+pub fn permit(db: State, who: Viewer, number: Int, action: Action) {
+  _ = item(db, who, number)
+  if refusal(who, action) is some(reason) { fail calls.forbidden(reason) }
+}
+
 pub fn hidden_detail(db: State, who: Viewer, number: Int) -> Detail {
   claim if succeeds { who.is_steward }
 

@@ -14,7 +14,8 @@ test "each route keeps users apart" with scenarios {
   access_test.run(play, set_up_users, [
     :shared("/_calls/account/join"),
     :shared("/_calls/reset/*"),
-    :shared("/_calls/items/list"),
+    :shared("/_calls/chart/*"),
+    :shared_input("/_calls/entries/*", "number"),
   ])
 }
 
@@ -58,6 +59,7 @@ const only_for_members =
 fn set_up_users(name: Str) -> Customer {
   (user, signed_out, steward) = (joined(name), joined("old-{name}"), signed_in("steward"))
   expect signed_out.post("/_calls/sign_out", "").status() == 204
+  newcomer = applied("new-{name}")
   (leaver, leaver_id) = invited("left-{name}", :steward)
   steward.send(Server.people.set_disabled(leaver_id, true))
   steward.send(Server.people.invite("Someone", "asked-{name}@example.com"))
@@ -71,7 +73,7 @@ fn set_up_users(name: Str) -> Customer {
     ],
     refused: [
       (signed_out, "/_calls/account/me"),
-      (applied("new-{name}"), only_for_members),
+      (newcomer, only_for_members),
       (leaver, only_for_members),
     ],
   }

@@ -9,11 +9,6 @@ import ./state { Detail, Item, Kind, Place, State, Title }
 // An item as the steward types it.
 pub data Listing { title: Title, kind: Kind, place: Place, found_on: time.Date, detail: Detail }
 
-export query list(user: User, db: State) -> List<Text> {
-  viewer = access.viewer(user)
-  db.items.all().keys().map(number => Text(access.item(db, viewer, number).title))
-}
-
 // Returns the item's number, to write on its tag.
 export mutation add(_: Staff, now: Now, zone: ServerZone, edit db: State, listing: Listing) -> Int {
   number = db.items.size() + 1

@@ -3,6 +3,7 @@
 //
 // Nothing here sets a password or an address, since whoever can do that can sign in as anyone, and
 // read what's private to them. People choose their own passwords, by a link that's mailed to them.
+import calls
 import fields
 import server/backend { After, Staff, Tx }
 import server/members
@@ -75,13 +76,17 @@ export mutation withdraw(staff: Staff, edit db: State, edit tx: Tx, id: Text) {
 }
 
 export mutation set_role(staff: Staff, edit _db: State, edit tx: Tx, id: Text, role: Role) {
+  if role is :waiting {
+    fail calls.invalid("To shut someone out, disable their account.")
+  }
+
   members.set_role(edit tx, id, role.rank(), members.as_staff(staff), database)
 }
 
 // For someone who has left. They're signed out and can't sign in, and their rows stay.
 export mutation set_disabled(
   staff: Staff,
-  edit _db: State,
+  edit db: State,
   edit tx: Tx,
   id: Text,
   is_disabled: Bool,
@@ -91,4 +96,6 @@ export mutation set_disabled(
   } else {
     members.enable(edit tx, id, members.as_staff(staff), database)
   }
+
+  _ = db.people.update(id, person => { person.has_left = is_disabled })
 }

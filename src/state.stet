@@ -1,18 +1,18 @@
-// What the server saves, and the rules that it follows. Rows are held in memory, and each change is
-// synced to a log on disk before the reply is sent.
+// What the server saves. rules.stet says how it may change, and access.stet who may see it.
 import time
 import server/members
 import server/private_rows { Private }
 import server/saved_state
 import server/store
 import ./roles { Role }
+import ./rules
 
 // A form shows the message that follows each `where`.
 pub type UserName = Text
   where not it.is_blank() and it.char_count() <= 100, "Enter a name of up to 100 characters."
 
 // Show a name to other members, and never an email address.
-pub data Person { name: UserName }
+pub data Person { name: UserName, has_left: Bool = false }
 
 pub type Title = Text
   where not it.is_blank() and it.char_count() <= 60, "Say what it is, in up to 60 characters."
@@ -36,6 +36,9 @@ pub type State {
   pub people: store.Table<Text, Person> = store.Table(),           // by account id
   pub items: store.Table<Int, Item> = store.Table(),               // by number, from 1
   pub details: store.Table<Int, Private<Detail>> = store.Table(),  // by item
+
+  // When each entry was made, by item and member.
+  pub entries: store.Table<(Int, Text), Moment> = store.Table(),
 }
 
 pub State is store.Tables
@@ -57,21 +60,7 @@ pub State is saved_state.Stored {
   keeps_jobs = true
   staff_role = Role.steward.rank()  // The lowest rank for an export that takes `Staff`.
 
-  // This runs after every change, whichever mutation, job or sign-up made it. If a rule is broken,
-  // nothing is saved.
   fn rules(before: State, after: State, edit tx: saved_state.Tx) {
-    State { people, items, details } = after
-    is_steward = tx.role >= Role.steward.rank()
-
-    only_own_name = people.all_changes(before.people, (id, _, _) => id == tx.user_id)
-    tx.guard_rule("only a steward can set someone else's name", only_own_name or is_steward)
-
-    kept_items = tx.keeps_rule(
-      "only a steward lists or changes an item",
-      is_steward
-        or (items.all_changes(before.items, (_, _, _) => false)
-          and details.all_changes(before.details, (_, _, _) => false)),
-    )
-    proved require kept_items
+    rules.check_change(before, after, edit tx)
   }
 }
