@@ -60,7 +60,22 @@ pub State is saved_state.Stored {
   keeps_jobs = true
   staff_role = Role.steward.rank()  // The lowest rank for an export that takes `Staff`.
 
+  // This runs after every change, and nothing is saved if a rule is broken. Each `proved require`
+  // also has the prover show that no mutation, job or sign-up can break that rule.
   fn rules(before: State, after: State, edit tx: saved_state.Tx) {
-    rules.check_change(before, after, edit tx)
+    // A new table won't compile until it's listed here. Give it a rule.
+    State { people: _, items: _, details: _, entries: _ } = after
+
+    by_steward = tx.keeps_rule(
+      "only a steward runs the cupboard",
+      rules.stewards_work_is_hers(before, after, tx),
+    )
+    proved require by_steward
+
+    own_entries = tx.keeps_rule(
+      "only a member makes or withdraws their entry",
+      rules.entries_are_own(before, after, tx),
+    )
+    proved require own_entries
   }
 }
