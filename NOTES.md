@@ -3,7 +3,7 @@
 ## Open questions
 The brief leaves these open. Each says what the app does today.
 
-1. **May other members know that an item has been claimed?** They see that it's "on hold", since they'd otherwise expect it to be drawn. They don't see who claimed it, when, what was said, how many claims there are, or whom it was returned to.
+1. **May other members know that an item has been claimed?** No. To them it looks like any other item, and they can enter for it, so a false claim can't scare rivals off. They can only work out that there was a claim once a draw has held the item over, or it has been returned. They're never told whose it was.
 2. **How strongly does the draw favor those who have won nothing?** Completely. If any of an item's entrants has won nothing, one of those gets it. Otherwise all of its entrants are in the hat. A win earlier in the same draw counts.
 3. **Does "won nothing yet" mean ever?** It means this season. The steward says when a new season begins. Getting your own property back isn't a win.
 4. **May the steward take part?** No, since she knows the hidden details and runs the draw. A member who becomes a steward keeps the answers they'd given, and may withdraw them. Another steward has to decide their claims. A steward who goes back to being a member may still remember the details.
@@ -28,3 +28,5 @@ The draw and the claims:
 - Anyone may change the name that others see. A steward sees their email address too.
 - Items are numbered from 1, and a number is never used again. An item can't have been found on a day that hasn't come. Days are those of the server's time zone.
 - A member has at most one entry for an item, and may withdraw it until the item is drawn. The entries of someone who has been disabled don't count, unless they're enabled again.
+- A member can't enter for an item while they're claiming it. An entry that they made before claiming stays.
+- Several members may claim one item. A member may withdraw an open claim and make a new one, but can't claim again once they've been rejected, so nobody can guess their way to an item.

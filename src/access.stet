@@ -4,7 +4,7 @@ import calls
 import server/backend { Staff, User }
 import server/private_rows { Private }
 import ./roles { Role }
-import ./state { Detail, Item, State }
+import ./state { Claim, ClaimStatus, Detail, Item, State }
 
 // Someone who has been let in. Only this module can make one, so a query can't ask as someone else.
 pub check Viewer { pub readonly id: Text, pub readonly is_steward: Bool }
@@ -29,22 +29,35 @@ pub fn item(db: State, _viewer: Viewer, number: Int) -> Item {
   db.items.get(number) else fail calls.not_found("There's no item with that number.")
 }
 
-// What a member can do about an item.
-pub type Action = enter | withdraw_entry
+// ## Answering an item
+
+pub type Action = enter | withdraw_entry | make_claim | withdraw_claim
 
 // Returns why someone may not do `action`, or none if they may. The chart asks this too, so the
 // page offers only what the server would allow.
-pub fn refusal(who: Viewer, action: Action) -> Str? { refusals(action, who.is_steward) }
+pub fn refusal(db: State, who: Viewer, number: Int, action: Action) -> Literal? {
+  refusals(action, who.is_steward, own_claim_status(db, who, number))
+}
 
-table refusals(action: Action, is_steward: Bool) -> Str? {
-  :enter | true => "The steward can't take part in her own draw."
-  _      | _    => none
+// The first row that matches wins.
+table refusals(action: Action, is_steward: Bool, own_claim: ClaimStatus?) -> Literal? {
+  :enter          | true | _               => "The steward can't take part in her own draw."
+  :make_claim     | true | _               => "The steward can't claim, since she knows the detail."
+  :enter          | _    | some(:open)     => "You've told the steward that this is yours."
+  :make_claim     | _    | some(:open)     => "You've already claimed this."
+  :make_claim     | _    | some(:rejected) => "Your claim was rejected. Speak to the steward."
+  :make_claim     | _    | some(:upheld)   => "The steward has already agreed that it's yours."
+  :withdraw_claim | _    | some(:open)     => none
+  :withdraw_claim | _    | _               => "You have no open claim on that item."
+  _               | _    | _               => none
 }
 
 pub fn permit(db: State, who: Viewer, number: Int, action: Action) {
   _ = item(db, who, number)
-  if refusal(who, action) is some(reason) { fail calls.forbidden(reason) }
+  if refusal(db, who, number, action) is some(reason) { fail calls.forbidden(reason) }
 }
+
+// ## Hidden details and claims
 
 pub fn hidden_detail(db: State, who: Viewer, number: Int) -> Detail {
   claim if succeeds { who.is_steward }
@@ -54,5 +67,46 @@ pub fn hidden_detail(db: State, who: Viewer, number: Int) -> Detail {
   }
 
   stored = db.details.get(number) else fail calls.not_found("There's no item with that number.")
-  stored.read(private_rows.read_as(stored.owner)) else never
+  unseal(who, stored) else never
+}
+
+// This is the only way to read a hidden detail, or the description in a claim.
+pub fn unseal(who: Viewer, stored: Private<Detail>) -> Detail? {
+  claim (result is not none) == (who.is_steward or stored.owner == who.id)
+
+  reader = private_rows.read_as(if who.is_steward { stored.owner } else { who.id })
+  try stored.read(reader)
+}
+
+// A claim that its reader is allowed to see.
+pub data UnsealedClaim {
+  number: Int,
+  claimant_id: Text,
+  description: Text,
+  made_at: Moment,
+  status: ClaimStatus,
+}
+
+pub fn own_claims(db: State, who: Viewer) -> List<UnsealedClaim> {
+  unseal_claims(who, db.claims.all_with_key(it => it.claimant, who.id).to_list())
+}
+
+pub fn own_claim_status(db: State, who: Viewer, number: Int) -> ClaimStatus? {
+  db.claims.get((number, who.id))?.status
+}
+
+// Even that an item is on hold would give a claim away. To anyone else it looks like any other.
+pub fn sees_hold(db: State, who: Viewer, number: Int) -> Bool {
+  if who.is_steward { db.is_on_hold(number) } else { own_claim_status(db, who, number) == :open }
+}
+
+// Leaves out the claims that `who` may not see.
+fn unseal_claims(who: Viewer, rows: [((Int, Text), Claim)]) -> List<UnsealedClaim> {
+  rows.filter_map(((key, row)) => UnsealedClaim {
+    number: key.0,
+    claimant_id: key.1,
+    description: try unseal(who, row.description),
+    made_at: row.made_at,
+    status: row.status,
+  })
 }

@@ -6,6 +6,8 @@ import ./helpers { list_item, listing }
 import ./items { Listing }
 import ./main { play }
 import ./people { id_of, invited }
+import ./entries
+import ./claims
 
 // This fails if a user can see or change what's another's, or use what's only for a steward. It
 // finds each export by itself. The list has what the club is meant to share.
@@ -16,6 +18,7 @@ test "each route keeps users apart" with scenarios {
     :shared("/_calls/reset/*"),
     :shared("/_calls/chart/*"),
     :shared_input("/_calls/entries/*", "number"),
+    :shared_input("/_calls/claims/make", "number"),
   ])
 }
 
@@ -46,6 +49,29 @@ test "only a steward can tell what an item's hidden detail is" with scenarios {
         ..listing("Flask"),
         detail: "Blue tape",
       })),
+    )
+  })
+}
+
+test "another member can't tell that an item has been claimed" with scenarios {
+  set_time_limit(5m)
+  two_worlds.run(play, worlds => {
+    (ann, bo, flask) = (joined("ann"), joined("bo"), list_item(signed_in("steward"), "Flask"))
+    ann.send(Server.entries.enter(flask))
+    claiming = Server.claims.make(flask, "A dent")
+    _ = worlds.secretly(owner: ann, outsiders: [bo, anonymous()], () => ann.post_call(claiming))
+  })
+}
+
+test "a claimant can't tell that they have a rival" with scenarios {
+  set_time_limit(5m)
+  two_worlds.run(play, worlds => {
+    (ann, bo, flask) = (joined("ann"), joined("bo"), list_item(signed_in("steward"), "Flask"))
+    bo.send(Server.claims.make(flask, "Blue tape"))
+    _ = worlds.secretly(
+      owner: ann,
+      outsiders: [bo],
+      () => ann.post_call(Server.claims.make(flask, "A dent")),
     )
   })
 }

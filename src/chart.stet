@@ -5,10 +5,13 @@ import server/backend { Now, ServerZone, User }
 import ./access { Viewer }
 import ./account
 import ./entries
-import ./state { Kind, State }
+import ./state { ClaimStatus, Kind, State }
 
 // One dot on the chart.
 pub data Dot { name: Text, is_me: Bool }
+
+// Only a steward and its claimants are told that an item is on hold.
+pub type Status = free | on_hold
 
 // One line of the chart.
 pub data Line {
@@ -21,7 +24,10 @@ pub data Line {
   dots: List<Dot>,
   entrant_count: Int,  // The chart sorts by this.
   has_entered: Bool,
+  status: Status,
+  own_claim: ClaimStatus?,
   may_enter: Bool,
+  may_claim: Bool,
 }
 
 pub Line is fields.Fields
@@ -49,8 +55,15 @@ pub fn line_for(db: State, viewer: Viewer, number: Int, today: time.Date) -> Lin
     entrant_count: dots.size,
     has_entered: dots.any(dot => dot.is_me),
     dots,
-    may_enter: access.refusal(viewer, :enter) is none,
+    status: status_of(db, viewer, number),
+    own_claim: access.own_claim_status(db, viewer, number),
+    may_enter: access.refusal(db, viewer, number, :enter) is none,
+    may_claim: access.refusal(db, viewer, number, :make_claim) is none,
   }
+}
+
+fn status_of(db: State, viewer: Viewer, number: Int) -> Status {
+  if access.sees_hold(db, viewer, number) { :on_hold } else { :free }
 }
 
 fn dots_for(db: State, viewer: Viewer, number: Int) -> List<Dot> {

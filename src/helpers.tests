@@ -19,3 +19,7 @@ pub fn list_item(steward: TestClient, title: Title, found_on: Str = "2027-02-19"
 pub fn entrant_names(member: TestClient, number: Int) -> List<Text> {
   member.send(Server.chart.line(number)).dots.map(dot => dot.name)
 }
+
+pub fn status_of(member: TestClient, number: Int) -> chart.Status {
+  member.send(Server.chart.line(number)).status
+}

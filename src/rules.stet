@@ -18,3 +18,13 @@ pub fn stewards_work_is_hers(before: State, after: State, tx: Tx) -> Bool {
 pub fn entries_are_own(before: State, after: State, tx: Tx) -> Bool {
   after.entries.all_changes(before.entries, (key, _, _) => key.1 == tx.user_id)
 }
+
+pub fn claims_move_in_order(before: State, after: State, tx: Tx) -> Bool {
+  after.claims.all_changes(before.claims, (key, old_claim, new_claim) => {
+    is_claimant = key.1 == tx.user_id
+    match (old_claim?.status, new_claim?.status) {
+      (none | some(:withdrawn), some(:open)) | (some(:open), some(:withdrawn)) => is_claimant
+      else => false
+    }
+  })
+}

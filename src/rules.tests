@@ -2,7 +2,7 @@
 // rule were weakened or removed.
 import time
 import server/private_rows { Private }
-import ./state { Detail, Item, Person }
+import ./state { Claim, ClaimStatus, Detail, Item, Person }
 
 const long_ago = Moment.epoch()
 
@@ -10,7 +10,7 @@ fn flask() -> Item {
   Item { title: "Flask", kind: :flask, place: "Dock", found_on: time.date(long_ago) }
 }
 
-// Ann has entered for items 1 and 2.
+// Ann has entered for items 1 and 2, and Bo has claimed item 2.
 fn cupboard() -> State {
   var db = State {}
   for number in 1..=2 {
@@ -18,7 +18,13 @@ fn cupboard() -> State {
     db.entries.insert((number, "ann"), long_ago)
   }
 
+  set_claim(edit db, 2, "bo", :open)
   db
+}
+
+fn set_claim(edit db: State, number: Int, claimant: Text, status: ClaimStatus) {
+  description = Private<Detail>.new(claimant, "A dent")
+  db.claims.put((number, claimant), Claim { description, made_at: long_ago, status })
 }
 
 // Returns whether the rules let someone make this edit to the cupboard. Sue is the steward.
@@ -48,4 +54,12 @@ test "only a member makes or withdraws their entry" {
   expect allows("bo", db => db.entries.put((1, "bo"), long_ago))
   expect not allows(each("bo", "sue"), db => db.entries.remove((1, "ann")))
   expect not allows(each("ann", "sue"), db => db.entries.put((1, "bo"), long_ago))
+}
+
+test "only its claimant makes or withdraws a claim, and nobody deletes one" {
+  expect allows("bo", db => set_claim(edit db, 1, "bo", :open))
+  expect allows("bo", db => set_claim(edit db, 2, "bo", :withdrawn))
+  expect not allows(each("ann", "sue"), db => set_claim(edit db, 1, "bo", :open))
+  expect not allows(each("ann", "sue"), db => set_claim(edit db, 2, "bo", :withdrawn))
+  expect not allows(each("bo", "sue"), db => db.claims.remove((2, "bo")))
 }

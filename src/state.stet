@@ -29,6 +29,19 @@ pub type Kind = clothing | flask | eyewear | footwear | gadget | bag | tool | ot
 // What every member may know about something in the cupboard.
 pub data Item { title: Title, kind: Kind, place: Place, found_on: time.Date }
 
+pub type ClaimStatus = open | upheld | rejected | withdrawn
+
+pub data Claim { description: Private<Detail>, made_at: Moment, status: ClaimStatus }
+
+pub data ClaimIndexes { open_on: store.Index<Int>, claimant: store.Index<Text> }
+
+pub ClaimIndexes is store.Indexes<(Int, Text), Claim> {
+  fn add_keys(edit self, key: (Int, Text), row: Claim) {
+    if row.status is :open { @open_on.add(key.0) }
+    @claimant.add(key.1)
+  }
+}
+
 // The owner of each hidden detail. No account has this id.
 pub const the_stewards = "stewards"
 
@@ -39,9 +52,16 @@ pub type State {
 
   // When each entry was made, by item and member.
   pub entries: store.Table<(Int, Text), Moment> = store.Table(),
+
+  // By item and claimant. Queries get these from access.stet.
+  pub claims: store.Table<(Int, Text), Claim, store.InMemory, ClaimIndexes> = store.Table(),
 }
 
 pub State is store.Tables
+
+pub fn State.is_on_hold(self, number: Int) -> Bool {
+  @claims.count_by(it => it.open_on, number) > 0
+}
 
 pub const database = saved_state.Database<State>.new()
 
@@ -64,7 +84,7 @@ pub State is saved_state.Stored {
   // also has the prover show that no mutation, job or sign-up can break that rule.
   fn rules(before: State, after: State, edit tx: saved_state.Tx) {
     // A new table won't compile until it's listed here. Give it a rule.
-    State { people: _, items: _, details: _, entries: _ } = after
+    State { people: _, items: _, details: _, entries: _, claims: _ } = after
 
     by_steward = tx.keeps_rule(
       "only a steward runs the cupboard",
@@ -77,5 +97,11 @@ pub State is saved_state.Stored {
       rules.entries_are_own(before, after, tx),
     )
     proved require own_entries
+
+    claims_in_order = tx.keeps_rule(
+      "only its claimant makes or withdraws a claim",
+      rules.claims_move_in_order(before, after, tx),
+    )
+    proved require claims_in_order
   }
 }

@@ -1,0 +1,54 @@
+import server/scenarios
+import ./account { joined, signed_in }
+import ./helpers { entrant_names, list_item, status_of }
+import ./main { play }
+import ./entries
+
+with scenarios
+
+test "an item is on hold until its last claim is withdrawn, and keeps its entries" {
+  play(() => {
+    (steward, ann, bo) = (signed_in("steward"), joined("ann"), joined("bo"))
+    flask = list_item(steward, "Flask")
+    ann.send(Server.entries.enter(flask))
+    for member in [copy ann, copy bo] { member.send(Server.claims.make(flask, "A dent")) }
+    ann.send(Server.claims.withdraw(flask))
+    expect status_of(steward, flask) is :on_hold and status_of(bo, flask) is :on_hold
+    expect status_of(ann, flask) is :free
+    bo.send(Server.claims.withdraw(flask))
+    expect status_of(steward, flask) is :free and entrant_names(ann, flask) == ["ann"]
+  })
+}
+
+test "a member sees and withdraws only their own claim" {
+  play(() => {
+    (ann, bo, flask) = (joined("ann"), joined("bo"), list_item(signed_in("steward"), "Flask"))
+    ann.send(Server.claims.make(flask, "Blue tape"))
+    expect bo.send(Server.claims.mine()).is_empty()
+    expect bo.send(Server.claims.withdraw(flask)) fails e
+      and e.message == "You have no open claim on that item."
+    expect ann.send(Server.claims.mine())
+      == [OwnClaim { number: flask, title: "Flask", description: "Blue tape", status: :open }]
+  })
+}
+
+test "a claimant can't enter or claim again until they withdraw, though others can enter" {
+  play(() => {
+    (ann, bo, flask) = (joined("ann"), joined("bo"), list_item(signed_in("steward"), "Flask"))
+    ann.send(Server.claims.make(flask, "Blue tape"))
+    expect ann.send(Server.entries.enter(flask)) fails e and e.kind is :forbidden
+    expect ann.send(Server.claims.make(flask, "Red tape")) fails e and e.kind is :forbidden
+    bo.send(Server.entries.enter(flask))
+    ann.send(Server.claims.withdraw(flask))
+    ann.send(Server.claims.make(flask, "Red tape"))
+    expect ann.send(Server.claims.mine()).map(own => own.description) == ["Red tape"]
+  })
+}
+
+test "the steward, who knows the detail, can't claim" {
+  play(() => {
+    steward = signed_in("steward")
+    claiming = Server.claims.make(list_item(steward, "Flask"), "A dent")
+    expect steward.send(claiming) fails e and e.message.starts_with("The steward can't")
+  })
+}
