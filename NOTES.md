@@ -30,3 +30,5 @@ The draw and the claims:
 - A member has at most one entry for an item, and may withdraw it until the item is drawn. The entries of someone who has been disabled don't count, unless they're enabled again.
 - A member can't enter for an item while they're claiming it. An entry that they made before claiming stays.
 - Several members may claim one item. A member may withdraw an open claim and make a new one, but can't claim again once they've been rejected, so nobody can guess their way to an item.
+- Returning an item to one claimant rejects the others. The steward can reopen a rejected claim while the item is still in the cupboard.
+- The steward can correct a listing, or take an item off the chart for good, while it's in the cupboard.

@@ -4,7 +4,7 @@ import calls
 import server/backend { Staff, User }
 import server/private_rows { Private }
 import ./roles { Role }
-import ./state { Claim, ClaimStatus, Detail, Item, State }
+import ./state { Claim, ClaimStatus, Detail, Fate, Item, State }
 
 // Someone who has been let in. Only this module can make one, so a query can't ask as someone else.
 pub check Viewer { pub readonly id: Text, pub readonly is_steward: Bool }
@@ -29,6 +29,16 @@ pub fn item(db: State, _viewer: Viewer, number: Int) -> Item {
   db.items.get(number) else fail calls.not_found("There's no item with that number.")
 }
 
+// Once an item has left the cupboard, nobody can do anything more about it.
+pub fn check_in_cupboard(db: State, number: Int) {
+  if db.outcomes.get(number) is some(outcome) { fail calls.forbidden(why_gone(outcome.fate)) }
+}
+
+table why_gone(fate: Fate) -> Literal {
+  :returned => "That item has gone back to its owner."
+  :removed  => "That item has been taken off the chart."
+}
+
 // ## Answering an item
 
 pub type Action = enter | withdraw_entry | make_claim | withdraw_claim
@@ -36,6 +46,7 @@ pub type Action = enter | withdraw_entry | make_claim | withdraw_claim
 // Returns why someone may not do `action`, or none if they may. The chart asks this too, so the
 // page offers only what the server would allow.
 pub fn refusal(db: State, who: Viewer, number: Int, action: Action) -> Literal? {
+  if db.outcomes.get(number) is some(outcome) { return why_gone(outcome.fate) }
   refusals(action, who.is_steward, own_claim_status(db, who, number))
 }
 
@@ -89,6 +100,21 @@ pub data UnsealedClaim {
 
 pub fn own_claims(db: State, who: Viewer) -> List<UnsealedClaim> {
   unseal_claims(who, db.claims.all_with_key(it => it.claimant, who.id).to_list())
+}
+
+pub fn claims_on(db: State, who: Viewer, number: Int) -> List<UnsealedClaim> {
+  unseal_claims(who, db.claims.all().under(number).to_list())
+}
+
+// A steward may have claimed an item before she took the job. She then has no say in its claims.
+pub fn claim_to_decide(db: State, who: Viewer, number: Int, claimant_id: Text) -> Claim {
+  if not who.is_steward { fail calls.forbidden("Only the steward can decide a claim.") }
+  check_in_cupboard(db, number)
+  if claimant_id == who.id or own_claim_status(db, who, number) == :open {
+    fail calls.forbidden("You've claimed this item yourself, so another steward has to decide.")
+  }
+
+  db.claims.get((number, claimant_id)) else fail calls.not_found("There's no such claim.")
 }
 
 pub fn own_claim_status(db: State, who: Viewer, number: Int) -> ClaimStatus? {

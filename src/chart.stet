@@ -11,7 +11,7 @@ import ./state { ClaimStatus, Kind, State }
 pub data Dot { name: Text, is_me: Bool }
 
 // Only a steward and its claimants are told that an item is on hold.
-pub type Status = free | on_hold
+pub type Status = free | on_hold | returned | removed
 
 // One line of the chart.
 pub data Line {
@@ -34,24 +34,25 @@ pub Line is fields.Fields
 
 // Everything that's still in the cupboard.
 export query lines(user: User, now: Now, zone: ServerZone, db: State) -> List<Line> {
-  (viewer, today) = (access.viewer(user), zone.to_local(now).date)
-  db.items.all().keys().map(number => line_for(db, viewer, number, today))
+  viewer = access.viewer(user)
+  db.in_cupboard().map(number => line_for(db, viewer, number, now, zone))
 }
 
 export query line(user: User, now: Now, zone: ServerZone, db: State, number: Int) -> Line {
-  line_for(db, access.viewer(user), number, zone.to_local(now).date)
+  line_for(db, access.viewer(user), number, now, zone)
 }
 
-pub fn line_for(db: State, viewer: Viewer, number: Int, today: time.Date) -> Line {
+pub fn line_for(db: State, viewer: Viewer, number: Int, now: Moment, zone: ServerZone) -> Line {
   state.Item { title, kind, place, found_on } = access.item(db, viewer, number)
   dots = dots_for(db, viewer, number)
+  last_day = zone.to_local(db.outcomes.get(number)?.at else now).date
   Line {
     number,
     title,
     kind,
     place,
     found_on,
-    days_unclaimed: today.day_number() - found_on.day_number(),
+    days_unclaimed: last_day.day_number() - found_on.day_number(),
     entrant_count: dots.size,
     has_entered: dots.any(dot => dot.is_me),
     dots,
@@ -63,7 +64,11 @@ pub fn line_for(db: State, viewer: Viewer, number: Int, today: time.Date) -> Lin
 }
 
 fn status_of(db: State, viewer: Viewer, number: Int) -> Status {
-  if access.sees_hold(db, viewer, number) { :on_hold } else { :free }
+  match db.outcomes.get(number)?.fate {
+    none => if access.sees_hold(db, viewer, number) { :on_hold } else { :free }
+    some(:returned) => :returned
+    some(:removed) => :removed
+  }
 }
 
 fn dots_for(db: State, viewer: Viewer, number: Int) -> List<Dot> {

@@ -1,8 +1,11 @@
 // What the scenes share. A scene starts on Monday 2027-03-01.
+import calls { Seen }
 import time
 import server/scenarios { TestClient }
 import ./chart
+import ./decisions { Case }
 import ./items { Listing }
+import ./people { id_of }
 import ./state { Title }
 
 pub fn day(text: Str) -> time.Date { time.Date.parse(text) else panic("not a date") }
@@ -22,4 +25,17 @@ pub fn entrant_names(member: TestClient, number: Int) -> List<Text> {
 
 pub fn status_of(member: TestClient, number: Int) -> chart.Status {
   member.send(Server.chart.line(number)).status
+}
+
+pub fn case_on(steward: TestClient, number: Int) -> Seen<Case> {
+  cases = steward.send(Server.decisions.cases())
+  Seen.of(cases.first_where(case => case.number == number) else panic("it has no claims"))
+}
+
+pub fn uphold_claim(steward: TestClient, number: Int, claimant: Str) {
+  steward.send(Server.decisions.uphold(case_on(steward, number), id_of(steward, claimant)))
+}
+
+pub fn reject_claim(steward: TestClient, number: Int, claimant: Str) {
+  steward.send(Server.decisions.reject(case_on(steward, number), id_of(steward, claimant)))
 }

@@ -1,7 +1,7 @@
 // The steward lists what's in the cupboard.
-import calls { Edit }
+import calls { Edit, Seen }
 import time
-import server/backend { Now, ServerZone, Staff, User }
+import server/backend { Now, ServerZone, Staff }
 import server/private_rows { Private }
 import ./access { Viewer }
 import ./state { Detail, Item, Kind, Place, State, Title }
@@ -12,6 +12,7 @@ pub data Listing { title: Title, kind: Kind, place: Place, found_on: time.Date, 
 // Returns the item's number, to write on its tag.
 export mutation add(_: Staff, now: Now, zone: ServerZone, edit db: State, listing: Listing) -> Int {
   number = db.items.size() + 1
+  if db.items.has(number) or db.outcomes.has(number) { panic("items are never deleted") }
   save(edit db, number, listing, today: zone.to_local(now).date)
   number
 }
@@ -28,9 +29,21 @@ export mutation update(
   number: Int,
   change: Edit<Listing>,
 ) -> Listing {
+  access.check_in_cupboard(db, number)
   edited = change.over(saved_listing(db, access.steward(staff), number))
   save(edit db, number, edited, today: zone.to_local(now).date)
   edited
+}
+
+// Takes an item off the chart, as when it was listed by mistake or has gone to charity.
+export mutation remove(staff: Staff, now: Now, edit db: State, number: Int, seen: Seen<Listing>) {
+  access.check_in_cupboard(db, number)
+  seen.check_unchanged(saved_listing(db, access.steward(staff), number))
+  if db.is_on_hold(number) {
+    fail calls.invalid("Someone has claimed that item. Decide their claim first.")
+  }
+
+  db.outcomes.insert(number, state.Outcome { at: now, fate: :removed })
 }
 
 fn saved_listing(db: State, viewer: Viewer, number: Int) -> Listing {

@@ -3,6 +3,8 @@ import server/scenarios { kill, start }
 import ./account { joined, signed_in }
 import ./helpers { list_item, listing }
 import ./main { play }
+import ./claims
+import ./chart
 
 with scenarios
 
@@ -53,5 +55,22 @@ test "an item is listed once, even if it's sent again after the server is killed
     start([])
     expect list_item(same_call, "Flask") == 1
     expect list_item(steward, "Cap") == 2
+  })
+}
+
+test "the steward can take an item off the chart, but not while it's claimed" {
+  play(() => {
+    (steward, ann) = (signed_in("steward"), joined("ann"))
+    flask = list_item(steward, "Flask")
+    removing = Server.items.remove(flask, Seen.of(listing("Flask")))
+    ann.send(Server.claims.make(flask, "A dent"))
+    expect steward.send(removing) fails e and e.message.contains("Decide their claim first.")
+    ann.send(Server.claims.withdraw(flask))
+    expect ann.send(removing) fails e and e.kind is :forbidden
+    steward.send(removing)
+    expect ann.send(Server.chart.lines()).is_empty()
+
+    editing = Server.items.update(flask, Edit.of(listing("Flask"), listing("Mug")))
+    expect steward.send(editing) fails e and e.message == "That item has been taken off the chart."
   })
 }

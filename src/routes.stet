@@ -5,6 +5,7 @@ import ./account
 import ./account_mail
 import ./chart
 import ./claims
+import ./decisions
 import ./entries
 import ./items
 import ./people
@@ -23,6 +24,7 @@ pub fn add(edit router: backend.Router) {
   account.add_routes(edit router)
   chart.add_routes(edit router)
   claims.add_routes(edit router)
+  decisions.add_routes(edit router)
   entries.add_routes(edit router)
   items.add_routes(edit router)
   people.add_routes(edit router)

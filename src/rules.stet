@@ -13,6 +13,7 @@ pub fn stewards_work_is_hers(before: State, after: State, tx: Tx) -> Bool {
   after.people.all_changes(before.people, (id, _, _) => is_steward or id == tx.user_id)
     and after.items.all_changes(before.items, (_, _, _) => is_steward)
     and after.details.all_changes(before.details, (_, _, _) => is_steward)
+    and after.outcomes.all_changes(before.outcomes, (_, _, _) => is_steward)
 }
 
 pub fn entries_are_own(before: State, after: State, tx: Tx) -> Bool {
@@ -24,7 +25,30 @@ pub fn claims_move_in_order(before: State, after: State, tx: Tx) -> Bool {
     is_claimant = key.1 == tx.user_id
     match (old_claim?.status, new_claim?.status) {
       (none | some(:withdrawn), some(:open)) | (some(:open), some(:withdrawn)) => is_claimant
+      (some(:open), some(:upheld | :rejected)) | (some(:rejected), some(:open)) =>
+        is_by_steward(tx) and not is_claimant
       else => false
     }
   })
+}
+
+// ## What the club is promised
+
+pub fn claims_leave_entries_intact(before: State, after: State) -> Bool {
+  entries_are_intact = after.entries.all_old_rows(before.entries, _ => false)
+  after.claims.all_changes(before.claims, (_, _, _) => entries_are_intact)
+}
+
+// Only a return may settle an item's claims in the same change that takes it out.
+pub fn held_items_stay(before: State, after: State) -> Bool {
+  after.outcomes.all_changes(before.outcomes, (number, _, outcome) => {
+    outcome?.fate == :returned or not (before.is_on_hold(number) or after.is_on_hold(number))
+  })
+}
+
+pub fn results_are_final(before: State, after: State) -> Bool {
+  after.outcomes.all_old_rows(before.outcomes, _ => false)
+    and after.items.all_changes(before.items, (number, _, _) => not before.outcomes.has(number))
+    and after.entries.all_changes(before.entries, (key, _, _) => not before.outcomes.has(key.0))
+    and after.claims.all_changes(before.claims, (key, _, _) => not before.outcomes.has(key.0))
 }

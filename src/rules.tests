@@ -2,7 +2,7 @@
 // rule were weakened or removed.
 import time
 import server/private_rows { Private }
-import ./state { Claim, ClaimStatus, Detail, Item, Person }
+import ./state { Claim, ClaimStatus, Detail, Fate, Item, Outcome, Person }
 
 const long_ago = Moment.epoch()
 
@@ -10,16 +10,22 @@ fn flask() -> Item {
   Item { title: "Flask", kind: :flask, place: "Dock", found_on: time.date(long_ago) }
 }
 
-// Ann has entered for items 1 and 2, and Bo has claimed item 2.
+// Ann has entered for items 1 to 4. Bo has claimed item 2, item 3 has gone, and Sue has claimed 4.
 fn cupboard() -> State {
   var db = State {}
-  for number in 1..=2 {
+  for number in 1..=4 {
     db.items.insert(number, flask())
     db.entries.insert((number, "ann"), long_ago)
   }
 
   set_claim(edit db, 2, "bo", :open)
+  set_fate(edit db, 3, :removed)
+  set_claim(edit db, 4, "sue", :open)
   db
+}
+
+fn set_fate(edit db: State, number: Int, fate: Fate) {
+  db.outcomes.put(number, Outcome { at: long_ago, fate })
 }
 
 fn set_claim(edit db: State, number: Int, claimant: Text, status: ClaimStatus) {
@@ -62,4 +68,32 @@ test "only its claimant makes or withdraws a claim, and nobody deletes one" {
   expect not allows(each("ann", "sue"), db => set_claim(edit db, 1, "bo", :open))
   expect not allows(each("ann", "sue"), db => set_claim(edit db, 2, "bo", :withdrawn))
   expect not allows(each("bo", "sue"), db => db.claims.remove((2, "bo")))
+}
+
+test "only a steward decides a claim, and never her own" {
+  verdict: ClaimStatus = each(:upheld, :rejected)
+  expect allows("sue", db => set_claim(edit db, 2, "bo", verdict))
+  expect not allows(each("ann", "bo"), db => set_claim(edit db, 2, "bo", verdict))
+  expect not allows("sue", db => set_claim(edit db, 4, "sue", verdict))
+}
+
+test "whatever happens to a claim, the entries stay as they were" {
+  expect not allows("ann", db => {
+    set_claim(edit db, 1, "ann", :open)
+    db.entries.remove((1, "ann"))
+  })
+}
+
+test "only a steward takes an item out of the cupboard, and not while it has an open claim" {
+  expect allows("sue", db => set_fate(edit db, 1, :removed))
+  expect not allows("ann", db => set_fate(edit db, 1, :removed))
+  expect not allows("sue", db => set_fate(edit db, 2, :removed))
+}
+
+test "a result is final" {
+  expect not allows("sue", db => db.outcomes.remove(3))
+  expect not allows("sue", db => set_fate(edit db, 3, :returned))
+  expect not allows("sue", db => db.items.put(3, Item { ..flask(), title: "Mug" }))
+  expect not allows("ann", db => db.entries.remove((3, "ann")))
+  expect not allows("ann", db => set_claim(edit db, 3, "ann", :open))
 }

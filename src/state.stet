@@ -42,6 +42,12 @@ pub ClaimIndexes is store.Indexes<(Int, Text), Claim> {
   }
 }
 
+// Whom an item was returned to is left out, since that's in their claim, and is private.
+pub type Fate = returned | removed
+
+// How an item left the cupboard.
+pub data Outcome { at: Moment, fate: Fate }
+
 // The owner of each hidden detail. No account has this id.
 pub const the_stewards = "stewards"
 
@@ -55,9 +61,16 @@ pub type State {
 
   // By item and claimant. Queries get these from access.stet.
   pub claims: store.Table<(Int, Text), Claim, store.InMemory, ClaimIndexes> = store.Table(),
+
+  pub outcomes: store.Table<Int, Outcome> = store.Table(),  // by item
 }
 
 pub State is store.Tables
+
+// Returns the numbers of the items that haven't been won, returned or removed.
+pub fn State.in_cupboard(self) -> List<Int> {
+  @items.all().keys().filter(number => not @outcomes.has(number))
+}
 
 pub fn State.is_on_hold(self, number: Int) -> Bool {
   @claims.count_by(it => it.open_on, number) > 0
@@ -84,7 +97,7 @@ pub State is saved_state.Stored {
   // also has the prover show that no mutation, job or sign-up can break that rule.
   fn rules(before: State, after: State, edit tx: saved_state.Tx) {
     // A new table won't compile until it's listed here. Give it a rule.
-    State { people: _, items: _, details: _, entries: _, claims: _ } = after
+    State { people: _, items: _, details: _, entries: _, claims: _, outcomes: _ } = after
 
     by_steward = tx.keeps_rule(
       "only a steward runs the cupboard",
@@ -99,9 +112,24 @@ pub State is saved_state.Stored {
     proved require own_entries
 
     claims_in_order = tx.keeps_rule(
-      "only its claimant makes or withdraws a claim",
+      "its claimant makes or withdraws a claim, and a different steward decides it",
       rules.claims_move_in_order(before, after, tx),
     )
     proved require claims_in_order
+
+    entries_intact = tx.keeps_rule(
+      "whatever happens to a claim, the entries stay as they were",
+      rules.claims_leave_entries_intact(before, after),
+    )
+    proved require entries_intact
+
+    held_items_stay = tx.keeps_rule(
+      "an item with an open claim stays in the cupboard",
+      rules.held_items_stay(before, after),
+    )
+    proved require held_items_stay
+
+    is_final = tx.keeps_rule("a result is final", rules.results_are_final(before, after))
+    proved require is_final
   }
 }

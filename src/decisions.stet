@@ -1,0 +1,93 @@
+// The steward compares each claim with the hidden detail, and returns the item or puts it back.
+import calls { Seen }
+import server/backend { Staff, Tx }
+import ./access { Viewer }
+import ./account
+import ./state { ClaimStatus, Kind, Outcome, State }
+
+pub data Statement {
+  key claimant_id: Text,
+  claimant: Text,
+  description: Text,
+  made_at: Moment,
+  status: ClaimStatus,
+}
+
+// An item and all the claims on it. A decision is refused if any of this has changed since the
+// steward saw it, so she can't return an item past a rival's claim that she hasn't read.
+pub data Case {
+  key number: Int,
+  title: Text,
+  kind: Kind,
+  hidden_detail: Text,
+  statements: List<Statement>,
+}
+
+// Every item in the cupboard that has been claimed, even if its claims are settled.
+export query cases(staff: Staff, db: State) -> List<Case> {
+  steward = access.steward(staff)
+  db.in_cupboard()
+    .map(number => case_for(db, steward, number))
+    .filter(case => not case.statements.is_empty())
+}
+
+// Returns the item to this claimant, and rejects any other claims on it.
+export mutation uphold(
+  staff: Staff,
+  edit db: State,
+  edit tx: Tx,
+  seen: Seen<Case>,
+  claimant_id: Text,
+) {
+  number = seen.value.number
+  decide(edit db, access.steward(staff), seen, claimant_id, was: :open, becomes: :upheld)
+  for key in db.claims.all_with_key(it => it.open_on, number).keys() {
+    _ = db.claims.update(key, rival => { rival.status = :rejected })
+  }
+
+  db.outcomes.insert(number, Outcome { at: tx.now, fate: :returned })
+}
+
+export mutation reject(staff: Staff, edit db: State, seen: Seen<Case>, claimant_id: Text) {
+  decide(edit db, access.steward(staff), seen, claimant_id, was: :open, becomes: :rejected)
+}
+
+// A member can't claim again after a rejection, so this is how the steward mends a wrong one.
+export mutation reopen(staff: Staff, edit db: State, seen: Seen<Case>, claimant_id: Text) {
+  decide(edit db, access.steward(staff), seen, claimant_id, was: :rejected, becomes: :open)
+}
+
+fn decide(
+  edit db: State,
+  steward: Viewer,
+  seen: Seen<Case>,
+  claimant_id: Text,
+  was: ClaimStatus,
+  becomes: ClaimStatus,
+) {
+  number = seen.value.number
+  var decided = access.claim_to_decide(db, steward, number, claimant_id)
+  seen.check_unchanged(
+    case_for(db, steward, number),
+    message: "That item or its claims have just changed. Read them again before you decide.",
+  )
+  if decided.status != was { fail calls.invalid("That claim is {decided.status.name}.") }
+  decided.status = becomes
+  db.claims.put((number, claimant_id), decided)
+}
+
+fn case_for(db: State, steward: Viewer, number: Int) -> Case {
+  item = access.item(db, steward, number)
+  statements = access.claims_on(db, steward, number)
+    .sorted_by(made => made.made_at)
+    .map(made => Statement {
+      claimant_id: made.claimant_id,
+      claimant: account.name_of(db, made.claimant_id),
+      description: made.description,
+      made_at: made.made_at,
+      status: made.status,
+    })
+
+  hidden_detail = access.hidden_detail(db, steward, number)
+  Case { number, title: item.title, kind: item.kind, hidden_detail, statements }
+}

@@ -1,0 +1,91 @@
+import server/scenarios
+import ./account { joined, signed_in }
+import ./claims
+import ./entries
+import ./helpers { case_on, entrant_names, list_item, reject_claim, status_of, uphold_claim }
+import ./main { play }
+import ./people { id_of }
+
+with scenarios
+
+test "a rejected claim puts the item back with its entries, and can't be made again" {
+  play(() => {
+    (steward, ann, bo) = (signed_in("steward"), joined("ann"), joined("bo"))
+    flask = list_item(steward, "Flask")
+    for member in [copy ann, bo] { member.send(Server.entries.enter(flask)) }
+    ann.send(Server.claims.make(flask, "Blue tape"))
+    reject_claim(steward, flask, "ann")
+    expect status_of(steward, flask) is :free and entrant_names(ann, flask) == ["ann", "bo"]
+    expect ann.send(Server.claims.make(flask, "A dent")) fails e
+      and e.message == "Your claim was rejected. Speak to the steward."
+  })
+}
+
+test "rejecting one of two claims leaves the item on hold" {
+  play(() => {
+    steward = signed_in("steward")
+    flask = list_item(steward, "Flask")
+    for name in ["ann", "bo"] { joined(name).send(Server.claims.make(flask, "Blue tape")) }
+    reject_claim(steward, flask, "ann")
+    expect status_of(steward, flask) is :on_hold
+    expect uphold_claim(steward, flask, "ann") fails e and e.message == "That claim is rejected."
+  })
+}
+
+test "returning an item rejects its other claims, and closes it to every answer" {
+  play(() => {
+    (steward, ann, bo, cy) = (signed_in("steward"), joined("ann"), joined("bo"), joined("cy"))
+    (flask, cap) = (list_item(steward, "Flask"), list_item(steward, "Cap"))
+    ann.send(Server.claims.make(flask, "A dent"))
+    for number in [flask, cap] { bo.send(Server.claims.make(number, "Blue tape")) }
+    uphold_claim(steward, flask, "ann")
+    expect ann.send(Server.claims.mine()).map(own => own.status.name) == ["upheld"]
+    expect bo.send(Server.claims.mine()).map(own => own.status.name) == ["open", "rejected"]
+    expect status_of(cy, flask) is :returned
+    for call in [Server.entries.enter(flask), Server.claims.make(flask, "A dent")] {
+      expect cy.send(call) fails e and e.message == "That item has gone back to its owner."
+    }
+  })
+}
+
+test "a decision is refused if a rival's claim has come, or the claim has been withdrawn" {
+  play(() => {
+    (steward, ann, bo) = (signed_in("steward"), joined("ann"), joined("bo"))
+    flask = list_item(steward, "Flask")
+    ann.send(Server.claims.make(flask, "A dent"))
+    upholding = Server.decisions.uphold(case_on(steward, flask), id_of(steward, "ann"))
+    if each(true, false) {
+      bo.send(Server.claims.make(flask, "A dent by the lid"))
+    } else {
+      ann.send(Server.claims.withdraw(flask))
+    }
+
+    expect steward.send(upholding) fails e and e.message.contains("Read them again")
+  })
+}
+
+test "the steward reopens a claim that she rejected by mistake" {
+  play(() => {
+    steward = signed_in("steward")
+    flask = list_item(steward, "Flask")
+    joined("ann").send(Server.claims.make(flask, "A dent"))
+    reject_claim(steward, flask, "ann")
+    steward.send(Server.decisions.reopen(case_on(steward, flask), id_of(steward, "ann")))
+    expect status_of(steward, flask) is :on_hold
+  })
+}
+
+test "a claimant decides neither their claim nor a rival's, even after becoming a steward" {
+  play(() => {
+    (steward, ann, bo) = (signed_in("steward"), joined("ann"), joined("bo"))
+    (flask, ann_id) = (list_item(steward, "Flask"), id_of(steward, "ann"))
+    for member in [copy ann, bo] { member.send(Server.claims.make(flask, "A dent")) }
+    seen = case_on(steward, flask)
+    expect ann.send(Server.decisions.cases()) fails e and e.kind is :forbidden
+    expect ann.send(Server.decisions.uphold(seen, ann_id)) fails e and e.kind is :forbidden
+
+    steward.send(Server.people.set_role(ann_id, :steward))
+    expect uphold_claim(ann, flask, "ann") fails e and e.message.contains("another steward")
+    expect reject_claim(ann, flask, "bo") fails e and e.message.contains("another steward")
+  })
+}
