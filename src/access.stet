@@ -1,7 +1,7 @@
 // Who may see and do what. Queries and mutations ask these functions, and don't test the user
 // themselves.
 import calls
-import server/backend { Staff, User }
+import server/backend { User }
 import server/private_rows { Private }
 import ./roles { Role }
 import ./state { Claim, ClaimStatus, Detail, Fate, Item, State }
@@ -23,7 +23,13 @@ pub fn viewer(user: User) -> Viewer {
   Viewer { id: user.id, is_steward: user.role >= Role.steward.rank() }
 }
 
-pub fn steward(staff: Staff) -> Viewer { viewer(User.of_staff(staff)) }
+pub fn steward(user: User) -> Viewer {
+  claim succeeds == (user.role >= Role.steward.rank())
+
+  who = viewer(user)
+  if not who.is_steward { fail calls.forbidden("That's only for the steward.") }
+  who
+}
 
 pub fn item(db: State, _viewer: Viewer, number: Int) -> Item {
   db.items.get(number) else fail calls.not_found("There's no item with that number.")

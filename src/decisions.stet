@@ -1,6 +1,6 @@
 // The steward compares each claim with the hidden detail, and returns the item or puts it back.
 import calls { Seen }
-import server/backend { Staff, Tx }
+import server/backend { Tx, User }
 import ./access { Viewer }
 import ./account
 import ./state { ClaimStatus, Kind, Outcome, State }
@@ -24,8 +24,8 @@ pub data Case {
 }
 
 // Every item in the cupboard that has been claimed, even if its claims are settled.
-export query cases(staff: Staff, db: State) -> List<Case> {
-  steward = access.steward(staff)
+export query cases(user: User, db: State) -> List<Case> {
+  steward = access.steward(user)
   db.in_cupboard()
     .map(number => case_for(db, steward, number))
     .filter(case => not case.statements.is_empty())
@@ -33,28 +33,28 @@ export query cases(staff: Staff, db: State) -> List<Case> {
 
 // Returns the item to this claimant, and rejects any other claims on it.
 export mutation uphold(
-  staff: Staff,
+  user: User,
   edit db: State,
   edit tx: Tx,
   seen: Seen<Case>,
   claimant_id: Text,
 ) {
   number = seen.value.number
-  decide(edit db, access.steward(staff), seen, claimant_id, was: :open, becomes: :upheld)
-  for key in db.claims.all_with_key(it => it.open_on, number).keys() {
-    _ = db.claims.update(key, rival => { rival.status = :rejected })
+  decide(edit db, access.steward(user), seen, claimant_id, was: :open, becomes: :upheld)
+  for (_, rival_id) in db.claims.all_with_key(it => it.open_on, number).keys() {
+    _ = db.claims.update((number, rival_id), rival => { rival.status = :rejected })
   }
 
   db.outcomes.insert(number, Outcome { at: tx.now, fate: :returned })
 }
 
-export mutation reject(staff: Staff, edit db: State, seen: Seen<Case>, claimant_id: Text) {
-  decide(edit db, access.steward(staff), seen, claimant_id, was: :open, becomes: :rejected)
+export mutation reject(user: User, edit db: State, seen: Seen<Case>, claimant_id: Text) {
+  decide(edit db, access.steward(user), seen, claimant_id, was: :open, becomes: :rejected)
 }
 
 // A member can't claim again after a rejection, so this is how the steward mends a wrong one.
-export mutation reopen(staff: Staff, edit db: State, seen: Seen<Case>, claimant_id: Text) {
-  decide(edit db, access.steward(staff), seen, claimant_id, was: :rejected, becomes: :open)
+export mutation reopen(user: User, edit db: State, seen: Seen<Case>, claimant_id: Text) {
+  decide(edit db, access.steward(user), seen, claimant_id, was: :rejected, becomes: :open)
 }
 
 fn decide(

@@ -1,7 +1,7 @@
 // The steward lists what's in the cupboard.
 import calls { Edit, Seen }
 import time
-import server/backend { Now, ServerZone, Staff }
+import server/backend { Now, ServerZone, User }
 import server/private_rows { Private }
 import ./access { Viewer }
 import ./state { Detail, Item, Kind, Place, State, Title }
@@ -10,35 +10,44 @@ import ./state { Detail, Item, Kind, Place, State, Title }
 pub data Listing { title: Title, kind: Kind, place: Place, found_on: time.Date, detail: Detail }
 
 // Returns the item's number, to write on its tag.
-export mutation add(_: Staff, now: Now, zone: ServerZone, edit db: State, listing: Listing) -> Int {
+export mutation add(
+  user: User,
+  now: Now,
+  zone: ServerZone,
+  edit db: State,
+  listing: Listing,
+) -> Int {
+  _ = access.steward(user)
   number = db.items.size() + 1
   if db.items.has(number) or db.outcomes.has(number) { panic("items are never deleted") }
   save(edit db, number, listing, today: zone.to_local(now).date)
   number
 }
 
-export query as_listed(staff: Staff, db: State, number: Int) -> Listing {
-  saved_listing(db, access.steward(staff), number)
+export query as_listed(user: User, db: State, number: Int) -> Listing {
+  saved_listing(db, access.steward(user), number)
 }
 
 export mutation update(
-  staff: Staff,
+  user: User,
   now: Now,
   zone: ServerZone,
   edit db: State,
   number: Int,
   change: Edit<Listing>,
 ) -> Listing {
+  steward = access.steward(user)
   access.check_in_cupboard(db, number)
-  edited = change.over(saved_listing(db, access.steward(staff), number))
+  edited = change.over(saved_listing(db, steward, number))
   save(edit db, number, edited, today: zone.to_local(now).date)
   edited
 }
 
 // Takes an item off the chart, as when it was listed by mistake or has gone to charity.
-export mutation remove(staff: Staff, now: Now, edit db: State, number: Int, seen: Seen<Listing>) {
+export mutation remove(user: User, now: Now, edit db: State, number: Int, seen: Seen<Listing>) {
+  steward = access.steward(user)
   access.check_in_cupboard(db, number)
-  seen.check_unchanged(saved_listing(db, access.steward(staff), number))
+  seen.check_unchanged(saved_listing(db, steward, number))
   if db.is_on_hold(number) {
     fail calls.invalid("Someone has claimed that item. Decide their claim first.")
   }

@@ -46,6 +46,13 @@ pub fn held_items_stay(before: State, after: State) -> Bool {
   })
 }
 
+pub fn returns_follow_claims(before: State, after: State) -> Bool {
+  after.outcomes.all_changes(before.outcomes, (number, _, outcome) => {
+    owners = after.claims.all().under(number).values().count(made => made.status is :upheld)
+    outcome?.fate != :returned or (owners == 1 and not after.is_on_hold(number))
+  })
+}
+
 pub fn results_are_final(before: State, after: State) -> Bool {
   after.outcomes.all_old_rows(before.outcomes, _ => false)
     and after.items.all_changes(before.items, (number, _, _) => not before.outcomes.has(number))

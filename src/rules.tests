@@ -97,3 +97,11 @@ test "a result is final" {
   expect not allows("ann", db => db.entries.remove((3, "ann")))
   expect not allows("ann", db => set_claim(edit db, 3, "ann", :open))
 }
+
+test "an item is only returned on a claim that's upheld" {
+  expect not allows("sue", db => set_fate(edit db, each(1, 2), :returned))
+  expect allows("sue", db => {
+    set_claim(edit db, 2, "bo", :upheld)
+    set_fate(edit db, 2, :returned)
+  })
+}

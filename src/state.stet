@@ -131,5 +131,10 @@ pub State is saved_state.Stored {
 
     is_final = tx.keeps_rule("a result is final", rules.results_are_final(before, after))
     proved require is_final
+
+    tx.guard_rule(
+      "an item is returned to just one claimant, and its other claims are settled",
+      rules.returns_follow_claims(before, after),
+    )
   }
 }
