@@ -32,3 +32,6 @@ The draw and the claims:
 - Several members may claim one item. A member may withdraw an open claim and make a new one, but can't claim again once they've been rejected, so nobody can guess their way to an item.
 - Returning an item to one claimant rejects the others. The steward can reopen a rejected claim while the item is still in the cupboard.
 - The steward can correct a listing, or take an item off the chart for good, while it's in the cupboard.
+- Items are drawn most wanted first, and then by number, so entering for something that few want doesn't cost a chance of something that many do.
+- An item that's on hold, or has no entrants, stays for the next draw with its entries. A season may have several draws. One that would give out nothing is refused.
+- A claim that arrives after its item has been drawn is refused.

@@ -41,6 +41,7 @@ pub fn check_in_cupboard(db: State, number: Int) {
 }
 
 table why_gone(fate: Fate) -> Literal {
+  :won(_)   => "That item has been won in a draw, and the result is final."
   :returned => "That item has gone back to its owner."
   :removed  => "That item has been taken off the chart."
 }

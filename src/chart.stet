@@ -5,13 +5,13 @@ import server/backend { Now, ServerZone, User }
 import ./access { Viewer }
 import ./account
 import ./entries
-import ./state { ClaimStatus, Kind, State }
+import ./state { ClaimStatus, Entrant, Kind, State }
 
-// One dot on the chart.
-pub data Dot { name: Text, is_me: Bool }
+// One entrant. For an item that has been drawn, `had_won` is as it stood at that item's turn.
+pub data Dot { name: Text, is_me: Bool, had_won: Bool, is_winner: Bool }
 
 // Only a steward and its claimants are told that an item is on hold.
-pub type Status = free | on_hold | returned | removed
+pub type Status = free | on_hold | won | returned | removed
 
 // One line of the chart.
 pub data Line {
@@ -66,12 +66,24 @@ pub fn line_for(db: State, viewer: Viewer, number: Int, now: Moment, zone: Serve
 fn status_of(db: State, viewer: Viewer, number: Int) -> Status {
   match db.outcomes.get(number)?.fate {
     none => if access.sees_hold(db, viewer, number) { :on_hold } else { :free }
+    some(:won(_)) => :won
     some(:returned) => :returned
     some(:removed) => :removed
   }
 }
 
 fn dots_for(db: State, viewer: Viewer, number: Int) -> List<Dot> {
+  if db.outcomes.get(number)?.fate is some(:won(win)) {
+    return win.entrants.map(
+      entrant => dot_for(db, viewer, entrant, is_winner: entrant.id == win.winner)
+    )
+  }
+
   entries.entrants(db, number)
-    .map(id => Dot { name: account.name_of(db, id), is_me: id == viewer.id })
+    .map(id => dot_for(db, viewer, Entrant { id, had_won: db.has_won(id) }, is_winner: false))
+}
+
+fn dot_for(db: State, viewer: Viewer, entrant: Entrant, is_winner: Bool) -> Dot {
+  Entrant { id, had_won } = entrant
+  Dot { name: account.name_of(db, id), is_me: id == viewer.id, had_won, is_winner }
 }

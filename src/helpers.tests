@@ -7,6 +7,8 @@ import ./decisions { Case }
 import ./items { Listing }
 import ./people { id_of }
 import ./state { Title }
+import ./entries
+import ./draws
 
 pub fn day(text: Str) -> time.Date { time.Date.parse(text) else panic("not a date") }
 
@@ -38,4 +40,19 @@ pub fn uphold_claim(steward: TestClient, number: Int, claimant: Str) {
 
 pub fn reject_claim(steward: TestClient, number: Int, claimant: Str) {
   steward.send(Server.decisions.reject(case_on(steward, number), id_of(steward, claimant)))
+}
+
+// Lists an item, and has these members enter for it.
+pub fn wanted_item(steward: TestClient, title: Title, entrants: [TestClient]) -> Int {
+  number = list_item(steward, title)
+  for member in entrants { member.send(Server.entries.enter(number)) }
+  number
+}
+
+pub fn run_draw(steward: TestClient, number: Int) {
+  steward.send(Server.draws.run(Seen.of(number)))
+}
+
+pub fn winner_of(member: TestClient, number: Int) -> Text? {
+  member.send(Server.chart.line(number)).dots.first_where(dot => dot.is_winner)?.name
 }

@@ -6,6 +6,7 @@ import ./account_mail
 import ./chart
 import ./claims
 import ./decisions
+import ./draws
 import ./entries
 import ./items
 import ./people
@@ -25,6 +26,7 @@ pub fn add(edit router: backend.Router) {
   chart.add_routes(edit router)
   claims.add_routes(edit router)
   decisions.add_routes(edit router)
+  draws.add_routes(edit router)
   entries.add_routes(edit router)
   items.add_routes(edit router)
   people.add_routes(edit router)

@@ -1,6 +1,7 @@
 // The rules that every change has to follow. Each compares the data before a change with the data
 // after it, and reads only the rows that changed. `State.rules` enforces them.
 import server/saved_state { Tx }
+import ./entries
 import ./roles { Role }
 import ./state { State }
 
@@ -14,6 +15,8 @@ pub fn stewards_work_is_hers(before: State, after: State, tx: Tx) -> Bool {
     and after.items.all_changes(before.items, (_, _, _) => is_steward)
     and after.details.all_changes(before.details, (_, _, _) => is_steward)
     and after.outcomes.all_changes(before.outcomes, (_, _, _) => is_steward)
+    and after.draws.all_changes(before.draws, (_, _, _) => is_steward)
+    and (is_steward or after.season == before.season)
 }
 
 pub fn entries_are_own(before: State, after: State, tx: Tx) -> Bool {
@@ -55,7 +58,19 @@ pub fn returns_follow_claims(before: State, after: State) -> Bool {
 
 pub fn results_are_final(before: State, after: State) -> Bool {
   after.outcomes.all_old_rows(before.outcomes, _ => false)
+    and after.draws.all_old_rows(before.draws, _ => false)
     and after.items.all_changes(before.items, (number, _, _) => not before.outcomes.has(number))
     and after.entries.all_changes(before.entries, (key, _, _) => not before.outcomes.has(key.0))
     and after.claims.all_changes(before.claims, (key, _, _) => not before.outcomes.has(key.0))
+}
+
+// The lottery is proved fair on the lists that it's given. This checks that they were the real
+// ones.
+pub fn winners_are_fair(before: State, after: State) -> Bool {
+  after.outcomes.all_changes(before.outcomes, (number, _, outcome) => {
+    some(:won(win)) = outcome?.fate else return true
+    entrants = entries.entrants(before, number)
+    entrants.has(win.winner)
+      and (not before.has_won(win.winner) or entrants.all(id => after.has_won(id)))
+  })
 }

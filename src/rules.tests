@@ -2,7 +2,7 @@
 // rule were weakened or removed.
 import time
 import server/private_rows { Private }
-import ./state { Claim, ClaimStatus, Detail, Fate, Item, Outcome, Person }
+import ./state { Claim, ClaimStatus, Detail, Draw, Fate, Item, Outcome, Person, Win }
 
 const long_ago = Moment.epoch()
 
@@ -10,19 +10,32 @@ fn flask() -> Item {
   Item { title: "Flask", kind: :flask, place: "Dock", found_on: time.date(long_ago) }
 }
 
-// Ann has entered for items 1 to 4. Bo has claimed item 2, item 3 has gone, and Sue has claimed 4.
+// Ann has entered for items 1 to 5, and has won item 3. Bo has claimed item 2, Sue has claimed
+// item 4, and Cy has entered for item 5.
 fn cupboard() -> State {
   var db = State {}
-  for number in 1..=4 {
+  for number in 1..=5 {
     db.items.insert(number, flask())
     db.entries.insert((number, "ann"), long_ago)
   }
 
   set_claim(edit db, 2, "bo", :open)
-  set_fate(edit db, 3, :removed)
+  db.entries.insert((5, "cy"), long_ago)
+  for id in ["ann", "cy"] { db.people.insert(id, Person { name: "Someone" }) }
+  db.draws.insert(1, Draw {
+    season: "Spring",
+    at: long_ago,
+    run_by: "sue",
+    drawn: [3],
+    held_over: [],
+  })
+
+  set_fate(edit db, 3, won_by("ann"))
   set_claim(edit db, 4, "sue", :open)
   db
 }
+
+fn won_by(winner: Text) -> Fate { :won(Win { season: 1, draw: 1, winner, entrants: [] }) }
 
 fn set_fate(edit db: State, number: Int, fate: Fate) {
   db.outcomes.put(number, Outcome { at: long_ago, fate })
@@ -92,6 +105,7 @@ test "only a steward takes an item out of the cupboard, and not while it has an 
 
 test "a result is final" {
   expect not allows("sue", db => db.outcomes.remove(3))
+  expect not allows("sue", db => db.draws.remove(1))
   expect not allows("sue", db => set_fate(edit db, 3, :returned))
   expect not allows("sue", db => db.items.put(3, Item { ..flask(), title: "Mug" }))
   expect not allows("ann", db => db.entries.remove((3, "ann")))
@@ -104,4 +118,18 @@ test "an item is only returned on a claim that's upheld" {
     set_claim(edit db, 2, "bo", :upheld)
     set_fate(edit db, 2, :returned)
   })
+}
+
+test "an item with an open claim isn't drawn, even by a change that also rejects the claim" {
+  expect allows("sue", db => set_fate(edit db, 1, won_by("ann")))
+  expect not allows("sue", db => set_fate(edit db, 2, won_by("ann")))
+  expect not allows("sue", db => {
+    set_claim(edit db, 2, "bo", :rejected)
+    set_fate(edit db, 2, won_by("ann"))
+  })
+}
+
+test "a winner has entered, and no past winner beats someone who has nothing" {
+  expect allows("sue", db => set_fate(edit db, 5, won_by("cy")))
+  expect not allows("sue", db => set_fate(edit db, 5, won_by(each("ann", "bo"))))
 }

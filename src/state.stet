@@ -42,11 +42,39 @@ pub ClaimIndexes is store.Indexes<(Int, Text), Claim> {
   }
 }
 
+pub data Entrant { id: Text, had_won: Bool }
+
+// A win keeps the entrants as they stood when the item's turn came, so anyone can check it later.
+pub data Win { season: Int, draw: Int, winner: Text, entrants: List<Entrant> }
+
 // Whom an item was returned to is left out, since that's in their claim, and is private.
-pub type Fate = returned | removed
+pub type Fate = won(Win) | returned | removed
 
 // How an item left the cupboard.
 pub data Outcome { at: Moment, fate: Fate }
+
+pub data OutcomeIndexes { won_by: store.Index<(Int, Text)> }  // by season and winner
+
+pub OutcomeIndexes is store.Indexes<Int, Outcome> {
+  fn add_keys(edit self, _number: Int, outcome: Outcome) {
+    if outcome.fate is :won(win) { @won_by.add((win.season, win.winner)) }
+  }
+}
+
+pub type SeasonName = Text
+  where not it.is_blank() and it.char_count() <= 30, "Name the season, in up to 30 characters."
+
+pub data Season { number: Int, name: SeasonName }
+
+// `drawn` has the items in the order of their turns. Those `held_over` had entrants, but were on
+// hold.
+pub data Draw {
+  season: SeasonName,
+  at: Moment,
+  run_by: Text,
+  drawn: List<Int>,
+  held_over: List<Int>,
+}
 
 // The owner of each hidden detail. No account has this id.
 pub const the_stewards = "stewards"
@@ -62,7 +90,11 @@ pub type State {
   // By item and claimant. Queries get these from access.stet.
   pub claims: store.Table<(Int, Text), Claim, store.InMemory, ClaimIndexes> = store.Table(),
 
-  pub outcomes: store.Table<Int, Outcome> = store.Table(),  // by item
+  // By item.
+  pub outcomes: store.Table<Int, Outcome, store.InMemory, OutcomeIndexes> = store.Table(),
+
+  pub draws: store.Table<Int, Draw> = store.Table(),  // by number, from 1
+  pub season: Season = Season { number: 1, name: "Opening season" },
 }
 
 pub State is store.Tables
@@ -74,6 +106,14 @@ pub fn State.in_cupboard(self) -> List<Int> {
 
 pub fn State.is_on_hold(self, number: Int) -> Bool {
   @claims.count_by(it => it.open_on, number) > 0
+}
+
+pub fn State.has_won(self, id: Text) -> Bool {
+  @outcomes.count_by(it => it.won_by, (@season.number, id)) > 0
+}
+
+pub fn State.winners_this_season(self) -> List<Text> {
+  @people.all().keys().filter(id => @has_won(id))
 }
 
 pub const database = saved_state.Database<State>.new()
@@ -97,7 +137,16 @@ pub State is saved_state.Stored {
   // also has the prover show that no mutation, job or sign-up can break that rule.
   fn rules(before: State, after: State, edit tx: saved_state.Tx) {
     // A new table won't compile until it's listed here. Give it a rule.
-    State { people: _, items: _, details: _, entries: _, claims: _, outcomes: _ } = after
+    State {
+      people: _,
+      items: _,
+      details: _,
+      entries: _,
+      claims: _,
+      outcomes: _,
+      draws: _,
+      season: _,
+    } = after
 
     by_steward = tx.keeps_rule(
       "only a steward runs the cupboard",
@@ -131,6 +180,11 @@ pub State is saved_state.Stored {
 
     is_final = tx.keeps_rule("a result is final", rules.results_are_final(before, after))
     proved require is_final
+
+    tx.guard_rule(
+      "a winner has entered, and no past winner beats someone who has nothing",
+      rules.winners_are_fair(before, after),
+    )
 
     tx.guard_rule(
       "an item is returned to just one claimant, and its other claims are settled",

@@ -1,0 +1,99 @@
+import tasks
+import server/scenarios { kill, start }
+import ./account { joined, signed_in }
+import ./claims
+import ./helpers {
+  list_item, reject_claim, run_draw, status_of, uphold_claim, wanted_item, winner_of,
+}
+import ./main { play }
+import ./people { id_of }
+
+with scenarios
+
+test "a draw gives out what's free and wanted, and a later one what has been put back" {
+  play(() => {
+    (steward, ann, bo) = (signed_in("steward"), joined("ann"), joined("bo"))
+    (flask, cap) =
+      (wanted_item(steward, "Flask", [copy ann]), wanted_item(steward, "Cap", [copy ann]))
+    sock = list_item(steward, "Sock")
+    bo.send(Server.claims.make(cap, "Blue tape"))
+    run_draw(steward, 1)
+    expect [flask, cap, sock].map(item => status_of(steward, item).name)
+      == ["won", "on_hold", "free"]
+
+    reject_claim(steward, cap, "bo")
+    run_draw(steward, 2)
+    expect winner_of(bo, flask) == "ann" and winner_of(bo, cap) == "ann"
+  })
+}
+
+test "when a claim races the draw, it either holds the item or is refused" {
+  play(() => {
+    simulate(only: [], () => {
+      (steward, ann, bo) = (signed_in("steward"), joined("ann"), joined("bo"))
+      flask = wanted_item(steward, "Flask", [ann])
+      racers = [
+        (copy bo, Server.claims.make(flask, "A dent")),
+        (copy steward, Server.draws.run(Seen.of(1))),
+      ]
+      replies = tasks.map_index(2, i => racers[i].0.post_call(racers[i].1))
+      if replies[0].status() == 200 {
+        expect status_of(bo, flask) is :on_hold and replies[1].contains("nothing to draw")
+      } else {
+        expect winner_of(bo, flask) == "ann" and replies[0].contains("has been won")
+      }
+    })
+  })
+}
+
+test "nobody can redraw a result, even after a restart" {
+  play(() => {
+    (steward, ann) = (signed_in("steward"), joined("ann"))
+    flask = wanted_item(steward, "Flask", [copy ann, joined("bo"), joined("cy")])
+    expect run_draw(ann, 1) fails e and e.message == "That's only for the steward."
+    run_draw(steward, 1)
+    winner = winner_of(ann, flask)
+    kill()
+    start([])
+    expect run_draw(steward, 1) fails e and e.message.starts_with("That draw has just been run.")
+    expect run_draw(steward, 2) fails e and e.message.starts_with("There's nothing to draw")
+    expect ann.send(Server.entries.withdraw(flask)) fails e and e.message.contains("has been won")
+    expect winner is not none and winner_of(ann, flask) == winner
+  })
+}
+
+test "a draw is saved whole and once, even if the server crashes or its disk fails" {
+  play(() => {
+    (steward, members) = (signed_in("steward"), [joined("ann"), joined("bo")])
+    items = [wanted_item(steward, "Flask", members), wanted_item(steward, "Cap", members)]
+    same_call = steward.with_header("idempotency-key", "the-draw")
+    _ = simulate(() => same_call.post_call(Server.draws.run(Seen.of(1))))
+    run_draw(same_call, 1)
+    expect items.filter_map(item => winner_of(steward, item)).sorted() == ["ann", "bo"]
+  })
+}
+
+test "a win in an earlier draw counts against someone, and getting their own back doesn't" {
+  play(() => {
+    (steward, ann) = (signed_in("steward"), joined("ann"))
+    others = ["bo", "cy", "di", "ed"].map(name => joined(name))
+    for member in others { _ = wanted_item(steward, "Sock", [copy member]) }
+    flask = list_item(steward, "Flask")
+    ann.send(Server.claims.make(flask, "A dent"))
+    uphold_claim(steward, flask, "ann")
+    run_draw(steward, 1)
+
+    jacket = wanted_item(steward, "Jacket", others + [ann])
+    run_draw(steward, 2)
+    expect winner_of(steward, jacket) == "ann"
+  })
+}
+
+test "someone who has left the club can't win" {
+  play(() => {
+    steward = signed_in("steward")
+    _ = wanted_item(steward, "Flask", [joined("ann")])
+    steward.send(Server.people.set_disabled(id_of(steward, "ann"), true))
+    expect run_draw(steward, 1) fails e and e.message.starts_with("There's nothing to draw")
+  })
+}
