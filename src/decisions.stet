@@ -41,10 +41,7 @@ export mutation uphold(
 ) {
   number = seen.value.number
   decide(edit db, access.steward(user), seen, claimant_id, was: :open, becomes: :upheld)
-  for (_, rival_id) in db.claims.all_with_key(it => it.open_on, number).keys() {
-    _ = db.claims.update((number, rival_id), rival => { rival.status = :rejected })
-  }
-
+  reject_open_claims(edit db.claims, number)
   db.outcomes.insert(number, Outcome { at: tx.now, fate: :returned })
 }
 
@@ -74,6 +71,21 @@ fn decide(
   if decided.status != was { fail calls.invalid("That claim is {decided.status.name}.") }
   decided.status = becomes
   db.claims.put((number, claimant_id), decided)
+}
+
+fn reject_open_claims(edit claims: state.Claims, number: Int) {
+  claim every key: (Int, Text) {
+    identical(claims.row(key), (old claims).row(key))
+      or (key.0 == number
+        and (old claims).row(key)?.status == :open
+        and claims.row(key)?.status == :rejected)
+  }
+
+  for (_, claimant_id) in claims.all().under(number).keys() {
+    if claims.get((number, claimant_id)) is some(made) and made.status is :open {
+      claims.put((number, claimant_id), state.Claim { ..made, status: :rejected })
+    }
+  }
 }
 
 fn case_for(db: State, steward: Viewer, number: Int) -> Case {

@@ -23,13 +23,13 @@ Drawing is backend.Change {
     number = db.draws.size() + 1
     @seen_number.check_unchanged(number, message: "That draw has just been run. See the results.")
 
-    lots = lottery.running_order(free_lots(db))
+    lots = lots_to_draw(db)
     if lots.is_empty() {
       fail calls.invalid("There's nothing to draw, since no free item has an entrant.")
     }
 
     winners = lottery.draw(lots, db.winners_this_season(), @seed)
-    for i, lot in lots { award(edit db, lot, winners[i], draw: number, at: tx.now) }
+    award(edit db, lots, winners, draw: number, at: tx.now)
 
     db.draws.insert(number, Draw {
       season: db.season.name,
@@ -41,7 +41,7 @@ Drawing is backend.Change {
   }
 }
 
-fn free_lots(db: State) -> List<Lot> {
+fn lots_to_draw(db: State) -> List<Lot> {
   claim every lot in result { not db.is_on_hold(lot.number) }
 
   var lots = List<Lot>()
@@ -50,11 +50,20 @@ fn free_lots(db: State) -> List<Lot> {
     if not db.is_on_hold(number) and not entrants.is_empty() { lots.push(Lot { number, entrants }) }
   }
 
-  lots
+  lottery.running_order(lots)
 }
 
-fn award(edit db: State, lot: Lot, winner: Text, draw: Int, at: Moment) {
-  entrants = lot.entrants.map(id => Entrant { id, had_won: db.has_won(id) })
-  win = Win { season: db.season.number, draw, winner, entrants }
-  db.outcomes.insert(lot.number, Outcome { at, fate: :won(win) })
+fn award(edit db: State, lots: [Lot], winners: [Text], draw: Int, at: Moment) {
+  proved require every lot in lots { not db.is_on_hold(lot.number) }
+  claim identical(db, State { ..old db, outcomes: db.outcomes })
+  claim every number: Int {
+    identical(db.outcomes.row(number), (old db.outcomes).row(number))
+      or ((old db.outcomes).row(number) is none and not (old db).is_on_hold(number))
+  }
+
+  for i, lot in lots {
+    entrants = lot.entrants.map(id => Entrant { id, had_won: db.has_won(id) })
+    win = Win { season: db.season.number, draw, winner: winners[i], entrants }
+    db.outcomes.insert(lot.number, Outcome { at, fate: :won(win) })
+  }
 }

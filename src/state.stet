@@ -33,6 +33,8 @@ pub type ClaimStatus = open | upheld | rejected | withdrawn
 
 pub data Claim { description: Private<Detail>, made_at: Moment, status: ClaimStatus }
 
+pub type Claims = store.Table<(Int, Text), Claim, store.InMemory, ClaimIndexes>
+
 pub data ClaimIndexes { open_on: store.Index<Int>, claimant: store.Index<Text> }
 
 pub ClaimIndexes is store.Indexes<(Int, Text), Claim> {
@@ -88,7 +90,7 @@ pub type State {
   pub entries: store.Table<(Int, Text), Moment> = store.Table(),
 
   // By item and claimant. Queries get these from access.stet.
-  pub claims: store.Table<(Int, Text), Claim, store.InMemory, ClaimIndexes> = store.Table(),
+  pub claims: Claims = store.Table(),
 
   // By item.
   pub outcomes: store.Table<Int, Outcome, store.InMemory, OutcomeIndexes> = store.Table(),
