@@ -35,3 +35,4 @@ The draw and the claims:
 - Items are drawn most wanted first, and then by number, so entering for something that few want doesn't cost a chance of something that many do.
 - An item that's on hold, or has no entrants, stays for the next draw with its entries. A season may have several draws. One that would give out nothing is refused.
 - A claim that arrives after its item has been drawn is refused.
+- The sample can only be loaded before anything has been listed. Its members have no accounts, and its results are as final as any others, so try it in a data folder of its own.

@@ -94,7 +94,10 @@ fn set_up_users(name: Str) -> Customer {
   Customer {
     people: [user],
     staff: [steward],  // She may see every user's data.
-    staff_only: ["/_calls/people/*", "/_calls/items/*", "/_calls/decisions/*", "/_calls/draws/*"],
+    staff_only: [
+      "/_calls/people/*", "/_calls/items/*", "/_calls/decisions/*", "/_calls/draws/*",
+      "/_calls/sample/*",
+    ],
     refused: [
       (signed_out, "/_calls/account/me"),
       (newcomer, only_for_members),

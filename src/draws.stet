@@ -20,7 +20,7 @@ Drawing is backend.Change {
   // after it, and is told that the item has been won.
   fn save(self, user: User, edit db: State, edit tx: Tx) {
     steward = access.steward(user)
-    number = db.draws.size() + 1
+    number = db.next_draw()
     @seen_number.check_unchanged(number, message: "That draw has just been run. See the results.")
 
     lots = lots_to_draw(db)

@@ -18,9 +18,13 @@ export mutation add(
   listing: Listing,
 ) -> Int {
   _ = access.steward(user)
+  add_to_cupboard(edit db, listing, today: zone.to_local(now).date)
+}
+
+pub fn add_to_cupboard(edit db: State, listing: Listing, today: time.Date) -> Int {
   number = db.items.size() + 1
   if db.items.has(number) or db.outcomes.has(number) { panic("items are never deleted") }
-  save(edit db, number, listing, today: zone.to_local(now).date)
+  save(edit db, number, listing, today)
   number
 }
 

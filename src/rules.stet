@@ -7,6 +7,11 @@ import ./state { State }
 
 fn is_by_steward(tx: Tx) -> Bool { tx.role >= Role.steward.rank() }
 
+// People act only for themselves, except that the steward fills in the sample's invented members.
+fn acts_for(before: State, tx: Tx, id: Str) -> Bool {
+  id == tx.user_id or (state.is_invented(id) and is_by_steward(tx) and before.is_unused())
+}
+
 // ## Who may change what
 
 pub fn stewards_work_is_hers(before: State, after: State, tx: Tx) -> Bool {
@@ -20,12 +25,12 @@ pub fn stewards_work_is_hers(before: State, after: State, tx: Tx) -> Bool {
 }
 
 pub fn entries_are_own(before: State, after: State, tx: Tx) -> Bool {
-  after.entries.all_changes(before.entries, (key, _, _) => key.1 == tx.user_id)
+  after.entries.all_changes(before.entries, (key, _, _) => acts_for(before, tx, key.1))
 }
 
 pub fn claims_move_in_order(before: State, after: State, tx: Tx) -> Bool {
   after.claims.all_changes(before.claims, (key, old_claim, new_claim) => {
-    is_claimant = key.1 == tx.user_id
+    is_claimant = acts_for(before, tx, key.1)
     match (old_claim?.status, new_claim?.status) {
       (none | some(:withdrawn), some(:open)) | (some(:open), some(:withdrawn)) => is_claimant
       (some(:open), some(:upheld | :rejected)) | (some(:rejected), some(:open)) =>

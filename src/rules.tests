@@ -71,6 +71,7 @@ test "only a steward lists or changes an item" {
 test "only a member makes or withdraws their entry" {
   expect allows("ann", db => db.entries.remove((1, "ann")))
   expect allows("bo", db => db.entries.put((1, "bo"), long_ago))
+  expect not allows("sue", db => db.entries.put((1, "sample-tom"), long_ago))
   expect not allows(each("bo", "sue"), db => db.entries.remove((1, "ann")))
   expect not allows(each("ann", "sue"), db => db.entries.put((1, "bo"), long_ago))
 }

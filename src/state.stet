@@ -14,6 +14,11 @@ pub type UserName = Text
 // Show a name to other members, and never an email address.
 pub data Person { name: UserName, has_left: Bool = false }
 
+// The sample's members have ids that begin with this, and have no accounts.
+pub const invented_prefix = "sample-"
+
+pub fn is_invented(id: Str) -> Bool { id.starts_with(invented_prefix) }
+
 pub type Title = Text
   where not it.is_blank() and it.char_count() <= 60, "Say what it is, in up to 60 characters."
 
@@ -117,6 +122,10 @@ pub fn State.has_won(self, id: Text) -> Bool {
 pub fn State.winners_this_season(self) -> List<Text> {
   @people.all().keys().filter(id => @has_won(id))
 }
+
+pub fn State.next_draw(self) -> Int { @draws.size() + 1 }
+
+pub fn State.is_unused(self) -> Bool { @items.size() == 0 }
 
 pub const database = saved_state.Database<State>.new()
 

@@ -1,0 +1,27 @@
+import server/scenarios
+import ./account { joined, signed_in }
+import ./chart
+import ./helpers { list_item, run_draw }
+import ./main { play }
+
+with scenarios
+
+test "the sample has twelve items, and a draw takes all but the claimed and the unwanted" {
+  play(() => {
+    steward = signed_in("steward")
+    steward.send(Server.sample.load())
+    expect steward.send(Server.chart.lines()).size == 12
+    run_draw(steward, 1)
+    expect steward.send(Server.chart.lines()).map(line => line.title)
+      == ["Green steel flask", "Mirrored sunglasses", "Rubber boots, size 6"]
+  })
+}
+
+test "only the steward loads the sample, and never among real items" {
+  play(() => {
+    steward = signed_in("steward")
+    expect joined("ann").send(Server.sample.load()) fails e and e.kind is :forbidden
+    _ = list_item(steward, "Flask")
+    expect steward.send(Server.sample.load()) fails e and e.message.contains("never been used")
+  })
+}
