@@ -1,5 +1,6 @@
 // What the scenes share. A scene starts on Monday 2027-03-01.
 import calls { Seen }
+import test_tabs { BrowserTab, css }
 import time
 import server/scenarios { TestClient }
 import ./chart
@@ -56,3 +57,5 @@ pub fn run_draw(steward: TestClient, number: Int) {
 pub fn winner_of(member: TestClient, number: Int) -> Text? {
   member.send(Server.chart.line(number)).dots.first_where(dot => dot.is_winner)?.name
 }
+
+pub fn texts(tab: BrowserTab, selector: Str) -> List<Text> { tab.texts(css(selector)) }

@@ -1,4 +1,3 @@
-import test_tabs { css }
 import server/scenarios { kill, start }
 import ./account { joined, signed_in }
 import ./helpers { list_item, listing }
@@ -7,13 +6,6 @@ import ./claims
 import ./chart
 
 with scenarios
-
-test "the steward lists an item, and a member sees it" with test_tabs {
-  play(() => {
-    expect list_item(signed_in("steward"), "Flask") == 1
-    expect joined("ann").open_tab("/").texts(css("li")) == ["Flask"]
-  })
-}
 
 test "a member can't list or edit an item, or read its hidden detail" {
   play(() => {

@@ -36,7 +36,8 @@ fn id_of(rower: Rower) -> Text {
 
 fn add_entries(edit entries: store.Table<(Int, Text), Moment>, finds: [Find], at: Moment) {
   claim every key: (Int, Text) {
-    is_invented(key.1) or entries.row(key) == (old entries).row(key)
+    entries.row(key) == (old entries).row(key)
+      or (is_invented(key.1) and (old entries).row(key) is none)
   }
 
   for i, find in finds {

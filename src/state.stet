@@ -125,7 +125,7 @@ pub fn State.winners_this_season(self) -> List<Text> {
 
 pub fn State.next_draw(self) -> Int { @draws.size() + 1 }
 
-pub fn State.is_unused(self) -> Bool { @items.size() == 0 }
+pub fn State.is_unused(self) -> Bool { @items.size() == 0 and @outcomes.size() == 0 }
 
 pub const database = saved_state.Database<State>.new()
 

@@ -1,11 +1,99 @@
-// The first screen, which has everything that's in the cupboard.
-import ../../src/chart
+// The front page, which charts everything that's in the cupboard.
+import extra/data_table { Column, column }
+import ../../src/account
+import ../../src/chart { Line }
+import ../../src/sample
+import ./answers { AnswerButtons, ClaimDialog }
 import ./layout { Paper }
+import ./marks { DaysBar, Dots, ItemName, Key }
 
 view ChartScreen() at "/" in Paper {
-  live listed = await Server.chart.lines()
+  live lines = await Server.chart.lines()
+  var claiming: Line? = none
 
-  <ul class="list">
-    for i, item in @listed key i { <li>{item.title}</li> }
-  </ul>
+  <div class="spread">
+    <div class="stack">
+      <Headline lines={@lines}/>
+      if not @lines.is_empty() {
+        <Chart lines={@lines} on.claiming={@claiming = value}/>
+      }
+    </div>
+    <aside><HouseRules/></aside>
+  </div>
+  if @claiming is some(line) { <ClaimDialog line={line} on.close={@claiming = none}/> }
+}
+
+view Headline(lines: [Line]) {
+  live entry_count = lines.sum(line => line.entrant_count)
+
+  <hgroup>
+    if lines.max_by(line => line.days_unclaimed) is some(oldest) {
+      <h1>
+        "{lines.size.with_noun("item", "items")} in the cupboard, {@entry_count.with_noun("entry", "entries")} in the hat"
+      </h1>
+      <p>
+        if lines.max_by(line => (line.entrant_count, -line.number)) is some(favorite)
+            and @entry_count > 0 {
+          "Most wanted: {favorite.title}. "
+        }
+        "Longest wait: {oldest.title}, at {oldest.days_unclaimed.with_noun("day", "days")}."
+      </p>
+    } else {
+      <h1>"The cupboard is bare"</h1>
+      <p>"Whatever the steward lists next will be charted here."</p>
+    }
+  </hgroup>
+}
+
+fn columns_for(lines: [Line]) -> List<Column> {
+  var columns: List<Column> = [
+    column("number", "Item", cell_class: "wrap", also_shows: ["title", "place"]),
+    column("days_unclaimed", "Days unclaimed", searchable: false),
+    column("entrant_count", "Entrants", searchable: false),
+  ]
+
+  // A steward has no answers to give.
+  if lines.any(line => line.may_enter or line.has_entered or line.own_claim is not none) {
+    columns.push(column("answer", "Your answer", has_data: false))
+  }
+
+  columns
+}
+
+view Chart(lines: List<Line>, on.claiming: Line) {
+  live columns = columns_for(lines)
+  live table = data_table.table(lines, line => "{line.number}", @columns, default_sort: "number")
+  live scale = marks.scale_for(lines)
+
+  <data_table.Search table={@table} label="Lost something?"/>
+  <data_table.Table table={@table} label="The cupboard" class="chart">
+    view cell(line, field) {
+      match field {
+        "number" => <ItemName line={line}/>
+        "days_unclaimed" => <DaysBar days={line.days_unclaimed} scale={@scale}/>
+        "entrant_count" => <Dots dots={line.dots}/>
+        else => <AnswerButtons line={line} on.claiming={on.claiming(line)}/>
+      }
+    }
+  </data_table.Table>
+  if lines.size > 25 { <data_table.Footer table={@table}/> }
+  <Key/>
+}
+
+view HouseRules() {
+  <section>
+    <h2>"How it works"</h2>
+    <p>
+      <b>"“I'd like it” "</b>
+      "puts your name in the hat for that item. Enter for as many as you please."
+    </p>
+    <p>
+      <b>"“That's mine” "</b>
+      "takes the item out of the draw until the steward has compared your description with a detail that she's kept back. Nobody else is told."
+    </p>
+    <p>
+      <b>"The draw "</b>
+      "takes the most wanted item first. Each goes at random to an entrant who has won nothing this season, or to any of its entrants if they've all won. Results are final."
+    </p>
+  </section>
 }

@@ -1,6 +1,9 @@
 // What the screens share.
+import router
 import widgets/dialog
 import widgets/toasts
+import widgets/tooltips
+import ../../src/account
 import ./sign_in { SignInAgain }
 
 // Goes around every screen.
@@ -8,23 +11,51 @@ pub view Layout(children: view()) {
   <title>"The Unclaimed Property Draw"</title>
   if Server.session_ended { <SignInAgain/> }
 
-  // Put any header in here too. An invisible screen keeps its typing and its scroll position.
-  <div class.signed-out={Server.session_ended}>
-    <main class="flow narrow">children()</main>
+  // An invisible screen keeps its typing and its scroll position.
+  <div class="sheet-of-news" class.signed-out={Server.session_ended}>
+    <header class="masthead">
+      <p>"The rowing club's record of things left behind"</p>
+      <a href="/">"The Unclaimed Property Draw"</a>
+    </header>
+    children()
   </div>
 
   // The last title wins, and the screen's may be private.
   if Server.session_ended { <title>"Sign in again"</title> }
 }
 
+// Goes around the screens that a visitor can see.
+pub view Doorstep(children: view()) in Layout {
+  <main class="flow narrow">children()</main>
+}
+
 // Goes around the screens that need an account.
 pub view Paper(children: view()) in Layout {
+  live me = await Server.account.me()
+
+  // Shows what the rest of the club has done meanwhile.
   task live { await Server.follow_changes() }
 
-  <button on.click={Server.sign_out("/")}>"Sign out"</button>
-  children()
+  <div class="folio">
+    <nav aria-label="Sections">
+      <a href="/" aria-current={current_if("")}>"The chart"</a>
+      if @me.role is :steward {
+        <a href="/people" aria-current={current_if("people")}>"People"</a>
+      }
+    </nav>
+    <div class="reader">
+      <a href="/account">{@me.name}</a>
+      <button class="link" on.click={Server.sign_out("/")}>"Sign out"</button>
+    </div>
+  </div>
+  <main class="page">children()</main>
   <dialog.ConfirmDialog/>
   <toasts.ToastList/>
+  <tooltips.Tooltips/>
+}
+
+fn current_if(section: Str) -> Literal? {
+  if (router.segments().first() else "") == section { "page" } else { none }
 }
 
 // An input and its label. If what's typed is refused, Stet puts the reason after the label, inside

@@ -1,0 +1,70 @@
+// What the charts are drawn with: a name for each item, a bar for its days, and a dot per entrant.
+import icons { Icon }
+import locale
+import ../../src/chart { Dot, Line }
+import ./kinds
+
+pub view ItemName(line: Line) {
+  <div class="item">
+    <Icon name={kinds.picture(line.kind)}/>
+    <div>
+      <span class="title">{line.title}</span>
+      <small>
+        "No. {line.number} · {line.place}"
+        if line.status is :on_hold { <b class="stamp">"On hold"</b> }
+      </small>
+    </div>
+  </div>
+}
+
+const days_per_tick = 30
+
+// Returns how many days a full bar stands for. That's a whole number of ticks.
+pub fn scale_for(lines: [Line]) -> Int {
+  longest = lines.map(line => line.days_unclaimed).max() else 0
+  max(1, longest.ceil_div(days_per_tick)) * days_per_tick
+}
+
+pub view DaysBar(days: Int, scale: Int) {
+  <div class="days">
+    <span class="figure">"{days}"</span>
+    <span class="track" style.background-size="{percent(days_per_tick, scale)}%">
+      <span class="bar" style.width="{percent(days, scale)}%"></span>
+    </span>
+  </div>
+}
+
+fn percent(part: Int, whole: Int) -> F64 { (1000.0 * F64(part) / F64(whole)).round() / 10.0 }
+
+pub view Dots(dots: [Dot]) {
+  if dots.is_empty() {
+    <span class="nobody">"No takers"</span>
+  } else {
+    <div class="entrants">
+      <span class="figure">"{dots.size}"</span>
+      <span class="dots" role="img" aria-label={locale.list(dots.map(dot => dot.name))}>
+        for i, dot in dots key i { <Mark dot={dot} data-tip={dot.name}/> }
+      </span>
+    </div>
+  }
+}
+
+pub view Mark(dot: Dot, ...i) {
+  <i
+    class="dot"
+    class.had-won={dot.had_won}
+    class.me={dot.is_me}
+    class.winner={dot.is_winner}
+    ...
+  ></i>
+}
+
+pub view Key(has_winners: Bool = false) {
+  <ul class="key" aria-label="Key">
+    if has_winners { <li><i class="dot winner"></i>"Winner"</li> }
+    <li><i class="dot"></i>"Entrant, with no win yet"</li>
+    <li><i class="dot had-won"></i>"Already a winner this season"</li>
+    <li><i class="dot me"></i>"You"</li>
+    <li><i class="bar"></i>"Days unclaimed, with a tick every {days_per_tick}"</li>
+  </ul>
+}

@@ -1,0 +1,86 @@
+import test_tabs { css }
+import server/scenarios { becomes_true, wait }
+import ./account { joined, signed_in }
+import ./claims
+import ./helpers { entrant_names, list_item, run_draw, texts, wanted_item }
+import ./main { play }
+
+with scenarios, test_tabs
+
+test "the chart has a bar for each item's days, and a dot for each entrant" {
+  play(() => {
+    (steward, ann, bo, cy) = (signed_in("steward"), joined("ann"), joined("bo"), joined("cy"))
+    tab = ann.open_tab("/")
+    expect texts(tab, "h1") == ["The cupboard is bare"]
+    _ = wanted_item(steward, "Sock", [copy bo])
+    run_draw(steward, 1)
+    _ = list_item(steward, "Cap", found_on: "2027-01-15")
+    _ = wanted_item(steward, "Flask", [bo, ann, cy])
+
+    tab.reload()
+    expect texts(tab, "hgroup > *") == [
+      "2 items in the cupboard, 3 entries in the hat",
+      "Most wanted: Flask. Longest wait: Cap, at 45 days.",
+    ]
+    expect texts(tab, ".chart .title") == ["Cap", "Flask"]
+    expect texts(tab, ".days") == ["45", "10"]
+
+    // A full bar is 60 days here, so it has two ticks.
+    expect tab.count(css(`.days .bar[style*="75%"]`)) == 1
+    expect tab.count(css(`.days .bar[style*="16.7%"]`)) == 1
+    expect tab.count(css(`.track[style*="50%"]`)) == 2
+
+    expect texts(tab, ".nobody, .entrants") == ["No takers", "3"]
+      and tab.count(css(".dots .dot")) == 3
+    expect tab.attribute(css(".dots .had-won"), "data-tip") == "bo"
+    expect tab.attribute(css(".dots .me"), "data-tip") == "ann"
+
+    tab.type("Lost something?", "flask")
+    expect becomes_true(2s, () => texts(tab, ".chart .title") == ["Flask"])
+  })
+}
+
+test "a member enters once whatever the network does, and then withdraws" {
+  play(() => {
+    (ann, flask) = (joined("ann"), list_item(signed_in("steward"), "Flask"))
+    tab = ann.open_tab("/")
+    tab.set_network(each(:ok, :lost_reply(1), :repeat(5s)))
+    tab.click("I'd like it: Flask")
+    wait(45s)
+    expect entrant_names(ann, flask) == ["ann"]
+    tab.click("Withdraw your entry for Flask")
+    expect tab.is_visible("No takers")
+  })
+}
+
+test "a claim shows on the claimant's chart and the steward's, and on nobody else's" {
+  play(() => {
+    (steward, ann) = (signed_in("steward"), joined("ann"))
+    _ = list_item(steward, "Flask")
+    tab = ann.open_tab("/")
+    tab.click("That's mine: Flask")
+    tab.type("Your description", " ")
+    tab.click("Send my claim")
+    expect tab.is_visible("Describe it, in up to 500 characters.")
+    tab.type("Your description", "Blue tape")
+    tab.click("Send my claim")
+    expect ann.send(Server.claims.mine())[0].description == "Blue tape"
+    expect texts(tab, ".stamp, .buttons") == ["On hold", "You've claimed it"]
+    expect texts(steward.open_tab("/"), ".stamp, .buttons") == ["On hold"]
+    expect texts(joined("bo").open_tab("/"), ".stamp").is_empty()
+  })
+}
+
+test "someone who is still typing a claim when the item is drawn is told why it's refused" {
+  play(() => {
+    steward = signed_in("steward")
+    _ = wanted_item(steward, "Flask", [joined("bo")])
+    tab = joined("ann").open_tab("/")
+    tab.click("That's mine: Flask")
+    tab.type("Your description", "A dent")
+    run_draw(steward, 1)
+    wait(20s)
+    tab.click("Send my claim")
+    expect tab.is_visible("That item has been won in a draw, and the result is final.")
+  })
+}
