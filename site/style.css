@@ -48,7 +48,7 @@ h1 { font-size: clamp(1.6rem, 3.4vw, 2.4rem); font-weight: 700; line-height: 1.1
 h2 { font: 700 1.5rem/1.2 var(--font-heading); overflow-wrap: anywhere }
 h1 + p { margin-top: .4rem; font: italic 1.125rem/1.35 var(--font-heading) }
 
-.kicker, .stamp, .folio nav a, aside h2, .chart th, .chart th button {
+.kicker, .stamp, .facts dt, .folio nav a, aside h2, .chart th, .chart th button {
   font: 700 .75rem/1.3 var(--font-sans);
   letter-spacing: .08em;
   text-transform: uppercase;
@@ -69,10 +69,28 @@ aside h2 { margin: 0; padding-top: .5rem; border-top: 3px solid }
 .chart td { border-color: var(--hairline) }
 
 .buttons { display: flex; align-items: center; gap: .4rem; white-space: nowrap }
+.buttons:empty { display: none }
 .buttons > :first-child { min-width: 5.6rem }
 button.outlined { background: none; box-shadow: inset 0 0 0 1px; font-weight: 700 }
 button.outlined:hover { background: var(--card) }
 button.entered { color: var(--primary-text) }
+
+/* Smaller pieces. */
+
+.agate { margin: .5rem 0 0; padding: 0; list-style: none }
+.agate li { display: flex; align-items: center; gap: .5rem; margin: 0; padding-block: .35rem; border-bottom: 1px dotted var(--hairline); overflow-wrap: anywhere }
+.agate li > :is(b, small):last-child { flex: none; max-width: 55%; margin-inline-start: auto; text-align: end }
+.agate .margin { display: grid; flex: none; place-items: center; width: 1.25rem }
+.agate a { color: inherit }
+
+.facts { display: flex; flex-wrap: wrap; gap: .75rem 3rem; margin: 0; padding-block: .9rem; border-top: 2px solid; border-bottom: 1px solid }
+.facts dd { margin: 0; font: 700 1.5rem/1.3 var(--font-heading); overflow-wrap: anywhere }
+
+.notice { display: flex; flex-wrap: wrap; align-items: center; justify-content: space-between; gap: .75rem 1.5rem; padding: .9rem 1.1rem; border: 3px double }
+.notice p { margin: 0; font: 1.0625rem/1.35 var(--font-heading) }
+
+.pairs { display: grid; grid-template-columns: repeat(auto-fit, minmax(min(17rem, 100%), 1fr)); gap: 1rem 1.5rem }
+form.card { max-width: 48rem }
 
 /* Signing in. */
 

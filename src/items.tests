@@ -1,6 +1,7 @@
+import test_tabs
 import server/scenarios { kill, start }
 import ./account { joined, signed_in }
-import ./helpers { list_item, listing }
+import ./helpers { list_item, listing, texts, wanted_item }
 import ./main { play }
 import ./claims
 import ./chart
@@ -64,5 +65,45 @@ test "the steward can take an item off the chart, but not while it's claimed" {
 
     editing = Server.items.update(flask, Edit.of(listing("Flask"), listing("Mug")))
     expect steward.send(editing) fails e and e.message == "That item has been taken off the chart."
+  })
+}
+
+// ## Through the page
+
+test "the steward lists an item, and is told of a date that can't be right" with test_tabs {
+  play(() => {
+    steward = signed_in("steward")
+    tab = steward.open_tab("/desk?job=listing")
+    tab.type("What it is", "Flask")
+    tab.type("Kind", "Flask or mug")
+    tab.type("Where it was found", "Dock")
+    tab.type("When it was found", "2027-12-19")
+    tab.type("Hidden detail", "A dent")
+    tab.click("List it")
+    expect tab.is_visible("That day hasn't come yet.")
+    tab.type("When it was found", "2027-02-19")
+    tab.click("List it")
+    expect tab.is_visible("Listed as No. 1. Write that on its tag.")
+      and tab.value("What it is") == ""
+    expect steward.send(Server.items.as_listed(1)) == Listing { ..listing("Flask"), kind: :flask }
+  })
+}
+
+test "an item's page names its entrants, and only the steward's has its listing" with test_tabs {
+  play(() => {
+    (steward, ann) = (signed_in("steward"), joined("ann"))
+    _ = wanted_item(steward, "Flask", [joined("bo"), copy ann])
+    (desk, tab) = (steward.open_tab("/items/1"), ann.open_tab("/"))
+    expect desk.value("Hidden detail") == "A dent"
+    desk.type("Where it was found", "Slipway")
+    desk.click("Save")
+
+    tab.click("Flask")
+    expect texts(tab, "dd") == ["10", "Feb 19, 2027", "Slipway"]
+    expect texts(tab, ".agate li") == ["bo", "ann"] and not tab.screen().contains("Hidden detail")
+
+    desk.click("Take off the chart")
+    desk.click("Take it off")
+    expect desk.is_visible("Taken off the chart by the steward.")
   })
 }

@@ -8,6 +8,11 @@ import ./items { Listing }
 import ./sample_cupboard { Find, Rower }
 import ./state { Claim, Claims, Detail, Person, State, is_invented }
 
+export query can_load(user: User, db: State) -> Bool {
+  _ = access.steward(user)
+  db.is_unused()
+}
+
 export mutation load(user: User, now: Now, zone: ServerZone, edit db: State) {
   _ = access.steward(user)
   if not db.is_unused() {

@@ -1,3 +1,4 @@
+import test_tabs
 import server/scenarios
 import ./account { joined, signed_in }
 import ./chart
@@ -6,10 +7,14 @@ import ./main { play }
 
 with scenarios
 
-test "the sample has twelve items, and a draw takes all but the claimed and the unwanted" {
+test "the sample has twelve items, and a draw takes all but the claimed and the unwanted"
+    with test_tabs {
   play(() => {
     steward = signed_in("steward")
-    steward.send(Server.sample.load())
+    tab = steward.open_tab("/desk")
+    tab.click("Load the sample")
+    tab.click("Load it")
+    expect not tab.is_visible("Load the sample")
     expect steward.send(Server.chart.lines()).size == 12
     run_draw(steward, 1)
     expect steward.send(Server.chart.lines()).map(line => line.title)

@@ -5,6 +5,8 @@ import site
 import ./layout { Doorstep }
 import ./account_screen
 import ./chart_screen
+import ./desk_screen
+import ./item_screen
 import ./people_screen
 import ./reset_screens
 import ./sign_in { SignInForm }

@@ -40,6 +40,7 @@ pub view Paper(children: view()) in Layout {
     <nav aria-label="Sections">
       <a href="/" aria-current={current_if("")}>"The chart"</a>
       if @me.role is :steward {
+        <a href="/desk" aria-current={current_if("desk")}>"Desk"</a>
         <a href="/people" aria-current={current_if("people")}>"People"</a>
       }
     </nav>

@@ -8,7 +8,7 @@ pub view ItemName(line: Line) {
   <div class="item">
     <Icon name={kinds.picture(line.kind)}/>
     <div>
-      <span class="title">{line.title}</span>
+      <a class="title" href="/items/{line.number}">{line.title}</a>
       <small>
         "No. {line.number} · {line.place}"
         if line.status is :on_hold { <b class="stamp">"On hold"</b> }
@@ -16,6 +16,8 @@ pub view ItemName(line: Line) {
     </div>
   </div>
 }
+
+pub fn winner_of(line: Line) -> Text { line.dots.first_where(dot => dot.is_winner)?.name else "" }
 
 const days_per_tick = 30
 

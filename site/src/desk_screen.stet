@@ -1,0 +1,43 @@
+// The steward's desk, with a tab for each part of her job.
+import widgets/dialog
+import widgets/tabs
+import ../../src/sample
+import ./layout { Paper }
+import ./listing_forms { NewListingForm }
+
+table Job | label: Str {
+  listing | "List an item"
+}
+
+view DeskScreen(edit job: Job = :listing) at "/desk" in Paper {
+  live can_load_sample = await Server.sample.can_load()
+
+  <title>"The steward's desk"</title>
+  <h1>"The steward's desk"</h1>
+  if @can_load_sample { <SampleOffer/> }
+  <tabs.Tabs id="jobs" aria-label="Jobs" items={Job.all} selected={@job} on.select={@job = value}>
+    view label(tab) { {tab.label} }
+  </tabs.Tabs>
+  <tabs.Panel id="jobs">
+    match @job {
+      :listing => <NewListingForm/>
+    }
+  </tabs.Panel>
+}
+
+view SampleOffer() {
+  fn load() {
+    detail = "Its invented members can win its items, and their results stay in the record for good. Don't load it on the club's real site."
+    if await dialog.confirm("Load the sample?", detail: detail, accept: "Load it") {
+      await Server.sample.load()
+    }
+  }
+
+  <div class="notice">
+    <p>
+      <b>"Just trying it out? "</b>
+      "Fill the cupboard with twelve items, their entrants and three claims."
+    </p>
+    <button class="outlined" on.click={await load()}>"Load the sample"</button>
+  </div>
+}

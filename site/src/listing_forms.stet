@@ -1,0 +1,87 @@
+// The steward's forms for listing an item, and for correcting or removing one.
+import calls
+import editing { Draft }
+import widgets/dialog
+import widgets/toasts
+import ../../src/items { Listing }
+import ../../src/state { Kind }
+import ./kinds
+import ./layout { Field }
+
+pub view NewListingForm() {
+  var draft = Draft<Listing>.blank()
+
+  <form
+    class="card"
+    edits={edit @draft}
+    key={1}
+    data-never-store=""
+    on.submit={
+      number = await Server.items.add(form)
+      form.reset()
+      toasts.show("Listed as No. {number}. Write that on its tag.", kind: :success)
+      Window.focus("listing-title")
+    }
+  >
+    <ListingFields listing={edit @draft}/>
+    <footer><button class="primary">"List it"</button></footer>
+  </form>
+}
+
+pub view ListingEditor(number: Int, listing: Listing) {
+  var draft = Draft.of(listing)
+  live decision = calls.deciding_on(listing)
+
+  fn remove() {
+    question: Text = "Take “{listing.title}” off the chart?"
+    detail = "Nobody will be able to claim it or win it. This can't be undone."
+    if await dialog.confirm(question, detail: detail, accept: "Take it off", is_destructive: true) {
+      await Server.items.remove(number, @decision.seen)
+    }
+  }
+
+  <form
+    class="card"
+    edits={edit @draft}
+    key={number}
+    data-never-store=""
+    on.submit={
+      await Server.items.update(number, form)
+      toasts.show("The listing has been saved.", kind: :success)
+    }
+  >
+    <ListingFields listing={edit @draft}/>
+    <footer>
+      <button type="button" class="ghost" on.click={await remove()}>"Take off the chart"</button>
+      <button class="primary">"Save"</button>
+    </footer>
+  </form>
+}
+
+view ListingFields(edit listing: Draft<Listing>) {
+  <div class="pairs">
+    <Field
+      label="What it is"
+      id="listing-title"
+      value={edit @listing.title}
+      required
+      autocomplete="off"
+    />
+    <div>
+      <label>
+        "Kind"
+        <select value={edit @listing.kind} required>
+          for kind in Kind.all { <option value={kind.name}>{kinds.label(kind)}</option> }
+        </select>
+      </label>
+    </div>
+    <Field label="Where it was found" value={edit @listing.place} required/>
+    <Field label="When it was found" type="date" value={edit @listing.found_on} required/>
+  </div>
+  <div>
+    <label>
+      "Hidden detail" <textarea value={edit @listing.detail} rows="2" required></textarea>
+    </label>
+    <small class="muted">"Something that only its owner would know. Members never see this."</small>
+  </div>
+}
