@@ -77,6 +77,8 @@ button.entered { color: var(--primary-text) }
 
 /* Smaller pieces. */
 
+.tally { margin-inline-start: .4rem; padding: .05rem .4rem; border-radius: 1rem; background: var(--primary-text); color: var(--background); font-size: .75rem; font-weight: 700; letter-spacing: 0 }
+
 .agate { margin: .5rem 0 0; padding: 0; list-style: none }
 .agate li { display: flex; align-items: center; gap: .5rem; margin: 0; padding-block: .35rem; border-bottom: 1px dotted var(--hairline); overflow-wrap: anywhere }
 .agate li > :is(b, small):last-child { flex: none; max-width: 55%; margin-inline-start: auto; text-align: end }

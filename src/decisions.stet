@@ -31,6 +31,10 @@ export query cases(user: User, db: State) -> List<Case> {
     .filter(case => not case.statements.is_empty())
 }
 
+export query open_count(user: User, db: State) -> Int {
+  cases(user, db).sum(case => case.statements.count(made => made.status is :open))
+}
+
 // Returns the item to this claimant, and rejects any other claims on it.
 export mutation uphold(
   user: User,

@@ -1,8 +1,9 @@
+import test_tabs
 import server/scenarios
 import ./account { joined, signed_in }
 import ./claims
 import ./entries
-import ./helpers { case_on, entrant_names, list_item, reject_claim, status_of, uphold_claim }
+import ./helpers { case_on, entrant_names, list_item, reject_claim, status_of, texts, uphold_claim }
 import ./main { play }
 import ./people { id_of }
 
@@ -87,5 +88,29 @@ test "a claimant decides neither their claim nor a rival's, even after becoming 
     steward.send(Server.people.set_role(ann_id, :steward))
     expect uphold_claim(ann, flask, "ann") fails e and e.message.contains("another steward")
     expect reject_claim(ann, flask, "bo") fails e and e.message.contains("another steward")
+  })
+}
+
+// ## Through the page
+
+test "the desk sets each claim beside the hidden detail, and counts those that are open"
+    with test_tabs {
+  play(() => {
+    (steward, ann, bo) = (signed_in("steward"), joined("ann"), joined("bo"))
+    (_, flask) = (list_item(steward, "Cap"), list_item(steward, "Flask"))
+    bo.send(Server.claims.make(flask, "Blue tape"))
+    ann.send(Server.claims.make(flask, "It's dented"))
+    tab = steward.open_tab("/desk")
+    expect texts(tab, "article h2 a, blockquote") == ["Flask", "A dent", "Blue tape", "It's dented"]
+    expect texts(tab, ".tally") == ["2", "2"]
+
+    tab.click("Reject bo's claim on Flask")
+    expect texts(tab, ".tally") == ["1", "1"]
+    tab.click("Reopen bo's claim on Flask")
+    expect texts(tab, ".tally") == ["2", "2"]
+    tab.click("Return it: ann's claim on Flask")
+    tab.click("Yes, it's theirs")
+    expect tab.is_visible("No claims are waiting for you.")
+    expect ann.send(Server.claims.mine())[0].status is :upheld
   })
 }

@@ -1,25 +1,33 @@
 // The steward's desk, with a tab for each part of her job.
 import widgets/dialog
 import widgets/tabs
+import ../../src/decisions
 import ../../src/sample
-import ./layout { Paper }
+import ./claims_panel { ClaimsPanel }
+import ./layout { Paper, Tally }
 import ./listing_forms { NewListingForm }
 
 table Job | label: Str {
+  claims  | "Claims"
   listing | "List an item"
 }
 
-view DeskScreen(edit job: Job = :listing) at "/desk" in Paper {
+view DeskScreen(edit job: Job = :claims) at "/desk" in Paper {
+  live cases = await Server.decisions.cases()
   live can_load_sample = await Server.sample.can_load()
 
   <title>"The steward's desk"</title>
   <h1>"The steward's desk"</h1>
   if @can_load_sample { <SampleOffer/> }
   <tabs.Tabs id="jobs" aria-label="Jobs" items={Job.all} selected={@job} on.select={@job = value}>
-    view label(tab) { {tab.label} }
+    view label(tab) {
+      {tab.label}
+      if tab is :claims { <Tally count={@cases.sum(claims_panel.open_claims)}/> }
+    }
   </tabs.Tabs>
   <tabs.Panel id="jobs">
     match @job {
+      :claims => <ClaimsPanel cases={@cases}/>
       :listing => <NewListingForm/>
     }
   </tabs.Panel>

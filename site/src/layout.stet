@@ -4,6 +4,8 @@ import widgets/dialog
 import widgets/toasts
 import widgets/tooltips
 import ../../src/account
+import ../../src/decisions
+import ../../src/people
 import ./sign_in { SignInAgain }
 
 // Goes around every screen.
@@ -39,10 +41,7 @@ pub view Paper(children: view()) in Layout {
   <div class="folio">
     <nav aria-label="Sections">
       <a href="/" aria-current={current_if("")}>"The chart"</a>
-      if @me.role is :steward {
-        <a href="/desk" aria-current={current_if("desk")}>"Desk"</a>
-        <a href="/people" aria-current={current_if("people")}>"People"</a>
-      }
+      if @me.role is :steward { <StewardsLinks/> }
     </nav>
     <div class="reader">
       <a href="/account">{@me.name}</a>
@@ -53,6 +52,22 @@ pub view Paper(children: view()) in Layout {
   <dialog.ConfirmDialog/>
   <toasts.ToastList/>
   <tooltips.Tooltips/>
+}
+
+view StewardsLinks() {
+  live open_claims = Server.decisions.open_count()
+  live everyone = Server.people.list()
+  live waiting = @everyone?.count(person => person.role is :waiting and not person.is_disabled)
+
+  <a href="/desk" aria-current={current_if("desk")}>"Desk" <Tally count={@open_claims else 0}/></a>
+  <a href="/people" aria-current={current_if("people")}>
+    "People" <Tally count={@waiting else 0}/>
+  </a>
+}
+
+// How many things are waiting behind a link or a tab.
+pub view Tally(count: Int) {
+  if count > 0 { <span class="tally">"{count}"</span> }
 }
 
 fn current_if(section: Str) -> Literal? {
