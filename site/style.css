@@ -48,7 +48,7 @@ h1 { font-size: clamp(1.6rem, 3.4vw, 2.4rem); font-weight: 700; line-height: 1.1
 h2 { font: 700 1.5rem/1.2 var(--font-heading); overflow-wrap: anywhere }
 h1 + p { margin-top: .4rem; font: italic 1.125rem/1.35 var(--font-heading) }
 
-.kicker, .stamp, .facts dt, .folio nav a, aside h2, .chart th, .chart th button {
+.kicker, .stamp, .facts dt, .folio nav a, aside h2, .briefs h2, .chart th, .chart th button {
   font: 700 .75rem/1.3 var(--font-sans);
   letter-spacing: .08em;
   text-transform: uppercase;
@@ -57,7 +57,7 @@ h1 + p { margin-top: .4rem; font: italic 1.125rem/1.35 var(--font-heading) }
 .kicker { margin: 0 0 .35rem; color: var(--primary-text) }
 .stamp { padding: 0 .3rem; border: 1.5px solid; font-size: .6875rem; color: var(--primary-text); white-space: nowrap }
 .aside-note { font: italic .95rem var(--font-heading); color: var(--muted-foreground) }
-aside h2 { margin: 0; padding-top: .5rem; border-top: 3px solid }
+aside h2, .briefs h2 { margin: 0; padding-top: .5rem; border-top: 3px solid }
 
 /* Tables are ruled as a results chart is: heavily at the ends, and lightly between the lines. */
 
@@ -67,6 +67,9 @@ aside h2 { margin: 0; padding-top: .5rem; border-top: 3px solid }
 .chart :is(th, td) { text-align: start }
 .chart th button { flex-direction: row; color: inherit }
 .chart td { border-color: var(--hairline) }
+
+.winners-name { font: 700 1.0625rem/1.2 var(--font-heading) }
+.winners-name.is-me { color: var(--primary-text) }
 
 .buttons { display: flex; align-items: center; gap: .4rem; white-space: nowrap }
 .buttons:empty { display: none }
@@ -91,6 +94,7 @@ button.entered { color: var(--primary-text) }
 .notice { display: flex; flex-wrap: wrap; align-items: center; justify-content: space-between; gap: .75rem 1.5rem; padding: .9rem 1.1rem; border: 3px double }
 .notice p { margin: 0; font: 1.0625rem/1.35 var(--font-heading) }
 
+.briefs { display: grid; grid-template-columns: repeat(auto-fill, minmax(min(20rem, 100%), 1fr)); align-items: start; gap: 2rem; margin-top: 2rem }
 .pairs { display: grid; grid-template-columns: repeat(auto-fit, minmax(min(17rem, 100%), 1fr)); gap: 1rem 1.5rem }
 form.card { max-width: 48rem }
 

@@ -35,6 +35,10 @@ pub fn item(db: State, _viewer: Viewer, number: Int) -> Item {
   db.items.get(number) else fail calls.not_found("There's no item with that number.")
 }
 
+pub fn draw(db: State, _viewer: Viewer, number: Int) -> state.Draw {
+  db.draws.get(number) else fail calls.not_found("There's no draw with that number.")
+}
+
 // Once an item has left the cupboard, nobody can do anything more about it.
 pub fn check_in_cupboard(db: State, number: Int) {
   if db.outcomes.get(number) is some(outcome) { fail calls.forbidden(why_gone(outcome.fate)) }

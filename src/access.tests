@@ -17,6 +17,7 @@ test "each route keeps users apart" with scenarios {
     :shared("/_calls/account/join"),
     :shared("/_calls/reset/*"),
     :shared("/_calls/chart/*"),
+    :shared("/_calls/results/*"),
     :shared_input("/_calls/entries/*", "number"),
     :shared_input("/_calls/claims/make", "number"),
   ])

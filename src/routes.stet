@@ -11,6 +11,7 @@ import ./entries
 import ./items
 import ./people
 import ./reset
+import ./results
 import ./sample
 import ./state { database }
 
@@ -32,6 +33,7 @@ pub fn add(edit router: backend.Router) {
   items.add_routes(edit router)
   people.add_routes(edit router)
   reset.add_routes(edit router)
+  results.add_routes(edit router)
   sample.add_routes(edit router)
   backend.add_sign_out(edit router, database)
   router.background(() => account_mail.send_codes(database))

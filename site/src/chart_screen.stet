@@ -1,14 +1,14 @@
 // The front page, which charts everything that's in the cupboard.
 import extra/data_table { Column, column }
-import ../../src/account
 import ../../src/chart { Line }
-import ../../src/sample
+import ../../src/results
 import ./answers { AnswerButtons, ClaimDialog }
-import ./layout { Paper }
-import ./marks { DaysBar, Dots, ItemName, Key }
+import ./layout { Pages, Paper }
+import ./marks { DaysBar, Dots, ItemList, ItemName, Key }
 
 view ChartScreen() at "/" in Paper {
   live lines = await Server.chart.lines()
+  live latest = await Server.results.report(none)
   var claiming: Line? = none
 
   <div class="spread">
@@ -18,7 +18,10 @@ view ChartScreen() at "/" in Paper {
         <Chart lines={@lines} on.claiming={@claiming = value}/>
       }
     </div>
-    <aside><HouseRules/></aside>
+    <aside>
+      <HouseRules/>
+      <ItemList heading="Latest winners" lines={@latest?.won else []}/>
+    </aside>
   </div>
   if @claiming is some(line) { <ClaimDialog line={line} on.close={@claiming = none}/> }
 }
@@ -76,7 +79,7 @@ view Chart(lines: List<Line>, on.claiming: Line) {
       }
     }
   </data_table.Table>
-  if lines.size > 25 { <data_table.Footer table={@table}/> }
+  <Pages table={@table}/>
   <Key/>
 }
 

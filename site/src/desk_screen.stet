@@ -1,19 +1,25 @@
 // The steward's desk, with a tab for each part of her job.
 import widgets/dialog
 import widgets/tabs
+import ../../src/chart
 import ../../src/decisions
+import ../../src/results
 import ../../src/sample
 import ./claims_panel { ClaimsPanel }
+import ./draw_panel { DrawPanel }
 import ./layout { Paper, Tally }
 import ./listing_forms { NewListingForm }
 
 table Job | label: Str {
   claims  | "Claims"
   listing | "List an item"
+  draw    | "The draw"
 }
 
 view DeskScreen(edit job: Job = :claims) at "/desk" in Paper {
   live cases = await Server.decisions.cases()
+  live lines = await Server.chart.lines()
+  live editions = await Server.results.editions()
   live can_load_sample = await Server.sample.can_load()
 
   <title>"The steward's desk"</title>
@@ -29,6 +35,7 @@ view DeskScreen(edit job: Job = :claims) at "/desk" in Paper {
     match @job {
       :claims => <ClaimsPanel cases={@cases}/>
       :listing => <NewListingForm/>
+      :draw => <DrawPanel number={@editions.size + 1} lines={@lines}/>
     }
   </tabs.Panel>
 }

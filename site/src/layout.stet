@@ -1,5 +1,7 @@
 // What the screens share.
+import fields
 import router
+import extra/data_table
 import widgets/dialog
 import widgets/toasts
 import widgets/tooltips
@@ -77,3 +79,10 @@ fn current_if(section: Str) -> Literal? {
 // An input and its label. If what's typed is refused, Stet puts the reason after the label, inside
 // the div.
 pub view Field(label: Str, ...input) {<div><label>{label} <input .../></label></div>}
+
+const rows_per_page = 25
+
+// A table's buttons for paging, once it has enough rows to need them.
+pub view Pages<T: fields.Fields + Owned + Copy>(table: data_table.table<T>) {
+  if table.records.size > rows_per_page { <data_table.Footer table={table}/> }
+}

@@ -17,6 +17,27 @@ pub view ItemName(line: Line) {
   </div>
 }
 
+// A short list in small type, which is left out if it's empty.
+pub view ItemList(heading: Str, lines: [Line]) {
+  if lines.is_empty() { return }
+
+  <section>
+    <h2>{heading}</h2>
+    <ul class="agate">
+      for line in lines {
+        <li>
+          <a href="/items/{line.number}">{line.title}</a>
+          if line.status is :won {
+            <b>{winner_of(line)}</b>
+          } else {
+            <small>"No. {line.number}"</small>
+          }
+        </li>
+      }
+    </ul>
+  </section>
+}
+
 pub fn winner_of(line: Line) -> Text { line.dots.first_where(dot => dot.is_winner)?.name else "" }
 
 const days_per_tick = 30

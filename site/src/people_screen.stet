@@ -2,7 +2,7 @@
 import extra/data_table { column }
 import widgets/dialog
 import ../../src/people { Account }
-import ./layout { Field, Paper }
+import ./layout { Field, Pages, Paper }
 
 view PeopleScreen() at "/people" in Paper {
   live everyone = await Server.people.list()
@@ -31,7 +31,7 @@ view PeopleScreen() at "/people" in Paper {
           }
         }
       </data_table.Table>
-      if @table.page_count > 1 { <data_table.Footer table={@table}/> }
+      <Pages table={@table}/>
     </div>
     <aside><InviteForm/></aside>
   </div>

@@ -1,0 +1,44 @@
+// The steward sees what the next draw would take, and runs it.
+import calls { Seen }
+import router
+import widgets/dialog
+import ../../src/chart { Line }
+import ../../src/draws
+import ./marks { ItemList }
+
+pub view DrawPanel(number: Int, lines: [Line]) {
+  live free = lines.filter(line => line.status is :free)
+  live going = @free.filter(line => line.entrant_count > 0)
+
+  fn run() {
+    // Another steward may run this draw while the question is open.
+    seen = Seen.of(number)
+    detail = "Every free item with an entrant gets a winner, and nobody can redraw it. Anything that's claimed before then is held over."
+    if await dialog.confirm("Run draw No. {number}?", detail: detail, accept: "Draw now") {
+      await Server.draws.run(seen)
+      router.push("/results")
+    }
+  }
+
+  <div class="notice">
+    <p>
+      <b>"Draw No. {number}. "</b>
+      if @going.is_empty() {
+        "No free item has an entrant yet."
+      } else {
+        "{@going.size.with_noun("item is", "items are")} ready to be drawn."
+      }
+    </p>
+    <button class="primary" disabled={@going.is_empty()} on.click={await run()}>
+      "Run the draw"
+    </button>
+  </div>
+  <div class="briefs">
+    <ItemList heading="Going into the draw" lines={@going}/>
+    <ItemList heading="On hold for a claim" lines={lines.filter(line => line.status is :on_hold)}/>
+    <ItemList
+      heading="Staying, with no takers"
+      lines={@free.filter(line => line.entrant_count == 0)}
+    />
+  </div>
+}

@@ -1,0 +1,93 @@
+import test_tabs { css }
+import server/scenarios { becomes_true, wait }
+import ./account { joined, signed_in }
+import ./claims
+import ./helpers { list_item, run_draw, status_of, texts, uphold_claim, wanted_item }
+import ./main { play }
+
+with scenarios, test_tabs
+
+test "the results chart each item as it stood at its turn, however long ago that was" {
+  play(() => {
+    (steward, ann, bo) = (signed_in("steward"), joined("ann"), joined("bo"))
+    _ = wanted_item(steward, "Sock", [copy bo])
+    run_draw(steward, 1)
+    _ = wanted_item(steward, "Cap", [copy ann])
+    _ = wanted_item(steward, "Jacket", [bo, copy ann])
+    run_draw(steward, 2)
+    wait(24h)
+
+    tab = ann.open_tab("/results")
+    expect texts(tab, "hgroup > *") == [
+      "Draw No. 2 · Opening season · March 1, 2027",
+      "Jacket goes to ann",
+      "The Steward drew 2 items. 1 member had a first win of the season.",
+    ]
+    expect texts(tab, ".title, .days, .entrants, .winners-name")
+      == ["Jacket", "10", "2", "ann", "Cap", "10", "1", "ann"]
+    expect tab.count(css(".dots .winner.me")) == 2 and tab.count(css(".dots .winner.had-won")) == 1
+    expect tab.count(css(".dots .had-won")) == 2
+
+    tab.click("No. 1, Opening season")
+    expect texts(tab, ".title, .winners-name") == ["Sock", "bo"]
+    tab.visit("/results?draw=3")
+    expect tab.is_visible("There's no draw with that number.")
+  })
+}
+
+test "a claim that overtakes the steward's press keeps its item out of the draw" {
+  play(() => {
+    (steward, ann, bo) = (signed_in("steward"), joined("ann"), joined("bo"))
+    (flask, _) = (wanted_item(steward, "Flask", [copy ann]), wanted_item(steward, "Cap", [ann]))
+    (_, mug) = (list_item(steward, "Sock"), list_item(steward, "Mug"))
+    bo.send(Server.claims.make(mug, "A chip"))
+    tab = steward.open_tab("/desk?job=draw")
+    expect tab.is_visible("Draw No. 1. 2 items are ready to be drawn.")
+    expect texts(tab, ".briefs section h2, .briefs a") == [
+      "Going into the draw",
+      "Flask",
+      "Cap",
+      "On hold for a claim",
+      "Mug",
+      "Staying, with no takers",
+      "Sock",
+    ]
+
+    tab.click("Run the draw")
+    tab.set_network(:late_request(2s))
+    tab.click("Draw now")
+    bo.send(Server.claims.make(flask, "A dent"))
+    expect becomes_true(30s, () => texts(tab, ".chart .title") == ["Cap"])
+    expect texts(tab, "aside h2, aside a")[..3]
+      == ["Held over from this draw", "Flask", "Every draw"]
+  })
+}
+
+test "confirming a draw that has been run meanwhile doesn't run the next" {
+  play(() => {
+    (steward, ann) = (signed_in("steward"), joined("ann"))
+    _ = wanted_item(steward, "Flask", [copy ann])
+    tab = steward.open_tab("/desk?job=draw")
+    tab.click("Run the draw")
+    run_draw(steward, 1)
+    cap = wanted_item(steward, "Cap", [ann])
+    wait(20s)
+    tab.click("Draw now")
+    expect tab.screen().contains("That draw has just been run.")
+      and status_of(steward, cap) is :free
+  })
+}
+
+test "the results say that an item went back to its owner, but not who that is" {
+  play(() => {
+    steward = signed_in("steward")
+    flask = list_item(steward, "Flask")
+    joined("zelda").send(Server.claims.make(flask, "A dent"))
+    uphold_claim(steward, flask, "zelda")
+    tab = joined("bo").open_tab("/results")
+    expect texts(tab, "h1, aside h2, aside a")
+      == ["No draw has been run yet", "Back with their owners", "Flask"]
+    tab.click("Flask")
+    expect tab.is_visible("Returned to its owner.") and not tab.screen().contains("zelda")
+  })
+}
