@@ -36,3 +36,5 @@ The draw and the claims:
 - An item that's on hold, or has no entrants, stays for the next draw with its entries. A season may have several draws. One that would give out nothing is refused.
 - A claim that arrives after its item has been drawn is refused.
 - The sample can only be loaded before anything has been listed. Its members have no accounts, and its results are as final as any others, so try it in a data folder of its own.
+- The steward may announce a day for the next draw, and change or clear it. The draw can't be run before that day, and never runs by itself. Entries and claims stay open until it's run, which clears the announcement.
+- A new season keeps whatever is in the cupboard, with its entries and claims.

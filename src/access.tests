@@ -97,7 +97,7 @@ fn set_up_users(name: Str) -> Customer {
     staff: [steward],  // She may see every user's data.
     staff_only: [
       "/_calls/people/*", "/_calls/items/*", "/_calls/decisions/*", "/_calls/draws/*",
-      "/_calls/sample/*",
+      "/_calls/sample/*", "/_calls/seasons/announce", "/_calls/seasons/begin",
     ],
     refused: [
       (signed_out, "/_calls/account/me"),

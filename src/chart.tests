@@ -19,6 +19,7 @@ test "the chart has a bar for each item's days, and a dot for each entrant" {
 
     tab.reload()
     expect texts(tab, "hgroup > *") == [
+      "No day has been set for the next draw",
       "2 items in the cupboard, 3 entries in the hat",
       "Most wanted: Flask. Longest wait: Cap, at 45 days.",
     ]

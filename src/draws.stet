@@ -1,7 +1,8 @@
 // The steward runs the draw.
 import calls { Seen }
-import server/backend { After, Tx, User }
-import ./access
+import time
+import server/backend { After, Now, ServerZone, Tx, User }
+import ./access { Viewer }
 import ./entries
 import ./lottery { Lot }
 import ./state { Draw, Entrant, Outcome, State, Win }
@@ -9,36 +10,52 @@ import ./state { Draw, Entrant, Outcome, State, Win }
 // `seen_number` is that of the draw which the steward thinks is next, so a screen that's behind
 // can't run a second one. The seed comes from the server, and she learns nothing of the result
 // until it's saved.
-export mutation run(_user: User, seen_number: Seen<Int>) -> After<Drawing, ()> {
-  After(Drawing { seen_number, seed: Random.bytes(8).load_le64(0) })
+export mutation run(
+  _user: User,
+  now: Now,
+  zone: ServerZone,
+  seen_number: Seen<Int>,
+) -> After<Drawing, ()> {
+  After(Drawing { seen_number, today: zone.to_local(now).date, seed: Random.bytes(8).load_le64(0) })
 }
 
-data Drawing { seen_number: Seen<Int>, seed: u64 }
+data Drawing { seen_number: Seen<Int>, today: time.Date, seed: u64 }
 
 Drawing is backend.Change {
   // This is one transaction. So a claim is either saved before it, and holds its item, or comes
   // after it, and is told that the item has been won.
   fn save(self, user: User, edit db: State, edit tx: Tx) {
     steward = access.steward(user)
-    number = db.next_draw()
-    @seen_number.check_unchanged(number, message: "That draw has just been run. See the results.")
+    @seen_number.check_unchanged(
+      db.next_draw(),
+      message: "That draw has just been run. See the results.",
+    )
 
-    lots = lots_to_draw(db)
-    if lots.is_empty() {
-      fail calls.invalid("There's nothing to draw, since no free item has an entrant.")
+    if db.draw_day is some(day) and @today < day {
+      fail calls.invalid("The draw was announced for a later day. Change that to run it sooner.")
     }
 
-    winners = lottery.draw(lots, db.winners_this_season(), @seed)
-    award(edit db, lots, winners, draw: number, at: tx.now)
-
-    db.draws.insert(number, Draw {
-      season: db.season.name,
-      at: tx.now,
-      run_by: steward.id,
-      drawn: lots.map(lot => lot.number),
-      held_over: db.in_cupboard().filter(item => not entries.entrants(db, item).is_empty()),
-    })
+    db.draw_day = none
+    draw_free_items(edit db, steward, @seed, at: tx.now)
   }
+}
+
+fn draw_free_items(edit db: State, steward: Viewer, seed: u64, at: Moment) {
+  lots = lots_to_draw(db)
+  if lots.is_empty() {
+    fail calls.invalid("There's nothing to draw, since no free item has an entrant.")
+  }
+
+  number = db.next_draw()
+  winners = lottery.draw(lots, db.winners_this_season(), seed)
+  award(edit db, lots, winners, draw: number, at: at)
+  db.draws.insert(number, Draw {
+    season: db.season.name,
+    at,
+    run_by: steward.id,
+    drawn: lots.map(lot => lot.number),
+    held_over: db.in_cupboard().filter(item => not entries.entrants(db, item).is_empty()),
+  })
 }
 
 fn lots_to_draw(db: State) -> List<Lot> {

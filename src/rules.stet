@@ -21,7 +21,7 @@ pub fn stewards_work_is_hers(before: State, after: State, tx: Tx) -> Bool {
     and after.details.all_changes(before.details, (_, _, _) => is_steward)
     and after.outcomes.all_changes(before.outcomes, (_, _, _) => is_steward)
     and after.draws.all_changes(before.draws, (_, _, _) => is_steward)
-    and (is_steward or after.season == before.season)
+    and (is_steward or (after.season == before.season and after.draw_day == before.draw_day))
 }
 
 pub fn entries_are_own(before: State, after: State, tx: Tx) -> Bool {

@@ -68,6 +68,12 @@ test "only a steward lists or changes an item" {
   expect not allows("ann", db => db.details.put(1, Private<Detail>.new("ann", "A dent")))
 }
 
+test "only a steward begins a season or announces a draw" {
+  expect allows("sue", db => { db.season.number = 2 })
+  expect not allows("ann", db => { db.season.number = 2 })
+  expect not allows("ann", db => { db.draw_day = time.date(long_ago) })
+}
+
 test "only a member makes or withdraws their entry" {
   expect allows("ann", db => db.entries.remove((1, "ann")))
   expect allows("bo", db => db.entries.put((1, "bo"), long_ago))

@@ -102,6 +102,7 @@ pub type State {
 
   pub draws: store.Table<Int, Draw> = store.Table(),  // by number, from 1
   pub season: Season = Season { number: 1, name: "Opening season" },
+  pub draw_day: time.Date? = none,  // as announced for the next draw
 }
 
 pub State is store.Tables
@@ -157,6 +158,7 @@ pub State is saved_state.Stored {
       outcomes: _,
       draws: _,
       season: _,
+      draw_day: _,
     } = after
 
     by_steward = tx.keeps_rule(

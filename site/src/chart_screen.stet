@@ -1,7 +1,9 @@
 // The front page, which charts everything that's in the cupboard.
+import locale
 import extra/data_table { Column, column }
 import ../../src/chart { Line }
 import ../../src/results
+import ../../src/seasons { Dateline }
 import ./answers { AnswerButtons, ClaimDialog }
 import ./layout { Pages, Paper }
 import ./marks { DaysBar, Dots, ItemList, ItemName, Key }
@@ -9,11 +11,12 @@ import ./marks { DaysBar, Dots, ItemList, ItemName, Key }
 view ChartScreen() at "/" in Paper {
   live lines = await Server.chart.lines()
   live latest = await Server.results.report(none)
+  live dateline = await Server.seasons.dateline()
   var claiming: Line? = none
 
   <div class="spread">
     <div class="stack">
-      <Headline lines={@lines}/>
+      <Headline lines={@lines} dateline={@dateline}/>
       if not @lines.is_empty() {
         <Chart lines={@lines} on.claiming={@claiming = value}/>
       }
@@ -26,10 +29,11 @@ view ChartScreen() at "/" in Paper {
   if @claiming is some(line) { <ClaimDialog line={line} on.close={@claiming = none}/> }
 }
 
-view Headline(lines: [Line]) {
+view Headline(lines: [Line], dateline: Dateline) {
   live entry_count = lines.sum(line => line.entrant_count)
 
   <hgroup>
+    <p class="kicker">{draw_notice(dateline)}</p>
     if lines.max_by(line => line.days_unclaimed) is some(oldest) {
       <h1>
         "{lines.size.with_noun("item", "items")} in the cupboard, {@entry_count.with_noun("entry", "entries")} in the hat"
@@ -46,6 +50,13 @@ view Headline(lines: [Line]) {
       <p>"Whatever the steward lists next will be charted here."</p>
     }
   </hgroup>
+}
+
+fn draw_notice(dateline: Dateline) -> Text {
+  day = dateline.draw_day else return "No day has been set for the next draw"
+  if day > dateline.today { return "Next draw: {locale.date(day, :full)}" }
+  if day == dateline.today { return "The draw is today" }
+  "The draw was due on {locale.date(day, :month_and_day)}, and may be run at any time"
 }
 
 fn columns_for(lines: [Line]) -> List<Column> {

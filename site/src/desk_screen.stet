@@ -3,23 +3,25 @@ import widgets/dialog
 import widgets/tabs
 import ../../src/chart
 import ../../src/decisions
-import ../../src/results
+import ../../src/seasons
 import ../../src/sample
 import ./claims_panel { ClaimsPanel }
 import ./draw_panel { DrawPanel }
 import ./layout { Paper, Tally }
 import ./listing_forms { NewListingForm }
+import ./season_panel { SeasonPanel }
 
-table Job | label: Str {
-  claims  | "Claims"
-  listing | "List an item"
-  draw    | "The draw"
+table Job  | label: Str {
+  claims   | "Claims"
+  listing  | "List an item"
+  draw     | "The draw"
+  calendar | "Calendar"
 }
 
 view DeskScreen(edit job: Job = :claims) at "/desk" in Paper {
   live cases = await Server.decisions.cases()
   live lines = await Server.chart.lines()
-  live editions = await Server.results.editions()
+  live dateline = await Server.seasons.dateline()
   live can_load_sample = await Server.sample.can_load()
 
   <title>"The steward's desk"</title>
@@ -35,7 +37,8 @@ view DeskScreen(edit job: Job = :claims) at "/desk" in Paper {
     match @job {
       :claims => <ClaimsPanel cases={@cases}/>
       :listing => <NewListingForm/>
-      :draw => <DrawPanel number={@editions.size + 1} lines={@lines}/>
+      :draw => <DrawPanel dateline={@dateline} lines={@lines}/>
+      :calendar => <SeasonPanel dateline={@dateline}/>
     }
   </tabs.Panel>
 }

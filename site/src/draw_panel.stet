@@ -1,20 +1,24 @@
 // The steward sees what the next draw would take, and runs it.
 import calls { Seen }
+import locale
 import router
 import widgets/dialog
 import ../../src/chart { Line }
 import ../../src/draws
+import ../../src/seasons { Dateline }
 import ./marks { ItemList }
 
-pub view DrawPanel(number: Int, lines: [Line]) {
+pub view DrawPanel(dateline: Dateline, lines: [Line]) {
+  live number = dateline.next_draw
+  live is_early = dateline.draw_day is some(day) and dateline.today < day
   live free = lines.filter(line => line.status is :free)
   live going = @free.filter(line => line.entrant_count > 0)
 
   fn run() {
     // Another steward may run this draw while the question is open.
-    seen = Seen.of(number)
+    seen = Seen.of(@number)
     detail = "Every free item with an entrant gets a winner, and nobody can redraw it. Anything that's claimed before then is held over."
-    if await dialog.confirm("Run draw No. {number}?", detail: detail, accept: "Draw now") {
+    if await dialog.confirm("Run draw No. {@number}?", detail: detail, accept: "Draw now") {
       await Server.draws.run(seen)
       router.push("/results")
     }
@@ -22,14 +26,17 @@ pub view DrawPanel(number: Int, lines: [Line]) {
 
   <div class="notice">
     <p>
-      <b>"Draw No. {number}. "</b>
+      <b>"Draw No. {@number}. "</b>
       if @going.is_empty() {
         "No free item has an entrant yet."
       } else {
         "{@going.size.with_noun("item is", "items are")} ready to be drawn."
       }
+      if dateline.draw_day is some(day) and @is_early {
+        " You've announced it for {locale.date(day)}, so it has to wait."
+      }
     </p>
-    <button class="primary" disabled={@going.is_empty()} on.click={await run()}>
+    <button class="primary" disabled={@going.is_empty() or @is_early} on.click={await run()}>
       "Run the draw"
     </button>
   </div>

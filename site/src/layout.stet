@@ -1,5 +1,6 @@
 // What the screens share.
 import fields
+import locale
 import router
 import extra/data_table
 import widgets/dialog
@@ -8,6 +9,7 @@ import widgets/tooltips
 import ../../src/account
 import ../../src/decisions
 import ../../src/people
+import ../../src/seasons
 import ./sign_in { SignInAgain }
 
 // Goes around every screen.
@@ -43,9 +45,11 @@ pub view Paper(children: view()) in Layout {
   <div class="folio">
     <nav aria-label="Sections">
       <a href="/" aria-current={current_if("")}>"The chart"</a>
+      <a href="/results" aria-current={current_if("results")}>"Results"</a>
       if @me.role is :steward { <StewardsLinks/> }
     </nav>
     <div class="reader">
+      if @me.role is not :waiting { <Dateline/> }
       <a href="/account">{@me.name}</a>
       <button class="link" on.click={Server.sign_out("/")}>"Sign out"</button>
     </div>
@@ -54,6 +58,16 @@ pub view Paper(children: view()) in Layout {
   <dialog.ConfirmDialog/>
   <toasts.ToastList/>
   <tooltips.Tooltips/>
+}
+
+view Dateline() {
+  live dateline = Server.seasons.dateline()
+
+  if @dateline is some(dateline) {
+    <span class="dateline aside-note wide-only">
+      "{dateline.season} · {locale.date(dateline.today, :full)}"
+    </span>
+  }
 }
 
 view StewardsLinks() {

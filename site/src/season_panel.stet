@@ -1,0 +1,56 @@
+// The steward's calendar: the day of the next draw, and the start of a new season.
+import calls { Seen }
+import editing { Draft }
+import widgets/dialog
+import widgets/toasts
+import ../../src/seasons { Announcement, Dateline }
+import ../../src/state { SeasonName }
+import ./layout { Field }
+
+pub view SeasonPanel(dateline: Dateline) {
+  <div class="pairs">
+    <AnnouncementForm announcement={Announcement { day: dateline.draw_day }}/>
+    <NewSeasonForm dateline={dateline}/>
+  </div>
+}
+
+view AnnouncementForm(announcement: Announcement) {
+  var draft = Draft.of(announcement)
+
+  <form
+    class="card"
+    edits={edit @draft}
+    key={1}
+    on.submit={
+      await Server.seasons.announce(form)
+      toasts.show("The front page has been updated.", kind: :success)
+    }
+  >
+    <h2>"Announce the next draw"</h2>
+    <p>
+      "Members see this day on the front page, and the draw can't be run before it. Leave it blank to draw whenever you like."
+    </p>
+    <Field label="Day of the draw" type="date" value={edit @draft.day}/>
+    <footer><button class="outlined">"Announce it"</button></footer>
+  </form>
+}
+
+view NewSeasonForm(dateline: Dateline) {
+  fn begin(name: SeasonName) {
+    seen = Seen.of(dateline.season_number)
+    detail: Text =
+      "Wins in “{dateline.season}” will no longer count against anyone. This can't be undone."
+    if await dialog.confirm("Begin “{name}”?", detail: detail, accept: "Begin it") {
+      await Server.seasons.begin(seen, name)
+    }
+  }
+
+  <form class="card" key={dateline.season_number} on.submit={await begin(form)}>
+    <h2>"Begin a new season"</h2>
+    <p>
+      "Everyone starts again with no wins. Whatever is still in the cupboard stays on the chart, with its entries and claims."
+    </p>
+    <Field label="Name of the season" name="name" required autocomplete="off"/>
+    <footer><button class="outlined">"Begin the season"</button></footer>
+  </form>
+}

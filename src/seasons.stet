@@ -1,0 +1,51 @@
+// The steward names each season, and announces the day of the next draw.
+import calls { Edit, Seen }
+import time
+import server/backend { Now, ServerZone, User }
+import ./access
+import ./state { Season, SeasonName, State }
+
+pub data Dateline {
+  season: Text,
+  season_number: Int,
+  today: time.Date,
+  next_draw: Int,
+  draw_day: time.Date?,
+}
+
+pub data Announcement { day: time.Date? }
+
+export query dateline(user: User, now: Now, zone: ServerZone, db: State) -> Dateline {
+  _ = access.viewer(user)
+  Dateline {
+    season: db.season.name,
+    season_number: db.season.number,
+    today: zone.to_local(now).date,
+    next_draw: db.next_draw(),
+    draw_day: db.draw_day,
+  }
+}
+
+export mutation announce(
+  user: User,
+  now: Now,
+  zone: ServerZone,
+  edit db: State,
+  change: Edit<Announcement>,
+) -> Announcement {
+  _ = access.steward(user)
+  announcement = change.over(Announcement { day: db.draw_day })
+  if announcement.day is some(day) and day < zone.to_local(now).date {
+    fail calls.invalid("That day has already passed.", field: "day")
+  }
+
+  db.draw_day = announcement.day
+  announcement
+}
+
+// Everyone starts the new season with no wins. Whatever is in the cupboard stays, with its entries.
+export mutation begin(user: User, edit db: State, seen_number: Seen<Int>, name: SeasonName) {
+  _ = access.steward(user)
+  seen_number.check_unchanged(db.season.number, message: "A new season has just begun.")
+  db.season = Season { number: db.season.number + 1, name }
+}

@@ -1,0 +1,80 @@
+import test_tabs { css }
+import server/scenarios { wait }
+import ./account { joined, signed_in }
+import ./helpers { day, run_draw, texts, wanted_item }
+import ./main { play }
+
+with scenarios
+
+test "the draw waits for the day that was announced, and can be run late" with test_tabs {
+  play(() => {
+    (steward, ann) = (signed_in("steward"), joined("ann"))
+    _ = wanted_item(steward, "Flask", [copy ann])
+    desk = steward.open_tab("/desk?job=calendar")
+    desk.type("Day of the draw", "2027-02-28")
+    desk.click("Announce it")
+    expect desk.is_visible("That day has already passed.")
+    desk.type("Day of the draw", "2027-03-02")
+    desk.click("Announce it")
+    desk.close()
+    expect run_draw(steward, 1) fails e
+      and e.message.starts_with("The draw was announced for a later day.")
+
+    for notice in [
+      "Next draw: Tuesday, March 2, 2027",
+      "The draw is today",
+      "The draw was due on Mar 2, and may be run at any time",
+    ] {
+      tab = ann.open_tab("/")
+      expect texts(tab, ".kicker") == [notice]
+      tab.close()
+      wait(24h)
+    }
+
+    run_draw(steward, 1)
+    expect texts(ann.open_tab("/"), ".kicker") == ["No day has been set for the next draw"]
+  })
+}
+
+test "the draw can be run on the day itself" {
+  play(() => {
+    steward = signed_in("steward")
+    _ = wanted_item(steward, "Flask", [joined("ann")])
+    _ = steward.send(Server.seasons.announce(announcing("2027-03-01")))
+    run_draw(steward, 1)
+  })
+}
+
+test "a new season forgets who has won, and keeps the cupboard and the results" with test_tabs {
+  play(() => {
+    (steward, ann) = (signed_in("steward"), joined("ann"))
+    _ = wanted_item(steward, "Flask", [copy ann])
+    run_draw(steward, 1)
+    _ = wanted_item(steward, "Cap", [copy ann])
+    tab = ann.open_tab("/")
+    expect tab.count(css(".dots .had-won")) == 1
+
+    desk = steward.open_tab("/desk?job=calendar")
+    desk.type("Name of the season", "Summer")
+    desk.click("Begin the season")
+    desk.click("Begin it")
+    tab.reload()
+    expect tab.count(css(".dots .dot")) == 1 and tab.count(css(".dots .had-won")) == 0
+    expect texts(tab, ".dateline") == ["Summer · Monday, March 1, 2027"]
+    tab.click("Results")
+    expect tab.is_visible("No. 1, Opening season")
+  })
+}
+
+test "a member can't announce a draw or begin a season" {
+  play(() => {
+    ann = joined("ann")
+    expect ann.send(Server.seasons.announce(announcing("2027-04-01"))) fails e
+      and e.kind is :forbidden
+    expect ann.send(Server.seasons.begin(Seen.of(1), "Mine")) fails e and e.kind is :forbidden
+  })
+}
+
+fn announcing(text: Str) -> Edit<Announcement> {
+  Edit.of(Announcement { day: none }, Announcement { day: day(text) })
+}
