@@ -88,6 +88,11 @@ button.entered { color: var(--primary-text) }
 .agate .margin { display: grid; flex: none; place-items: center; width: 1.25rem }
 .agate a { color: inherit }
 
+.ledger { max-width: 48rem }
+.ledger b { font: 700 1.125rem/1.3 var(--font-heading) }
+.ledger a { color: inherit }
+.ledger q { display: block; font: italic 1.0625rem/1.4 var(--font-heading); overflow-wrap: anywhere }
+
 .facts { display: flex; flex-wrap: wrap; gap: .75rem 3rem; margin: 0; padding-block: .9rem; border-top: 2px solid; border-bottom: 1px solid }
 .facts dd { margin: 0; font: 700 1.5rem/1.3 var(--font-heading); overflow-wrap: anywhere }
 

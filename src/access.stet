@@ -132,6 +132,15 @@ pub fn own_claim_status(db: State, who: Viewer, number: Int) -> ClaimStatus? {
   db.claims.get((number, who.id))?.status
 }
 
+// Returns whom an item is to be handed to. A winner is public, but an owner is named by a claim.
+pub fn keeper(db: State, who: Viewer, number: Int) -> Text? {
+  match (try db.outcomes.get(number)).fate {
+    :won(win) => win.winner
+    :returned => claims_on(db, who, number).first_where(made => made.status is :upheld)?.claimant_id
+    :removed => none
+  }
+}
+
 // Even that an item is on hold would give a claim away. To anyone else it looks like any other.
 pub fn sees_hold(db: State, who: Viewer, number: Int) -> Bool {
   if who.is_steward { db.is_on_hold(number) } else { own_claim_status(db, who, number) == :open }

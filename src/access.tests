@@ -2,12 +2,13 @@ import server/access_test { Customer }
 import server/scenarios { anonymous }
 import server/two_worlds
 import ./account { applied, joined, signed_in }
-import ./helpers { list_item, listing }
+import ./helpers { case_on, list_item, listing }
 import ./items { Listing }
 import ./main { play }
 import ./people { id_of, invited }
 import ./entries
 import ./claims
+import ./decisions
 
 // This fails if a user can see or change what's another's, or use what's only for a steward. It
 // finds each export by itself. The list has what the club is meant to share.
@@ -77,6 +78,22 @@ test "a claimant can't tell that they have a rival" with scenarios {
   })
 }
 
+test "another member can't tell whom an item was returned to" with scenarios {
+  set_time_limit(5m)
+  two_worlds.run(play, worlds => {
+    (steward, ann, bo, cy) = (signed_in("steward"), joined("ann"), joined("bo"), joined("cy"))
+    flask = list_item(steward, "Flask")
+    for member in [ann, bo, copy cy] { member.send(Server.claims.make(flask, "A dent")) }
+    (case, ann_id, bo_id) = (case_on(steward, flask), id_of(steward, "ann"), id_of(steward, "bo"))
+    _ = worlds.secretly_either(
+      owner: steward,
+      outsiders: [cy],
+      () => steward.post_call(Server.decisions.uphold(case, ann_id)),
+      () => steward.post_call(Server.decisions.uphold(case, bo_id)),
+    )
+  })
+}
+
 // What an outsider may use comes after `except`, so that a route that's added later is refused too.
 const only_for_members =
   "/_calls/* except /_calls/account/* /_calls/reset/* /_calls/session /_calls/sign_out"
@@ -97,7 +114,8 @@ fn set_up_users(name: Str) -> Customer {
     staff: [steward],  // She may see every user's data.
     staff_only: [
       "/_calls/people/*", "/_calls/items/*", "/_calls/decisions/*", "/_calls/draws/*",
-      "/_calls/sample/*", "/_calls/seasons/announce", "/_calls/seasons/begin",
+      "/_calls/sample/*", "/_calls/handovers/list", "/_calls/handovers/set_collected",
+      "/_calls/seasons/announce", "/_calls/seasons/begin",
     ],
     refused: [
       (signed_out, "/_calls/account/me"),

@@ -1,6 +1,7 @@
+import test_tabs
 import server/scenarios
 import ./account { joined, signed_in }
-import ./helpers { entrant_names, list_item, status_of }
+import ./helpers { entrant_names, list_item, reject_claim, status_of, texts, wanted_item }
 import ./main { play }
 import ./entries
 
@@ -50,5 +51,27 @@ test "the steward, who knows the detail, can't claim" {
     steward = signed_in("steward")
     claiming = Server.claims.make(list_item(steward, "Flask"), "A dent")
     expect steward.send(claiming) fails e and e.message.starts_with("The steward can't")
+  })
+}
+
+test "a member's card has their own claims and entries, and they withdraw a claim there"
+    with test_tabs {
+  play(() => {
+    (steward, ann, bo) = (signed_in("steward"), joined("ann"), joined("bo"))
+    (flask, cap) =
+      (wanted_item(steward, "Flask", [copy bo]), wanted_item(steward, "Cap", [copy ann]))
+    ann.send(Server.claims.make(flask, "Blue tape"))
+    ann.send(Server.claims.make(cap, "A badge"))
+    bo.send(Server.claims.make(cap, "A tear"))
+    reject_claim(steward, flask, "ann")
+    tab = ann.open_tab("/card")
+    expect texts(tab, ".ledger b, q") == ["Cap", "A badge", "Flask", "Blue tape"]
+    expect texts(tab, "aside a") == ["Cap"] and texts(tab, ".ledger button").size == 1
+
+    tab.click("Withdraw your claim on Cap")
+    expect texts(tab, ".ledger small") == [
+      "You withdrew this claim.",
+      "The steward didn't accept this claim. Speak to her if you're sure.",
+    ]
   })
 }

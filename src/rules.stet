@@ -20,6 +20,7 @@ pub fn stewards_work_is_hers(before: State, after: State, tx: Tx) -> Bool {
     and after.items.all_changes(before.items, (_, _, _) => is_steward)
     and after.details.all_changes(before.details, (_, _, _) => is_steward)
     and after.outcomes.all_changes(before.outcomes, (_, _, _) => is_steward)
+    and after.collected.all_changes(before.collected, (_, _, _) => is_steward)
     and after.draws.all_changes(before.draws, (_, _, _) => is_steward)
     and (is_steward or (after.season == before.season and after.draw_day == before.draw_day))
 }

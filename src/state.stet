@@ -100,7 +100,8 @@ pub type State {
   // By item.
   pub outcomes: store.Table<Int, Outcome, store.InMemory, OutcomeIndexes> = store.Table(),
 
-  pub draws: store.Table<Int, Draw> = store.Table(),  // by number, from 1
+  pub collected: store.Table<Int, Moment> = store.Table(),  // when each item was handed over
+  pub draws: store.Table<Int, Draw> = store.Table(),        // by number, from 1
   pub season: Season = Season { number: 1, name: "Opening season" },
   pub draw_day: time.Date? = none,  // as announced for the next draw
 }
@@ -156,6 +157,7 @@ pub State is saved_state.Stored {
       entries: _,
       claims: _,
       outcomes: _,
+      collected: _,
       draws: _,
       season: _,
       draw_day: _,

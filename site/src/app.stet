@@ -4,6 +4,7 @@ import calls { CallError }
 import site
 import ./layout { Doorstep }
 import ./account_screen
+import ./card_screen
 import ./chart_screen
 import ./desk_screen
 import ./item_screen

@@ -3,10 +3,12 @@ import widgets/dialog
 import widgets/tabs
 import ../../src/chart
 import ../../src/decisions
+import ../../src/handovers
 import ../../src/seasons
 import ../../src/sample
 import ./claims_panel { ClaimsPanel }
 import ./draw_panel { DrawPanel }
+import ./handover_panel { HandoverPanel }
 import ./layout { Paper, Tally }
 import ./listing_forms { NewListingForm }
 import ./season_panel { SeasonPanel }
@@ -15,6 +17,7 @@ table Job  | label: Str {
   claims   | "Claims"
   listing  | "List an item"
   draw     | "The draw"
+  handover | "Hand over"
   calendar | "Calendar"
 }
 
@@ -22,6 +25,7 @@ view DeskScreen(edit job: Job = :claims) at "/desk" in Paper {
   live cases = await Server.decisions.cases()
   live lines = await Server.chart.lines()
   live dateline = await Server.seasons.dateline()
+  live parcels = await Server.handovers.list()
   live can_load_sample = await Server.sample.can_load()
 
   <title>"The steward's desk"</title>
@@ -30,6 +34,9 @@ view DeskScreen(edit job: Job = :claims) at "/desk" in Paper {
   <tabs.Tabs id="jobs" aria-label="Jobs" items={Job.all} selected={@job} on.select={@job = value}>
     view label(tab) {
       {tab.label}
+      if tab is :handover {
+        <Tally count={@parcels.count(parcel => not parcel.is_collected)}/>
+      }
       if tab is :claims { <Tally count={@cases.sum(claims_panel.open_claims)}/> }
     }
   </tabs.Tabs>
@@ -38,6 +45,7 @@ view DeskScreen(edit job: Job = :claims) at "/desk" in Paper {
       :claims => <ClaimsPanel cases={@cases}/>
       :listing => <NewListingForm/>
       :draw => <DrawPanel dateline={@dateline} lines={@lines}/>
+      :handover => <HandoverPanel parcels={@parcels}/>
       :calendar => <SeasonPanel dateline={@dateline}/>
     }
   </tabs.Panel>

@@ -8,6 +8,7 @@ import widgets/toasts
 import widgets/tooltips
 import ../../src/account
 import ../../src/decisions
+import ../../src/handovers
 import ../../src/people
 import ../../src/seasons
 import ./sign_in { SignInAgain }
@@ -46,6 +47,7 @@ pub view Paper(children: view()) in Layout {
     <nav aria-label="Sections">
       <a href="/" aria-current={current_if("")}>"The chart"</a>
       <a href="/results" aria-current={current_if("results")}>"Results"</a>
+      if @me.role is not :waiting { <CardLink/> }
       if @me.role is :steward { <StewardsLinks/> }
     </nav>
     <div class="reader">
@@ -68,6 +70,14 @@ view Dateline() {
       "{dateline.season} · {locale.date(dateline.today, :full)}"
     </span>
   }
+}
+
+view CardLink() {
+  live parcels = Server.handovers.mine()
+
+  <a href="/card" aria-current={current_if("card")}>
+    "Your card" <Tally count={@parcels?.size else 0}/>
+  </a>
 }
 
 view StewardsLinks() {

@@ -1,0 +1,33 @@
+// The steward ticks off each item as its winner or its owner comes for it.
+import ../../src/handovers { Parcel }
+
+pub view HandoverPanel(parcels: [Parcel]) {
+  if parcels.is_empty() { <p class="empty">"Nothing is waiting to be collected."</p> }
+  <ul class="list ledger">
+    for parcel in parcels.sorted_by(it => it.keeper[..]) { <ParcelRow parcel={parcel}/> }
+  </ul>
+}
+
+view ParcelRow(parcel: Parcel) {
+  // The box shows what's being saved until the server replies.
+  live is_collected =
+    Server.handovers.set_collected.pending_for(parcel.number)?.is_collected else parcel.is_collected
+
+  <li>
+    <div>
+      <b>{parcel.keeper}</b>
+      <small>
+        "{if parcel.is_prize { "Won" } else { "Owns" }} No. {parcel.number}, {parcel.title}"
+      </small>
+    </div>
+    <label>
+      <input
+        type="checkbox"
+        aria-label="Collected: {parcel.title}"
+        checked={@is_collected}
+        on.change={Server.handovers.set_collected(parcel.number, checked)}
+      />
+      "Collected"
+    </label>
+  </li>
+}

@@ -1,0 +1,54 @@
+// What has been won or returned stays with the steward until its new keeper comes for it.
+import calls
+import server/backend { Now, User }
+import ./access { Viewer }
+import ./account
+import ./state { State }
+
+pub data Parcel { key number: Int, title: Text, keeper: Text, is_prize: Bool, is_collected: Bool }
+
+// A collected parcel stays on the steward's list for this long, in case she ticked the wrong one.
+const time_to_undo = 24h
+
+export query list(user: User, now: Now, db: State) -> List<Parcel> {
+  steward = access.steward(user)
+  db.outcomes.all()
+    .keys()
+    .filter(number => (db.collected.get(number) else now) > now - time_to_undo)
+    .filter_map(number => parcel_for(db, steward, number))
+}
+
+// What's waiting for this member.
+export query mine(user: User, db: State) -> List<Parcel> {
+  viewer = access.viewer(user)
+  db.outcomes.all()
+    .keys()
+    .filter(
+      number => not db.collected.has(number) and access.keeper(db, viewer, number) == viewer.id
+    )
+    .filter_map(number => parcel_for(db, viewer, number))
+}
+
+export mutation set_collected(
+  user: User,
+  now: Now,
+  edit db: State,
+  number: Int,
+  is_collected: Bool,
+) {
+  if access.keeper(db, access.steward(user), number) is none {
+    fail calls.invalid("That item hasn't been won or returned.")
+  }
+
+  if is_collected { db.collected.put(number, now) } else { db.collected.remove(number) }
+}
+
+fn parcel_for(db: State, viewer: Viewer, number: Int) -> Parcel? {
+  Parcel {
+    number,
+    title: access.item(db, viewer, number).title,
+    keeper: account.name_of(db, try access.keeper(db, viewer, number)),
+    is_prize: db.outcomes.get(number)?.fate is some(:won(_)),
+    is_collected: db.collected.has(number),
+  }
+}
