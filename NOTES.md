@@ -38,3 +38,5 @@ The draw and the claims:
 - The sample can only be loaded before anything has been listed. Its members have no accounts, and its results are as final as any others, so try it in a data folder of its own.
 - The steward may announce a day for the next draw, and change or clear it. The draw can't be run before that day, and never runs by itself. Entries and claims stay open until it's run, which clears the announcement.
 - A new season keeps whatever is in the cupboard, with its entries and claims.
+- A member is mailed when they win, and when their claim is decided. No mail quotes a hidden detail or a claim.
+- What's been won or returned shows on its keeper's card until the steward ticks it off. It stays on her list for a day after that.

@@ -3,6 +3,7 @@ import calls { Seen }
 import server/backend { Tx, User }
 import ./access { Viewer }
 import ./account
+import ./notices
 import ./state { ClaimStatus, Kind, Outcome, State }
 
 pub data Statement {
@@ -45,12 +46,24 @@ export mutation uphold(
 ) {
   number = seen.value.number
   decide(edit db, access.steward(user), seen, claimant_id, was: :open, becomes: :upheld)
+  notices.tell(edit tx, claimant_id, number, :upheld)
+  for (_, rival_id) in db.claims.all_with_key(it => it.open_on, number).keys() {
+    notices.tell(edit tx, rival_id, number, :rejected)
+  }
+
   reject_open_claims(edit db.claims, number)
   db.outcomes.insert(number, Outcome { at: tx.now, fate: :returned })
 }
 
-export mutation reject(user: User, edit db: State, seen: Seen<Case>, claimant_id: Text) {
+export mutation reject(
+  user: User,
+  edit db: State,
+  edit tx: Tx,
+  seen: Seen<Case>,
+  claimant_id: Text,
+) {
   decide(edit db, access.steward(user), seen, claimant_id, was: :open, becomes: :rejected)
+  notices.tell(edit tx, claimant_id, seen.value.number, :rejected)
 }
 
 // A member can't claim again after a rejection, so this is how the steward mends a wrong one.

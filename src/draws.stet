@@ -2,9 +2,10 @@
 import calls { Seen }
 import time
 import server/backend { After, Now, ServerZone, Tx, User }
-import ./access { Viewer }
+import ./access
 import ./entries
 import ./lottery { Lot }
+import ./notices
 import ./state { Draw, Entrant, Outcome, State, Win }
 
 // `seen_number` is that of the draw which the steward thinks is next, so a screen that's behind
@@ -25,7 +26,7 @@ Drawing is backend.Change {
   // This is one transaction. So a claim is either saved before it, and holds its item, or comes
   // after it, and is told that the item has been won.
   fn save(self, user: User, edit db: State, edit tx: Tx) {
-    steward = access.steward(user)
+    _ = access.steward(user)
     @seen_number.check_unchanged(
       db.next_draw(),
       message: "That draw has just been run. See the results.",
@@ -36,11 +37,11 @@ Drawing is backend.Change {
     }
 
     db.draw_day = none
-    draw_free_items(edit db, steward, @seed, at: tx.now)
+    draw_free_items(edit db, edit tx, @seed)
   }
 }
 
-fn draw_free_items(edit db: State, steward: Viewer, seed: u64, at: Moment) {
+fn draw_free_items(edit db: State, edit tx: Tx, seed: u64) {
   lots = lots_to_draw(db)
   if lots.is_empty() {
     fail calls.invalid("There's nothing to draw, since no free item has an entrant.")
@@ -48,11 +49,12 @@ fn draw_free_items(edit db: State, steward: Viewer, seed: u64, at: Moment) {
 
   number = db.next_draw()
   winners = lottery.draw(lots, db.winners_this_season(), seed)
-  award(edit db, lots, winners, draw: number, at: at)
+  award(edit db, lots, winners, draw: number, at: tx.now)
+  for i, lot in lots { notices.tell(edit tx, winners[i], lot.number, :won) }
   db.draws.insert(number, Draw {
     season: db.season.name,
-    at,
-    run_by: steward.id,
+    at: tx.now,
+    run_by: tx.user_id,
     drawn: lots.map(lot => lot.number),
     held_over: db.in_cupboard().filter(item => not entries.entrants(db, item).is_empty()),
   })

@@ -10,6 +10,7 @@ import ./draws
 import ./entries
 import ./handovers
 import ./items
+import ./notices
 import ./people
 import ./reset
 import ./results
@@ -42,6 +43,7 @@ pub fn add(edit router: backend.Router) {
   backend.add_sign_out(edit router, database)
   router.background(() => account_mail.send_codes(database))
   router.background(() => account_mail.send_links(database))
+  router.background(() => notices.send_all())
 }
 
 // Says who sent each request.

@@ -1,0 +1,61 @@
+// Mails a member when they've won something, or their claim has been decided. Each notice is saved
+// with the change that caused it, and sent afterward, so a draw never waits for the mail.
+import json { Json }
+import smtp
+import server/backend { Tx }
+import server/jobs
+import server/mail
+import ./mail_settings { Mailer }
+import ./state { database }
+
+pub type News = won | upheld | rejected
+
+data Notice { member_id: Text, number: Int, news: News }
+
+Notice is Json { is_saved = true }
+
+data Notices {}
+
+Notices is jobs.Queue {
+  name = "notices"
+  Value = Notice
+}
+
+pub fn tell(edit tx: Tx, member_id: Text, number: Int, news: News) {
+  Notices {}.add(edit tx, member_id, Notice { member_id, number, news })
+}
+
+// Sends the notices until the server stops. account_mail.stet logs what's wrong with the settings.
+pub fn send_all() {
+  (mailer, site_url) = (mail_settings.mailer(), mail_settings.site_url()) catch _ { return }
+  Notices {}.run_calls(database, :one_peer, job => send(mailer, site_url, job.value))
+}
+
+fn send(mailer: Mailer, site_url: Href, notice: Notice) {
+  // The sample's members have no accounts.
+  member = database.members().get(notice.member_id) else return
+  address = smtp.Address.parse_international(member.name) else return
+  item = database.state().items.get(notice.number) else panic("items are never deleted")
+  link: Href = "{site_url}/card"
+  message = smtp.Mail {
+    sender: smtp.Mailbox { name: "The Unclaimed Property Draw", address: mailer.sender },
+    to: [smtp.Mailbox { name: "", address }],
+    subject: subject(notice.news),
+    text: "{wording(notice, item.title)}\n\n{link}\n",
+  }
+
+  with mail.Transport = mailer.relay { jobs.require_sent(mail.try_send("", message)) }
+}
+
+table subject(news: News) -> Str {
+  :won                 => "You've won in the draw"
+  :upheld or :rejected => "The steward has decided your claim"
+}
+
+fn wording(notice: Notice, title: Str) -> Text {
+  match notice.news {
+    :won => "You've won: {title}. Ask the steward for No. {notice.number}."
+    :upheld => "Yours again: {title}. Ask the steward for No. {notice.number}."
+    :rejected => "The steward didn't accept your claim on No. {notice.number}, {title}."
+  }
+}
