@@ -26,7 +26,8 @@
 .folio { display: flex; flex-wrap: wrap; justify-content: space-between; gap: 0 2rem; margin-top: 2px; border-block: 1px solid }
 .folio nav, .reader { display: flex; flex-wrap: wrap; align-items: center; gap: 0 clamp(.9rem, 2.5vw, 1.75rem) }
 .folio a { color: inherit; text-decoration: none }
-.folio nav a { padding-block: .65rem }
+.folio nav { flex-wrap: nowrap; overflow-x: auto }
+.folio nav a { padding-block: .65rem; white-space: nowrap }
 .folio a:hover { color: var(--primary-text) }
 .folio a[aria-current] { color: var(--primary-text); box-shadow: inset 0 -3px }
 .reader { gap: 1rem; padding-block: .4rem; font-size: .8125rem }
@@ -35,7 +36,7 @@
 .spread { display: grid; grid-template-columns: minmax(0, 1fr); gap: 1.5rem }
 .spread > .stack { align-content: start }
 .spread > aside { display: grid; align-content: start; gap: 2rem }
-.spread > aside p { margin-block: .6rem 0; font: 1rem/1.4 var(--font-heading) }
+aside section > p { margin-block: .6rem 0; font: 1rem/1.4 var(--font-heading) }
 
 @media (min-width: 68rem) {
   .spread { grid-template-columns: minmax(0, 1fr) 17.5rem }
@@ -44,6 +45,7 @@
 
 /* Type. */
 
+h1, h2 { margin-block: 0 }
 h1 { font-size: clamp(1.6rem, 3.4vw, 2.4rem); font-weight: 700; line-height: 1.1; letter-spacing: -.015em; overflow-wrap: anywhere }
 h2 { font: 700 1.5rem/1.2 var(--font-heading); overflow-wrap: anywhere }
 h1 + p { margin-top: .4rem; font: italic 1.125rem/1.35 var(--font-heading) }
@@ -81,6 +83,7 @@ button.entered { color: var(--primary-text) }
 /* Smaller pieces. */
 
 .tally { margin-inline-start: .4rem; padding: .05rem .4rem; border-radius: 1rem; background: var(--primary-text); color: var(--background); font-size: .75rem; font-weight: 700; letter-spacing: 0 }
+[role=tab] .tally { margin: 0 }
 
 .agate { margin: .5rem 0 0; padding: 0; list-style: none }
 .agate li { display: flex; align-items: center; gap: .5rem; margin: 0; padding-block: .35rem; border-bottom: 1px dotted var(--hairline); overflow-wrap: anywhere }
@@ -88,8 +91,10 @@ button.entered { color: var(--primary-text) }
 .agate .margin { display: grid; flex: none; place-items: center; width: 1.25rem }
 .agate a { color: inherit }
 
-.ledger { max-width: 48rem }
+.ledger { max-width: 55rem }
 .ledger b { font: 700 1.125rem/1.3 var(--font-heading) }
+.ledger li { border-color: var(--hairline) }
+.ledger label { flex: none; align-self: center }
 .ledger a { color: inherit }
 .ledger q { display: block; font: italic 1.0625rem/1.4 var(--font-heading); overflow-wrap: anywhere }
 
@@ -101,9 +106,17 @@ button.entered { color: var(--primary-text) }
 
 .briefs { display: grid; grid-template-columns: repeat(auto-fill, minmax(min(20rem, 100%), 1fr)); align-items: start; gap: 2rem; margin-top: 2rem }
 .pairs { display: grid; grid-template-columns: repeat(auto-fit, minmax(min(17rem, 100%), 1fr)); gap: 1rem 1.5rem }
-form.card { max-width: 48rem }
+form.card { max-width: 55rem; border-color: var(--hairline) }
 
 /* Signing in. */
+
+.doorstep { max-width: 56rem; margin-inline: auto; padding-top: 2.5rem }
+.welcome { display: grid; align-items: start; gap: 1.75rem 3rem }
+
+@media (min-width: 50rem) {
+  .welcome { grid-template: auto 1fr / 1fr 22rem }
+  .welcome .sign-in { grid-area: 1 / 2 / 3 }
+}
 
 .sign-in { width: 100%; max-width: 24rem; margin-inline: auto }
 .signed-out { visibility: hidden }

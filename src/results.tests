@@ -73,7 +73,7 @@ test "confirming a draw that has been run meanwhile doesn't run the next" {
     cap = wanted_item(steward, "Cap", [ann])
     wait(20s)
     tab.click("Draw now")
-    expect tab.screen().contains("That draw has just been run.")
+    expect tab.screen().contains("this has changed since you opened it")
       and status_of(steward, cap) is :free
   })
 }

@@ -1,5 +1,4 @@
-// The page. Each screen is a view with an address. To add one, write it in a file of its own and
-// import that file here.
+// The page. Each screen is a view with an address, in one of the files that are imported here.
 import calls { CallError }
 import site
 import ./layout { Doorstep }
@@ -11,7 +10,7 @@ import ./item_screen
 import ./people_screen
 import ./reset_screens
 import ./results_screen
-import ./sign_in { SignInForm }
+import ./welcome { WaitingRoom, Welcome }
 
 // The page's settings, which an ordinary app leaves as they are.
 const config = site.Config {}
@@ -21,10 +20,9 @@ const config = site.Config {}
 view ErrorPage(error: CallError) at else in Doorstep {
   // If a session has just ended, the layout is already offering a sign-in.
   if error.kind is :signed_out and not Server.session_ended {
-    <SignInForm/>
+    <Welcome/>
   } else if error.code == "waiting" {
-    <h1>"Nearly there"</h1>
-    <p>{error.message}</p>
+    <WaitingRoom message={error.message}/>
   } else {
     <h1>{error.message}</h1>
     <a href="/">"Back to the chart"</a>

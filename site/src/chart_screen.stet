@@ -1,14 +1,17 @@
 // The front page, which charts everything that's in the cupboard.
 import locale
 import extra/data_table { Column, column }
+import ../../src/account
 import ../../src/chart { Line }
 import ../../src/results
 import ../../src/seasons { Dateline }
 import ./answers { AnswerButtons, ClaimDialog }
 import ./layout { Pages, Paper }
 import ./marks { DaysBar, Dots, ItemList, ItemName, Key }
+import ./welcome { HouseRules }
 
 view ChartScreen() at "/" in Paper {
+  live me = await Server.account.me()
   live lines = await Server.chart.lines()
   live latest = await Server.results.report(none)
   live dateline = await Server.seasons.dateline()
@@ -19,6 +22,8 @@ view ChartScreen() at "/" in Paper {
       <Headline lines={@lines} dateline={@dateline}/>
       if not @lines.is_empty() {
         <Chart lines={@lines} on.claiming={@claiming = value}/>
+      } else if @me.role is :steward {
+        <p><a class="button primary" href="/desk?job=listing">"List an item"</a></p>
       }
     </div>
     <aside>
@@ -92,22 +97,4 @@ view Chart(lines: List<Line>, on.claiming: Line) {
   </data_table.Table>
   <Pages table={@table}/>
   <Key/>
-}
-
-view HouseRules() {
-  <section>
-    <h2>"How it works"</h2>
-    <p>
-      <b>"“I'd like it” "</b>
-      "puts your name in the hat for that item. Enter for as many as you please."
-    </p>
-    <p>
-      <b>"“That's mine” "</b>
-      "takes the item out of the draw until the steward has compared your description with a detail that she's kept back. Nobody else is told."
-    </p>
-    <p>
-      <b>"The draw "</b>
-      "takes the most wanted item first. Each goes at random to an entrant who has won nothing this season, or to any of its entrants if they've all won. Results are final."
-    </p>
-  </section>
 }

@@ -1,5 +1,5 @@
 // The steward sees what the next draw would take, and runs it.
-import calls { Seen }
+import calls
 import locale
 import router
 import widgets/dialog
@@ -10,16 +10,15 @@ import ./marks { ItemList }
 
 pub view DrawPanel(dateline: Dateline, lines: [Line]) {
   live number = dateline.next_draw
+  live decision = calls.deciding_on(@number)
   live is_early = dateline.draw_day is some(day) and dateline.today < day
   live free = lines.filter(line => line.status is :free)
   live going = @free.filter(line => line.entrant_count > 0)
 
   fn run() {
-    // Another steward may run this draw while the question is open.
-    seen = Seen.of(@number)
     detail = "Every free item with an entrant gets a winner, and nobody can redraw it. Anything that's claimed before then is held over."
     if await dialog.confirm("Run draw No. {@number}?", detail: detail, accept: "Draw now") {
-      await Server.draws.run(seen)
+      await Server.draws.run(@decision.seen)
       router.push("/results")
     }
   }

@@ -7,6 +7,7 @@ import widgets/dialog
 import widgets/toasts
 import widgets/tooltips
 import ../../src/account
+import ../../src/claims
 import ../../src/decisions
 import ../../src/handovers
 import ../../src/people
@@ -33,7 +34,7 @@ pub view Layout(children: view()) {
 
 // Goes around the screens that a visitor can see.
 pub view Doorstep(children: view()) in Layout {
-  <main class="flow narrow">children()</main>
+  <main class="page doorstep">children()</main>
 }
 
 // Goes around the screens that need an account.
@@ -47,7 +48,7 @@ pub view Paper(children: view()) in Layout {
     <nav aria-label="Sections">
       <a href="/" aria-current={current_if("")}>"The chart"</a>
       <a href="/results" aria-current={current_if("results")}>"Results"</a>
-      if @me.role is not :waiting { <CardLink/> }
+      if @me.role is not :waiting { <CardLink is_steward={@me.role is :steward}/> }
       if @me.role is :steward { <StewardsLinks/> }
     </nav>
     <div class="reader">
@@ -72,12 +73,15 @@ view Dateline() {
   }
 }
 
-view CardLink() {
+// A steward has no use for a card, unless something is left from her time as a member.
+view CardLink(is_steward: Bool) {
   live parcels = Server.handovers.mine()
+  live own_claims = Server.claims.mine()
+  live to_collect = @parcels?.size else 0
 
-  <a href="/card" aria-current={current_if("card")}>
-    "Your card" <Tally count={@parcels?.size else 0}/>
-  </a>
+  if not is_steward or @to_collect > 0 or @own_claims?.is_empty() == false {
+    <a href="/card" aria-current={current_if("card")}>"Your card" <Tally count={@to_collect}/></a>
+  }
 }
 
 view StewardsLinks() {

@@ -7,7 +7,7 @@
 
 .days, .entrants { display: flex; align-items: center; gap: .5rem }
 .figure { flex: none; min-width: 1.7em; text-align: end; font-weight: 700; font-variant-numeric: tabular-nums }
-.entrants .figure { min-width: 1.1em }
+.entrants .figure { min-width: 1.2em }
 
 .track {
   flex: none;
@@ -19,7 +19,7 @@
 
 .bar { display: block; height: .6rem; min-width: 1px; background: var(--halftone); print-color-adjust: exact }
 
-.dots { display: flex; flex-wrap: wrap; align-items: center; gap: .2rem; width: min(9.5rem, 36vw) }
+.dots { display: flex; flex-wrap: wrap; align-items: center; gap: .2rem; width: min(10rem, 36vw) }
 .nobody { font: italic 1rem var(--font-heading); color: var(--muted-foreground) }
 
 .dot {

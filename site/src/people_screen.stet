@@ -12,7 +12,7 @@ view PeopleScreen() at "/people" in Paper {
     column("role", "Role"),
     data_table.actions_column("Changes", width: 300),
   ]
-  live table = data_table.table(@everyone, person => person.id, @columns, default_sort: "role,name")
+  live table = data_table.table(@everyone, person => person.id, @columns, default_sort: "role")
 
   <title>"People"</title>
   <hgroup>

@@ -1,5 +1,5 @@
 // The steward's calendar: the day of the next draw, and the start of a new season.
-import calls { Seen }
+import calls
 import editing { Draft }
 import widgets/dialog
 import widgets/toasts
@@ -36,12 +36,13 @@ view AnnouncementForm(announcement: Announcement) {
 }
 
 view NewSeasonForm(dateline: Dateline) {
+  live decision = calls.deciding_on(dateline.season_number)
+
   fn begin(name: SeasonName) {
-    seen = Seen.of(dateline.season_number)
     detail: Text =
       "Wins in “{dateline.season}” will no longer count against anyone. This can't be undone."
     if await dialog.confirm("Begin “{name}”?", detail: detail, accept: "Begin it") {
-      await Server.seasons.begin(seen, name)
+      await Server.seasons.begin(@decision.seen, name)
     }
   }
 

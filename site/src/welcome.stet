@@ -1,0 +1,42 @@
+// What someone sees before they're in, and the house rules that the front page repeats.
+import ./sign_in { SignInForm }
+
+pub view Welcome() {
+  <div class="welcome">
+    <hgroup>
+      <p class="kicker">"Members only"</p>
+      <h1>"Is it yours? Would you like it to be?"</h1>
+      <p>
+        "Each season the steward clears the cupboard of jackets, flasks and sunglasses. Owners come first, and the rest goes in the draw."
+      </p>
+    </hgroup>
+    <SignInForm/>
+    <aside><HouseRules/></aside>
+  </div>
+}
+
+pub view WaitingRoom(message: Str) {
+  // The screen that they asked for appears as soon as they're let in.
+  task live { await Server.follow_changes() }
+
+  <hgroup><h1>"Nearly there"</h1><p>{message}</p></hgroup>
+  <p><button class="outlined" on.click={Server.sign_out("/")}>"Use another account"</button></p>
+}
+
+pub view HouseRules() {
+  <section>
+    <h2>"How it works"</h2>
+    <p>
+      <b>"“I'd like it” "</b>
+      "puts your name in the hat for that item. Enter for as many as you please."
+    </p>
+    <p>
+      <b>"“That's mine” "</b>
+      "takes the item out of the draw until the steward has compared your description with a detail that she's kept back. Only you and she see your claim."
+    </p>
+    <p>
+      <b>"The draw "</b>
+      "takes the most wanted item first. Each goes at random to an entrant who has won nothing this season, or to any of its entrants if they've all won. Results are final."
+    </p>
+  </section>
+}
