@@ -74,6 +74,7 @@ test "the steward lists an item, and is told of a date that can't be right" with
   play(() => {
     steward = signed_in("steward")
     tab = steward.open_tab("/desk?job=listing")
+    expect tab.value("When it was found") == "2027-03-01"
     tab.type("What it is", "Flask")
     tab.type("Kind", "Flask or mug")
     tab.type("Where it was found", "Dock")

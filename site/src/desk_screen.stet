@@ -43,7 +43,7 @@ view DeskScreen(edit job: Job = :claims) at "/desk" in Paper {
   <tabs.Panel id="jobs">
     match @job {
       :claims => <ClaimsPanel cases={@cases}/>
-      :listing => <NewListingForm/>
+      :listing => <NewListingForm today={@dateline.today}/>
       :draw => <DrawPanel dateline={@dateline} lines={@lines}/>
       :handover => <HandoverPanel parcels={@parcels}/>
       :calendar => <SeasonPanel dateline={@dateline}/>

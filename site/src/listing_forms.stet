@@ -1,6 +1,7 @@
 // The steward's forms for listing an item, and for correcting or removing one.
 import calls
 import editing { Draft }
+import time
 import widgets/dialog
 import widgets/toasts
 import ../../src/items { Listing }
@@ -8,8 +9,8 @@ import ../../src/state { Kind }
 import ./kinds
 import ./layout { Field }
 
-pub view NewListingForm() {
-  var draft = Draft<Listing>.blank()
+pub view NewListingForm(today: time.Date) {
+  var draft = Draft<Listing>.blank().preset(blank => blank.found_on.set(today))
 
   <form
     class="card"
