@@ -66,6 +66,7 @@ pub fn results_are_final(before: State, after: State) -> Bool {
   after.outcomes.all_old_rows(before.outcomes, _ => false)
     and after.draws.all_old_rows(before.draws, _ => false)
     and after.items.all_changes(before.items, (number, _, _) => not before.outcomes.has(number))
+    and after.details.all_changes(before.details, (number, _, _) => not before.outcomes.has(number))
     and after.entries.all_changes(before.entries, (key, _, _) => not before.outcomes.has(key.0))
     and after.claims.all_changes(before.claims, (key, _, _) => not before.outcomes.has(key.0))
 }

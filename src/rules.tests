@@ -113,6 +113,7 @@ test "only a steward takes an item out of the cupboard, and not while it has an 
 test "a result is final" {
   expect not allows("sue", db => db.outcomes.remove(3))
   expect not allows("sue", db => db.draws.remove(1))
+  expect not allows("sue", db => db.details.put(3, Private<Detail>.new("sue", "A dent")))
   expect not allows("sue", db => set_fate(edit db, 3, :returned))
   expect not allows("sue", db => db.items.put(3, Item { ..flask(), title: "Mug" }))
   expect not allows("ann", db => db.entries.remove((3, "ann")))

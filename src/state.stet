@@ -114,6 +114,9 @@ pub fn State.in_cupboard(self) -> List<Int> {
 }
 
 pub fn State.is_on_hold(self, number: Int) -> Bool {
+  // The rules and the draw both call this, so only this claim would notice a mistake in it.
+  claim every id: Text { result or @claims.row((number, id))?.status != :open }
+
   @claims.count_by(it => it.open_on, number) > 0
 }
 
