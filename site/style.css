@@ -38,7 +38,7 @@
 .spread > aside { display: grid; align-content: start; gap: 2rem }
 aside section > p { margin-block: .6rem 0; font: 1rem/1.4 var(--font-heading) }
 
-@media (min-width: 68rem) {
+@media (min-width: 77rem) {
   .spread { grid-template-columns: minmax(0, 1fr) 17.5rem }
   .spread > aside { padding-inline-start: 1.5rem; border-inline-start: 1px solid var(--hairline) }
 }

@@ -85,3 +85,16 @@ test "someone who is still typing a claim when the item is drawn is told why it'
     expect tab.is_visible("That item has been won in a draw, and the result is final.")
   })
 }
+
+test "a long chart has a second page, and sorts by how much each item is wanted" {
+  play(() => {
+    (steward, ann) = (signed_in("steward"), joined("ann"))
+    for _ in 0..25 { _ = list_item(steward, "Sock") }
+    _ = wanted_item(steward, "Jacket", [copy ann])
+    tab = ann.open_tab("/")
+    tab.click("Next page")
+    expect texts(tab, ".chart .title") == ["Jacket"]
+    for _ in 0..2 { tab.click("Entrants") }
+    expect texts(tab, ".chart .title")[0] == "Jacket"
+  })
+}

@@ -91,6 +91,7 @@ fn decide(
 }
 
 fn reject_open_claims(edit claims: state.Claims, number: Int) {
+  // The rules are proved from this account of what the loop changes.
   claim every key: (Int, Text) {
     identical(claims.row(key), (old claims).row(key))
       or (key.0 == number

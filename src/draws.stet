@@ -49,7 +49,7 @@ fn draw_free_items(edit db: State, edit tx: Tx, seed: u64) {
 
   number = db.next_draw()
   winners = lottery.draw(lots, db.winners_this_season(), seed)
-  award(edit db, lots, winners, draw: number, at: tx.now)
+  award(edit db, lots, winners, at: tx.now)
   for i, lot in lots { notices.tell(edit tx, winners[i], lot.number, :won) }
   db.draws.insert(number, Draw {
     season: db.season.name,
@@ -72,7 +72,8 @@ fn lots_to_draw(db: State) -> List<Lot> {
   lottery.running_order(lots)
 }
 
-fn award(edit db: State, lots: [Lot], winners: [Text], draw: Int, at: Moment) {
+fn award(edit db: State, lots: [Lot], winners: [Text], at: Moment) {
+  // This only adds outcomes, and only for items that are free. The rules are proved from that.
   proved require every lot in lots { not db.is_on_hold(lot.number) }
   claim identical(db, State { ..old db, outcomes: db.outcomes })
   claim every number: Int {
@@ -82,7 +83,7 @@ fn award(edit db: State, lots: [Lot], winners: [Text], draw: Int, at: Moment) {
 
   for i, lot in lots {
     entrants = lot.entrants.map(id => Entrant { id, had_won: db.has_won(id) })
-    win = Win { season: db.season.number, draw, winner: winners[i], entrants }
+    win = Win { season: db.season.number, winner: winners[i], entrants }
     db.outcomes.insert(lot.number, Outcome { at, fate: :won(win) })
   }
 }

@@ -7,6 +7,7 @@ import ./helpers {
 }
 import ./main { play }
 import ./people { id_of }
+import ./seasons
 
 with scenarios
 
@@ -95,5 +96,21 @@ test "someone who has left the club can't win" {
     _ = wanted_item(steward, "Flask", [joined("ann")])
     steward.send(Server.people.set_disabled(id_of(steward, "ann"), true))
     expect run_draw(steward, 1) fails e and e.message.starts_with("There's nothing to draw")
+  })
+}
+
+test "each draw has luck of its own" {
+  play(() => {
+    (steward, members) = (signed_in("steward"), [joined("ann"), joined("bo")])
+    var winners = Set<Text>()
+    for number in 1..=30 {
+      flask = wanted_item(steward, "Flask", members)
+      run_draw(steward, number)
+      winners.add(winner_of(steward, flask) else panic("it was just drawn"))
+      if winners.size == 2 { break }
+      steward.send(Server.seasons.begin(Seen.of(number), "Next"))
+    }
+
+    expect winners.size == 2
   })
 }

@@ -35,7 +35,7 @@ fn cupboard() -> State {
   db
 }
 
-fn won_by(winner: Text) -> Fate { :won(Win { season: 1, draw: 1, winner, entrants: [] }) }
+fn won_by(winner: Text) -> Fate { :won(Win { season: 1, winner, entrants: [] }) }
 
 fn set_fate(edit db: State, number: Int, fate: Fate) {
   db.outcomes.put(number, Outcome { at: long_ago, fate })

@@ -39,6 +39,7 @@ fn id_of(rower: Rower) -> Text {
   state.invented_prefix + rower.name
 }
 
+// The claims on these two functions let the prover see that no real member is touched.
 fn add_entries(edit entries: store.Table<(Int, Text), Moment>, finds: [Find], at: Moment) {
   claim every key: (Int, Text) {
     entries.row(key) == (old entries).row(key)

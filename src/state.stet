@@ -7,6 +7,8 @@ import server/store
 import ./roles { Role }
 import ./rules
 
+// ## People
+
 // A form shows the message that follows each `where`.
 pub type UserName = Text
   where not it.is_blank() and it.char_count() <= 100, "Enter a name of up to 100 characters."
@@ -19,6 +21,8 @@ pub const invented_prefix = "sample-"
 
 pub fn is_invented(id: Str) -> Bool { id.starts_with(invented_prefix) }
 
+// ## Items
+
 pub type Title = Text
   where not it.is_blank() and it.char_count() <= 60, "Say what it is, in up to 60 characters."
 
@@ -29,10 +33,15 @@ pub type Place = Text
 pub type Detail = Text
   where not it.is_blank() and it.char_count() <= 500, "Describe it, in up to 500 characters."
 
+// The owner of each hidden detail. No account has this id.
+pub const the_stewards = "stewards"
+
 pub type Kind = clothing | flask | eyewear | footwear | gadget | bag | tool | other
 
 // What every member may know about something in the cupboard.
 pub data Item { title: Title, kind: Kind, place: Place, found_on: time.Date }
+
+// ## Claims
 
 pub type ClaimStatus = open | upheld | rejected | withdrawn
 
@@ -49,10 +58,12 @@ pub ClaimIndexes is store.Indexes<(Int, Text), Claim> {
   }
 }
 
+// ## Results
+
 pub data Entrant { id: Text, had_won: Bool }
 
 // A win keeps the entrants as they stood when the item's turn came, so anyone can check it later.
-pub data Win { season: Int, draw: Int, winner: Text, entrants: List<Entrant> }
+pub data Win { season: Int, winner: Text, entrants: List<Entrant> }
 
 // Whom an item was returned to is left out, since that's in their claim, and is private.
 pub type Fate = won(Win) | returned | removed
@@ -83,8 +94,7 @@ pub data Draw {
   held_over: List<Int>,
 }
 
-// The owner of each hidden detail. No account has this id.
-pub const the_stewards = "stewards"
+// ## The store
 
 pub type State {
   pub people: store.Table<Text, Person> = store.Table(),           // by account id
@@ -120,6 +130,7 @@ pub fn State.is_on_hold(self, number: Int) -> Bool {
   @claims.count_by(it => it.open_on, number) > 0
 }
 
+// Only a win in this season counts.
 pub fn State.has_won(self, id: Text) -> Bool {
   @outcomes.count_by(it => it.won_by, (@season.number, id)) > 0
 }

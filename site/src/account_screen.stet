@@ -29,7 +29,7 @@ view NameForm(name: account.UserName) {
   >
     <Field label="Your name" value={edit @draft} required autocomplete="name"/>
     <p class="muted">"The other members see this beside your entries and in the results."</p>
-    <button>"Save name"</button>
+    <button class="outlined">"Save name"</button>
   </form>
 }
 
@@ -59,7 +59,7 @@ view PasswordForm() {
       required
       autocomplete="new-password"
     />
-    <button>"Change password"</button>
+    <button class="outlined">"Change password"</button>
     <p role="status">
       if @is_changed { "Your password has been changed." }
     </p>

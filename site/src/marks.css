@@ -43,3 +43,10 @@
 .key { display: flex; flex-wrap: wrap; gap: .3rem 1.25rem; padding: 0; margin: 0; font-size: .8125rem; color: var(--muted-foreground) }
 .key li { display: flex; align-items: center; gap: .4rem; margin: 0 }
 .key .bar { width: 1.5rem }
+
+/* A tablet has the whole table, and less room for it. */
+@media (48rem <= width < 58rem) {
+  .item { min-width: 10rem }
+  .track { width: 12vw }
+  .dots { width: 16vw }
+}

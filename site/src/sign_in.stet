@@ -29,7 +29,7 @@ pub view SignInForm() {
       </form>
     }
     if anyone_may_join {
-      <button on.click={@is_joining = not @is_joining}>
+      <button class="outlined" on.click={@is_joining = not @is_joining}>
         if @is_joining { "Back" } else { "Create an account" }
       </button>
     }

@@ -1,4 +1,4 @@
-// What someone sees before they're in, and the house rules that the front page repeats.
+// What a visitor sees, and the house rules that the front page repeats.
 import ./sign_in { SignInForm }
 
 pub view Welcome() {
@@ -13,14 +13,6 @@ pub view Welcome() {
     <SignInForm/>
     <aside><HouseRules/></aside>
   </div>
-}
-
-pub view WaitingRoom(message: Str) {
-  // The screen that they asked for appears as soon as they're let in.
-  task live { await Server.follow_changes() }
-
-  <hgroup><h1>"Nearly there"</h1><p>{message}</p></hgroup>
-  <p><button class="outlined" on.click={Server.sign_out("/")}>"Use another account"</button></p>
 }
 
 pub view HouseRules() {
