@@ -48,5 +48,5 @@
 @media (48rem <= width < 58rem) {
   .item { min-width: 10rem }
   .track { width: 12vw }
-  .dots { width: 16vw }
+  .dots { width: 12vw }
 }
