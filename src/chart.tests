@@ -24,6 +24,7 @@ test "the chart has a bar for each item's days, and a dot for each entrant" {
       "Most wanted: Flask. Longest wait: Cap, at 45 days.",
     ]
     expect texts(tab, ".chart .title") == ["Cap", "Flask"]
+    expect texts(tab, ".agate li > *") == ["Sock", "bo"]
     expect texts(tab, ".days") == ["45", "10"]
 
     // A full bar is 60 days here, so it has two ticks.

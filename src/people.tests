@@ -1,6 +1,7 @@
 import test_tabs { open_tab }
 import server/scenarios { TestClient, anonymous, becomes_true, checkpoint }
 import ./account { applied, join_by_form, mailed_code, signed_in }
+import ./helpers { texts }
 import ./main { play }
 import ./people
 import ./reset
@@ -27,7 +28,10 @@ test "a newcomer waits until the steward lets them in" with scenarios, test_tabs
     join_by_form(newcomer, "ann")
     waiting = "You've asked to join. The steward hasn't let you in yet."
     expect newcomer.is_visible(waiting)
-    signed_in("steward").open_tab("/people").click("Let in ann@example.com")
+    office = signed_in("steward").open_tab("/people")
+    expect texts(office, ".tally") == ["1"]
+    office.click("Let in ann@example.com")
+    expect texts(office, ".tally").is_empty()
     expect becomes_true(30s, () => not newcomer.is_visible(waiting))
     expect newcomer.is_visible("Sign out")
   })

@@ -36,11 +36,16 @@ test "the draw waits for the day that was announced, and can be run late" with t
   })
 }
 
-test "the draw can be run on the day itself" {
+test "the desk offers the draw on the day itself, and not before" with test_tabs {
   play(() => {
     steward = signed_in("steward")
     _ = wanted_item(steward, "Flask", [joined("ann")])
-    _ = steward.send(Server.seasons.announce(announcing("2027-03-01")))
+    _ = steward.send(Server.seasons.announce(announcing("2027-03-02")))
+    desk = steward.open_tab("/desk?job=draw")
+    expect desk.is_disabled("Run the draw") and desk.screen().contains("announced it for Mar 2")
+    desk.close()
+    wait(24h)
+    expect steward.open_tab("/desk?job=draw").is_enabled("Run the draw")
     run_draw(steward, 1)
   })
 }
