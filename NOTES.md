@@ -10,7 +10,7 @@ The brief leaves these open. Each says what the app does today.
 
 ## Rules that must always hold
 Who may see and do what:
-- A visitor can only sign in or ask to join. Someone who has asked sees nothing of the club until a steward lets them in.
+- A visitor can only sign in, reset a password or ask to join. Someone who has asked sees nothing of the club until a steward lets them in.
 - A member sees the items, who has entered for each, and the results. They enter, claim and withdraw only for themselves.
 - Only a steward lists or changes an item, decides a claim, runs the draw, begins a season or manages people.
 - Only a steward sees an item's hidden detail.
@@ -26,6 +26,7 @@ The draw and the claims:
 
 ## Other rules
 - Anyone may change the name that others see. A steward sees their email address too.
+- An item's days unclaimed run from the day it was found until it leaves the cupboard, and don't stop while it's on hold.
 - Items are numbered from 1, and a number is never used again. An item can't have been found on a day that hasn't come. Days are those of the server's time zone.
 - A member has at most one entry for an item, and may withdraw it until the item is drawn. The entries of someone who has been disabled don't count, unless they're enabled again.
 - A member can't enter for an item while they're claiming it. An entry that they made before claiming stays.
