@@ -6,8 +6,7 @@ import server/scenarios {
 import ./main { play }
 import ./people { id_of, invited }
 
-// `Server.FILE.NAME(…)` makes the call that the page would. A client's `send` sends it and returns
-// the result, or fails as it would on the page. `post_call` returns the whole reply.
+// Returns someone who has signed up, and whom the steward has let in.
 pub fn joined(name: Str) -> TestClient {
   if not anyone_may_join { return invited(name).0 }
   (newcomer, steward) = (applied(name), signed_in("steward"))

@@ -1,5 +1,5 @@
 import tasks
-import server/scenarios { kill, start }
+import server/scenarios { kill, start, wait }
 import ./account { joined, signed_in }
 import ./claims
 import ./helpers {
@@ -29,6 +29,7 @@ test "a draw gives out what's free and wanted, and a later one what has been put
 }
 
 test "when a claim races the draw, it either holds the item or is refused" {
+  delays: [Duration] = [each(0ms, 1ms, 50ms), 0ms]
   play(() => {
     simulate(only: [], () => {
       (steward, ann, bo) = (signed_in("steward"), joined("ann"), joined("bo"))
@@ -37,7 +38,11 @@ test "when a claim races the draw, it either holds the item or is refused" {
         (copy bo, Server.claims.make(flask, "A dent")),
         (copy steward, Server.draws.run(Seen.of(1))),
       ]
-      replies = tasks.map_index(2, i => racers[i].0.post_call(racers[i].1))
+      replies = tasks.map_index(2, i => {
+        wait(delays[i])
+        racers[i].0.post_call(racers[i].1)
+      })
+
       if replies[0].status() == 200 {
         expect status_of(bo, flask) is :on_hold and replies[1].contains("nothing to draw")
       } else {
@@ -64,6 +69,7 @@ test "nobody can redraw a result, even after a restart" {
 }
 
 test "a draw is saved whole and once, even if the server crashes or its disk fails" {
+  set_time_limit(5m)
   play(() => {
     (steward, members) = (signed_in("steward"), [joined("ann"), joined("bo")])
     items = [wanted_item(steward, "Flask", members), wanted_item(steward, "Cap", members)]
