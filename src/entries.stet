@@ -3,6 +3,7 @@ import calls
 import server/backend { Tx, User }
 import ./access
 import ./state { State }
+import ./terms
 
 export mutation enter(user: User, edit db: State, edit tx: Tx, number: Int) {
   access.permit(db, access.viewer(user), number, :enter)
@@ -17,7 +18,19 @@ export mutation withdraw(user: User, edit db: State, edit tx: Tx, number: Int) {
 // Returns the ids of an item's entrants, earliest first. Someone who has left the club isn't one,
 // though their entry counts again if they come back.
 pub fn entrants(db: State, number: Int) -> List<Text> {
-  var entered = db.entries.all().under(number).map(row => (row.value(), row.key().1))
-  entered.sort()
-  entered.map(((_, id)) => id).filter(id => db.people.get(id)?.has_left == false)
+  claim every id: Text { result.has(id) == terms.is_entrant(db, number, id) }
+
+  // Nobody has two tickets.
+  claim result.all_distinct(id => id)
+
+  entered = db.entries.all().under(number).to_list()
+  prove entered.all_distinct(row => row.0.1)
+  prove every id: Text {
+    entered.map(row => row.0).has((number, id)) == (db.entries.row((number, id)) is not none)
+  }
+
+  ids = entered.sorted_by(((_, made_at)) => made_at).map(((key, _)) => key.1)
+  prove ids.all_distinct(id => id)
+  prove every id: Text { ids.has(id) == (db.entries.row((number, id)) is not none) }
+  ids.filter(id => db.people.get(id)?.has_left == false)
 }

@@ -48,3 +48,13 @@ test "an entry doesn't count while its member is disabled" {
     expect entrant_names(steward, flask) == ["ann"]
   })
 }
+
+test "entrants come earliest first, and those who entered at the same moment go by id" {
+  var db = State {}
+  for (id, delay) in [("di", 1s), ("ann", 2s), ("cy", 0s), ("bo", 1s)] {
+    db.people.insert(id, state.Person { name: "Someone" })
+    db.entries.insert((1, id), Moment.epoch() + delay)
+  }
+
+  expect entrants(db, 1) == ["cy", "bo", "di", "ann"]
+}

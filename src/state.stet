@@ -6,6 +6,7 @@ import server/saved_state
 import server/store
 import ./roles { Role }
 import ./rules
+import ./terms
 
 // ## People
 
@@ -120,22 +121,30 @@ pub State is store.Tables
 
 // Returns the numbers of the items that haven't been won, returned or removed.
 pub fn State.in_cupboard(self) -> List<Int> {
+  claim every number: Int { result.has(number) == terms.is_in_cupboard(self, number) }
+
   @items.all().keys().filter(number => not @outcomes.has(number))
 }
 
 pub fn State.is_on_hold(self, number: Int) -> Bool {
   // The rules and the draw both call this, so only this claim would notice a mistake in it.
-  claim every id: Text { result or @claims.row((number, id))?.status != :open }
+  claim result == terms.has_open_claim(self, number)
 
   @claims.count_by(it => it.open_on, number) > 0
 }
 
 // Only a win in this season counts.
 pub fn State.has_won(self, id: Text) -> Bool {
+  claim result == terms.has_won(self, id)
+
   @outcomes.count_by(it => it.won_by, (@season.number, id)) > 0
 }
 
 pub fn State.winners_this_season(self) -> List<Text> {
+  claim every id: Text {
+    result.has(id) == (@people.row(id) is not none and terms.has_won(self, id))
+  }
+
   @people.all().keys().filter(id => @has_won(id))
 }
 
