@@ -7,6 +7,7 @@ import ./entries
 import ./lottery { Lot }
 import ./notices
 import ./state { Draw, Entrant, Outcome, State, Win }
+import ./terms { has_open_claim, is_entrant, is_ready, win_of }
 
 // `seen_number` is that of the draw which the steward thinks is next, so a screen that's behind
 // can't run a second one. The seed comes from the server, and she learns nothing of the result
@@ -42,6 +43,20 @@ Drawing is backend.Change {
 }
 
 fn draw_free_items(edit db: State, edit tx: Tx, seed: u64) {
+  // A draw is only refused if there's nothing to give out.
+  claim succeeds == any number: Int { is_ready(old db, number) }
+
+  // Every free item that has an entrant goes to one of its entrants, and no other item goes at all.
+  claim if succeeds {
+    every number: Int {
+      if is_ready(old db, number) {
+        terms.went_to_an_entrant(old db, db, number)
+      } else {
+        identical(db.outcomes.row(number), (old db).outcomes.row(number))
+      }
+    }
+  }
+
   lots = lots_to_draw(db)
   if lots.is_empty() {
     fail calls.invalid("There's nothing to draw, since no free item has an entrant.")
@@ -61,24 +76,53 @@ fn draw_free_items(edit db: State, edit tx: Tx, seed: u64) {
 }
 
 fn lots_to_draw(db: State) -> List<Lot> {
-  claim every lot in result { not db.is_on_hold(lot.number) }
+  claim every lot in result { is_lot_of(db, lot) }
+  claim every number: Int {
+    if is_ready(db, number) {
+      any lot in result { lot.number == number }
+    }
+  }
 
   var lots = List<Lot>()
-  for number in db.in_cupboard() {
+  cupboard = db.in_cupboard()
+  for at, number in cupboard {
+    invariant every lot in lots { is_lot_of(db, lot) }
+    invariant every done in cupboard[..at] {
+      if is_ready(db, done) {
+        any lot in lots { lot.number == done }
+      }
+    }
+
+    prove cupboard.has(number)
     entrants = entries.entrants(db, number)
+    prove if not entrants.is_empty() {
+      entrants.has(entrants[0]) and is_entrant(db, number, entrants[0])
+    }
+
     if not db.is_on_hold(number) and not entrants.is_empty() { lots.push(Lot { number, entrants }) }
   }
 
   lottery.running_order(lots)
 }
 
+spec fn is_lot_of(db: State, lot: Lot) -> Bool {
+  is_ready(db, lot.number)
+    and every id: Text { lot.entrants.has(id) == is_entrant(db, lot.number, id) }
+}
+
 fn award(edit db: State, lots: [Lot], winners: [Text], at: Moment) {
   // This only adds outcomes, and only for items that are free. The rules are proved from that.
-  proved require every lot in lots { not db.is_on_hold(lot.number) }
+  proved require every lot in lots { not has_open_claim(db, lot.number) }
   claim identical(db, State { ..old db, outcomes: db.outcomes })
   claim every number: Int {
     identical(db.outcomes.row(number), (old db.outcomes).row(number))
-      or ((old db.outcomes).row(number) is none and not (old db).is_on_hold(number))
+      or ((old db.outcomes).row(number) is none and not has_open_claim(old db, number))
+  }
+
+  claim every i in 0..lots.size { win_of(db, lots[i].number)?.winner == winners[i] }
+  claim every number: Int {
+    identical(db.outcomes.row(number), (old db.outcomes).row(number))
+      or any lot in lots { lot.number == number }
   }
 
   for i, lot in lots {

@@ -4,6 +4,7 @@ import server/saved_state { Tx }
 import ./entries
 import ./roles { Role }
 import ./state { State }
+import ./terms { is_entrant, is_ready, went_to_an_entrant }
 
 fn is_by_steward(tx: Tx) -> Bool { tx.role >= Role.steward.rank() }
 
@@ -69,6 +70,34 @@ pub fn results_are_final(before: State, after: State) -> Bool {
     and after.details.all_changes(before.details, (number, _, _) => not before.outcomes.has(number))
     and after.entries.all_changes(before.entries, (key, _, _) => not before.outcomes.has(key.0))
     and after.claims.all_changes(before.claims, (key, _, _) => not before.outcomes.has(key.0))
+}
+
+// ## The draw
+
+pub fn draws_miss_nothing(before: State, after: State) -> Bool {
+  after.draws.all_changes(before.draws, (_, _, _) => gives_out_all(before, after))
+}
+
+fn gives_out_all(before: State, after: State) -> Bool {
+  claim result == every number: Int {
+    if is_ready(before, number) { went_to_an_entrant(before, after, number) }
+  }
+
+  cupboard = before.in_cupboard()
+  for at, number in cupboard {
+    invariant every done in cupboard[..at] {
+      if is_ready(before, done) { went_to_an_entrant(before, after, done) }
+    }
+
+    entrants = entries.entrants(before, number)
+    if before.is_on_hold(number) or entrants.is_empty() { continue }
+    prove entrants.has(entrants[0]) and is_entrant(before, number, entrants[0])
+    prove is_ready(before, number)
+    some(:won(win)) = after.outcomes.get(number)?.fate else return false
+    if not entrants.has(win.winner) { return false }
+  }
+
+  true
 }
 
 // The lottery is proved fair on the lists that it's given. This checks that they were the real

@@ -46,6 +46,18 @@ fn set_claim(edit db: State, number: Int, claimant: Text, status: ClaimStatus) {
   db.claims.put((number, claimant), Claim { description, made_at: long_ago, status })
 }
 
+// Records the second draw, which gives these items to these winners, in this order.
+fn hold_draw(edit db: State, winners: [(Int, Text)]) {
+  for (number, winner) in winners { set_fate(edit db, number, won_by(winner)) }
+  db.draws.put(2, Draw {
+    season: db.season.name,
+    at: long_ago,
+    run_by: "sue",
+    drawn: winners.map(((number, _)) => number),
+    held_over: [2, 4],
+  })
+}
+
 // Returns whether the rules let someone make this edit to the cupboard. Sue is the steward.
 fn allows(user_id: Str, make_edit: fn(edit State)) -> Bool {
   role: Role = if user_id == "sue" { :steward } else { :member }
@@ -134,6 +146,16 @@ test "an item with an open claim isn't drawn, even by a change that also rejects
   expect not allows("sue", db => {
     set_claim(edit db, 2, "bo", :rejected)
     set_fate(edit db, 2, won_by("ann"))
+  })
+}
+
+test "a draw gives every free item that has an entrant to one of its entrants" {
+  expect allows("sue", db => hold_draw(edit db, [(5, "cy"), (1, "ann")]))
+  expect not allows("sue", db => hold_draw(edit db, [(5, "cy")]))
+  expect not allows("sue", db => hold_draw(edit db, []))
+  expect not allows("sue", db => {
+    hold_draw(edit db, [(5, "cy")])
+    set_fate(edit db, 1, :removed)
   })
 }
 

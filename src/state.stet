@@ -219,6 +219,12 @@ pub State is saved_state.Stored {
     is_final = tx.keeps_rule("a result is final", rules.results_are_final(before, after))
     proved require is_final
 
+    is_complete = tx.keeps_rule(
+      "a draw gives every free item that has an entrant to one of its entrants",
+      rules.draws_miss_nothing(before, after),
+    )
+    proved require is_complete
+
     tx.guard_rule(
       "a winner has entered, and no past winner beats someone who has nothing",
       rules.winners_are_fair(before, after),

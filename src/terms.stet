@@ -23,3 +23,16 @@ pub spec fn has_won(db: State, id: Text) -> Bool {
     win_of(db, number) is some(win) and win.winner == id and win.season == db.season.number
   }
 }
+
+pub spec fn is_wanted(db: State, number: Int) -> Bool {
+  is_in_cupboard(db, number) and any id: Text { is_entrant(db, number, id) }
+}
+
+// A free item that has an entrant.
+pub spec fn is_ready(db: State, number: Int) -> Bool {
+  is_wanted(db, number) and not has_open_claim(db, number)
+}
+
+pub spec fn went_to_an_entrant(before: State, after: State, number: Int) -> Bool {
+  win_of(after, number) is some(win) and is_entrant(before, number, win.winner)
+}
