@@ -1,4 +1,6 @@
 // The steward runs the draw.
+part proofs/draws
+
 import calls { Seen }
 import time
 import server/backend { After, Now, ServerZone, Tx, User }
@@ -6,6 +8,7 @@ import ./access
 import ./entries
 import ./lottery { Lot }
 import ./notices
+import ./roles { Role }
 import ./state { Draw, Entrant, Outcome, State, Win }
 import ./terms { has_open_claim, is_entrant, is_ready, win_of }
 
@@ -27,6 +30,12 @@ Drawing is backend.Change {
   // This is one transaction. So a claim is either saved before it, and holds its item, or comes
   // after it, and is told that the item has been won.
   fn save(self, user: User, edit db: State, edit tx: Tx) {
+    claim succeeds
+      == (user.role >= Role.steward.rank()
+        and @seen_number.value == old db.next_draw()
+        and (old db.draw_day else @today) <= @today
+        and any number: Int { is_ready(old db, number) })
+
     _ = access.steward(user)
     @seen_number.check_unchanged(
       db.next_draw(),
@@ -57,22 +66,68 @@ fn draw_free_items(edit db: State, edit tx: Tx, seed: u64) {
     }
   }
 
+  // The draw's record and each win's say what really happened, and each win was fair.
+  claim if succeeds {
+    db.draws.row(old db.next_draw()) is some(draw)
+      and draw.at == old tx.now
+      and draw.run_by == old tx.user_id
+      and terms.is_true_record(old db, draw)
+      and every turn in 0..draw.drawn.size {
+        terms.is_true_win(old db, db, draw.drawn[..turn], draw.drawn[turn])
+          and terms.is_fair_win(old db, db, draw.drawn[..turn], draw.drawn[turn])
+      }
+  }
+
+  // The harm, whatever the order of the turns: someone is left with nothing, while what they asked
+  // for goes to a past winner, or two such things go to one person.
+  claim if succeeds {
+    every id: Text { not terms.was_passed_over(old db, db, id) }
+  }
+
   lots = lots_to_draw(db)
   if lots.is_empty() {
     fail calls.invalid("There's nothing to draw, since no free item has an entrant.")
   }
 
   number = db.next_draw()
-  winners = lottery.draw(lots, db.winners_this_season(), seed)
+  past_winners = db.winners_this_season()
+  winners = lottery.draw(lots, past_winners, seed)
   award(edit db, lots, winners, at: tx.now)
   for i, lot in lots { notices.tell(edit tx, winners[i], lot.number, :won) }
+  spec drawn = lots.map(lot => lot.number)
+  prove drawn.all_distinct(item => item)
+  prove every item: Int { drawn.has(item) == is_ready(old db, item) }
+  held_over = wanted_items(db)
+  prove every item: Int {
+    held_over.has(item) == (terms.is_wanted(old db, item) and has_open_claim(old db, item))
+  }
+
   db.draws.insert(number, Draw {
     season: db.season.name,
     at: tx.now,
     run_by: tx.user_id,
     drawn: lots.map(lot => lot.number),
-    held_over: db.in_cupboard().filter(item => not entries.entrants(db, item).is_empty()),
+    held_over,
   })
+
+  prove are_awarded(old db, db, lots, winners, lots.size)
+  prove every turn in 0..lots.size {
+    terms.is_true_win(old db, db, drawn[..turn], drawn[turn])
+      and terms.is_fair_win(old db, db, drawn[..turn], drawn[turn])
+  } by {
+    win_is_true_and_fair(old db, db, lots, past_winners, winners, turn)
+  }
+
+  prove every id: Text { not terms.was_passed_over(old db, db, id) } by {
+    fair_turns_pass_nobody_over(old db, db, drawn, id)
+  }
+}
+
+// Returns the items in the cupboard that have an entrant.
+fn wanted_items(db: State) -> List<Int> {
+  claim every number: Int { result.has(number) == terms.is_wanted(db, number) }
+
+  db.in_cupboard().filter(number => entries.has_entrants(db, number))
 }
 
 fn lots_to_draw(db: State) -> List<Lot> {
@@ -105,13 +160,9 @@ fn lots_to_draw(db: State) -> List<Lot> {
   lottery.running_order(lots)
 }
 
-spec fn is_lot_of(db: State, lot: Lot) -> Bool {
-  is_ready(db, lot.number)
-    and every id: Text { lot.entrants.has(id) == is_entrant(db, lot.number, id) }
-}
-
 fn award(edit db: State, lots: [Lot], winners: [Text], at: Moment) {
   // This only adds outcomes, and only for items that are free. The rules are proved from that.
+  proved require winners.size == lots.size
   proved require every lot in lots { not has_open_claim(db, lot.number) }
   claim identical(db, State { ..old db, outcomes: db.outcomes })
   claim every number: Int {
@@ -119,15 +170,36 @@ fn award(edit db: State, lots: [Lot], winners: [Text], at: Moment) {
       or ((old db.outcomes).row(number) is none and not has_open_claim(old db, number))
   }
 
-  claim every i in 0..lots.size { win_of(db, lots[i].number)?.winner == winners[i] }
+  claim lots.all_distinct(lot => lot.number)
+  claim are_awarded(old db, db, lots, winners, lots.size)
   claim every number: Int {
     identical(db.outcomes.row(number), (old db.outcomes).row(number))
       or any lot in lots { lot.number == number }
   }
 
   for i, lot in lots {
-    entrants = lot.entrants.map(id => Entrant { id, had_won: db.has_won(id) })
-    win = Win { season: db.season.number, winner: winners[i], entrants }
-    db.outcomes.insert(lot.number, Outcome { at, fate: :won(win) })
+    invariant identical(db, State { ..old db, outcomes: db.outcomes })
+    invariant every id: Text {
+      terms.has_won(db, id) == (terms.has_won(old db, id) or winners[..i].has(id))
+    }
+
+    invariant are_awarded(old db, db, lots, winners, i)
+    invariant lots[..i].all_distinct(done => done.number)
+
+    save_win(edit db, lot, winners[i], at)
   }
+}
+
+fn save_win(edit db: State, lot: Lot, winner: Text, at: Moment) {
+  claim identical(db, State { ..old db, outcomes: db.outcomes })
+  claim db.outcomes.differs_only_at(old db.outcomes, lot.number)
+  claim (old db).outcomes.row(lot.number) is none
+  claim win_of(db, lot.number) is some(win) and is_win_for(old db, lot, [], winner, win)
+  claim every id: Text {
+    terms.has_won(db, id) == (terms.has_won(old db, id) or id == winner)
+  }
+
+  entrants = lot.entrants.map(id => Entrant { id, had_won: db.has_won(id) })
+  win = Win { season: db.season.number, winner, entrants }
+  db.outcomes.insert(lot.number, Outcome { at, fate: :won(win) })
 }

@@ -34,3 +34,11 @@ pub fn entrants(db: State, number: Int) -> List<Text> {
   prove every id: Text { ids.has(id) == (db.entries.row((number, id)) is not none) }
   ids.filter(id => db.people.get(id)?.has_left == false)
 }
+
+pub fn has_entrants(db: State, number: Int) -> Bool {
+  claim result == any id: Text { terms.is_entrant(db, number, id) }
+
+  ids = entrants(db, number)
+  prove if not ids.is_empty() { ids.has(ids[0]) and terms.is_entrant(db, number, ids[0]) }
+  not ids.is_empty()
+}

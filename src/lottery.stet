@@ -9,6 +9,7 @@ pub data Lot { number: Int, entrants: List<Text> } where entrants.size > 0
 // their chance of a jacket by having asked for a sock as well. Ties go by number.
 pub fn running_order(lots: [Lot]) -> List<Lot> {
   claim is_permutation(result, lots)
+  claim every i in 1..result.size { result[i - 1].entrants.size >= result[i].entrants.size }
 
   lots.sorted_by(lot => (-lot.entrants.size, lot.number))
 }
@@ -31,7 +32,7 @@ pub fn draw(lots: [Lot], past_winners: [Text], seed: u64) -> List<Text> {
   winners
 }
 
-spec fn is_fair(lot: Lot, winner: Text, earlier_winners: [Text]) -> Bool {
+pub spec fn is_fair(lot: Lot, winner: Text, earlier_winners: [Text]) -> Bool {
   not earlier_winners.has(winner) or every rival in lot.entrants { earlier_winners.has(rival) }
 }
 

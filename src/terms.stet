@@ -1,6 +1,8 @@
 // What the words in the club's rules mean, for claims to use. Each is read straight from the rows,
 // with no index and none of the code's helpers, so that a slip in the code can't change it too.
-import ./state { State, Win }
+import ./state { Draw, State, Win }
+
+// ## At one moment
 
 pub spec fn is_in_cupboard(db: State, number: Int) -> Bool {
   db.items.row(number) is not none and db.outcomes.row(number) is none
@@ -12,6 +14,11 @@ pub spec fn has_open_claim(db: State, number: Int) -> Bool {
 
 pub spec fn is_entrant(db: State, number: Int, id: Text) -> Bool {
   db.entries.row((number, id)) is not none and db.people.row(id)?.has_left == false
+}
+
+// `ids` has each entrant once, and nobody else.
+pub spec fn are_entrants(db: State, number: Int, ids: [Text]) -> Bool {
+  ids.all_distinct(id => id) and every id: Text { ids.has(id) == is_entrant(db, number, id) }
 }
 
 pub spec fn win_of(db: State, number: Int) -> Win? {
@@ -33,6 +40,60 @@ pub spec fn is_ready(db: State, number: Int) -> Bool {
   is_wanted(db, number) and not has_open_claim(db, number)
 }
 
+// ## From before a draw to after it
+
 pub spec fn went_to_an_entrant(before: State, after: State, number: Int) -> Bool {
   win_of(after, number) is some(win) and is_entrant(before, number, win.winner)
+}
+
+// Whether someone had won this season by the time that a draw had given out the `earlier` items.
+pub spec fn had_won(before: State, after: State, earlier: [Int], id: Text) -> Bool {
+  has_won(before, id) or any number in earlier { win_of(after, number)?.winner == id }
+}
+
+// Nobody who had won by this item's turn beat an entrant who hadn't.
+pub spec fn is_fair_win(before: State, after: State, earlier: [Int], number: Int) -> Bool {
+  win = win_of(after, number) else return false
+  not had_won(before, after, earlier, win.winner) or every id: Text {
+    if is_entrant(before, number, id) { had_won(before, after, earlier, id) }
+  }
+}
+
+pub spec fn is_true_win(before: State, after: State, earlier: [Int], number: Int) -> Bool {
+  win = win_of(after, number) else return false
+  win.season == before.season.number
+    and are_entrants(before, number, win.entrants.map(entrant => entrant.id))
+    and every entrant in win.entrants {
+      entrant.had_won == had_won(before, after, earlier, entrant.id)
+    }
+}
+
+pub spec fn is_true_record(before: State, draw: Draw) -> Bool {
+  draw.season == before.season.name
+    and draw.drawn.all_distinct(number => number)
+    and every number: Int {
+      draw.drawn.has(number) == is_ready(before, number)
+        and draw.held_over.has(number)
+          == (is_wanted(before, number) and has_open_claim(before, number))
+    }
+}
+
+// Someone still has nothing, though an item that they asked for went to a past winner, or to a
+// member who took another that they'd asked for too.
+pub spec fn was_passed_over(before: State, after: State, id: Text) -> Bool {
+  not has_won(after, id) and any number: Int {
+    lost_to(before, after, id, number) is some(rival)
+      and (has_won(before, rival) or any other: Int {
+        other != number and lost_to(before, after, id, other) == rival
+      })
+  }
+}
+
+// Who won an item in this draw, if `id` had entered for it.
+pub spec fn lost_to(before: State, after: State, id: Text, number: Int) -> Text? {
+  if is_ready(before, number) and is_entrant(before, number, id) {
+    win_of(after, number)?.winner
+  } else {
+    none
+  }
 }

@@ -1,0 +1,82 @@
+// How the draw's claims follow from what the lottery promises about its lists.
+part of draws
+
+spec fn is_lot_of(db: State, lot: Lot) -> Bool {
+  is_ready(db, lot.number) and terms.are_entrants(db, lot.number, lot.entrants)
+}
+
+spec fn is_win_for(before: State, lot: Lot, earlier: [Text], winner: Text, win: Win) -> Bool {
+  win.season == before.season.number
+    and win.winner == winner
+    and win.entrants.map(entrant => entrant.id) == lot.entrants
+    and every entrant in win.entrants {
+      entrant.had_won == (terms.has_won(before, entrant.id) or earlier.has(entrant.id))
+    }
+}
+
+// The first `count` lots have had their wins saved.
+spec fn are_awarded(before: State, after: State, lots: [Lot], winners: [Text], count: Int) -> Bool {
+  count <= lots.size and count <= winners.size and every turn in 0..count {
+    win_of(after, lots[turn].number) is some(win)
+      and is_win_for(before, lots[turn], winners[..turn], winners[turn], win)
+  }
+}
+
+proof fn win_is_true_and_fair(
+  before: State,
+  after: State,
+  lots: [Lot],
+  past_winners: [Text],
+  winners: [Text],
+  turn: Int,
+) {
+  require 0 <= turn < lots.size, are_awarded(before, after, lots, winners, lots.size)
+  require is_lot_of(before, lots[turn]), lots[turn].entrants.has(winners[turn])
+  require every id: Text {
+    past_winners.has(id) == (before.people.row(id) is not none and terms.has_won(before, id))
+  }
+
+  require lottery.is_fair(lots[turn], winners[turn], past_winners + winners[..turn])
+
+  spec earlier = lots.map(lot => lot.number)[..turn]
+  claim terms.is_true_win(before, after, earlier, lots[turn].number)
+  claim terms.is_fair_win(before, after, earlier, lots[turn].number)
+
+  prove every i in 0..turn { win_of(after, earlier[i])?.winner == winners[i] }
+  prove every id: Text {
+    terms.had_won(before, after, earlier, id)
+      == (terms.has_won(before, id) or winners[..turn].has(id))
+  }
+
+  prove every id in lots[turn].entrants {
+    terms.had_won(before, after, earlier, id) == (past_winners + winners[..turn]).has(id)
+  }
+}
+
+proof fn fair_turns_pass_nobody_over(before: State, after: State, drawn: [Int], id: Text) {
+  require every number: Int { drawn.has(number) == is_ready(before, number) }
+  require every turn in 0..drawn.size {
+    terms.is_true_win(before, after, drawn[..turn], drawn[turn])
+      and terms.is_fair_win(before, after, drawn[..turn], drawn[turn])
+  }
+
+  require after.season.number == before.season.number
+  require if terms.has_won(before, id) { terms.has_won(after, id) }
+  claim not terms.was_passed_over(before, after, id)
+
+  if terms.has_won(after, id) { return }
+  prove every turn in 0..drawn.size { win_of(after, drawn[turn])?.winner != id }
+  prove every turn in 0..drawn.size { not terms.had_won(before, after, drawn[..turn], id) }
+  prove every turn in 0..drawn.size {
+    if terms.lost_to(before, after, id, drawn[turn]) is some(rival) {
+      not terms.had_won(before, after, drawn[..turn], rival)
+    }
+  }
+
+  prove every turn in 0..drawn.size {
+    if terms.lost_to(before, after, id, drawn[turn]) is some(rival) {
+      not terms.has_won(before, rival)
+        and every i in 0..turn { win_of(after, drawn[i])?.winner != rival }
+    }
+  }
+}
