@@ -3,7 +3,7 @@
 import server/saved_state { Tx }
 import ./entries
 import ./roles { Role }
-import ./state { State }
+import ./state { Entrant, Outcome, State, Win }
 import ./terms { is_entrant, is_ready, went_to_an_entrant }
 
 fn is_by_steward(tx: Tx) -> Bool { tx.role >= Role.steward.rank() }
@@ -100,13 +100,52 @@ fn gives_out_all(before: State, after: State) -> Bool {
   true
 }
 
-// The lottery is proved fair on the lists that it's given. This checks that they were the real
-// ones.
-pub fn winners_are_fair(before: State, after: State) -> Bool {
+// This brings every win under the rules about draws.
+pub fn wins_come_from_draws(before: State, after: State) -> Bool {
   after.outcomes.all_changes(before.outcomes, (number, _, outcome) => {
-    some(:won(win)) = outcome?.fate else return true
-    entrants = entries.entrants(before, number)
-    entrants.has(win.winner)
-      and (not before.has_won(win.winner) or entrants.all(id => after.has_won(id)))
+    if outcome?.fate is not some(:won(_)) { return true }
+    draw = after.draws.get(before.next_draw()) else return false
+    draw.drawn.has(number) and not before.draws.has(before.next_draw())
   })
+}
+
+pub fn draws_are_truly_recorded(before: State, after: State, tx: Tx) -> Bool {
+  after.draws.all_changes(before.draws, (number, _, saved) => {
+    draw = saved else return false
+    wanted = before.in_cupboard().filter(item => entries.has_entrants(before, item))
+    number == before.next_draw()
+      and draw.season == before.season.name
+      and draw.at == tx.now
+      and draw.run_by == tx.user_id
+      and draw.drawn.sorted() == wanted.filter(item => not before.is_on_hold(item))
+      and draw.held_over == wanted.filter(item => before.is_on_hold(item))
+  })
+}
+
+// This goes through a draw's turns in order, so that a win counts against someone at the next one.
+pub fn winners_are_fair(before: State, after: State) -> Bool {
+  after.draws.all_changes(before.draws, (_, _, saved) => {
+    draw = saved else return false
+    var winners = Set<Text>()
+    for number in draw.drawn {
+      some(Outcome { at, fate: :won(win) }) = after.outcomes.get(number) else return false
+      entrants = entries.entrants(before, number)
+        .map(id => Entrant { id, had_won: before.has_won(id) or winners.has(id) })
+      is_true = at == draw.at and win.season == before.season.number and win.entrants == entrants
+      if not (is_true and is_fair(win)) { return false }
+      winners.add(win.winner)
+    }
+
+    true
+  })
+}
+
+fn is_fair(win: Win) -> Bool {
+  winner = win.entrants.first_where(entrant => entrant.id == win.winner) else return false
+  not winner.had_won or win.entrants.all(entrant => entrant.had_won)
+}
+
+// Wins are counted by the season's number, so using one again would bring back old wins.
+pub fn seasons_move_forward(before: State, after: State) -> Bool {
+  after.season.number >= before.season.number
 }

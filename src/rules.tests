@@ -46,26 +46,50 @@ fn set_claim(edit db: State, number: Int, claimant: Text, status: ClaimStatus) {
   db.claims.put((number, claimant), Claim { description, made_at: long_ago, status })
 }
 
-// Records the second draw, which gives these items to these winners, in this order.
-fn hold_draw(edit db: State, winners: [(Int, Text)]) {
-  for (number, winner) in winners { set_fate(edit db, number, won_by(winner)) }
+// Records the second draw. Each turn has an item, its winner and its entrants, in which a star
+// marks someone who had won.
+fn hold_draw(edit db: State, turns: [(Int, Text, Text)]) {
+  for (number, winner, names) in turns {
+    entrants = names.words()
+      .list()
+      .map(name => Entrant { id: name.replace("*", ""), had_won: name.has('*') })
+    set_fate(edit db, number, :won(Win { season: 1, winner, entrants }))
+  }
+
   db.draws.put(2, Draw {
     season: db.season.name,
     at: long_ago,
     run_by: "sue",
-    drawn: winners.map(((number, _)) => number),
+    drawn: turns.map(turn => turn.0),
     held_over: [2, 4],
   })
 }
 
+fn hold_fair_draw(edit db: State) {
+  hold_draw(edit db, [(5, "cy", "ann* cy"), (1, "ann", "ann*")])
+}
+
 // Returns whether the rules let someone make this edit to the cupboard. Sue is the steward.
 fn allows(user_id: Str, make_edit: fn(edit State)) -> Bool {
+  allows_in(cupboard(), user_id, make_edit)
+}
+
+fn allows_in(before: State, user_id: Str, make_edit: fn(edit State)) -> Bool {
+  rule_broken(before, user_id, make_edit) is none
+}
+
+// A bad edit may break several rules, and this names the first.
+fn rule_broken(before: State, user_id: Str, make_edit: fn(edit State)) -> Text? {
   role: Role = if user_id == "sue" { :steward } else { :member }
-  before = cupboard()
   var after = copy before, tx = saved_state.fake_tx(user_id, long_ago, role.rank())
   make_edit(edit after)
   saved_state.run_rules(before, after, edit tx)
-  tx.broken_rule is none
+  "{try tx.broken_rule}"
+}
+
+// Whether the steward's edit is stopped by the rule that has these words in its name.
+fn is_stopped_by(words: Str, make_edit: fn(edit State)) -> Bool {
+  rule_broken(cupboard(), "sue", make_edit) is some(name) and name.contains(words)
 }
 
 test "only a steward can set someone else's name" {
@@ -141,25 +165,99 @@ test "an item is only returned on a claim that's upheld" {
 }
 
 test "an item with an open claim isn't drawn, even by a change that also rejects the claim" {
-  expect allows("sue", db => set_fate(edit db, 1, won_by("ann")))
-  expect not allows("sue", db => set_fate(edit db, 2, won_by("ann")))
-  expect not allows("sue", db => {
-    set_claim(edit db, 2, "bo", :rejected)
-    set_fate(edit db, 2, won_by("ann"))
+  expect allows("sue", db => hold_fair_draw(edit db))
+  status: ClaimStatus = each(:open, :rejected)
+  expect is_stopped_by("an open claim", db => {
+    set_claim(edit db, 2, "bo", status)
+    hold_draw(edit db, [(5, "cy", "ann* cy"), (1, "ann", "ann*"), (2, "ann", "ann*")])
   })
 }
 
 test "a draw gives every free item that has an entrant to one of its entrants" {
-  expect allows("sue", db => hold_draw(edit db, [(5, "cy"), (1, "ann")]))
-  expect not allows("sue", db => hold_draw(edit db, [(5, "cy")]))
-  expect not allows("sue", db => hold_draw(edit db, []))
-  expect not allows("sue", db => {
-    hold_draw(edit db, [(5, "cy")])
+  rule = "every free item"
+  expect is_stopped_by(rule, db => hold_draw(edit db, [(5, "cy", "ann* cy")]))
+  expect is_stopped_by(rule, db => hold_draw(edit db, []))
+  expect is_stopped_by(rule, db => hold_draw(edit db, [(5, "bo", "ann* cy"), (1, "ann", "ann*")]))
+  expect is_stopped_by(rule, db => {
+    hold_fair_draw(edit db)
     set_fate(edit db, 1, :removed)
   })
 }
 
-test "a winner has entered, and no past winner beats someone who has nothing" {
-  expect allows("sue", db => set_fate(edit db, 5, won_by("cy")))
-  expect not allows("sue", db => set_fate(edit db, 5, won_by(each("ann", "bo"))))
+test "an item is only won in a draw whose record lists it" {
+  expect is_stopped_by("only won in a draw", db => set_fate(edit db, 1, won_by("ann")))
+  expect is_stopped_by("only won in a draw", db => {
+    hold_fair_draw(edit db)
+    set_fate(edit db, 9, won_by("ann"))
+  })
+}
+
+test "a past season never comes back" {
+  var later = cupboard()
+  later.season.number = 2
+  expect not allows_in(later, "sue", db => { db.season.number = 1 })
+}
+
+type DrawLie = number | season | time | runner | drawn_twice | held_item_left_out
+
+test "a draw's record says what happened" {
+  lie = each(DrawLie.all)
+  expect is_stopped_by("a draw's record", db => {
+    hold_fair_draw(edit db)
+    var draw = db.draws.get(2) else panic("it was just held")
+    match lie {
+      :number => db.draws.put(7, draw)
+      :season => draw.season = "Another"
+      :time => draw.at = long_ago + 1h
+      :runner => draw.run_by = "ann"
+      :drawn_twice => draw.drawn = [5, 1, 1]
+      :held_item_left_out => draw.held_over = [2]
+    }
+
+    db.draws.put(2, draw)
+  })
+}
+
+test "a win's record has its real entrants, and says truly who had won" {
+  entrants: Text = each("cy", "ann cy", "ann* cy*", "ann* bo cy", "ann* cy cy")
+  expect is_stopped_by("a win's record", db => hold_draw(edit db, [
+    (5, "cy", entrants),
+    (1, "ann", "ann*"),
+  ]))
+}
+
+test "a win's record has the draw's season and time" {
+  (season, at) = each((2, long_ago), (1, long_ago + 1h))
+  win = Win { season, winner: "ann", entrants: [Entrant { id: "ann", had_won: true }] }
+  expect is_stopped_by("a win's record", db => {
+    hold_fair_draw(edit db)
+    db.outcomes.put(1, Outcome { at, fate: :won(win) })
+  })
+}
+
+test "no past winner beats someone who has nothing" {
+  expect is_stopped_by("no past winner", db => hold_draw(edit db, [
+    (5, "ann", "ann* cy"), (1, "ann", "ann*"),
+  ]))
+}
+
+test "a win counts from its own turn in the draw, and no sooner" {
+  var busy = cupboard()
+  busy.people.insert("di", Person { name: "Someone" })
+  for id in ["cy", "di"] { busy.entries.insert((1, id), long_ago) }
+  expect allows_in(busy, "sue", db => hold_draw(edit db, [
+    (5, "cy", "ann* cy"), (1, "di", "ann* cy* di"),
+  ]))
+
+  // Cy takes both, and Di gets nothing.
+  entrants: Text = each("ann* cy* di", "ann* cy di")
+  expect not allows_in(busy, "sue", db => hold_draw(edit db, [
+    (5, "cy", "ann* cy"),
+    (1, "cy", entrants),
+  ]))
+
+  // Ann beats Cy, who only wins afterward.
+  expect not allows_in(busy, "sue", db => hold_draw(edit db, [
+    (5, "ann", "ann* cy"), (1, "cy", "ann* cy di"),
+  ]))
 }

@@ -225,8 +225,24 @@ pub State is saved_state.Stored {
     )
     proved require is_complete
 
+    wins_are_drawn = tx.keeps_rule(
+      "an item is only won in a draw whose record lists it",
+      rules.wins_come_from_draws(before, after),
+    )
+    proved require wins_are_drawn
+
+    seasons_in_order =
+      tx.keeps_rule("a past season never comes back", rules.seasons_move_forward(before, after))
+    proved require seasons_in_order
+
+    // The draw's own claims prove that it's fair and truly recorded. These check any other too.
     tx.guard_rule(
-      "a winner has entered, and no past winner beats someone who has nothing",
+      "a draw's record says what happened",
+      rules.draws_are_truly_recorded(before, after, tx),
+    )
+
+    tx.guard_rule(
+      "a win's record is true, and no past winner beats someone who has nothing",
       rules.winners_are_fair(before, after),
     )
 
