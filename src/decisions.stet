@@ -95,8 +95,9 @@ fn reject_open_claims(edit claims: state.Claims, number: Int) {
   claim every key: (Int, Text) {
     identical(claims.row(key), (old claims).row(key))
       or (key.0 == number
-        and (old claims).row(key)?.status == :open
-        and claims.row(key)?.status == :rejected)
+        and (old claims).row(key) is some(made)
+        and made.status is :open
+        and identical(claims.row(key), some(state.Claim { ..made, status: :rejected })))
   }
 
   for (_, claimant_id) in claims.all().under(number).keys() {

@@ -1,5 +1,6 @@
 // The rules that every change has to follow. Each compares the data before a change with the data
-// after it, and reads only the rows that changed. `State.rules` enforces them.
+// after it, and starts from the rows that changed. `State.rules` and `State.invariants` enforce
+// them.
 import server/saved_state { Tx }
 import ./entries
 import ./roles { Role }
@@ -39,6 +40,33 @@ pub fn claims_move_in_order(before: State, after: State, tx: Tx) -> Bool {
         is_by_steward(tx) and not is_claimant
       else => false
     }
+  })
+}
+
+// The steward has to judge what the claimant wrote. Only making a claim afresh replaces that.
+pub fn claims_keep_their_words(before: State, after: State) -> Bool {
+  after.claims.all_changes(before.claims, (_, old_claim, new_claim) => {
+    (some(was), some(now)) = (old_claim, new_claim) else return true
+    is_made_afresh = was.status is :withdrawn and now.status is :open
+    is_made_afresh or (now.description == was.description and now.made_at == was.made_at)
+  })
+}
+
+// ## What's true of every row
+
+// `access.unseal` goes by a row's owner, so this decides who can read each secret.
+pub fn secrets_have_their_owners(before: State, after: State) -> Bool {
+  after.details.all_new_values(before.details, it => it.owner, owner => owner == state.the_stewards)
+    and after.claims.all_changes(before.claims, (key, old_claim, new_claim) => {
+      owner = new_claim?.description.owner else return true
+      was_tested_before = old_claim?.description.owner == owner
+      was_tested_before or owner == key.1
+    })
+}
+
+pub fn upheld_claims_are_returned(before: State, after: State) -> Bool {
+  after.claims.all_changes(before.claims, (key, _, made) => {
+    made?.status != :upheld or after.outcomes.get(key.0)?.fate == :returned
   })
 }
 

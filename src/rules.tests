@@ -46,6 +46,11 @@ fn set_claim(edit db: State, number: Int, claimant: Text, status: ClaimStatus) {
   db.claims.put((number, claimant), Claim { description, made_at: long_ago, status })
 }
 
+fn decide(edit db: State, number: Int, claimant: Text, status: ClaimStatus) {
+  set_claim(edit db, number, claimant, status)
+  if status is :upheld { set_fate(edit db, number, :returned) }
+}
+
 // Records the second draw. Each turn has an item, its winner and its entrants, in which a star
 // marks someone who had won.
 fn hold_draw(edit db: State, turns: [(Int, Text, Text)]) {
@@ -128,9 +133,50 @@ test "only its claimant makes or withdraws a claim, and nobody deletes one" {
 
 test "only a steward decides a claim, and never her own" {
   verdict: ClaimStatus = each(:upheld, :rejected)
-  expect allows("sue", db => set_claim(edit db, 2, "bo", verdict))
-  expect not allows(each("ann", "bo"), db => set_claim(edit db, 2, "bo", verdict))
-  expect not allows("sue", db => set_claim(edit db, 4, "sue", verdict))
+  expect allows("sue", db => decide(edit db, 2, "bo", verdict))
+  expect not allows(each("ann", "bo"), db => decide(edit db, 2, "bo", verdict))
+  expect not allows("sue", db => decide(edit db, 4, "sue", verdict))
+  expect rule_broken(cupboard(), "ann", db => set_claim(edit db, 2, "bo", verdict)) is some(name)
+    and name.contains("steward decides it")
+}
+
+const claim_steps: [(Str, ClaimStatus, ClaimStatus)] = [
+  ("sue", :open, :upheld),
+  ("sue", :open, :rejected),
+  ("sue", :rejected, :open),
+  ("bo", :open, :withdrawn),
+  ("bo", :withdrawn, :open),
+]
+
+test "a claim's words and time only change when it's made afresh" {
+  (user_id, was, becomes) = each(claim_steps)
+  var before = cupboard()
+  set_claim(edit before, 2, "bo", was)
+  expect allows_in(before, user_id, db => decide(edit db, 2, "bo", becomes))
+
+  is_reworded = each(true, false)
+  expect (was is :withdrawn) == allows_in(before, user_id, db => {
+    decide(edit db, 2, "bo", becomes)
+    _ = db.claims.update((2, "bo"), made => {
+      if is_reworded {
+        made.description = Private<Detail>.new("bo", "Blue tape")
+      } else {
+        made.made_at += 1h
+      }
+    })
+  })
+}
+
+test "a claim is filed under its claimant, and a hidden detail under the stewards" {
+  owner: Text = each("ann", "bo", "sue", "stewards")
+  secret = Private<Detail>.new(owner, "A dent")
+  expect allows("sue", db => db.details.put(1, secret)) == (owner == "stewards")
+  made = Claim { description: secret, made_at: long_ago, status: :open }
+  expect allows("bo", db => db.claims.put((1, "bo"), made)) == (owner == "bo")
+}
+
+test "an upheld claim's item is returned" {
+  expect is_stopped_by("an upheld claim", db => set_claim(edit db, 2, "bo", :upheld))
 }
 
 test "whatever happens to a claim, the entries stay as they were" {

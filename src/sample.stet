@@ -54,7 +54,11 @@ fn add_entries(edit entries: store.Table<(Int, Text), Moment>, finds: [Find], at
 fn add_claims(edit claims: Claims, invented: [(Int, Rower, Detail)], now: Moment) {
   claim every key: (Int, Text) {
     identical(claims.row(key), (old claims).row(key))
-      or (is_invented(key.1) and (old claims).row(key) is none and claims.row(key)?.status == :open)
+      or (is_invented(key.1)
+        and (old claims).row(key) is none
+        and claims.row(key) is some(made)
+        and made.status is :open
+        and made.description.owner == key.1)
   }
 
   for (number, rower, said) in invented {

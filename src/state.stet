@@ -204,6 +204,12 @@ pub State is saved_state.Stored {
     )
     proved require claims_in_order
 
+    words_are_kept = tx.keeps_rule(
+      "deciding, reopening or withdrawing a claim leaves its words alone",
+      rules.claims_keep_their_words(before, after),
+    )
+    proved require words_are_kept
+
     entries_intact = tx.keeps_rule(
       "whatever happens to a claim, the entries stay as they were",
       rules.claims_leave_entries_intact(before, after),
@@ -250,5 +256,20 @@ pub State is saved_state.Stored {
       "an item is returned to just one claimant, and its other claims are settled",
       rules.returns_follow_claims(before, after),
     )
+  }
+
+  // These are proved and checked as the rules are. A new release also tests the rows that it finds.
+  fn invariants(before: State, after: State, edit checks: saved_state.Checks) {
+    are_filed = checks.keeps_rule(
+      "a claim is filed under its claimant, and a hidden detail under the stewards",
+      rules.secrets_have_their_owners(before, after),
+    )
+    proved require are_filed
+
+    are_returned = checks.keeps_rule(
+      "an upheld claim's item is returned",
+      rules.upheld_claims_are_returned(before, after),
+    )
+    proved require are_returned
   }
 }
