@@ -100,7 +100,12 @@ fn reject_open_claims(edit claims: state.Claims, number: Int) {
         and identical(claims.row(key), some(state.Claim { ..made, status: :rejected })))
   }
 
-  for (_, claimant_id) in claims.all().under(number).keys() {
+  claim every id: Text { claims.row((number, id))?.status != :open }
+
+  keys = claims.all().under(number).keys()
+  for done, (_, claimant_id) in keys {
+    invariant every i in 0..done { claims.row(keys[i])?.status != :open }
+
     if claims.get((number, claimant_id)) is some(made) and made.status is :open {
       claims.put((number, claimant_id), state.Claim { ..made, status: :rejected })
     }

@@ -11,7 +11,11 @@ fn is_by_steward(tx: Tx) -> Bool { tx.role >= Role.steward.rank() }
 
 // People act only for themselves, except that the steward fills in the sample's invented members.
 fn acts_for(before: State, tx: Tx, id: Str) -> Bool {
-  id == tx.user_id or (state.is_invented(id) and is_by_steward(tx) and before.is_unused())
+  id == tx.user_id or is_sample(before, tx, id)
+}
+
+fn is_sample(before: State, tx: Tx, id: Str) -> Bool {
+  state.is_invented(id) and is_by_steward(tx) and before.is_unused()
 }
 
 // ## Who may change what
@@ -29,6 +33,18 @@ pub fn stewards_work_is_hers(before: State, after: State, tx: Tx) -> Bool {
 
 pub fn entries_are_own(before: State, after: State, tx: Tx) -> Bool {
   after.entries.all_changes(before.entries, (key, _, _) => acts_for(before, tx, key.1))
+}
+
+// A member who has become a steward may still withdraw the answers that they'd given.
+pub fn only_members_take_part(before: State, after: State, tx: Tx) -> Bool {
+  is_member = tx.role >= Role.member.rank() and not is_by_steward(tx)
+  after.entries.all_changes(before.entries, (key, _, entry) => {
+    entry is none or is_member or is_sample(before, tx, key.1)
+  })
+    and after.claims.all_changes(before.claims, (key, old_claim, _) => {
+      is_new = old_claim is none or old_claim?.status == :withdrawn
+      not is_new or is_member or is_sample(before, tx, key.1)
+    })
 }
 
 pub fn claims_move_in_order(before: State, after: State, tx: Tx) -> Bool {
@@ -73,21 +89,29 @@ pub fn upheld_claims_are_returned(before: State, after: State) -> Bool {
 // ## What the club is promised
 
 pub fn claims_leave_entries_intact(before: State, after: State) -> Bool {
-  entries_are_intact = after.entries.all_old_rows(before.entries, _ => false)
+  // The sample brings its entries and its claims together.
+  entries_are_intact =
+    after.entries.all_changes(before.entries, (_, entry, _) => entry is none and before.is_unused())
   after.claims.all_changes(before.claims, (_, _, _) => entries_are_intact)
 }
 
 // Only a return may settle an item's claims in the same change that takes it out.
 pub fn held_items_stay(before: State, after: State) -> Bool {
   after.outcomes.all_changes(before.outcomes, (number, _, outcome) => {
-    outcome?.fate == :returned or not (before.is_on_hold(number) or after.is_on_hold(number))
+    not after.is_on_hold(number) and (outcome?.fate == :returned or not before.is_on_hold(number))
   })
+}
+
+// Otherwise an item could leave the cupboard with no outcome, and so get past the rule above.
+pub fn items_are_never_deleted(before: State, after: State) -> Bool {
+  after.items.all_changes(before.items, (_, _, item) => item is not none)
+    and after.details.all_changes(before.details, (_, _, detail) => detail is not none)
 }
 
 pub fn returns_follow_claims(before: State, after: State) -> Bool {
   after.outcomes.all_changes(before.outcomes, (number, _, outcome) => {
     owners = after.claims.all().under(number).values().count(made => made.status is :upheld)
-    outcome?.fate != :returned or (owners == 1 and not after.is_on_hold(number))
+    outcome?.fate != :returned or owners == 1
   })
 }
 

@@ -16,6 +16,7 @@ fn cupboard() -> State {
   var db = State {}
   for number in 1..=5 {
     db.items.insert(number, flask())
+    db.details.insert(number, Private<Detail>.new(state.the_stewards, "A sticker"))
     db.entries.insert((number, "ann"), long_ago)
   }
 
@@ -74,7 +75,8 @@ fn hold_fair_draw(edit db: State) {
   hold_draw(edit db, [(5, "cy", "ann* cy"), (1, "ann", "ann*")])
 }
 
-// Returns whether the rules let someone make this edit to the cupboard. Sue is the steward.
+// Returns whether the rules let someone make this edit to the cupboard. Sue is the steward, and
+// Mal hasn't been let in.
 fn allows(user_id: Str, make_edit: fn(edit State)) -> Bool {
   allows_in(cupboard(), user_id, make_edit)
 }
@@ -85,7 +87,12 @@ fn allows_in(before: State, user_id: Str, make_edit: fn(edit State)) -> Bool {
 
 // A bad edit may break several rules, and this names the first.
 fn rule_broken(before: State, user_id: Str, make_edit: fn(edit State)) -> Text? {
-  role: Role = if user_id == "sue" { :steward } else { :member }
+  role: Role = match user_id {
+    "sue" => :steward
+    "mal" => :waiting
+    else => :member
+  }
+
   var after = copy before, tx = saved_state.fake_tx(user_id, long_ago, role.rank())
   make_edit(edit after)
   saved_state.run_rules(before, after, edit tx)
@@ -106,7 +113,7 @@ test "only a steward lists or changes an item" {
   expect allows("sue", db => db.items.put(9, flask()))
   expect not allows("ann", db => db.items.put(9, flask()))
   expect not allows("ann", db => db.items.remove(1))
-  expect not allows("ann", db => db.details.put(1, Private<Detail>.new("ann", "A dent")))
+  expect not allows("ann", db => db.details.put(1, Private<Detail>.new("stewards", "A dent")))
 }
 
 test "only a steward begins a season or announces a draw" {
@@ -184,6 +191,39 @@ test "whatever happens to a claim, the entries stay as they were" {
     set_claim(edit db, 1, "ann", :open)
     db.entries.remove((1, "ann"))
   })
+
+  expect not allows("bo", db => {
+    set_claim(edit db, 2, "bo", :withdrawn)
+    db.entries.put((2, "bo"), long_ago)
+  })
+}
+
+test "neither a steward nor a newcomer enters or claims, though a steward may withdraw" {
+  id: Text = each("sue", "mal")
+  expect not allows(id, db => db.entries.put((1, id), long_ago))
+  expect not allows(id, db => set_claim(edit db, 1, id, :open))
+
+  var promoted = cupboard()
+  promoted.entries.put((1, "sue"), long_ago)
+  set_claim(edit promoted, 1, "sue", :withdrawn)
+  expect allows_in(promoted, "sue", db => db.entries.remove((1, "sue")))
+  expect allows_in(promoted, "sue", db => set_claim(edit db, 4, "sue", :withdrawn))
+  expect not allows_in(promoted, "sue", db => set_claim(edit db, 1, "sue", :open))
+}
+
+test "an item is never deleted" {
+  expect is_stopped_by("never deleted", db => db.items.remove(each(1, 2)))
+  expect is_stopped_by("never deleted", db => db.details.remove(2))
+}
+
+test "a return leaves no rival's claim open or upheld" {
+  var contested = cupboard()
+  set_claim(edit contested, 2, "cy", :open)
+  rivals_claim: ClaimStatus = each(:open, :upheld, :rejected)
+  expect (rivals_claim is :rejected) == allows_in(contested, "sue", db => {
+    set_claim(edit db, 2, "cy", rivals_claim)
+    decide(edit db, 2, "bo", :upheld)
+  })
 }
 
 test "only a steward takes an item out of the cupboard, and not while it has an open claim" {
@@ -193,11 +233,14 @@ test "only a steward takes an item out of the cupboard, and not while it has an 
 }
 
 test "a result is final" {
-  expect not allows("sue", db => db.outcomes.remove(3))
-  expect not allows("sue", db => db.draws.remove(1))
-  expect not allows("sue", db => db.details.put(3, Private<Detail>.new("sue", "A dent")))
-  expect not allows("sue", db => set_fate(edit db, 3, :returned))
-  expect not allows("sue", db => db.items.put(3, Item { ..flask(), title: "Mug" }))
+  expect is_stopped_by("is final", db => db.outcomes.remove(3))
+  expect is_stopped_by("is final", db => db.draws.remove(1))
+  expect is_stopped_by(
+    "is final",
+    db => db.details.put(3, Private<Detail>.new("stewards", "A dent")),
+  )
+  expect is_stopped_by("is final", db => set_fate(edit db, 3, :returned))
+  expect is_stopped_by("is final", db => db.items.put(3, Item { ..flask(), title: "Mug" }))
   expect not allows("ann", db => db.entries.remove((3, "ann")))
   expect not allows("ann", db => set_claim(edit db, 3, "ann", :open))
 }

@@ -198,6 +198,12 @@ pub State is saved_state.Stored {
     )
     proved require own_entries
 
+    by_members = tx.keeps_rule(
+      "neither a steward nor a newcomer enters or claims",
+      rules.only_members_take_part(before, after, tx),
+    )
+    proved require by_members
+
     claims_in_order = tx.keeps_rule(
       "its claimant makes or withdraws a claim, and a different steward decides it",
       rules.claims_move_in_order(before, after, tx),
@@ -221,6 +227,10 @@ pub State is saved_state.Stored {
       rules.held_items_stay(before, after),
     )
     proved require held_items_stay
+
+    items_stay =
+      tx.keeps_rule("an item is never deleted", rules.items_are_never_deleted(before, after))
+    proved require items_stay
 
     is_final = tx.keeps_rule("a result is final", rules.results_are_final(before, after))
     proved require is_final
@@ -253,7 +263,7 @@ pub State is saved_state.Stored {
     )
 
     tx.guard_rule(
-      "an item is returned to just one claimant, and its other claims are settled",
+      "an item is returned to just one claimant",
       rules.returns_follow_claims(before, after),
     )
   }
