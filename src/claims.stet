@@ -3,6 +3,7 @@ import server/backend { Tx, User }
 import server/private_rows { Private }
 import ./access
 import ./state { Claim, ClaimStatus, Detail, State }
+import ./terms { claim_status }
 
 pub data OwnClaim { key number: Int, title: Text, description: Text, status: ClaimStatus }
 
@@ -19,12 +20,25 @@ export query mine(user: User, db: State) -> List<OwnClaim> {
 
 // The description is never compared with the hidden detail here, so a reply can't confirm a guess.
 export mutation make(user: User, edit db: State, edit tx: Tx, number: Int, description: Detail) {
+  claim succeeds
+    == (terms.is_let_in(user)
+      and not terms.is_steward(user)
+      and terms.is_in_cupboard(old db, number)
+      and claim_status(old db, number, user.id) is none | some(:withdrawn))
+  claim if succeeds { claim_status(db, number, user.id) == :open }
+
   access.permit(db, access.viewer(user), number, :make_claim)
   made = Claim { description: Private(user.id, description), made_at: tx.now, status: :open }
   db.claims.put((number, user.id), made)
 }
 
 export mutation withdraw(user: User, edit db: State, number: Int) {
+  claim succeeds
+    == (terms.is_let_in(user)
+      and terms.is_in_cupboard(old db, number)
+      and claim_status(old db, number, user.id) == :open)
+  claim if succeeds { claim_status(db, number, user.id) == :withdrawn }
+
   access.permit(db, access.viewer(user), number, :withdraw_claim)
   _ = db.claims.update((number, user.id), own => { own.status = :withdrawn })
 }

@@ -5,6 +5,7 @@ import ./access { Viewer }
 import ./account
 import ./notices
 import ./state { ClaimStatus, Kind, Outcome, State }
+import ./terms { claim_status }
 
 pub data Statement {
   key claimant_id: Text,
@@ -44,6 +45,8 @@ export mutation uphold(
   seen: Seen<Case>,
   claimant_id: Text,
 ) {
+  claim if succeeds { claim_status(db, seen.value.number, claimant_id) == :upheld }
+
   number = seen.value.number
   decide(edit db, access.steward(user), seen, claimant_id, was: :open, becomes: :upheld)
   notices.tell(edit tx, claimant_id, number, :upheld)
@@ -62,6 +65,13 @@ export mutation reject(
   seen: Seen<Case>,
   claimant_id: Text,
 ) {
+  // That claim is rejected, and nothing else changes, so a rival's claim still holds the item.
+  claim if succeeds {
+    claim_status(db, seen.value.number, claimant_id) == :rejected
+      and db.claims.differs_only_at(old db.claims, (seen.value.number, claimant_id))
+      and identical(db, State { ..old db, claims: db.claims })
+  }
+
   decide(edit db, access.steward(user), seen, claimant_id, was: :open, becomes: :rejected)
   notices.tell(edit tx, claimant_id, seen.value.number, :rejected)
 }

@@ -8,7 +8,6 @@ import ./access
 import ./entries
 import ./lottery { Lot }
 import ./notices
-import ./roles { Role }
 import ./state { Draw, Entrant, Outcome, State, Win }
 import ./terms { has_open_claim, is_entrant, is_ready, win_of }
 
@@ -31,7 +30,7 @@ Drawing is backend.Change {
   // after it, and is told that the item has been won.
   fn save(self, user: User, edit db: State, edit tx: Tx) {
     claim succeeds
-      == (user.role >= Role.steward.rank()
+      == (terms.is_steward(user)
         and @seen_number.value == old db.next_draw()
         and (old db.draw_day else @today) <= @today
         and any number: Int { is_ready(old db, number) })

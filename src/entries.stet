@@ -6,11 +6,21 @@ import ./state { State }
 import ./terms
 
 export mutation enter(user: User, edit db: State, edit tx: Tx, number: Int) {
+  claim succeeds
+    == (terms.is_let_in(user)
+      and not terms.is_steward(user)
+      and terms.is_in_cupboard(old db, number)
+      and terms.claim_status(old db, number, user.id) != :open)
+  claim if succeeds { db.entries.row((number, tx.user_id)) is not none }
+
   access.permit(db, access.viewer(user), number, :enter)
   if not db.entries.has((number, tx.user_id)) { db.entries.insert((number, tx.user_id), tx.now) }
 }
 
 export mutation withdraw(user: User, edit db: State, edit tx: Tx, number: Int) {
+  claim succeeds == (terms.is_let_in(user) and terms.is_in_cupboard(old db, number))
+  claim if succeeds { db.entries.row((number, tx.user_id)) is none }
+
   access.permit(db, access.viewer(user), number, :withdraw_entry)
   db.entries.remove((number, tx.user_id))
 }

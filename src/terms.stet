@@ -1,6 +1,15 @@
 // What the words in the club's rules mean, for claims to use. Each is read straight from the rows,
 // with no index and none of the code's helpers, so that a slip in the code can't change it too.
-import ./state { Draw, State, Win }
+import server/backend { User }
+import ./roles { Role }
+import ./state { ClaimStatus, Draw, State, Win }
+
+// ## People
+
+// Someone who has been let in, whether as a member or as a steward.
+pub spec fn is_let_in(user: User) -> Bool { user.role >= Role.member.rank() }
+
+pub spec fn is_steward(user: User) -> Bool { user.role >= Role.steward.rank() }
 
 // ## At one moment
 
@@ -8,8 +17,12 @@ pub spec fn is_in_cupboard(db: State, number: Int) -> Bool {
   db.items.row(number) is not none and db.outcomes.row(number) is none
 }
 
+pub spec fn claim_status(db: State, number: Int, id: Text) -> ClaimStatus? {
+  db.claims.row((number, id))?.status
+}
+
 pub spec fn has_open_claim(db: State, number: Int) -> Bool {
-  any id: Text { db.claims.row((number, id))?.status == :open }
+  any id: Text { claim_status(db, number, id) == :open }
 }
 
 pub spec fn is_entrant(db: State, number: Int, id: Text) -> Bool {
