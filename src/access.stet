@@ -35,6 +35,11 @@ pub fn item(db: State, _viewer: Viewer, number: Int) -> Item {
   db.items.get(number) else fail calls.not_found("There's no item with that number.")
 }
 
+// For a number that came from the store, and not from a request.
+pub fn listed_item(db: State, _viewer: Viewer, number: Int) -> Item {
+  db.items.get(number) else panic("items are never deleted")
+}
+
 pub fn draw(db: State, _viewer: Viewer, number: Int) -> state.Draw {
   db.draws.get(number) else fail calls.not_found("There's no draw with that number.")
 }
@@ -110,7 +115,25 @@ pub data UnsealedClaim {
 }
 
 pub fn own_claims(db: State, who: Viewer) -> List<UnsealedClaim> {
-  unseal_claims(who, db.claims.all_with_key(it => it.claimant, who.id).to_list())
+  keys = claimed_by(db, who.id).map(number => (number, who.id))
+  unseal_claims(who, keys.map(key => (key, db.claims.get(key) else panic("it was just found"))))
+}
+
+// Returns the numbers of the items that someone has claimed.
+pub fn claimed_by(db: State, id: Text) -> List<Int> {
+  claim every number: Int {
+    result.has(number) == (db.claims.row((number, id)) is not none)
+  }
+
+  claim result.strictly_sorted((a, b) => a < b)
+
+  keys = db.claims.all_with_key(it => it.claimant, id).keys()
+  prove every key in keys { key.1 == id }
+  prove every number: Int {
+    keys.has((number, id)) == (db.claims.row((number, id)) is not none)
+  }
+
+  keys.map(key => key.0)
 }
 
 pub fn claims_on(db: State, who: Viewer, number: Int) -> List<UnsealedClaim> {
@@ -136,6 +159,11 @@ pub fn own_claim_status(db: State, who: Viewer, number: Int) -> ClaimStatus? {
 pub fn keeper(db: State, who: Viewer, number: Int) -> Text? {
   match (try db.outcomes.get(number)).fate {
     :won(win) => win.winner
+    :returned if not who.is_steward => if own_claim_status(db, who, number) == :upheld {
+      who.id
+    } else {
+      none
+    }
     :returned => claims_on(db, who, number).first_where(made => made.status is :upheld)?.claimant_id
     :removed => none
   }

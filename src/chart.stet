@@ -39,11 +39,13 @@ export query lines(user: User, now: Now, zone: ServerZone, db: State) -> List<Li
 }
 
 export query line(user: User, now: Now, zone: ServerZone, db: State, number: Int) -> Line {
-  line_for(db, access.viewer(user), number, now, zone)
+  viewer = access.viewer(user)
+  _ = access.item(db, viewer, number)
+  line_for(db, viewer, number, now, zone)
 }
 
 pub fn line_for(db: State, viewer: Viewer, number: Int, now: Moment, zone: ServerZone) -> Line {
-  state.Item { title, kind, place, found_on } = access.item(db, viewer, number)
+  state.Item { title, kind, place, found_on } = access.listed_item(db, viewer, number)
   dots = dots_for(db, viewer, number)
   last_day = zone.to_local(db.outcomes.get(number)?.at else now).date
   Line {

@@ -21,12 +21,10 @@ export query list(user: User, now: Now, db: State) -> List<Parcel> {
 // What's waiting for this member.
 export query mine(user: User, db: State) -> List<Parcel> {
   viewer = access.viewer(user)
-  db.outcomes.all()
-    .keys()
-    .filter(
-      number => not db.collected.has(number) and access.keeper(db, viewer, number) == viewer.id
-    )
-    .filter_map(number => parcel_for(db, viewer, number))
+
+  // The proof in privacy.stet can follow the claims through a `map`, but not a `filter_map`.
+  waiting = db.outcomes.all().keys().map(number => parcel_waiting(db, viewer, number))
+  waiting.filter_map(parcel => parcel)
 }
 
 export mutation set_collected(
@@ -43,10 +41,15 @@ export mutation set_collected(
   if is_collected { db.collected.put(number, now) } else { db.collected.remove(number) }
 }
 
+pub fn parcel_waiting(db: State, viewer: Viewer, number: Int) -> Parcel? {
+  if db.collected.has(number) or access.keeper(db, viewer, number) != viewer.id { return none }
+  parcel_for(db, viewer, number)
+}
+
 fn parcel_for(db: State, viewer: Viewer, number: Int) -> Parcel? {
   Parcel {
     number,
-    title: access.item(db, viewer, number).title,
+    title: access.listed_item(db, viewer, number).title,
     keeper: account.name_of(db, try access.keeper(db, viewer, number)),
     is_prize: db.outcomes.get(number)?.fate is some(:won(_)),
     is_collected: db.collected.has(number),

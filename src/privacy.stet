@@ -1,0 +1,138 @@
+// Proves that no query tells a member a hidden detail, or anything about someone else's claim.
+// Nothing calls this code. It asks the same thing of two stores that differ only in those secrets.
+part proofs/privacy
+
+import server/backend { Now, ServerZone, User }
+import ./access
+import ./account
+import ./chart
+import ./claims
+import ./decisions
+import ./handovers
+import ./items
+import ./results
+import ./sample
+import ./seasons
+import ./state { State }
+import ./terms
+
+// The hidden details may differ in any way, and so may other people's claims: who made them, on
+// what, in which words, how they stand, and whether there are any.
+pub spec fn differ_only_in_secrets(user: User, db: State, other: State) -> Bool {
+  not terms.is_steward(user)
+    and identical(other, State { ..db, details: other.details, claims: other.claims })
+    and every number: Int {
+      identical(db.claims.row((number, user.id)), other.claims.row((number, user.id)))
+    }
+}
+
+// ## Each query that takes a `User`. Add any new one.
+
+pub fn chart_keeps_secrets(
+  user: User,
+  first: State,
+  second: State,
+  now: Now,
+  zone: ServerZone,
+) -> ProofOnly<Bool> fails nothing {
+  proved require differ_only_in_secrets(user, first, second)
+  claim result
+
+  proof lines_agree(user, now, zone, first, second)
+  agree(first, second, db => chart.lines(user, now, zone, db))
+}
+
+pub fn report_keeps_secrets(
+  user: User,
+  first: State,
+  second: State,
+  now: Now,
+  zone: ServerZone,
+  number: Int?,
+) -> ProofOnly<Bool> fails nothing {
+  proved require differ_only_in_secrets(user, first, second)
+  claim result
+
+  proof lines_agree(user, now, zone, first, second)
+  agree(first, second, db => results.report(user, now, zone, db, number))
+}
+
+pub fn returns_keep_secrets(
+  user: User,
+  first: State,
+  second: State,
+  now: Now,
+  zone: ServerZone,
+) -> ProofOnly<Bool> fails nothing {
+  proved require differ_only_in_secrets(user, first, second)
+  claim result
+
+  proof lines_agree(user, now, zone, first, second)
+  agree(first, second, db => results.reunited(user, now, zone, db))
+}
+
+pub fn own_claims_keep_secrets(user: User, first: State, second: State) -> ProofOnly<Bool>
+    fails nothing {
+  proved require differ_only_in_secrets(user, first, second)
+  claim result
+
+  proof own_claims_agree(user, first, second)
+  agree(first, second, db => claims.mine(user, db))
+}
+
+pub fn own_parcels_keep_secrets(user: User, first: State, second: State) -> ProofOnly<Bool>
+    fails nothing {
+  proved require differ_only_in_secrets(user, first, second)
+  claim result
+
+  proof parcels_agree(user, first, second)
+  agree(first, second, db => handovers.mine(user, db))
+}
+
+// These need no lemma, so they share one proof.
+pub type Query =
+  | me
+  | line(number: Int)
+  | editions
+  | dateline
+  | cases
+  | open_count
+  | handovers
+  | as_listed(number: Int)
+  | can_load_sample
+
+pub fn other_queries_keep_secrets(
+  user: User,
+  first: State,
+  second: State,
+  now: Now,
+  zone: ServerZone,
+  query: Query,
+) -> ProofOnly<Bool> fails nothing {
+  proved require differ_only_in_secrets(user, first, second)
+  claim result
+
+  match query {
+    :me => agree(first, second, db => account.me(user, db))
+    :line(number) => agree(first, second, db => chart.line(user, now, zone, db, number))
+    :editions => agree(first, second, db => results.editions(user, zone, db))
+    :dateline => agree(first, second, db => seasons.dateline(user, now, zone, db))
+    :cases => agree(first, second, db => decisions.cases(user, db))
+    :open_count => agree(first, second, db => decisions.open_count(user, db))
+    :handovers => agree(first, second, db => handovers.list(user, now, db))
+    :as_listed(number) => agree(first, second, db => items.as_listed(user, db, number))
+    :can_load_sample => agree(first, second, db => sample.can_load(user, db))
+  }
+}
+
+// A refusal can give a secret away too, so it's compared like any other reply.
+type Reply<T, E> = sent(T) | refused(E)
+
+fn reply<T, E>(ask: fn() -> T fails E) -> Reply<T, E> {
+  :sent(ask() catch refusal { return :refused(refusal) })
+}
+
+fn agree<T, E>(first: State, second: State, ask: fn(State) -> T fails E) -> ProofOnly<Bool> {
+  (one, other) = (reply(() => ask(first)), reply(() => ask(second)))
+  proof_only(identical(one, other))
+}
