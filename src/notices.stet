@@ -5,6 +5,7 @@ import smtp
 import server/backend { Tx }
 import server/jobs
 import server/mail
+import server/private_rows
 import ./mail_settings { Mailer }
 import ./state { database }
 
@@ -32,6 +33,9 @@ pub fn send_all() {
 }
 
 fn send(mailer: Mailer, site_url: Href, notice: Notice) {
+  // No mail can quote a hidden detail or a claim.
+  claim never uses private_rows.read_as
+
   // The sample's members have no accounts.
   member = database.members().get(notice.member_id) else return
   address = smtp.Address.parse_international(member.name) else return

@@ -1,19 +1,20 @@
-// Proves that no query tells a member a hidden detail, or anything about someone else's claim.
+// Proves that no reply tells a member a hidden detail, or anything about someone else's claim.
 // Nothing calls this code. It asks the same thing of two stores that differ only in those secrets.
 part proofs/privacy
 
-import server/backend { Now, ServerZone, User }
+import server/backend { Now, ServerZone, Tx, User }
 import ./access
 import ./account
 import ./chart
 import ./claims
 import ./decisions
+import ./entries
 import ./handovers
 import ./items
 import ./results
 import ./sample
 import ./seasons
-import ./state { State }
+import ./state { Detail, State }
 import ./terms
 
 // The hidden details may differ in any way, and so may other people's claims: who made them, on
@@ -124,6 +125,39 @@ pub fn other_queries_keep_secrets(
     :can_load_sample => agree(first, second, db => sample.can_load(user, db))
   }
 }
+
+// ## A member's answers to an item
+
+pub type Answer = enter | withdraw_entry | make_claim(Detail) | withdraw_claim
+
+// An answer is accepted or refused alike in both stores, and they still differ only in secrets
+// afterward. So no run of answers can confirm a guess at a detail, or find a rival's claim.
+pub fn answers_keep_secrets(
+  user: User,
+  edit first: State,
+  edit second: State,
+  edit tx: Tx,
+  number: Int,
+  answer: Answer,
+) -> ProofOnly<Bool> fails nothing {
+  proved require differ_only_in_secrets(user, first, second)
+  claim result
+
+  one = reply(() => give(user, edit first, edit tx, number, answer))
+  other = reply(() => give(user, edit second, edit tx, number, answer))
+  proof_only(identical(one, other) and differ_only_in_secrets(user, first, second))
+}
+
+fn give(user: User, edit db: State, edit tx: Tx, number: Int, answer: Answer) {
+  match answer {
+    :enter => entries.enter(user, edit db, edit tx, number)
+    :withdraw_entry => entries.withdraw(user, edit db, edit tx, number)
+    :make_claim(description) => claims.make(user, edit db, edit tx, number, description)
+    :withdraw_claim => claims.withdraw(user, edit db, number)
+  }
+}
+
+// ## Comparing replies
 
 // A refusal can give a secret away too, so it's compared like any other reply.
 type Reply<T, E> = sent(T) | refused(E)
