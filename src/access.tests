@@ -1,14 +1,21 @@
+import calls { Seen }
 import server/access_test { Customer }
-import server/scenarios { anonymous }
+import server/scenarios { Reply, TestClient, anonymous, checkpoint }
 import server/two_worlds
-import ./account { applied, joined, signed_in }
-import ./helpers { case_on, list_item, listing }
+import ./account { applied, joined, mailed_code, signed_in }
+import ./chart
+import ./claims
+import ./decisions
+import ./draws
+import ./entries
+import ./handovers
+import ./helpers { case_on, list_item, listing, next_draw, run_draw, wanted_item }
 import ./items { Listing }
 import ./main { play }
 import ./people { id_of, invited }
-import ./entries
-import ./claims
-import ./decisions
+import ./reset
+import ./results
+import ./sample
 
 // This fails if a user can see or change what's another's, or use what's only for a steward. It
 // finds each export by itself. The list has what the club is meant to share.
@@ -19,6 +26,7 @@ test "each route keeps users apart" with scenarios {
     :shared("/_calls/reset/*"),
     :shared("/_calls/chart/*"),
     :shared("/_calls/results/*"),
+    :shared_reply("/_calls/seasons/dateline"),  // The whole club has one count of draws.
     :shared_input("/_calls/entries/*", "number"),
     :shared_input("/_calls/claims/make", "number"),
   ])
@@ -36,6 +44,7 @@ test "only a steward can tell what a member's email address is" with scenarios {
       () => steward.post_call(Server.people.invite("Ann", "ann@example.com")),
       () => steward.post_call(Server.people.invite("Ann", "amy@example.com")),
     )
+    try_other_writes([bo, anonymous()])
   })
 }
 
@@ -52,6 +61,7 @@ test "only a steward can tell what an item's hidden detail is" with scenarios {
         detail: "Blue tape",
       })),
     )
+    try_other_writes([bo, anonymous()])
   })
 }
 
@@ -62,6 +72,7 @@ test "another member can't tell that an item has been claimed" with scenarios {
     ann.send(Server.entries.enter(flask))
     claiming = Server.claims.make(flask, "A dent")
     _ = worlds.secretly(owner: ann, outsiders: [bo, anonymous()], () => ann.post_call(claiming))
+    try_other_writes([bo, anonymous()])
   })
 }
 
@@ -75,6 +86,7 @@ test "a claimant can't tell that they have a rival" with scenarios {
       outsiders: [bo],
       () => ann.post_call(Server.claims.make(flask, "A dent")),
     )
+    try_other_writes([bo])
   })
 }
 
@@ -91,8 +103,144 @@ test "another member can't tell whom an item was returned to" with scenarios {
       () => steward.post_call(Server.decisions.uphold(case, ann_id)),
       () => steward.post_call(Server.decisions.uphold(case, bo_id)),
     )
+    try_other_writes([cy])
   })
 }
+
+// ## Through a draw
+
+// In each of these, the draw gives out one item and holds the other over.
+const won = 1
+const held_over = 2
+
+test "a draw tells nobody the hidden detail of an item that's won or held over" with scenarios {
+  set_time_limit(5m)
+  two_worlds.run(play, worlds => {
+    (steward, ann, cy) = (signed_in("steward"), joined("ann"), joined("cy"))
+    outsiders = [copy ann, copy cy]
+    _ = worlds.secretly_either(
+      owner: steward,
+      outsiders: outsiders,
+      () => list_both(steward, "A dent"),
+      () => list_both(steward, "Blue tape"),
+    )
+
+    // Ann's guess is right in just one of the worlds.
+    _ = claim_both_and_lose_one(steward, ann, "ann", "A dent")
+    enter_and_draw(steward, cy)
+    try_other_writes(outsiders)
+  })
+}
+
+test "a draw tells no other member the words of a claim that's open or rejected" with scenarios {
+  set_time_limit(5m)
+  two_worlds.run(play, worlds => {
+    (steward, ann, cy) = (signed_in("steward"), joined("ann"), joined("cy"))
+    _ = list_both(steward, "A dent")
+    _ = worlds.secretly_either(
+      owner: ann,
+      outsiders: [copy cy],
+      () => claim_both_and_lose_one(steward, ann, "ann", "A dent"),
+      () => claim_both_and_lose_one(steward, ann, "ann", "Blue tape"),
+    )
+
+    enter_and_draw(steward, cy)
+    try_other_writes([cy])
+  })
+}
+
+test "a draw tells no other member whose claim held an item, or was rejected" with scenarios {
+  set_time_limit(5m)
+  two_worlds.run(play, worlds => {
+    (steward, ann, bo, cy) = (signed_in("steward"), joined("ann"), joined("bo"), joined("cy"))
+    _ = list_both(steward, "A dent")
+
+    // Both suspects have dots on the chart, which mustn't single out the claimant.
+    enter_for_both([copy ann, copy bo])
+    _ = worlds.secretly_either(
+      owner: steward,
+      outsiders: [copy cy],
+      () => claim_both_and_lose_one(steward, ann, "ann", "A dent"),
+      () => claim_both_and_lose_one(steward, bo, "bo", "A dent"),
+    )
+
+    enter_and_draw(steward, cy)
+    try_other_writes([cy])
+  })
+}
+
+test "a claim that was rejected leaves no trace in the draw, or on who wins" with scenarios {
+  set_time_limit(5m)
+  two_worlds.run(play, worlds => {
+    (steward, ann, cy) = (signed_in("steward"), joined("ann"), joined("cy"))
+    _ = list_both(steward, "A dent")
+    enter_for_both([copy ann])
+    ann.send(Server.claims.make(held_over, "Blue tape"))
+    _ = worlds.secretly(
+      owner: ann,
+      outsiders: [copy cy],
+      () => claim_and_lose(steward, ann, "ann", "Blue tape"),
+    )
+
+    enter_and_draw(steward, cy)
+    try_other_writes([cy])
+  })
+}
+
+fn list_both(steward: TestClient, detail: Detail) -> Reply {
+  _ = steward.send(Server.items.add(Listing { ..listing("Flask"), detail }))
+  steward.post_call(Server.items.add(Listing { ..listing("Cap"), detail }))
+}
+
+fn claim_both_and_lose_one(
+  steward: TestClient,
+  member: TestClient,
+  name: Str,
+  words: Detail,
+) -> Reply {
+  member.send(Server.claims.make(held_over, words))
+  claim_and_lose(steward, member, name, words)
+}
+
+fn claim_and_lose(steward: TestClient, member: TestClient, name: Str, words: Detail) -> Reply {
+  member.send(Server.claims.make(won, words))
+  steward.post_call(Server.decisions.reject(case_on(steward, won), id_of(steward, name)))
+}
+
+fn enter_for_both(members: [TestClient]) {
+  for member in members {
+    for number in [won, held_over] { member.send(Server.entries.enter(number)) }
+  }
+}
+
+fn enter_and_draw(steward: TestClient, outsider: TestClient) {
+  enter_for_both([copy outsider])
+  run_draw(steward, 1)
+  expect outsider.send(Server.results.report(1)) is some(report)
+    and report.won.map(line => line.number) == [won]
+    and report.held_over.map(line => line.number) == [held_over]
+  for number in [won, held_over] { _ = outsider.send(Server.chart.line(number)) }
+}
+
+// two_worlds can't make up arguments for these by itself. It compares the replies all the same.
+fn try_other_writes(outsiders: [TestClient]) {
+  steward = signed_in("steward")
+  for i, outsider in outsiders {
+    _ = outsider.post_call(Server.draws.run(Seen.of(next_draw(steward))))
+    _ = outsider.post_call(Server.handovers.set_collected(1, true))
+    _ = outsider.post_call(Server.sample.load())
+
+    (guest, since) = ("guest{i}", checkpoint())
+    steward.send(Server.people.invite("Guest", "{guest}@example.com"))
+    for person in steward.send(Server.people.list()) {
+      _ = outsider.post_call(Server.people.withdraw(person.id))
+    }
+
+    outsider.send(Server.reset.set_password(mailed_code(guest, since), "a-password"))
+  }
+}
+
+// ## Setting up the first test
 
 // What an outsider may use comes after `except`, so that a route that's added later is refused too.
 const only_for_members =
@@ -107,8 +255,20 @@ fn set_up_users(name: Str) -> Customer {
   (leaver, leaver_id) = invited("left-{name}", :steward)
   steward.send(Server.people.set_disabled(leaver_id, true))
   steward.send(Server.people.invite("Someone", "asked-{name}@example.com"))
-  steward.send(Server.people.withdraw(id_of(steward, "asked-{name}")))
-  _ = list_item(steward, "Flask")
+  (user_id, invited_id) = (id_of(steward, name), id_of(steward, "asked-{name}"))
+  flask = list_item(steward, "Flask")
+  (_, mug) = (wanted_item(steward, "Cap", [copy user]), list_item(steward, "Mug"))
+  user.send(Server.claims.make(mug, "It says {name}"))
+  (claimant, claimant_id) = invited("claimant-{name}")
+  claimant.send(Server.claims.make(flask, "A chip"))
+
+  // Each of these only works once, so they come last, where the test can have everyone else try
+  // them first. They leave the user with a prize and a returned item to collect.
+  steward.send(Server.decisions.uphold(case_on(steward, mug), user_id))
+  steward.send(Server.decisions.reject(case_on(steward, flask), claimant_id))
+  steward.send(Server.decisions.reopen(case_on(steward, flask), claimant_id))
+  run_draw(steward, next_draw(steward))
+  steward.send(Server.people.withdraw(invited_id))
   Customer {
     people: [user],
     staff: [steward],  // She may see every user's data.

@@ -7,6 +7,7 @@ import ./chart
 import ./decisions { Case }
 import ./items { Listing }
 import ./people { id_of }
+import ./seasons
 import ./state { Title }
 import ./entries
 import ./draws
@@ -49,6 +50,8 @@ pub fn wanted_item(steward: TestClient, title: Title, entrants: [TestClient]) ->
   for member in entrants { member.send(Server.entries.enter(number)) }
   number
 }
+
+pub fn next_draw(member: TestClient) -> Int { member.send(Server.seasons.dateline()).next_draw }
 
 pub fn run_draw(steward: TestClient, number: Int) {
   steward.send(Server.draws.run(Seen.of(number)))
