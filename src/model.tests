@@ -1,0 +1,236 @@
+// The real server beside a plain model of the club, which is written from NOTES.md and shares no
+// code with it. This covers what joins the proved parts: the routes, the accounts and the chart.
+import calls { Seen }
+import server/scenarios { TestClient, kill, start }
+import ./account { signed_in }
+import ./chart
+import ./claims
+import ./decisions
+import ./draws
+import ./entries
+import ./helpers { list_item, listing, next_draw }
+import ./items
+import ./main { play }
+import ./people { invited }
+import ./results
+import ./seasons
+import ./state { ClaimStatus }
+import ./handovers
+
+type Member = ann | bo | cy
+type Thing = flask | cap | mug
+type Verb = enter | withdraw_entry | make_claim | withdraw_claim | reject | reopen | uphold | remove
+type Step = act(Verb, Member, Thing) | leave_or_return(Member) | draw | new_season | crash
+type Steps = List<Step> where it.size <= 20
+
+fn Thing.number(self) -> Int { Int(self) + 1 }
+
+// ## The model
+
+data Shelf {
+  entries: List<Member> = [],
+  claims: Map<Member, ClaimStatus> = Map(),
+  fate: chart.Status? = none,
+  winner: Member? = none,
+}
+
+fn Shelf.is_held(self) -> Bool { @claims.any((_, status) => status is :open) }
+
+fn Shelf.allows(self, verb: Verb, member: Member) -> Bool {
+  status = @claims.get(member)
+  @fate is none and match verb {
+    :enter => status != :open
+    :withdraw_entry => true
+    :make_claim => status is none or status == :withdrawn
+    :withdraw_claim | :reject | :uphold => status == :open
+    :reopen => status == :rejected
+    :remove => not @is_held()
+  }
+}
+
+fn Shelf.apply(edit self, verb: Verb, member: Member) {
+  match verb {
+    :enter => if not @entries.has(member) { @entries.push(member) }
+    :withdraw_entry => @entries.retain(other => other != member)
+    :make_claim | :reopen => @claims[member] = :open
+    :withdraw_claim => @claims[member] = :withdrawn
+    :reject => @claims[member] = :rejected
+    :remove => @fate = :removed
+    :uphold => {
+      for rival in Member.all {
+        if @claims.get(rival) == :open { @claims[rival] = :rejected }
+      }
+
+      @claims[member] = :upheld
+      @fate = :returned
+    }
+  }
+}
+
+data Club {
+  shelves: List<Shelf> = [Shelf {}, Shelf {}, Shelf {}],
+  away: List<Member> = [],
+  winners: List<Member> = [],  // this season's
+}
+
+// A won item keeps the entrants that it had.
+fn Club.entrants(self, thing: Thing) -> List<Member> {
+  shelf = @shelves[Int(thing)]
+  shelf.entries.filter(member => shelf.fate == :won or not @away.has(member))
+}
+
+fn Club.wanted(self, is_held: Bool) -> List<Thing> {
+  Thing.all.filter(thing => {
+    shelf = @shelves[Int(thing)]
+    shelf.fate is none and shelf.is_held() == is_held and not @entrants(thing).is_empty()
+  })
+}
+
+// ## The comparison
+
+data Cast { steward: TestClient, members: List<(TestClient, Text)> }
+
+// Returns the reply's status.
+fn Cast.act(self, verb: Verb, member: Member, thing: Thing) -> Int {
+  ((client, id), number) = (@members[Int(member)], thing.number())
+  blank = decisions.Case { number, title: "", kind: :other, hidden_detail: "", statements: [] }
+  cases = @steward.send(Server.decisions.cases())
+  case = Seen.of(cases.first_where(it => it.number == number) else blank)
+  reply = match verb {
+    :enter => client.post_call(Server.entries.enter(number))
+    :withdraw_entry => client.post_call(Server.entries.withdraw(number))
+    :make_claim => client.post_call(Server.claims.make(number, "It says {member.name}"))
+    :withdraw_claim => client.post_call(Server.claims.withdraw(number))
+    :reject => @steward.post_call(Server.decisions.reject(case, id))
+    :reopen => @steward.post_call(Server.decisions.reopen(case, id))
+    :uphold => @steward.post_call(Server.decisions.uphold(case, id))
+    :remove => @steward.post_call(Server.items.remove(number, Seen.of(listing("Thing"))))
+  }
+
+  reply.status()
+}
+
+// The model can't know the luck, so it takes each winner from the report, if they had a chance.
+fn compare_draw(cast: Cast, edit club: Club) {
+  ready = club.wanted(is_held: false).sorted_by(thing => -club.entrants(thing).size)
+  reply = cast.steward.post_call(Server.draws.run(Seen.of(next_draw(cast.steward))))
+  if ready.is_empty() {
+    expect reply.contains("nothing to draw")
+    return
+  }
+
+  expect reply.status() == 200
+  report = cast.steward.send(Server.results.report(none)) else panic("it was just drawn")
+  expect report.won.map(line => line.number) == ready.map(thing => thing.number())
+  expect report.held_over.map(line => line.number)
+    == club.wanted(is_held: true).map(thing => thing.number())
+  for turn, thing in ready {
+    (entrants, dots) = (club.entrants(thing), report.won[turn].dots)
+    expect dots.map(dot => dot.had_won) == entrants.map(member => club.winners.has(member))
+    winner = entrants[dots.find_where(dot => dot.is_winner) else panic("nobody won")]
+    expect not club.winners.has(winner) or entrants.all(member => club.winners.has(member))
+    club.winners.push(winner)
+    edit shelf = club.shelves[Int(thing)]
+    shelf = Shelf { ..shelf, entries: entrants, fate: :won, winner }
+  }
+}
+
+fn compare_screens(client: TestClient, member: Member, club: Club) {
+  for thing in Thing.all {
+    (shelf, line) = (club.shelves[Int(thing)], client.send(Server.chart.line(thing.number())))
+    own_claim = shelf.claims.get(member)
+    expect line.own_claim == own_claim
+    expect line.status == (shelf.fate else if own_claim == :open { :on_hold } else { :free })
+    expect line.may_enter == shelf.allows(:enter, member)
+    expect line.may_claim == shelf.allows(:make_claim, member)
+    expect line.dots.map(dot => (dot.name, dot.is_winner))
+      == club.entrants(thing).map(entrant => (Text(entrant.name), shelf.winner == entrant))
+  }
+
+  to_collect = Thing.all.filter(thing => {
+    shelf = club.shelves[Int(thing)]
+    shelf.winner == member or shelf.claims.get(member) == :upheld
+  })
+
+  expect client.send(Server.handovers.mine()).map(parcel => parcel.number)
+    == to_collect.map(thing => thing.number())
+  expect client.send(Server.claims.mine()).all(own => own.description == "It says {member.name}")
+}
+
+fn compare(steps: [Step]) {
+  var cast = Cast { steward: signed_in("steward"), members: Member.all.map(it => invited(it.name)) }
+  var club = Club {}
+  for _ in Thing.all { _ = list_item(cast.steward, "Thing") }
+  for step in steps {
+    match step {
+      :act(verb, member, thing) => {
+        edit shelf = club.shelves[Int(thing)]
+        status = cast.act(verb, member, thing)
+        if club.away.has(member)
+            and verb is :enter | :withdraw_entry | :make_claim | :withdraw_claim {
+          expect status == 401
+        } else {
+          expect if shelf.allows(verb, member) { status == 200 } else { status is 400 | 403 | 404 }
+        }
+
+        if status == 200 { shelf.apply(verb, member) }
+      }
+      :leave_or_return(member) => {
+        is_leaving = not club.away.has(member)
+        cast.steward.send(Server.people.set_disabled(cast.members[Int(member)].1, is_leaving))
+        if is_leaving {
+          club.away.push(member)
+        } else {
+          club.away.retain(other => other != member)
+          cast.members[Int(member)].0 = signed_in(member.name)
+        }
+      }
+      :draw => compare_draw(cast, edit club)
+      :new_season => {
+        season = cast.steward.send(Server.seasons.dateline()).season_number
+        cast.steward.send(Server.seasons.begin(Seen.of(season), "Next"))
+        club.winners.clear()
+      }
+      :crash => {
+        kill()
+        start([])
+      }
+    }
+
+    for member in Member.all {
+      if not club.away.has(member) { compare_screens(cast.members[Int(member)].0, member, club) }
+    }
+  }
+}
+
+// Random steps would seldom build up a contest, so each run begins with one.
+const opening: List<Step> = [
+  :act(:enter, :ann, :flask),
+  :act(:enter, :bo, :cap),
+  :act(:enter, :ann, :cap),
+  :act(:make_claim, :ann, :cap),
+  :act(:make_claim, :bo, :mug),
+  :act(:make_claim, :cy, :mug),
+]
+
+test "the server agrees with a plain model of the club" (steps: Steps) with scenarios {
+  set_time_limit(5m)
+  play(() => compare(opening + steps + [Step.draw]))
+}
+
+test "they agree through a season in which every kind of step is accepted" with scenarios {
+  steps: List<Step> = [
+    :draw,
+    :act(:reject, :ann, :cap),
+    :act(:reopen, :ann, :cap),
+    :act(:withdraw_claim, :ann, :cap),
+    :act(:enter, :cy, :cap),
+    :act(:withdraw_entry, :bo, :cap),
+    each(Step.crash, :new_season, :leave_or_return(:cy), :act(:remove, :ann, :cap)),
+    :draw,
+    :leave_or_return(:cy),
+    :act(:uphold, :bo, :mug),
+  ]
+
+  play(() => compare(opening + steps))
+}
