@@ -129,9 +129,6 @@ pub fn claimed_by(db: State, id: Text) -> List<Int> {
 
   keys = db.claims.all_with_key(it => it.claimant, id).keys()
   prove every key in keys { key.1 == id }
-  prove every number: Int {
-    keys.has((number, id)) == (db.claims.row((number, id)) is not none)
-  }
 
   keys.map(key => key.0)
 }

@@ -34,6 +34,7 @@ Drawing is backend.Change {
         and @seen_number.value == old db.next_draw()
         and (old db.draw_day else @today) <= @today
         and any number: Int { is_ready(old db, number) })
+    claim if succeeds { db.draws.row(@seen_number.value) is not none }
 
     _ = access.steward(user)
     @seen_number.check_unchanged(
@@ -147,7 +148,6 @@ fn lots_to_draw(db: State) -> List<Lot> {
       }
     }
 
-    prove cupboard.has(number)
     entrants = entries.entrants(db, number)
     prove if not entrants.is_empty() {
       entrants.has(entrants[0]) and is_entrant(db, number, entrants[0])

@@ -49,6 +49,5 @@ pub fn has_entrants(db: State, number: Int) -> Bool {
   claim result == any id: Text { terms.is_entrant(db, number, id) }
 
   ids = entrants(db, number)
-  prove if not ids.is_empty() { ids.has(ids[0]) and terms.is_entrant(db, number, ids[0]) }
   not ids.is_empty()
 }

@@ -144,7 +144,6 @@ fn gives_out_all(before: State, after: State) -> Bool {
     entrants = entries.entrants(before, number)
     if before.is_on_hold(number) or entrants.is_empty() { continue }
     prove entrants.has(entrants[0]) and is_entrant(before, number, entrants[0])
-    prove is_ready(before, number)
     some(:won(win)) = after.outcomes.get(number)?.fate else return false
     if not entrants.has(win.winner) { return false }
   }

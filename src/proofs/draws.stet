@@ -43,14 +43,6 @@ proof fn win_is_true_and_fair(
   claim terms.is_fair_win(before, after, earlier, lots[turn].number)
 
   prove every i in 0..turn { win_of(after, earlier[i])?.winner == winners[i] }
-  prove every id: Text {
-    terms.had_won(before, after, earlier, id)
-      == (terms.has_won(before, id) or winners[..turn].has(id))
-  }
-
-  prove every id in lots[turn].entrants {
-    terms.had_won(before, after, earlier, id) == (past_winners + winners[..turn]).has(id)
-  }
 }
 
 proof fn fair_turns_pass_nobody_over(before: State, after: State, drawn: [Int], id: Text) {
@@ -65,18 +57,8 @@ proof fn fair_turns_pass_nobody_over(before: State, after: State, drawn: [Int], 
   claim not terms.was_passed_over(before, after, id)
 
   if terms.has_won(after, id) { return }
-  prove every turn in 0..drawn.size { win_of(after, drawn[turn])?.winner != id }
-  prove every turn in 0..drawn.size { not terms.had_won(before, after, drawn[..turn], id) }
-  prove every turn in 0..drawn.size {
-    if terms.lost_to(before, after, id, drawn[turn]) is some(rival) {
-      not terms.had_won(before, after, drawn[..turn], rival)
-    }
-  }
 
-  prove every turn in 0..drawn.size {
-    if terms.lost_to(before, after, id, drawn[turn]) is some(rival) {
-      not terms.has_won(before, rival)
-        and every i in 0..turn { win_of(after, drawn[i])?.winner != rival }
-    }
-  }
+  // Someone who ends with nothing had nothing at every turn, so whoever beat them had nothing
+  // either.
+  prove every turn in 0..drawn.size { not terms.had_won(before, after, drawn[..turn], id) }
 }
