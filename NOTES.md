@@ -19,9 +19,11 @@ Who may see and do what:
 The draw and the claims:
 - An item with an open claim is never drawn, even if the claim arrived a moment earlier. Nor does it leave the cupboard in any other way until every claim on it is settled.
 - Making, rejecting or withdrawing a claim leaves every entry as it was.
+- Deciding, reopening or withdrawing a claim leaves its words alone. An upheld claim's item is returned, to that claimant alone.
 - Nobody can redraw a result. What became of an item is never changed or removed, and nor is its description.
 - A draw gives every free item that has an entrant to one of its entrants.
 - Nobody who has won this season beats an entrant who hasn't.
+- The results say what really happened: the season, the entrants, who had won before, and what was drawn or held over.
 - Nobody decides their own claim.
 
 ## Other rules

@@ -12,25 +12,43 @@ Open http://127.0.0.1:8080 and sign in with those, as the steward. Her Desk offe
 
 ## What's proved, and what's tested
 
-**Proved of every change that the server can save,** taking Stet's store on trust:
-- An item with an open claim is never drawn or taken off the chart.
-- No change to a claim, such as rejecting it, removes or alters an entry.
-- Once an item has been won, returned or removed, its result, listing, entries and claims never change. Nor does the record of a draw.
+The proofs take Stet's store and sign-in on trust, and say nothing of a call that panics. An *entrant* is someone who has entered and isn't marked as having left. That disabling an account marks them so is only tested.
+
+**Proved of every change that the server can save,** and checked again as each is saved:
+- An item with an open claim is never drawn or taken off the chart, and a return leaves no claim open. No item is ever deleted.
+- A draw gives every free item that has an entrant to one of its entrants. Nothing is won except in a draw whose record lists it.
+- No change to a claim, such as rejecting it, adds, removes or alters an entry.
+- Deciding, reopening or withdrawing a claim leaves its words alone. An upheld claim's item is returned.
+- A claim's description is filed under its claimant, and a hidden detail under the stewards.
+- Once an item has been won, returned or removed, its result, listing, entries and claims never change. Nor does the record of a draw, and a past season never comes back.
 - Only a steward lists items, decides claims, records results, or changes the season or the draw's day. She never decides her own claim.
-- People enter, claim and withdraw only for themselves. The exception is that a steward can load the sample's invented members into an unused cupboard.
+- People enter, claim and withdraw only for themselves, and neither a steward nor a newcomer enters or claims.
 
-**Proved of one function:**
-- The lottery gives each item that it's handed to one of its entrants, and never to an earlier winner while another of them has won nothing. That it's handed every free item, the right entrants and the right past winners is only tested.
-- `access.unseal` opens a hidden detail or a claim's description only for a steward, or for the account that it's filed under. No other code can open one. That each is filed under the right owner, and where the text goes next, are only tested.
+The one exception is that a steward can load the sample's invented members, with their entries and claims, into an unused cupboard. Rows that an earlier release saved aren't covered, but the server won't start if one has a misfiled secret, or an upheld claim with no return.
 
-**Checked on every change:** a winner had entered, a winner of an earlier draw this season beats nobody who is left with nothing, and a returned item has exactly one upheld claim and none open.
+**Proved of the draw:**
+- It's accepted exactly when a steward asks for the next one, not before any announced day, and some free item has an entrant. It touches no other item's result. Working out today's date is only tested.
+- Nobody who has won this season, even earlier in the same draw, beats an entrant who hasn't. So someone who is left with nothing has lost to no past winner, and to nobody twice.
+- Each win records the real season, each real entrant once, and which of them had won by then. The draw's record has its real season, time and steward, and just the items that it drew and held over.
 
-**Only tested:** that the chances are equal, and that no reply tells another member a hidden detail, whom an item went back to, or, before a draw, that it has been claimed. So are a claim racing the draw, crashes, lost replies, outdated screens, newcomers, dates, mail, and all that the page shows. Nothing checks what the timing of a reply gives away.
+**Proved of a member's answers:** entering, claiming and withdrawing are accepted exactly when NOTES.md allows them, and then take effect. When the steward rejects a claim, every other claim stays as it was. That her valid listings and decisions are accepted is only tested.
+
+**Proved of the secrets,** in src/privacy.stet: for anyone but a steward, the reply to each query about the club, and to entering, claiming and withdrawing, is the same whatever the hidden details and other people's claims are. That includes refusals. The proof lists those routes by hand, so it doesn't cover a new one, or those for signing in and managing accounts. Nor does it cover what the steward's own changes make public, such as that an item was held over or returned. Separately, the compiler checks that only `access.unseal` opens a secret, and that the code which mails a win or a decision never does.
+
+**Checked on every change, and not proved of all of them:** a returned item has exactly one upheld claim, and a draw's turns are fair and its records true, whatever code saved it.
+
+**Only tested:**
+- No route tells an outsider a hidden detail, a claim's words or its claimant, even after a rejection or a draw, or whom an item went back to. src/access.tests plays each scene twice with a different secret, and compares every route's replies.
+- The routes, the chart and the results agree with a plain model of the club, in src/model.tests.
+- Equal chances, the order of a draw's turns, a claim racing the draw, crashes, lost replies, outdated screens, what visitors and newcomers can see, dates, mail, and all that the page shows.
+
+Nothing checks what the timing of a reply gives away.
 
 ## Reading the code
 
 - src/state.stet has the data, src/rules.stet how it may change, and src/access.stet who may see and do what.
 - src/lottery.stet picks the winners, and src/draws.stet saves them. Most other files in src/ export one feature to the page, with its tests beside it.
+- src/terms.stet defines the words that the claims use, straight from the rows. src/proofs/ has the lemmas.
 - site/src/ is the page, which starts in app.stet. marks.stet draws the dots and the bars.
 
 The page uses Stet's look, data table, dialog, tabs, toasts, tooltips, relative time and icons. It leaves out uploads, since a photo could give away the hidden detail, and menus, since no row has more than three buttons. A masthead takes the place of the look's `shell`.
