@@ -99,3 +99,16 @@ test "a long chart has a second page, and sorts by how much each item is wanted"
     expect texts(tab, ".chart .title")[0] == "Jacket"
   })
 }
+
+test "someone who chose short pages can still reach every item once a draw has shortened the chart" {
+  play(() => {
+    (steward, ann) = (signed_in("steward"), joined("ann"))
+    _ = wanted_item(steward, "Jacket", [copy ann])
+    for _ in 0..25 { _ = list_item(steward, "Sock") }
+    tab = ann.open_tab("/")
+    tab.type("Rows per page", "10")
+    run_draw(steward, 1)
+    expect becomes_true(5s, () => tab.is_visible("25 items in the cupboard, 0 entries in the hat"))
+    expect tab.count(css(".chart .title")) == 10 and tab.is_visible("Next page")
+  })
+}
