@@ -107,6 +107,26 @@ test "another member can't tell whom an item was returned to" with scenarios {
   })
 }
 
+// Anyone on the steward's network can see how long each reply to her is, even over TLS.
+test "the length of the steward's reply doesn't say whether a guess was right" with scenarios {
+  play(() => {
+    (steward, ann) = (signed_in("steward"), joined("ann"))
+    flask = steward.send(Server.items.add(Listing { ..listing("Flask"), detail: "Initials KMW" }))
+    browser = steward.with_header("accept-encoding", "gzip")
+    padding = "🚣".repeat(300)  // A short reply would never be compressed.
+    var lengths = List<Int>()
+    for guess in ["Initials KMW", "Initials JQB"] {
+      ann.send(Server.claims.make(flask, guess + padding))
+      reply = browser.post_call(Server.decisions.cases())
+      expect reply.status() == 200
+      lengths.push(reply.bytes().size)
+      ann.send(Server.claims.withdraw(flask))
+    }
+
+    expect lengths[0] == lengths[1]
+  })
+}
+
 // ## Through a draw
 
 // In each of these, the draw gives out one item and holds the other over.
