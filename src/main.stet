@@ -21,6 +21,11 @@ import ./state { database }
 // No other code can look inside a private row.
 claim never uses private_rows.read_as except [access.unseal]
 
+// A reply may hold a secret beside someone else's words. Compressed, it would be shorter when the
+// two match, and its length shows even over TLS.
+claim never uses compression.gzip
+claim never uses compression.compress_response
+
 fn main() {
   system.private_file_modes()  // so that this machine's other users can't read what it saves
   host = settings.host("HOST") else "127.0.0.1"
