@@ -2,7 +2,7 @@ import test_tabs { css }
 import server/scenarios { becomes_true, wait }
 import ./account { joined, signed_in }
 import ./claims
-import ./helpers { list_item, run_draw, status_of, texts, uphold_claim, wanted_item }
+import ./helpers { list_item, reject_claim, run_draw, status_of, texts, uphold_claim, wanted_item }
 import ./main { play }
 
 with scenarios, test_tabs
@@ -89,5 +89,18 @@ test "the results say that an item went back to its owner, but not who that is" 
       == ["No draw has been run yet", "Back with their owners", "Flask"]
     tab.click("Flask")
     expect tab.is_visible("Returned to its owner.") and not tab.screen().contains("zelda")
+  })
+}
+
+test "an item that was held over isn't shown with the winner of a later draw" {
+  play(() => {
+    (steward, ann, bo) = (signed_in("steward"), joined("ann"), joined("bo"))
+    (flask, _) = (wanted_item(steward, "Flask", [copy ann]), wanted_item(steward, "Cap", [ann]))
+    bo.send(Server.claims.make(flask, "Blue tape"))
+    run_draw(steward, 1)
+    reject_claim(steward, flask, "bo")
+    run_draw(steward, 2)
+    expect texts(bo.open_tab("/results?draw=1"), "aside section")[0]
+      == "Held over from this draw Flask No. 1"
   })
 }
