@@ -1,9 +1,16 @@
+import calls { Seen }
 import test_tabs { css }
-import server/scenarios { becomes_true, wait }
+import server/scenarios { TestClient, becomes_true, wait }
 import ./account { joined, signed_in }
 import ./claims
-import ./helpers { list_item, reject_claim, run_draw, status_of, texts, uphold_claim, wanted_item }
+import ./entries
+import ./helpers {
+  list_item, listing, reject_claim, run_draw, status_of, texts, uphold_claim, wanted_item,
+}
+import ./items
 import ./main { play }
+import ./people { id_of }
+import ./seasons
 
 with scenarios, test_tabs
 
@@ -102,5 +109,42 @@ test "an item that was held over isn't shown with the winner of a later draw" {
     run_draw(steward, 2)
     expect texts(bo.open_tab("/results?draw=1"), "aside section")[0]
       == "Held over from this draw Flask No. 1"
+  })
+}
+
+// What can become of the item that a draw held over, and of the club around it.
+type Later = drawn | returned | removed | entry_withdrawn | entrant_leaves | new_season
+
+// Leaves out the recent returns and the list of draws, which are about the club today.
+fn record_of_first_draw(reader: TestClient) -> List<Text> {
+  tab = reader.open_tab("/results?draw=1")
+  shown = texts(tab, "hgroup, .chart, aside section:first-child")
+  marks = [".dots .had-won", ".dots .winner"].map(dot => Text("{tab.count(css(dot))} of {dot}"))
+  tab.close()
+  shown + marks
+}
+
+test "a draw's results read the same whatever happens afterward" {
+  play(() => {
+    (steward, ann, bo) = (signed_in("steward"), joined("ann"), joined("bo"))
+    flask = wanted_item(steward, "Flask", [copy ann])
+    _ = wanted_item(steward, "Cap", [copy ann, copy bo])
+    bo.send(Server.claims.make(flask, "Blue tape"))
+    run_draw(steward, 1)
+    as_printed = record_of_first_draw(bo)
+
+    later = each(Later.all)
+    if later is not :returned { reject_claim(steward, flask, "bo") }
+    match later {
+      :drawn => run_draw(steward, 2)
+      :returned => uphold_claim(steward, flask, "bo")
+      :removed => steward.send(Server.items.remove(flask, Seen.of(listing("Flask"))))
+      :entry_withdrawn => ann.send(Server.entries.withdraw(flask))
+      :entrant_leaves => steward.send(Server.people.set_disabled(id_of(steward, "ann"), true))
+      :new_season => steward.send(Server.seasons.begin(Seen.of(1), "Summer"))
+    }
+
+    wait(72h)
+    expect record_of_first_draw(bo) == as_printed
   })
 }

@@ -113,5 +113,7 @@ const rows_per_page = 25
 // A table's buttons for paging, once it has enough rows to need them. The reader may have chosen
 // shorter pages while it had more rows, or longer ones that they'll want to undo.
 pub view Pages<T: fields.Fields + Owned + Copy>(table: data_table.table<T>) {
-  if table.page_count > 1 or table.records.size > rows_per_page { <data_table.Footer table={table}/> }
+  if table.page_count > 1 or table.records.size > rows_per_page {
+    <data_table.Footer table={table}/>
+  }
 }
