@@ -28,7 +28,7 @@ view ChartScreen() at "/" in Paper {
     </div>
     <aside>
       <HouseRules/>
-      <ItemList heading="Latest winners" lines={@latest?.won else []}/>
+      <ItemList heading="Latest winners" lines={@latest?.won else []} names_winners={true}/>
     </aside>
   </div>
   if @claiming is some(line) { <ClaimDialog line={line} on.close={@claiming = none}/> }

@@ -17,8 +17,9 @@ pub view ItemName(line: Line) {
   </div>
 }
 
-// A short list in small type, which is left out if it's empty.
-pub view ItemList(heading: Str, lines: [Line]) {
+// A short list in small type, which is left out if it's empty. Each item has its number beside it,
+// or its winner if the heading says that's who they are.
+pub view ItemList(heading: Str, lines: [Line], names_winners: Bool = false) {
   if lines.is_empty() { return }
 
   <section>
@@ -27,7 +28,7 @@ pub view ItemList(heading: Str, lines: [Line]) {
       for line in lines {
         <li>
           <a href="/items/{line.number}">{line.title}</a>
-          if line.status is :won {
+          if names_winners {
             <b>{winner_of(line)}</b>
           } else {
             <small>"No. {line.number}"</small>
