@@ -75,3 +75,15 @@ test "a steward can disable another, even the first, but not herself" with scena
     expect ann.send(Server.people.set_disabled(ann_id, true)) fails e and e.kind is :forbidden
   })
 }
+
+test "sending a new link to an invited steward leaves her a steward" with scenarios {
+  play(() => {
+    steward = signed_in("steward")
+    since = checkpoint()
+    steward.send(Server.people.invite("ann", "ann@example.com"))
+    steward.send(Server.people.set_role(id_of(steward, "ann"), :steward))
+    _ = mailed_code("ann", since)  // She loses this one.
+    (ann, _) = invited("ann")
+    expect ann.send(Server.account.me()).role == :steward
+  })
+}
