@@ -87,3 +87,78 @@ test "sending a new link to an invited steward leaves her a steward" with scenar
     expect ann.send(Server.account.me()).role == :steward
   })
 }
+
+// ## Beside a plain model of one account
+
+type AccountStep = invite | invite_and_accept | give(Role) | set_disabled(Bool) | withdraw
+
+const account_steps: List<AccountStep> = [
+  :invite, :invite_and_accept, :give(:waiting), :give(:member), :give(:steward),
+  :set_disabled(true), :set_disabled(false), :withdraw,
+]
+
+data Standing { role: Role, is_invited: Bool, is_disabled: Bool }
+
+// Each step changes only what it names. One that's refused changes nothing.
+fn standing_after(step: AccountStep, before: Standing?) -> Standing? {
+  is_inviting = step is :invite | :invite_and_accept
+  if before is none and not is_inviting { return none }
+  var standing = before else Standing { role: :member, is_invited: true, is_disabled: false }
+  match step {
+    :invite | :give(:waiting) => {}
+    :invite_and_accept => if not standing.is_disabled { standing.is_invited = false }
+    :give(role) => standing.role = role
+    :set_disabled(is_disabled) => standing.is_disabled = is_disabled
+    :withdraw => if standing.is_invited { return none }
+  }
+
+  standing
+}
+
+fn find_ann(steward: TestClient) -> Account? {
+  steward.send(Server.people.list()).first_where(it => it.email == "ann@example.com")
+}
+
+fn take_step(steward: TestClient, step: AccountStep) {
+  id = find_ann(steward)?.id else "nobody"
+  match step {
+    :invite | :invite_and_accept => {
+      since = checkpoint()
+      if steward.post_call(Server.people.invite("ann", "ann@example.com")).status() != 200 {
+        return
+      }
+
+      code = mailed_code("ann", since)
+      if step is :invite_and_accept {
+        anonymous().send(Server.reset.set_password(code, "a-password"))
+      }
+    }
+    :give(role) => _ = steward.post_call(Server.people.set_role(id, role))
+    :set_disabled(is_disabled) => _ = steward.post_call(Server.people.set_disabled(id, is_disabled))
+    :withdraw => _ = steward.post_call(Server.people.withdraw(id))
+  }
+}
+
+test "each change to an account changes only what it names" with scenarios {
+  set_time_limit(5m)
+  play(() => {
+    steward = signed_in("steward")
+    var expected: Standing? = none
+    for step in [
+      AccountStep.invite,
+      each(account_steps),
+      each(account_steps),
+      each(account_steps),
+    ] {
+      take_step(steward, step)
+      expected = standing_after(step, expected)
+      listed = find_ann(steward).map(it => Standing {
+        role: it.role,
+        is_invited: it.is_invited,
+        is_disabled: it.is_disabled,
+      })
+
+      expect listed == expected
+    }
+  })
+}
