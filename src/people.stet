@@ -64,7 +64,11 @@ data Invitation { name: UserName, email: Text }
 Invitation is backend.Change {
   fn save(self, staff: Staff, edit db: State, edit tx: Tx) {
     member = password_reset.invite(edit tx, @email, members.as_staff(staff), database)
-    members.set_role(edit tx, member.id, Role.member.rank(), members.as_staff(staff), database)
+
+    // An invitation lets someone in. One that's sent again keeps any higher role they've been
+    // given.
+    rank = max(member.role, Role.member.rank())
+    members.set_role(edit tx, member.id, rank, members.as_staff(staff), database)
     db.people.put(member.id, state.Person { name: @name })
   }
 }
