@@ -27,6 +27,12 @@ export mutation make(user: User, edit db: State, edit tx: Tx, number: Int, descr
       and claim_status(old db, number, user.id) is none | some(:withdrawn))
   claim if succeeds { claim_status(db, number, user.id) == :open }
 
+  // The steward reads just what was written, and no other claim is touched.
+  claim if succeeds {
+    db.claims.row((number, user.id))?.description == Private(user.id, description)
+      and db.claims.differs_only_at(old db.claims, (number, user.id))
+  }
+
   access.permit(db, access.viewer(user), number, :make_claim)
   made = Claim { description: Private(user.id, description), made_at: tx.now, status: :open }
   db.claims.put((number, user.id), made)
@@ -38,6 +44,7 @@ export mutation withdraw(user: User, edit db: State, number: Int) {
       and terms.is_in_cupboard(old db, number)
       and claim_status(old db, number, user.id) == :open)
   claim if succeeds { claim_status(db, number, user.id) == :withdrawn }
+  claim db.claims.differs_only_at(old db.claims, (number, user.id))
 
   access.permit(db, access.viewer(user), number, :withdraw_claim)
   _ = db.claims.update((number, user.id), own => { own.status = :withdrawn })

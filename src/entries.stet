@@ -12,6 +12,7 @@ export mutation enter(user: User, edit db: State, edit tx: Tx, number: Int) {
       and terms.is_in_cupboard(old db, number)
       and terms.claim_status(old db, number, user.id) != :open)
   claim if succeeds { db.entries.row((number, tx.user_id)) is not none }
+  claim db.entries.differs_only_at(old db.entries, (number, tx.user_id))
 
   access.permit(db, access.viewer(user), number, :enter)
   if not db.entries.has((number, tx.user_id)) { db.entries.insert((number, tx.user_id), tx.now) }
@@ -20,6 +21,7 @@ export mutation enter(user: User, edit db: State, edit tx: Tx, number: Int) {
 export mutation withdraw(user: User, edit db: State, edit tx: Tx, number: Int) {
   claim succeeds == (terms.is_let_in(user) and terms.is_in_cupboard(old db, number))
   claim if succeeds { db.entries.row((number, tx.user_id)) is none }
+  claim db.entries.differs_only_at(old db.entries, (number, tx.user_id))
 
   access.permit(db, access.viewer(user), number, :withdraw_entry)
   db.entries.remove((number, tx.user_id))
