@@ -6,7 +6,12 @@ The brief leaves these open. Each says what the app does today.
 1. **May other members know that an item has been claimed?** No. To them it looks like any other item, and they can enter for it, so a false claim can't scare rivals off. They can only work out that there was a claim once a draw has held the item over, or it has been returned. They're never told whose it was.
 2. **How strongly does the draw favor those who have won nothing?** Completely. If any of an item's entrants has won nothing, one of those gets it. Otherwise all of its entrants are in the hat. A win earlier in the same draw counts.
 3. **Does "won nothing yet" mean ever?** It means this season. The steward says when a new season begins. Getting your own property back isn't a win.
-4. **May the steward take part?** No, since she knows the hidden details and runs the draw. A member who becomes a steward keeps the answers they'd given, and may withdraw them. Another steward has to decide their claims. A steward who goes back to being a member may still remember the details.
+4. **May the steward take part?** She can't enter or claim, since she knows the hidden details and runs the draw. But a member who becomes a steward keeps the answers they'd given, and may withdraw them. Another steward has to decide their claims. Otherwise stewards are trusted, and nothing stops these:
+   - One who entered as a member can reject the owner's claim on that item, run the draw and win it. The alternative is that a steward's entries don't count.
+   - One who claimed as a member can rewrite the hidden detail to match, before the other steward compares them. The alternative is that a claimed item's detail can't be changed.
+   - One who goes back to being a member can claim an item with the detail that she read. The alternative is to tell the steward that this claimant has seen it.
+5. **May two members have the same name?** Yes, and anyone can take another's, or an invisible one. The claims, the hand-over list and even past results show only a person's current name, so the steward can't tell there which of two Toms an item belongs to. The alternative is to refuse a name that's taken, or to show her their addresses on the desk.
+6. **Should a false claim cost anything?** It doesn't, if it's withdrawn before it's decided. So a past winner can claim an item just before each draw and withdraw afterward, until their rivals have won too or a new season begins. The steward sees the claim, and can reject it or disable them. The alternative is one claim for each member and item, even if it's withdrawn.
 
 ## Rules that must always hold
 Who may see and do what:
@@ -27,7 +32,8 @@ The draw and the claims:
 - Nobody decides their own claim.
 
 ## Other rules
-- Anyone may change the name that others see. A steward sees their email address too.
+- Anyone may change the name that others see. A steward sees their email address too, under People.
+- Someone who is invited is a member once they accept. Inviting them again before that sends a new link, and keeps any role that they've been given.
 - An item's days unclaimed run from the day it was found until it leaves the cupboard, and don't stop while it's on hold.
 - Items are numbered from 1, and a number is never used again. An item can't have been found on a day that hasn't come. Days are those of the server's time zone.
 - A member has at most one entry for an item, and may withdraw it until the item is drawn. The entries of someone who has been disabled don't count, unless they're enabled again.

@@ -22,7 +22,7 @@ The proofs take Stet's store and sign-in on trust, and say nothing of a call tha
 - A claim's description is filed under its claimant, and a hidden detail under the stewards.
 - Once an item has been won, returned or removed, its result, listing, entries and claims never change. Nor does the record of a draw, and a past season never comes back.
 - Only a steward lists items, decides claims, records results, or changes the season or the draw's day. She never decides her own claim.
-- People enter, claim and withdraw only for themselves, and neither a steward nor a newcomer enters or claims.
+- People enter, claim and withdraw only for themselves, and neither a steward nor a newcomer enters or claims. Answers that someone gave before becoming a steward still count, so she may win (question 4 in NOTES.md).
 
 The one exception is that a steward can load the sample's invented members, with their entries and claims, into an unused cupboard. Rows that an earlier release saved aren't covered, but the server won't start if one has a misfiled secret, or an upheld claim with no return.
 
@@ -31,18 +31,18 @@ The one exception is that a steward can load the sample's invented members, with
 - Nobody who has won this season, even earlier in the same draw, beats an entrant who hasn't. So someone who is left with nothing has lost to no past winner, and to nobody twice.
 - Each win records the real season, each real entrant once, and which of them had won by then. The draw's record has its real season, time and steward, and just the items that it drew and held over.
 
-**Proved of a member's answers:** entering, claiming and withdrawing are accepted exactly when NOTES.md allows them, and then take effect. When the steward rejects a claim, every other claim stays as it was. That her valid listings and decisions are accepted is only tested.
+**Proved of a member's answers:** entering, claiming and withdrawing are accepted exactly when NOTES.md allows them, and then take effect. A claim is saved in the words that were sent. Entering or withdrawing an entry touches no other entry, and making or withdrawing a claim no other claim. When the steward rejects a claim, every other claim stays as it was. That her valid listings and decisions are accepted is only tested.
 
-**Proved of the secrets,** in src/privacy.stet: for anyone but a steward, the reply to each query about the club, and to entering, claiming and withdrawing, is the same whatever the hidden details and other people's claims are. That includes refusals. The proof lists those routes by hand, so it doesn't cover a new one, or those for signing in and managing accounts. Nor does it cover what the steward's own changes make public, such as that an item was held over or returned. Separately, the compiler checks that only `access.unseal` opens a secret, and that the code which mails a win or a decision never does.
+**Proved of the secrets,** in src/privacy.stet: for anyone but a steward, the reply to each query about the club, and to entering, claiming and withdrawing, is the same whatever the hidden details and other people's claims are. That includes refusals. The proof lists those routes by hand, so it doesn't cover a new one, or those for signing in and managing accounts. Nor does it cover what the steward's own changes make public, such as that an item was held over or returned. Separately, the compiler checks that only `access.unseal` opens a secret, that the code which mails a win or a decision never does, and that the server's gzip is off for queries and mutations, since a compressed reply's length could confirm a guess.
 
 **Checked on every change, and not proved of all of them:** a returned item has exactly one upheld claim, and a draw's turns are fair and its records true, whatever code saved it.
 
 **Only tested:**
 - No route tells an outsider a hidden detail, a claim's words or its claimant, even after a rejection or a draw, or whom an item went back to. src/access.tests plays each scene twice with a different secret, and compares every route's replies.
-- The routes, the chart and the results agree with a plain model of the club, in src/model.tests.
+- The routes, the chart and the results agree with a plain model of the club, in src/model.tests. So do changes to an account, in src/people.tests.
 - Equal chances, the order of a draw's turns, a claim racing the draw, crashes, lost replies, outdated screens, what visitors and newcomers can see, dates, mail, and all that the page shows.
 
-Nothing checks what the timing of a reply gives away.
+Nothing checks what the timing of a reply gives away, or what else its length does to someone who is watching the network.
 
 ## Reading the code
 
@@ -58,7 +58,7 @@ Stet's pages are experimental, and `stet doc KNOWN.pages` lists their known bugs
 
 For a hosting service, run `stet release --verify --target x86_64-linux-gnu` and then `stet deploy docker`, which adds a Dockerfile and out/backup. Ship everything in out/, and give it these settings. `stet doc DEPLOY BACKUPS` has the rest.
 - HOST=0.0.0.0 serves other machines, and PORT is 8080 by default. HOSTS lists the names that people call it by, separated by commas, such as notes.example.com or a router's nas.lan or nas.fritz.box. The server refuses any other, apart from an address or a local name such as localhost.
-- STET_BEHIND_PROXY=https says that a proxy in front of it handles TLS. With no proxy, as on a local network, set it to `none`. Passwords and cookies then travel unencrypted.
+- STET_BEHIND_PROXY=https says that a proxy in front of it handles TLS. With no proxy, as on a local network, set it to `none`. Passwords and cookies then travel unencrypted. Don't let a proxy compress the server's replies, or their lengths could confirm a guess at a hidden detail.
 - DATA is the folder that it saves in, which has to be on a disk that lasts. After the first start, set DATA_THERE=1, so that it won't start empty if that disk is missing. Back it up with `out/backup --from FOLDER --to NEW_FOLDER`, and never with cp.
 - ADMIN_EMAIL and ADMIN_PASSWORD add the first steward. Use an address that's hers, since its mail can reset the password. If no steward can sign in, a new address adds another.
 - TZ is the club's time zone, such as Europe/London, which says when each day begins.

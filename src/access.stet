@@ -137,7 +137,8 @@ pub fn claims_on(db: State, who: Viewer, number: Int) -> List<UnsealedClaim> {
   unseal_claims(who, db.claims.all().under(number).to_list())
 }
 
-// A steward may have claimed an item before she took the job. She then has no say in its claims.
+// A steward may have claimed an item before she took the job. She never decides that claim, and
+// while it's open she doesn't decide a rival's either.
 pub fn claim_to_decide(db: State, who: Viewer, number: Int, claimant_id: Text) -> Claim {
   if not who.is_steward { fail calls.forbidden("Only the steward can decide a claim.") }
   check_in_cupboard(db, number)
