@@ -65,8 +65,7 @@ Invitation is backend.Change {
   fn save(self, staff: Staff, edit db: State, edit tx: Tx) {
     member = password_reset.invite(edit tx, @email, members.as_staff(staff), database)
 
-    // An invitation lets someone in. One that's sent again keeps any higher role they've been
-    // given.
+    // An invitation lets someone in. If it's being sent again, they may have a higher role by now.
     rank = max(member.role, Role.member.rank())
     members.set_role(edit tx, member.id, rank, members.as_staff(staff), database)
     db.people.put(member.id, state.Person { name: @name })
