@@ -2,8 +2,11 @@ import tasks
 import server/scenarios { kill, start, wait }
 import ./account { joined, signed_in }
 import ./claims
+import ./handovers
+import ./entries
 import ./helpers {
-  list_item, reject_claim, run_draw, status_of, uphold_claim, wanted_item, winner_of,
+  entrant_names, give_role, list_item, reject_claim, run_draw, status_of, uphold_claim, wanted_item,
+  winner_of,
 }
 import ./main { play }
 import ./people { id_of }
@@ -102,6 +105,38 @@ test "someone who has left the club can't win" {
     _ = wanted_item(steward, "Flask", [joined("ann")])
     steward.send(Server.people.set_disabled(id_of(steward, "ann"), true))
     expect run_draw(steward, 1) fails e and e.message.starts_with("There's nothing to draw")
+  })
+}
+
+test "a steward can't win by rejecting the owner's claim on an item that she'd entered for" {
+  play(() => {
+    (sue, ann, bo, cy) = (signed_in("steward"), joined("ann"), joined("bo"), joined("cy"))
+    flask = wanted_item(sue, "Flask", [copy ann])
+    bo.send(Server.claims.make(flask, "A dent"))
+    give_role(sue, "ann", :steward)
+    reject_claim(ann, flask, "bo")
+    expect run_draw(ann, 1) fails e and e.message.starts_with("There's nothing to draw")
+    expect entrant_names(bo, flask).is_empty()
+
+    cy.send(Server.entries.enter(flask))
+    run_draw(ann, 1)
+    expect winner_of(bo, flask) == "cy" and entrant_names(bo, flask) == ["cy"]
+  })
+}
+
+test "a steward's entry counts again once she's a member, and a later promotion takes no win away" {
+  play(() => {
+    (sue, ann) = (signed_in("steward"), joined("ann"))
+    flask = wanted_item(sue, "Flask", [copy ann])
+    give_role(sue, "ann", :steward)
+    expect entrant_names(sue, flask).is_empty()
+    give_role(sue, "ann", :member)
+    expect entrant_names(sue, flask) == ["ann"]
+    run_draw(sue, 1)
+
+    give_role(sue, "ann", :steward)
+    expect winner_of(sue, flask) == "ann" and entrant_names(sue, flask) == ["ann"]
+    expect ann.send(Server.handovers.mine()).map(parcel => parcel.number) == [flask]
   })
 }
 

@@ -7,6 +7,7 @@ import ./chart
 import ./decisions { Case }
 import ./items { Listing }
 import ./people { id_of }
+import ./roles { Role }
 import ./seasons
 import ./state { Title }
 import ./entries
@@ -42,6 +43,10 @@ pub fn uphold_claim(steward: TestClient, number: Int, claimant: Str) {
 
 pub fn reject_claim(steward: TestClient, number: Int, claimant: Str) {
   steward.send(Server.decisions.reject(case_on(steward, number), id_of(steward, claimant)))
+}
+
+pub fn give_role(steward: TestClient, name: Str, role: Role) {
+  steward.send(Server.people.set_role(id_of(steward, name), role))
 }
 
 // Lists an item, and has these members enter for it.

@@ -1,0 +1,2 @@
+
+3406725310 21186 38 2 5429

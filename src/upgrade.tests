@@ -1,0 +1,50 @@
+// Starts the server on a data folder that the first release saved. Never make those files afresh,
+// since a later release can't write what they hold:
+// - Ann won the cap while she was a steward, which she still is, and has entered for the flask.
+// - Cy was a steward, and is a member again.
+// - Ann, Bo and Cy have claimed the mug, in that order, and Bo has withdrawn.
+import server/scenarios { TestClient, anonymous, checkpoint, kill, start }
+import ./account { mailed_code, signed_in }
+import ./helpers { entrant_names, give_role, run_draw, winner_of }
+import ./main { play_on }
+import ./reset
+
+with scenarios
+
+const cap = 1
+const flask = 2
+
+const snapshot: [u8] = embed "first_release/state.0"
+const journal: [u8] = embed "first_release/state.1"
+const journal_end: [u8] = embed "first_release/state.end"
+
+fn play_upgraded(scene: fn()) {
+  play_on(
+    [("data/state.0", snapshot), ("data/state.1", journal), ("data/state.end", journal_end)],
+    scene,
+  )
+}
+
+// A scene hashes passwords in a cheaper way, so the saved ones have to be reset.
+fn back_again(name: Str) -> TestClient {
+  since = checkpoint()
+  anonymous().send(Server.reset.send_link("{name}@example.com"))
+  anonymous().send(Server.reset.set_password(mailed_code(name, since), "a-password"))
+  signed_in(name)
+}
+
+test "someone who was already a steward keeps her win, and her entry stops counting" {
+  play_upgraded(() => {
+    if each(false, true) {
+      kill()
+      start([])
+    }
+
+    sue = back_again("steward")
+    expect winner_of(sue, cap) == "ann" and entrant_names(sue, cap) == ["ann"]
+    expect entrant_names(sue, flask).is_empty()
+    expect run_draw(sue, 2) fails e and e.message.starts_with("There's nothing to draw")
+    give_role(sue, "ann", :member)
+    expect entrant_names(sue, flask) == ["ann"]
+  })
+}
