@@ -8,7 +8,7 @@ import ./claims
 import ./decisions
 import ./draws
 import ./entries
-import ./helpers { list_item, listing, next_draw }
+import ./helpers { give_role, list_item, listing, next_draw }
 import ./items
 import ./main { play }
 import ./people { invited }
@@ -20,7 +20,15 @@ import ./handovers
 type Member = ann | bo | cy
 type Thing = flask | cap | mug
 type Verb = enter | withdraw_entry | make_claim | withdraw_claim | reject | reopen | uphold | remove
-type Step = act(Verb, Member, Thing) | leave_or_return(Member) | draw | new_season | crash
+
+type Step =
+  | act(Verb, Member, Thing)
+  | leave_or_return(Member)
+  | promote_or_demote(Member)
+  | draw
+  | new_season
+  | crash
+
 type Steps = List<Step> where it.size <= 20
 
 fn Thing.number(self) -> Int { Int(self) + 1 }
@@ -36,12 +44,12 @@ data Shelf {
 
 fn Shelf.is_held(self) -> Bool { @claims.any((_, status) => status is :open) }
 
-fn Shelf.allows(self, verb: Verb, member: Member) -> Bool {
+fn Shelf.allows(self, verb: Verb, member: Member, is_steward: Bool) -> Bool {
   status = @claims.get(member)
   @fate is none and match verb {
-    :enter => status != :open
+    :enter => not is_steward and status != :open
     :withdraw_entry => true
-    :make_claim => status is none or status == :withdrawn
+    :make_claim => not is_steward and (status is none or status == :withdrawn)
     :withdraw_claim | :reject | :uphold => status == :open
     :reopen => status == :rejected
     :remove => not @is_held()
@@ -70,13 +78,16 @@ fn Shelf.apply(edit self, verb: Verb, member: Member) {
 data Club {
   shelves: List<Shelf> = [Shelf {}, Shelf {}, Shelf {}],
   away: List<Member> = [],
+  stewards: List<Member> = [],
   winners: List<Member> = [],  // this season's
 }
 
 // A won item keeps the entrants that it had.
 fn Club.entrants(self, thing: Thing) -> List<Member> {
   shelf = @shelves[Int(thing)]
-  shelf.entries.filter(member => shelf.fate == :won or not @away.has(member))
+  shelf.entries.filter(
+    member => shelf.fate == :won or not (@away.has(member) or @stewards.has(member))
+  )
 }
 
 fn Club.wanted(self, is_held: Bool) -> List<Thing> {
@@ -138,11 +149,12 @@ fn compare_draw(cast: Cast, edit club: Club) {
 fn compare_screens(client: TestClient, member: Member, club: Club) {
   for thing in Thing.all {
     (shelf, line) = (club.shelves[Int(thing)], client.send(Server.chart.line(thing.number())))
-    own_claim = shelf.claims.get(member)
+    (own_claim, is_steward) = (shelf.claims.get(member), club.stewards.has(member))
+    sees_hold = if is_steward { shelf.is_held() } else { own_claim == :open }
     expect line.own_claim == own_claim
-    expect line.status == (shelf.fate else if own_claim == :open { :on_hold } else { :free })
-    expect line.may_enter == shelf.allows(:enter, member)
-    expect line.may_claim == shelf.allows(:make_claim, member)
+    expect line.status == (shelf.fate else if sees_hold { :on_hold } else { :free })
+    expect line.may_enter == shelf.allows(:enter, member, is_steward)
+    expect line.may_claim == shelf.allows(:make_claim, member, is_steward)
     expect line.dots.map(dot => (dot.name, dot.is_winner))
       == club.entrants(thing).map(entrant => (Text(entrant.name), shelf.winner == entrant))
   }
@@ -170,7 +182,8 @@ fn compare(steps: [Step]) {
             and verb is :enter | :withdraw_entry | :make_claim | :withdraw_claim {
           expect status == 401
         } else {
-          expect if shelf.allows(verb, member) { status == 200 } else { status is 400 | 403 | 404 }
+          is_allowed = shelf.allows(verb, member, club.stewards.has(member))
+          expect if is_allowed { status == 200 } else { status is 400 | 403 | 404 }
         }
 
         if status == 200 { shelf.apply(verb, member) }
@@ -184,6 +197,12 @@ fn compare(steps: [Step]) {
           club.away.retain(other => other != member)
           cast.members[Int(member)].0 = signed_in(member.name)
         }
+      }
+      :promote_or_demote(member) => {
+        is_promoted = not club.stewards.has(member)
+        give_role(cast.steward, member.name, if is_promoted { :steward } else { :member })
+        club.stewards.retain(other => other != member)
+        if is_promoted { club.stewards.push(member) }
       }
       :draw => compare_draw(cast, edit club)
       :new_season => {
@@ -226,7 +245,13 @@ test "they agree through a season in which every kind of step is accepted" with 
     :act(:withdraw_claim, :ann, :cap),
     :act(:enter, :cy, :cap),
     :act(:withdraw_entry, :bo, :cap),
-    each(Step.crash, :new_season, :leave_or_return(:cy), :act(:remove, :ann, :cap)),
+    each(
+      Step.crash,
+      :new_season,
+      :leave_or_return(:cy),
+      :promote_or_demote(:cy),
+      :act(:remove, :ann, :cap),
+    ),
     :draw,
     :leave_or_return(:cy),
     :act(:uphold, :bo, :mug),

@@ -9,6 +9,10 @@ import ./terms { is_entrant, is_ready, went_to_an_entrant }
 
 fn is_by_steward(tx: Tx) -> Bool { tx.role >= Role.steward.rank() }
 
+fn has_stewards_account(tx: Tx, id: Str) -> Bool {
+  tx.members.get(id) is some(account) and account.role >= Role.steward.rank()
+}
+
 // People act only for themselves, except that the steward fills in the sample's invented members.
 fn acts_for(before: State, tx: Tx, id: Str) -> Bool {
   id == tx.user_id or is_sample(before, tx, id)
@@ -157,6 +161,14 @@ pub fn wins_come_from_draws(before: State, after: State) -> Bool {
     if outcome?.fate is not some(:won(_)) { return true }
     draw = after.draws.get(before.next_draw()) else return false
     draw.drawn.has(number) and not before.draws.has(before.next_draw())
+  })
+}
+
+// This asks the winner's account, and so doesn't depend on how the entrants were found.
+pub fn stewards_never_win(before: State, after: State, tx: Tx) -> Bool {
+  after.outcomes.all_changes(before.outcomes, (_, _, outcome) => {
+    some(:won(win)) = outcome?.fate else return true
+    not has_stewards_account(tx, win.winner)
   })
 }
 

@@ -1,6 +1,7 @@
 // These tests break each rule on purpose. The mutations never do, so nothing else would notice if a
 // rule were weakened or removed.
 import time
+import server/members
 import server/private_rows { Private }
 import ./state { Claim, ClaimStatus, Detail, Draw, Fate, Item, Outcome, Person, Win }
 
@@ -93,10 +94,22 @@ fn rule_broken(before: State, user_id: Str, make_edit: fn(edit State)) -> Text? 
     else => :member
   }
 
-  var after = copy before, tx = saved_state.fake_tx(user_id, long_ago, role.rank())
+  rule_broken_by(saved_state.fake_tx(user_id, long_ago, role.rank()), before, make_edit)
+}
+
+fn rule_broken_by(take tx: Tx, before: State, make_edit: fn(edit State)) -> Text? {
+  var after = copy before
   make_edit(edit after)
   saved_state.run_rules(before, after, edit tx)
   "{try tx.broken_rule}"
+}
+
+// Returns a change in which Sue has given a new account this role, and that account's id.
+fn giving(role: Role) -> (Tx, Text) {
+  var tx = saved_state.fake_tx("sue", long_ago, Role.steward.rank())
+  id = members.add_account(edit tx, "di@example.com", members.no_password(), state.database).id
+  members.set_role(edit tx, id, role.rank(), members.allowed_by_app(), state.database)
+  (tx, id)
 }
 
 // Whether the steward's edit is stopped by the rule that has these words in its name.
@@ -279,6 +292,14 @@ test "an item is only won in a draw whose record lists it" {
     hold_fair_draw(edit db)
     set_fate(edit db, 9, won_by("ann"))
   })
+}
+
+test "nobody wins while their account is a steward's, even if they're counted as an entrant" {
+  role: Role = each(:member, :steward)
+  (tx, di) = giving(role)
+  var after = cupboard()
+  set_fate(edit after, 1, won_by(di))
+  expect stewards_never_win(cupboard(), after, tx) == (role is :member)
 }
 
 test "a past season never comes back" {

@@ -262,6 +262,8 @@ pub State is saved_state.Stored {
       rules.winners_are_fair(before, after),
     )
 
+    tx.guard_rule("nobody wins while they're a steward", rules.stewards_never_win(before, after, tx))
+
     tx.guard_rule(
       "an item is returned to just one claimant",
       rules.returns_follow_claims(before, after),
