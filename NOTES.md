@@ -7,7 +7,6 @@ The brief leaves these open. Each says what the app does today.
 2. **How strongly does the draw favor those who have won nothing?** Completely. If any of an item's entrants has won nothing, one of those gets it. Otherwise all of its entrants are in the hat. A win earlier in the same draw counts.
 3. **Does "won nothing yet" mean ever?** It means this season. The steward says when a new season begins. Getting your own property back isn't a win.
 4. **May the steward take part?** She can't enter or claim, since she knows the hidden details and runs the draw. But a member who becomes a steward keeps the answers they'd given, and may withdraw them. Another steward has to decide their claims. Otherwise stewards are trusted, and nothing stops these:
-   - One who entered as a member can reject the owner's claim on that item, run the draw and win it. The alternative is that a steward's entries don't count.
    - One who claimed as a member can rewrite the hidden detail to match, before the other steward compares them. The alternative is that a claimed item's detail can't be changed.
    - One who goes back to being a member can claim an item with the detail that she read. The alternative is to tell the steward that this claimant has seen it.
 5. **May two members have the same name?** Yes, and anyone can take another's, or an invisible one. The claims, the hand-over list and even past results show only a person's current name, so the steward can't tell there which of two Toms an item belongs to. The alternative is to refuse a name that's taken, or to show her their addresses on the desk.
@@ -27,6 +26,7 @@ The draw and the claims:
 - Deciding, reopening or withdrawing a claim leaves its words alone. An upheld claim's item is returned, to that claimant alone.
 - Nobody can redraw a result. What became of an item is never changed or removed, and nor is its description.
 - A draw gives every free item that has an entrant to one of its entrants.
+- Nobody wins in a draw that's run while they're a steward.
 - Nobody who has won this season beats an entrant who hasn't.
 - The results say what really happened: the season, the entrants, who had won before, and what was drawn or held over.
 - Nobody decides their own claim.
@@ -36,7 +36,8 @@ The draw and the claims:
 - Someone who is invited is a member once they accept. Inviting them again before that sends a new link, and keeps any role that they've been given.
 - An item's days unclaimed run from the day it was found until it leaves the cupboard, and don't stop while it's on hold.
 - Items are numbered from 1, and a number is never used again. An item can't have been found on a day that hasn't come. Days are those of the server's time zone.
-- A member has at most one entry for an item, and may withdraw it until the item is drawn. The entries of someone who has been disabled don't count, unless they're enabled again.
+- A member has at most one entry for an item, and may withdraw it until the item is drawn.
+- The entries of a steward, or of someone who has been disabled, don't count: they have no dot and can't win. The entries are kept, and count again once that person is an ordinary member. A steward sees hers as "Not counted", and may withdraw them. Past results stay as they were.
 - A member can't enter for an item while they're claiming it. An entry that they made before claiming stays.
 - Several members may claim one item. A member may withdraw an open claim and make a new one, but can't claim again once they've been rejected, so nobody can guess their way to an item.
 - Returning an item to one claimant rejects the others. The steward can reopen a rejected claim while the item is still in the cupboard.

@@ -12,7 +12,7 @@ Open http://127.0.0.1:8080 and sign in with those, as the steward. Her Desk offe
 
 ## What's proved, and what's tested
 
-The proofs take Stet's store and sign-in on trust, and say nothing of a call that panics. An *entrant* is someone who has entered and isn't marked as having left. That disabling an account marks them so is only tested.
+The proofs take Stet's store and sign-in on trust, and say nothing of a call that panics. An *entrant* is someone who has entered, and is neither marked as having left nor on the list of stewards. That disabling an account marks them so is only tested, and so is that an upgrade lists those who were stewards already.
 
 **Proved of every change that the server can save,** and checked again as each is saved:
 - An item with an open claim is never drawn or taken off the chart, and a return leaves no claim open. No item is ever deleted.
@@ -22,12 +22,13 @@ The proofs take Stet's store and sign-in on trust, and say nothing of a call tha
 - A claim's description is filed under its claimant, and a hidden detail under the stewards.
 - Once an item has been won, returned or removed, its result, listing, entries and claims never change. Nor does the record of a draw, and a past season never comes back.
 - Only a steward lists items, decides claims, records results, or changes the season or the draw's day. She never decides her own claim.
-- People enter, claim and withdraw only for themselves, and neither a steward nor a newcomer enters or claims. Answers that someone gave before becoming a steward still count, so she may win (question 4 in NOTES.md).
+- People enter, claim and withdraw only for themselves, and neither a steward nor a newcomer enters or claims.
 
 The one exception is that a steward can load the sample's invented members, with their entries and claims, into an unused cupboard. Rows that an earlier release saved aren't covered, but the server won't start if one has a misfiled secret, or an upheld claim with no return.
 
 **Proved of the draw:**
 - It's accepted exactly when a steward asks for the next one, not before any announced day, and some free item has an entrant. It touches no other item's result. Working out today's date is only tested.
+- Nobody on the list of stewards wins.
 - Nobody who has won this season, even earlier in the same draw, beats an entrant who hasn't. So someone who is left with nothing has lost to no past winner, and to nobody twice.
 - Each win records the real season, each real entrant once, and which of them had won by then. The draw's record has its real season, time and steward, and just the items that it drew and held over.
 
@@ -35,7 +36,7 @@ The one exception is that a steward can load the sample's invented members, with
 
 **Proved of the secrets,** in src/privacy.stet: for anyone but a steward, the reply to each query about the club, and to entering, claiming and withdrawing, is the same whatever the hidden details and other people's claims are. That includes refusals. The proof lists those routes by hand, so it doesn't cover a new one, or those for signing in and managing accounts. Nor does it cover what the steward's own changes make public, such as that an item was held over or returned. Separately, the compiler checks that only `access.unseal` opens a secret, that the code which mails a win or a decision never does, and that the server's gzip is off for queries and mutations, since a compressed reply's length could confirm a guess.
 
-**Checked on every change, and not proved of all of them:** a returned item has exactly one upheld claim, and a draw's turns are fair and its records true, whatever code saved it.
+**Checked on every change, and not proved of all of them:** the list of stewards follows each change of role, no winner's account is a steward's, a returned item has exactly one upheld claim, and a draw's turns are fair and its records true, whatever code saved it.
 
 **Only tested:**
 - No route tells an outsider a hidden detail, a claim's words or its claimant, even after a rejection or a draw, or whom an item went back to. src/access.tests plays each scene twice with a different secret, and compares every route's replies.

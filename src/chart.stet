@@ -23,7 +23,7 @@ pub data Line {
   days_unclaimed: Int,
   dots: List<Dot>,
   entrant_count: Int,  // The chart sorts by this.
-  has_entered: Bool,
+  has_entered: Bool,   // A steward may have an entry to withdraw, though she has no dot.
   status: Status,
   own_claim: ClaimStatus?,
   may_enter: Bool,
@@ -56,7 +56,7 @@ pub fn line_for(db: State, viewer: Viewer, number: Int, now: Moment, zone: Serve
     found_on,
     days_unclaimed: last_day.day_number() - found_on.day_number(),
     entrant_count: dots.size,
-    has_entered: dots.any(dot => dot.is_me),
+    has_entered: db.entries.has((number, viewer.id)),
     dots,
     status: status_of(db, viewer, number),
     own_claim: access.own_claim_status(db, viewer, number),

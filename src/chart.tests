@@ -2,7 +2,7 @@ import test_tabs { css }
 import server/scenarios { becomes_true, wait }
 import ./account { joined, signed_in }
 import ./claims
-import ./helpers { entrant_names, list_item, run_draw, texts, wanted_item }
+import ./helpers { entrant_names, give_role, list_item, run_draw, texts, wanted_item }
 import ./main { play }
 
 with scenarios, test_tabs
@@ -52,6 +52,20 @@ test "a member enters once whatever the network does, and then withdraws" {
     expect entrant_names(ann, flask) == ["ann"]
     tab.click("Withdraw your entry for Flask")
     expect tab.is_visible("No takers")
+  })
+}
+
+test "a steward's earlier entry has no dot and isn't counted, and she can still withdraw it" {
+  play(() => {
+    (sue, ann) = (signed_in("steward"), joined("ann"))
+    flask = wanted_item(sue, "Flask", [copy ann])
+    give_role(sue, "ann", :steward)
+    tab = ann.open_tab("/")
+    expect texts(tab, "h1") == ["1 item in the cupboard, 0 entries in the hat"]
+    expect texts(tab, ".nobody, .entrants, .buttons") == ["No takers", "Not counted"]
+    tab.click("Withdraw your entry for Flask")
+    give_role(sue, "ann", :member)
+    expect entrant_names(sue, flask).is_empty()
   })
 }
 

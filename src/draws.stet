@@ -84,6 +84,15 @@ fn draw_free_items(edit db: State, edit tx: Tx, seed: u64) {
     every id: Text { not terms.was_passed_over(old db, db, id) }
   }
 
+  // Another harm: an item goes to someone who could decide the claims on it.
+  claim if succeeds {
+    every number: Int {
+      if win_of(old db, number) is none and win_of(db, number) is some(win) {
+        (old db).stewards.row(win.winner) is none
+      }
+    }
+  }
+
   lots = lots_to_draw(db)
   if lots.is_empty() {
     fail calls.invalid("There's nothing to draw, since no free item has an entrant.")

@@ -27,8 +27,8 @@ export mutation withdraw(user: User, edit db: State, edit tx: Tx, number: Int) {
   db.entries.remove((number, tx.user_id))
 }
 
-// Returns the ids of an item's entrants, earliest first. Someone who has left the club isn't one,
-// though their entry counts again if they come back.
+// Returns the ids of an item's entrants, earliest first. A steward isn't one, and nor is someone who
+// has left the club, though their entry counts again once they're a member.
 pub fn entrants(db: State, number: Int) -> List<Text> {
   claim every id: Text { result.has(id) == terms.is_entrant(db, number, id) }
 
@@ -44,7 +44,7 @@ pub fn entrants(db: State, number: Int) -> List<Text> {
   ids = entered.sorted_by(((_, made_at)) => made_at).map(((key, _)) => key.1)
   prove ids.all_distinct(id => id)
   prove every id: Text { ids.has(id) == (db.entries.row((number, id)) is not none) }
-  ids.filter(id => db.people.get(id)?.has_left == false)
+  ids.filter(id => db.people.get(id)?.has_left == false and not db.stewards.has(id))
 }
 
 pub fn has_entrants(db: State, number: Int) -> Bool {

@@ -8,6 +8,7 @@ import fields
 import server/backend { After, Staff, Tx }
 import server/members
 import server/password_reset
+import server/rules
 import ./account { UserName }
 import ./account_mail
 import ./roles { Role }
@@ -23,8 +24,26 @@ pub fn add_first_steward() {
     Role.steward.rank(),
     (draft, first) => {
       draft.state.people.insert(first.id, state.Person { name: "The Steward" })
+      record_role(edit draft.state, first.id, :steward)
     },
   )
+}
+
+// The first release kept no list of stewards, so its data has some that aren't on it.
+pub fn record_earlier_stewards() {
+  unlisted = database.members().list().items.filter(member => {
+    roles.with_rank(member.role) is :steward and not database.state().stewards.has(member.id)
+  })
+
+  if unlisted.is_empty() { return }
+  database.change(rules.no_caller(), (db, _) => {
+    for member in unlisted { record_role(edit db, member.id, :steward) }
+  })
+}
+
+// Call this wherever an account gains or loses a steward's role.
+fn record_role(edit db: State, id: Text, role: Role) {
+  if role is :steward { db.stewards.put(id, ()) } else { db.stewards.remove(id) }
 }
 
 pub data Account {
@@ -76,14 +95,16 @@ Invitation is backend.Change {
 export mutation withdraw(staff: Staff, edit db: State, edit tx: Tx, id: Text) {
   members.withdraw_invitation(edit tx, id, members.as_staff(staff), database)
   db.people.remove(id)
+  record_role(edit db, id, :waiting)
 }
 
-export mutation set_role(staff: Staff, edit _db: State, edit tx: Tx, id: Text, role: Role) {
+export mutation set_role(staff: Staff, edit db: State, edit tx: Tx, id: Text, role: Role) {
   if role is :waiting {
     fail calls.invalid("To shut someone out, disable their account.")
   }
 
   members.set_role(edit tx, id, role.rank(), members.as_staff(staff), database)
+  record_role(edit db, id, role)
 }
 
 // For someone who has left. They're signed out and can't sign in, and their rows stay.

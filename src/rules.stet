@@ -35,6 +35,15 @@ pub fn stewards_work_is_hers(before: State, after: State, tx: Tx) -> Bool {
     and (is_steward or (after.season == before.season and after.draw_day == before.draw_day))
 }
 
+pub fn stewards_follow_accounts(before: State, after: State, tx: Tx) -> Bool {
+  after.stewards.all_changes(before.stewards, (id, _, _) => is_listed_truly(after, tx, id))
+    and tx.members.new_roles().all(given => is_listed_truly(after, tx, given.id))
+}
+
+fn is_listed_truly(db: State, tx: Tx, id: Text) -> Bool {
+  db.stewards.has(id) == has_stewards_account(tx, id)
+}
+
 pub fn entries_are_own(before: State, after: State, tx: Tx) -> Bool {
   after.entries.all_changes(before.entries, (key, _, _) => acts_for(before, tx, key.1))
 }

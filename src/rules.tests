@@ -122,6 +122,14 @@ test "only a steward can set someone else's name" {
   expect not allows("bo", db => db.people.put("ann", Person { name: "Ann" }))
 }
 
+test "someone is listed as a steward exactly when their account is one" {
+  (role, is_listed) = (each(Role.member, :steward), each(true, false))
+  (tx, di) = giving(role)
+  broken = rule_broken_by(tx, cupboard(), db => if is_listed { db.stewards.put(di, ()) })
+  expect (broken is none) == (is_listed == (role is :steward))
+  expect not allows(each("ann", "sue"), db => db.stewards.put("ann", ()))
+}
+
 test "only a steward lists or changes an item" {
   expect allows("sue", db => db.items.put(9, flask()))
   expect not allows("ann", db => db.items.put(9, flask()))

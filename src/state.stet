@@ -115,6 +115,9 @@ pub type State {
   pub draws: store.Table<Int, Draw> = store.Table(),        // by number, from 1
   pub season: Season = Season { number: 1, name: "Opening season" },
   pub draw_day: time.Date? = none,  // as announced for the next draw
+
+  // The ids of the accounts that have a steward's role, since a query can't read the accounts.
+  pub stewards: store.Table<Text, ()> = store.Table(),
 }
 
 pub State is store.Tables
@@ -184,6 +187,7 @@ pub State is saved_state.Stored {
       draws: _,
       season: _,
       draw_day: _,
+      stewards: _,
     } = after
 
     by_steward = tx.keeps_rule(
@@ -263,6 +267,11 @@ pub State is saved_state.Stored {
     )
 
     tx.guard_rule("nobody wins while they're a steward", rules.stewards_never_win(before, after, tx))
+
+    tx.guard_rule(
+      "the list of stewards follows the accounts' roles",
+      rules.stewards_follow_accounts(before, after, tx),
+    )
 
     tx.guard_rule(
       "an item is returned to just one claimant",

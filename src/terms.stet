@@ -26,7 +26,9 @@ pub spec fn has_open_claim(db: State, number: Int) -> Bool {
 }
 
 pub spec fn is_entrant(db: State, number: Int, id: Text) -> Bool {
-  db.entries.row((number, id)) is not none and db.people.row(id)?.has_left == false
+  db.entries.row((number, id)) is not none
+    and db.people.row(id)?.has_left == false
+    and db.stewards.row(id) is none
 }
 
 // `ids` has each entrant once, and nobody else.

@@ -16,7 +16,7 @@ pub view AnswerButtons(line: Line, on.claiming) {
         data-tip="Withdraw your entry"
         on.click={await Server.entries.withdraw(line.number)}
       >
-        <Icon name={icons.check}/>"Entered"
+        if line.dots.any(dot => dot.is_me) { <Icon name={icons.check}/>"Entered" } else { "Not counted" }
       </button>
     } else if line.may_enter {
       <button
