@@ -46,6 +46,28 @@ test "a claimant can't enter or claim again until they withdraw, though others c
   })
 }
 
+test "a member who withdraws a claim can't try another guess, though they can enter"
+    with test_tabs {
+  play(() => {
+    (sue, bo) = (signed_in("steward"), joined("bo"))
+    flask = list_item(sue, "Flask")
+    bo.send(Server.claims.make(flask, "A red lid"))
+    bo.send(Server.claims.withdraw(flask))
+    expect bo.send(Server.claims.make(flask, "A dent")) fails e
+      and e.message == "You withdrew your claim, and can't make another. Speak to the steward."
+
+    desk = sue.open_tab("/desk")
+    desk.click("Claimed, and back in the draw (1)")
+    expect texts(desk, ".statements blockquote, .statements .aside-note")
+      == ["A red lid", "Withdrawn"]
+
+    tab = bo.open_tab(each("/", "/items/1"))
+    expect texts(tab, ".buttons > *") == ["I'd like it", "Claim withdrawn"]
+    tab.click("I'd like it: Flask")
+    expect entrant_names(sue, flask) == ["bo"]
+  })
+}
+
 test "the steward, who knows the detail, can't claim" {
   play(() => {
     steward = signed_in("steward")
