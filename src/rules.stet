@@ -55,8 +55,7 @@ pub fn only_members_take_part(before: State, after: State, tx: Tx) -> Bool {
     entry is none or is_member or is_sample(before, tx, key.1)
   })
     and after.claims.all_changes(before.claims, (key, old_claim, _) => {
-      is_new = old_claim is none or old_claim?.status == :withdrawn
-      not is_new or is_member or is_sample(before, tx, key.1)
+      old_claim is not none or is_member or is_sample(before, tx, key.1)
     })
 }
 
@@ -64,20 +63,19 @@ pub fn claims_move_in_order(before: State, after: State, tx: Tx) -> Bool {
   after.claims.all_changes(before.claims, (key, old_claim, new_claim) => {
     is_claimant = acts_for(before, tx, key.1)
     match (old_claim?.status, new_claim?.status) {
-      (none | some(:withdrawn), some(:open)) | (some(:open), some(:withdrawn)) => is_claimant
-      (some(:open), some(:upheld | :rejected)) | (some(:rejected), some(:open)) =>
+      (none, some(:open)) | (some(:open), some(:withdrawn)) => is_claimant
+      (some(:open), some(:upheld | :rejected)) | (some(:rejected | :withdrawn), some(:open)) =>
         is_by_steward(tx) and not is_claimant
       else => false
     }
   })
 }
 
-// The steward has to judge what the claimant wrote. Only making a claim afresh replaces that.
+// The steward has to judge what the claimant first wrote, or they could guess their way to an item.
 pub fn claims_keep_their_words(before: State, after: State) -> Bool {
   after.claims.all_changes(before.claims, (_, old_claim, new_claim) => {
     (some(was), some(now)) = (old_claim, new_claim) else return true
-    is_made_afresh = was.status is :withdrawn and now.status is :open
-    is_made_afresh or (now.description == was.description and now.made_at == was.made_at)
+    now.description == was.description and now.made_at == was.made_at
   })
 }
 

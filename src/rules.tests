@@ -168,22 +168,30 @@ test "only a steward decides a claim, and never her own" {
     and name.contains("steward decides it")
 }
 
+test "only a steward reopens a claim, and never her own" {
+  var before = cupboard()
+  for id in ["bo", "sue"] { set_claim(edit before, 1, id, each(:rejected, :withdrawn)) }
+  expect allows_in(before, "sue", db => set_claim(edit db, 1, "bo", :open))
+  expect not allows_in(before, each("ann", "bo"), db => set_claim(edit db, 1, "bo", :open))
+  expect not allows_in(before, "sue", db => set_claim(edit db, 1, "sue", :open))
+}
+
 const claim_steps: [(Str, ClaimStatus, ClaimStatus)] = [
   ("sue", :open, :upheld),
   ("sue", :open, :rejected),
   ("sue", :rejected, :open),
   ("bo", :open, :withdrawn),
-  ("bo", :withdrawn, :open),
+  ("sue", :withdrawn, :open),
 ]
 
-test "a claim's words and time only change when it's made afresh" {
+test "a claim's words and time never change" {
   (user_id, was, becomes) = each(claim_steps)
   var before = cupboard()
   set_claim(edit before, 2, "bo", was)
   expect allows_in(before, user_id, db => decide(edit db, 2, "bo", becomes))
 
   is_reworded = each(true, false)
-  expect (was is :withdrawn) == allows_in(before, user_id, db => {
+  expect not allows_in(before, user_id, db => {
     decide(edit db, 2, "bo", becomes)
     _ = db.claims.update((2, "bo"), made => {
       if is_reworded {

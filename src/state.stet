@@ -215,7 +215,7 @@ pub State is saved_state.Stored {
     proved require claims_in_order
 
     words_are_kept = tx.keeps_rule(
-      "deciding, reopening or withdrawing a claim leaves its words alone",
+      "once a claim is made, its words never change",
       rules.claims_keep_their_words(before, after),
     )
     proved require words_are_kept
