@@ -10,7 +10,6 @@ The brief leaves these open. Each says what the app does today.
    - One who claimed as a member can rewrite the hidden detail to match, before the other steward compares them. The alternative is that a claimed item's detail can't be changed.
    - One who goes back to being a member can claim an item with the detail that she read. The alternative is to tell the steward that this claimant has seen it.
 5. **May two members have the same name?** Yes, and anyone can take another's, or an invisible one. The claims, the hand-over list and even past results show only a person's current name, so the steward can't tell there which of two Toms an item belongs to. The alternative is to refuse a name that's taken, or to show her their addresses on the desk.
-6. **Should a false claim cost anything?** It doesn't, if it's withdrawn before it's decided. So a past winner can claim an item just before each draw and withdraw afterward, until their rivals have won too or a new season begins. The steward sees the claim, and can reject it or disable them. The alternative is one claim for each member and item, even if it's withdrawn.
 
 ## Rules that must always hold
 Who may see and do what:
@@ -23,7 +22,8 @@ Who may see and do what:
 The draw and the claims:
 - An item with an open claim is never drawn, even if the claim arrived a moment earlier. Nor does it leave the cupboard in any other way until every claim on it is settled.
 - Making, rejecting or withdrawing a claim leaves every entry as it was.
-- Deciding, reopening or withdrawing a claim leaves its words alone. An upheld claim's item is returned, to that claimant alone.
+- Once a claim is made, its words never change.
+- An upheld claim's item is returned, to that claimant alone.
 - Nobody can redraw a result. What became of an item is never changed or removed, and nor is its description.
 - A draw gives every free item that has an entrant to one of its entrants.
 - Nobody wins in a draw that's run while they're a steward.
@@ -38,9 +38,11 @@ The draw and the claims:
 - Items are numbered from 1, and a number is never used again. An item can't have been found on a day that hasn't come. Days are those of the server's time zone.
 - A member has at most one entry for an item, and may withdraw it until the item is drawn.
 - The entries of a steward, or of someone who has been disabled, don't count: they have no dot and can't win. The entries are kept, and count again once that person is an ordinary member. A steward sees hers as "Not counted", and may withdraw them. Past results stay as they were.
-- A member can't enter for an item while they're claiming it. An entry that they made before claiming stays.
-- Several members may claim one item. A member may withdraw an open claim and make a new one, but can't claim again once they've been rejected, so nobody can guess their way to an item.
-- Returning an item to one claimant rejects the others. The steward can reopen a rejected claim while the item is still in the cupboard.
+- A member can't enter for an item while their claim on it is open. An entry that they already had stays.
+- Several members may claim one item. Each has one claim on it, even if that's withdrawn or rejected, so nobody can guess their way to an item.
+- A member may withdraw an open claim, after a warning that they can't claim again. They may still enter afterward.
+- Returning an item to one claimant rejects the others. A steward can reopen a rejected or withdrawn claim while the item is still in the cupboard.
+- A steward doesn't decide or reopen any claim on an item while her own claim on it is open.
 - The steward can correct a listing, or take an item off the chart for good, while it's in the cupboard.
 - Items are drawn most wanted first, and then by number, so entering for something that few want doesn't cost a chance of something that many do.
 - An item that's on hold, or has no entrants, stays for the next draw with its entries. A season may have several draws. One that would give out nothing is refused.

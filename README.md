@@ -2,6 +2,10 @@
 
 A members' lottery for a rowing club's unclaimed belongings, set like a newspaper's results chart. The steward lists what's in the cupboard, and keeps back one detail of each item. Members answer "I'd like it" or "That's mine". A claim holds its item out of the draw until she has compared the descriptions. The draw gives the rest to random entrants, favoring those who have won nothing this season. NOTES.md has the rules, and the questions that SPEC.md left open.
 
+## What it can't prevent
+
+- One false claim can still hold an item over, if it's open when the draw is run. Each member only gets one claim on an item, so they can't do it again by claiming afresh.
+
 ## Starting it
 
     ADMIN_EMAIL=sue@example.com ADMIN_PASSWORD=choose-a-password stet run
@@ -18,10 +22,10 @@ The proofs take Stet's store and sign-in on trust, and say nothing of a call tha
 - An item with an open claim is never drawn or taken off the chart, and a return leaves no claim open. No item is ever deleted.
 - A draw gives every free item that has an entrant to one of its entrants. Nothing is won except in a draw whose record lists it.
 - No change to a claim, such as rejecting it, adds, removes or alters an entry.
-- Deciding, reopening or withdrawing a claim leaves its words alone. An upheld claim's item is returned.
+- Once a claim is made, its words never change and it's never deleted, so a member has one claim on an item. An upheld claim's item is returned.
 - A claim's description is filed under its claimant, and a hidden detail under the stewards.
 - Once an item has been won, returned or removed, its result, listing, entries and claims never change. Nor does the record of a draw, and a past season never comes back.
-- Only a steward lists items, decides claims, records results, or changes the season or the draw's day. She never decides her own claim.
+- Only a steward lists items, decides or reopens claims, records results, or changes the season or the draw's day. She never decides or reopens her own claim.
 - People enter, claim and withdraw only for themselves, and neither a steward nor a newcomer enters or claims.
 
 The one exception is that a steward can load the sample's invented members, with their entries and claims, into an unused cupboard. Rows that an earlier release saved aren't covered, but the server won't start if one has a misfiled secret, or an upheld claim with no return.

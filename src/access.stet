@@ -68,15 +68,16 @@ pub fn refusal(db: State, who: Viewer, number: Int, action: Action) -> Literal? 
 
 // The first row that matches wins.
 table refusals(action: Action, is_steward: Bool, own_claim: ClaimStatus?) -> Literal? {
-  :enter          | true | _               => "The steward can't take part in her own draw."
-  :make_claim     | true | _               => "The steward can't claim, since she knows the detail."
-  :enter          | _    | some(:open)     => "You've told the steward that this is yours."
-  :make_claim     | _    | some(:open)     => "You've already claimed this."
-  :make_claim     | _    | some(:rejected) => "Your claim was rejected. Speak to the steward."
-  :make_claim     | _    | some(:upheld)   => "The steward has already agreed that it's yours."
-  :withdraw_claim | _    | some(:open)     => none
-  :withdraw_claim | _    | _               => "You have no open claim on that item."
-  _               | _    | _               => none
+  :enter          | true | _                => "The steward can't take part in her own draw."
+  :make_claim     | true | _                => "The steward can't claim, since she knows the detail."
+  :enter          | _    | some(:open)      => "You've told the steward that this is yours."
+  :make_claim     | _    | some(:open)      => "You've already claimed this."
+  :make_claim     | _    | some(:rejected)  => "Your claim was rejected. Speak to the steward."
+  :make_claim     | _    | some(:withdrawn) => "You withdrew your one claim. Speak to the steward."
+  :make_claim     | _    | some(:upheld)    => "The steward has already agreed that it's yours."
+  :withdraw_claim | _    | some(:open)      => none
+  :withdraw_claim | _    | _                => "You have no open claim on that item."
+  _               | _    | _                => none
 }
 
 pub fn permit(db: State, who: Viewer, number: Int, action: Action) {

@@ -1,4 +1,4 @@
-import calls { Seen }
+import calls { Edit, Seen }
 import server/access_test { Customer }
 import server/scenarios { Reply, TestClient, anonymous, checkpoint }
 import server/two_worlds
@@ -111,16 +111,17 @@ test "another member can't tell whom an item was returned to" with scenarios {
 test "the length of the steward's reply doesn't say whether a guess was right" with scenarios {
   play(() => {
     (steward, ann) = (signed_in("steward"), joined("ann"))
-    flask = steward.send(Server.items.add(Listing { ..listing("Flask"), detail: "Initials KMW" }))
+    flask = list_item(steward, "Flask")
     browser = steward.with_header("accept-encoding", "gzip")
     padding = "🚣".repeat(300)  // A short reply would never be compressed.
+    ann.send(Server.claims.make(flask, "Initials KMW" + padding))
     var lengths = List<Int>()
-    for guess in ["Initials KMW", "Initials JQB"] {
-      ann.send(Server.claims.make(flask, guess + padding))
+    for detail in ["Initials KMW", "Initials JQB"] {
+      listed = steward.send(Server.items.as_listed(flask))
+      _ = steward.send(Server.items.update(flask, Edit.of(listed, Listing { ..listed, detail })))
       reply = browser.post_call(Server.decisions.cases())
       expect reply.status() == 200
       lengths.push(reply.bytes().size)
-      ann.send(Server.claims.withdraw(flask))
     }
 
     expect lengths[0] == lengths[1]

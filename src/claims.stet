@@ -24,7 +24,7 @@ export mutation make(user: User, edit db: State, edit tx: Tx, number: Int, descr
     == (terms.is_let_in(user)
       and not terms.is_steward(user)
       and terms.is_in_cupboard(old db, number)
-      and claim_status(old db, number, user.id) is none | some(:withdrawn))
+      and claim_status(old db, number, user.id) is none)
   claim if succeeds { claim_status(db, number, user.id) == :open }
 
   // The steward reads just what was written, and no other claim is touched.
@@ -35,7 +35,7 @@ export mutation make(user: User, edit db: State, edit tx: Tx, number: Int, descr
 
   access.permit(db, access.viewer(user), number, :make_claim)
   made = Claim { description: Private(user.id, description), made_at: tx.now, status: :open }
-  db.claims.put((number, user.id), made)
+  db.claims.insert((number, user.id), made)
 }
 
 export mutation withdraw(user: User, edit db: State, number: Int) {

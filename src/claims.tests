@@ -4,6 +4,7 @@ import ./account { joined, signed_in }
 import ./helpers { entrant_names, list_item, reject_claim, status_of, texts, wanted_item }
 import ./main { play }
 import ./entries
+import ./chart
 
 with scenarios
 
@@ -33,7 +34,7 @@ test "a member sees and withdraws only their own claim" {
   })
 }
 
-test "a claimant can't enter or claim again until they withdraw, though others can enter" {
+test "a claimant can't claim again, or enter until they withdraw, though others can enter" {
   play(() => {
     (ann, bo, flask) = (joined("ann"), joined("bo"), list_item(signed_in("steward"), "Flask"))
     ann.send(Server.claims.make(flask, "Blue tape"))
@@ -41,8 +42,9 @@ test "a claimant can't enter or claim again until they withdraw, though others c
     expect ann.send(Server.claims.make(flask, "Red tape")) fails e and e.kind is :forbidden
     bo.send(Server.entries.enter(flask))
     ann.send(Server.claims.withdraw(flask))
-    ann.send(Server.claims.make(flask, "Red tape"))
-    expect ann.send(Server.claims.mine()).map(own => own.description) == ["Red tape"]
+    ann.send(Server.entries.enter(flask))
+    expect ann.send(Server.claims.make(flask, "Red tape")) fails e and e.kind is :forbidden
+    expect ann.send(Server.claims.mine()).map(own => own.description) == ["Blue tape"]
   })
 }
 
@@ -54,7 +56,7 @@ test "a member who withdraws a claim can't try another guess, though they can en
     bo.send(Server.claims.make(flask, "A red lid"))
     bo.send(Server.claims.withdraw(flask))
     expect bo.send(Server.claims.make(flask, "A dent")) fails e
-      and e.message == "You withdrew your claim, and can't make another. Speak to the steward."
+      and e.message == "You withdrew your one claim. Speak to the steward."
 
     desk = sue.open_tab("/desk")
     desk.click("Claimed, and back in the draw (1)")
@@ -76,7 +78,7 @@ test "the steward, who knows the detail, can't claim" {
   })
 }
 
-test "a member's card has their own claims and entries, and they withdraw a claim there"
+test "a member's card has their own claims and entries, and warns them before they withdraw one"
     with test_tabs {
   play(() => {
     (steward, ann, bo) = (signed_in("steward"), joined("ann"), joined("bo"))
@@ -91,6 +93,12 @@ test "a member's card has their own claims and entries, and they withdraw a clai
     expect texts(tab, "aside a") == ["Cap"] and texts(tab, ".ledger button").size == 1
 
     tab.click("Withdraw your claim on Cap")
+    expect tab.is_visible("You can't claim this item again, and it may be won in the next draw.")
+    tab.click("Keep my claim")
+    expect ann.send(Server.chart.line(cap)).own_claim == :open
+
+    tab.click("Withdraw your claim on Cap")
+    tab.click("Withdraw it")
     expect texts(tab, ".ledger small") == [
       "You withdrew this claim.",
       "The steward didn't accept this claim. Speak to her if you're sure.",

@@ -48,7 +48,7 @@ export mutation uphold(
   claim if succeeds { claim_status(db, seen.value.number, claimant_id) == :upheld }
 
   number = seen.value.number
-  decide(edit db, access.steward(user), seen, claimant_id, was: :open, becomes: :upheld)
+  decide(edit db, access.steward(user), seen, claimant_id, was: [:open], becomes: :upheld)
   notices.tell(edit tx, claimant_id, number, :upheld)
   for (_, rival_id) in db.claims.all_with_key(it => it.open_on, number).keys() {
     notices.tell(edit tx, rival_id, number, :rejected)
@@ -72,13 +72,20 @@ export mutation reject(
       and identical(db, State { ..old db, claims: db.claims })
   }
 
-  decide(edit db, access.steward(user), seen, claimant_id, was: :open, becomes: :rejected)
+  decide(edit db, access.steward(user), seen, claimant_id, was: [:open], becomes: :rejected)
   notices.tell(edit tx, claimant_id, seen.value.number, :rejected)
 }
 
-// A member can't claim again after a rejection, so this is how the steward mends a wrong one.
+// A member has only one claim on an item, so this is how a wrong rejection or withdrawal is mended.
 export mutation reopen(user: User, edit db: State, seen: Seen<Case>, claimant_id: Text) {
-  decide(edit db, access.steward(user), seen, claimant_id, was: :rejected, becomes: :open)
+  decide(
+    edit db,
+    access.steward(user),
+    seen,
+    claimant_id,
+    was: [:rejected, :withdrawn],
+    becomes: :open,
+  )
 }
 
 fn decide(
@@ -86,7 +93,7 @@ fn decide(
   steward: Viewer,
   seen: Seen<Case>,
   claimant_id: Text,
-  was: ClaimStatus,
+  was: [ClaimStatus],
   becomes: ClaimStatus,
 ) {
   number = seen.value.number
@@ -95,7 +102,7 @@ fn decide(
     case_for(db, steward, number),
     message: "That item or its claims have just changed. Read them again before you decide.",
   )
-  if decided.status != was { fail calls.invalid("That claim is {decided.status.name}.") }
+  if not was.has(decided.status) { fail calls.invalid("That claim is {decided.status.name}.") }
   decided.status = becomes
   db.claims.put((number, claimant_id), decided)
 }

@@ -3,7 +3,10 @@ import server/scenarios
 import ./account { joined, signed_in }
 import ./claims
 import ./entries
-import ./helpers { case_on, entrant_names, list_item, reject_claim, status_of, texts, uphold_claim }
+import ./helpers {
+  case_on, entrant_names, give_role, list_item, reject_claim, run_draw, status_of, texts,
+  uphold_claim, wanted_item,
+}
 import ./main { play }
 import ./people { id_of }
 
@@ -73,6 +76,44 @@ test "the steward reopens a claim that she rejected by mistake" {
     reject_claim(steward, flask, "ann")
     steward.send(Server.decisions.reopen(case_on(steward, flask), id_of(steward, "ann")))
     expect status_of(steward, flask) is :on_hold
+  })
+}
+
+test "the steward reopens a withdrawn claim, which has the same words and holds the item again"
+    with test_tabs {
+  play(() => {
+    (sue, bo) = (signed_in("steward"), joined("bo"))
+    flask = wanted_item(sue, "Flask", [joined("cy")])
+    bo.send(Server.claims.make(flask, "It has a dent"))
+    bo.send(Server.claims.withdraw(flask))
+    desk = sue.open_tab("/desk")
+    desk.click("Claimed, and back in the draw (1)")
+    desk.click("Reopen bo's claim on Flask")
+    expect texts(desk, "blockquote") == ["A dent", "It has a dent"]
+    expect entrant_names(sue, flask) == ["cy"]
+    expect run_draw(sue, 1) fails e and e.message.starts_with("There's nothing to draw")
+
+    desk.click("Return it: bo's claim on Flask")
+    desk.click("Yes, it's theirs")
+    expect bo.send(Server.claims.mine())[0].status is :upheld
+  })
+}
+
+test "a withdrawn claim isn't reopened by its claimant, by an open rival, or once the item has gone" {
+  play(() => {
+    (sue, ann, bo) = (signed_in("steward"), joined("ann"), joined("bo"))
+    flask = list_item(sue, "Flask")
+    for member in [copy ann, copy bo] { member.send(Server.claims.make(flask, "A dent")) }
+    bo.send(Server.claims.withdraw(flask))
+    reopening = Server.decisions.reopen(case_on(sue, flask), id_of(sue, "bo"))
+    expect bo.send(reopening) fails e and e.message == "That's only for the steward."
+    for name in ["ann", "bo"] { give_role(sue, name, :steward) }
+    for claimant in [ann, bo] {
+      expect claimant.send(reopening) fails e and e.message.contains("another steward")
+    }
+
+    uphold_claim(sue, flask, "ann")
+    expect sue.send(reopening) fails e and e.message == "That item has gone back to its owner."
   })
 }
 

@@ -49,9 +49,9 @@ fn Shelf.allows(self, verb: Verb, member: Member, is_steward: Bool) -> Bool {
   @fate is none and match verb {
     :enter => not is_steward and status != :open
     :withdraw_entry => true
-    :make_claim => not is_steward and (status is none or status == :withdrawn)
+    :make_claim => not is_steward and status is none
     :withdraw_claim | :reject | :uphold => status == :open
-    :reopen => status == :rejected
+    :reopen => status == :rejected or status == :withdrawn
     :remove => not @is_held()
   }
 }
@@ -241,6 +241,8 @@ test "they agree through a season in which every kind of step is accepted" with 
   steps: List<Step> = [
     :draw,
     :act(:reject, :ann, :cap),
+    :act(:reopen, :ann, :cap),
+    :act(:withdraw_claim, :ann, :cap),
     :act(:reopen, :ann, :cap),
     :act(:withdraw_claim, :ann, :cap),
     :act(:enter, :cy, :cap),

@@ -5,6 +5,7 @@
 // - Ann, Bo and Cy have claimed the mug, in that order, and Bo has withdrawn.
 import server/scenarios { TestClient, anonymous, checkpoint, kill, start }
 import ./account { mailed_code, signed_in }
+import ./claims
 import ./helpers { entrant_names, give_role, run_draw, winner_of }
 import ./main { play_on }
 import ./reset
@@ -13,6 +14,7 @@ with scenarios
 
 const cap = 1
 const flask = 2
+const mug = 3
 
 const snapshot: [u8] = embed "first_release/state.0"
 const journal: [u8] = embed "first_release/state.1"
@@ -46,5 +48,13 @@ test "someone who was already a steward keeps her win, and her entry stops count
     expect run_draw(sue, 2) fails e and e.message.starts_with("There's nothing to draw")
     give_role(sue, "ann", :member)
     expect entrant_names(sue, flask) == ["ann"]
+  })
+}
+
+test "a claim that was already withdrawn is its claimant's only one" {
+  play_upgraded(() => {
+    bo = back_again("bo")
+    expect bo.send(Server.claims.make(mug, "A dent")) fails e and e.kind is :forbidden
+    expect bo.send(Server.claims.mine()).map(own => own.description) == ["A red lid"]
   })
 }

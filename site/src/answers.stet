@@ -35,6 +35,8 @@ pub view AnswerButtons(line: Line, on.claiming) {
       <span class="aside-note">"You've claimed it"</span>
     } else if line.own_claim is some(:rejected) {
       <span class="aside-note">"Claim rejected"</span>
+    } else if line.own_claim is some(:withdrawn) {
+      <span class="aside-note">"Claim withdrawn"</span>
     }
   </div>
 }
@@ -65,7 +67,7 @@ pub view ClaimDialog(line: Line, on.close) {
         </label>
       </div>
       <small class="muted">
-        "Only you and the steward will see your claim. If she rejects it you can't claim this item again, so say all that you remember."
+        "Only you and the steward will see your claim. You can only claim this item once, even if you withdraw, so say all that you remember."
       </small>
       <footer>
         <button type="button" on.click={on.close()}>"Cancel"</button>

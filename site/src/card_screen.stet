@@ -1,4 +1,5 @@
 // A member's own card: what they have to collect, what they've claimed and what they've entered.
+import widgets/dialog
 import ../../src/chart
 import ../../src/claims { OwnClaim }
 import ../../src/handovers
@@ -49,6 +50,14 @@ table news(status: ClaimStatus) -> Str {
 }
 
 view ClaimRow(own: OwnClaim) {
+  fn withdraw() {
+    question: Text = "Withdraw your claim on “{own.title}”?"
+    detail = "You can't claim this item again, and it may be won in the next draw."
+    if await dialog.confirm(question, detail: detail, accept: "Withdraw it", decline: "Keep my claim", is_destructive: true) {
+      await Server.claims.withdraw(own.number)
+    }
+  }
+
   <li>
     <div>
       <b><a href="/items/{own.number}">{own.title}</a></b>
@@ -59,7 +68,7 @@ view ClaimRow(own: OwnClaim) {
       <button
         class="small outlined"
         aria-label="Withdraw your claim on {own.title}"
-        on.click={await Server.claims.withdraw(own.number)}
+        on.click={await withdraw()}
       >
         "Withdraw"
       </button>

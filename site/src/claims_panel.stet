@@ -80,8 +80,8 @@ view Verdict(case: Case, statement: Statement) {
           if open_claims(case) == 1 { "Reject, and put it back" } else { "Reject" }
         </button>
       }
-      :rejected => {
-        <span class="aside-note">"Rejected"</span>
+      :rejected | :withdrawn => {
+        <span class="aside-note">if statement.status is :rejected { "Rejected" } else { "Withdrawn" }</span>
         <button
           class="small ghost"
           aria-label="Reopen {@whose}"
@@ -90,7 +90,6 @@ view Verdict(case: Case, statement: Statement) {
           "Reopen"
         </button>
       }
-      :withdrawn => <span class="aside-note">"Withdrawn"</span>
       :upheld => <span class="aside-note">"Upheld"</span>
     }
   </div>
