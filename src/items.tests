@@ -1,7 +1,7 @@
 import test_tabs
 import server/scenarios { kill, start }
 import ./account { joined, signed_in }
-import ./helpers { list_item, listing, texts, wanted_item }
+import ./helpers { give_role, list_item, listing, texts, wanted_item }
 import ./main { play }
 import ./claims
 import ./chart
@@ -65,6 +65,27 @@ test "the steward can take an item off the chart, but not while it's claimed" {
 
     editing = Server.items.update(flask, Edit.of(listing("Flask"), listing("Mug")))
     expect steward.send(editing) fails e and e.message == "That item has been taken off the chart."
+  })
+}
+
+test "a claimant who becomes a steward can correct a listing, but not its hidden detail" {
+  play(() => {
+    (sue, ann) = (signed_in("steward"), joined("ann"))
+    flask = list_item(sue, "Flask")
+    ann.send(Server.claims.make(flask, "A red lid"))
+    give_role(sue, "ann", :steward)
+    rewritten = Listing { ..listing("Steel flask"), detail: "A red lid" }
+    for is_withdrawn in [false, true] {
+      if is_withdrawn { ann.send(Server.claims.withdraw(flask)) }
+      expect ann.send(Server.items.update(flask, Edit.of(listing("Flask"), rewritten))) fails e
+        and e.message.contains("another steward has to change its hidden detail")
+      expect sue.send(Server.items.as_listed(flask)) == listing("Flask")
+    }
+
+    _ = ann.send(Server.items.update(flask, Edit.of(listing("Flask"), listing("Steel flask"))))
+    corrected = Listing { ..listing("Steel flask"), detail: "A dent in the base" }
+    _ = sue.send(Server.items.update(flask, Edit.of(listing("Steel flask"), corrected)))
+    expect sue.send(Server.items.as_listed(flask)) == corrected
   })
 }
 
