@@ -79,6 +79,13 @@ pub fn claims_keep_their_words(before: State, after: State) -> Bool {
   })
 }
 
+// Nor may a claimant who has become a steward change what those words are compared with.
+pub fn claimants_leave_details_alone(before: State, after: State, tx: Tx) -> Bool {
+  after.details.all_changes(before.details, (number, old_detail, _) => {
+    old_detail is none or not after.claims.has((number, tx.user_id))
+  })
+}
+
 // ## What's true of every row
 
 // `access.unseal` goes by a row's owner, so this decides who can read each secret.

@@ -203,6 +203,15 @@ test "a claim's words and time never change" {
   })
 }
 
+test "a claimant never changes that item's hidden detail, whatever became of her claim" {
+  var before = cupboard()
+  set_claim(edit before, 4, "sue", each(ClaimStatus.all))
+  number = each(1, 2, 4)
+  detail = Private<Detail>.new(state.the_stewards, "A dent")
+  expect allows_in(before, "sue", db => db.details.put(number, detail)) == (number != 4)
+  expect allows_in(before, "sue", db => db.items.put(number, Item { ..flask(), title: "Mug" }))
+}
+
 test "a claim is filed under its claimant, and a hidden detail under the stewards" {
   owner: Text = each("ann", "bo", "sue", "stewards")
   secret = Private<Detail>.new(owner, "A dent")

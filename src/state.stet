@@ -220,6 +220,12 @@ pub State is saved_state.Stored {
     )
     proved require words_are_kept
 
+    details_are_kept = tx.keeps_rule(
+      "a claimant never changes that item's hidden detail",
+      rules.claimants_leave_details_alone(before, after, tx),
+    )
+    proved require details_are_kept
+
     entries_intact = tx.keeps_rule(
       "whatever happens to a claim, the entries stay as they were",
       rules.claims_leave_entries_intact(before, after),
