@@ -7,7 +7,6 @@ The brief leaves these open. Each says what the app does today.
 2. **How strongly does the draw favor those who have won nothing?** Completely. If any of an item's entrants has won nothing, one of those gets it. Otherwise all of its entrants are in the hat. A win earlier in the same draw counts.
 3. **Does "won nothing yet" mean ever?** It means this season. The steward says when a new season begins. Getting your own property back isn't a win.
 4. **May the steward take part?** She can't enter or claim, since she knows the hidden details and runs the draw. But a member who becomes a steward keeps the answers they'd given, and may withdraw them. Another steward has to decide their claims. Otherwise stewards are trusted, and nothing stops these:
-   - One who claimed as a member can rewrite the hidden detail to match, before the other steward compares them. The alternative is that a claimed item's detail can't be changed.
    - One who goes back to being a member can claim an item with the detail that she read. The alternative is to tell the steward that this claimant has seen it.
 5. **May two members have the same name?** Yes, and anyone can take another's, or an invisible one. The claims, the hand-over list and even past results show only a person's current name, so the steward can't tell there which of two Toms an item belongs to. The alternative is to refuse a name that's taken, or to show her their addresses on the desk.
 
@@ -22,7 +21,7 @@ Who may see and do what:
 The draw and the claims:
 - An item with an open claim is never drawn, even if the claim arrived a moment earlier. Nor does it leave the cupboard in any other way until every claim on it is settled.
 - Making, rejecting or withdrawing a claim leaves every entry as it was.
-- Once a claim is made, its words never change.
+- Once a claim is made, its words never change, and its claimant never changes that item's hidden detail.
 - An upheld claim's item is returned, to that claimant alone.
 - Nobody can redraw a result. What became of an item is never changed or removed, and nor is its description.
 - A draw gives every free item that has an entrant to one of its entrants.
@@ -43,7 +42,7 @@ The draw and the claims:
 - A member may withdraw an open claim, after a warning that they can't claim again. They may still enter afterward.
 - Returning an item to one claimant rejects the others. A steward can reopen a rejected or withdrawn claim while the item is still in the cupboard.
 - A steward doesn't decide or reopen any claim on an item while her own claim on it is open.
-- The steward can correct a listing, or take an item off the chart for good, while it's in the cupboard.
+- The steward can correct a listing, or take an item off the chart for good, while it's in the cupboard. If she has a claim on it, in any state, an edit that changes the hidden detail is refused whole, and another steward has to make it. She may still correct the rest.
 - Items are drawn most wanted first, and then by number, so entering for something that few want doesn't cost a chance of something that many do.
 - An item that's on hold, or has no entrants, stays for the next draw with its entries. A season may have several draws. One that would give out nothing is refused.
 - A claim that arrives after its item has been drawn is refused.

@@ -23,6 +23,7 @@ The proofs take Stet's store and sign-in on trust, and say nothing of a call tha
 - A draw gives every free item that has an entrant to one of its entrants. Nothing is won except in a draw whose record lists it.
 - No change to a claim, such as rejecting it, adds, removes or alters an entry.
 - Once a claim is made, its words never change and it's never deleted, so a member has one claim on an item. An upheld claim's item is returned.
+- Someone who has a claim on an item, in any state, never changes its hidden detail.
 - A claim's description is filed under its claimant, and a hidden detail under the stewards.
 - Once an item has been won, returned or removed, its result, listing, entries and claims never change. Nor does the record of a draw, and a past season never comes back.
 - Only a steward lists items, decides or reopens claims, records results, or changes the season or the draw's day. She never decides or reopens her own claim.

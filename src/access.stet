@@ -98,6 +98,15 @@ pub fn hidden_detail(db: State, who: Viewer, number: Int) -> Detail {
   unseal(who, stored) else never
 }
 
+// Even a claim that's withdrawn or rejected counts, since it can be reopened.
+pub fn check_may_change_detail(db: State, steward: Viewer, number: Int) {
+  if own_claim_status(db, steward, number) is not none {
+    fail calls.forbidden(
+      "Nothing was saved. You've claimed this item, so another steward has to change its hidden detail."
+    )
+  }
+}
+
 // This is the only way to read a hidden detail, or the description in a claim.
 pub fn unseal(who: Viewer, stored: Private<Detail>) -> Detail? {
   claim (result is not none) == (who.is_steward or stored.owner == who.id)

@@ -23,8 +23,9 @@ export mutation add(
 
 pub fn add_to_cupboard(edit db: State, listing: Listing, today: time.Date) -> Int {
   number = db.items.size() + 1
-  if db.items.has(number) or db.outcomes.has(number) { panic("items are never deleted") }
-  save(edit db, number, listing, today)
+  if db.outcomes.has(number) { panic("items are never deleted") }
+  db.items.insert(number, public_part(listing, today))
+  db.details.insert(number, Private(state.the_stewards, listing.detail))
   number
 }
 
@@ -42,8 +43,14 @@ export mutation update(
 ) -> Listing {
   steward = access.steward(user)
   access.check_in_cupboard(db, number)
-  edited = change.over(saved_listing(db, steward, number))
-  save(edit db, number, edited, today: zone.to_local(now).date)
+  saved = saved_listing(db, steward, number)
+  edited = change.over(saved)
+  if edited.detail != saved.detail {
+    access.check_may_change_detail(db, steward, number)
+    db.details.put(number, Private(state.the_stewards, edited.detail))
+  }
+
+  db.items.put(number, public_part(edited, today: zone.to_local(now).date))
   edited
 }
 
@@ -64,12 +71,11 @@ fn saved_listing(db: State, viewer: Viewer, number: Int) -> Listing {
   Listing { title, kind, place, found_on, detail: access.hidden_detail(db, viewer, number) }
 }
 
-fn save(edit db: State, number: Int, listing: Listing, today: time.Date) {
-  Listing { title, kind, place, found_on, detail } = listing
+fn public_part(listing: Listing, today: time.Date) -> Item {
+  Listing { title, kind, place, found_on, detail: _ } = listing
   if found_on > today {
     fail calls.invalid("That day hasn't come yet.", field: "found_on")
   }
 
-  db.items.put(number, Item { title, kind, place, found_on })
-  db.details.put(number, Private(state.the_stewards, detail))
+  Item { title, kind, place, found_on }
 }

@@ -1,7 +1,7 @@
 import test_tabs
 import server/scenarios { kill, start }
 import ./account { joined, signed_in }
-import ./helpers { give_role, list_item, listing, texts, wanted_item }
+import ./helpers { give_role, list_item, listing, reject_claim, texts, wanted_item }
 import ./main { play }
 import ./claims
 import ./chart
@@ -127,5 +127,26 @@ test "an item's page names its entrants, and only the steward's has its listing"
     desk.click("Take off the chart")
     desk.click("Take it off")
     expect desk.is_visible("Taken off the chart by the steward.")
+  })
+}
+
+test "a steward whose claim was rejected is told who can change the detail, and saves the rest"
+    with test_tabs {
+  play(() => {
+    (sue, ann) = (signed_in("steward"), joined("ann"))
+    flask = list_item(sue, "Flask")
+    ann.send(Server.claims.make(flask, "A red lid"))
+    reject_claim(sue, flask, "ann")
+    give_role(sue, "ann", :steward)
+    tab = ann.open_tab("/items/1")
+    tab.type("What it is", "Steel flask")
+    tab.type("Hidden detail", "A red lid")
+    tab.click("Save")
+    expect tab.screen().contains("another steward has to change its hidden detail")
+    expect sue.send(Server.items.as_listed(flask)) == listing("Flask")
+
+    tab.type("Hidden detail", "A dent")
+    tab.click("Save")
+    expect sue.send(Server.items.as_listed(flask)) == listing("Steel flask")
   })
 }
