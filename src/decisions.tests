@@ -1,14 +1,16 @@
-import test_tabs
-import server/scenarios
+import test_tabs { BrowserTab }
+import server/scenarios { kill, start }
 import ./account { joined, signed_in }
 import ./claims
 import ./entries
+import ./handovers
 import ./helpers {
   case_on, entrant_names, give_role, list_item, reject_claim, run_draw, status_of, texts,
   uphold_claim, wanted_item,
 }
 import ./main { play }
 import ./people { id_of }
+import ./roles { Role }
 
 with scenarios
 
@@ -153,5 +155,33 @@ test "the desk sets each claim beside the hidden detail, and counts those that a
     tab.click("Yes, it's theirs")
     expect tab.is_visible("No claims are waiting for you.")
     expect ann.send(Server.claims.mine())[0].status is :upheld
+  })
+}
+
+// ## Claims by someone who has been a steward
+
+const warning = "Has been a steward, and may have seen the detail"
+
+// Whether each claim that the desk shows has the warning.
+fn marks_on(desk: BrowserTab) -> List<Bool> {
+  texts(desk, ".statements > div").map(statement => statement.contains(warning))
+}
+
+test "a former steward's claim is accepted and marked, even after a restart" with test_tabs {
+  play(() => {
+    (sue, ann, bo) = (signed_in("steward"), joined("ann"), joined("bo"))
+    flask = list_item(sue, "Flask")
+    for role in [Role.steward, :member] { give_role(sue, "ann", role) }
+    for member in [ann, bo] { member.send(Server.claims.make(flask, "A dent")) }
+    desk = sue.open_tab("/desk")
+    expect marks_on(desk) == [true, false]
+    kill()
+    start([])
+    desk.reload()
+    expect marks_on(desk) == [true, false]
+
+    owner: Text = each("ann", "bo")
+    uphold_claim(sue, flask, owner)
+    expect sue.send(Server.handovers.list()).map(parcel => parcel.keeper) == [owner]
   })
 }
