@@ -1,5 +1,5 @@
 import test_tabs { BrowserTab }
-import server/scenarios { kill, start }
+import server/scenarios { kill, start, wait }
 import ./account { joined, signed_in }
 import ./claims
 import ./entries
@@ -9,7 +9,7 @@ import ./helpers {
   uphold_claim, wanted_item,
 }
 import ./main { play }
-import ./people { id_of }
+import ./people { id_of, invited }
 import ./roles { Role }
 
 with scenarios
@@ -183,5 +183,41 @@ test "a former steward's claim is accepted and marked, even after a restart" wit
     owner: Text = each("ann", "bo")
     uphold_claim(sue, flask, owner)
     expect sue.send(Server.handovers.list()).map(parcel => parcel.keeper) == [owner]
+  })
+}
+
+type Turn = promote | demote | disable_and_enable
+
+test "a claim is marked exactly when its claimant has been a steward, before it or since"
+    with test_tabs {
+  set_time_limit(5m)
+  play(() => {
+    sue = signed_in("steward")
+    flask = list_item(sue, "Flask")
+
+    // Her first invitation is lost, and she may have been a steward while it was out.
+    sue.send(Server.people.invite("ann", "ann@example.com"))
+    var has_served = each(false, true)
+    if has_served { give_role(sue, "ann", :steward) }
+    give_role(sue, "ann", :member)
+    wait(1m)
+    (ann, ann_id) = invited("ann")
+    ann.send(Server.claims.make(flask, "A dent"))
+
+    desk = sue.open_tab("/desk")
+    expect marks_on(desk) == [has_served]
+    for turn in [each(Turn.all), each(Turn.all)] {
+      match turn {
+        :promote => give_role(sue, "ann", :steward)
+        :demote => give_role(sue, "ann", :member)
+        :disable_and_enable => for is_disabled in [true, false] {
+          sue.send(Server.people.set_disabled(ann_id, is_disabled))
+        }
+      }
+
+      if turn is :promote { has_served = true }
+      desk.reload()
+      expect marks_on(desk) == [has_served]
+    }
   })
 }
