@@ -5,6 +5,7 @@ A members' lottery for a rowing club's unclaimed belongings, set like a newspape
 ## What it can't prevent
 
 - One false claim can still hold an item over, if it's open when the draw is run. Each member only gets one claim on an item, so they can't do it again by claiming afresh.
+- A former steward can claim with a detail that she read, so the desk marks her claims. The first release kept no record of stewards, so anyone who stepped down before the upgrade from it isn't marked.
 
 ## Starting it
 
@@ -27,6 +28,7 @@ The proofs take Stet's store and sign-in on trust, and say nothing of a call tha
 - A claim's description is filed under its claimant, and a hidden detail under the stewards.
 - Once an item has been won, returned or removed, its result, listing, entries and claims never change. Nor does the record of a draw, and a past season never comes back.
 - Only a steward lists items, decides or reopens claims, records results, or changes the season or the draw's day. She never decides or reopens her own claim.
+- Whoever comes off the list of stewards is remembered as a former one for good, and nobody else is.
 - People enter, claim and withdraw only for themselves, and neither a steward nor a newcomer enters or claims.
 
 The one exception is that a steward can load the sample's invented members, with their entries and claims, into an unused cupboard. Rows that an earlier release saved aren't covered, but the server won't start if one has a misfiled secret, or an upheld claim with no return.
@@ -39,7 +41,7 @@ The one exception is that a steward can load the sample's invented members, with
 
 **Proved of a member's answers:** entering, claiming and withdrawing are accepted exactly when NOTES.md allows them, and then take effect. A claim is saved in the words that were sent. Entering or withdrawing an entry touches no other entry, and making or withdrawing a claim no other claim. When the steward rejects a claim, every other claim stays as it was. That her valid listings and decisions are accepted is only tested.
 
-**Proved of the secrets,** in src/privacy.stet: for anyone but a steward, the reply to each query about the club, and to entering, claiming and withdrawing, is the same whatever the hidden details and other people's claims are. That includes refusals. The proof lists those routes by hand, so it doesn't cover a new one, or those for signing in and managing accounts. Nor does it cover what the steward's own changes make public, such as that an item was held over or returned. Separately, the compiler checks that only `access.unseal` opens a secret, that the code which mails a win or a decision never does, and that the server's gzip is off for queries and mutations, since a compressed reply's length could confirm a guess.
+**Proved of the secrets,** in src/privacy.stet: for anyone but a steward, the reply to each query about the club, and to entering, claiming and withdrawing, is the same whatever the hidden details and other people's claims are, and whoever is a former steward. That includes refusals. The proof lists those routes by hand, so it doesn't cover a new one, or those for signing in and managing accounts. Nor does it cover what the steward's own changes make public, such as that an item was held over or returned. Separately, the compiler checks that only `access.unseal` opens a secret, that the code which mails a win or a decision never does, and that the server's gzip is off for queries and mutations, since a compressed reply's length could confirm a guess.
 
 **Checked on every change, and not proved of all of them:** the list of stewards follows each change of role, no winner's account is a steward's, a returned item has exactly one upheld claim, and a draw's turns are fair and its records true, whatever code saved it.
 

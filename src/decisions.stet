@@ -10,6 +10,7 @@ import ./terms { claim_status }
 pub data Statement {
   key claimant_id: Text,
   claimant: Text,
+  has_been_steward: Bool,
   description: Text,
   made_at: Moment,
   status: ClaimStatus,
@@ -136,6 +137,7 @@ fn case_for(db: State, steward: Viewer, number: Int) -> Case {
     .map(made => Statement {
       claimant_id: made.claimant_id,
       claimant: account.name_of(db, made.claimant_id),
+      has_been_steward: db.has_been_steward(made.claimant_id),
       description: made.description,
       made_at: made.made_at,
       status: made.status,

@@ -43,7 +43,12 @@ pub fn record_earlier_stewards() {
 
 // Call this wherever an account gains or loses a steward's role.
 fn record_role(edit db: State, id: Text, role: Role) {
-  if role is :steward { db.stewards.put(id, ()) } else { db.stewards.remove(id) }
+  if role is :steward {
+    db.stewards.put(id, ())
+  } else if db.stewards.has(id) {
+    db.stewards.remove(id)
+    db.former_stewards.put(id, ())
+  }
 }
 
 pub data Account {

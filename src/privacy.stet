@@ -18,10 +18,11 @@ import ./state { Detail, State }
 import ./terms
 
 // The hidden details may differ in any way, and so may other people's claims: who made them, on
-// what, in which words, how they stand, and whether there are any.
+// what, in which words, how they stand, and whether there are any. So may the list of former
+// stewards, by which the desk marks a claim.
 pub spec fn differ_only_in_secrets(user: User, db: State, other: State) -> Bool {
   not terms.is_steward(user)
-    and identical(other, State { ..db, details: other.details, claims: other.claims })
+    and identical(other, State { ..db, details: other.details, claims: other.claims, former_stewards: other.former_stewards })
     and every number: Int {
       identical(db.claims.row((number, user.id)), other.claims.row((number, user.id)))
     }

@@ -44,6 +44,15 @@ fn is_listed_truly(db: State, tx: Tx, id: Text) -> Bool {
   db.stewards.has(id) == has_stewards_account(tx, id)
 }
 
+pub fn former_stewards_are_remembered(before: State, after: State) -> Bool {
+  after.stewards.all_changes(before.stewards, (id, _, listed) => {
+    listed is not none or after.former_stewards.has(id)
+  })
+    and after.former_stewards.all_changes(before.former_stewards, (id, _, remembered) => {
+      remembered is not none and before.stewards.has(id) and not after.stewards.has(id)
+    })
+}
+
 pub fn entries_are_own(before: State, after: State, tx: Tx) -> Bool {
   after.entries.all_changes(before.entries, (key, _, _) => acts_for(before, tx, key.1))
 }

@@ -130,6 +130,20 @@ test "someone is listed as a steward exactly when their account is one" {
   expect not allows(each("ann", "sue"), db => db.stewards.put("ann", ()))
 }
 
+test "just those who step down are remembered as former stewards, and for good" {
+  var before = cupboard()
+  before.stewards.put("ann", ())
+  before.former_stewards.put("cy", ())
+  (steps_down, is_remembered) = (each(true, false), each(true, false))
+  expect (steps_down == is_remembered) == allows_in(before, "sue", db => {
+    if steps_down { db.stewards.remove("ann") }
+    if is_remembered { db.former_stewards.put("ann", ()) }
+  })
+
+  expect not allows_in(before, "sue", db => db.former_stewards.put("bo", ()))
+  expect not allows_in(before, each("cy", "sue"), db => db.former_stewards.remove("cy"))
+}
+
 test "only a steward lists or changes an item" {
   expect allows("sue", db => db.items.put(9, flask()))
   expect not allows("ann", db => db.items.put(9, flask()))

@@ -118,6 +118,9 @@ pub type State {
 
   // The ids of the accounts that have a steward's role, since a query can't read the accounts.
   pub stewards: store.Table<Text, ()> = store.Table(),
+
+  // Everyone who has been taken off that list, even if they're on it again.
+  pub former_stewards: store.Table<Text, ()> = store.Table(),
 }
 
 pub State is store.Tables
@@ -149,6 +152,10 @@ pub fn State.winners_this_season(self) -> List<Text> {
   }
 
   @people.all().keys().filter(id => @has_won(id))
+}
+
+pub fn State.has_been_steward(self, id: Text) -> Bool {
+  @stewards.has(id) or @former_stewards.has(id)
 }
 
 pub fn State.next_draw(self) -> Int { @draws.size() + 1 }
@@ -188,6 +195,7 @@ pub State is saved_state.Stored {
       season: _,
       draw_day: _,
       stewards: _,
+      former_stewards: _,
     } = after
 
     by_steward = tx.keeps_rule(
@@ -260,6 +268,12 @@ pub State is saved_state.Stored {
     seasons_in_order =
       tx.keeps_rule("a past season never comes back", rules.seasons_move_forward(before, after))
     proved require seasons_in_order
+
+    are_remembered = tx.keeps_rule(
+      "just those who step down are remembered as former stewards, and for good",
+      rules.former_stewards_are_remembered(before, after),
+    )
+    proved require are_remembered
 
     // The draw's own claims prove that it's fair and truly recorded. These check any other too.
     tx.guard_rule(

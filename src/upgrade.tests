@@ -6,7 +6,7 @@
 import server/scenarios { TestClient, anonymous, checkpoint, kill, start }
 import ./account { mailed_code, signed_in }
 import ./claims
-import ./helpers { entrant_names, give_role, run_draw, winner_of }
+import ./helpers { case_on, entrant_names, give_role, run_draw, winner_of }
 import ./main { play_on }
 import ./reset
 
@@ -56,5 +56,15 @@ test "a claim that was already withdrawn is its claimant's only one" {
     bo = back_again("bo")
     expect bo.send(Server.claims.make(mug, "A dent")) fails e and e.kind is :forbidden
     expect bo.send(Server.claims.mine()).map(own => own.description) == ["A red lid"]
+  })
+}
+
+test "someone who was already a steward stays marked, though one who had stepped down isn't" {
+  play_upgraded(() => {
+    sue = back_again("steward")
+    give_role(sue, "ann", each(:steward, :member))
+    expect case_on(sue, mug).value.statements
+        .map(made => (copy made.claimant, made.has_been_steward))
+      == [("ann", true), ("bo", false), ("cy", false)]
   })
 }

@@ -14,6 +14,7 @@ h2 small { flex: none; margin-inline-start: auto; font: .875rem var(--font-sans)
 .when { margin-inline-start: .6rem; font-weight: 400; letter-spacing: 0; text-transform: none; color: var(--muted-foreground) }
 
 blockquote { margin: 0; padding: 0; border: 0; font: italic 1.25rem/1.35 var(--font-heading); color: inherit; white-space: pre-line; overflow-wrap: anywhere }
+.caution { margin: .4rem 0 0; font-size: .875rem; font-weight: 700; color: var(--primary-text) }
 .row { margin-top: .6rem }
 
 @media (min-width: 44rem) {

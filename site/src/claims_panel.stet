@@ -45,6 +45,9 @@ view CaseFile(case: Case) {
             <RelativeTime at={statement.made_at} is_past={true} class="when"/>
           </p>
           <blockquote>{statement.description}</blockquote>
+          if statement.has_been_steward {
+            <p class="caution">"Has been a steward, and may have seen the detail"</p>
+          }
           <Verdict case={case} statement={statement}/>
         </div>
       }
