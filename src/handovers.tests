@@ -1,8 +1,8 @@
-import test_tabs
+import test_tabs { css }
 import server/scenarios { wait }
 import ./account { joined, signed_in }
 import ./claims
-import ./helpers { list_item, run_draw, texts, uphold_claim, wanted_item }
+import ./helpers { list_item, run_draw, take_name, texts, uphold_claim, wanted_item }
 import ./main { play }
 
 with scenarios
@@ -46,5 +46,34 @@ test "only the steward ticks off an item, once it's decided, and it stays on her
     expect steward.send(Server.handovers.list()).size == 1
     wait(2h)
     expect steward.send(Server.handovers.list()).is_empty()
+  })
+}
+
+// ## Telling people apart
+
+test "the steward tells two Toms apart by their addresses, which no member is sent" with test_tabs {
+  play(() => {
+    (sue, first, second) = (signed_in("steward"), joined("tom1"), joined("tom2"))
+    (_, cap) = (wanted_item(sue, "Flask", [copy first]), list_item(sue, "Cap"))
+    for tom in [copy first, copy second] { take_name(tom, "Tom") }
+    run_draw(sue, 1)
+    second.send(Server.claims.make(cap, "A dent"))
+
+    desk = sue.open_tab("/desk")
+    expect texts(desk, ".statements .address") == ["tom2@example.com"]
+    desk.click("Return it: Tom's claim on Cap")
+    expect desk.has_text(css("dialog"), "tom2@example.com")
+    desk.click("Yes, it's theirs")
+    desk.visit("/desk?job=handover")
+    expect texts(desk, ".ledger :is(b, .address, small)") == [
+      "Tom", "tom1@example.com", "Won No. 1, Flask",
+      "Tom", "tom2@example.com", "Owns No. 2, Cap",
+    ]
+
+    tab = joined("bo").open_tab("/results")
+    expect texts(tab, ".winners-name") == ["Tom"]
+    for screen in ["/", "/items/1", "/items/2", "/card", "/people", "/desk"] { tab.visit(screen) }
+    expect tab.is_visible("That's only for the steward.")
+    expect tab.received_text().contains("Tom") and not tab.received_text().contains("@example")
   })
 }

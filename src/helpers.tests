@@ -1,15 +1,16 @@
 // What the scenes share. A scene starts on Monday 2027-03-01.
-import calls { Seen }
+import calls { Edit, Seen }
 import test_tabs { BrowserTab, css }
 import time
 import server/scenarios { TestClient }
+import ./account
 import ./chart
 import ./decisions { Case }
 import ./items { Listing }
 import ./people { id_of }
 import ./roles { Role }
 import ./seasons
-import ./state { Title }
+import ./state { Title, UserName }
 import ./entries
 import ./draws
 
@@ -47,6 +48,10 @@ pub fn reject_claim(steward: TestClient, number: Int, claimant: Str) {
 
 pub fn give_role(steward: TestClient, name: Str, role: Role) {
   steward.send(Server.people.set_role(id_of(steward, name), role))
+}
+
+pub fn take_name(member: TestClient, name: UserName) {
+  _ = member.send(Server.account.rename(Edit.of(member.send(Server.account.me()).name, name)))
 }
 
 // Lists an item, and has these members enter for it.
