@@ -9,7 +9,7 @@ import ./decisions
 import ./draws
 import ./entries
 import ./handovers
-import ./helpers { case_on, list_item, listing, next_draw, run_draw, wanted_item }
+import ./helpers { case_on, list_item, listing, next_draw, run_draw, take_name, wanted_item }
 import ./items { Listing }
 import ./main { play }
 import ./people { id_of, invited }
@@ -46,6 +46,34 @@ test "only a steward can tell what a member's email address is" with scenarios {
     )
     try_other_writes([bo, anonymous()])
   })
+}
+
+test "only a steward can tell the address of a winner, or of an item's owner" with scenarios {
+  set_time_limit(5m)
+  two_worlds.run(play, worlds => {
+    (steward, bo) = (signed_in("steward"), joined("bo"))
+    _ = worlds.secretly_either(
+      owner: steward,
+      outsiders: [copy bo, anonymous()],
+      () => win_and_own_as_tom(steward, "tom1"),
+      () => win_and_own_as_tom(steward, "tom2"),
+    )
+    try_other_writes([bo, anonymous()])
+  })
+}
+
+fn win_and_own_as_tom(steward: TestClient, mailbox: Str) -> Reply {
+  var (tom, tom_id) = invited(mailbox)
+  take_name(tom, "Tom")
+
+  // The outsiders try the scene's own requests, and would otherwise sign in with his password.
+  tom = tom.with_login(
+    tom.post_call(Server.account.change_password("a-password", "his-own-secret"))
+  )
+  (_, cap) = (wanted_item(steward, "Flask", [copy tom]), list_item(steward, "Cap"))
+  run_draw(steward, 1)
+  tom.send(Server.claims.make(cap, "A dent"))
+  steward.post_call(Server.decisions.uphold(case_on(steward, cap), tom_id))
 }
 
 test "only a steward can tell what an item's hidden detail is" with scenarios {

@@ -2,8 +2,10 @@ import test_tabs { css }
 import server/scenarios { wait }
 import ./account { joined, signed_in }
 import ./claims
-import ./helpers { list_item, run_draw, take_name, texts, uphold_claim, wanted_item }
+import ./helpers { give_role, list_item, run_draw, take_name, texts, uphold_claim, wanted_item }
 import ./main { play }
+import ./people { id_of }
+import ./sample
 
 with scenarios
 
@@ -75,5 +77,39 @@ test "the steward tells two Toms apart by their addresses, which no member is se
     for screen in ["/", "/items/1", "/items/2", "/card", "/people", "/desk"] { tab.visit(screen) }
     expect tab.is_visible("That's only for the steward.")
     expect tab.received_text().contains("Tom") and not tab.received_text().contains("@example")
+  })
+}
+
+type Later = nothing | disabled | promoted | renamed
+
+test "each claim and parcel has its own person's address, whatever becomes of them" with test_tabs {
+  set_time_limit(5m)
+  play(() => {
+    sue = signed_in("steward")
+    sue.send(Server.sample.load())
+
+    // The desk is open before they join, and has to learn their addresses by itself.
+    (claims, parcels) = (sue.open_tab("/desk"), sue.open_tab("/desk?job=handover"))
+    (tom1, tom2, mug) = (joined("tom1"), joined("tom2"), list_item(sue, "Mug"))
+    for tom in [copy tom1, copy tom2] { take_name(tom, "Tom") }
+    for tom in [copy tom2, copy tom1] { tom.send(Server.claims.make(mug, "A dent")) }
+    for tom in [copy tom1, copy tom2, copy tom1] { _ = wanted_item(sue, "Sock", [copy tom]) }
+    run_draw(sue, 1)
+    match each(Later.all) {
+      :nothing => {}
+      :disabled => sue.send(Server.people.set_disabled(id_of(sue, "tom2"), true))
+      :promoted => give_role(sue, "tom2", :steward)
+      :renamed => take_name(tom2, "tom1@example.com")
+    }
+
+    // The sample's three claimants and nine winners have no addresses.
+    wait(30s)
+    expect claims.count(css(".statements > div")) == 5 and parcels.count(css(".ledger li")) == 12
+    expect texts(claims, ".address") == ["tom2@example.com", "tom1@example.com"]
+    expect texts(parcels, ".address, .address ~ small") == [
+      "tom1@example.com", "Won No. 14, Sock",
+      "tom1@example.com", "Won No. 16, Sock",
+      "tom2@example.com", "Won No. 15, Sock",
+    ]
   })
 }
