@@ -6,7 +6,6 @@ The brief leaves these open. Each says what the app does today.
 1. **May other members know that an item has been claimed?** No. To them it looks like any other item, and they can enter for it, so a false claim can't scare rivals off. They can only work out that there was a claim once a draw has held the item over, or it has been returned. They're never told whose it was.
 2. **How strongly does the draw favor those who have won nothing?** Completely. If any of an item's entrants has won nothing, one of those gets it. Otherwise all of its entrants are in the hat. A win earlier in the same draw counts.
 3. **Does "won nothing yet" mean ever?** It means this season. The steward says when a new season begins. Getting your own property back isn't a win.
-4. **May two members have the same name?** Yes, and anyone can take another's, or an invisible one. The claims, the hand-over list and even past results show only a person's current name, so the steward can't tell there which of two Toms an item belongs to. The alternative is to refuse a name that's taken, or to show her their addresses on the desk.
 
 ## Rules that must always hold
 Who may see and do what:
@@ -15,6 +14,7 @@ Who may see and do what:
 - Only a steward lists or changes an item, decides a claim, runs the draw, begins a season or manages people.
 - Only a steward sees an item's hidden detail.
 - Only a steward and the claimant see a claim.
+- Only a steward sees another person's email address.
 
 The draw and the claims:
 - An item with an open claim is never drawn, even if the claim arrived a moment earlier. Nor does it leave the cupboard in any other way until every claim on it is settled.
@@ -29,7 +29,8 @@ The draw and the claims:
 - Nobody decides their own claim.
 
 ## Other rules
-- Anyone may change the name that others see. A steward sees their email address too, under People.
+- Anyone may change the name that others see, and people may share one. Results show the current name.
+- A steward sees a person's email address under People, beside their name on each claim and in the hand-over list, and as she confirms a return. That includes someone who has been disabled. The sample's members have no address.
 - A steward can't enter or claim, since she knows the hidden details and runs the draw. A member who becomes one keeps the answers they'd given, and may withdraw them. Beyond the rules here, stewards are trusted.
 - A former steward may claim. The desk marks each claim by anyone who is or has been a steward, whenever it was made, with "Has been a steward, and may have seen the detail". Only stewards see the mark.
 - Someone who is invited is a member once they accept. Inviting them again before that sends a new link, and keeps any role that they've been given.

@@ -46,7 +46,7 @@ The one exception is that a steward can load the sample's invented members, with
 **Checked on every change, and not proved of all of them:** the list of stewards follows each change of role, no winner's account is a steward's, a returned item has exactly one upheld claim, and a draw's turns are fair and its records true, whatever code saved it.
 
 **Only tested:**
-- No route tells an outsider a hidden detail, a claim's words or its claimant, even after a rejection or a draw, or whom an item went back to. src/access.tests plays each scene twice with a different secret, and compares every route's replies.
+- No route tells an outsider a hidden detail, a claim's words or its claimant, even after a rejection or a draw, whom an item went back to, or anyone's email address. src/access.tests plays each scene twice with a different secret, and compares every route's replies.
 - The routes, the chart and the results agree with a plain model of the club, in src/model.tests. So do changes to an account, in src/people.tests.
 - Equal chances, the order of a draw's turns, a claim racing the draw, crashes, lost replies, outdated screens, what visitors and newcomers can see, dates, mail, and all that the page shows.
 

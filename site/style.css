@@ -59,6 +59,7 @@ h1 + p { margin-top: .4rem; font: italic 1.125rem/1.35 var(--font-heading) }
 .kicker { margin: 0 0 .35rem; color: var(--primary-text) }
 .stamp { padding: 0 .3rem; border: 1.5px solid; font-size: .6875rem; color: var(--primary-text); white-space: nowrap }
 .aside-note { font: italic .95rem var(--font-heading); color: var(--muted-foreground) }
+.address { font: 400 .875rem var(--font-sans); letter-spacing: 0; text-transform: none }
 aside h2, .briefs h2 { margin: 0; padding-top: .5rem; border-top: 3px solid }
 
 /* Tables are ruled as a results chart is: heavily at the ends, and lightly between the lines. */

@@ -5,7 +5,14 @@ import ./access { Viewer }
 import ./account
 import ./state { State }
 
-pub data Parcel { key number: Int, title: Text, keeper: Text, is_prize: Bool, is_collected: Bool }
+pub data Parcel {
+  key number: Int,
+  title: Text,
+  keeper_id: Text,
+  keeper: Text,
+  is_prize: Bool,
+  is_collected: Bool,
+}
 
 // A collected parcel stays on the steward's list for this long, in case she ticked the wrong one.
 const time_to_undo = 24h
@@ -47,10 +54,12 @@ pub fn parcel_waiting(db: State, viewer: Viewer, number: Int) -> Parcel? {
 }
 
 fn parcel_for(db: State, viewer: Viewer, number: Int) -> Parcel? {
+  keeper_id = try access.keeper(db, viewer, number)
   Parcel {
     number,
     title: access.listed_item(db, viewer, number).title,
-    keeper: account.name_of(db, try access.keeper(db, viewer, number)),
+    keeper: account.name_of(db, keeper_id),
+    keeper_id,
     is_prize: db.outcomes.get(number)?.fate is some(:won(_)),
     is_collected: db.collected.has(number),
   }

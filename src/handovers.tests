@@ -22,7 +22,7 @@ test "each member is told what's theirs to collect, until the steward ticks it o
     expect texts(card, ".tally, .notice") == ["1", "You've won: Cap. Ask the steward for No. 1."]
 
     desk = steward.open_tab("/desk?job=handover")
-    expect texts(desk, ".ledger b, .ledger small")
+    expect texts(desk, ".ledger bdi, .ledger small")
       == ["ann", "Owns No. 2, Flask", "bo", "Won No. 1, Cap"]
     desk.click("Collected: Cap")
     expect texts(desk, ".tally") == ["1"]
@@ -67,7 +67,7 @@ test "the steward tells two Toms apart by their addresses, which no member is se
     expect desk.has_text(css("dialog"), "tom2@example.com")
     desk.click("Yes, it's theirs")
     desk.visit("/desk?job=handover")
-    expect texts(desk, ".ledger :is(b, .address, small)") == [
+    expect texts(desk, ".ledger :is(bdi, .address, small)") == [
       "Tom", "tom1@example.com", "Won No. 1, Flask",
       "Tom", "tom2@example.com", "Owns No. 2, Cap",
     ]
@@ -106,7 +106,7 @@ test "each claim and parcel has its own person's address, whatever becomes of th
     wait(30s)
     expect claims.count(css(".statements > div")) == 5 and parcels.count(css(".ledger li")) == 12
     expect texts(claims, ".address") == ["tom2@example.com", "tom1@example.com"]
-    expect texts(parcels, ".address, .address ~ small") == [
+    expect texts(parcels, ".address, b:has(.address) + small") == [
       "tom1@example.com", "Won No. 14, Sock",
       "tom1@example.com", "Won No. 16, Sock",
       "tom2@example.com", "Won No. 15, Sock",

@@ -5,28 +5,29 @@ import widgets/dialog
 import widgets/relative_time { RelativeTime }
 import widgets/toasts
 import ../../src/decisions { Case, Statement }
+import ./addresses { Addresses, NameAndAddress }
 import ./kinds
 
 pub fn open_claims(case: Case) -> Int { case.statements.count(made => made.status is :open) }
 
-pub view ClaimsPanel(cases: [Case]) {
+pub view ClaimsPanel(cases: [Case], addresses: Addresses) {
   live settled = cases.filter(case => open_claims(case) == 0)
 
   <div class="cases">
     if @settled.size == cases.size { <p class="empty">"No claims are waiting for you."</p> }
-    for case in cases if open_claims(case) > 0 { <CaseFile case={case}/> }
+    for case in cases if open_claims(case) > 0 { <CaseFile case={case} addresses={addresses}/> }
     if not @settled.is_empty() {
       <details>
         <summary>"Claimed, and back in the draw ({@settled.size})"</summary>
         <div class="cases">
-          for case in @settled { <CaseFile case={case}/> }
+          for case in @settled { <CaseFile case={case} addresses={addresses}/> }
         </div>
       </details>
     }
   </div>
 }
 
-view CaseFile(case: Case) {
+view CaseFile(case: Case, addresses: Addresses) {
   <article>
     <h2>
       <Icon name={kinds.picture(case.kind)}/>
@@ -39,29 +40,32 @@ view CaseFile(case: Case) {
     </div>
     <div class="statements">
       for statement in case.statements {
+        address = addresses.get(statement.claimant_id)
         <div>
           <p class="kicker">
-            "{statement.claimant} says"
+            <NameAndAddress name={statement.claimant} address={address}/>
+            " says"
             <RelativeTime at={statement.made_at} is_past={true} class="when"/>
           </p>
           <blockquote>{statement.description}</blockquote>
           if statement.has_been_steward {
             <p class="caution">"Has been a steward, and may have seen the detail"</p>
           }
-          <Verdict case={case} statement={statement}/>
+          <Verdict case={case} statement={statement} address={address}/>
         </div>
       }
     </div>
   </article>
 }
 
-view Verdict(case: Case, statement: Statement) {
+view Verdict(case: Case, statement: Statement, address: Text?) {
   live decision = calls.deciding_on(case)
   live whose: Text = "{statement.claimant}'s claim on {case.title}"
 
   fn uphold() {
     question: Text = "Return “{case.title}” to {statement.claimant}?"
-    detail = "It leaves the draw for good, and any other claim on it is rejected."
+    var detail = "It leaves the draw for good, and any other claim on it is rejected."
+    if address is some(email) { detail = "Their address is {email}. {detail}" }
     if await dialog.confirm(question, detail: detail, accept: "Yes, it's theirs") {
       await Server.decisions.uphold(@decision.seen, statement.claimant_id)
       toasts.show("It's ready to hand over.", kind: :success)

@@ -4,8 +4,10 @@ import widgets/tabs
 import ../../src/chart
 import ../../src/decisions
 import ../../src/handovers
+import ../../src/people
 import ../../src/seasons
 import ../../src/sample
+import ./addresses { Addresses }
 import ./claims_panel { ClaimsPanel }
 import ./draw_panel { DrawPanel }
 import ./handover_panel { HandoverPanel }
@@ -27,6 +29,8 @@ view DeskScreen(edit job: Job = :claims) at "/desk" in Paper {
   live dateline = await Server.seasons.dateline()
   live parcels = await Server.handovers.list()
   live can_load_sample = await Server.sample.can_load()
+  live everyone = await Server.people.list()
+  live addresses: Addresses = Map.of(@everyone, person => (person.id, person.email))
 
   <title>"The steward's desk"</title>
   <h1>"The steward's desk"</h1>
@@ -42,10 +46,10 @@ view DeskScreen(edit job: Job = :claims) at "/desk" in Paper {
   </tabs.Tabs>
   <tabs.Panel id="jobs">
     match @job {
-      :claims => <ClaimsPanel cases={@cases}/>
+      :claims => <ClaimsPanel cases={@cases} addresses={@addresses}/>
       :listing => <NewListingForm today={@dateline.today}/>
       :draw => <DrawPanel dateline={@dateline} lines={@lines}/>
-      :handover => <HandoverPanel parcels={@parcels}/>
+      :handover => <HandoverPanel parcels={@parcels} addresses={@addresses}/>
       :calendar => <SeasonPanel dateline={@dateline}/>
     }
   </tabs.Panel>
