@@ -3,7 +3,7 @@ import test_tabs { BrowserTab, css }
 import server/scenarios
 import ./account { joined, signed_in }
 import ./claims
-import ./helpers { list_item, take_name, uphold_claim }
+import ./helpers { list_item, run_draw, take_name, uphold_claim, wanted_item }
 import ./main { play }
 
 with scenarios, test_tabs
@@ -30,5 +30,46 @@ test "a claimant's long name takes no room from the hidden detail, and the desk 
     uphold_claim(sue, flask, "ann")
     desk.visit("/desk?job=handover")
     expect desk.is_visible("W".repeat(100)) and not scrolls_sideways(desk)
+  })
+}
+
+const stewards_screens = [
+  "/", "/items/1", "/items/2", "/results", "/people", "/account", "/desk", "/desk?job=listing",
+  "/desk?job=draw", "/desk?job=handover", "/desk?job=calendar",
+]
+
+const members_screens = ["/", "/items/1", "/items/2", "/results", "/card", "/account"]
+
+test "every screen fits, however long the names and addresses are" {
+  set_time_limit(5m)
+  play(() => {
+    mailbox = "w".repeat(64)
+    (sue, ann) = (signed_in("steward"), joined(mailbox))
+    for person in [copy sue, copy ann] { take_name(person, "W".repeat(100)) }
+    for title in ["Cap", "Flask"] { _ = wanted_item(sue, title, [copy ann]) }
+    ann.send(Server.claims.make(2, "A dent"))
+    run_draw(sue, 1)
+
+    (desk, card, width) = (sue.open_tab("/"), ann.open_tab("/"), each(widths))
+    var too_wide = List<Text>()
+    for (tab, screens) in [(desk, stewards_screens[..]), (card, members_screens[..])] {
+      tab.resize(width, 800)
+      for screen in screens {
+        tab.visit(screen)
+        if scrolls_sideways(tab) { too_wide.push(screen) }
+      }
+    }
+
+    // A dialog is fixed in place, so the page's width leaves it out.
+    for (screen, button) in [
+      ("/desk", "Return it: {"W".repeat(100)}'s claim on Flask"),
+      ("/people", "Make {mailbox}@example.com steward"),
+    ] {
+      desk.visit(screen)
+      desk.click(button)
+      if desk.overflows_horizontally(css("dialog")) { too_wide.push("{screen}'s question") }
+    }
+
+    expect too_wide == []
   })
 }
