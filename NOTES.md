@@ -29,7 +29,7 @@ The draw and the claims:
 - Nobody decides their own claim.
 
 ## Other rules
-- Anyone may change the name that others see, and people may share one. Results show the current name.
+- Anyone may change the name that others see, and people may share one. Results show the current name. Long names and addresses wrap, on a phone too.
 - A steward sees a person's email address under People, beside their name on each claim and in the hand-over list, and as she confirms a return. That includes someone who has been disabled. The sample's members have no address.
 - A steward can't enter or claim, since she knows the hidden details and runs the draw. A member who becomes one keeps the answers they'd given, and may withdraw them. Beyond the rules here, stewards are trusted.
 - A former steward may claim. The desk marks each claim by anyone who is or has been a steward, whenever it was made, with "Has been a steward, and may have seen the detail". Only stewards see the mark.

@@ -45,9 +45,15 @@ aside section > p { margin-block: .6rem 0; font: 1rem/1.4 var(--font-heading) }
 
 /* Type. */
 
+/* A name or an address may be one long word. In a table only those break, or every column could collapse. */
+body { overflow-wrap: anywhere }
+table { overflow-wrap: normal }
+.person { display: block; min-width: 6rem; white-space: normal; overflow-wrap: anywhere }
+
 h1, h2 { margin-block: 0 }
 h1 { font-size: clamp(1.6rem, 3.4vw, 2.4rem); font-weight: 700; line-height: 1.1; letter-spacing: -.015em; overflow-wrap: anywhere }
 h2 { font: 700 1.5rem/1.2 var(--font-heading); overflow-wrap: anywhere }
+dialog h2 + p { margin-top: .5rem }
 h1 + p { margin-top: .4rem; font: italic 1.125rem/1.35 var(--font-heading) }
 
 .kicker, .stamp, .facts dt, .folio nav a, aside h2, .briefs h2, .chart th, .chart th button {

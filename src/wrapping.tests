@@ -10,7 +10,10 @@ with scenarios, test_tabs
 
 const widths = [1280, 390]
 
-fn scrolls_sideways(tab: BrowserTab) -> Bool { tab.overflows_horizontally(css("html")) }
+// A table that's too wide scrolls by itself, and leaves the page's width alone.
+fn scrolls_sideways(tab: BrowserTab) -> Bool {
+  tab.overflows_horizontally(css("html, :has(> table)"))
+}
 
 test "a claimant's long name takes no room from the hidden detail, and the desk still fits" {
   set_time_limit(5m)

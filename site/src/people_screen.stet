@@ -27,7 +27,7 @@ view PeopleScreen() at "/people" in Paper {
           match field {
             "role" => "{describe_role(person)}"
             "actions" => if person.may_change { <Changes person={person}/> }
-            else => "{@table.cell_text(person, field)}"
+            else => <span class="person">"{@table.cell_text(person, field)}"</span>
           }
         }
       </data_table.Table>

@@ -67,7 +67,7 @@ view ResultsChart(lines: List<Line>) {
         "days" => <DaysBar days={line.days_unclaimed} scale={@scale}/>
         "entrants" => <Dots dots={line.dots}/>
         else => <b
-          class="winners-name"
+          class="person winners-name"
           class.is-me={line.dots.any(dot => dot.is_winner and dot.is_me)}
         >
           {marks.winner_of(line)}
