@@ -140,6 +140,28 @@ test "a steward's entry counts again once she's a member, and a later promotion 
   })
 }
 
+test "when a promotion races the draw, she either wins as a member or isn't in it" {
+  delays: [Duration] = [each(0ms, 1ms, 50ms), 0ms]
+  play(() => {
+    simulate(only: [], () => {
+      sue = signed_in("steward")
+      flask = wanted_item(sue, "Flask", [joined("ann")])
+      racers = [Server.people.set_role(id_of(sue, "ann"), :steward), Server.draws.run(Seen.of(1))]
+      replies = tasks.map_index(2, i => {
+        wait(delays[i])
+        sue.post_call(racers[i])
+      })
+
+      expect replies[0].status() == 200
+      if replies[1].status() == 200 {
+        expect winner_of(sue, flask) == "ann"
+      } else {
+        expect replies[1].contains("nothing to draw") and entrant_names(sue, flask).is_empty()
+      }
+    })
+  })
+}
+
 test "each draw has luck of its own" {
   play(() => {
     (steward, members) = (signed_in("steward"), [joined("ann"), joined("bo")])
