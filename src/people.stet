@@ -37,7 +37,7 @@ pub fn record_earlier_stewards() {
 
   if unlisted.is_empty() { return }
   database.change(rules.no_caller(), (db, _) => {
-    for member in unlisted { record_role(edit db, member.id, :steward) }
+    for member in unlisted { db.stewards.put(member.id, ()) }
   })
 }
 
