@@ -1,6 +1,6 @@
 // The real server beside a plain model of the club, which is written from NOTES.md and shares no
 // code with it. This covers what joins the proved parts: the routes, the accounts and the chart.
-import calls { Seen }
+import calls { Edit, Seen }
 import server/scenarios { TestClient, kill, start }
 import ./account { signed_in }
 import ./chart
@@ -8,7 +8,7 @@ import ./claims
 import ./decisions
 import ./draws
 import ./entries
-import ./helpers { give_role, list_item, listing, next_draw }
+import ./helpers { give_role, list_item, next_draw }
 import ./items
 import ./main { play }
 import ./people { invited }
@@ -19,7 +19,17 @@ import ./handovers
 
 type Member = ann | bo | cy
 type Thing = flask | cap | mug
-type Verb = enter | withdraw_entry | make_claim | withdraw_claim | reject | reopen | uphold | remove
+
+type Verb =
+  | enter
+  | withdraw_entry
+  | make_claim
+  | withdraw_claim
+  | reject
+  | reopen
+  | uphold
+  | remove
+  | edit_detail
 
 type Step =
   | act(Verb, Member, Thing)
@@ -40,6 +50,7 @@ data Shelf {
   claims: Map<Member, ClaimStatus> = Map(),
   fate: chart.Status? = none,
   winner: Member? = none,
+  detail: Text = "A dent",
 }
 
 fn Shelf.is_held(self) -> Bool { @claims.any((_, status) => status is :open) }
@@ -53,6 +64,7 @@ fn Shelf.allows(self, verb: Verb, member: Member, is_steward: Bool) -> Bool {
     :withdraw_claim | :reject | :uphold => status == :open
     :reopen => status == :rejected or status == :withdrawn
     :remove => not @is_held()
+    :edit_detail => is_steward and status is none
   }
 }
 
@@ -64,6 +76,7 @@ fn Shelf.apply(edit self, verb: Verb, member: Member) {
     :withdraw_claim => @claims[member] = :withdrawn
     :reject => @claims[member] = :rejected
     :remove => @fate = :removed
+    :edit_detail => @detail += "!"
     :uphold => {
       for rival in Member.all {
         if @claims.get(rival) == :open { @claims[rival] = :rejected }
@@ -79,6 +92,7 @@ data Club {
   shelves: List<Shelf> = [Shelf {}, Shelf {}, Shelf {}],
   away: List<Member> = [],
   stewards: List<Member> = [],
+  ever_stewards: List<Member> = [],
   winners: List<Member> = [],  // this season's
 }
 
@@ -107,6 +121,8 @@ fn Cast.act(self, verb: Verb, member: Member, thing: Thing) -> Int {
   blank = decisions.Case { number, title: "", kind: :other, hidden_detail: "", statements: [] }
   cases = @steward.send(Server.decisions.cases())
   case = Seen.of(cases.first_where(it => it.number == number) else blank)
+  listed = @steward.send(Server.items.as_listed(number))
+  edited = items.Listing { ..listed, detail: listed.detail + "!" }
   reply = match verb {
     :enter => client.post_call(Server.entries.enter(number))
     :withdraw_entry => client.post_call(Server.entries.withdraw(number))
@@ -115,7 +131,8 @@ fn Cast.act(self, verb: Verb, member: Member, thing: Thing) -> Int {
     :reject => @steward.post_call(Server.decisions.reject(case, id))
     :reopen => @steward.post_call(Server.decisions.reopen(case, id))
     :uphold => @steward.post_call(Server.decisions.uphold(case, id))
-    :remove => @steward.post_call(Server.items.remove(number, Seen.of(listing("Thing"))))
+    :remove => @steward.post_call(Server.items.remove(number, Seen.of(listed)))
+    :edit_detail => client.post_call(Server.items.update(number, Edit.of(listed, edited)))
   }
 
   reply.status()
@@ -169,6 +186,18 @@ fn compare_screens(client: TestClient, member: Member, club: Club) {
   expect client.send(Server.claims.mine()).all(own => own.description == "It says {member.name}")
 }
 
+fn compare_desk(steward: TestClient, club: Club) {
+  for case in steward.send(Server.decisions.cases()) {
+    shelf = club.shelves[case.number - 1]
+    expect case.hidden_detail == shelf.detail and case.statements.size == shelf.claims.size
+    for made in case.statements {
+      member = Member.from_name(made.claimant) else panic("nobody else claims")
+      expect made.status == shelf.claims.get(member)
+      expect made.has_been_steward == club.ever_stewards.has(member)
+    }
+  }
+}
+
 fn compare(steps: [Step]) {
   var cast = Cast { steward: signed_in("steward"), members: Member.all.map(it => invited(it.name)) }
   var club = Club {}
@@ -179,7 +208,7 @@ fn compare(steps: [Step]) {
         edit shelf = club.shelves[Int(thing)]
         status = cast.act(verb, member, thing)
         if club.away.has(member)
-            and verb is :enter | :withdraw_entry | :make_claim | :withdraw_claim {
+            and verb is :enter | :withdraw_entry | :make_claim | :withdraw_claim | :edit_detail {
           expect status == 401
         } else {
           is_allowed = shelf.allows(verb, member, club.stewards.has(member))
@@ -202,7 +231,10 @@ fn compare(steps: [Step]) {
         is_promoted = not club.stewards.has(member)
         give_role(cast.steward, member.name, if is_promoted { :steward } else { :member })
         club.stewards.retain(other => other != member)
-        if is_promoted { club.stewards.push(member) }
+        if is_promoted {
+          club.stewards.push(member)
+          club.ever_stewards.push(member)
+        }
       }
       :draw => compare_draw(cast, edit club)
       :new_season => {
@@ -216,6 +248,7 @@ fn compare(steps: [Step]) {
       }
     }
 
+    compare_desk(cast.steward, club)
     for member in Member.all {
       if not club.away.has(member) { compare_screens(cast.members[Int(member)].0, member, club) }
     }
@@ -245,6 +278,10 @@ test "they agree through a season in which every kind of step is accepted" with 
     :act(:withdraw_claim, :ann, :cap),
     :act(:reopen, :ann, :cap),
     :act(:withdraw_claim, :ann, :cap),
+    :promote_or_demote(:bo),
+    :act(:edit_detail, :bo, :cap),
+    :act(:edit_detail, :bo, :mug),
+    :promote_or_demote(:bo),
     :act(:enter, :cy, :cap),
     :act(:withdraw_entry, :bo, :cap),
     each(
