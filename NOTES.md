@@ -1,11 +1,7 @@
 # Notes
 
 ## Open questions
-The brief leaves these open. Each says what the app does today.
-
-1. **May other members know that an item has been claimed?** No. To them it looks like any other item, and they can enter for it, so a false claim can't scare rivals off. They can only work out that there was a claim once a draw has held the item over, or it has been returned. They're never told whose it was.
-2. **How strongly does the draw favor those who have won nothing?** Completely. If any of an item's entrants has won nothing, one of those gets it. Otherwise all of its entrants are in the hat. A win earlier in the same draw counts.
-3. **Does "won nothing yet" mean ever?** It means this season. The steward says when a new season begins. Getting your own property back isn't a win.
+None.
 
 ## Rules that must always hold
 Who may see and do what:
@@ -26,9 +22,12 @@ The draw and the claims:
 - Nobody wins in a draw that's run while they're a steward.
 - Nobody who has won this season beats an entrant who hasn't.
 - The results say what really happened: the season, the entrants, who had won before, and what was drawn or held over.
-- Nobody decides their own claim.
+- Nobody decides or reopens their own claim.
 
 ## Other rules
+- Other members aren't shown a hold. To them the item looks like any other, and they can enter for it, so a false claim can't scare rivals off. They can only work out that there was a claim once a draw has held the item over, or it has been returned. They're never told whose it was.
+- The favor is strict. If any of an item's entrants has won nothing, one of those gets it. Otherwise all of its entrants are in the hat. A win earlier in the same draw counts.
+- Wins count by season, and the steward says when a new one begins. Getting your own property back isn't a win.
 - Anyone may change the name that others see, and people may share one. Results show the current name. Long names and addresses wrap, on a phone too.
 - A steward sees a person's email address under People, beside their name on each claim and in the hand-over list, and as she confirms a return. That includes someone who has been disabled. The sample's members have no address.
 - A steward can't enter or claim, since she knows the hidden details and runs the draw. A member who becomes one keeps the answers they'd given, and may withdraw them. Beyond the rules here, stewards are trusted.

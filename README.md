@@ -1,11 +1,12 @@
 # The Unclaimed Property Draw
 
-A members' lottery for a rowing club's unclaimed belongings, set like a newspaper's results chart. The steward lists what's in the cupboard, and keeps back one detail of each item. Members answer "I'd like it" or "That's mine". A claim holds its item out of the draw until she has compared the descriptions. The draw gives the rest to random entrants, favoring those who have won nothing this season. NOTES.md has the rules, and the questions that SPEC.md left open.
+A members' lottery for a rowing club's unclaimed belongings, set like a newspaper's results chart. The steward lists what's in the cupboard, and keeps back one detail of each item. Members answer "I'd like it" or "That's mine". A claim holds its item out of the draw until she has compared the descriptions. The draw gives the rest to random entrants, favoring those who have won nothing this season. NOTES.md has the rules.
 
 ## What it can't prevent
 
-- One false claim can still hold an item over, if it's open when the draw is run. Each member only gets one claim on an item, so they can't do it again by claiming afresh.
+- One false claim can still hold an item over, if it's open when the draw is run. Its claimant can't make another on that item.
 - A former steward can claim with a detail that she read, so the desk marks her claims. The first release kept no record of stewards, so anyone who stepped down before the upgrade from it isn't marked.
+- Stewards are otherwise trusted. One who is made a member again has her entries back, even for an item whose claims she decided.
 
 ## Starting it
 
@@ -13,7 +14,7 @@ A members' lottery for a rowing club's unclaimed belongings, set like a newspape
 
 Open http://127.0.0.1:8080 and sign in with those, as the steward. Her Desk offers a sample cupboard, whose results stay for good, so keep it off the real site. To be a member, create an account in another browser, with the code that the server prints, and have the steward let it in under People. A steward can make others, and any steward can demote or disable another.
 
-`stet test` runs the tests, which need Node 22.15 or later, and `stet prove` the proofs.
+`stet test` runs the tests, which need Node 22.15 or later and Chromium, and `stet prove` the proofs.
 
 ## What's proved, and what's tested
 
@@ -47,8 +48,10 @@ The one exception is that a steward can load the sample's invented members, with
 
 **Only tested:**
 - No route tells an outsider a hidden detail, a claim's words or its claimant, even after a rejection or a draw, whom an item went back to, or anyone's email address. src/access.tests plays each scene twice with a different secret, and compares every route's replies.
-- The routes, the chart and the results agree with a plain model of the club, in src/model.tests. So do changes to an account, in src/people.tests.
-- Equal chances, the order of a draw's turns, a claim racing the draw, crashes, lost replies, outdated screens, what visitors and newcomers can see, dates, mail, and all that the page shows.
+- The routes, the chart, the desk's claims and the results agree with a plain model of the club, in src/model.tests. So do changes to an account, in src/people.tests.
+- The desk marks the right claims, and shows the right address beside each name.
+- Data that the first release saved still opens, and comes under today's rules, in src/upgrade.tests.
+- Equal chances, the order of a draw's turns, a claim or a promotion racing the draw, crashes, lost replies, outdated screens, what visitors and newcomers can see, dates, mail, and all that the page shows.
 
 Nothing checks what the timing of a reply gives away, or what else its length does to someone who is watching the network.
 
@@ -67,7 +70,7 @@ Stet's pages are experimental, and `stet doc KNOWN.pages` lists their known bugs
 For a hosting service, run `stet release --verify --target x86_64-linux-gnu` and then `stet deploy docker`, which adds a Dockerfile and out/backup. Ship everything in out/, and give it these settings. `stet doc DEPLOY BACKUPS` has the rest.
 - HOST=0.0.0.0 serves other machines, and PORT is 8080 by default. HOSTS lists the names that people call it by, separated by commas, such as notes.example.com or a router's nas.lan or nas.fritz.box. The server refuses any other, apart from an address or a local name such as localhost.
 - STET_BEHIND_PROXY=https says that a proxy in front of it handles TLS. With no proxy, as on a local network, set it to `none`. Passwords and cookies then travel unencrypted. Don't let a proxy compress the server's replies, or their lengths could confirm a guess at a hidden detail.
-- DATA is the folder that it saves in, which has to be on a disk that lasts. After the first start, set DATA_THERE=1, so that it won't start empty if that disk is missing. Back it up with `out/backup --from FOLDER --to NEW_FOLDER`, and never with cp.
+- DATA is the folder that it saves in, which has to be on a disk that lasts. After the first start, set DATA_THERE=1, so that it won't start empty if that disk is missing. Back it up with `out/backup --from FOLDER --to NEW_FOLDER`, and never with cp. Do that before an upgrade too: the first release won't start on a folder that this one has opened.
 - ADMIN_EMAIL and ADMIN_PASSWORD add the first steward. Use an address that's hers, since its mail can reset the password. If no steward can sign in, a new address adds another.
 - TZ is the club's time zone, such as Europe/London, which says when each day begins.
 - SMTP is the mail relay's HOST:PORT, and SMTP_LOGIN is user:password@HOST if it needs a login. MAIL_FROM is the sender's address, and SITE_URL is where a mail's links lead.
