@@ -27,8 +27,8 @@ export mutation withdraw(user: User, edit db: State, edit tx: Tx, number: Int) {
   db.entries.remove((number, tx.user_id))
 }
 
-// Returns the ids of an item's entrants, earliest first. A steward isn't one, and nor is someone who
-// has left the club, though their entry counts again once they're a member.
+// Returns the ids of an item's entrants, earliest first. A steward isn't one, and nor is someone
+// who has left the club, though their entry counts again once they're a member.
 pub fn entrants(db: State, number: Int) -> List<Text> {
   claim every id: Text { result.has(id) == terms.is_entrant(db, number, id) }
 

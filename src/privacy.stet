@@ -22,7 +22,12 @@ import ./terms
 // stewards, by which the desk marks a claim.
 pub spec fn differ_only_in_secrets(user: User, db: State, other: State) -> Bool {
   not terms.is_steward(user)
-    and identical(other, State { ..db, details: other.details, claims: other.claims, former_stewards: other.former_stewards })
+    and identical(other, State {
+      ..db,
+      details: other.details,
+      claims: other.claims,
+      former_stewards: other.former_stewards,
+    })
     and every number: Int {
       identical(db.claims.row((number, user.id)), other.claims.row((number, user.id)))
     }

@@ -286,7 +286,10 @@ pub State is saved_state.Stored {
       rules.winners_are_fair(before, after),
     )
 
-    tx.guard_rule("nobody wins while they're a steward", rules.stewards_never_win(before, after, tx))
+    tx.guard_rule(
+      "nobody wins while they're a steward",
+      rules.stewards_never_win(before, after, tx),
+    )
 
     tx.guard_rule(
       "the list of stewards follows the accounts' roles",

@@ -16,7 +16,11 @@ pub view AnswerButtons(line: Line, on.claiming) {
         data-tip="Withdraw your entry"
         on.click={await Server.entries.withdraw(line.number)}
       >
-        if line.dots.any(dot => dot.is_me) { <Icon name={icons.check}/>"Entered" } else { "Not counted" }
+        if line.dots.any(dot => dot.is_me) {
+          <Icon name={icons.check}/>"Entered"
+        } else {
+          "Not counted"
+        }
       </button>
     } else if line.may_enter {
       <button

@@ -53,7 +53,13 @@ view ClaimRow(own: OwnClaim) {
   fn withdraw() {
     question: Text = "Withdraw your claim on “{own.title}”?"
     detail = "You can't claim this item again, and it may be won in the next draw."
-    if await dialog.confirm(question, detail: detail, accept: "Withdraw it", decline: "Keep my claim", is_destructive: true) {
+    if await dialog.confirm(
+      question,
+      detail: detail,
+      accept: "Withdraw it",
+      decline: "Keep my claim",
+      is_destructive: true,
+    ) {
       await Server.claims.withdraw(own.number)
     }
   }

@@ -88,7 +88,9 @@ view Verdict(case: Case, statement: Statement, address: Text?) {
         </button>
       }
       :rejected | :withdrawn => {
-        <span class="aside-note">if statement.status is :rejected { "Rejected" } else { "Withdrawn" }</span>
+        <span class="aside-note">
+          if statement.status is :rejected { "Rejected" } else { "Withdrawn" }
+        </span>
         <button
           class="small ghost"
           aria-label="Reopen {@whose}"

@@ -5,7 +5,9 @@ import ./addresses { Addresses, NameAndAddress }
 pub view HandoverPanel(parcels: [Parcel], addresses: Addresses) {
   if parcels.is_empty() { <p class="empty">"Nothing is waiting to be collected."</p> }
   <ul class="list ledger">
-    for parcel in parcels.sorted_by(it => (it.keeper[..], it.keeper_id[..])) { <ParcelRow parcel={parcel} address={addresses.get(parcel.keeper_id)}/> }
+    for parcel in parcels.sorted_by(it => (it.keeper[..], it.keeper_id[..])) {
+      <ParcelRow parcel={parcel} address={addresses.get(parcel.keeper_id)}/>
+    }
   </ul>
 }
 
