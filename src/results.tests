@@ -113,7 +113,14 @@ test "an item that was held over isn't shown with the winner of a later draw" {
 }
 
 // What can become of the item that a draw held over, and of the club around it.
-type Later = drawn | returned | removed | entry_withdrawn | entrant_leaves | new_season
+type Later =
+  | drawn
+  | returned
+  | removed
+  | entry_withdrawn
+  | entrant_leaves
+  | entrant_promoted
+  | new_season
 
 // Leaves out the recent returns and the list of draws, which are about the club today.
 fn record_of_first_draw(reader: TestClient) -> List<Text> {
@@ -141,6 +148,7 @@ test "a draw's results read the same whatever happens afterward" {
       :removed => steward.send(Server.items.remove(flask, Seen.of(listing("Flask"))))
       :entry_withdrawn => ann.send(Server.entries.withdraw(flask))
       :entrant_leaves => steward.send(Server.people.set_disabled(id_of(steward, "ann"), true))
+      :entrant_promoted => helpers.give_role(steward, "ann", :steward)
       :new_season => steward.send(Server.seasons.begin(Seen.of(1), "Summer"))
     }
 
