@@ -7,18 +7,21 @@ None.
 Who may see and do what:
 - A visitor can only sign in, reset a password or ask to join. Someone who has asked sees nothing of the club until a steward lets them in.
 - A member sees the items, who has entered for each, and the results. They enter, claim and withdraw only for themselves.
-- Only a steward lists or changes an item, decides a claim, runs the draw, begins a season or manages people.
+- Only a steward lists or changes an item, gives notice, decides a claim, runs the draw, begins a season or manages people.
 - Only a steward sees an item's hidden detail.
 - Only a steward and the claimant see a claim.
 - Only a steward sees another person's email address.
+- No notice gives away a hidden detail, a claim or anyone else's address.
 
 The draw and the claims:
 - An item with an open claim is never drawn, even if the claim arrived a moment earlier. Nor does it leave the cupboard in any other way until every claim on it is settled.
 - Making, rejecting or withdrawing a claim leaves every entry as it was.
 - Once a claim is made, its words never change, and its claimant never changes that item's hidden detail.
 - An upheld claim's item is returned, to that claimant alone.
-- Nobody can redraw a result. What became of an item is never changed or removed, and nor is its description.
-- A draw gives every free item that has an entrant to one of its entrants.
+- Nobody can redraw a result. What became of an item is never changed or removed, and nor is its description or its day of notice.
+- No item is drawn before the 14th day after a notice that gave its present title and kind.
+- A notice is never backdated, except in the sample.
+- A draw gives every free item whose wait is over, and that has an entrant, to one of its entrants.
 - Nobody wins in a draw that's run while they're a steward.
 - Nobody who has won this season beats an entrant who hasn't.
 - The results say what really happened: the season, the entrants, who had won before, and what was drawn or held over.
@@ -42,12 +45,20 @@ The draw and the claims:
 - A member may withdraw an open claim, after a warning that they can't claim again. They may still enter afterward.
 - Returning an item to one claimant rejects the others. A steward can reopen a rejected or withdrawn claim while the item is still in the cupboard.
 - A steward doesn't decide or reopen any claim on an item while her own claim on it is open.
-- The steward can correct a listing, or take an item off the chart for good, while it's in the cupboard. If she has a claim on it, in any state, an edit that changes the hidden detail is refused whole, and another steward has to make it. She may still correct the rest.
+- The steward can correct a listing, or take an item off the chart for good, while it's in the cupboard. She's warned before she takes off one whose wait isn't over. If she has a claim on it, in any state, an edit that changes the hidden detail is refused whole, and another steward has to make it. She may still correct the rest.
+- A steward gives notice of every item in the cupboard that has none, all at once, after she's shown how many people will be mailed. It's refused if there are no such items, if the site's mail isn't set up, or if the list has changed since she saw it. A corrected title, kind, place or day found changes the list. A claim, an entry or a new member doesn't.
+- A notice is mailed to each member and steward alone, leaving out anyone who is disabled, is waiting to be let in or hasn't accepted their invitation. Someone who joins later doesn't get it, and nor does someone who is disabled before their mail has gone.
+- The mail gives each item's number, title, place and day found as they were at the notice, the first day that they can be drawn, and a link to the chart. A claimed item is listed like any other. A mail that can't be sent is tried until it goes.
+- An item can be drawn from the start of the 14th day after its notice. Until then a draw leaves it and its entries alone, and doesn't report it as held over, even if it's claimed. Entering, claiming and returning never wait.
+- If every free item with an entrant is waiting, a draw is refused with the day that the first of them will be ready. If none of them has a notice, it says that they need one.
+- Changing an item's title or kind in any way ends its notice, even if it's changed back or its wait was over. The steward is warned first, and may back out. Its entries and claims stay. Other corrections keep the notice.
+- Until an item's wait is over, the chart and its page say "No notice yet", or "Can be drawn from" and the day. The desk's draw lists it as waiting, even if it's on hold or has no entrants.
+- The results give each won item's day of notice. An item that was listed before there were notices has none until it's given one, and a win from then shows none.
 - Items are drawn most wanted first, and then by number, so entering for something that few want doesn't cost a chance of something that many do.
 - An item that's on hold, or has no entrants, stays for the next draw with its entries. A season may have several draws. One that would give out nothing is refused.
 - A claim that arrives after its item has been drawn is refused.
-- The sample can only be loaded before anything has been listed. Its members have no accounts, and its results are as final as any others, so try it in a data folder of its own.
-- The steward may announce a day for the next draw, and change or clear it. The draw can't be run before that day, and never runs by itself. Entries and claims stay open until it's run, which clears the announcement.
-- A new season keeps whatever is in the cupboard, with its entries and claims.
+- The sample can only be loaded before anything has been listed. Each of its items has notice from the day that it was found, and nobody is mailed. Its members have no accounts, and its results are as final as any others, so try it in a data folder of its own.
+- The steward may announce a day for the next draw, and change or clear it. The draw can't be run before that day, and never runs by itself. The day shortens no item's wait. Entries and claims stay open until it's run, which clears the announcement.
+- A new season keeps whatever is in the cupboard, with its entries, claims and notices.
 - A member is mailed when they win, and when their claim is decided. No mail quotes a hidden detail or a claim.
 - What's been won or returned shows on its keeper's card until the steward ticks it off. It stays on her list for a day after that.
