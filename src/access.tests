@@ -8,8 +8,9 @@ import ./claims
 import ./decisions
 import ./draws
 import ./entries
+import ./fair_notice
 import ./handovers
-import ./helpers { case_on, list_item, listing, next_draw, run_draw, take_name, wanted_item }
+import ./helpers { case_on, give_notice, list_item, listing, next_draw, run_draw, take_name, wanted_item }
 import ./items { Listing }
 import ./main { play }
 import ./people { id_of, invited }
@@ -316,6 +317,7 @@ fn set_up_users(name: Str) -> Customer {
   steward.send(Server.decisions.uphold(case_on(steward, mug), user_id))
   steward.send(Server.decisions.reject(case_on(steward, flask), claimant_id))
   steward.send(Server.decisions.reopen(case_on(steward, flask), claimant_id))
+  give_notice(steward)
   run_draw(steward, next_draw(steward))
   steward.send(Server.people.withdraw(invited_id))
   Customer {
@@ -324,7 +326,7 @@ fn set_up_users(name: Str) -> Customer {
     staff_only: [
       "/_calls/people/*", "/_calls/items/*", "/_calls/decisions/*", "/_calls/draws/*",
       "/_calls/sample/*", "/_calls/handovers/list", "/_calls/handovers/set_collected",
-      "/_calls/seasons/announce", "/_calls/seasons/begin",
+      "/_calls/seasons/announce", "/_calls/seasons/begin", "/_calls/fair_notice/*",
     ],
     refused: [
       (signed_out, "/_calls/account/me"),

@@ -21,6 +21,7 @@ pub data Line {
   place: Text,
   found_on: time.Date,
   days_unclaimed: Int,
+  notice_day: time.Date?,
   dots: List<Dot>,
   entrant_count: Int,  // The chart sorts by this.
   has_entered: Bool,   // A steward may have an entry to withdraw, though she has no dot.
@@ -55,6 +56,7 @@ pub fn line_for(db: State, viewer: Viewer, number: Int, now: Moment, zone: Serve
     place,
     found_on,
     days_unclaimed: last_day.day_number() - found_on.day_number(),
+    notice_day: db.notice_days.get(number),
     entrant_count: dots.size,
     has_entered: db.entries.has((number, viewer.id)),
     dots,

@@ -6,6 +6,7 @@ import server/scenarios { TestClient }
 import ./account
 import ./chart
 import ./decisions { Case }
+import ./fair_notice
 import ./items { Listing }
 import ./people { id_of }
 import ./roles { Role }
@@ -59,6 +60,14 @@ pub fn wanted_item(steward: TestClient, title: Title, entrants: [TestClient]) ->
   number = list_item(steward, title)
   for member in entrants { member.send(Server.entries.enter(number)) }
   number
+}
+
+pub fn give_notice(steward: TestClient) {
+  steward.send(Server.fair_notice.give(Seen.of(steward.send(Server.fair_notice.needed()))))
+}
+
+pub fn notice_day(member: TestClient, number: Int) -> time.Date? {
+  member.send(Server.chart.line(number)).notice_day
 }
 
 pub fn next_draw(member: TestClient) -> Int { member.send(Server.seasons.dateline()).next_draw }

@@ -9,6 +9,7 @@ import ./chart
 import ./claims
 import ./decisions
 import ./entries
+import ./fair_notice
 import ./handovers
 import ./items
 import ./results
@@ -107,6 +108,7 @@ pub type Query =
   | handovers
   | as_listed(number: Int)
   | can_load_sample
+  | needing_notice
 
 pub fn other_queries_keep_secrets(
   user: User,
@@ -129,6 +131,7 @@ pub fn other_queries_keep_secrets(
     :handovers => agree(first, second, db => handovers.list(user, now, db))
     :as_listed(number) => agree(first, second, db => items.as_listed(user, db, number))
     :can_load_sample => agree(first, second, db => sample.can_load(user, db))
+    :needing_notice => agree(first, second, db => fair_notice.needed(user, db))
   }
 }
 

@@ -8,6 +8,7 @@ import ./claims
 import ./decisions
 import ./draws
 import ./entries
+import ./fair_notice
 import ./handovers
 import ./items
 import ./notices
@@ -33,6 +34,7 @@ pub fn add(edit router: backend.Router) {
   decisions.add_routes(edit router)
   draws.add_routes(edit router)
   entries.add_routes(edit router)
+  fair_notice.add_routes(edit router)
   handovers.add_routes(edit router)
   items.add_routes(edit router)
   people.add_routes(edit router)

@@ -1,6 +1,7 @@
 // The rules that every change has to follow. Each compares the data before a change with the data
 // after it, and starts from the rows that changed. `State.rules` and `State.invariants` enforce
 // them.
+import time
 import server/saved_state { Tx }
 import ./entries
 import ./roles { Role }
@@ -32,6 +33,8 @@ pub fn stewards_work_is_hers(before: State, after: State, tx: Tx) -> Bool {
     and after.outcomes.all_changes(before.outcomes, (_, _, _) => is_steward)
     and after.collected.all_changes(before.collected, (_, _, _) => is_steward)
     and after.draws.all_changes(before.draws, (_, _, _) => is_steward)
+    and after.fair_notices.all_changes(before.fair_notices, (_, _, _) => is_steward)
+    and after.notice_days.all_changes(before.notice_days, (_, _, _) => is_steward)
     and (is_steward or (after.season == before.season and after.draw_day == before.draw_day))
 }
 
@@ -147,8 +150,38 @@ pub fn results_are_final(before: State, after: State) -> Bool {
     and after.draws.all_old_rows(before.draws, _ => false)
     and after.items.all_changes(before.items, (number, _, _) => not before.outcomes.has(number))
     and after.details.all_changes(before.details, (number, _, _) => not before.outcomes.has(number))
+    and after.notice_days.all_changes(
+      before.notice_days,
+      (number, _, _) => not before.outcomes.has(number),
+    )
     and after.entries.all_changes(before.entries, (key, _, _) => not before.outcomes.has(key.0))
     and after.claims.all_changes(before.claims, (key, _, _) => not before.outcomes.has(key.0))
+}
+
+// ## Notice
+
+// A rule isn't given the club's time zone, so it allows for any. The claims on giving notice and on
+// the draw have the exact day.
+fn may_be_today(day: time.Date, tx: Tx) -> Bool {
+  (day.day_number() - time.date(tx.now).day_number()).abs() <= 1
+}
+
+pub fn notices_are_never_backdated(before: State, after: State, tx: Tx) -> Bool {
+  after.fair_notices.all_changes(before.fair_notices, (_, old_notice, new_notice) => {
+    old_notice is none and new_notice is some(notice) and may_be_today(notice.day, tx)
+  })
+}
+
+pub fn notice_days_come_from_notices(before: State, after: State) -> Bool {
+  new_notice = after.fair_notices.get(before.next_notice())
+  after.notice_days.all_changes(before.notice_days, (number, old_day, new_day) => {
+    (some(day), some(item)) = (new_day, after.items.get(number)) else return false
+    old_day is none
+      and not before.fair_notices.has(before.next_notice())
+      and new_notice is some(notice)
+      and notice.day == day
+      and notice.items.has((number, item))
+  })
 }
 
 // ## The draw

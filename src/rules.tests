@@ -3,24 +3,28 @@
 import time
 import server/members
 import server/private_rows { Private }
-import ./state { Claim, ClaimStatus, Detail, Draw, Fate, Item, Outcome, Person, Win }
+import ./state { Claim, ClaimStatus, Detail, Draw, FairNotice, Fate, Item, Outcome, Person, Win }
 
 const long_ago = Moment.epoch()
+
+fn day_before(days: Int) -> time.Date { time.date(long_ago - 24h * days) }
 
 fn flask() -> Item {
   Item { title: "Flask", kind: :flask, place: "Dock", found_on: time.date(long_ago) }
 }
 
 // Ann has entered for items 1 to 5, and has won item 3. Bo has claimed item 2, Sue has claimed
-// item 4, and Cy has entered for item 5.
+// item 4, and Cy has entered for item 5. Item 6 has no notice, and the others' wait is just over.
 fn cupboard() -> State {
   var db = State {}
   for number in 1..=5 {
     db.items.insert(number, flask())
     db.details.insert(number, Private<Detail>.new(state.the_stewards, "A sticker"))
     db.entries.insert((number, "ann"), long_ago)
+    db.notice_days.insert(number, day_before(14))
   }
 
+  db.items.insert(6, flask())
   set_claim(edit db, 2, "bo", :open)
   db.entries.insert((5, "cy"), long_ago)
   for id in ["ann", "cy"] { db.people.insert(id, Person { name: "Someone" }) }
@@ -293,8 +297,44 @@ test "a result is final" {
   )
   expect is_stopped_by("is final", db => set_fate(edit db, 3, :returned))
   expect is_stopped_by("is final", db => db.items.put(3, Item { ..flask(), title: "Mug" }))
+  expect is_stopped_by("is final", db => db.notice_days.remove(3))
   expect not allows("ann", db => db.entries.remove((3, "ann")))
   expect not allows("ann", db => set_claim(edit db, 3, "ann", :open))
+}
+
+// Gives notice of item 6, and dates it this many days ago.
+fn announce(edit db: State, item: Item = flask(), days_ago: Int = 0) {
+  notice = FairNotice { day: day_before(days_ago), items: [(6, item)] }
+  db.notice_days.put(6, notice.day)
+  db.fair_notices.put(1, notice)
+}
+
+test "only a steward gives notice" {
+  expect allows("sue", db => announce(edit db))
+  expect not allows(each("ann", "mal"), db => announce(edit db))
+}
+
+test "a notice isn't backdated, or changed afterward" {
+  expect is_stopped_by("a notice is dated", db => announce(edit db, days_ago: each(2, 14, -2)))
+
+  var before = cupboard()
+  announce(edit before)
+  expect not allows_in(before, "sue", db => db.fair_notices.remove(1))
+  expect not allows_in(before, "sue", db => db.fair_notices.put(1, FairNotice {
+    day: day_before(0),
+    items: [],
+  }))
+}
+
+test "an item's day of notice is that of a new notice which lists it" {
+  rule = "an item's day of notice"
+  expect is_stopped_by(rule, db => db.notice_days.put(each(1, 6, 9), day_before(0)))
+  expect is_stopped_by(rule, db => db.notice_days.remove(1))
+  expect is_stopped_by(rule, db => announce(edit db, item: Item { ..flask(), title: "Mug" }))
+  expect is_stopped_by(rule, db => {
+    announce(edit db)
+    db.notice_days.put(6, day_before(14))
+  })
 }
 
 test "an item is only returned on a claim that's upheld" {

@@ -42,6 +42,11 @@ pub type Kind = clothing | flask | eyewear | footwear | gadget | bag | tool | ot
 // What every member may know about something in the cupboard.
 pub data Item { title: Title, kind: Kind, place: Place, found_on: time.Date }
 
+// ## Notice
+
+// What the club was told of each item, by number. The mail may go later, when they have changed.
+pub data FairNotice { day: time.Date, items: List<(Int, Item)> }
+
 // ## Claims
 
 pub type ClaimStatus = open | upheld | rejected | withdrawn
@@ -121,6 +126,11 @@ pub type State {
 
   // Everyone who has been taken off that list, even if they're on it again.
   pub former_stewards: store.Table<Text, ()> = store.Table(),
+
+  pub fair_notices: store.Table<Int, FairNotice> = store.Table(),  // by number, from 1
+
+  // The day of each item's notice, by item. It has no row while it needs one.
+  pub notice_days: store.Table<Int, time.Date> = store.Table(),
 }
 
 pub State is store.Tables
@@ -160,6 +170,8 @@ pub fn State.has_been_steward(self, id: Text) -> Bool {
 
 pub fn State.next_draw(self) -> Int { @draws.size() + 1 }
 
+pub fn State.next_notice(self) -> Int { @fair_notices.size() + 1 }
+
 pub fn State.is_unused(self) -> Bool { @items.size() == 0 and @outcomes.size() == 0 }
 
 pub const database = saved_state.Database<State>.new()
@@ -196,6 +208,8 @@ pub State is saved_state.Stored {
       draw_day: _,
       stewards: _,
       former_stewards: _,
+      fair_notices: _,
+      notice_days: _,
     } = after
 
     by_steward = tx.keeps_rule(
@@ -274,6 +288,18 @@ pub State is saved_state.Stored {
       rules.former_stewards_are_remembered(before, after),
     )
     proved require are_remembered
+
+    notices_are_true = tx.keeps_rule(
+      "an item's day of notice is that of a new notice which lists it",
+      rules.notice_days_come_from_notices(before, after),
+    )
+    proved require notices_are_true
+
+    are_dated = tx.keeps_rule(
+      "a notice is dated when it's given, and never changes",
+      rules.notices_are_never_backdated(before, after, tx),
+    )
+    proved require are_dated
 
     // The draw's own claims prove that it's fair and truly recorded. These check any other too.
     tx.guard_rule(

@@ -1,0 +1,61 @@
+// The steward tells the club what's in the cupboard, which starts each item's wait for a draw.
+import calls { Seen }
+import time
+import server/backend { After, ServerZone, Tx, User }
+import ./access
+import ./account_mail
+import ./state { FairNotice, Item, Kind, State }
+
+pub data NoticeLine { key number: Int, title: Text, kind: Kind, place: Text, found_on: time.Date }
+
+// What the next notice would list.
+export query needed(user: User, db: State) -> List<NoticeLine> {
+  _ = access.steward(user)
+  lines_for(items_needing_notice(db))
+}
+
+// Checking the mail settings needs a port, so Giving's `save` is the transaction.
+export mutation give(
+  user: User,
+  zone: ServerZone,
+  seen: Seen<List<NoticeLine>>,
+) -> After<Giving, ()> {
+  _ = access.steward(user)
+  account_mail.check_can_send()
+  After(Giving { seen, zone })
+}
+
+data Giving { seen: Seen<List<NoticeLine>>, zone: ServerZone }
+
+Giving is backend.Change {
+  // The day is read here, so a notice that's saved just after midnight doesn't get the day before.
+  fn save(self, user: User, edit db: State, edit tx: Tx) {
+    _ = access.steward(user)
+    items = items_needing_notice(db)
+    if items.is_empty() { fail calls.invalid("No item needs notice.") }
+    @seen.check_unchanged(
+      lines_for(items),
+      message: "The items that need notice have just changed. Read the list again.",
+    )
+
+    today = @zone.to_local(tx.now).date
+    for (number, _) in items { db.notice_days.insert(number, today) }
+    db.fair_notices.insert(db.next_notice(), FairNotice { day: today, items })
+  }
+}
+
+fn items_needing_notice(db: State) -> List<(Int, Item)> {
+  db.in_cupboard()
+    .filter(number => not db.notice_days.has(number))
+    .map(number => (number, db.items.get(number) else panic("it's in the cupboard")))
+}
+
+fn lines_for(items: [(Int, Item)]) -> List<NoticeLine> {
+  items.map(((number, Item { title, kind, place, found_on })) => NoticeLine {
+    number,
+    title,
+    kind,
+    place,
+    found_on,
+  })
+}

@@ -1,0 +1,112 @@
+import calls { Edit }
+import tasks
+import server/scenarios { TestClient, kill, start, wait }
+import ./account { applied, joined, signed_in }
+import ./claims
+import ./helpers { day, give_notice, list_item, listing, notice_day, uphold_claim }
+import ./items { Listing }
+import ./main { play, play_with, usual_settings }
+import ./people { invited }
+
+with scenarios
+
+fn numbers_needing_notice(steward: TestClient) -> List<Int> {
+  steward.send(Server.fair_notice.needed()).map(line => line.number)
+}
+
+test "only a steward gives notice, and only once for an item, even after a restart" {
+  play(() => {
+    (sue, ann) = (signed_in("steward"), joined("ann"))
+    expect give_notice(sue) fails e and e.message == "No item needs notice."
+    flask = list_item(sue, "Flask")
+    giving = Server.fair_notice.give(Seen.of(sue.send(Server.fair_notice.needed())))
+    for outsider in [copy ann, applied("cy")] {
+      expect outsider.send(giving) fails e and e.kind is :forbidden
+      expect numbers_needing_notice(outsider) fails e and e.kind is :forbidden
+    }
+
+    expect notice_day(ann, flask) is none
+    sue.send(giving)
+    kill()
+    start([])
+    wait(24h)
+    expect sue.send(giving) fails e and e.message == "No item needs notice."
+    expect notice_day(ann, flask) == day("2027-03-01")
+  })
+}
+
+test "a notice covers what's in the cupboard and has none, whether or not it's claimed" {
+  play(() => {
+    (sue, bo) = (signed_in("steward"), joined("bo"))
+    _ = list_item(sue, "Flask")
+    give_notice(sue)
+    wait(24h)
+    (cap, bag, hat) = (list_item(sue, "Cap"), list_item(sue, "Bag"), list_item(sue, "Hat"))
+    for number in [cap, hat] { bo.send(Server.claims.make(number, "A dent")) }
+    uphold_claim(sue, hat, "bo")
+    sue.send(Server.items.remove(bag, Seen.of(listing("Bag"))))
+    expect numbers_needing_notice(sue) == [cap]
+    give_notice(sue)
+    expect [1, cap, bag, hat].map(number => notice_day(bo, number))
+      == [some(day("2027-03-01")), some(day("2027-03-02")), none, none]
+  })
+}
+
+type Meanwhile = listed | removed | renamed | moved | detail_changed | claimed | joined
+
+test "a notice is refused exactly when its list has changed since the steward saw it" {
+  play(() => {
+    (sue, ed, ann) = (signed_in("steward"), invited("ed", :steward).0, joined("ann"))
+    (flask, cap) = (list_item(sue, "Flask"), list_item(sue, "Cap"))
+    giving = Server.fair_notice.give(Seen.of(sue.send(Server.fair_notice.needed())))
+
+    (meanwhile, was) = (each(Meanwhile.all), listing("Cap"))
+    var now = copy was
+    match meanwhile {
+      :listed => _ = list_item(ed, "Bag")
+      :removed => ed.send(Server.items.remove(cap, Seen.of(was)))
+      :renamed => now.title = "Hat"
+      :moved => now.place = "Slipway"
+      :detail_changed => now.detail = "A stain"
+      :claimed => ann.send(Server.claims.make(cap, "A dent"))
+      :joined => _ = joined("bo")
+    }
+
+    if now != was { _ = ed.send(Server.items.update(cap, Edit.of(was, now))) }
+
+    if meanwhile is :detail_changed | :claimed | :joined {
+      sue.send(giving)
+      expect notice_day(ann, flask) == day("2027-03-01")
+    } else {
+      expect sue.send(giving) fails e and e.message.contains("have just changed")
+      expect notice_day(ann, flask) is none
+    }
+  })
+}
+
+test "when two stewards give notice at once, one of them is refused" {
+  delays: [Duration] = [each(0ms, 1ms, 50ms), 0ms]
+  play(() => {
+    simulate(only: [], () => {
+      stewards = [signed_in("steward"), invited("ed", :steward).0]
+      _ = list_item(stewards[0], "Flask")
+      giving = Server.fair_notice.give(Seen.of(stewards[0].send(Server.fair_notice.needed())))
+      replies = tasks.map_index(2, i => {
+        wait(delays[i])
+        stewards[i].post_call(giving)
+      })
+
+      expect replies.map(reply => reply.status()).sorted() == [200, 400]
+    })
+  })
+}
+
+test "a notice is refused if the site's mail isn't set up" {
+  missing: Str = each("SMTP=", "MAIL_FROM=", "SITE_URL=")
+  play_with(usual_settings().filter(setting => not setting.starts_with(missing)), [], () => {
+    sue = signed_in("steward")
+    flask = list_item(sue, "Flask")
+    expect give_notice(sue) fails e and e.message == "This site can't send email yet."
+    expect notice_day(sue, flask) is none
+  })
+}
