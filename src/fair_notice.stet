@@ -1,10 +1,11 @@
 // The steward tells the club what's in the cupboard, which starts each item's wait for a draw.
 import calls { Seen }
 import time
-import server/backend { After, ServerZone, Tx, User }
+import server/backend { After, ServerZone, Staff, Tx, User }
 import ./access
 import ./account_mail
-import ./state { FairNotice, Item, Kind, State }
+import ./fair_notice_mail
+import ./state { FairNotice, Item, Kind, State, database }
 
 pub data NoticeLine { key number: Int, title: Text, kind: Kind, place: Text, found_on: time.Date }
 
@@ -12,6 +13,10 @@ pub data NoticeLine { key number: Int, title: Text, kind: Kind, place: Text, fou
 export query needed(user: User, db: State) -> List<NoticeLine> {
   _ = access.steward(user)
   lines_for(items_needing_notice(db))
+}
+
+export query people_to_mail(_: Staff) -> Int {
+  database.members().list().items.count(fair_notice_mail.is_mailed)
 }
 
 // Checking the mail settings needs a port, so Giving's `save` is the transaction.
@@ -40,6 +45,7 @@ Giving is backend.Change {
 
     today = @zone.to_local(tx.now).date
     for (number, _) in items { db.notice_days.insert(number, today) }
+    fair_notice_mail.tell_the_club(edit tx, db.next_notice())
     db.fair_notices.insert(db.next_notice(), FairNotice { day: today, items })
   }
 }

@@ -2,7 +2,7 @@
 import calls { Edit, Seen }
 import test_tabs { BrowserTab, css }
 import time
-import server/scenarios { TestClient }
+import server/scenarios { Checkpoint, TestClient }
 import ./account
 import ./chart
 import ./decisions { Case }
@@ -68,6 +68,10 @@ pub fn give_notice(steward: TestClient) {
 
 pub fn notice_day(member: TestClient, number: Int) -> time.Date? {
   member.send(Server.chart.line(number)).notice_day
+}
+
+pub fn mail_to(name: Str, since: Checkpoint) -> List<Text> {
+  since.outgoing_calls("MAIL {name}@example.com").map(mail => copy mail.body)
 }
 
 pub fn next_draw(member: TestClient) -> Int { member.send(Server.seasons.dateline()).next_draw }

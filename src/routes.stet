@@ -9,6 +9,7 @@ import ./decisions
 import ./draws
 import ./entries
 import ./fair_notice
+import ./fair_notice_mail
 import ./handovers
 import ./items
 import ./notices
@@ -46,6 +47,7 @@ pub fn add(edit router: backend.Router) {
   router.background(() => account_mail.send_codes(database))
   router.background(() => account_mail.send_links(database))
   router.background(() => notices.send_all())
+  router.background(() => fair_notice_mail.send_all())
 }
 
 // Says who sent each request.
