@@ -145,12 +145,12 @@ test "the desk sets each claim beside the hidden detail, and counts those that a
     ann.send(Server.claims.make(flask, "It's dented"))
     tab = steward.open_tab("/desk")
     expect texts(tab, "article h2 a, blockquote") == ["Flask", "A dent", "Blue tape", "It's dented"]
-    expect texts(tab, ".tally") == ["2", "2"]
+    expect texts(tab, ".tally") == ["2", "2", "2"]  // The last counts the items that need notice.
 
     tab.click("Reject bo's claim on Flask")
-    expect texts(tab, ".tally") == ["1", "1"]
+    expect texts(tab, ".tally") == ["1", "1", "2"]
     tab.click("Reopen bo's claim on Flask")
-    expect texts(tab, ".tally") == ["2", "2"]
+    expect texts(tab, ".tally") == ["2", "2", "2"]
     tab.click("Return it: ann's claim on Flask")
     tab.click("Yes, it's theirs")
     expect tab.is_visible("No claims are waiting for you.")

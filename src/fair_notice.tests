@@ -1,9 +1,10 @@
 import calls { Edit }
 import tasks
-import server/scenarios { TestClient, kill, start, wait }
+import test_tabs { css }
+import server/scenarios { TestClient, checkpoint, kill, start, wait }
 import ./account { applied, joined, signed_in }
 import ./claims
-import ./helpers { day, give_notice, list_item, listing, notice_day, uphold_claim }
+import ./helpers { day, give_notice, list_item, listing, mail_to, notice_day, texts, uphold_claim }
 import ./items { Listing }
 import ./main { play, play_with, usual_settings }
 import ./people { invited }
@@ -108,5 +109,53 @@ test "a notice is refused if the site's mail isn't set up" {
     flask = list_item(sue, "Flask")
     expect give_notice(sue) fails e and e.message == "This site can't send email yet."
     expect notice_day(sue, flask) is none
+  })
+}
+
+// ## Through the page
+
+test "the steward sees what needs notice and how many will be mailed, and may back out"
+    with test_tabs {
+  play(() => {
+    (sue, ann) = (signed_in("steward"), joined("ann"))
+    desk = sue.open_tab("/desk?job=notice")
+    expect desk.is_visible("No item needs notice.") and desk.is_disabled("Give notice")
+    (flask, _) = (list_item(sue, "Flask", found_on: "2026-12-01"), list_item(sue, "Cap"))
+    _ = (joined("bo"), applied("cy"))
+    desk.reload()
+    expect texts(desk, "[role=tab] .tally, .notice p, .ledger b, .ledger small") == [
+      "2",
+      "2 items need notice. 3 people will be mailed, and the wait for a draw will end on Mar 15, 2027.",
+      "Flask",
+      "No. 1 · Something else · Dock · Found on Dec 1, 2026",
+      "Cap",
+      "No. 2 · Something else · Dock · Found on Feb 19, 2027",
+    ]
+
+    since = checkpoint()
+    desk.click("Give notice")
+    expect desk.has_text(css("dialog"), "3 people will be mailed.")
+    desk.click("Cancel")
+    expect notice_day(ann, flask) is none
+    desk.click("Give notice")
+    desk.click("Mail the club")
+    expect texts(desk, "[role=tab] .tally, .notice p, .ledger b") == ["No item needs notice."]
+    wait(1m)
+    expect notice_day(ann, flask) == day("2027-03-01") and mail_to("ann", since).size == 1
+  })
+}
+
+test "an item that's listed while the steward is confirming stops her notice" with test_tabs {
+  play(() => {
+    (sue, ed) = (signed_in("steward"), invited("ed", :steward).0)
+    _ = list_item(sue, "Flask")
+    desk = sue.open_tab("/desk?job=notice")
+    desk.click("Give notice")
+    _ = list_item(ed, "Cap")
+    wait(each(0s, 20s))
+    desk.click("Mail the club")
+    wait(20s)
+    expect numbers_needing_notice(sue) == [1, 2] and texts(desk, ".ledger b") == ["Flask", "Cap"]
+    expect desk.screen().contains("changed")
   })
 }

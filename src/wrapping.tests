@@ -38,7 +38,7 @@ test "a claimant's long name takes no room from the hidden detail, and the desk 
 
 const stewards_screens = [
   "/", "/items/1", "/items/2", "/results", "/people", "/account", "/desk", "/desk?job=listing",
-  "/desk?job=draw", "/desk?job=handover", "/desk?job=calendar",
+  "/desk?job=notice", "/desk?job=draw", "/desk?job=handover", "/desk?job=calendar",
 ]
 
 const members_screens = ["/", "/items/1", "/items/2", "/results", "/card", "/account"]

@@ -3,6 +3,7 @@ import widgets/dialog
 import widgets/tabs
 import ../../src/chart
 import ../../src/decisions
+import ../../src/fair_notice
 import ../../src/handovers
 import ../../src/people
 import ../../src/seasons
@@ -13,11 +14,13 @@ import ./draw_panel { DrawPanel }
 import ./handover_panel { HandoverPanel }
 import ./layout { Paper, Tally }
 import ./listing_forms { NewListingForm }
+import ./notice_panel { NoticePanel }
 import ./season_panel { SeasonPanel }
 
 table Job  | label: Str {
   claims   | "Claims"
   listing  | "List an item"
+  notice   | "Notice"
   draw     | "The draw"
   handover | "Hand over"
   calendar | "Calendar"
@@ -28,6 +31,8 @@ view DeskScreen(edit job: Job = :claims) at "/desk" in Paper {
   live lines = await Server.chart.lines()
   live dateline = await Server.seasons.dateline()
   live parcels = await Server.handovers.list()
+  live needing_notice = await Server.fair_notice.needed()
+  live people_to_mail = await Server.fair_notice.people_to_mail()
   live can_load_sample = await Server.sample.can_load()
   live everyone = await Server.people.list()
   live addresses: Addresses = Map.of(@everyone, person => (person.id, person.email))
@@ -41,6 +46,7 @@ view DeskScreen(edit job: Job = :claims) at "/desk" in Paper {
       if tab is :handover {
         <Tally count={@parcels.count(parcel => not parcel.is_collected)}/>
       }
+      if tab is :notice { <Tally count={@needing_notice.size}/> }
       if tab is :claims { <Tally count={@cases.sum(claims_panel.open_claims)}/> }
     }
   </tabs.Tabs>
@@ -48,6 +54,7 @@ view DeskScreen(edit job: Job = :claims) at "/desk" in Paper {
     match @job {
       :claims => <ClaimsPanel cases={@cases} addresses={@addresses}/>
       :listing => <NewListingForm today={@dateline.today}/>
+      :notice => <NoticePanel lines={@needing_notice} people_to_mail={@people_to_mail} today={@dateline.today}/>
       :draw => <DrawPanel dateline={@dateline} lines={@lines}/>
       :handover => <HandoverPanel parcels={@parcels} addresses={@addresses}/>
       :calendar => <SeasonPanel dateline={@dateline}/>
