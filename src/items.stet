@@ -33,6 +33,8 @@ export query as_listed(user: User, db: State, number: Int) -> Listing {
   saved_listing(db, access.steward(user), number)
 }
 
+// An edit that would end the item's notice is refused until the steward has said that it may. The
+// page warns her then, so she's warned even of a notice that her screen doesn't show yet.
 export mutation update(
   user: User,
   now: Now,
@@ -40,6 +42,7 @@ export mutation update(
   edit db: State,
   number: Int,
   change: Edit<Listing>,
+  may_end_notice: Bool = false,
 ) -> Listing {
   steward = access.steward(user)
   access.check_in_cupboard(db, number)
@@ -51,6 +54,15 @@ export mutation update(
   }
 
   db.items.put(number, public_part(edited, today: zone.to_local(now).date))
+  if (edited.title != saved.title or edited.kind != saved.kind) and db.notice_days.has(number) {
+    if not may_end_notice {
+      fail calls.invalid("A new title or kind would end this item's notice.")
+        .with_code("ends_notice")
+    }
+
+    db.notice_days.remove(number)
+  }
+
   edited
 }
 

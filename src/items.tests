@@ -1,7 +1,10 @@
 import test_tabs
-import server/scenarios { kill, start }
+import server/scenarios { checkpoint, kill, start, wait }
 import ./account { joined, signed_in }
-import ./helpers { give_role, list_item, listing, reject_claim, texts, wanted_item }
+import ./helpers {
+  day, entrant_names, give_notice, give_role, list_item, listing, mail_to, notice_day, reject_claim,
+  status_of, texts, wanted_item,
+}
 import ./main { play }
 import ./claims
 import ./chart
@@ -89,7 +92,98 @@ test "a claimant who becomes a steward can correct a listing, but not its hidden
   })
 }
 
+test "only a new title or kind ends a notice, and only once the steward has agreed" {
+  was = listing("Flask")
+  (now, ends_notice) = each(
+    (Listing { ..was, title: "Steel flask" }, true),
+    (Listing { ..was, kind: :flask }, true),
+    (Listing { ..was, place: "Slipway" }, false),
+    (Listing { ..was, found_on: day("2027-01-01") }, false),
+    (Listing { ..was, detail: "Two dents" }, false),
+  )
+  play(() => {
+    (sue, ann, bo) = (signed_in("steward"), joined("ann"), joined("bo"))
+    (flask, cap) = (wanted_item(sue, "Flask", [copy ann]), list_item(sue, "Cap"))
+    bo.send(Server.claims.make(flask, "A dent"))
+    give_notice(sue)
+    wait(each(0s, 400h))
+    if ends_notice {
+      expect sue.send(Server.items.update(flask, Edit.of(was, now))) fails e
+        and e.code == "ends_notice"
+      expect sue.send(Server.items.as_listed(flask)) == was
+    }
+
+    for change in [Edit.of(was, now), Edit.of(now, was)] {
+      _ = sue.send(Server.items.update(flask, change, may_end_notice: true))
+      expect notice_day(ann, flask) == if ends_notice { none } else { some(day("2027-03-01")) }
+    }
+
+    expect notice_day(ann, cap) == day("2027-03-01")
+    expect entrant_names(ann, flask) == ["ann"] and status_of(bo, flask) is :on_hold
+  })
+}
+
 // ## Through the page
+
+test "the steward is warned before a correction ends a notice, and may back out" with test_tabs {
+  play(() => {
+    (sue, ann) = (signed_in("steward"), joined("ann"))
+    flask = wanted_item(sue, "Flask", [copy ann])
+    give_notice(sue)
+    wait(216h)
+    desk = sue.open_tab("/items/1")
+    desk.type("Where it was found", "Slipway")
+    desk.type("Hidden detail", "Two dents")
+    desk.click("Save")
+    moved = Listing { ..listing("Flask"), place: "Slipway", detail: "Two dents" }
+    expect sue.send(Server.items.as_listed(flask)) == moved
+
+    desk.type("What it is", "Steel flask")
+    desk.click("Save")
+    expect desk.is_visible("End this item's notice?")
+    desk.click("Don't save")
+    expect sue.send(Server.items.as_listed(flask)) == moved
+    expect notice_day(ann, flask) == day("2027-03-01")
+
+    desk.click("Save")
+    desk.click("Save and end it")
+    expect texts(desk, "h1") == ["Steel flask"]
+    expect notice_day(ann, flask) is none and entrant_names(ann, flask) == ["ann"]
+
+    // There's no notice left to warn her about.
+    desk.type("What it is", "Flask")
+    desk.click("Save")
+    expect sue.send(Server.items.as_listed(flask)) == moved and notice_day(ann, flask) is none
+
+    since = checkpoint()
+    give_notice(sue)
+    wait(1m)
+    for name in ["steward", "ann"] {
+      expect mail_to(name, since) is [mail] and mail.contains("drawn from 24 March 2027")
+    }
+  })
+}
+
+test "a correction that's made while the steward reads that warning isn't undone" with test_tabs {
+  play(() => {
+    sue = signed_in("steward")
+    flask = list_item(sue, "Flask")
+    give_notice(sue)
+    desk = sue.open_tab("/items/1")
+    desk.type("What it is", "Steel flask")
+    desk.click("Save")
+    moved = Listing { ..listing("Flask"), place: "Slipway" }
+    _ = sue.send(Server.items.update(flask, Edit.of(listing("Flask"), moved)))
+    wait(each(0s, 20s))
+    desk.click("Save and end it")
+    expect sue.send(Server.items.as_listed(flask)) == moved
+    expect notice_day(sue, flask) == day("2027-03-01")
+
+    desk.click("Save")
+    desk.click("Save and end it")
+    expect sue.send(Server.items.as_listed(flask)) == Listing { ..moved, title: "Steel flask" }
+  })
+}
 
 test "the steward lists an item, and is told of a date that can't be right" with test_tabs {
   play(() => {

@@ -5,7 +5,7 @@ import time
 import server/saved_state { Tx }
 import ./entries
 import ./roles { Role }
-import ./state { Entrant, Outcome, State, Win }
+import ./state { Entrant, Item, Outcome, State, Win }
 import ./terms { is_entrant, is_ready, went_to_an_entrant }
 
 fn is_by_steward(tx: Tx) -> Bool { tx.role >= Role.steward.rank() }
@@ -175,13 +175,29 @@ pub fn notices_are_never_backdated(before: State, after: State, tx: Tx) -> Bool 
 pub fn notice_days_come_from_notices(before: State, after: State) -> Bool {
   new_notice = after.fair_notices.get(before.next_notice())
   after.notice_days.all_changes(before.notice_days, (number, old_day, new_day) => {
-    (some(day), some(item)) = (new_day, after.items.get(number)) else return false
+    day = new_day else return true
+    item = after.items.get(number) else return false
     old_day is none
       and not before.fair_notices.has(before.next_notice())
       and new_notice is some(notice)
       and notice.day == day
       and notice.items.has((number, item))
   })
+}
+
+// An owner won't spot her jacket if it was called a flask.
+pub fn renaming_ends_notice(before: State, after: State) -> Bool {
+  after.items.all_changes(before.items, (number, was, now) => {
+    not (is_renamed(was, now) and after.notice_days.has(number))
+  })
+    and after.notice_days.all_changes(before.notice_days, (number, _, day) => {
+      day is not none or is_renamed(before.items.get(number), after.items.get(number))
+    })
+}
+
+fn is_renamed(before: Item?, after: Item?) -> Bool {
+  (some(was), some(now)) = (before, after) else return false
+  now.title != was.title or now.kind != was.kind
 }
 
 // ## The draw

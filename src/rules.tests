@@ -227,7 +227,10 @@ test "a claimant never changes that item's hidden detail, whatever became of her
   number = each(1, 2, 4)
   detail = Private<Detail>.new(state.the_stewards, "A dent")
   expect allows_in(before, "sue", db => db.details.put(number, detail)) == (number != 4)
-  expect allows_in(before, "sue", db => db.items.put(number, Item { ..flask(), title: "Mug" }))
+  expect allows_in(before, "sue", db => {
+    db.items.put(number, Item { ..flask(), title: "Mug" })
+    db.notice_days.remove(number)
+  })
 }
 
 test "a claim is filed under its claimant, and a hidden detail under the stewards" {
@@ -329,11 +332,25 @@ test "a notice isn't backdated, or changed afterward" {
 test "an item's day of notice is that of a new notice which lists it" {
   rule = "an item's day of notice"
   expect is_stopped_by(rule, db => db.notice_days.put(each(1, 6, 9), day_before(0)))
-  expect is_stopped_by(rule, db => db.notice_days.remove(1))
   expect is_stopped_by(rule, db => announce(edit db, item: Item { ..flask(), title: "Mug" }))
   expect is_stopped_by(rule, db => {
     announce(edit db)
     db.notice_days.put(6, day_before(14))
+  })
+}
+
+test "a new title or kind ends an item's notice, and nothing else does" {
+  (edited, is_renamed) = each(
+    (Item { ..flask(), title: "Mug" }, true),
+    (Item { ..flask(), kind: :bag }, true),
+    (Item { ..flask(), place: "Bar" }, false),
+    (Item { ..flask(), found_on: day_before(1) }, false),
+    (flask(), false),
+  )
+  is_ended = each(true, false)
+  expect (is_ended == is_renamed) == allows("sue", db => {
+    db.items.put(1, edited)
+    if is_ended { db.notice_days.remove(1) }
   })
 }
 

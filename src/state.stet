@@ -301,6 +301,12 @@ pub State is saved_state.Stored {
     )
     proved require are_dated
 
+    renaming_ends_it = tx.keeps_rule(
+      "a new title or kind ends an item's notice, and nothing else does",
+      rules.renaming_ends_notice(before, after),
+    )
+    proved require renaming_ends_it
+
     // The draw's own claims prove that it's fair and truly recorded. These check any other too.
     tx.guard_rule(
       "a draw's record says what happened",

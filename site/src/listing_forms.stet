@@ -4,6 +4,7 @@ import editing { Draft }
 import time
 import widgets/dialog
 import widgets/toasts
+import ../../share/waiting
 import ../../src/items { Listing }
 import ../../src/state { Kind }
 import ./kinds
@@ -47,7 +48,12 @@ pub view ListingEditor(number: Int, listing: Listing) {
     key={number}
     data-never-store=""
     on.submit={
-      await Server.items.update(number, form)
+      await Server.items.update(number, form) catch e {
+        if e.code != "ends_notice" { fail e }
+        if not await agrees_to_end_notice() { return }
+        await Server.items.update(number, form, may_end_notice: true)
+      }
+
       toasts.show("The listing has been saved.", kind: :success)
     }
   >
@@ -57,6 +63,11 @@ pub view ListingEditor(number: Int, listing: Listing) {
       <button class="primary">"Save"</button>
     </footer>
   </form>
+}
+
+fn agrees_to_end_notice() -> Bool {
+  detail: Text = "Its owner may not have known it by the old title or kind. It will need a new notice, and then {waiting.days_to_answer} days, even if you change it back. Its entries and claims stay."
+  await dialog.confirm("End this item's notice?", detail: detail, accept: "Save and end it", decline: "Don't save", is_destructive: true)
 }
 
 view ListingFields(edit listing: Draft<Listing>) {
