@@ -177,11 +177,13 @@ pub fn notice_days_come_from_notices(before: State, after: State) -> Bool {
   after.notice_days.all_changes(before.notice_days, (number, old_day, new_day) => {
     day = new_day else return true
     item = after.items.get(number) else return false
-    old_day is none
-      and not before.fair_notices.has(before.next_notice())
-      and new_notice is some(notice)
-      and notice.day == day
-      and notice.items.has((number, item))
+    is_sample_item = before.is_unused() and day == item.found_on
+    is_sample_item
+      or (old_day is none
+        and not before.fair_notices.has(before.next_notice())
+        and new_notice is some(notice)
+        and notice.day == day
+        and notice.items.has((number, item)))
   })
 }
 

@@ -339,6 +339,15 @@ test "an item's day of notice is that of a new notice which lists it" {
   })
 }
 
+test "only the sample's notices are backdated, to the day that each item was found" {
+  (is_unused, days_ago) = (each(true, false), each(20, 21))
+  before = if is_unused { State {} } else { cupboard() }
+  expect (is_unused and days_ago == 20) == allows_in(before, "sue", db => {
+    db.items.put(9, Item { ..flask(), found_on: day_before(20) })
+    db.notice_days.put(9, day_before(days_ago))
+  })
+}
+
 test "a new title or kind ends an item's notice, and nothing else does" {
   (edited, is_renamed) = each(
     (Item { ..flask(), title: "Mug" }, true),

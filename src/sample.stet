@@ -26,7 +26,8 @@ export mutation load(user: User, now: Now, zone: ServerZone, edit db: State) {
 
   for Find { title, kind, place, days_ago, detail, .. } in sample_cupboard.finds {
     found_on = today.plus_days(-days_ago) else panic("that's only months ago")
-    _ = items.add_to_cupboard(edit db, Listing { title, kind, place, found_on, detail }, today)
+    number = items.add_to_cupboard(edit db, Listing { title, kind, place, found_on, detail }, today)
+    db.notice_days.insert(number, found_on)
   }
 
   add_entries(edit db.entries, sample_cupboard.finds, now - 120h)

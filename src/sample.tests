@@ -1,8 +1,8 @@
 import test_tabs
-import server/scenarios
+import server/scenarios { checkpoint, wait }
 import ./account { joined, signed_in }
 import ./chart
-import ./helpers { list_item, run_draw }
+import ./helpers { give_notice, list_item, run_draw }
 import ./main { play }
 
 with scenarios
@@ -19,6 +19,18 @@ test "the sample has twelve items, and a draw takes all but the claimed and the 
     run_draw(steward, 1)
     expect steward.send(Server.chart.lines()).map(line => line.title)
       == ["Green steel flask", "Mirrored sunglasses", "Rubber boots, size 6"]
+  })
+}
+
+test "the sample's items have notice from the day that each was found, and nobody is mailed" {
+  play(() => {
+    (steward, _) = (signed_in("steward"), joined("ann"))
+    since = checkpoint()
+    steward.send(Server.sample.load())
+    expect steward.send(Server.chart.lines()).all(line => line.notice_day == line.found_on)
+    expect give_notice(steward) fails e and e.message == "No item needs notice."
+    wait(1h)
+    expect since.outgoing_calls("MAIL").is_empty()
   })
 }
 
