@@ -22,6 +22,7 @@ pub data Line {
   found_on: time.Date,
   days_unclaimed: Int,
   notice_day: time.Date?,
+  is_waiting: Bool,  // It's in the cupboard, and has no notice or too recent a one.
   dots: List<Dot>,
   entrant_count: Int,  // The chart sorts by this.
   has_entered: Bool,   // A steward may have an entry to withdraw, though she has no dot.
@@ -57,6 +58,7 @@ pub fn line_for(db: State, viewer: Viewer, number: Int, now: Moment, zone: Serve
     found_on,
     days_unclaimed: last_day.day_number() - found_on.day_number(),
     notice_day: db.notice_days.get(number),
+    is_waiting: not db.outcomes.has(number) and not db.wait_is_over(number, last_day),
     entrant_count: dots.size,
     has_entered: db.entries.has((number, viewer.id)),
     dots,

@@ -1,8 +1,8 @@
 import test_tabs { css }
-import server/scenarios { becomes_true, wait }
+import server/scenarios { TestClient, becomes_true, wait }
 import ./account { joined, signed_in }
 import ./claims
-import ./helpers { entrant_names, give_role, list_item, run_draw, texts, wanted_item }
+import ./helpers { entrant_names, give_notice, give_role, list_item, run_draw, texts, wanted_item }
 import ./main { play }
 
 with scenarios, test_tabs
@@ -40,6 +40,33 @@ test "the chart has a bar for each item's days, and a dot for each entrant" {
     tab.type("Lost something?", "flask")
     expect becomes_true(2s, () => texts(tab, ".chart .title") == ["Flask"])
   })
+}
+
+test "the chart and an item's page say how its wait stands, until its day comes" {
+  play(() => {
+    (sue, ann) = (signed_in("steward"), joined("ann"))
+    _ = list_item(sue, "Flask")
+    expect wait_as_shown(ann) == ["No notice yet", "No notice yet"]
+    give_notice(sue)
+    for pause in [0s, 326h + 55m] {
+      wait(pause)
+      expect wait_as_shown(ann) == List.filled(2, Text("Can be drawn from Mar 15, 2027"))
+    }
+
+    wait(10m)  // past midnight
+    expect wait_as_shown(ann).is_empty()
+    expect ann.open_tab("/items/1").screen().contains("Up for the next draw")
+    expect ann.open_tab("/").screen().contains("can't be drawn until 14 days after that")
+  })
+}
+
+fn wait_as_shown(reader: TestClient) -> List<Text> {
+  tab = reader.open_tab("/")
+  on_chart = texts(tab, ".wait")
+  tab.click("Flask")
+  on_page = texts(tab, ".notice")
+  tab.close()
+  on_chart + on_page
 }
 
 test "a member enters once whatever the network does, and then withdraws" {

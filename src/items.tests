@@ -1,4 +1,4 @@
-import test_tabs
+import test_tabs { css }
 import server/scenarios { checkpoint, kill, start, wait }
 import ./account { joined, signed_in }
 import ./helpers {
@@ -182,6 +182,25 @@ test "a correction that's made while the steward reads that warning isn't undone
     desk.click("Save")
     desk.click("Save and end it")
     expect sue.send(Server.items.as_listed(flask)) == Listing { ..moved, title: "Steel flask" }
+  })
+}
+
+test "the steward is warned before she takes off an item whose wait isn't over" with test_tabs {
+  days_since_notice: Int? = each(none, 13, 14)
+  play(() => {
+    sue = signed_in("steward")
+    bag = list_item(sue, "Bag")
+    if days_since_notice is some(days) {
+      give_notice(sue)
+      wait(24h * days)
+    }
+
+    desk = sue.open_tab("/items/1")
+    desk.click("Take off the chart")
+    expect desk.has_text(css("dialog"), "Its owner hasn't had full notice.")
+      == (days_since_notice != 14)
+    desk.click("Take it off")
+    expect status_of(sue, bag) is :removed and texts(desk, ".notice").is_empty()
   })
 }
 

@@ -4,6 +4,7 @@ import server/members
 import server/private_rows { Private }
 import server/saved_state
 import server/store
+import ../share/waiting
 import ./roles { Role }
 import ./rules
 import ./terms
@@ -147,6 +148,13 @@ pub fn State.is_on_hold(self, number: Int) -> Bool {
   claim result == terms.has_open_claim(self, number)
 
   @claims.count_by(it => it.open_on, number) > 0
+}
+
+pub fn State.wait_is_over(self, number: Int, today: time.Date) -> Bool {
+  // The chart, the draw and the rules all call this.
+  claim result == terms.wait_is_over(self, number, today)
+
+  @notice_days.get(number) is some(day) and today.day_number() - day.day_number() >= waiting.days_to_answer
 }
 
 // Only a win in this season counts.

@@ -1,5 +1,6 @@
 // What the words in the club's rules mean, for claims to use. Each is read straight from the rows,
 // with no index and none of the code's helpers, so that a slip in the code can't change it too.
+import time
 import server/backend { User }
 import ./roles { Role }
 import ./state { ClaimStatus, Draw, State, Win }
@@ -44,6 +45,11 @@ pub spec fn has_won(db: State, id: Text) -> Bool {
   any number: Int {
     win_of(db, number) is some(win) and win.winner == id and win.season == db.season.number
   }
+}
+
+// It's the 14th day after the item's notice, or later.
+pub spec fn wait_is_over(db: State, number: Int, today: time.Date) -> Bool {
+  db.notice_days.row(number) is some(day) and day.day_number() + 14 <= today.day_number()
 }
 
 pub spec fn is_wanted(db: State, number: Int) -> Bool {

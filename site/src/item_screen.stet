@@ -23,6 +23,7 @@ view ItemScreen(number: Int) at "/items/{number}" in Paper {
         <h1>{@line.title}</h1>
         <p>{standing(@line)}</p>
       </hgroup>
+      if @line.is_waiting { <div class="notice"><p><b>{marks.wait_in_words(@line)}</b></p></div> }
       <dl class="facts">
         <div><dt>"Days unclaimed"</dt><dd>"{@line.days_unclaimed}"</dd></div>
         <div><dt>"Found on"</dt><dd>{locale.date(@line.found_on)}</dd></div>
@@ -31,7 +32,7 @@ view ItemScreen(number: Int) at "/items/{number}" in Paper {
       if @is_in_cupboard {
         <AnswerButtons line={@line} on.claiming={@is_claiming = true}/>
       }
-      if @is_in_cupboard and @me.role is :steward { <Editor number={number}/> }
+      if @is_in_cupboard and @me.role is :steward { <Editor number={number} is_waiting={@line.is_waiting}/> }
     </div>
     <aside><Entrants dots={@line.dots}/></aside>
   </div>
@@ -42,6 +43,7 @@ view ItemScreen(number: Int) at "/items/{number}" in Paper {
 
 fn standing(line: Line) -> Text {
   match line.status {
+    :free if line.is_waiting => "Waiting for its owner. Members may enter for it meanwhile."
     :free => "Up for the next draw, unless its owner claims it first."
     :on_hold => "On hold. It stays out of the draw until the steward has decided whose it is."
     :won => "Won by {marks.winner_of(line)}."
@@ -50,10 +52,10 @@ fn standing(line: Line) -> Text {
   }
 }
 
-view Editor(number: Int) {
+view Editor(number: Int, is_waiting: Bool) {
   live listing = Server.items.as_listed(number)
 
-  if @listing is some(listing) { <ListingEditor number={number} listing={listing}/> }
+  if @listing is some(listing) { <ListingEditor number={number} listing={listing} is_waiting={is_waiting}/> }
 }
 
 view Entrants(dots: [Dot]) {

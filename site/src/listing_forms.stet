@@ -30,13 +30,14 @@ pub view NewListingForm(today: time.Date) {
   </form>
 }
 
-pub view ListingEditor(number: Int, listing: Listing) {
+pub view ListingEditor(number: Int, listing: Listing, is_waiting: Bool) {
   var draft = Draft.of(listing)
   live decision = calls.deciding_on(listing)
 
   fn remove() {
     question: Text = "Take “{listing.title}” off the chart?"
-    detail = "Nobody will be able to claim it or win it. This can't be undone."
+    warning = if is_waiting { "Its owner hasn't had full notice. " } else { "" }
+    detail: Text = "{warning}Nobody will be able to claim it or win it. This can't be undone."
     if await dialog.confirm(question, detail: detail, accept: "Take it off", is_destructive: true) {
       await Server.items.remove(number, @decision.seen)
     }

@@ -1,6 +1,7 @@
 // What the charts are drawn with: a name for each item, a bar for its days, and a dot per entrant.
 import icons { Icon }
 import locale
+import ../../share/waiting
 import ../../src/chart { Dot, Line }
 import ./kinds
 
@@ -13,8 +14,14 @@ pub view ItemName(line: Line) {
         "No. {line.number} · {line.place}"
         if line.status is :on_hold { <b class="stamp">"On hold"</b> }
       </small>
+      if line.is_waiting { <small class="wait">{wait_in_words(line)}</small> }
     </div>
   </div>
+}
+
+pub fn wait_in_words(line: Line) -> Text {
+  day = line.notice_day else return "No notice yet"
+  "Can be drawn from {locale.date(waiting.first_draw_day(day))}"
 }
 
 // A short list in small type, which is left out if it's empty. Each item has its number beside it,

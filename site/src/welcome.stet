@@ -1,4 +1,5 @@
 // What a visitor sees, and the house rules that the front page repeats.
+import ../../share/waiting
 import ./sign_in { SignInForm }
 
 pub view Welcome() {
@@ -25,6 +26,10 @@ pub view HouseRules() {
     <p>
       <b>"“That's mine” "</b>
       "takes the item out of the draw until the steward has compared your description with a detail that she's kept back. Only you and she see your claim."
+    </p>
+    <p>
+      <b>"Notice "</b>
+      "of each item is mailed to the whole club, and it can't be drawn until {waiting.days_to_answer} days after that. You can enter or claim while it waits. If its title or kind is corrected, it needs a new notice."
     </p>
     <p>
       <b>"The draw "</b>
