@@ -8,9 +8,10 @@ import ./claims
 import ./decisions
 import ./draws
 import ./entries
-import ./fair_notice
 import ./handovers
-import ./helpers { case_on, give_notice, list_item, listing, next_draw, run_draw, take_name, wanted_item }
+import ./helpers {
+  case_on, give_full_notice, list_item, listing, next_draw, run_draw, take_name, wanted_item,
+}
 import ./items { Listing }
 import ./main { play }
 import ./people { id_of, invited }
@@ -72,6 +73,7 @@ fn win_and_own_as_tom(steward: TestClient, mailbox: Str) -> Reply {
     tom.post_call(Server.account.change_password("a-password", "his-own-secret"))
   )
   (_, cap) = (wanted_item(steward, "Flask", [copy tom]), list_item(steward, "Cap"))
+  give_full_notice(steward)
   run_draw(steward, 1)
   tom.send(Server.claims.make(cap, "A dent"))
   steward.post_call(Server.decisions.uphold(case_on(steward, cap), tom_id))
@@ -265,6 +267,7 @@ fn enter_for_both(members: [TestClient]) {
 
 fn enter_and_draw(steward: TestClient, outsider: TestClient) {
   enter_for_both([copy outsider])
+  give_full_notice(steward)
   run_draw(steward, 1)
   expect outsider.send(Server.results.report(1)) is some(report)
     and report.won.map(line => line.number) == [won]
@@ -317,7 +320,7 @@ fn set_up_users(name: Str) -> Customer {
   steward.send(Server.decisions.uphold(case_on(steward, mug), user_id))
   steward.send(Server.decisions.reject(case_on(steward, flask), claimant_id))
   steward.send(Server.decisions.reopen(case_on(steward, flask), claimant_id))
-  give_notice(steward)
+  give_full_notice(steward)
   run_draw(steward, next_draw(steward))
   steward.send(Server.people.withdraw(invited_id))
   Customer {

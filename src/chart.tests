@@ -2,7 +2,9 @@ import test_tabs { css }
 import server/scenarios { TestClient, becomes_true, wait }
 import ./account { joined, signed_in }
 import ./claims
-import ./helpers { entrant_names, give_notice, give_role, list_item, run_draw, texts, wanted_item }
+import ./helpers {
+  entrant_names, give_full_notice, give_notice, give_role, list_item, run_draw, texts, wanted_item,
+}
 import ./main { play }
 
 with scenarios, test_tabs
@@ -13,9 +15,11 @@ test "the chart has a bar for each item's days, and a dot for each entrant" {
     tab = ann.open_tab("/")
     expect texts(tab, "h1") == ["The cupboard is bare"]
     _ = wanted_item(steward, "Sock", [copy bo])
+    give_full_notice(steward)
     run_draw(steward, 1)
-    _ = list_item(steward, "Cap", found_on: "2027-01-15")
-    _ = wanted_item(steward, "Flask", [bo, ann, cy])
+    _ = list_item(steward, "Cap", found_on: "2027-01-29")
+    flask = list_item(steward, "Flask", found_on: "2027-03-05")
+    for member in [bo, ann, cy] { member.send(Server.entries.enter(flask)) }
 
     tab.reload()
     expect texts(tab, "hgroup > *") == [
@@ -118,6 +122,7 @@ test "someone who is still typing a claim when the item is drawn is told why it'
   play(() => {
     steward = signed_in("steward")
     _ = wanted_item(steward, "Flask", [joined("bo")])
+    give_full_notice(steward)
     tab = joined("ann").open_tab("/")
     tab.click("That's mine: Flask")
     tab.type("Your description", "A dent")
@@ -146,6 +151,7 @@ test "someone who chose short pages can still reach every item once a draw has s
     (steward, ann) = (signed_in("steward"), joined("ann"))
     _ = wanted_item(steward, "Jacket", [copy ann])
     for _ in 0..25 { _ = list_item(steward, "Sock") }
+    give_full_notice(steward)
     tab = ann.open_tab("/")
     tab.type("Rows per page", "10")
     run_draw(steward, 1)

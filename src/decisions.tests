@@ -5,8 +5,8 @@ import ./claims
 import ./entries
 import ./handovers
 import ./helpers {
-  case_on, entrant_names, give_role, list_item, reject_claim, run_draw, status_of, texts,
-  uphold_claim, wanted_item,
+  case_on, entrant_names, give_full_notice, give_role, list_item, reject_claim, run_draw, status_of,
+  texts, uphold_claim, wanted_item,
 }
 import ./main { play }
 import ./people { id_of, invited }
@@ -93,6 +93,7 @@ test "the steward reopens a withdrawn claim, which has the same words and holds 
     desk.click("Reopen bo's claim on Flask")
     expect texts(desk, "blockquote") == ["A dent", "It has a dent"]
     expect entrant_names(sue, flask) == ["cy"]
+    give_full_notice(sue)
     expect run_draw(sue, 1) fails e and e.message.starts_with("There's nothing to draw")
 
     desk.click("Return it: bo's claim on Flask")

@@ -3,7 +3,8 @@ part proofs/draws
 
 import calls { Seen }
 import time
-import server/backend { After, Now, ServerZone, Tx, User }
+import server/backend { After, ServerZone, Tx, User }
+import ../share/waiting
 import ./access
 import ./entries
 import ./lottery { Lot }
@@ -14,27 +15,23 @@ import ./terms { has_open_claim, is_entrant, is_ready, win_of }
 // `seen_number` is that of the draw which the steward thinks is next, so a screen that's behind
 // can't run a second one. The seed comes from the server, and she learns nothing of the result
 // until it's saved.
-export mutation run(
-  _user: User,
-  now: Now,
-  zone: ServerZone,
-  seen_number: Seen<Int>,
-) -> After<Drawing, ()> {
-  After(Drawing { seen_number, today: zone.to_local(now).date, seed: Random.bytes(8).load_le64(0) })
+export mutation run(_user: User, zone: ServerZone, seen_number: Seen<Int>) -> After<Drawing, ()> {
+  After(Drawing { seen_number, zone, seed: Random.bytes(8).load_le64(0) })
 }
 
-data Drawing { seen_number: Seen<Int>, today: time.Date, seed: u64 }
+data Drawing { seen_number: Seen<Int>, zone: ServerZone, seed: u64 }
 
 Drawing is backend.Change {
   // This is one transaction. So a claim is either saved before it, and holds its item, or comes
   // after it, and is told that the item has been won.
   fn save(self, user: User, edit db: State, edit tx: Tx) {
+    spec club_day = @zone.to_local(old tx.now).date
     claim succeeds
       == (terms.is_steward(user)
         and @seen_number.value == old db.next_draw()
-        and (old db.draw_day else @today) <= @today
-        and any number: Int { is_ready(old db, number) })
-    claim if succeeds { db.draws.row(@seen_number.value) is not none }
+        and (old db.draw_day else club_day) <= club_day
+        and any number: Int { is_ready(old db, number, club_day) })
+    claim if succeeds { db.draws.row(@seen_number.value)?.day == club_day }
 
     _ = access.steward(user)
     @seen_number.check_unchanged(
@@ -42,23 +39,24 @@ Drawing is backend.Change {
       message: "That draw has just been run. See the results.",
     )
 
-    if db.draw_day is some(day) and @today < day {
+    today = @zone.to_local(tx.now).date
+    if db.draw_day is some(day) and today < day {
       fail calls.invalid("The draw was announced for a later day. Change that to run it sooner.")
     }
 
     db.draw_day = none
-    draw_free_items(edit db, edit tx, @seed)
+    draw_free_items(edit db, edit tx, today, @seed)
   }
 }
 
-fn draw_free_items(edit db: State, edit tx: Tx, seed: u64) {
+fn draw_free_items(edit db: State, edit tx: Tx, today: time.Date, seed: u64) {
   // A draw is only refused if there's nothing to give out.
-  claim succeeds == any number: Int { is_ready(old db, number) }
+  claim succeeds == any number: Int { is_ready(old db, number, today) }
 
-  // Every free item that has an entrant goes to one of its entrants, and no other item goes at all.
+  // Every item that's ready goes to one of its entrants, and no other item goes at all.
   claim if succeeds {
     every number: Int {
-      if is_ready(old db, number) {
+      if is_ready(old db, number, today) {
         terms.went_to_an_entrant(old db, db, number)
       } else {
         identical(db.outcomes.row(number), (old db).outcomes.row(number))
@@ -71,7 +69,7 @@ fn draw_free_items(edit db: State, edit tx: Tx, seed: u64) {
     db.draws.row(old db.next_draw()) is some(draw)
       and draw.at == old tx.now
       and draw.run_by == old tx.user_id
-      and terms.is_true_record(old db, draw)
+      and terms.is_true_record(old db, draw, today)
       and every turn in 0..draw.drawn.size {
         terms.is_true_win(old db, db, draw.drawn[..turn], draw.drawn[turn])
           and terms.is_fair_win(old db, db, draw.drawn[..turn], draw.drawn[turn])
@@ -81,7 +79,7 @@ fn draw_free_items(edit db: State, edit tx: Tx, seed: u64) {
   // The harm, whatever the order of the turns: someone is left with nothing, while what they asked
   // for goes to a past winner, or two such things go to one person.
   claim if succeeds {
-    every id: Text { not terms.was_passed_over(old db, db, id) }
+    every id: Text { not terms.was_passed_over(old db, db, today, id) }
   }
 
   // Another harm: an item goes to someone who could decide the claims on it.
@@ -93,10 +91,8 @@ fn draw_free_items(edit db: State, edit tx: Tx, seed: u64) {
     }
   }
 
-  lots = lots_to_draw(db)
-  if lots.is_empty() {
-    fail calls.invalid("There's nothing to draw, since no free item has an entrant.")
-  }
+  lots = lots_to_draw(db, today)
+  if lots.is_empty() { fail calls.invalid(why_nothing_is_ready(db)) }
 
   number = db.next_draw()
   past_winners = db.winners_this_season()
@@ -105,15 +101,16 @@ fn draw_free_items(edit db: State, edit tx: Tx, seed: u64) {
   for i, lot in lots { notices.tell(edit tx, winners[i], lot.number, :won) }
   spec drawn = lots.map(lot => lot.number)
   prove drawn.all_distinct(item => item)
-  prove every item: Int { drawn.has(item) == is_ready(old db, item) }
-  held_over = wanted_items(db)
+  prove every item: Int { drawn.has(item) == is_ready(old db, item, today) }
+  held_over = wanted_items(db).filter(item => db.wait_is_over(item, today))
   prove every item: Int {
-    held_over.has(item) == (terms.is_wanted(old db, item) and has_open_claim(old db, item))
+    held_over.has(item) == terms.is_held_over(old db, item, today)
   }
 
   db.draws.insert(number, Draw {
     season: db.season.name,
     at: tx.now,
+    day: today,
     run_by: tx.user_id,
     drawn: lots.map(lot => lot.number),
     held_over,
@@ -124,12 +121,24 @@ fn draw_free_items(edit db: State, edit tx: Tx, seed: u64) {
     terms.is_true_win(old db, db, drawn[..turn], drawn[turn])
       and terms.is_fair_win(old db, db, drawn[..turn], drawn[turn])
   } by {
-    win_is_true_and_fair(old db, db, lots, past_winners, winners, turn)
+    win_is_true_and_fair(old db, db, today, lots, past_winners, winners, turn)
   }
 
-  prove every id: Text { not terms.was_passed_over(old db, db, id) } by {
-    fair_turns_pass_nobody_over(old db, db, drawn, id)
+  prove every id: Text { not terms.was_passed_over(old db, db, today, id) } by {
+    fair_turns_pass_nobody_over(old db, db, today, drawn, id)
   }
+}
+
+fn why_nothing_is_ready(db: State) -> Text {
+  free = wanted_items(db).filter(number => not db.is_on_hold(number))
+  if free.is_empty() {
+    return "There's nothing to draw, since no free item has an entrant."
+  }
+
+  earliest = free.filter_map(number => db.notice_days.get(number)).min()
+    else return "Nothing can be drawn yet. The free items with entrants need notice first."
+  first_day = waiting.in_words(waiting.first_draw_day(earliest))
+  "Nothing can be drawn yet. The first free item with an entrant will be ready on {first_day}."
 }
 
 // Returns the items in the cupboard that have an entrant.
@@ -139,10 +148,10 @@ fn wanted_items(db: State) -> List<Int> {
   db.in_cupboard().filter(number => entries.has_entrants(db, number))
 }
 
-fn lots_to_draw(db: State) -> List<Lot> {
-  claim every lot in result { is_lot_of(db, lot) }
+fn lots_to_draw(db: State, today: time.Date) -> List<Lot> {
+  claim every lot in result { is_lot_of(db, today, lot) }
   claim every number: Int {
-    if is_ready(db, number) {
+    if is_ready(db, number, today) {
       any lot in result { lot.number == number }
     }
   }
@@ -150,13 +159,14 @@ fn lots_to_draw(db: State) -> List<Lot> {
   var lots = List<Lot>()
   cupboard = db.in_cupboard()
   for at, number in cupboard {
-    invariant every lot in lots { is_lot_of(db, lot) }
+    invariant every lot in lots { is_lot_of(db, today, lot) }
     invariant every done in cupboard[..at] {
-      if is_ready(db, done) {
+      if is_ready(db, done, today) {
         any lot in lots { lot.number == done }
       }
     }
 
+    if not db.wait_is_over(number, today) { continue }
     entrants = entries.entrants(db, number)
     prove if not entrants.is_empty() {
       entrants.has(entrants[0]) and is_entrant(db, number, entrants[0])

@@ -5,8 +5,8 @@ import ./claims
 import ./handovers
 import ./entries
 import ./helpers {
-  entrant_names, give_role, list_item, reject_claim, run_draw, status_of, uphold_claim, wanted_item,
-  winner_of,
+  entrant_names, give_full_notice, give_role, list_item, reject_claim, run_draw, status_of,
+  uphold_claim, wanted_item, winner_of,
 }
 import ./main { play }
 import ./people { id_of }
@@ -21,6 +21,7 @@ test "a draw gives out what's free and wanted, and a later one what has been put
       (wanted_item(steward, "Flask", [copy ann]), wanted_item(steward, "Cap", [copy ann]))
     sock = list_item(steward, "Sock")
     bo.send(Server.claims.make(cap, "Blue tape"))
+    give_full_notice(steward)
     run_draw(steward, 1)
     expect [flask, cap, sock].map(item => status_of(steward, item).name)
       == ["won", "on_hold", "free"]
@@ -37,6 +38,7 @@ test "when a claim races the draw, it either holds the item or is refused" {
     simulate(only: [], () => {
       (steward, ann, bo) = (signed_in("steward"), joined("ann"), joined("bo"))
       flask = wanted_item(steward, "Flask", [ann])
+      give_full_notice(steward)
       racers = [
         (copy bo, Server.claims.make(flask, "A dent")),
         (copy steward, Server.draws.run(Seen.of(1))),
@@ -59,6 +61,7 @@ test "nobody can redraw a result, even after a restart" {
   play(() => {
     (steward, ann) = (signed_in("steward"), joined("ann"))
     flask = wanted_item(steward, "Flask", [copy ann, joined("bo"), joined("cy")])
+    give_full_notice(steward)
     expect run_draw(ann, 1) fails e and e.message == "That's only for the steward."
     run_draw(steward, 1)
     winner = winner_of(ann, flask)
@@ -76,6 +79,7 @@ test "a draw is saved whole and once, even if the server crashes or its disk fai
   play(() => {
     (steward, members) = (signed_in("steward"), [joined("ann"), joined("bo")])
     items = [wanted_item(steward, "Flask", members), wanted_item(steward, "Cap", members)]
+    give_full_notice(steward)
     same_call = steward.with_header("idempotency-key", "the-draw")
     _ = simulate(() => same_call.post_call(Server.draws.run(Seen.of(1))))
     run_draw(same_call, 1)
@@ -91,9 +95,11 @@ test "a win in an earlier draw counts against someone, and getting their own bac
     flask = list_item(steward, "Flask")
     ann.send(Server.claims.make(flask, "A dent"))
     uphold_claim(steward, flask, "ann")
+    give_full_notice(steward)
     run_draw(steward, 1)
 
     jacket = wanted_item(steward, "Jacket", others + [ann])
+    give_full_notice(steward)
     run_draw(steward, 2)
     expect winner_of(steward, jacket) == "ann"
   })
@@ -104,6 +110,7 @@ test "someone who has left the club can't win" {
     steward = signed_in("steward")
     _ = wanted_item(steward, "Flask", [joined("ann")])
     steward.send(Server.people.set_disabled(id_of(steward, "ann"), true))
+    give_full_notice(steward)
     expect run_draw(steward, 1) fails e and e.message.starts_with("There's nothing to draw")
   })
 }
@@ -115,6 +122,7 @@ test "a steward can't win by rejecting the owner's claim on an item that she'd e
     bo.send(Server.claims.make(flask, "A dent"))
     give_role(sue, "ann", :steward)
     reject_claim(ann, flask, "bo")
+    give_full_notice(sue)
     expect run_draw(ann, 1) fails e and e.message.starts_with("There's nothing to draw")
     expect entrant_names(bo, flask).is_empty()
 
@@ -132,6 +140,7 @@ test "a steward's entry counts again once she's a member, and a later promotion 
     expect entrant_names(sue, flask).is_empty()
     give_role(sue, "ann", :member)
     expect entrant_names(sue, flask) == ["ann"]
+    give_full_notice(sue)
     run_draw(sue, 1)
 
     give_role(sue, "ann", :steward)
@@ -146,6 +155,7 @@ test "when a promotion races the draw, she either wins as a member or isn't in i
     simulate(only: [], () => {
       sue = signed_in("steward")
       flask = wanted_item(sue, "Flask", [joined("ann")])
+      give_full_notice(sue)
       racers = [Server.people.set_role(id_of(sue, "ann"), :steward), Server.draws.run(Seen.of(1))]
       replies = tasks.map_index(2, i => {
         wait(delays[i])
@@ -166,10 +176,12 @@ test "each draw has luck of its own" {
   play(() => {
     (steward, members) = (signed_in("steward"), [joined("ann"), joined("bo")])
     var winners = Set<Text>()
+    for _ in 1..=30 { _ = list_item(steward, "Flask") }
+    give_full_notice(steward)
     for number in 1..=30 {
-      flask = wanted_item(steward, "Flask", members)
+      for member in members { member.send(Server.entries.enter(number)) }
       run_draw(steward, number)
-      winners.add(winner_of(steward, flask) else panic("it was just drawn"))
+      winners.add(winner_of(steward, number) else panic("it was just drawn"))
       if winners.size == 2 { break }
       steward.send(Server.seasons.begin(Seen.of(number), "Next"))
     }

@@ -2,7 +2,9 @@ import test_tabs { css }
 import server/scenarios { wait }
 import ./account { joined, signed_in }
 import ./claims
-import ./helpers { give_role, list_item, run_draw, take_name, texts, uphold_claim, wanted_item }
+import ./helpers {
+  give_full_notice, give_role, list_item, run_draw, take_name, texts, uphold_claim, wanted_item,
+}
 import ./main { play }
 import ./people { id_of }
 import ./sample
@@ -15,6 +17,7 @@ test "each member is told what's theirs to collect, until the steward ticks it o
     (_, flask) = (wanted_item(steward, "Cap", [copy bo]), list_item(steward, "Flask"))
     for member in [copy bo, copy ann] { member.send(Server.claims.make(flask, "A dent")) }
     uphold_claim(steward, flask, "ann")
+    give_full_notice(steward)
     run_draw(steward, 1)
     expect texts(ann.open_tab("/card"), ".notice")
       == ["Yours again: Flask. Ask the steward for No. 2."]
@@ -37,6 +40,7 @@ test "only the steward ticks off an item, once it's decided, and it stays on her
     cap = wanted_item(steward, "Cap", [copy ann])
     ticking = Server.handovers.set_collected(cap, true)
     expect steward.send(ticking) fails e and e.message == "That item hasn't been won or returned."
+    give_full_notice(steward)
     run_draw(steward, 1)
     expect ann.send(ticking) fails e and e.kind is :forbidden
     steward.send(ticking)
@@ -58,6 +62,7 @@ test "the steward tells two Toms apart by their addresses, which no member is se
     (sue, first, second) = (signed_in("steward"), joined("tom1"), joined("tom2"))
     (_, cap) = (wanted_item(sue, "Flask", [copy first]), list_item(sue, "Cap"))
     for tom in [copy first, copy second] { take_name(tom, "Tom") }
+    give_full_notice(sue)
     run_draw(sue, 1)
     second.send(Server.claims.make(cap, "A dent"))
 
@@ -94,6 +99,7 @@ test "each claim and parcel has its own person's address, whatever becomes of th
     for tom in [copy tom1, copy tom2] { take_name(tom, "Tom") }
     for tom in [copy tom2, copy tom1] { tom.send(Server.claims.make(mug, "A dent")) }
     for tom in [copy tom1, copy tom2, copy tom1] { _ = wanted_item(sue, "Sock", [copy tom]) }
+    give_full_notice(sue)
     run_draw(sue, 1)
     match each(Later.all) {
       :nothing => {}

@@ -2,7 +2,7 @@
 import calls { Edit, Seen }
 import test_tabs { BrowserTab, css }
 import time
-import server/scenarios { Checkpoint, TestClient }
+import server/scenarios { Checkpoint, TestClient, move_clock }
 import ./account
 import ./chart
 import ./decisions { Case }
@@ -64,6 +64,13 @@ pub fn wanted_item(steward: TestClient, title: Title, entrants: [TestClient]) ->
 
 pub fn give_notice(steward: TestClient) {
   steward.send(Server.fair_notice.give(Seen.of(steward.send(Server.fair_notice.needed()))))
+}
+
+// Gives notice, and skips to the day that those items can be drawn. A session lasts through two of
+// these, but not three.
+pub fn give_full_notice(steward: TestClient) {
+  give_notice(steward)
+  move_clock(24h * 14)
 }
 
 pub fn notice_day(member: TestClient, number: Int) -> time.Date? {

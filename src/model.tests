@@ -8,7 +8,7 @@ import ./claims
 import ./decisions
 import ./draws
 import ./entries
-import ./helpers { give_role, list_item, next_draw }
+import ./helpers { give_full_notice, give_role, list_item, next_draw }
 import ./items
 import ./main { play }
 import ./people { invited }
@@ -202,6 +202,7 @@ fn compare(steps: [Step]) {
   var cast = Cast { steward: signed_in("steward"), members: Member.all.map(it => invited(it.name)) }
   var club = Club {}
   for _ in Thing.all { _ = list_item(cast.steward, "Thing") }
+  give_full_notice(cast.steward)
   for step in steps {
     match step {
       :act(verb, member, thing) => {

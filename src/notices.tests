@@ -1,7 +1,7 @@
 import server/scenarios { Checkpoint, checkpoint, last_as_reply, wait }
 import ./account { joined, signed_in }
 import ./claims
-import ./helpers { list_item, reject_claim, run_draw, uphold_claim, wanted_item }
+import ./helpers { give_full_notice, list_item, reject_claim, run_draw, uphold_claim, wanted_item }
 import ./main { play }
 
 fn only_mail_to(name: Str, since: Checkpoint) -> Text {
@@ -15,6 +15,8 @@ test "a winner and each claimant are mailed their own news" with scenarios {
     steward = signed_in("steward")
     (flask, _) = (list_item(steward, "Flask"), wanted_item(steward, "Cap", [joined("di")]))
     for name in ["ann", "bo", "cy"] { joined(name).send(Server.claims.make(flask, "A dent")) }
+    give_full_notice(steward)
+    wait(1m)
     since = checkpoint()
     reject_claim(steward, flask, "ann")
     uphold_claim(steward, flask, "bo")

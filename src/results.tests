@@ -5,7 +5,8 @@ import ./account { joined, signed_in }
 import ./claims
 import ./entries
 import ./helpers {
-  list_item, listing, reject_claim, run_draw, status_of, texts, uphold_claim, wanted_item,
+  give_full_notice, list_item, listing, reject_claim, run_draw, status_of, texts, uphold_claim,
+  wanted_item,
 }
 import ./items
 import ./main { play }
@@ -18,20 +19,22 @@ test "the results chart each item as it stood at its turn, however long ago that
   play(() => {
     (steward, ann, bo) = (signed_in("steward"), joined("ann"), joined("bo"))
     _ = wanted_item(steward, "Sock", [copy bo])
+    give_full_notice(steward)
     run_draw(steward, 1)
     _ = wanted_item(steward, "Cap", [copy ann])
     _ = wanted_item(steward, "Jacket", [bo, copy ann])
+    give_full_notice(steward)
     run_draw(steward, 2)
     wait(24h)
 
     tab = ann.open_tab("/results")
     expect texts(tab, "hgroup > *") == [
-      "Draw No. 2 · Opening season · March 1, 2027",
+      "Draw No. 2 · Opening season · March 29, 2027",
       "Jacket goes to ann",
       "The Steward drew 2 items. 1 member had a first win of the season.",
     ]
     expect texts(tab, ".title, .days, .entrants, .winners-name")
-      == ["Jacket", "10", "2", "ann", "Cap", "10", "1", "ann"]
+      == ["Jacket", "38", "2", "ann", "Cap", "38", "1", "ann"]
     expect tab.count(css(".dots .winner.me")) == 2 and tab.count(css(".dots .winner.had-won")) == 1
     expect tab.count(css(".dots .had-won")) == 2
 
@@ -48,6 +51,7 @@ test "a claim that overtakes the steward's press keeps its item out of the draw"
     (flask, _) = (wanted_item(steward, "Flask", [copy ann]), wanted_item(steward, "Cap", [ann]))
     (_, mug) = (list_item(steward, "Sock"), list_item(steward, "Mug"))
     bo.send(Server.claims.make(mug, "A chip"))
+    give_full_notice(steward)
     tab = steward.open_tab("/desk?job=draw")
     expect tab.is_visible("Draw No. 1. 2 items are ready to be drawn.")
     expect texts(tab, ".briefs section h2, .briefs a") == [
@@ -73,11 +77,12 @@ test "a claim that overtakes the steward's press keeps its item out of the draw"
 test "confirming a draw that has been run meanwhile doesn't run the next" {
   play(() => {
     (steward, ann) = (signed_in("steward"), joined("ann"))
-    _ = wanted_item(steward, "Flask", [copy ann])
+    (_, cap) = (wanted_item(steward, "Flask", [copy ann]), list_item(steward, "Cap"))
+    give_full_notice(steward)
     tab = steward.open_tab("/desk?job=draw")
     tab.click("Run the draw")
     run_draw(steward, 1)
-    cap = wanted_item(steward, "Cap", [ann])
+    ann.send(Server.entries.enter(cap))
     wait(20s)
     tab.click("Draw now")
     expect tab.screen().contains("this has changed since you opened it")
@@ -104,6 +109,7 @@ test "an item that was held over isn't shown with the winner of a later draw" {
     (steward, ann, bo) = (signed_in("steward"), joined("ann"), joined("bo"))
     (flask, _) = (wanted_item(steward, "Flask", [copy ann]), wanted_item(steward, "Cap", [ann]))
     bo.send(Server.claims.make(flask, "Blue tape"))
+    give_full_notice(steward)
     run_draw(steward, 1)
     reject_claim(steward, flask, "bo")
     run_draw(steward, 2)
@@ -137,6 +143,7 @@ test "a draw's results read the same whatever happens afterward" {
     flask = wanted_item(steward, "Flask", [copy ann])
     _ = wanted_item(steward, "Cap", [copy ann, copy bo])
     bo.send(Server.claims.make(flask, "Blue tape"))
+    give_full_notice(steward)
     run_draw(steward, 1)
     as_printed = record_of_first_draw(bo)
 

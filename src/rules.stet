@@ -205,20 +205,24 @@ fn is_renamed(before: Item?, after: Item?) -> Bool {
 // ## The draw
 
 pub fn draws_miss_nothing(before: State, after: State) -> Bool {
-  after.draws.all_changes(before.draws, (_, _, _) => gives_out_all(before, after))
+  after.draws.all_changes(
+    before.draws,
+    (_, _, draw) => draw?.day is some(today) and gives_out_all(before, after, today),
+  )
 }
 
-fn gives_out_all(before: State, after: State) -> Bool {
+fn gives_out_all(before: State, after: State, today: time.Date) -> Bool {
   claim result == every number: Int {
-    if is_ready(before, number) { went_to_an_entrant(before, after, number) }
+    if is_ready(before, number, today) { went_to_an_entrant(before, after, number) }
   }
 
   cupboard = before.in_cupboard()
   for at, number in cupboard {
     invariant every done in cupboard[..at] {
-      if is_ready(before, done) { went_to_an_entrant(before, after, done) }
+      if is_ready(before, done, today) { went_to_an_entrant(before, after, done) }
     }
 
+    if not before.wait_is_over(number, today) { continue }
     entrants = entries.entrants(before, number)
     if before.is_on_hold(number) or entrants.is_empty() { continue }
     prove entrants.has(entrants[0]) and is_entrant(before, number, entrants[0])
@@ -238,6 +242,15 @@ pub fn wins_come_from_draws(before: State, after: State) -> Bool {
   })
 }
 
+// This asks `after`, so a change can't rename an item as it draws it.
+pub fn wins_wait_for_owners(before: State, after: State) -> Bool {
+  draw_day = after.draws.get(before.next_draw())?.day
+  after.outcomes.all_changes(before.outcomes, (number, _, outcome) => {
+    if outcome?.fate is not some(:won(_)) { return true }
+    draw_day is some(today) and after.wait_is_over(number, today)
+  })
+}
+
 // This asks the winner's account, and so doesn't depend on how the entrants were found.
 pub fn stewards_never_win(before: State, after: State, tx: Tx) -> Bool {
   after.outcomes.all_changes(before.outcomes, (_, _, outcome) => {
@@ -249,10 +262,13 @@ pub fn stewards_never_win(before: State, after: State, tx: Tx) -> Bool {
 pub fn draws_are_truly_recorded(before: State, after: State, tx: Tx) -> Bool {
   after.draws.all_changes(before.draws, (number, _, saved) => {
     draw = saved else return false
-    wanted = before.in_cupboard().filter(item => entries.has_entrants(before, item))
+    today = draw.day else return false
+    wanted = before.in_cupboard()
+      .filter(item => entries.has_entrants(before, item) and before.wait_is_over(item, today))
     number == before.next_draw()
       and draw.season == before.season.name
       and draw.at == tx.now
+      and may_be_today(today, tx)
       and draw.run_by == tx.user_id
       and draw.drawn.sorted() == wanted.filter(item => not before.is_on_hold(item))
       and draw.held_over == wanted.filter(item => before.is_on_hold(item))

@@ -70,6 +70,7 @@ fn hold_draw(edit db: State, turns: [(Int, Text, Text)]) {
   db.draws.put(2, Draw {
     season: db.season.name,
     at: long_ago,
+    day: day_before(0),
     run_by: "sue",
     drawn: turns.map(turn => turn.0),
     held_over: [2, 4],
@@ -391,6 +392,33 @@ test "a draw gives every free item that has an entrant to one of its entrants" {
   })
 }
 
+test "no item is drawn or held over before the 14th day after its notice" {
+  var before = cupboard()
+  for number in [1, 2] {
+    if each(true, false) {
+      before.notice_days.put(number, day_before(13))
+    } else {
+      before.notice_days.remove(number)
+    }
+  }
+
+  expect rule_broken(before, "sue", db => hold_fair_draw(edit db)) is some(name)
+    and name.contains("14th day")
+  held_over: List<Int> = each([4], [2, 4])
+  expect (held_over == [4]) == allows_in(before, "sue", db => {
+    hold_draw(edit db, [(5, "cy", "ann* cy")])
+    _ = db.draws.update(2, draw => { draw.held_over = held_over })
+  })
+}
+
+test "an item isn't renamed as it's drawn" {
+  expect is_stopped_by("14th day", db => {
+    hold_fair_draw(edit db)
+    db.items.put(1, Item { ..flask(), title: "Mug" })
+    db.notice_days.remove(1)
+  })
+}
+
 test "an item is only won in a draw whose record lists it" {
   expect is_stopped_by("only won in a draw", db => set_fate(edit db, 1, won_by("ann")))
   expect is_stopped_by("only won in a draw", db => {
@@ -413,7 +441,7 @@ test "a past season never comes back" {
   expect not allows_in(later, "sue", db => { db.season.number = 1 })
 }
 
-type DrawLie = number | season | time | runner | drawn_twice | held_item_left_out
+type DrawLie = number | season | time | later_day | runner | drawn_twice | held_item_left_out
 
 test "a draw's record says what happened" {
   lie = each(DrawLie.all)
@@ -424,6 +452,7 @@ test "a draw's record says what happened" {
       :number => db.draws.put(7, draw)
       :season => draw.season = "Another"
       :time => draw.at = long_ago + 1h
+      :later_day => draw.day = day_before(-2)
       :runner => draw.run_by = "ann"
       :drawn_twice => draw.drawn = [5, 1, 1]
       :held_item_left_out => draw.held_over = [2]

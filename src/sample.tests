@@ -2,12 +2,13 @@ import test_tabs
 import server/scenarios { checkpoint, wait }
 import ./account { joined, signed_in }
 import ./chart
-import ./helpers { give_notice, list_item, run_draw }
+import ./helpers { entrant_names, give_notice, list_item, run_draw, texts }
 import ./main { play }
+import ./results
 
 with scenarios
 
-test "the sample has twelve items, and a draw takes all but the claimed and the unwanted"
+test "the sample has twelve items, and a draw leaves the claimed, the unwanted and the recent"
     with test_tabs {
   play(() => {
     steward = signed_in("steward")
@@ -18,7 +19,13 @@ test "the sample has twelve items, and a draw takes all but the claimed and the 
     expect steward.send(Server.chart.lines()).size == 12
     run_draw(steward, 1)
     expect steward.send(Server.chart.lines()).map(line => line.title)
-      == ["Green steel flask", "Mirrored sunglasses", "Rubber boots, size 6"]
+      == ["Green steel flask", "Mirrored sunglasses", "Rubber boots, size 6", "Striped bobble hat"]
+    expect steward.send(Server.results.report(1)) is some(report)
+      and report.won.map(line => line.number).sorted() == [1, 2, 3, 4, 7, 8, 9, 11]
+      and report.held_over.map(line => line.number) == [5, 6]
+    tab.visit("/items/12")
+    expect texts(tab, ".notice") == ["Can be drawn from Mar 6, 2027"]
+    expect entrant_names(steward, 12) == ["Bea Okafor", "Tom Ashworth"]
   })
 }
 

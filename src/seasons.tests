@@ -1,7 +1,7 @@
 import test_tabs { css }
 import server/scenarios { wait }
 import ./account { joined, signed_in }
-import ./helpers { day, run_draw, texts, wanted_item }
+import ./helpers { day, give_full_notice, run_draw, texts, wanted_item }
 import ./main { play }
 
 with scenarios
@@ -10,20 +10,21 @@ test "the draw waits for the day that was announced, and can be run late" with t
   play(() => {
     (steward, ann) = (signed_in("steward"), joined("ann"))
     _ = wanted_item(steward, "Flask", [copy ann])
+    give_full_notice(steward)
     desk = steward.open_tab("/desk?job=calendar")
-    desk.type("Day of the draw", "2027-02-28")
+    desk.type("Day of the draw", "2027-03-14")
     desk.click("Announce it")
     expect desk.is_visible("That day has already passed.")
-    desk.type("Day of the draw", "2027-03-02")
+    desk.type("Day of the draw", "2027-03-16")
     desk.click("Announce it")
     desk.close()
     expect run_draw(steward, 1) fails e
       and e.message.starts_with("The draw was announced for a later day.")
 
     for notice in [
-      "Next draw: Tuesday, March 2, 2027",
+      "Next draw: Tuesday, March 16, 2027",
       "The draw is today",
-      "The draw was due on Mar 2, and may be run at any time",
+      "The draw was due on Mar 16, and may be run at any time",
     ] {
       tab = ann.open_tab("/")
       expect texts(tab, ".kicker") == [notice]
@@ -40,9 +41,10 @@ test "the desk offers the draw on the day itself, and not before" with test_tabs
   play(() => {
     steward = signed_in("steward")
     _ = wanted_item(steward, "Flask", [joined("ann")])
-    _ = steward.send(Server.seasons.announce(announcing("2027-03-02")))
+    give_full_notice(steward)
+    _ = steward.send(Server.seasons.announce(announcing("2027-03-16")))
     desk = steward.open_tab("/desk?job=draw")
-    expect desk.is_disabled("Run the draw") and desk.screen().contains("announced it for Mar 2")
+    expect desk.is_disabled("Run the draw") and desk.screen().contains("announced it for Mar 16")
     desk.close()
     wait(24h)
     expect steward.open_tab("/desk?job=draw").is_enabled("Run the draw")
@@ -54,6 +56,7 @@ test "a new season forgets who has won, and keeps the cupboard and the results" 
   play(() => {
     (steward, ann) = (signed_in("steward"), joined("ann"))
     _ = wanted_item(steward, "Flask", [copy ann])
+    give_full_notice(steward)
     run_draw(steward, 1)
     _ = wanted_item(steward, "Cap", [copy ann])
     tab = ann.open_tab("/")
@@ -65,7 +68,7 @@ test "a new season forgets who has won, and keeps the cupboard and the results" 
     desk.click("Begin it")
     tab.reload()
     expect tab.count(css(".dots .dot")) == 1 and tab.count(css(".dots .had-won")) == 0
-    expect texts(tab, ".dateline") == ["Summer · Monday, March 1, 2027"]
+    expect texts(tab, ".dateline") == ["Summer · Monday, March 15, 2027"]
     tab.click("Results")
     expect tab.is_visible("No. 1, Opening season")
   })

@@ -92,10 +92,11 @@ pub type SeasonName = Text
 pub data Season { number: Int, name: SeasonName }
 
 // `drawn` has the items in the order of their turns. Those `held_over` had entrants, but were on
-// hold.
+// hold. Its `day` is the club's, which the waits are judged by, and earlier releases saved none.
 pub data Draw {
   season: SeasonName,
   at: Moment,
+  day: time.Date? = none,
   run_by: Text,
   drawn: List<Int>,
   held_over: List<Int>,
@@ -154,7 +155,8 @@ pub fn State.wait_is_over(self, number: Int, today: time.Date) -> Bool {
   // The chart, the draw and the rules all call this.
   claim result == terms.wait_is_over(self, number, today)
 
-  @notice_days.get(number) is some(day) and today.day_number() - day.day_number() >= waiting.days_to_answer
+  @notice_days.get(number) is some(day)
+    and today.day_number() - day.day_number() >= waiting.days_to_answer
 }
 
 // Only a win in this season counts.
@@ -276,7 +278,7 @@ pub State is saved_state.Stored {
     proved require is_final
 
     is_complete = tx.keeps_rule(
-      "a draw gives every free item that has an entrant to one of its entrants",
+      "a draw gives every free item that has an entrant, and has waited, to one of its entrants",
       rules.draws_miss_nothing(before, after),
     )
     proved require is_complete
@@ -286,6 +288,12 @@ pub State is saved_state.Stored {
       rules.wins_come_from_draws(before, after),
     )
     proved require wins_are_drawn
+
+    wins_have_waited = tx.keeps_rule(
+      "no item is drawn before the 14th day after its notice",
+      rules.wins_wait_for_owners(before, after),
+    )
+    proved require wins_have_waited
 
     seasons_in_order =
       tx.keeps_rule("a past season never comes back", rules.seasons_move_forward(before, after))

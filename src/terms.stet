@@ -56,9 +56,14 @@ pub spec fn is_wanted(db: State, number: Int) -> Bool {
   is_in_cupboard(db, number) and any id: Text { is_entrant(db, number, id) }
 }
 
-// A free item that has an entrant.
-pub spec fn is_ready(db: State, number: Int) -> Bool {
-  is_wanted(db, number) and not has_open_claim(db, number)
+// A free item that has an entrant, and whose wait is over.
+pub spec fn is_ready(db: State, number: Int, today: time.Date) -> Bool {
+  is_wanted(db, number) and wait_is_over(db, number, today) and not has_open_claim(db, number)
+}
+
+// Only a claim keeps it out of the draw.
+pub spec fn is_held_over(db: State, number: Int, today: time.Date) -> Bool {
+  is_wanted(db, number) and wait_is_over(db, number, today) and has_open_claim(db, number)
 }
 
 // ## From before a draw to after it
@@ -89,30 +94,30 @@ pub spec fn is_true_win(before: State, after: State, earlier: [Int], number: Int
     }
 }
 
-pub spec fn is_true_record(before: State, draw: Draw) -> Bool {
+pub spec fn is_true_record(before: State, draw: Draw, today: time.Date) -> Bool {
   draw.season == before.season.name
+    and draw.day == today
     and draw.drawn.all_distinct(number => number)
     and every number: Int {
-      draw.drawn.has(number) == is_ready(before, number)
-        and draw.held_over.has(number)
-          == (is_wanted(before, number) and has_open_claim(before, number))
+      draw.drawn.has(number) == is_ready(before, number, today)
+        and draw.held_over.has(number) == is_held_over(before, number, today)
     }
 }
 
 // Someone still has nothing, though an item that they asked for went to a past winner, or to a
 // member who took another that they'd asked for too.
-pub spec fn was_passed_over(before: State, after: State, id: Text) -> Bool {
+pub spec fn was_passed_over(before: State, after: State, today: time.Date, id: Text) -> Bool {
   not has_won(after, id) and any number: Int {
-    lost_to(before, after, id, number) is some(rival)
+    lost_to(before, after, today, id, number) is some(rival)
       and (has_won(before, rival) or any other: Int {
-        other != number and lost_to(before, after, id, other) == rival
+        other != number and lost_to(before, after, today, id, other) == rival
       })
   }
 }
 
 // Who won an item in this draw, if `id` had entered for it.
-pub spec fn lost_to(before: State, after: State, id: Text, number: Int) -> Text? {
-  if is_ready(before, number) and is_entrant(before, number, id) {
+pub spec fn lost_to(before: State, after: State, today: time.Date, id: Text, number: Int) -> Text? {
+  if is_ready(before, number, today) and is_entrant(before, number, id) {
     win_of(after, number)?.winner
   } else {
     none

@@ -3,10 +3,11 @@
 // - Ann won the cap while she was a steward, which she still is, and has entered for the flask.
 // - Cy was a steward, and is a member again.
 // - Ann, Bo and Cy have claimed the mug, in that order, and Bo has withdrawn.
+import test_tabs
 import server/scenarios { TestClient, anonymous, checkpoint, kill, start }
 import ./account { mailed_code, signed_in }
 import ./claims
-import ./helpers { case_on, entrant_names, give_role, run_draw, winner_of }
+import ./helpers { case_on, entrant_names, give_full_notice, give_role, run_draw, texts, winner_of }
 import ./main { play_on }
 import ./reset
 
@@ -48,6 +49,24 @@ test "someone who was already a steward keeps her win, and her entry stops count
     expect run_draw(sue, 2) fails e and e.message.starts_with("There's nothing to draw")
     give_role(sue, "ann", :member)
     expect entrant_names(sue, flask) == ["ann"]
+  })
+}
+
+test "a past result shows no notice, and what's in the cupboard needs one" with test_tabs {
+  play_upgraded(() => {
+    sue = back_again("steward")
+    give_role(sue, "ann", :member)
+    tab = sue.open_tab("/results")
+    expect texts(tab, ".chart .title, .winners-name") == ["Cap", "ann"]
+    expect not texts(tab, ".chart")[0].lower_ascii().contains("notice")
+    tab.visit("/")
+    expect texts(tab, ".chart .title, .wait") == ["Flask", "No notice yet", "Mug", "No notice yet"]
+    tab.close()
+
+    expect run_draw(sue, 2) fails e and e.message.ends_with("need notice first.")
+    give_full_notice(sue)
+    run_draw(sue, 2)
+    expect winner_of(sue, flask) == "ann"
   })
 }
 

@@ -3,7 +3,7 @@ import test_tabs { BrowserTab, css }
 import server/scenarios
 import ./account { joined, signed_in }
 import ./claims
-import ./helpers { list_item, run_draw, take_name, uphold_claim, wanted_item }
+import ./helpers { give_full_notice, list_item, run_draw, take_name, uphold_claim, wanted_item }
 import ./main { play }
 
 with scenarios, test_tabs
@@ -51,6 +51,7 @@ test "every screen fits, however long the names and addresses are" {
     for person in [copy sue, copy ann] { take_name(person, "W".repeat(100)) }
     for title in ["Cap", "Flask"] { _ = wanted_item(sue, title, [copy ann]) }
     ann.send(Server.claims.make(2, "A dent"))
+    give_full_notice(sue)
     run_draw(sue, 1)
 
     (desk, card, width) = (sue.open_tab("/"), ann.open_tab("/"), each(widths))

@@ -54,7 +54,11 @@ view DeskScreen(edit job: Job = :claims) at "/desk" in Paper {
     match @job {
       :claims => <ClaimsPanel cases={@cases} addresses={@addresses}/>
       :listing => <NewListingForm today={@dateline.today}/>
-      :notice => <NoticePanel lines={@needing_notice} people_to_mail={@people_to_mail} today={@dateline.today}/>
+      :notice => <NoticePanel
+        lines={@needing_notice}
+        people_to_mail={@people_to_mail}
+        today={@dateline.today}
+      />
       :draw => <DrawPanel dateline={@dateline} lines={@lines}/>
       :handover => <HandoverPanel parcels={@parcels} addresses={@addresses}/>
       :calendar => <SeasonPanel dateline={@dateline}/>

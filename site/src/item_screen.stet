@@ -23,7 +23,9 @@ view ItemScreen(number: Int) at "/items/{number}" in Paper {
         <h1>{@line.title}</h1>
         <p>{standing(@line)}</p>
       </hgroup>
-      if @line.is_waiting { <div class="notice"><p><b>{marks.wait_in_words(@line)}</b></p></div> }
+      if @line.is_waiting {
+        <div class="notice"><p><b>{marks.wait_in_words(@line)}</b></p></div>
+      }
       <dl class="facts">
         <div><dt>"Days unclaimed"</dt><dd>"{@line.days_unclaimed}"</dd></div>
         <div><dt>"Found on"</dt><dd>{locale.date(@line.found_on)}</dd></div>
@@ -32,7 +34,9 @@ view ItemScreen(number: Int) at "/items/{number}" in Paper {
       if @is_in_cupboard {
         <AnswerButtons line={@line} on.claiming={@is_claiming = true}/>
       }
-      if @is_in_cupboard and @me.role is :steward { <Editor number={number} is_waiting={@line.is_waiting}/> }
+      if @is_in_cupboard and @me.role is :steward {
+        <Editor number={number} is_waiting={@line.is_waiting}/>
+      }
     </div>
     <aside><Entrants dots={@line.dots}/></aside>
   </div>
@@ -55,7 +59,9 @@ fn standing(line: Line) -> Text {
 view Editor(number: Int, is_waiting: Bool) {
   live listing = Server.items.as_listed(number)
 
-  if @listing is some(listing) { <ListingEditor number={number} listing={listing} is_waiting={is_waiting}/> }
+  if @listing is some(listing) {
+    <ListingEditor number={number} listing={listing} is_waiting={is_waiting}/>
+  }
 }
 
 view Entrants(dots: [Dot]) {

@@ -68,7 +68,13 @@ pub view ListingEditor(number: Int, listing: Listing, is_waiting: Bool) {
 
 fn agrees_to_end_notice() -> Bool {
   detail: Text = "Its owner may not have known it by the old title or kind. It will need a new notice, and then {waiting.days_to_answer} days, even if you change it back. Its entries and claims stay."
-  await dialog.confirm("End this item's notice?", detail: detail, accept: "Save and end it", decline: "Don't save", is_destructive: true)
+  await dialog.confirm(
+    "End this item's notice?",
+    detail: detail,
+    accept: "Save and end it",
+    decline: "Don't save",
+    is_destructive: true,
+  )
 }
 
 view ListingFields(edit listing: Draft<Listing>) {

@@ -30,7 +30,9 @@ pub view NoticePanel(lines: List<NoticeLine>, people_to_mail: Int, today: time.D
           "{@audience}, and the wait for a draw will end on {locale.date(waiting.first_draw_day(today))}."
         </p>
       }
-      <button class="primary" disabled={lines.is_empty()} on.click={await give()}>"Give notice"</button>
+      <button class="primary" disabled={lines.is_empty()} on.click={await give()}>
+        "Give notice"
+      </button>
     </div>
     <ul class="list ledger">
       for line in lines {

@@ -1,8 +1,8 @@
 // How the draw's claims follow from what the lottery promises about its lists.
 part of draws
 
-spec fn is_lot_of(db: State, lot: Lot) -> Bool {
-  is_ready(db, lot.number) and terms.are_entrants(db, lot.number, lot.entrants)
+spec fn is_lot_of(db: State, today: time.Date, lot: Lot) -> Bool {
+  is_ready(db, lot.number, today) and terms.are_entrants(db, lot.number, lot.entrants)
 }
 
 spec fn is_win_for(before: State, lot: Lot, earlier: [Text], winner: Text, win: Win) -> Bool {
@@ -25,13 +25,14 @@ spec fn are_awarded(before: State, after: State, lots: [Lot], winners: [Text], c
 proof fn win_is_true_and_fair(
   before: State,
   after: State,
+  today: time.Date,
   lots: [Lot],
   past_winners: [Text],
   winners: [Text],
   turn: Int,
 ) {
   require 0 <= turn < lots.size, are_awarded(before, after, lots, winners, lots.size)
-  require is_lot_of(before, lots[turn]), lots[turn].entrants.has(winners[turn])
+  require is_lot_of(before, today, lots[turn]), lots[turn].entrants.has(winners[turn])
   require every id: Text {
     past_winners.has(id) == (before.people.row(id) is not none and terms.has_won(before, id))
   }
@@ -45,8 +46,14 @@ proof fn win_is_true_and_fair(
   prove every i in 0..turn { win_of(after, earlier[i])?.winner == winners[i] }
 }
 
-proof fn fair_turns_pass_nobody_over(before: State, after: State, drawn: [Int], id: Text) {
-  require every number: Int { drawn.has(number) == is_ready(before, number) }
+proof fn fair_turns_pass_nobody_over(
+  before: State,
+  after: State,
+  today: time.Date,
+  drawn: [Int],
+  id: Text,
+) {
+  require every number: Int { drawn.has(number) == is_ready(before, number, today) }
   require every turn in 0..drawn.size {
     terms.is_true_win(before, after, drawn[..turn], drawn[turn])
       and terms.is_fair_win(before, after, drawn[..turn], drawn[turn])
@@ -54,7 +61,7 @@ proof fn fair_turns_pass_nobody_over(before: State, after: State, drawn: [Int], 
 
   require after.season.number == before.season.number
   require if terms.has_won(before, id) { terms.has_won(after, id) }
-  claim not terms.was_passed_over(before, after, id)
+  claim not terms.was_passed_over(before, after, today, id)
 
   if terms.has_won(after, id) { return }
 
