@@ -65,6 +65,7 @@ h1 + p { margin-top: .4rem; font: italic 1.125rem/1.35 var(--font-heading) }
 .kicker { margin: 0 0 .35rem; color: var(--primary-text) }
 .stamp { padding: 0 .3rem; border: 1.5px solid; font-size: .6875rem; color: var(--primary-text); white-space: nowrap }
 .aside-note { font: italic .95rem var(--font-heading); color: var(--muted-foreground) }
+.wait { display: block; font-style: italic; color: var(--muted-foreground) }
 .address { font: 400 .875rem var(--font-sans); letter-spacing: 0; text-transform: none }
 aside h2, .briefs h2 { margin: 0; padding-top: .5rem; border-top: 3px solid }
 
@@ -91,6 +92,7 @@ button.entered { color: var(--primary-text) }
 
 .tally { margin-inline-start: .4rem; padding: .05rem .4rem; border-radius: 1rem; background: var(--primary-text); color: var(--background); font-size: .75rem; font-weight: 700; letter-spacing: 0 }
 [role=tab] .tally { margin: 0 }
+[role=tablist] { flex-wrap: wrap; row-gap: 0 }
 
 .agate { margin: .5rem 0 0; padding: 0; list-style: none }
 .agate li { display: flex; align-items: center; gap: .5rem; margin: 0; padding-block: .35rem; border-bottom: 1px dotted var(--hairline); overflow-wrap: anywhere }

@@ -1,6 +1,7 @@
 // How a draw treats the items that are still waiting for their owners.
 import calls { Edit, Seen }
 import tasks
+import test_tabs
 import time
 import server/scenarios { TestClient, checkpoint, kill, start, wait }
 import ./account { joined, signed_in }
@@ -9,7 +10,7 @@ import ./draws
 import ./entries
 import ./helpers {
   day, entrant_names, give_full_notice, give_notice, list_item, listing, mail_to, next_draw,
-  notice_day, run_draw, status_of, uphold_claim, wanted_item, winner_of,
+  notice_day, run_draw, status_of, texts, uphold_claim, wanted_item, winner_of,
 }
 import ./items
 import ./main { play, play_with, usual_settings }
@@ -181,4 +182,50 @@ test "when a new title races the draw, the item is won by its old title or not a
       }
     })
   })
+}
+
+// ## Through the page
+
+test "the desk lists what's waiting apart, and counts only what's ready" with test_tabs {
+  play(() => {
+    (sue, ann, bo) = (signed_in("steward"), joined("ann"), joined("bo"))
+    _ = (wanted_item(sue, "Flask", [copy ann]), list_item(sue, "Sock"))
+    expect draw_on_desk(sue)[0] == "Draw No. 1. The free items with entrants need notice first."
+    give_notice(sue)
+    wait_until("2027-03-05T09:00:00Z")
+    (cap, _) = (wanted_item(sue, "Cap", [copy ann]), wanted_item(sue, "Bag", [copy ann]))
+    bo.send(Server.claims.make(cap, "A dent"))
+    give_notice(sue)
+    _ = wanted_item(sue, "Hat", [copy ann])
+    expect draw_on_desk(sue)[..2] == [
+      "Draw No. 1. The first free item with an entrant will be ready on Mar 15, 2027.",
+      "Waiting for their owners",
+    ]
+    desk = sue.open_tab("/desk?job=draw")
+    expect desk.is_disabled("Run the draw")
+    desk.close()
+
+    wait_until("2027-03-15T09:00:00Z")
+    expect draw_on_desk(sue) == [
+      "Draw No. 1. 1 item is ready to be drawn.",
+      "Going into the draw",
+      "Flask",
+      "Waiting for their owners",
+      "Cap",
+      "Can be drawn from Mar 19, 2027 · On hold",
+      "Bag",
+      "Can be drawn from Mar 19, 2027",
+      "Hat",
+      "No notice yet",
+      "Staying, with no takers",
+      "Sock",
+    ]
+  })
+}
+
+fn draw_on_desk(steward: TestClient) -> List<Text> {
+  desk = steward.open_tab("/desk?job=draw")
+  shown = texts(desk, ".notice p, .briefs :is(h2, a, .wait)")
+  desk.close()
+  shown
 }

@@ -35,11 +35,15 @@ test "the results chart each item as it stood at its turn, however long ago that
     ]
     expect texts(tab, ".title, .days, .entrants, .winners-name")
       == ["Jacket", "38", "2", "ann", "Cap", "38", "1", "ann"]
+    expect texts(tab, ".notice-day") == List.filled(2, Text("Notice given on Mar 15, 2027"))
     expect tab.count(css(".dots .winner.me")) == 2 and tab.count(css(".dots .winner.had-won")) == 1
     expect tab.count(css(".dots .had-won")) == 2
 
     tab.click("No. 1, Opening season")
     expect texts(tab, ".title, .winners-name") == ["Sock", "bo"]
+    expect texts(tab, ".notice-day") == ["Notice given on Mar 1, 2027"]
+    tab.click("Sock")
+    expect texts(tab, "dd") == ["24", "Feb 19, 2027", "Dock", "Mar 1, 2027"]
     tab.visit("/results?draw=3")
     expect tab.is_visible("There's no draw with that number.")
   })

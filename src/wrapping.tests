@@ -3,7 +3,10 @@ import test_tabs { BrowserTab, css }
 import server/scenarios
 import ./account { joined, signed_in }
 import ./claims
-import ./helpers { give_full_notice, list_item, run_draw, take_name, uphold_claim, wanted_item }
+import ./helpers {
+  give_full_notice, give_notice, list_item, listing, run_draw, take_name, uphold_claim, wanted_item,
+}
+import ./items { Listing }
 import ./main { play }
 
 with scenarios, test_tabs
@@ -37,8 +40,9 @@ test "a claimant's long name takes no room from the hidden detail, and the desk 
 }
 
 const stewards_screens = [
-  "/", "/items/1", "/items/2", "/results", "/people", "/account", "/desk", "/desk?job=listing",
-  "/desk?job=notice", "/desk?job=draw", "/desk?job=handover", "/desk?job=calendar",
+  "/", "/items/1", "/items/2", "/items/3", "/results", "/people", "/account", "/desk",
+  "/desk?job=listing", "/desk?job=notice", "/desk?job=draw", "/desk?job=handover",
+  "/desk?job=calendar",
 ]
 
 const members_screens = ["/", "/items/1", "/items/2", "/results", "/card", "/account"]
@@ -54,6 +58,12 @@ test "every screen fits, however long the names and addresses are" {
     give_full_notice(sue)
     run_draw(sue, 1)
 
+    // One of these is waiting for its day, and the other for notice.
+    long = Listing { ..listing("W".repeat(60)), place: "Landing stage" }
+    _ = sue.send(Server.items.add(long))
+    give_notice(sue)
+    _ = sue.send(Server.items.add(Listing { ..long, place: "Slipway" }))
+
     (desk, card, width) = (sue.open_tab("/"), ann.open_tab("/"), each(widths))
     var too_wide = List<Text>()
     for (tab, screens) in [(desk, stewards_screens[..]), (card, members_screens[..])] {
@@ -68,6 +78,8 @@ test "every screen fits, however long the names and addresses are" {
     for (screen, button) in [
       ("/desk", "Return it: {"W".repeat(100)}'s claim on Flask"),
       ("/people", "Make {mailbox}@example.com steward"),
+      ("/desk?job=notice", "Give notice"),
+      ("/items/3", "Take off the chart"),
     ] {
       desk.visit(screen)
       desk.click(button)

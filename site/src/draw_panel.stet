@@ -3,6 +3,7 @@ import calls
 import locale
 import router
 import widgets/dialog
+import ../../share/waiting
 import ../../src/chart { Line }
 import ../../src/draws
 import ../../src/seasons { Dateline }
@@ -12,11 +13,12 @@ pub view DrawPanel(dateline: Dateline, lines: [Line]) {
   live number = dateline.next_draw
   live decision = calls.deciding_on(@number)
   live is_early = dateline.draw_day is some(day) and dateline.today < day
-  live free = lines.filter(line => line.status is :free)
+  live waited = lines.filter(line => not line.is_waiting)
+  live free = @waited.filter(line => line.status is :free)
   live going = @free.filter(line => line.entrant_count > 0)
 
   fn run() {
-    detail = "Every free item with an entrant gets a winner, and nobody can redraw it. Anything that's claimed before then is held over."
+    detail = "Every free item with an entrant gets a winner if its wait is over, and nobody can redraw it. Anything that's claimed before then is held over."
     if await dialog.confirm("Run draw No. {@number}?", detail: detail, accept: "Draw now") {
       await Server.draws.run(@decision.seen)
       router.push("/results")
@@ -27,7 +29,7 @@ pub view DrawPanel(dateline: Dateline, lines: [Line]) {
     <p>
       <b>"Draw No. {@number}. "</b>
       if @going.is_empty() {
-        "No free item has an entrant yet."
+        {why_nothing_is_ready(lines)}
       } else {
         "{@going.size.with_noun("item is", "items are")} ready to be drawn."
       }
@@ -41,10 +43,44 @@ pub view DrawPanel(dateline: Dateline, lines: [Line]) {
   </div>
   <div class="briefs">
     <ItemList heading="Going into the draw" lines={@going}/>
-    <ItemList heading="On hold for a claim" lines={lines.filter(line => line.status is :on_hold)}/>
+    <WaitingList lines={lines.filter(line => line.is_waiting)}/>
+    <ItemList
+      heading="On hold for a claim"
+      lines={@waited.filter(line => line.status is :on_hold)}
+    />
     <ItemList
       heading="Staying, with no takers"
       lines={@free.filter(line => line.entrant_count == 0)}
     />
   </div>
+}
+
+fn why_nothing_is_ready(lines: [Line]) -> Text {
+  wanted = lines.filter(line => line.status is :free and line.entrant_count > 0)
+  if wanted.is_empty() { return "No free item has an entrant yet." }
+  earliest = wanted.filter_map(line => line.notice_day).min()
+    else return "The free items with entrants need notice first."
+  "The first free item with an entrant will be ready on {locale.date(waiting.first_draw_day(earliest))}."
+}
+
+view WaitingList(lines: [Line]) {
+  if lines.is_empty() { return }
+
+  <section>
+    <h2>"Waiting for their owners"</h2>
+    <ul class="agate">
+      for line in lines {
+        <li>
+          <span>
+            <a href="/items/{line.number}">{line.title}</a>
+            <small class="wait">
+              {marks.wait_in_words(line)}
+              if line.status is :on_hold { " · On hold" }
+            </small>
+          </span>
+          <small>"No. {line.number}"</small>
+        </li>
+      }
+    </ul>
+  </section>
 }

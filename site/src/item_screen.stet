@@ -30,6 +30,9 @@ view ItemScreen(number: Int) at "/items/{number}" in Paper {
         <div><dt>"Days unclaimed"</dt><dd>"{@line.days_unclaimed}"</dd></div>
         <div><dt>"Found on"</dt><dd>{locale.date(@line.found_on)}</dd></div>
         <div><dt>"Where"</dt><dd>{@line.place}</dd></div>
+        if @line.status is :won and @line.notice_day is some(day) {
+          <div><dt>"Notice given on"</dt><dd>{locale.date(day)}</dd></div>
+        }
       </dl>
       if @is_in_cupboard {
         <AnswerButtons line={@line} on.claiming={@is_claiming = true}/>

@@ -3,7 +3,6 @@
 .item .title { font: 700 1.0625rem/1.2 var(--font-heading); color: inherit; text-decoration: none; overflow-wrap: anywhere }
 .item a.title:hover { text-decoration: underline }
 .item small { display: block; font-weight: 400; color: var(--muted-foreground) }
-.item .wait { font-style: italic }
 .item .stamp { margin-inline-start: .5rem }
 
 .days, .entrants { display: flex; align-items: center; gap: .5rem }

@@ -15,6 +15,9 @@ pub view ItemName(line: Line) {
         if line.status is :on_hold { <b class="stamp">"On hold"</b> }
       </small>
       if line.is_waiting { <small class="wait">{wait_in_words(line)}</small> }
+      if line.status is :won and line.notice_day is some(day) {
+        <small class="notice-day">"Notice given on {locale.date(day)}"</small>
+      }
     </div>
   </div>
 }

@@ -28,7 +28,7 @@ view AnnouncementForm(announcement: Announcement) {
   >
     <h2>"Announce the next draw"</h2>
     <p>
-      "Members see this day on the front page, and the draw can't be run before it. Leave it blank to draw whenever you like."
+      "Members see this day on the front page, and the draw can't be run before it. Leave it blank to draw whenever an item is ready."
     </p>
     <Field label="Day of the draw" type="date" value={edit @draft.day}/>
     <footer><button class="outlined">"Announce it"</button></footer>
