@@ -1,14 +1,15 @@
 // The real server beside a plain model of the club, which is written from NOTES.md and shares no
 // code with it. This covers what joins the proved parts: the routes, the accounts and the chart.
 import calls { Edit, Seen }
-import server/scenarios { TestClient, kill, start }
+import server/scenarios { TestClient, kill, move_clock, start }
 import ./account { signed_in }
 import ./chart
 import ./claims
 import ./decisions
 import ./draws
 import ./entries
-import ./helpers { give_full_notice, give_role, list_item, next_draw }
+import ./fair_notice
+import ./helpers { give_role, list_item, next_draw }
 import ./items
 import ./main { play }
 import ./people { invited }
@@ -30,11 +31,20 @@ type Verb =
   | uphold
   | remove
   | edit_detail
+  | rename
+
+table Pause        | days: Int {
+  one_day          | 1
+  nearly_two_weeks | 13
+  two_weeks        | 14
+}
 
 type Step =
   | act(Verb, Member, Thing)
   | leave_or_return(Member)
   | promote_or_demote(Member)
+  | give_notice
+  | pass(Pause)
   | draw
   | new_season
   | crash
@@ -51,7 +61,10 @@ data Shelf {
   fate: chart.Status? = none,
   winner: Member? = none,
   detail: Text = "A dent",
+  days_since_notice: Int? = none,
 }
+
+fn Shelf.has_waited(self) -> Bool { @days_since_notice is some(days) and days >= 14 }
 
 fn Shelf.is_held(self) -> Bool { @claims.any((_, status) => status is :open) }
 
@@ -65,6 +78,7 @@ fn Shelf.allows(self, verb: Verb, member: Member, is_steward: Bool) -> Bool {
     :reopen => status == :rejected or status == :withdrawn
     :remove => not @is_held()
     :edit_detail => is_steward and status is none
+    :rename => true
   }
 }
 
@@ -77,6 +91,7 @@ fn Shelf.apply(edit self, verb: Verb, member: Member) {
     :reject => @claims[member] = :rejected
     :remove => @fate = :removed
     :edit_detail => @detail += "!"
+    :rename => @days_since_notice = none
     :uphold => {
       for rival in Member.all {
         if @claims.get(rival) == :open { @claims[rival] = :rejected }
@@ -104,10 +119,13 @@ fn Club.entrants(self, thing: Thing) -> List<Member> {
   )
 }
 
-fn Club.wanted(self, is_held: Bool) -> List<Thing> {
+fn Club.wanted(self, is_held: Bool, has_waited: Bool = true) -> List<Thing> {
   Thing.all.filter(thing => {
     shelf = @shelves[Int(thing)]
-    shelf.fate is none and shelf.is_held() == is_held and not @entrants(thing).is_empty()
+    shelf.fate is none
+      and shelf.is_held() == is_held
+      and shelf.has_waited() == has_waited
+      and not @entrants(thing).is_empty()
   })
 }
 
@@ -123,6 +141,11 @@ fn Cast.act(self, verb: Verb, member: Member, thing: Thing) -> Int {
   case = Seen.of(cases.first_where(it => it.number == number) else blank)
   listed = @steward.send(Server.items.as_listed(number))
   edited = items.Listing { ..listed, detail: listed.detail + "!" }
+  renamed = items.Listing {
+    ..listed,
+    title: if listed.title == "Thing" { "Object" } else { "Thing" },
+  }
+
   reply = match verb {
     :enter => client.post_call(Server.entries.enter(number))
     :withdraw_entry => client.post_call(Server.entries.withdraw(number))
@@ -133,6 +156,9 @@ fn Cast.act(self, verb: Verb, member: Member, thing: Thing) -> Int {
     :uphold => @steward.post_call(Server.decisions.uphold(case, id))
     :remove => @steward.post_call(Server.items.remove(number, Seen.of(listed)))
     :edit_detail => client.post_call(Server.items.update(number, Edit.of(listed, edited)))
+    :rename => @steward.post_call(
+      Server.items.update(number, Edit.of(listed, renamed), may_end_notice: true)
+    )
   }
 
   reply.status()
@@ -143,7 +169,17 @@ fn compare_draw(cast: Cast, edit club: Club) {
   ready = club.wanted(is_held: false).sorted_by(thing => -club.entrants(thing).size)
   reply = cast.steward.post_call(Server.draws.run(Seen.of(next_draw(cast.steward))))
   if ready.is_empty() {
-    expect reply.contains("nothing to draw")
+    waiting = club.wanted(is_held: false, has_waited: false).map(thing => club.shelves[Int(thing)])
+    today = cast.steward.send(Server.seasons.dateline()).today
+    match waiting.filter_map(shelf => shelf.days_since_notice).max() {
+      some(days) => {
+        first_day = today.plus_days(14 - days) else panic("that's soon")
+        expect reply.contains("ready on {first_day.day} ")
+      }
+      none =>
+        expect reply.contains(if waiting.is_empty() { "nothing to draw" } else { "need notice" })
+    }
+
     return
   }
 
@@ -163,12 +199,28 @@ fn compare_draw(cast: Cast, edit club: Club) {
   }
 }
 
+fn compare_notice(steward: TestClient, edit club: Club) {
+  needed = Thing.all.filter(
+    thing => club.shelves[Int(thing)] is Shelf { fate: none, days_since_notice: none, .. }
+  )
+  shown = steward.send(Server.fair_notice.needed())
+  expect shown.map(line => line.number) == needed.map(thing => thing.number())
+  expect steward.send(Server.fair_notice.people_to_mail()) == 1 + Member.all.size - club.away.size
+  expect steward.post_call(Server.fair_notice.give(Seen.of(shown))).status()
+    == if needed.is_empty() { 400 } else { 200 }
+  for thing in needed { club.shelves[Int(thing)].days_since_notice = 0 }
+}
+
 fn compare_screens(client: TestClient, member: Member, club: Club) {
+  today = client.send(Server.seasons.dateline()).today
   for thing in Thing.all {
     (shelf, line) = (club.shelves[Int(thing)], client.send(Server.chart.line(thing.number())))
     (own_claim, is_steward) = (shelf.claims.get(member), club.stewards.has(member))
     sees_hold = if is_steward { shelf.is_held() } else { own_claim == :open }
     expect line.own_claim == own_claim
+    expect line.notice_day.map(day => today.day_number() - day.day_number())
+      == shelf.days_since_notice
+    expect line.is_waiting == (shelf.fate is none and not shelf.has_waited())
     expect line.status == (shelf.fate else if sees_hold { :on_hold } else { :free })
     expect line.may_enter == shelf.allows(:enter, member, is_steward)
     expect line.may_claim == shelf.allows(:make_claim, member, is_steward)
@@ -202,7 +254,6 @@ fn compare(steps: [Step]) {
   var cast = Cast { steward: signed_in("steward"), members: Member.all.map(it => invited(it.name)) }
   var club = Club {}
   for _ in Thing.all { _ = list_item(cast.steward, "Thing") }
-  give_full_notice(cast.steward)
   for step in steps {
     match step {
       :act(verb, member, thing) => {
@@ -237,6 +288,19 @@ fn compare(steps: [Step]) {
           club.ever_stewards.push(member)
         }
       }
+      :give_notice => compare_notice(cast.steward, edit club)
+      :pass(pause) => {
+        move_clock(24h * pause.days)
+        for edit shelf in club.shelves {
+          shelf.days_since_notice = shelf.days_since_notice.map(days => days + pause.days)
+        }
+
+        // A session only lasts for 30 days.
+        cast.steward = signed_in("steward")
+        for member in Member.all {
+          if not club.away.has(member) { cast.members[Int(member)].0 = signed_in(member.name) }
+        }
+      }
       :draw => compare_draw(cast, edit club)
       :new_season => {
         season = cast.steward.send(Server.seasons.dateline()).season_number
@@ -264,6 +328,8 @@ const opening: List<Step> = [
   :act(:make_claim, :ann, :cap),
   :act(:make_claim, :bo, :mug),
   :act(:make_claim, :cy, :mug),
+  :give_notice,
+  :pass(:two_weeks),
 ]
 
 test "the server agrees with a plain model of the club" (steps: Steps) with scenarios {
@@ -295,6 +361,25 @@ test "they agree through a season in which every kind of step is accepted" with 
     :draw,
     :leave_or_return(:cy),
     :act(:uphold, :bo, :mug),
+  ]
+
+  play(() => compare(opening + steps))
+}
+
+test "they agree while items lose their notice and wait again" with scenarios {
+  steps: List<Step> = [
+    :give_notice,
+    :act(:rename, :ann, :flask),
+    :act(:rename, :ann, :cap),
+    :act(:rename, :ann, :cap),
+    :draw,
+    :give_notice,
+    :pass(:nearly_two_weeks),
+    :draw,
+    each(Step.crash, :new_season, :act(:rename, :ann, :cap), :act(:reject, :ann, :cap)),
+    :give_notice,
+    :pass(:one_day),
+    :draw,
   ]
 
   play(() => compare(opening + steps))
