@@ -2,10 +2,12 @@
 import calls { Seen }
 import time
 import server/backend { After, ServerZone, Staff, Tx, User }
+import server/store
 import ./access
 import ./account_mail
 import ./fair_notice_mail
 import ./state { FairNotice, Item, Kind, State, database }
+import ./terms { needs_notice }
 
 pub data NoticeLine { key number: Int, title: Text, kind: Kind, place: Text, found_on: time.Date }
 
@@ -35,6 +37,31 @@ data Giving { seen: Seen<List<NoticeLine>>, zone: ServerZone }
 Giving is backend.Change {
   // The day is read here, so a notice that's saved just after midnight doesn't get the day before.
   fn save(self, user: User, edit db: State, edit tx: Tx) {
+    spec club_day = @zone.to_local(old tx.now).date
+    claim succeeds
+      == (terms.is_steward(user)
+        and @seen.value == lines_for(items_needing_notice(old db))
+        and any number: Int { needs_notice(old db, number) })
+
+    // Just the items that needed notice get it, as of today, and no other wait starts again.
+    claim if succeeds {
+      every number: Int {
+        db.notice_days.row(number)
+          == if needs_notice(old db, number) {
+            some(club_day)
+          } else {
+            (old db).notice_days.row(number)
+          }
+      }
+    }
+
+    // The mail is made from this record, so it doesn't depend on a hidden detail or a claim.
+    claim if succeeds {
+      db.fair_notices.row(old db.next_notice()) is some(notice)
+        and notice.day == club_day
+        and notice.items == items_needing_notice(old db)
+    }
+
     _ = access.steward(user)
     items = items_needing_notice(db)
     if items.is_empty() { fail calls.invalid("No item needs notice.") }
@@ -44,13 +71,47 @@ Giving is backend.Change {
     )
 
     today = @zone.to_local(tx.now).date
-    for (number, _) in items { db.notice_days.insert(number, today) }
+    start_waits(edit db.notice_days, items, today)
     fair_notice_mail.tell_the_club(edit tx, db.next_notice())
     db.fair_notices.insert(db.next_notice(), FairNotice { day: today, items })
   }
 }
 
+fn start_waits(
+  edit notice_days: store.Table<Int, time.Date>,
+  items: [(Int, Item)],
+  today: time.Date,
+) {
+  claim every number: Int {
+    notice_days.row(number)
+      == if items.any(listed => listed.0 == number) {
+        some(today)
+      } else {
+        (old notice_days).row(number)
+      }
+  }
+
+  for done, (noticed, _) in items {
+    invariant every number: Int {
+      notice_days.row(number)
+        == if items[..done].any(listed => listed.0 == number) {
+          some(today)
+        } else {
+          (old notice_days).row(number)
+        }
+    }
+
+    notice_days.insert(noticed, today)
+  }
+}
+
 fn items_needing_notice(db: State) -> List<(Int, Item)> {
+  claim every number: Int {
+    needs_notice(db, number) == any listed in result { listed.0 == number }
+  }
+
+  claim every listed in result { db.items.row(listed.0) == listed.1 }
+
   db.in_cupboard()
     .filter(number => not db.notice_days.has(number))
     .map(number => (number, db.items.get(number) else panic("it's in the cupboard")))

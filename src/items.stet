@@ -17,6 +17,9 @@ export mutation add(
   edit db: State,
   listing: Listing,
 ) -> Int {
+  // The rules let the sample's items come with notice, and can't tell it from a first real item.
+  claim identical(db.notice_days, old db.notice_days)
+
   _ = access.steward(user)
   add_to_cupboard(edit db, listing, today: zone.to_local(now).date)
 }

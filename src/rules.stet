@@ -167,9 +167,13 @@ fn may_be_today(day: time.Date, tx: Tx) -> Bool {
 }
 
 pub fn notices_are_never_backdated(before: State, after: State, tx: Tx) -> Bool {
-  after.fair_notices.all_changes(before.fair_notices, (_, old_notice, new_notice) => {
-    old_notice is none and new_notice is some(notice) and may_be_today(notice.day, tx)
+  after.fair_notices.all_changes(before.fair_notices, (_, _, saved) => {
+    saved is some(notice) and may_be_today(notice.day, tx)
   })
+}
+
+pub fn notices_never_change(before: State, after: State) -> Bool {
+  after.fair_notices.all_old_rows(before.fair_notices, _ => false)
 }
 
 pub fn notice_days_come_from_notices(before: State, after: State) -> Bool {

@@ -311,17 +311,21 @@ pub State is saved_state.Stored {
     )
     proved require notices_are_true
 
-    are_dated = tx.keeps_rule(
-      "a notice is dated when it's given, and never changes",
-      rules.notices_are_never_backdated(before, after, tx),
-    )
-    proved require are_dated
+    notices_stay =
+      tx.keeps_rule("a notice never changes", rules.notices_never_change(before, after))
+    proved require notices_stay
 
     renaming_ends_it = tx.keeps_rule(
       "a new title or kind ends an item's notice, and nothing else does",
       rules.renaming_ends_notice(before, after),
     )
     proved require renaming_ends_it
+
+    // The claims on giving notice prove its exact day. This checks any other code's too.
+    tx.guard_rule(
+      "a notice is dated when it's given",
+      rules.notices_are_never_backdated(before, after, tx),
+    )
 
     // The draw's own claims prove that it's fair and truly recorded. These check any other too.
     tx.guard_rule(

@@ -47,6 +47,10 @@ pub spec fn has_won(db: State, id: Text) -> Bool {
   }
 }
 
+pub spec fn needs_notice(db: State, number: Int) -> Bool {
+  is_in_cupboard(db, number) and db.notice_days.row(number) is none
+}
+
 // It's the 14th day after the item's notice, or later.
 pub spec fn wait_is_over(db: State, number: Int, today: time.Date) -> Bool {
   db.notice_days.row(number) is some(day) and day.day_number() + 14 <= today.day_number()
