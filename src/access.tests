@@ -8,6 +8,7 @@ import ./claims
 import ./decisions
 import ./draws
 import ./entries
+import ./fair_notice
 import ./handovers
 import ./helpers {
   case_on, give_full_notice, list_item, listing, next_draw, run_draw, take_name, wanted_item,
@@ -282,6 +283,9 @@ fn try_other_writes(outsiders: [TestClient]) {
     _ = outsider.post_call(Server.draws.run(Seen.of(next_draw(steward))))
     _ = outsider.post_call(Server.handovers.set_collected(1, true))
     _ = outsider.post_call(Server.sample.load())
+    _ = outsider.post_call(
+      Server.fair_notice.give(Seen.of(steward.send(Server.fair_notice.needed())))
+    )
 
     (guest, since) = ("guest{i}", checkpoint())
     steward.send(Server.people.invite("Guest", "{guest}@example.com"))

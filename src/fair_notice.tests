@@ -90,7 +90,7 @@ test "when two stewards give notice at once, one of them is refused" {
   play(() => {
     simulate(only: [], () => {
       stewards = [signed_in("steward"), invited("ed", :steward).0]
-      _ = list_item(stewards[0], "Flask")
+      (_, since) = (list_item(stewards[0], "Flask"), checkpoint())
       giving = Server.fair_notice.give(Seen.of(stewards[0].send(Server.fair_notice.needed())))
       replies = tasks.map_index(2, i => {
         wait(delays[i])
@@ -98,6 +98,8 @@ test "when two stewards give notice at once, one of them is refused" {
       })
 
       expect replies.map(reply => reply.status()).sorted() == [200, 400]
+      wait(1m)
+      expect mail_to("steward", since).size == 1 and mail_to("ed", since).size == 1
     })
   })
 }
