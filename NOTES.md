@@ -1,17 +1,17 @@
 # Notes
 
 ## Open questions
-None.
+- Is it right that a last call lists a claimed item? The ticket asks for what's going into the draw, and an item on hold isn't. But leaving it out would tell the club that someone has claimed it, which only a steward and the claimant may know. So it's listed like any other, in a steward's copy too, and the mail says that the list may still change.
 
 ## Rules that must always hold
 Who may see and do what:
 - A visitor can only sign in, reset a password or ask to join. Someone who has asked sees nothing of the club until a steward lets them in.
 - A member sees the items, who has entered for each, and the results. They enter, claim and withdraw only for themselves.
-- Only a steward lists or changes an item, gives notice, decides a claim, runs the draw, begins a season or manages people.
+- Only a steward lists or changes an item, gives notice, decides a claim, announces or runs the draw, begins a season or manages people.
 - Only a steward sees an item's hidden detail.
 - Only a steward and the claimant see a claim.
 - Only a steward sees another person's email address.
-- No notice gives away a hidden detail, a claim or anyone else's address.
+- No notice or last call gives away a hidden detail, a claim or anyone else's address.
 
 The draw and the claims:
 - An item with an open claim is never drawn, even if the claim arrived a moment earlier. Nor does it leave the cupboard in any other way until every claim on it is settled.
@@ -26,6 +26,11 @@ The draw and the claims:
 - Nobody who has won this season beats an entrant who hasn't.
 - The results say what really happened: the season, the entrants, who had won before, and what was drawn or held over.
 - Nobody decides or reopens their own claim.
+
+The last call, which is the mail about an announced draw:
+- Nobody gets one unless a steward has announced the day that it gives.
+- It never lists an item that, as things stood, would still be waiting on that day.
+- Announcing a day changes no item's notice, and no entry.
 
 ## Other rules
 - Other members aren't shown a hold. To them the item looks like any other, and they can enter for it, so a false claim can't scare rivals off. They can only work out that there was a claim once a draw has held the item over, or it has been returned. They're never told whose it was.
@@ -59,6 +64,10 @@ The draw and the claims:
 - A claim that arrives after its item has been drawn is refused.
 - The sample can only be loaded before anything has been listed. Each of its items has notice from the day that it was found, and nobody is mailed. Its members have no accounts, and its results are as final as any others, so try it in a data folder of its own.
 - The steward may announce a day for the next draw, and change or clear it. The draw can't be run before that day, and never runs by itself. The day shortens no item's wait. Entries and claims stay open until it's run, which clears the announcement.
+- Announcing a day, or moving it, mails a last call to each person who would get a notice, and the form says so beforehand. Saving the same day again, clearing it or having it refused mails nobody. Nor does a day that was announced before there were last calls.
+- A last call gives the day and a link to the chart. It lists, by number, each item in the cupboard that has an entrant and whose wait will be over on that day, with its title and count of entrants, all as they were at the announcement. If there are none, it says that nothing is in the draw yet. It's no notice, and it says that the list may still change.
+- A last call that can't be sent is tried until it goes, or until its day is moved or cleared, by hand or by the draw. Announcing that day again makes a new one, and doesn't bring the old one back. As with a notice, it skips anyone who has joined or been disabled since.
+- If the site's mail isn't set up, the day is still announced, and nobody is mailed about it, even once mail works. The form tells the stewards so for as long as that announcement stands.
 - A new season keeps whatever is in the cupboard, with its entries, claims and notices.
 - A member is mailed when they win, and when their claim is decided. No mail quotes a hidden detail or a claim.
 - What's been won or returned shows on its keeper's card until the steward ticks it off. It stays on her list for a day after that.
