@@ -5,6 +5,7 @@ import server/backend { After, ServerZone, Staff, Tx, User }
 import server/store
 import ./access
 import ./account_mail
+import ./club_mail
 import ./fair_notice_mail
 import ./state { FairNotice, Item, Kind, State, database }
 import ./terms { needs_notice }
@@ -18,7 +19,7 @@ export query needed(user: User, db: State) -> List<NoticeLine> {
 }
 
 export query people_to_mail(_: Staff) -> Int {
-  database.members().list().items.count(fair_notice_mail.is_mailed)
+  database.members().list().items.count(club_mail.is_mailed)
 }
 
 // Checking the mail settings needs a port, so Giving's `save` is the transaction.

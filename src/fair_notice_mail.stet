@@ -1,14 +1,11 @@
 // Mails a notice to the club. Each mail is saved with the notice, and sent afterward.
 import json { Json }
-import smtp
 import server/backend { Tx }
 import server/jobs
-import server/mail
-import server/members { Member }
 import server/private_rows
 import ../share/waiting
+import ./club_mail
 import ./mail_settings { Mailer }
-import ./roles
 import ./state { FairNotice, database }
 
 data Letter { member_id: Text, notice_number: Int }
@@ -22,22 +19,16 @@ Letters is jobs.Queue {
   Value = Letter
 }
 
-pub fn is_mailed(member: Member) -> Bool {
-  roles.with_rank(member.role) is not :waiting and not member.disabled and not member.invited
-}
-
 pub fn tell_the_club(edit tx: Tx, notice_number: Int) {
-  for member in tx.members.list().items.filter(is_mailed) {
-    Letters {}.add(edit tx, member.id, Letter { member_id: member.id, notice_number })
+  for member_id in club_mail.recipients(tx) {
+    Letters {}.add(edit tx, member_id, Letter { member_id, notice_number })
   }
 }
 
 // Sends the mail until the server stops. account_mail.stet logs what's wrong with the settings.
 pub fn send_all() {
   (mailer, site_url) = (mail_settings.mailer(), mail_settings.site_url()) catch _ { return }
-
-  // An outage may be long, and a relay that limits bulk mail may word that as a final refusal.
-  options = jobs.Options { give_up: :not_ever }
+  options = club_mail.keep_trying()
   Letters {}.run_calls(database, :one_peer, job => send(mailer, site_url, job), options: options)
 }
 
@@ -45,21 +36,10 @@ fn send(mailer: Mailer, site_url: Href, job: jobs.Job<Letter>) {
   // No mail can quote a hidden detail or a claim.
   claim never uses private_rows.read_as
 
-  member = database.members().get(job.value.member_id) else return
-  if not is_mailed(member) { return }  // They've been disabled since the notice.
-  address = smtp.Address.parse_international(member.name) else return
   notice = database.state().fair_notices.get(job.value.notice_number)
     else panic("notices are never deleted")
-  message = smtp.Mail {
-    sender: smtp.Mailbox { name: "The Unclaimed Property Draw", address: mailer.sender },
-    to: [smtp.Mailbox { name: "", address }],
-    subject: "Is any of this yours?",
-    text: wording(notice, link: "{site_url}/"),
-  }
-
-  with mail.Transport = mailer.relay {
-    jobs.require_sent(mail.try_send(job.idempotency_key, message))
-  }
+  text = wording(notice, link: "{site_url}/")
+  club_mail.send(mailer, job.value.member_id, job.idempotency_key, "Is any of this yours?", text)
 }
 
 fn wording(notice: FairNotice, link: Href) -> Text {
