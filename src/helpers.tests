@@ -10,7 +10,7 @@ import ./fair_notice
 import ./items { Listing }
 import ./people { id_of }
 import ./roles { Role }
-import ./seasons
+import ./seasons { Announcement }
 import ./state { Title, UserName }
 import ./entries
 import ./draws
@@ -79,6 +79,13 @@ pub fn notice_day(member: TestClient, number: Int) -> time.Date? {
 
 pub fn mail_to(name: Str, since: Checkpoint) -> List<Text> {
   since.outgoing_calls("MAIL {name}@example.com").map(mail => copy mail.body)
+}
+
+// An empty `date` clears the announcement.
+pub fn announce_draw(steward: TestClient, date: Str) {
+  was = Announcement { day: steward.send(Server.seasons.dateline()).draw_day }
+  now = Announcement { day: if date == "" { none } else { day(date) } }
+  _ = steward.send(Server.seasons.announce(Edit.of(was, now)))
 }
 
 pub fn next_draw(member: TestClient) -> Int { member.send(Server.seasons.dateline()).next_draw }

@@ -12,6 +12,7 @@ import ./fair_notice
 import ./fair_notice_mail
 import ./handovers
 import ./items
+import ./last_call
 import ./notices
 import ./people
 import ./reset
@@ -48,6 +49,7 @@ pub fn add(edit router: backend.Router) {
   router.background(() => account_mail.send_links(database))
   router.background(() => notices.send_all())
   router.background(() => fair_notice_mail.send_all())
+  router.background(() => last_call.send_all())
 }
 
 // Says who sent each request.

@@ -1,8 +1,10 @@
 // The steward names each season, and announces the day of the next draw.
 import calls { Edit, Seen }
 import time
-import server/backend { Now, ServerZone, User }
+import server/backend { After, Now, ServerZone, Tx, User }
 import ./access
+import ./account_mail
+import ./last_call
 import ./state { Season, SeasonName, State }
 
 pub data Dateline {
@@ -26,21 +28,32 @@ export query dateline(user: User, now: Now, zone: ServerZone, db: State) -> Date
   }
 }
 
+// Checking the mail settings needs a port, so Announcing's `save` is the transaction.
 export mutation announce(
-  user: User,
-  now: Now,
+  _user: User,
   zone: ServerZone,
-  edit db: State,
   change: Edit<Announcement>,
-) -> Announcement {
-  _ = access.steward(user)
-  announcement = change.over(Announcement { day: db.draw_day })
-  if announcement.day is some(day) and day < zone.to_local(now).date {
-    fail calls.invalid("That day has already passed.", field: "day")
-  }
+) -> After<Announcing, Announcement> {
+  After(Announcing { change, zone, can_mail: account_mail.can_send() })
+}
 
-  db.draw_day = announcement.day
-  announcement
+data Announcing { change: Edit<Announcement>, zone: ServerZone, can_mail: Bool }
+
+Announcing is backend.Change {
+  fn save(self, user: User, edit db: State, edit tx: Tx) -> Announcement {
+    _ = access.steward(user)
+    announcement = @change.over(Announcement { day: db.draw_day })
+    if announcement.day is some(day) {
+      if day < @zone.to_local(tx.now).date {
+        fail calls.invalid("That day has already passed.", field: "day")
+      }
+
+      if db.draw_day != day { last_call.make(edit db, edit tx, day, @can_mail) }
+    }
+
+    db.draw_day = announcement.day
+    announcement
+  }
 }
 
 // Everyone starts the new season with no wins. Whatever is in the cupboard stays, with its entries.

@@ -48,6 +48,14 @@ pub data Item { title: Title, kind: Kind, place: Place, found_on: time.Date }
 // What the club was told of each item, by number. The mail may go later, when they have changed.
 pub data FairNotice { day: time.Date, items: List<(Int, Item)> }
 
+// ## Last calls
+
+pub data CalledItem { number: Int, title: Title, entrant_count: Int }
+
+// What was going into a draw as its day was announced. The mail may go later, when that has changed.
+// It's only mailed if the site's mail was set up at the time.
+pub data LastCall { day: time.Date, items: List<CalledItem>, is_mailed: Bool }
+
 // ## Claims
 
 pub type ClaimStatus = open | upheld | rejected | withdrawn
@@ -133,6 +141,9 @@ pub type State {
 
   // The day of each item's notice, by item. It has no row while it needs one.
   pub notice_days: store.Table<Int, time.Date> = store.Table(),
+
+  // One for each time that a day was announced or moved, by number, from 1.
+  pub last_calls: store.Table<Int, LastCall> = store.Table(),
 }
 
 pub State is store.Tables
@@ -220,6 +231,7 @@ pub State is saved_state.Stored {
       former_stewards: _,
       fair_notices: _,
       notice_days: _,
+      last_calls: _,
     } = after
 
     by_steward = tx.keeps_rule(

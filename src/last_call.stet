@@ -1,0 +1,90 @@
+// Mails the club the day of a draw, and what's going into it. Each mail is saved with the
+// announcement, and sent afterward.
+import json { Json }
+import time
+import server/backend { Tx }
+import server/jobs
+import server/private_rows
+import ../share/waiting
+import ./club_mail
+import ./entries
+import ./mail_settings { Mailer }
+import ./state { CalledItem, LastCall, State, database }
+
+data Letter { member_id: Text, call_number: Int }
+
+Letter is Json { is_saved = true }
+
+data Letters {}
+
+Letters is jobs.Queue {
+  name = "last_calls"
+  Value = Letter
+}
+
+// Call this in the change that announces `day`.
+pub fn make(edit db: State, edit tx: Tx, day: time.Date, can_mail: Bool) {
+  call_number = db.last_calls.size() + 1
+  db.last_calls.insert(call_number, LastCall {
+    day,
+    items: items_for(db, day),
+    is_mailed: can_mail,
+  })
+
+  if not can_mail { return }
+  for member_id in club_mail.recipients(tx) {
+    Letters {}.add(edit tx, member_id, Letter { member_id, call_number })
+  }
+}
+
+// An item on hold is listed like any other, since leaving it out would give the claim away.
+pub fn items_for(db: State, day: time.Date) -> List<CalledItem> {
+  db.in_cupboard()
+    .filter(number => db.wait_is_over(number, day) and entries.has_entrants(db, number))
+    .map(number => CalledItem {
+      number,
+      title: db.items.get(number)?.title else panic("it's in the cupboard"),
+      entrant_count: entries.entrants(db, number).size,
+    })
+}
+
+// Sends the mail until the server stops. account_mail.stet logs what's wrong with the settings.
+pub fn send_all() {
+  (mailer, site_url) = (mail_settings.mailer(), mail_settings.site_url()) catch _ { return }
+  options = club_mail.keep_trying()
+  Letters {}.run_calls(database, :one_peer, job => send(mailer, site_url, job), options: options)
+}
+
+fn send(mailer: Mailer, site_url: Href, job: jobs.Job<Letter>) {
+  // No mail can quote a hidden detail or a claim.
+  claim never uses private_rows.read_as
+
+  call = database.state().last_calls.get(job.value.call_number)
+    else panic("last calls are never deleted")
+  subject: Text = "Last call for the draw on {waiting.in_words(call.day)}"
+  text = wording(call, link: "{site_url}/")
+  club_mail.send(mailer, job.value.member_id, job.idempotency_key, subject, text)
+}
+
+fn wording(call: LastCall, link: Href) -> Text {
+  lines = call.items.map(item => {
+    Text("No. {item.number}: {item.title} ({item.entrant_count.with_noun("entrant", "entrants")})")
+  })
+
+  list: Text = if lines.is_empty() {
+    "Nothing is in the draw yet."
+  } else {
+    "Going into the draw so far:\n\n{lines.join("\n")}"
+  }
+
+  """
+    The next draw has been announced for {waiting.in_words(call.day)}.
+
+    {list}
+
+    The list may still change, since the draw goes by how things stand when it's run. To enter for something, or to say that it's yours, see the chart.
+
+    {link}
+
+    """
+}

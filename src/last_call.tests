@@ -1,0 +1,155 @@
+import calls { Edit }
+import server/scenarios { Checkpoint, TestClient, checkpoint, wait }
+import ./account { applied, joined, signed_in }
+import ./claims
+import ./helpers {
+  announce_draw, day, give_notice, list_item, mail_to, notice_day, run_draw, status_of, wanted_item,
+}
+import ./main { play }
+import ./people { id_of }
+import ./seasons { Announcement }
+
+with scenarios
+
+const flask = 1
+const cap = 2
+const bag = 3
+
+const everyone: [Str] = ["steward", "ann", "bo"]
+const flask_and_cap = "No. 1: Flask (2 entrants)\nNo. 2: Cap (1 entrant)"
+
+// Returns Sue, Ann and Bo, once the mail about their notice of 1 March has gone.
+fn club() -> (TestClient, TestClient, TestClient) {
+  (sue, ann, bo) = (signed_in("steward"), joined("ann"), joined("bo"))
+  _ = wanted_item(sue, "Flask", [copy ann, copy bo])
+  _ = (wanted_item(sue, "Cap", [copy ann]), list_item(sue, "Bag"))
+  give_notice(sue)
+  wait(1m)
+  (sue, ann, bo)
+}
+
+fn letter(date: Str, lines: Str) -> Text {
+  list: Text = if lines == "" {
+    "Nothing is in the draw yet."
+  } else {
+    "Going into the draw so far:\n\n{lines}"
+  }
+
+  """
+    The next draw has been announced for {date}.
+
+    {list}
+
+    The list may still change, since the draw goes by how things stand when it's run. To enter for something, or to say that it's yours, see the chart.
+
+    https://app.example/
+
+    """
+}
+
+// Each of these people gets just these letters, and nobody else gets any.
+fn expect_mail(since: Checkpoint, names: [Str], letters: List<Text>) {
+  wait(1h)
+  for name in names { expect mail_to(name, since) == letters }
+  expect since.outgoing_calls("MAIL").size == names.size * letters.size
+}
+
+test "everyone gets one mail of their own, and the draw isn't bound by it" {
+  play(() => {
+    (sue, _, bo) = club()
+    since = checkpoint()
+    announce_draw(sue, "2027-03-20")
+    expect_mail(since, everyone, [letter("20 March 2027", flask_and_cap)])
+    for name in everyone {
+      expect since.places_reached("{name}@example.com") == [:mail("{name}@example.com")]
+    }
+
+    expect since.outgoing_calls("MAIL")
+      .all(mail => mail.header("subject") == "Last call for the draw on 20 March 2027")
+
+    later = checkpoint()
+    bo.send(Server.entries.enter(bag))
+    wait(24h * 19)
+    run_draw(sue, 1)
+    wait(1h)
+    expect [flask, cap, bag].all(number => status_of(bo, number) is :won)
+    expect later.outgoing_calls("MAIL").map(mail => mail.body.starts_with("You've won"))
+      == [true, true, true]
+  })
+}
+
+test "an item is listed only if its wait will be over, and moving the day mails everyone again" {
+  play(() => {
+    (sue, _, bo) = club()
+    wait(24h * 5)
+    hat = wanted_item(sue, "Hat", [copy bo])
+    give_notice(sue)
+    scarf = wanted_item(sue, "Scarf", [copy bo])
+    wait(1m)
+    since = checkpoint()
+    announce_draw(sue, "2027-03-19")
+    wait(1m)
+    announce_draw(sue, "2027-03-20")
+    expect_mail(since, everyone, [
+      letter("19 March 2027", flask_and_cap),
+      letter("20 March 2027", "{flask_and_cap}\nNo. 4: Hat (1 entrant)"),
+    ])
+
+    // A mailbox would hide a second mail that had the first one's id.
+    expect Set.of(since.outgoing_calls("MAIL").map(mail => mail.header("message-id"))).size == 6
+    expect [flask, hat, scarf].map(number => notice_day(bo, number))
+      == [some(day("2027-03-01")), some(day("2027-03-06")), none]
+  })
+}
+
+test "an empty draw is mailed, but not a day that's saved again, cleared or refused" {
+  play(() => {
+    (sue, ann, _) = club()
+    since = checkpoint()
+    announce_draw(sue, "2027-03-14")
+    expect_mail(since, everyone, [letter("14 March 2027", "")])
+
+    later = checkpoint()
+    for date in ["2027-03-14", ""] {
+      announce_draw(sue, date)
+      expect_mail(later, everyone, [])
+    }
+
+    expect announce_draw(sue, "2027-02-28") fails e and e.message == "That day has already passed."
+    expect announce_draw(ann, "2027-03-20") fails e and e.kind is :forbidden
+    outdated =
+      Edit.of(Announcement { day: day("2027-03-14") }, Announcement { day: day("2027-03-20") })
+    expect sue.send(Server.seasons.announce(outdated)) fails e and e.code == "changed_elsewhere"
+    expect_mail(later, everyone, [])
+  })
+}
+
+test "just the club's members and stewards are mailed, and just its members are counted" {
+  play(() => {
+    (sue, _, _) = club()
+    sue.send(Server.people.set_disabled(id_of(sue, "bo"), true))
+    _ = applied("cy")
+    sue.send(Server.people.invite("Di", "di@example.com"))
+    wait(1m)
+    since = checkpoint()
+    announce_draw(sue, "2027-03-15")
+    expect_mail(
+      since,
+      ["steward", "ann"],
+      [letter("15 March 2027", "No. 1: Flask (1 entrant)\nNo. 2: Cap (1 entrant)")],
+    )
+  })
+}
+
+test "the mail reads the same whether or not an item is claimed" {
+  play(() => {
+    (sue, _, bo) = club()
+    for number in [flask, cap, bag] {
+      if each(false, true) { bo.send(Server.claims.make(number, "Blue tape")) }
+    }
+
+    since = checkpoint()
+    announce_draw(sue, "2027-03-20")
+    expect_mail(since, everyone, [letter("20 March 2027", flask_and_cap)])
+  })
+}
