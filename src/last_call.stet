@@ -48,6 +48,12 @@ pub fn items_for(db: State, day: time.Date) -> List<CalledItem> {
     })
 }
 
+// Returns none once that announcement has been moved or cleared, even if its day comes back.
+pub fn standing(db: State, call_number: Int) -> LastCall? {
+  call = try db.last_calls.get(call_number)
+  if call_number == db.last_calls.size() and db.draw_day == call.day { call } else { none }
+}
+
 // Sends the mail until the server stops. account_mail.stet logs what's wrong with the settings.
 pub fn send_all() {
   (mailer, site_url) = (mail_settings.mailer(), mail_settings.site_url()) catch _ { return }
@@ -59,8 +65,7 @@ fn send(mailer: Mailer, site_url: Href, job: jobs.Job<Letter>) {
   // No mail can quote a hidden detail or a claim.
   claim never uses private_rows.read_as
 
-  call = database.state().last_calls.get(job.value.call_number)
-    else panic("last calls are never deleted")
+  call = standing(database.state(), job.value.call_number) else return
   subject: Text = "Last call for the draw on {waiting.in_words(call.day)}"
   text = wording(call, link: "{site_url}/")
   club_mail.send(mailer, job.value.member_id, job.idempotency_key, subject, text)

@@ -1,12 +1,13 @@
 import calls { Edit }
-import server/scenarios { Checkpoint, TestClient, checkpoint, wait }
+import tasks
+import server/scenarios { Checkpoint, TestClient, checkpoint, kill, set_peer, start, wait }
 import ./account { applied, joined, signed_in }
 import ./claims
 import ./helpers {
   announce_draw, day, give_notice, list_item, mail_to, notice_day, run_draw, status_of, wanted_item,
 }
 import ./main { play }
-import ./people { id_of }
+import ./people { id_of, invited }
 import ./seasons { Announcement }
 
 with scenarios
@@ -151,5 +152,112 @@ test "the mail reads the same whether or not an item is claimed" {
     since = checkpoint()
     announce_draw(sue, "2027-03-20")
     expect_mail(since, everyone, [letter("20 March 2027", flask_and_cap)])
+  })
+}
+
+test "when two stewards announce at once, only the day that's saved is mailed, and only once" {
+  (delays, dates) = ([each(0ms, 1ms, 50ms), 0ms], ["2027-03-20", each("2027-03-20", "2027-03-22")])
+  play(() => {
+    simulate(only: [], () => {
+      stewards = [club().0, invited("ed", :steward).0]
+      since = checkpoint()
+      replies = tasks.map_index(2, i => {
+        wait(delays[i])
+        change = Edit.of(Announcement { day: none }, Announcement { day: day(dates[i]) })
+        stewards[i].post_call(Server.seasons.announce(change))
+      })
+
+      expect replies.map(reply => reply.status()).sorted() == [200, 400]
+      saved = day(dates[if replies[0].status() == 200 { 0 } else { 1 }])
+      expect stewards[0].send(Server.seasons.dateline()).draw_day == saved
+      expect_mail(
+        since,
+        ["steward", "ed", "ann", "bo"],
+        [letter("{saved.day} March 2027", flask_and_cap)],
+      )
+    })
+  })
+}
+
+// ## Late mail
+
+test "after an outage and a restart, only the latest day is mailed, with its list as it was" {
+  play(() => {
+    (sue, ann, _) = club()
+    since = checkpoint()
+    set_peer("smtp", :down)
+    announce_draw(sue, "2027-03-20")
+    announce_draw(sue, "2027-03-22")
+    ann.send(Server.entries.withdraw(cap))
+    kill()
+    start([])
+    wait(each(1m, 120h))
+    set_peer("smtp", :ok)
+    expect_mail(since, everyone, [letter("22 March 2027", flask_and_cap)])
+  })
+}
+
+test "a mail that's unsent is dropped once its day is cleared, by hand or by the draw" {
+  play(() => {
+    (sue, _, _) = club()
+    wait(24h * 14)
+    since = checkpoint()
+    set_peer("smtp", :down)
+    announce_draw(sue, "2027-03-15")
+    is_drawn = each(false, true)
+    if is_drawn { run_draw(sue, 1) } else { announce_draw(sue, "") }
+    set_peer("smtp", :ok)
+    wait(1h)
+    expect since.outgoing_calls("MAIL").map(mail => mail.body.starts_with("You've won"))
+      == List.filled(if is_drawn { 2 } else { 0 }, true)
+  })
+}
+
+test "going back to a day doesn't bring back its dropped mail, and saving it again drops none" {
+  play(() => {
+    (sue, ann, _) = club()
+    since = checkpoint()
+    set_peer("smtp", :down)
+    announce_draw(sue, "2027-03-20")
+    between: Str = each("2027-03-22", "", "2027-03-20")
+    announce_draw(sue, between)
+    ann.send(Server.entries.withdraw(cap))
+    announce_draw(sue, "2027-03-20")
+    expect announce_draw(sue, "2027-02-28") fails _
+    set_peer("smtp", :ok)
+    lines: Str = if between == "2027-03-20" { flask_and_cap } else { "No. 1: Flask (2 entrants)" }
+    expect_mail(since, everyone, [letter("20 March 2027", lines)])
+  })
+}
+
+test "a late mail leaves out whoever has come or gone since" {
+  play(() => {
+    ((sue, _, _), _) = (club(), applied("cy"))
+    since = checkpoint()
+    set_peer("smtp", :down)
+    announce_draw(sue, "2027-03-20")
+    sue.send(Server.people.set_disabled(id_of(sue, "bo"), true))
+    sue.send(Server.people.set_role(id_of(sue, "cy"), :member))
+    set_peer("smtp", :ok)
+    expect_mail(since, ["steward", "ann"], [letter("20 March 2027", flask_and_cap)])
+  })
+}
+
+test "a day is saved once and with its mail, even if the server crashes or its disk fails" {
+  set_time_limit(5m)
+  play(() => {
+    (sue, _) = (signed_in("steward"), joined("ann"))
+    since = checkpoint()
+    change = Edit.of(Announcement { day: none }, Announcement { day: day("2027-03-20") })
+    same_call = sue.with_header("idempotency-key", "the-announcement")
+    _ = simulate(() => same_call.post_call(Server.seasons.announce(change)))
+    _ = same_call.send(Server.seasons.announce(change))
+    wait(1h)
+
+    // A crash can make a relay take one mail twice, and its id lets a mailbox hide the second.
+    for name in ["steward", "ann"] {
+      sent = since.outgoing_calls("MAIL {name}@example.com")
+      expect Set.of(sent.map(mail => mail.header("message-id"))).size == 1
+    }
   })
 }
