@@ -67,7 +67,7 @@ The last call, which is the mail about an announced draw:
 - Announcing a day, or moving it, mails a last call to each person who would get a notice, and the form says so beforehand. Saving the same day again, clearing it or having it refused mails nobody. Nor does a day that was announced before there were last calls.
 - A last call gives the day and a link to the chart. It lists, by number, each item in the cupboard that has an entrant and whose wait will be over on that day, with its title and count of entrants, all as they were at the announcement. If there are none, it says that nothing is in the draw yet. It's no notice, and it says that the list may still change.
 - A last call that can't be sent is tried until it goes, or until its day is moved or cleared, by hand or by the draw. Announcing that day again makes a new one, and doesn't bring the old one back. As with a notice, it skips anyone who has joined or been disabled since.
-- If the site's mail isn't set up, the day is still announced, and nobody is mailed about it, even once mail works. The form tells the stewards so for as long as that announcement stands.
+- If the site's mail isn't set up, the day is still announced, and nobody is mailed about it, even once mail works. The form tells the stewards so for as long as that announcement stands. That goes for `stet run` with no mail settings too, though it prints other mail. To have it print a last call, set SMTP=log.
 - A new season keeps whatever is in the cupboard, with its entries, claims and notices.
 - A member is mailed when they win, and when their claim is decided. No mail quotes a hidden detail or a claim.
 - What's been won or returned shows on its keeper's card until the steward ticks it off. It stays on her list for a day after that.

@@ -333,7 +333,8 @@ fn set_up_users(name: Str) -> Customer {
     staff_only: [
       "/_calls/people/*", "/_calls/items/*", "/_calls/decisions/*", "/_calls/draws/*",
       "/_calls/sample/*", "/_calls/handovers/list", "/_calls/handovers/set_collected",
-      "/_calls/seasons/announce", "/_calls/seasons/begin", "/_calls/fair_notice/*",
+      "/_calls/seasons/announce", "/_calls/seasons/begin", "/_calls/seasons/is_unmailed",
+      "/_calls/fair_notice/*",
     ],
     refused: [
       (signed_out, "/_calls/account/me"),

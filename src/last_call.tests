@@ -1,12 +1,14 @@
 import calls { Edit }
 import tasks
+import test_tabs { css }
 import server/scenarios { Checkpoint, TestClient, checkpoint, kill, set_peer, start, wait }
 import ./account { applied, joined, signed_in }
 import ./claims
 import ./helpers {
-  announce_draw, day, give_notice, list_item, mail_to, notice_day, run_draw, status_of, wanted_item,
+  announce_draw, day, give_notice, list_item, mail_to, notice_day, run_draw, status_of, texts,
+  wanted_item,
 }
-import ./main { play }
+import ./main { play, usual_settings }
 import ./people { id_of, invited }
 import ./seasons { Announcement }
 
@@ -259,5 +261,88 @@ test "a day is saved once and with its mail, even if the server crashes or its d
       sent = since.outgoing_calls("MAIL {name}@example.com")
       expect Set.of(sent.map(mail => mail.header("message-id"))).size == 1
     }
+  })
+}
+
+// ## Through the page
+
+const nobody_was_mailed = "Nobody was mailed. The day is on the front page, but this site couldn't send email when it was announced."
+
+fn restart_without(settings: Str) {
+  kill()
+  start(settings.words().list().map(name => Text("{name}=")))
+}
+
+fn restart_with_mail() {
+  kill()
+  start(usual_settings())
+}
+
+test "the form says beforehand that it will mail the club, and does" with test_tabs {
+  play(() => {
+    desk = club().0.open_tab("/desk?job=calendar")
+    expect desk.screen().contains("Announcing a day, or moving it, mails every member and steward")
+    since = checkpoint()
+    desk.type("Day of the draw", "2027-03-20")
+    desk.click("Announce it")
+    expect desk.is_visible("The front page has been updated.") and texts(desk, "form .alert") == []
+
+    // Pressing again saves the same day.
+    wait(1m)
+    desk.click("Announce it")
+    desk.close()
+    expect_mail(since, everyone, [letter("20 March 2027", flask_and_cap)])
+  })
+}
+
+test "with no mail settings the day is announced, and the steward is told that nobody was mailed"
+    with test_tabs {
+  play(() => {
+    (sue, ann, _) = club()
+    (desk, since) = (sue.open_tab("/desk?job=calendar"), checkpoint())
+    restart_without(each("SMTP MAIL_FROM SITE_URL", "SMTP", "MAIL_FROM", "SITE_URL"))
+    desk.type("Day of the draw", "2027-03-20")
+    desk.click("Announce it")
+    expect texts(desk, "form .alert") == [nobody_was_mailed]
+    expect texts(ann.open_tab("/"), ".kicker") == ["Next draw: Saturday, March 20, 2027"]
+
+    restart_with_mail()
+    desk.reload()
+    desk.click("Announce it")
+    expect_mail(since, everyone, [])
+    expect texts(desk, "form .alert") == [nobody_was_mailed]
+
+    is_moved = each(true, false)
+    desk.type("Day of the draw", if is_moved { "2027-03-22" } else { "" })
+    desk.click("Announce it")
+    expect texts(desk, "form .alert") == []
+    expect_mail(
+      since,
+      everyone,
+      if is_moved { [letter("22 March 2027", flask_and_cap)] } else { [] },
+    )
+  })
+}
+
+test "an unsent mail outlasts missing settings, unless its day is moved meanwhile" {
+  play(() => {
+    (sue, _, _) = club()
+    since = checkpoint()
+    set_peer("smtp", :down)
+    announce_draw(sue, "2027-03-20")
+
+    // With none of the three, a test's build would print the mail, as `stet run` does.
+    restart_without(each("SMTP", "MAIL_FROM", "SITE_URL"))
+    is_moved = each(true, false)
+    if is_moved { announce_draw(sue, "2027-03-22") }
+    announce_draw(sue, "2027-03-20")
+    expect sue.send(Server.seasons.is_unmailed()) == is_moved
+    set_peer("smtp", :ok)
+    restart_with_mail()
+    expect_mail(
+      since,
+      everyone,
+      if is_moved { [] } else { [letter("20 March 2027", flask_and_cap)] },
+    )
   })
 }

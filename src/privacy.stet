@@ -109,6 +109,7 @@ pub type Query =
   | as_listed(number: Int)
   | can_load_sample
   | needing_notice
+  | is_unmailed
 
 pub fn other_queries_keep_secrets(
   user: User,
@@ -132,6 +133,7 @@ pub fn other_queries_keep_secrets(
     :as_listed(number) => agree(first, second, db => items.as_listed(user, db, number))
     :can_load_sample => agree(first, second, db => sample.can_load(user, db))
     :needing_notice => agree(first, second, db => fair_notice.needed(user, db))
+    :is_unmailed => agree(first, second, db => seasons.is_unmailed(user, db))
   }
 }
 

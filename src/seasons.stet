@@ -3,8 +3,8 @@ import calls { Edit, Seen }
 import time
 import server/backend { After, Now, ServerZone, Tx, User }
 import ./access
-import ./account_mail
 import ./last_call
+import ./mail_settings
 import ./state { Season, SeasonName, State }
 
 pub data Dateline {
@@ -34,7 +34,7 @@ export mutation announce(
   zone: ServerZone,
   change: Edit<Announcement>,
 ) -> After<Announcing, Announcement> {
-  After(Announcing { change, zone, can_mail: account_mail.can_send() })
+  After(Announcing { change, zone, can_mail: mail_settings.is_set_up() })
 }
 
 data Announcing { change: Edit<Announcement>, zone: ServerZone, can_mail: Bool }
@@ -54,6 +54,12 @@ Announcing is backend.Change {
     db.draw_day = announcement.day
     announcement
   }
+}
+
+// Whether the day that's now announced went without its mail, for want of the settings.
+export query is_unmailed(user: User, db: State) -> Bool {
+  _ = access.steward(user)
+  last_call.standing(db, db.last_calls.size())?.is_mailed == false
 }
 
 // Everyone starts the new season with no wins. Whatever is in the cupboard stays, with its entries.

@@ -30,6 +30,7 @@ view DeskScreen(edit job: Job = :claims) at "/desk" in Paper {
   live cases = await Server.decisions.cases()
   live lines = await Server.chart.lines()
   live dateline = await Server.seasons.dateline()
+  live is_unmailed = await Server.seasons.is_unmailed()
   live parcels = await Server.handovers.list()
   live needing_notice = await Server.fair_notice.needed()
   live people_to_mail = await Server.fair_notice.people_to_mail()
@@ -61,7 +62,7 @@ view DeskScreen(edit job: Job = :claims) at "/desk" in Paper {
       />
       :draw => <DrawPanel dateline={@dateline} lines={@lines}/>
       :handover => <HandoverPanel parcels={@parcels} addresses={@addresses}/>
-      :calendar => <SeasonPanel dateline={@dateline}/>
+      :calendar => <SeasonPanel dateline={@dateline} is_unmailed={@is_unmailed}/>
     }
   </tabs.Panel>
 }

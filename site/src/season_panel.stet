@@ -7,14 +7,14 @@ import ../../src/seasons { Announcement, Dateline }
 import ../../src/state { SeasonName }
 import ./layout { Field }
 
-pub view SeasonPanel(dateline: Dateline) {
+pub view SeasonPanel(dateline: Dateline, is_unmailed: Bool) {
   <div class="pairs">
-    <AnnouncementForm announcement={Announcement { day: dateline.draw_day }}/>
+    <AnnouncementForm announcement={Announcement { day: dateline.draw_day }} is_unmailed={is_unmailed}/>
     <NewSeasonForm dateline={dateline}/>
   </div>
 }
 
-view AnnouncementForm(announcement: Announcement) {
+view AnnouncementForm(announcement: Announcement, is_unmailed: Bool) {
   var draft = Draft.of(announcement)
 
   <form
@@ -30,7 +30,15 @@ view AnnouncementForm(announcement: Announcement) {
     <p>
       "Members see this day on the front page, and the draw can't be run before it. Leave it blank to draw whenever an item is ready."
     </p>
+    <p>
+      "Announcing a day, or moving it, mails every member and steward the day and what's going into the draw. Clearing it mails nobody."
+    </p>
     <Field label="Day of the draw" type="date" value={edit @draft.day}/>
+    if is_unmailed {
+      <p class="alert warning" role="alert">
+        "Nobody was mailed. The day is on the front page, but this site couldn't send email when it was announced."
+      </p>
+    }
     <footer><button class="outlined">"Announce it"</button></footer>
   </form>
 }
