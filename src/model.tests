@@ -1,7 +1,7 @@
 // The real server beside a plain model of the club, which is written from NOTES.md and shares no
 // code with it. This covers what joins the proved parts: the routes, the accounts and the chart.
 import calls { Edit, Seen }
-import server/scenarios { TestClient, kill, move_clock, start }
+import server/scenarios { TestClient, checkpoint, kill, move_clock, start, wait }
 import ./account { signed_in }
 import ./chart
 import ./claims
@@ -9,7 +9,7 @@ import ./decisions
 import ./draws
 import ./entries
 import ./fair_notice
-import ./helpers { give_role, list_item, next_draw }
+import ./helpers { announce_draw, give_role, list_item, mail_to, next_draw }
 import ./items
 import ./main { play }
 import ./people { invited }
@@ -44,6 +44,8 @@ type Step =
   | leave_or_return(Member)
   | promote_or_demote(Member)
   | give_notice
+  | announce(in_days: Pause?)  // None is today.
+  | clear_day
   | pass(Pause)
   | draw
   | new_season
@@ -61,6 +63,7 @@ data Shelf {
   fate: chart.Status? = none,
   winner: Member? = none,
   detail: Text = "A dent",
+  title: Text = "Thing",
   days_since_notice: Int? = none,
 }
 
@@ -91,7 +94,10 @@ fn Shelf.apply(edit self, verb: Verb, member: Member) {
     :reject => @claims[member] = :rejected
     :remove => @fate = :removed
     :edit_detail => @detail += "!"
-    :rename => @days_since_notice = none
+    :rename => {
+      @title = if @title == "Thing" { "Object" } else { "Thing" }
+      @days_since_notice = none
+    }
     :uphold => {
       for rival in Member.all {
         if @claims.get(rival) == :open { @claims[rival] = :rejected }
@@ -109,6 +115,7 @@ data Club {
   stewards: List<Member> = [],
   ever_stewards: List<Member> = [],
   winners: List<Member> = [],  // this season's
+  days_to_draw: Int? = none,
 }
 
 // A won item keeps the entrants that it had.
@@ -126,6 +133,16 @@ fn Club.wanted(self, is_held: Bool, has_waited: Bool = true) -> List<Thing> {
       and shelf.is_held() == is_held
       and shelf.has_waited() == has_waited
       and not @entrants(thing).is_empty()
+  })
+}
+
+// A claim makes no difference to it.
+fn Club.last_call(self, days_ahead: Int) -> List<Text> {
+  Thing.all.filter_map(thing => {
+    (shelf, count) = (@shelves[Int(thing)], @entrants(thing).size)
+    days = try shelf.days_since_notice
+    if shelf.fate is not none or count == 0 or days + days_ahead < 14 { return none }
+    Text("No. {thing.number()}: {shelf.title} ({count} entrant{if count > 1 { "s" } else { "" }})")
   })
 }
 
@@ -168,6 +185,11 @@ fn Cast.act(self, verb: Verb, member: Member, thing: Thing) -> Int {
 fn compare_draw(cast: Cast, edit club: Club) {
   ready = club.wanted(is_held: false).sorted_by(thing => -club.entrants(thing).size)
   reply = cast.steward.post_call(Server.draws.run(Seen.of(next_draw(cast.steward))))
+  if club.days_to_draw is some(days) and days > 0 {
+    expect reply.contains("announced for a later day")
+    return
+  }
+
   if ready.is_empty() {
     waiting = club.wanted(is_held: false, has_waited: false).map(thing => club.shelves[Int(thing)])
     today = cast.steward.send(Server.seasons.dateline()).today
@@ -184,6 +206,7 @@ fn compare_draw(cast: Cast, edit club: Club) {
   }
 
   expect reply.status() == 200
+  club.days_to_draw = none
   report = cast.steward.send(Server.results.report(none)) else panic("it was just drawn")
   expect report.won.map(line => line.number) == ready.map(thing => thing.number())
   expect report.held_over.map(line => line.number)
@@ -211,8 +234,32 @@ fn compare_notice(steward: TestClient, edit club: Club) {
   for thing in needed { club.shelves[Int(thing)].days_since_notice = 0 }
 }
 
+fn compare_announcement(steward: TestClient, edit club: Club, days_ahead: Int?) {
+  wait(1m)  // for any earlier mail to go
+  (today, since) = (steward.send(Server.seasons.dateline()).today, checkpoint())
+  day = days_ahead.map(days => today.plus_days(days) else panic("that's soon"))
+  announce_draw(steward, if day is some(date) { "{date}" } else { "" })
+  wait(1m)
+
+  is_news = days_ahead is not none and days_ahead != club.days_to_draw
+  names: List<Text> =
+    ["steward"] + Member.all.filter(it => not club.away.has(it)).map(it => Text(it.name))
+  expect since.outgoing_calls("MAIL").size == if is_news { names.size } else { 0 }
+  if is_news and (day, days_ahead) is (some(date), some(days)) {
+    for name in names {
+      expect mail_to(name, since) is [mail]
+        and mail.contains("announced for {date.day} ")
+        and mail.lines().filter(line => line.starts_with("No. ")).join("\n")
+          == club.last_call(days).join("\n")
+    }
+  }
+
+  club.days_to_draw = days_ahead
+}
+
 fn compare_screens(client: TestClient, member: Member, club: Club) {
-  today = client.send(Server.seasons.dateline()).today
+  seasons.Dateline { today, draw_day, .. } = client.send(Server.seasons.dateline())
+  expect draw_day.map(day => day.day_number() - today.day_number()) == club.days_to_draw
   for thing in Thing.all {
     (shelf, line) = (club.shelves[Int(thing)], client.send(Server.chart.line(thing.number())))
     (own_claim, is_steward) = (shelf.claims.get(member), club.stewards.has(member))
@@ -289,8 +336,11 @@ fn compare(steps: [Step]) {
         }
       }
       :give_notice => compare_notice(cast.steward, edit club)
+      :announce(ahead) => compare_announcement(cast.steward, edit club, ahead?.days else 0)
+      :clear_day => compare_announcement(cast.steward, edit club, none)
       :pass(pause) => {
         move_clock(24h * pause.days)
+        club.days_to_draw = club.days_to_draw.map(days => days - pause.days)
         for edit shelf in club.shelves {
           shelf.days_since_notice = shelf.days_since_notice.map(days => days + pause.days)
         }
@@ -334,7 +384,7 @@ const opening: List<Step> = [
 
 test "the server agrees with a plain model of the club" (steps: Steps) with scenarios {
   set_time_limit(5m)
-  play(() => compare(opening + steps + [Step.draw]))
+  play(() => compare(opening + steps + [Step.announce(none), :draw]))
 }
 
 test "they agree through a season in which every kind of step is accepted" with scenarios {
@@ -380,6 +430,28 @@ test "they agree while items lose their notice and wait again" with scenarios {
     :give_notice,
     :pass(:one_day),
     :draw,
+  ]
+
+  play(() => compare(opening + steps))
+}
+
+test "they agree on each last call, as the day and the cupboard change" with scenarios {
+  steps: List<Step> = [
+    :act(:rename, :ann, :flask),
+    :announce(:two_weeks),
+    :give_notice,
+    :announce(:two_weeks),
+    :announce(:nearly_two_weeks),
+    :draw,
+    each(Step.crash, :leave_or_return(:ann), :promote_or_demote(:bo), :act(:uphold, :ann, :cap)),
+    :announce(:two_weeks),
+    :pass(:one_day),
+    :announce(:nearly_two_weeks),
+    :clear_day,
+    :announce(:nearly_two_weeks),
+    :pass(:two_weeks),
+    :draw,
+    :announce(none),
   ]
 
   play(() => compare(opening + steps))
