@@ -24,7 +24,7 @@ Letters is jobs.Queue {
 
 // Call this in the change that announces `day`.
 pub fn make(edit db: State, edit tx: Tx, day: time.Date, can_mail: Bool) {
-  call_number = db.last_calls.size() + 1
+  call_number = db.next_last_call()
   db.last_calls.insert(call_number, LastCall {
     day,
     items: items_for(db, day),

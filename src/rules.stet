@@ -35,6 +35,7 @@ pub fn stewards_work_is_hers(before: State, after: State, tx: Tx) -> Bool {
     and after.draws.all_changes(before.draws, (_, _, _) => is_steward)
     and after.fair_notices.all_changes(before.fair_notices, (_, _, _) => is_steward)
     and after.notice_days.all_changes(before.notice_days, (_, _, _) => is_steward)
+    and after.last_calls.all_changes(before.last_calls, (_, _, _) => is_steward)
     and (is_steward or (after.season == before.season and after.draw_day == before.draw_day))
 }
 
@@ -204,6 +205,31 @@ pub fn renaming_ends_notice(before: State, after: State) -> Bool {
 fn is_renamed(before: Item?, after: Item?) -> Bool {
   (some(was), some(now)) = (before, after) else return false
   now.title != was.title or now.kind != was.kind
+}
+
+// ## Announcing a draw
+
+// Each new day gets its own last call, so a mail can tell whether its announcement still stands.
+pub fn last_calls_follow_announcements(before: State, after: State) -> Bool {
+  next = before.next_last_call()
+  is_new_day = after.draw_day is not none and after.draw_day != before.draw_day
+  (not is_new_day or (after.last_calls.has(next) and not before.last_calls.has(next)))
+    and after.last_calls.all_changes(before.last_calls, (number, _, call) => {
+      is_new_day and number == next and call?.day == after.draw_day
+    })
+}
+
+pub fn last_calls_list_nothing_waiting(before: State, after: State) -> Bool {
+  after.last_calls.all_changes(before.last_calls, (_, _, saved) => {
+    saved is some(call) and call.items.all(item => after.wait_is_over(item.number, call.day))
+  })
+}
+
+pub fn announcing_leaves_notices_and_entries(before: State, after: State) -> Bool {
+  is_same_day = after.draw_day == before.draw_day
+  after.notice_days.all_changes(before.notice_days, (_, _, _) => is_same_day)
+    and after.fair_notices.all_changes(before.fair_notices, (_, _, _) => is_same_day)
+    and after.entries.all_changes(before.entries, (_, _, _) => is_same_day)
 }
 
 // ## The draw

@@ -3,7 +3,10 @@
 import time
 import server/members
 import server/private_rows { Private }
-import ./state { Claim, ClaimStatus, Detail, Draw, FairNotice, Fate, Item, Outcome, Person, Win }
+import ./state {
+  CalledItem, Claim, ClaimStatus, Detail, Draw, FairNotice, Fate, Item, LastCall, Outcome, Person,
+  Win,
+}
 
 const long_ago = Moment.epoch()
 
@@ -160,6 +163,8 @@ test "only a steward begins a season or announces a draw" {
   expect allows("sue", db => { db.season.number = 2 })
   expect not allows("ann", db => { db.season.number = 2 })
   expect not allows("ann", db => { db.draw_day = time.date(long_ago) })
+  expect allows("sue", db => call_draw(edit db))
+  expect not allows(each("ann", "mal"), db => call_draw(edit db))
 }
 
 test "only a member makes or withdraws their entry" {
@@ -361,6 +366,56 @@ test "a new title or kind ends an item's notice, and nothing else does" {
   expect (is_ended == is_renamed) == allows("sue", db => {
     db.items.put(1, edited)
     if is_ended { db.notice_days.remove(1) }
+  })
+}
+
+// Announces a draw for this many days ago, with a last call that lists these items.
+fn call_draw(edit db: State, numbers: [Int] = [1, 2], days_ago: Int = 0) {
+  items = numbers.map(number => CalledItem { number, title: "Flask", entrant_count: 1 })
+  db.draw_day = day_before(days_ago)
+  db.last_calls.put(db.next_last_call(), LastCall {
+    day: day_before(days_ago),
+    items,
+    is_mailed: true,
+  })
+}
+
+test "a last call is made just when its day is announced, and never changes" {
+  rule = "just when its day"
+  expect is_stopped_by(rule, db => { db.draw_day = day_before(0) })
+  expect is_stopped_by(rule, db => {
+    call_draw(edit db)
+    db.draw_day = each(none, some(day_before(-1)))
+  })
+
+  var before = cupboard()
+  call_draw(edit before)
+  expect allows_in(before, "sue", db => call_draw(edit db, days_ago: -1))
+  expect allows_in(before, "sue", db => { db.draw_day = none })
+  expect not allows_in(before, "sue", db => call_draw(edit db))
+  expect not allows_in(before, "sue", db => db.last_calls.remove(1))
+  expect not allows_in(before, "sue", db => {
+    db.last_calls.remove(1)
+    call_draw(edit db, days_ago: -1)
+  })
+}
+
+test "a last call lists no item that would still be waiting on its day" {
+  expect is_stopped_by("still be waiting", db => call_draw(edit db, numbers: [1, 6]))
+  expect is_stopped_by("still be waiting", db => call_draw(edit db, days_ago: 1))
+}
+
+test "announcing a day changes no notice and no entry" {
+  expect is_stopped_by("announcing a day", db => {
+    call_draw(edit db)
+    announce(edit db)
+  })
+
+  var promoted = cupboard()
+  promoted.entries.put((1, "sue"), long_ago)
+  expect not allows_in(promoted, "sue", db => {
+    call_draw(edit db)
+    db.entries.remove((1, "sue"))
   })
 }
 

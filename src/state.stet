@@ -193,6 +193,8 @@ pub fn State.next_draw(self) -> Int { @draws.size() + 1 }
 
 pub fn State.next_notice(self) -> Int { @fair_notices.size() + 1 }
 
+pub fn State.next_last_call(self) -> Int { @last_calls.size() + 1 }
+
 pub fn State.is_unused(self) -> Bool { @items.size() == 0 and @outcomes.size() == 0 }
 
 pub const database = saved_state.Database<State>.new()
@@ -332,6 +334,24 @@ pub State is saved_state.Stored {
       rules.renaming_ends_notice(before, after),
     )
     proved require renaming_ends_it
+
+    calls_are_announced = tx.keeps_rule(
+      "a last call is made just when its day is announced, and never changes",
+      rules.last_calls_follow_announcements(before, after),
+    )
+    proved require calls_are_announced
+
+    called_items_have_waited = tx.keeps_rule(
+      "a last call lists no item that would still be waiting on its day",
+      rules.last_calls_list_nothing_waiting(before, after),
+    )
+    proved require called_items_have_waited
+
+    only_announces = tx.keeps_rule(
+      "announcing a day changes no notice and no entry",
+      rules.announcing_leaves_notices_and_entries(before, after),
+    )
+    proved require only_announces
 
     // The claims on giving notice prove its exact day. This checks any other code's too.
     tx.guard_rule(
