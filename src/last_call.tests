@@ -299,23 +299,27 @@ test "with no mail settings the day is announced, and the steward is told that n
     with test_tabs {
   play(() => {
     (sue, ann, _) = club()
-    (desk, since) = (sue.open_tab("/desk?job=calendar"), checkpoint())
+    var desk = sue.open_tab("/desk?job=calendar"), since = checkpoint()
     restart_without(each("SMTP MAIL_FROM SITE_URL", "SMTP", "MAIL_FROM", "SITE_URL"))
     desk.type("Day of the draw", "2027-03-20")
     desk.click("Announce it")
     expect texts(desk, "form .alert") == [nobody_was_mailed]
-    expect texts(ann.open_tab("/"), ".kicker") == ["Next draw: Saturday, March 20, 2027"]
+    desk.close()
+    chart = ann.open_tab("/")
+    expect texts(chart, ".kicker") == ["Next draw: Saturday, March 20, 2027"]
+    chart.close()
 
     restart_with_mail()
-    desk.reload()
-    desk.click("Announce it")
+    announce_draw(sue, "2027-03-20")
     expect_mail(since, everyone, [])
+    desk = sue.open_tab("/desk?job=calendar")
     expect texts(desk, "form .alert") == [nobody_was_mailed]
 
     is_moved = each(true, false)
     desk.type("Day of the draw", if is_moved { "2027-03-22" } else { "" })
     desk.click("Announce it")
     expect texts(desk, "form .alert") == []
+    desk.close()
     expect_mail(
       since,
       everyone,
