@@ -115,6 +115,7 @@ button.entered { color: var(--primary-text) }
 
 .briefs { display: grid; grid-template-columns: repeat(auto-fill, minmax(min(20rem, 100%), 1fr)); align-items: start; gap: 2rem; margin-top: 2rem }
 .pairs { display: grid; grid-template-columns: repeat(auto-fit, minmax(min(17rem, 100%), 1fr)); gap: 1rem 1.5rem }
+.pairs > .card { align-self: start }
 form.card { max-width: 55rem; border-color: var(--hairline) }
 
 /* Signing in. */
