@@ -10,6 +10,7 @@ import ./club_mail
 import ./entries
 import ./mail_settings { Mailer }
 import ./state { CalledItem, LastCall, State, database }
+import ./terms
 
 data Letter { member_id: Text, call_number: Int }
 
@@ -39,17 +40,29 @@ pub fn make(edit db: State, edit tx: Tx, day: time.Date, can_mail: Bool) {
 
 // An item on hold is listed like any other, since leaving it out would give the claim away.
 pub fn items_for(db: State, day: time.Date) -> List<CalledItem> {
-  db.in_cupboard()
+  claim terms.is_true_list(db, day, result)
+
+  numbers = db.in_cupboard()
     .filter(number => db.wait_is_over(number, day) and entries.has_entrants(db, number))
-    .map(number => CalledItem {
-      number,
-      title: db.items.get(number)?.title else panic("it's in the cupboard"),
-      entrant_count: entries.entrants(db, number).size,
-    })
+  prove numbers.strictly_sorted((a, b) => a < b)
+  numbers.map(number => item_for(db, number))
+}
+
+fn item_for(db: State, number: Int) -> CalledItem {
+  claim result.number == number and terms.is_true_line(db, result)
+
+  title = db.items.get(number)?.title else panic("it's in the cupboard")
+  entrants = entries.entrants(db, number)
+  prove terms.are_entrants(db, number, entrants)
+  CalledItem { number, title, entrant_count: entrants.size }
 }
 
 // Returns none once that announcement has been moved or cleared, even if its day comes back.
 pub fn standing(db: State, call_number: Int) -> LastCall? {
+  claim if result is some(call) {
+    db.draw_day == call.day and db.last_calls.row(call_number) == call
+  }
+
   call = try db.last_calls.get(call_number)
   if call_number == db.last_calls.size() and db.draw_day == call.day { call } else { none }
 }
@@ -64,6 +77,9 @@ pub fn send_all() {
 fn send(mailer: Mailer, site_url: Href, job: jobs.Job<Letter>) {
   // No mail can quote a hidden detail or a claim.
   claim never uses private_rows.read_as
+  claim before club_mail.send(_, _, _, _, _) {
+    last standing(_, job.value.call_number) returned some(_)
+  }
 
   call = standing(database.state(), job.value.call_number) else return
   subject: Text = "Last call for the draw on {waiting.in_words(call.day)}"

@@ -2,6 +2,7 @@
 // Nothing calls this code. It asks the same thing of two stores that differ only in those secrets.
 part proofs/privacy
 
+import time
 import server/backend { Now, ServerZone, Tx, User }
 import ./access
 import ./account
@@ -12,6 +13,7 @@ import ./entries
 import ./fair_notice
 import ./handovers
 import ./items
+import ./last_call
 import ./results
 import ./sample
 import ./seasons
@@ -166,6 +168,21 @@ fn give(user: User, edit db: State, edit tx: Tx, number: Int, answer: Answer) {
     :make_claim(description) => claims.make(user, edit db, edit tx, number, description)
     :withdraw_claim => claims.withdraw(user, edit db, number)
   }
+}
+
+// ## The last call
+
+// Its list is the same whatever the secrets are, so a missing item can't give a claim away.
+pub fn last_call_keeps_secrets(
+  user: User,
+  first: State,
+  second: State,
+  day: time.Date,
+) -> ProofOnly<Bool> fails nothing {
+  proved require differ_only_in_secrets(user, first, second)
+  claim result
+
+  agree(first, second, db => last_call.items_for(db, day))
 }
 
 // ## Comparing replies

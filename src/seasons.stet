@@ -6,6 +6,7 @@ import ./access
 import ./last_call
 import ./mail_settings
 import ./state { Season, SeasonName, State }
+import ./terms
 
 pub data Dateline {
   season: Text,
@@ -41,6 +42,23 @@ data Announcing { change: Edit<Announcement>, zone: ServerZone, can_mail: Bool }
 
 Announcing is backend.Change {
   fn save(self, user: User, edit db: State, edit tx: Tx) -> Announcement {
+    claim if succeeds { terms.is_steward(user) and db.draw_day == result.day }
+
+    // No item's notice changes, and no entry, nor anything else but the day and its last call.
+    claim identical(db, State { ..old db, draw_day: db.draw_day, last_calls: db.last_calls })
+
+    // Only a new day gets a last call, which has what was going into the draw at that moment.
+    claim if succeeds {
+      if result.day is some(day) and old db.draw_day != day {
+        db.last_calls.row(old db.next_last_call()) is some(call)
+          and call.day == day
+          and call.is_mailed == @can_mail
+          and terms.is_true_list(old db, day, call.items)
+      } else {
+        identical(db.last_calls, old db.last_calls)
+      }
+    }
+
     _ = access.steward(user)
     announcement = @change.over(Announcement { day: db.draw_day })
     if announcement.day is some(day) {

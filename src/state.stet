@@ -52,8 +52,8 @@ pub data FairNotice { day: time.Date, items: List<(Int, Item)> }
 
 pub data CalledItem { number: Int, title: Title, entrant_count: Int }
 
-// What was going into a draw as its day was announced. The mail may go later, when that has changed.
-// It's only mailed if the site's mail was set up at the time.
+// What was going into a draw as its day was announced. The mail may go later, when that has
+// changed. It's only mailed if the site's mail was set up at the time.
 pub data LastCall { day: time.Date, items: List<CalledItem>, is_mailed: Bool }
 
 // ## Claims
@@ -151,6 +151,7 @@ pub State is store.Tables
 // Returns the numbers of the items that haven't been won, returned or removed.
 pub fn State.in_cupboard(self) -> List<Int> {
   claim every number: Int { result.has(number) == terms.is_in_cupboard(self, number) }
+  claim result.strictly_sorted((a, b) => a < b)
 
   @items.all().keys().filter(number => not @outcomes.has(number))
 }

@@ -3,7 +3,7 @@
 import time
 import server/backend { User }
 import ./roles { Role }
-import ./state { ClaimStatus, Draw, State, Win }
+import ./state { CalledItem, ClaimStatus, Draw, State, Win }
 
 // ## People
 
@@ -68,6 +68,22 @@ pub spec fn is_ready(db: State, number: Int, today: time.Date) -> Bool {
 // Only a claim keeps it out of the draw.
 pub spec fn is_held_over(db: State, number: Int, today: time.Date) -> Bool {
   is_wanted(db, number) and wait_is_over(db, number, today) and has_open_claim(db, number)
+}
+
+// What a last call for `day` lists. A claim makes no difference to it.
+pub spec fn is_true_list(db: State, day: time.Date, items: [CalledItem]) -> Bool {
+  items.strictly_sorted((a, b) => a.number < b.number)
+    and every number: Int {
+      items.any(item => item.number == number)
+        == (is_wanted(db, number) and wait_is_over(db, number, day))
+    }
+    and every item in items { is_true_line(db, item) }
+}
+
+pub spec fn is_true_line(db: State, item: CalledItem) -> Bool {
+  db.items.row(item.number)?.title == item.title and any ids: List<Text> {
+    are_entrants(db, item.number, ids) and ids.size == item.entrant_count
+  }
 }
 
 // ## From before a draw to after it

@@ -9,7 +9,10 @@ import ./layout { Field }
 
 pub view SeasonPanel(dateline: Dateline, is_unmailed: Bool) {
   <div class="pairs">
-    <AnnouncementForm announcement={Announcement { day: dateline.draw_day }} is_unmailed={is_unmailed}/>
+    <AnnouncementForm
+      announcement={Announcement { day: dateline.draw_day }}
+      is_unmailed={is_unmailed}
+    />
     <NewSeasonForm dateline={dateline}/>
   </div>
 }
