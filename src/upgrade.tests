@@ -4,12 +4,16 @@
 // - Cy was a steward, and is a member again.
 // - Ann, Bo and Cy have claimed the mug, in that order, and Bo has withdrawn.
 import test_tabs
-import server/scenarios { TestClient, anonymous, checkpoint, kill, start }
+import server/scenarios { TestClient, anonymous, checkpoint, kill, start, wait }
 import ./account { mailed_code, signed_in }
 import ./claims
-import ./helpers { case_on, entrant_names, give_full_notice, give_role, run_draw, texts, winner_of }
+import ./helpers {
+  announce_draw, case_on, day, entrant_names, give_full_notice, give_role, mail_to, run_draw, texts,
+  winner_of,
+}
 import ./main { play_on }
 import ./reset
+import ./seasons
 
 with scenarios
 
@@ -85,5 +89,34 @@ test "someone who was already a steward stays marked, though one who had stepped
     expect case_on(sue, mug).value.statements
         .map(made => (copy made.claimant, made.has_been_steward))
       == [("ann", true), ("bo", false), ("cy", false)]
+  })
+}
+
+// ## From the release before last calls
+
+// In this folder, which can't be made afresh either, the steward has announced 20 March 2027.
+const announced_snapshot: [u8] = embed "before_last_calls/state.0"
+const announced_journal: [u8] = embed "before_last_calls/state.1"
+const announced_journal_end: [u8] = embed "before_last_calls/state.end"
+
+test "a day that was already announced mails nobody, until it's moved" {
+  files: [(Str, [u8])] = [
+    ("data/state.0", announced_snapshot),
+    ("data/state.1", announced_journal),
+    ("data/state.end", announced_journal_end),
+  ]
+
+  play_on(files, () => {
+    since = checkpoint()
+    sue = back_again("steward")
+    expect sue.send(Server.seasons.dateline()).draw_day == day("2027-03-20")
+    expect not sue.send(Server.seasons.is_unmailed())
+    announce_draw(sue, "2027-03-20")
+    wait(1h)
+    announce_draw(sue, "2027-03-22")
+    wait(1h)
+    expect mail_to("steward", since) is [reset_link, last_call]
+      and reset_link.contains("/reset#")
+      and last_call.contains("22 March 2027")
   })
 }

@@ -1,0 +1,2 @@
+
+2325950241 7413 8 2 5971
