@@ -1,10 +1,11 @@
 # The Unclaimed Property Draw
 
-A members' lottery for a rowing club's unclaimed belongings, set like a newspaper's results chart. The steward lists what's in the cupboard, and keeps back one detail of each item. She mails the club a notice of them, and owners then have 14 days before a draw. Members answer "I'd like it" or "That's mine". A claim holds its item out of the draw until she has compared the descriptions. The draw gives the rest to random entrants, favoring those who have won nothing this season. NOTES.md has the rules.
+A members' lottery for a rowing club's unclaimed belongings, set like a newspaper's results chart. The steward lists what's in the cupboard, and keeps back one detail of each item. She mails the club a notice of them, and owners then have 14 days before a draw. Members answer "I'd like it" or "That's mine". A claim holds its item out of the draw until she has compared the descriptions. The draw gives the rest to random entrants, favoring those who have won nothing this season. When she announces its day, the club is mailed a last call. NOTES.md has the rules.
 
 ## What it can't prevent
 
 - The 14 days count from the notice, and not from when its mail arrives. If the relay or the server is down, the mail goes later and owners have less time, or none. The desk doesn't show that, so after an outage, announce a later day for the draw. A crash just as the relay takes a mail can send it twice.
+- A last call may list an item that's on hold, since leaving it out would give the claim away. One that the relay is already taking as its day is moved still arrives.
 - One false claim can still hold an item over, if it's open when the draw is run. Its claimant can't make another on that item.
 - A former steward can claim with a detail that she read, so the desk marks her claims. The first release kept no record of stewards, so anyone who stepped down before the upgrade from it isn't marked.
 - Stewards are otherwise trusted. One who is made a member again has her entries back, even for an item whose claims she decided.
@@ -31,12 +32,15 @@ The proofs take Stet's store and sign-in on trust, and say nothing of a call tha
 - A claim's description is filed under its claimant, and a hidden detail under the stewards.
 - Once an item has been won, returned or removed, its result, listing, day of notice, entries and claims never change. Nor does the record of a draw, and a past season never comes back.
 - Only a steward lists items, gives notice, decides or reopens claims, records results, or changes the season or the draw's day. She never decides or reopens her own claim.
+- A last call is saved exactly when a steward announces a new day. It has that day, lists no item whose wait wouldn't be over by then, and never changes. A change of day alters no notice and no entry.
 - Whoever comes off the list of stewards is remembered as a former one for good, and nobody else is.
 - People enter, claim and withdraw only for themselves, and neither a steward nor a newcomer enters or claims.
 
 The one exception is that a steward can load the sample's invented members, with their entries and claims, into an unused cupboard, and its items with notice from the day that each was found. Listing a real item gives it no notice. Rows that an earlier release saved aren't covered, but the server won't start if one has a misfiled secret, or an upheld claim with no return.
 
 **Proved of giving notice:** it's refused unless a steward asks and some item in the cupboard has none. Just those items get it, dated today in the server's time zone, and its record has just their public listings. That it's refused for a changed list or for want of mail settings is only tested, and so is who gets the mail and what it says.
+
+**Proved of announcing a day:** it changes nothing but the day and the record of last calls. A new record lists, in order of number, just the items in the cupboard that have an entrant and whose wait will be over, each with its real title and count of entrants. That list is the same whatever the claims and hidden details are. The code that mails it first finds that its day is still the announced one. That a valid day is accepted is only tested, and so is who gets the mail, its words, and that going back to a day doesn't revive an earlier mail.
 
 **Proved of the draw:**
 - It's accepted exactly when a steward asks for the next one, not before any announced day, and some item is ready. It touches no other item's result, and its day is today in the server's time zone. What Stet makes of that zone is only tested, and so is the day that a refusal names.
@@ -47,17 +51,17 @@ The one exception is that a steward can load the sample's invented members, with
 
 **Proved of a member's answers:** entering, claiming and withdrawing are accepted exactly when NOTES.md allows them, and then take effect. A claim is saved in the words that were sent. Entering or withdrawing an entry touches no other entry, and making or withdrawing a claim no other claim. When the steward rejects a claim, every other claim stays as it was. That her valid listings and decisions are accepted is only tested.
 
-**Proved of the secrets,** in src/privacy.stet: for anyone but a steward, the reply to each query about the club, and to entering, claiming and withdrawing, is the same whatever the hidden details and other people's claims are, and whoever is a former steward. That includes refusals. The proof lists those routes by hand, so it doesn't cover a new one, or those for signing in and managing accounts. Nor does it cover what the steward's own changes make public, such as that an item was held over or returned. Separately, the compiler checks that only `access.unseal` opens a secret, that the code which mails a notice, a win or a decision never does, and that the server's gzip is off for queries and mutations, since a compressed reply's length could confirm a guess.
+**Proved of the secrets,** in src/privacy.stet: for anyone but a steward, the reply to each query about the club, and to entering, claiming and withdrawing, is the same whatever the hidden details and other people's claims are, and whoever is a former steward. That includes refusals. The proof lists those routes by hand, so it doesn't cover a new one, or those for signing in and managing accounts. Nor does it cover what the steward's own changes make public, such as that an item was held over or returned. Separately, the compiler checks that only `access.unseal` opens a secret, that the code which mails a notice, a last call, a win or a decision never does, and that the server's gzip is off for queries and mutations, since a compressed reply's length could confirm a guess.
 
 **Checked on every change, and not proved of all of them:** the list of stewards follows each change of role, a notice's or a draw's day is within a day of the date in UTC, no winner's account is a steward's, a returned item has exactly one upheld claim, and a draw's turns are fair and its records true, whatever code saved it.
 
 **Only tested:**
 - No route tells an outsider a hidden detail, a claim's words or its claimant, even after a rejection or a draw, whom an item went back to, or anyone's email address. src/access.tests plays each scene twice with a different secret, and compares every route's replies.
-- The routes, the chart, the waits, the desk's claims and the results agree with a plain model of the club, in src/model.tests. So do changes to an account, in src/people.tests.
-- A notice's mail goes to the right people, one each, even after an outage or a restart, and reads the same whether or not an item is claimed.
+- The routes, the chart, the waits, the last calls, the desk's claims and the results agree with a plain model of the club, in src/model.tests. So do changes to an account, in src/people.tests.
+- The mail of a notice or a last call goes to the right people, one each, even after an outage or a restart, and reads the same whether or not an item is claimed. If the mail settings are missing, the steward is told that a last call went to nobody.
 - The steward is warned before she ends a notice, or takes off an item that's still waiting.
 - The desk marks the right claims, and shows the right address beside each name.
-- Data that the first release saved still opens, and comes under today's rules, in src/upgrade.tests.
+- Data that the first release saved still opens, and comes under today's rules, and a day that was announced before there were last calls mails nobody, in src/upgrade.tests.
 - Equal chances, the order of a draw's turns, a claim, a promotion or a new title racing the draw, crashes, lost replies, outdated screens, what visitors and newcomers can see, dates, mail, and all that the page shows.
 
 Nothing checks what the timing of a reply gives away, or what else its length does to someone who is watching the network.
@@ -65,7 +69,7 @@ Nothing checks what the timing of a reply gives away, or what else its length do
 ## Reading the code
 
 - src/state.stet has the data, src/rules.stet how it may change, and src/access.stet who may see and do what.
-- src/lottery.stet picks the winners, and src/draws.stet saves them. src/fair_notice.stet gives notice, and src/fair_notice_mail.stet mails it. src/notices.stet has the mail about a win or a decision. Most other files in src/ export one feature to the page, with its tests beside it.
+- src/lottery.stet picks the winners, and src/draws.stet saves them. src/fair_notice.stet gives notice, and src/fair_notice_mail.stet mails it. src/seasons.stet announces a day, and src/last_call.stet mails that. Both mails go through src/club_mail.stet. src/notices.stet has the mail about a win or a decision. Most other files in src/ export one feature to the page, with its tests beside it.
 - src/terms.stet defines the words that the claims use, straight from the rows. src/proofs/ has the lemmas.
 - site/src/ is the page, which starts in app.stet. marks.stet draws the dots and the bars.
 
@@ -80,4 +84,4 @@ For a hosting service, run `stet release --verify --target x86_64-linux-gnu` and
 - DATA is the folder that it saves in, which has to be on a disk that lasts. After the first start, set DATA_THERE=1, so that it won't start empty if that disk is missing. Back it up with `out/backup --from FOLDER --to NEW_FOLDER`, and never with cp. Do that before an upgrade too: an earlier release won't start on a folder that this one has opened. Items from a release without notices have none, so nothing can be drawn until 14 days after a steward gives one.
 - ADMIN_EMAIL and ADMIN_PASSWORD add the first steward. Use an address that's hers, since its mail can reset the password. If no steward can sign in, a new address adds another.
 - TZ is the club's time zone, such as Europe/London, which says when each day begins.
-- SMTP is the mail relay's HOST:PORT, and SMTP_LOGIN is user:password@HOST if it needs a login. MAIL_FROM is the sender's address, and SITE_URL is where a mail's links lead. Without them, no notice can be given, so no real item can be drawn. A notice's mail is tried until the relay takes it, so if the log shows that an address is always refused, disable that account.
+- SMTP is the mail relay's HOST:PORT, and SMTP_LOGIN is user:password@HOST if it needs a login. MAIL_FROM is the sender's address, and SITE_URL is where a mail's links lead. Without them, no notice can be given, so no real item can be drawn, and announcing a day mails nobody. A notice's mail is tried until the relay takes it, and so is a last call while its day stands. So if the log shows that an address is always refused, disable that account.
