@@ -40,7 +40,7 @@ The one exception is that a steward can load the sample's invented members, with
 
 **Proved of giving notice:** it's refused unless a steward asks and some item in the cupboard has none. Just those items get it, dated today in the server's time zone, and its record has just their public listings. That it's refused for a changed list or for want of mail settings is only tested, and so is who gets the mail and what it says.
 
-**Proved of announcing a day:** it changes nothing but the day and the record of last calls. A new record lists, in order of number, just the items in the cupboard that have an entrant and whose wait will be over, each with its real title and count of entrants. That list is the same whatever the claims and hidden details are. The code that mails it first finds that its day is still the announced one. That a valid day is accepted is only tested, and so is who gets the mail, its words, and that going back to a day doesn't revive an earlier mail.
+**Proved of announcing a day:** it changes nothing but the day and the record of last calls. A new record lists, in order of number, just the items in the cupboard that have an entrant and whose wait will be over, each with its real title and count of entrants. That list is the same whatever the claims and hidden details are. Before each try at mailing it, the server finds that its day is still the announced one. That a valid day is accepted is only tested, and so is who gets the mail, its words, and that going back to a day doesn't revive an earlier mail.
 
 **Proved of the draw:**
 - It's accepted exactly when a steward asks for the next one, not before any announced day, and some item is ready. It touches no other item's result, and its day is today in the server's time zone. What Stet makes of that zone is only tested, and so is the day that a refusal names.
