@@ -20,45 +20,58 @@ Open http://127.0.0.1:8080 and sign in with those, as the steward. To try a draw
 
 ## What's proved, and what's tested
 
-The proofs take Stet's store and sign-in on trust, and say nothing of a call that panics. An *entrant* is someone who has entered, and is neither marked as having left nor on the list of stewards. That disabling an account marks them so is only tested, and so is that an upgrade lists those who were stewards already. An item is *ready* if it's free, has an entrant, and its day of notice is at least 14 days before the draw's day.
+The proofs are about what the server saves and replies. What the page shows is only tested, and so is who gets each mail and what it says. So a notice counts as given once it's saved, whether or not its mail arrives. The proofs take Stet's store and sign-in on trust, and say nothing of a call that panics.
+
+An *entrant* is someone who has entered, and is neither marked as having left nor on the list of stewards. It's only tested that disabling an account marks it as having left, and that an upgrade lists those who were stewards already. An item is *ready* if it's in the cupboard, has an entrant and no open claim, and had its notice at least 14 days before the draw.
 
 **Proved of every change that the server can save,** and checked again as each is saved:
 - An item with an open claim is never drawn or taken off the chart, and a return leaves no claim open. No item is ever deleted.
-- A draw gives every ready item to one of its entrants. Nothing is won except in a draw whose record lists it, or before the 14th day after its notice. Both go by the day that the draw records.
-- An item's day of notice is that of a notice, saved at the same time, which lists the item as it then is. A notice never changes. A new title or kind ends an item's notice, and nothing else ends or moves it.
+- A draw gives every ready item to one of its entrants. An item is only won in a draw whose record lists it, and never before the 14th day after its notice. These go by the day that the draw records.
+- An item only gets its day of notice from a new notice that lists it as it then is. A notice never changes. A new title or kind ends an item's notice, and nothing else ends or moves it.
 - No change to a claim, such as rejecting it, adds, removes or alters an entry.
 - Once a claim is made, its words never change and it's never deleted, so a member has one claim on an item. An upheld claim's item is returned.
 - Someone who has a claim on an item, in any state, never changes its hidden detail.
-- A claim's description is filed under its claimant, and a hidden detail under the stewards.
+- A claim's description is stored as private to its claimant, and a hidden detail as private to the stewards.
 - Once an item has been won, returned or removed, its result, listing, day of notice, entries and claims never change. Nor does the record of a draw, and a past season never comes back.
 - Only a steward lists items, gives notice, decides or reopens claims, records results, or changes the season or the draw's day. She never decides or reopens her own claim.
 - A last call is saved exactly when a steward announces a new day. It has that day, lists no item whose wait wouldn't be over by then, and never changes. A change of day alters no notice and no entry.
 - Whoever comes off the list of stewards is remembered as a former one for good, and nobody else is.
-- People enter, claim and withdraw only for themselves, and neither a steward nor a newcomer enters or claims.
+- People enter, claim and withdraw only for themselves, and nobody enters or claims while they're a steward or are waiting to be let in.
 
-The one exception is that a steward can load the sample's invented members, with their entries and claims, into an unused cupboard, and its items with notice from the day that each was found. Listing a real item gives it no notice. Rows that an earlier release saved aren't covered, but the server won't start if one has a misfiled secret, or an upheld claim with no return.
+The one exception is the sample, which a steward can load into an unused cupboard. It brings its invented members' entries and claims, and its items have notice from the day that each was found. Listing a real item gives it no notice. Data that an earlier release saved isn't covered, but the server won't start if that has a secret stored under the wrong person, or an upheld claim with no return.
 
-**Proved of giving notice:** it's refused unless a steward asks and some item in the cupboard has none. Just those items get it, dated today in the server's time zone, and its record has just their public listings. That it's refused for a changed list or for want of mail settings is only tested, and so is who gets the mail and what it says.
+**Proved of giving notice:** it's refused unless a steward asks and some item in the cupboard has none. Just those items get it, dated today in the server's time zone, and its record has just their public listings. It's only tested that it's refused when the list has changed, or the mail settings are missing.
 
-**Proved of announcing a day:** it changes nothing but the day and the record of last calls. A new record lists, in order of number, just the items in the cupboard that have an entrant and whose wait will be over, each with its real title and count of entrants. That list is the same whatever the claims and hidden details are. Before each try at mailing it, the server finds that its day is still the announced one. That a valid day is accepted is only tested, and so is who gets the mail, its words, and that going back to a day doesn't revive an earlier mail.
+**Proved of announcing a day:** it changes nothing but the day and the record of last calls. A last call lists, in order of number, just the items in the cupboard that have an entrant and whose wait will be over on that day, each with its real title and count of entrants. That list is the same whatever the claims and hidden details are. Before each try at mailing it, the server finds that its day is still the announced one. It's only tested that the day saved is the one that the steward chose, that a day is refused just when it has passed or her form is out of date, and that going back to a day doesn't revive an earlier mail.
 
 **Proved of the draw:**
-- It's accepted exactly when a steward asks for the next one, not before any announced day, and some item is ready. It touches no other item's result, and its day is today in the server's time zone. What Stet makes of that zone is only tested, and so is the day that a refusal names.
+- It's accepted exactly when a steward asks for the next one, not before any announced day, and some item is ready. It touches no other item's result, and its day is today in the server's time zone. Working out that day from the zone is only tested, and so is the day that a refusal names.
 - It reports an item as held over only if its wait is over.
 - Nobody on the list of stewards wins.
-- Nobody who has won this season, even earlier in the same draw, beats an entrant who hasn't. So someone who is left with nothing has lost to no past winner, and to nobody twice.
+- Nobody who has won this season, even earlier in the same draw, beats an entrant who hasn't. So someone who ends a draw with no win hasn't lost in it to a past winner, or to the same person twice.
 - Each win records the real season, each real entrant once, and which of them had won by then. The draw's record has its real season, time and steward, and just the items that it drew and held over.
 
-**Proved of a member's answers:** entering, claiming and withdrawing are accepted exactly when NOTES.md allows them, and then take effect. A claim is saved in the words that were sent. Entering or withdrawing an entry touches no other entry, and making or withdrawing a claim no other claim. When the steward rejects a claim, every other claim stays as it was. That her valid listings and decisions are accepted is only tested.
+**Proved of a member's answers:** entering, claiming and withdrawing are accepted exactly when NOTES.md allows them, and then take effect. A claim is saved in the words that were sent. Entering or withdrawing an entry touches no other entry, and making or withdrawing a claim no other claim. When the steward rejects a claim, every other claim stays as it was. It's only tested that her valid listings and decisions are accepted, and that a listing and its hidden detail are saved as she typed them.
 
-**Proved of the secrets,** in src/privacy.stet: for anyone but a steward, the reply to each query about the club, and to entering, claiming and withdrawing, is the same whatever the hidden details and other people's claims are, and whoever is a former steward. That includes refusals. The proof lists those routes by hand, so it doesn't cover a new one, or those for signing in and managing accounts. Nor does it cover what the steward's own changes make public, such as that an item was held over or returned. Separately, the compiler checks that only `access.unseal` opens a secret, that the code which mails a notice, a last call, a win or a decision never does, and that the server's gzip is off for queries and mutations, since a compressed reply's length could confirm a guess.
+**Proved of the secrets,** in src/privacy.stet: anyone but a steward gets the same reply, or the same refusal, whatever the hidden details and other people's claims are, and whoever is a former steward. That covers reading about the club, entering, claiming and withdrawing. It doesn't cover:
+- The refusal that a member gets for trying a steward's change, such as deciding a claim.
+- Signing in, managing accounts, or a route that's added later, since the proof lists its routes by hand.
+- What the steward's own changes make public, such as that an item was held over or returned.
 
-**Checked on every change, and not proved of all of them:** the list of stewards follows each change of role, a notice's or a draw's day is within a day of the date in UTC, no winner's account is a steward's, a returned item has exactly one upheld claim, and a draw's turns are fair and its records true, whatever code saved it.
+The compiler also checks that only `access.unseal` opens a secret, and that the code which mails a notice, a last call, a win or a decision never opens one. And it checks that the server's gzip is off for queries and mutations, since a compressed reply's length could confirm a guess.
+
+**Not proved, but checked as each change is saved,** whatever code made it:
+- The list of stewards follows each change of role, and no winner's account is a steward's.
+- A notice's or a draw's day is within a day of the date in UTC.
+- A returned item has exactly one upheld claim.
+- A draw's turns are fair, and its records true.
 
 **Only tested:**
 - No route tells an outsider a hidden detail, a claim's words or its claimant, even after a rejection or a draw, whom an item went back to, or anyone's email address. src/access.tests plays each scene twice with a different secret, and compares every route's replies.
 - The routes, the chart, the waits, the last calls, the desk's claims and the results agree with a plain model of the club, in src/model.tests. So do changes to an account, in src/people.tests.
 - The mail of a notice or a last call goes to the right people, one each, even after an outage or a restart, and reads the same whether or not an item is claimed. If the mail settings are missing, the steward is told that a last call went to nobody.
+- A winner, and a claimant whose claim is decided, are mailed their own news while the relay is working. Otherwise that mail can be lost or come out of order, as REVIEWS.md shows.
+- Only a steward lets someone in or changes a role. She doesn't decide a rival's claim while her own is open.
 - The steward is warned before she ends a notice, or takes off an item that's still waiting.
 - The desk marks the right claims, and shows the right address beside each name.
 - Data that the first release saved still opens, and comes under today's rules, and a day that was announced before there were last calls mails nobody, in src/upgrade.tests.
