@@ -35,3 +35,40 @@ README.md or NOTES.md allows each of these. I tried them, and each could hurt a 
 - Scenes: dates from the year 0 to 9999, a desk left open overnight, a rival's claim during the confirming of a return, two stewards who demote each other or move the day together, a lost reply, and bad addresses of pages. I looked at the chart and the results at 1280 pixels, and the desk at 390.
 
 I didn't try a backup, a release build, a relay with TLS, or data from an earlier release.
+
+## 8 January 2027, again, at df02254
+
+I looked where the review above didn't, and found three small bugs. None loses data, gives away a secret or changes a draw. The code hasn't changed since that review, so its two bugs are still open, and they matter more than these.
+
+### Bugs
+
+**1. Searching People by the role that it shows gives the wrong people.**
+- Input: Ann is a member, Bo is disabled, and Di has been invited. The Role column says "Member", "Disabled" and "Invited". Sue searches for each of those words.
+- Right answer: Ann, then Bo, then Di, since the search covers that column. NOTES.md says that someone who is invited is only a member once they accept.
+- What it did: "Disabled" and "Invited" each gave "No results", and "Member" gave all three. So a steward who looks for unanswered invitations is told that there are none. I saw it in Chromium on the built program.
+
+**2. The chart's search doesn't find an item by its number as that's printed.**
+- Input: the notice's mail lists "No. 3: Bag", and the bag's line on the chart says "No. 3 · Dock". Someone types `No. 3` in "Lost something?".
+- Right answer: the bag. That's how the chart and the mails name it.
+- What it did: "No results", as if the bag had left the cupboard. `3` and `Bag` both find it. I saw it in Chromium on the built program.
+
+**3. An earlier release can start on a folder that this one has opened, though README.md says that it won't.**
+- Input: start this release, list an item and stop it. Then start a build of 647a46a, from before last calls, on the same folder.
+- Right answer: it refuses to start, as "Putting it online" says.
+- What it did: it started, and saved another item. Nothing was lost on upgrading again, and it did refuse once a day had been announced. So it may be the sentence that's wrong.
+
+### Gaps for the owner to decide
+
+- **Enabling a disabled steward makes her a steward again, with no warning.** Her row under People just says "Disabled", like a member's, and has no button to demote her. After one press of "Enable", Cy signed in and read a hidden detail. "Make steward" asks first. Should this too, or should the row show her role?
+- **Changing TZ changes the day of a past draw.** One that was run on 9 January in Pacific/Auckland was shown as 8 January after a restart in UTC, and an item's 96 days unclaimed became 95. NOTES.md says that days are the server's. But a club that sets TZ late could see a win dated only 13 days after its notice.
+
+### What I tried
+
+- A release build, on data that builds of 2dab8e5 and 647a46a had saved, with mail unsent, a disabled steward and an open invitation. The results were the same, the sessions and the invitation still worked, and the mail went.
+- A relay with STARTTLS and a login, whose password had `@` and `:` in it, and one whose certificate wasn't trusted. The settings for a proxy, a misspelled TZ, a bad SITE_URL or MAIL_FROM, and DATA_THERE with no data.
+- A journal that was cut short or missing, and a second server on the same folder, each of which was refused. A folder reached through a link worked.
+- Leaks outside the queries: a member's live updates while someone else claims, the screens that the server draws, the log, a request from another site, Back after signing out or being demoted, and signing in as someone else over a half-typed claim. The desk's document is gzipped, but had the same length for a right guess as for a wrong one, whether that was in a claim or a name.
+- A draw of 2,000 items, with 300 members and 30,300 entries, in a copy whose wait was cut to 0 days. It took 0.1 s, every turn was fair, and all 2,000 wins were mailed.
+- In Chromium or in scenes: markup in names and titles, a browser in another time zone, and an invitation that's accepted, expired or sent to a member. Also two stewards editing one listing, and a claim that's sent offline, twice or after the session has ended. I looked at the chart at 390 pixels and in dark mode, and at a result with 300 dots.
+
+I couldn't try a backup or the Dockerfile, since `stet deploy docker` needs a tool that this copy of Stet lacks. For want of another, `stet release --verify` passed its proofs and 183 tests, but didn't verify the build.
