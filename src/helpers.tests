@@ -3,7 +3,7 @@ import calls { Edit, Seen }
 import test_tabs { BrowserTab, css }
 import time
 import server/scenarios { Checkpoint, TestClient, move_clock }
-import ./account
+import ./account { joined, signed_in }
 import ./chart
 import ./decisions { Case }
 import ./fair_notice
@@ -60,6 +60,14 @@ pub fn wanted_item(steward: TestClient, title: Title, entrants: [TestClient]) ->
   number = list_item(steward, title)
   for member in entrants { member.send(Server.entries.enter(number)) }
   number
+}
+
+// Returns Sue, Ann and Bo. Sue has listed cap No. 1, flask No. 2 and bag No. 3, and Ann has entered
+// for the cap.
+pub fn new_club() -> (TestClient, TestClient, TestClient) {
+  (sue, ann, bo) = (signed_in("steward"), joined("ann"), joined("bo"))
+  _ = (wanted_item(sue, "Cap", [copy ann]), list_item(sue, "Flask"), list_item(sue, "Bag"))
+  (sue, ann, bo)
 }
 
 pub fn give_notice(steward: TestClient) {

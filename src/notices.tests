@@ -1,8 +1,12 @@
-import server/scenarios { Checkpoint, checkpoint, last_as_reply, wait }
+import server/scenarios { Checkpoint, checkpoint, kill, last_as_reply, set_peer, start, wait }
 import ./account { joined, signed_in }
 import ./claims
-import ./helpers { give_full_notice, list_item, reject_claim, run_draw, uphold_claim, wanted_item }
+import ./helpers {
+  give_full_notice, list_item, new_club, reject_claim, run_draw, uphold_claim, wanted_item,
+}
 import ./main { play }
+
+with scenarios
 
 fn only_mail_to(name: Str, since: Checkpoint) -> Text {
   sent = since.outgoing_calls("MAIL {name}@example.com")
@@ -10,7 +14,7 @@ fn only_mail_to(name: Str, since: Checkpoint) -> Text {
   copy last_as_reply(sent).body.lines()[0]
 }
 
-test "a winner and each claimant are mailed their own news" with scenarios {
+test "a winner and each claimant are mailed their own news" {
   play(() => {
     steward = signed_in("steward")
     (flask, _) = (list_item(steward, "Flask"), wanted_item(steward, "Cap", [joined("di")]))
@@ -29,5 +33,39 @@ test "a winner and each claimant are mailed their own news" with scenarios {
 
     expect only_mail_to("bo", since) == "Yours again: Flask. Ask the steward for No. 1."
     expect only_mail_to("di", since) == "You've won: Cap. Ask the steward for No. 2."
+  })
+}
+
+test "an owner is told once the relay stops refusing, even if it worded that as final" {
+  play(() => {
+    ((sue, ann, _), flask) = (new_club(), 2)
+    ann.send(Server.claims.make(flask, "A dent"))
+    since = checkpoint()
+    set_peer("smtp", :status(each(552, 550)))
+    uphold_claim(sue, flask, "ann")
+    wait(2s)
+    set_peer("smtp", :ok)
+    wait(1h)
+    expect only_mail_to("ann", since) == "Yours again: Flask. Ask the steward for No. 2."
+  })
+}
+
+test "a win and a rejection outlast a restart and five days without a relay" {
+  play(() => {
+    ((sue, _, bo), flask) = (new_club(), 2)
+    give_full_notice(sue)
+    bo.send(Server.claims.make(flask, "A dent"))
+    wait(1m)
+    since = checkpoint()
+    set_peer("smtp", :down)
+    reject_claim(sue, flask, "bo")
+    run_draw(sue, 1)
+    kill()
+    start([])
+    wait(120h)
+    set_peer("smtp", :ok)
+    wait(1h)
+    expect only_mail_to("ann", since) == "You've won: Cap. Ask the steward for No. 1."
+    expect only_mail_to("bo", since) == "The steward didn't accept your claim on No. 2, Flask."
   })
 }
