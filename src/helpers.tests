@@ -2,7 +2,9 @@
 import calls { Edit, Seen }
 import test_tabs { BrowserTab, css }
 import time
-import server/scenarios { Checkpoint, TestClient, move_clock }
+import server/scenarios {
+  Behavior, Checkpoint, PeerResponse, TestClient, move_clock, set_peer, set_peer_behavior,
+}
 import ./account { joined, signed_in }
 import ./chart
 import ./decisions { Case }
@@ -107,3 +109,40 @@ pub fn winner_of(member: TestClient, number: Int) -> Text? {
 }
 
 pub fn texts(tab: BrowserTab, selector: Str) -> List<Text> { tab.texts(css(selector)) }
+
+// ## The relay
+
+pub type Member = ann | bo
+
+pub table Refusal | code: Int {
+  closing         | 421
+  later           | 451
+  needs_login     | 530
+  no_such_user    | 550
+  mailbox_full    | 552
+  as_spam         | 554
+}
+
+pub type Relay = works | down | refuses_all(Refusal) | refuses_one(Member, Refusal)
+
+pub fn Relay.takes(self, name: Str) -> Bool {
+  match self {
+    :works => true
+    :down | :refuses_all(_) => false
+    :refuses_one(member, _) => member.name != name
+  }
+}
+
+pub fn set_relay(relay: Relay) {
+  usual: PeerResponse = match relay {
+    :works | :refuses_one(_, _) => :ok
+    :down => :down
+    :refuses_all(refusal) => :status(refusal.code)
+  }
+
+  set_peer("smtp", usual, optional: true)
+  if relay is :refuses_one(member, refusal) {
+    refusing = Behavior { response: :status(refusal.code), path: "{member.name}@example.com" }
+    set_peer_behavior("smtp", refusing, optional: true)
+  }
+}
