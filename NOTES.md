@@ -27,6 +27,9 @@ The draw and the claims:
 - The results say what really happened: the season, the entrants, who had won before, and what was drawn or held over.
 - Nobody decides or reopens their own claim.
 
+The mail about a win or a decision:
+- Unless a member is disabled, the news of their win, and of the last decision on their claim, is never given up while it's true.
+
 The last call, which is the mail about an announced draw:
 - Nobody gets one unless a steward has announced the day that it gives.
 - It never lists an item that, as things stood, would still be waiting on that day.
@@ -70,4 +73,5 @@ The last call, which is the mail about an announced draw:
 - If the site's mail isn't set up, the day is still announced, and nobody is mailed about it, even once mail works. The form tells the stewards so for as long as that announcement stands. That goes for `stet run` with no mail settings too, though it prints other mail. To have it print a last call, set SMTP=log.
 - A new season keeps whatever is in the cupboard, with its entries, claims and notices.
 - A member is mailed when they win, and when their claim is decided. No mail quotes a hidden detail or a claim.
+- That mail is tried until it goes, through any refusal, outage or restart, and holds up nobody else's. A disabled member is mailed too, but theirs is given up if the relay refuses their address or the mail as bad. What an earlier release gave up on in its last 30 days is sent after the upgrade.
 - What's been won or returned shows on its keeper's card until the steward ticks it off. It stays on her list for a day after that.

@@ -70,7 +70,7 @@ The compiler also checks that only `access.unseal` opens a secret, and that the 
 - No route tells an outsider a hidden detail, a claim's words or its claimant, even after a rejection or a draw, whom an item went back to, or anyone's email address. src/access.tests plays each scene twice with a different secret, and compares every route's replies.
 - The routes, the chart, the waits, the last calls, the desk's claims and the results agree with a plain model of the club, in src/model.tests. So do changes to an account, in src/people.tests.
 - The mail of a notice or a last call goes to the right people, one each, even after an outage or a restart, and reads the same whether or not an item is claimed. If the mail settings are missing, the steward is told that a last call went to nobody.
-- A winner, and a claimant whose claim is decided, are mailed their own news while the relay is working. Otherwise that mail can be lost or come out of order, as REVIEWS.md shows.
+- A winner, and a claimant whose claim is decided, get their own news once, through any refusal, outage or restart, and one refused address holds up no other. src/notices_model.tests compares that mail with a plain model.
 - Only a steward lets someone in or changes a role. She doesn't decide a rival's claim while her own is open.
 - The steward is warned before she ends a notice, or takes off an item that's still waiting.
 - The desk marks the right claims, and shows the right address beside each name.
@@ -97,4 +97,4 @@ For a hosting service, run `stet release --verify --target x86_64-linux-gnu` and
 - DATA is the folder that it saves in, which has to be on a disk that lasts. After the first start, set DATA_THERE=1, so that it won't start empty if that disk is missing. Back it up with `out/backup --from FOLDER --to NEW_FOLDER`, and never with cp. Do that before an upgrade too: an earlier release won't start on a folder that this one has opened. Items from a release without notices have none, so nothing can be drawn until 14 days after a steward gives one.
 - ADMIN_EMAIL and ADMIN_PASSWORD add the first steward. Use an address that's hers, since its mail can reset the password. If no steward can sign in, a new address adds another.
 - TZ is the club's time zone, such as Europe/London, which says when each day begins.
-- SMTP is the mail relay's HOST:PORT, and SMTP_LOGIN is user:password@HOST if it needs a login. MAIL_FROM is the sender's address, and SITE_URL is where a mail's links lead. Without them, no notice can be given, so no real item can be drawn, and announcing a day mails nobody. A notice's mail is tried until the relay takes it, and so is a last call while its day stands. So if the log shows that an address is always refused, disable that account.
+- SMTP is the mail relay's HOST:PORT, and SMTP_LOGIN is user:password@HOST if it needs a login. MAIL_FROM is the sender's address, and SITE_URL is where a mail's links lead. Without them, no notice can be given, so no real item can be drawn, and announcing a day mails nobody. The mail of a notice, a win or a decision is tried until the relay takes it, and so is a last call while its day stands. So if the log shows that an address is always refused, disable that account.

@@ -6,6 +6,7 @@ import server/backend { Tx }
 import server/jobs
 import server/mail
 import server/private_rows
+import server/rules
 import ./mail_settings { Mailer }
 import ./state { database }
 
@@ -26,10 +27,25 @@ pub fn tell(edit tx: Tx, member_id: Text, number: Int, news: News) {
   Notices {}.add(edit tx, member_id, Notice { member_id, number, news })
 }
 
+// Earlier releases gave up on this mail, and the store keeps what they gave up for 30 days.
+pub fn retry_given_up() {
+  if database.jobs().count_given_up(Notices {}) == 0 { return }
+  database.change(rules.no_caller(), (_, tx) => Notices {}.retry_all_now(edit tx))
+}
+
 // Sends the notices until the server stops. account_mail.stet logs what's wrong with the settings.
 pub fn send_all() {
   (mailer, site_url) = (mail_settings.mailer(), mail_settings.site_url()) catch _ { return }
-  Notices {}.run_calls(database, :one_peer, job => send(mailer, site_url, job.value))
+
+  // Each member's mail is paced by itself, so however the relay treats one address, no other waits.
+  // A large draw still mustn't open hundreds of connections.
+  options = jobs.Options { give_up: :not_ever, max_concurrent: 32, max_concurrent_per_owner: 1 }
+  Notices {}.run_calls(
+    database,
+    :peer_per_owner,
+    job => send(mailer, site_url, job.value),
+    options: options,
+  )
 }
 
 fn send(mailer: Mailer, site_url: Href, notice: Notice) {
@@ -48,7 +64,11 @@ fn send(mailer: Mailer, site_url: Href, notice: Notice) {
     text: "{wording(notice, item.title)}\n\n{link}\n",
   }
 
-  with mail.Transport = mailer.relay { jobs.require_sent(mail.try_send("", message)) }
+  verdict = mail.try_send_smtp(mailer.relay, "", message)
+
+  // Disabling an account is how a steward stops the mail to a dead address.
+  if verdict is :give_up(_, _) and database.members().get(member.id)?.disabled == true { return }
+  jobs.require_sent(verdict)
 }
 
 table subject(news: News) -> Str {

@@ -2,9 +2,10 @@ import server/scenarios { Checkpoint, checkpoint, kill, last_as_reply, set_peer,
 import ./account { joined, signed_in }
 import ./claims
 import ./helpers {
-  give_full_notice, list_item, new_club, reject_claim, run_draw, uphold_claim, wanted_item,
+  give_full_notice, list_item, mail_to, new_club, reject_claim, run_draw, uphold_claim, wanted_item,
 }
 import ./main { play }
+import ./people { id_of }
 
 with scenarios
 
@@ -67,5 +68,21 @@ test "a win and a rejection outlast a restart and five days without a relay" {
     wait(1h)
     expect only_mail_to("ann", since) == "You've won: Cap. Ask the steward for No. 1."
     expect only_mail_to("bo", since) == "The steward didn't accept your claim on No. 2, Flask."
+  })
+}
+
+test "a disabled member is still mailed, through an outage too, until the relay refuses them" {
+  is_refused = each(false, true)
+  play(() => {
+    ((sue, ann, _), flask) = (new_club(), 2)
+    ann.send(Server.claims.make(flask, "A dent"))
+    sue.send(Server.people.set_disabled(id_of(sue, "ann"), true))
+    since = checkpoint()
+    set_peer("smtp", if is_refused { :status(550) } else { :down })
+    uphold_claim(sue, flask, "ann")
+    wait(120h)
+    set_peer("smtp", :ok)
+    wait(1h)
+    expect mail_to("ann", since).size == if is_refused { 0 } else { 1 }
   })
 }

@@ -4,14 +4,16 @@
 // - Cy was a steward, and is a member again.
 // - Ann, Bo and Cy have claimed the mug, in that order, and Bo has withdrawn.
 import test_tabs
-import server/scenarios { TestClient, anonymous, checkpoint, kill, start, wait }
+import server/scenarios {
+  Checkpoint, TestClient, anonymous, checkpoint, kill, move_clock, start, wait,
+}
 import ./account { mailed_code, signed_in }
 import ./claims
 import ./helpers {
   announce_draw, case_on, day, entrant_names, give_full_notice, give_role, mail_to, run_draw, texts,
   winner_of,
 }
-import ./main { play_on }
+import ./main { play_on, play_with, usual_settings }
 import ./reset
 import ./seasons
 
@@ -118,5 +120,48 @@ test "a day that was already announced mails nobody, until it's moved" {
     expect mail_to("steward", since) is [reset_link, last_call]
       and reset_link.contains("/reset#")
       and last_call.contains("22 March 2027")
+  })
+}
+
+// ## From the release that could lose mail
+
+// This folder can't be made afresh either. Sue is its steward, and Ann, Bo and Cy are members.
+// - The relay refused Ann's "Yours again" for mug No. 4, which was then given up.
+// - A notice of 8 January 2027 is unsent to Bo, and one of 9 January to everyone.
+// - Bo's claims on cap No. 1, flask No. 2 and bag No. 3 were rejected and reopened. The cap was
+//   then returned to him, and his claim on the flask rejected again. None of that mail has gone.
+// - Ann has entered for No. 5, whose title is "Old\nhat", and which was found on 0026-12-01.
+const unsent_snapshot: [u8] = embed "with_unsent_mail/state.0"
+const unsent_journal: [u8] = embed "with_unsent_mail/state.1"
+const unsent_journal_end: [u8] = embed "with_unsent_mail/state.end"
+
+// The scene begins on 10 January 2027, and has to start the server.
+fn play_with_unsent_mail(scene: fn()) {
+  files: [(Str, [u8])] = [
+    ("data/state.0", unsent_snapshot),
+    ("data/state.1", unsent_journal),
+    ("data/state.end", unsent_journal_end),
+  ]
+
+  play_with(usual_settings(), files, autostart: false, () => {
+    move_clock(-24h * 50)
+    scene()
+  })
+}
+
+// Returns the first line of each mail about a win or a decision.
+fn news_for(name: Str, since: Checkpoint) -> List<Text> {
+  mail_to(name, since).filter(body => body.contains("/card")).map(body => Text(body.lines()[0]))
+}
+
+test "news that the earlier release gave up on is sent, and only once" {
+  play_with_unsent_mail(() => {
+    since = checkpoint()
+    for _ in 0..2 {
+      start([])
+      wait(1h)
+    }
+
+    expect news_for("ann", since) == ["Yours again: Mug. Ask the steward for No. 4."]
   })
 }
