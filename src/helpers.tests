@@ -49,6 +49,10 @@ pub fn reject_claim(steward: TestClient, number: Int, claimant: Str) {
   steward.send(Server.decisions.reject(case_on(steward, number), id_of(steward, claimant)))
 }
 
+pub fn reopen_claim(steward: TestClient, number: Int, claimant: Str) {
+  steward.send(Server.decisions.reopen(case_on(steward, number), id_of(steward, claimant)))
+}
+
 pub fn give_role(steward: TestClient, name: Str, role: Role) {
   steward.send(Server.people.set_role(id_of(steward, name), role))
 }
@@ -89,6 +93,11 @@ pub fn notice_day(member: TestClient, number: Int) -> time.Date? {
 
 pub fn mail_to(name: Str, since: Checkpoint) -> List<Text> {
   since.outgoing_calls("MAIL {name}@example.com").map(mail => copy mail.body)
+}
+
+// Returns the first line of each mail about a win or a decision, sorted.
+pub fn news_for(name: Str, since: Checkpoint) -> List<Text> {
+  mail_to(name, since).filter(body => body.contains("/card")).map(body => Text(body.lines()[0])).sorted()
 }
 
 // An empty `date` clears the announcement.

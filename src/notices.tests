@@ -2,7 +2,8 @@ import server/scenarios { Checkpoint, checkpoint, kill, last_as_reply, set_peer,
 import ./account { joined, signed_in }
 import ./claims
 import ./helpers {
-  give_full_notice, list_item, mail_to, new_club, reject_claim, run_draw, uphold_claim, wanted_item,
+  give_full_notice, list_item, mail_to, new_club, news_for, reject_claim, reopen_claim, run_draw,
+  uphold_claim, wanted_item,
 }
 import ./main { play }
 import ./people { id_of }
@@ -84,5 +85,26 @@ test "a disabled member is still mailed, through an outage too, until the relay 
     set_peer("smtp", :ok)
     wait(1h)
     expect mail_to("ann", since).size == if is_refused { 0 } else { 1 }
+  })
+}
+
+test "an unsent rejection is dropped once its claim is reopened, even if that's rejected again" {
+  play(() => {
+    ((sue, _, bo), cap, flask, bag) = (new_club(), 1, 2, 3)
+    for number in [cap, flask, bag] { bo.send(Server.claims.make(number, "A dent")) }
+    since = checkpoint()
+    set_peer("smtp", :down)
+    for number in [cap, flask, bag] { reject_claim(sue, number, "bo") }
+    wait(1m)
+    for number in [cap, flask, bag] { reopen_claim(sue, number, "bo") }
+    uphold_claim(sue, cap, "bo")
+    reject_claim(sue, flask, "bo")
+    set_peer("smtp", :ok)
+    wait(1h)
+    expect since.outgoing_calls("MAIL").size == 2
+    expect news_for("bo", since) == [
+      "The steward didn't accept your claim on No. 2, Flask.",
+      "Yours again: Cap. Ask the steward for No. 1.",
+    ]
   })
 }

@@ -4,14 +4,12 @@
 // - Cy was a steward, and is a member again.
 // - Ann, Bo and Cy have claimed the mug, in that order, and Bo has withdrawn.
 import test_tabs
-import server/scenarios {
-  Checkpoint, TestClient, anonymous, checkpoint, kill, move_clock, start, wait,
-}
+import server/scenarios { TestClient, anonymous, checkpoint, kill, move_clock, start, wait }
 import ./account { mailed_code, signed_in }
 import ./claims
 import ./helpers {
-  announce_draw, case_on, day, entrant_names, give_full_notice, give_role, mail_to, run_draw, texts,
-  winner_of,
+  announce_draw, case_on, day, entrant_names, give_full_notice, give_role, mail_to, news_for,
+  run_draw, texts, winner_of,
 }
 import ./main { play_on, play_with, usual_settings }
 import ./reset
@@ -149,11 +147,6 @@ fn play_with_unsent_mail(scene: fn()) {
   })
 }
 
-// Returns the first line of each mail about a win or a decision.
-fn news_for(name: Str, since: Checkpoint) -> List<Text> {
-  mail_to(name, since).filter(body => body.contains("/card")).map(body => Text(body.lines()[0]))
-}
-
 test "news that the earlier release gave up on is sent, and only once" {
   play_with_unsent_mail(() => {
     since = checkpoint()
@@ -163,5 +156,17 @@ test "news that the earlier release gave up on is sent, and only once" {
     }
 
     expect news_for("ann", since) == ["Yours again: Mug. Ask the steward for No. 4."]
+  })
+}
+
+test "a rejection that the earlier release left unsent only goes if it stands, and only once" {
+  play_with_unsent_mail(() => {
+    since = checkpoint()
+    start([])
+    wait(1h)
+    expect news_for("bo", since) == [
+      "The steward didn't accept your claim on No. 2, Flask.",
+      "Yours again: Cap. Ask the steward for No. 1.",
+    ]
   })
 }
