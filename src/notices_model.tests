@@ -1,5 +1,6 @@
 // The mail about wins and decisions, beside a plain model of the post. Whatever the relay does,
-// each piece of news arrives once, as soon as the relay will take that member's mail.
+// each piece of news arrives once, as soon as the relay will take that member's mail. The one
+// exception is a rejection whose claim is reopened first.
 import calls { Seen }
 import server/scenarios { Checkpoint, TestClient, checkpoint, kill, move_clock, start, wait }
 import ./account { signed_in }
@@ -8,7 +9,7 @@ import ./decisions
 import ./draws
 import ./entries
 import ./helpers {
-  Member, Relay, give_full_notice, mail_to, new_club, next_draw, set_relay, winner_of,
+  Member, Relay, give_full_notice, new_club, news_for, next_draw, set_relay, winner_of,
 }
 import ./main { play }
 import ./people { id_of }
@@ -21,9 +22,10 @@ table Thing | number: Int | title: Str {
   bag       | 3           | "Bag"
 }
 
-type Decision = reject | uphold
+type Decision = reject | reopen | uphold
 type Step = decide(Decision, Member, Thing) | draw | relay(Relay) | restart | five_days
 type Steps = List<Step> where it.size <= 12
+type Turns = List<(Decision, Member)> where it.size <= 12
 
 // ## The model
 
@@ -50,6 +52,10 @@ data Post {
 fn Post.decide(edit self, decision: Decision, claimant: Member, thing: Thing) {
   match decision {
     :reject => @settle(claimant, thing, :rejected)
+    :reopen => {
+      @open_claims.push((claimant, thing))
+      @unsent.retain(letter => letter != Letter { to: claimant, thing, news: :rejected })
+    }
     :uphold => {
       @settle(claimant, thing, :returned)
       for rival in Member.all {
@@ -79,6 +85,7 @@ fn decides(sue: TestClient, decision: Decision, claimant: Member, thing: Thing) 
   (seen, id) = (Seen.of(case), id_of(sue, claimant.name))
   call = match decision {
     :reject => Server.decisions.reject(seen, id)
+    :reopen => Server.decisions.reopen(seen, id)
     :uphold => Server.decisions.uphold(seen, id)
   }
 
@@ -97,7 +104,7 @@ fn run_any_draw(sue: TestClient, edit post: Post) {
 
 fn compare_mail(post: Post, since: Checkpoint) {
   for member in Member.all {
-    expect mail_to(member.name, since).map(body => Text(body.lines()[0])).sorted()
+    expect news_for(member.name, since)
       == post.sent.filter(letter => letter.to == member).map(letter => letter.words()).sorted()
   }
 }
@@ -162,4 +169,14 @@ test "one member's refused mail holds up nobody else's, and goes in the end" {
   ]
 
   play(() => compare(steps))
+}
+
+// Random steps would seldom decide one claim this often.
+test "of all that's decided on a claim while its mail can't go, only what still stands is sent" (
+  relay: Relay,
+  turns: Turns,
+) {
+  set_time_limit(5m)
+  steps = turns.map(((decision, claimant)) => Step.decide(decision, claimant, :flask))
+  play(() => compare([Step.relay(relay), :decide(:reject, :bo, :flask)] + steps))
 }
