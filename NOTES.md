@@ -29,6 +29,7 @@ The draw and the claims:
 
 The mail about a win or a decision:
 - Unless a member is disabled, the news of their win, and of the last decision on their claim, is never given up while it's true.
+- No rejection is sent after its claim has been reopened, unless that's the mail of a later rejection. One that the relay is already taking may still arrive.
 
 The last call, which is the mail about an announced draw:
 - Nobody gets one unless a steward has announced the day that it gives.

@@ -6,6 +6,7 @@ A members' lottery for a rowing club's unclaimed belongings, set like a newspape
 
 - The 14 days count from the notice, and not from when its mail arrives. If the relay or the server is down, the mail goes later and owners have less time, or none. The desk doesn't show that, so after an outage, announce a later day for the draw. A crash just as the relay takes a mail can send it twice.
 - A last call may list an item that's on hold, since leaving it out would give the claim away. One that the relay is already taking as its day is moved still arrives.
+- A rejection that the relay is already taking as its claim is reopened still arrives.
 - One false claim can still hold an item over, if it's open when the draw is run. Its claimant can't make another on that item.
 - A former steward can claim with a detail that she read, so the desk marks her claims. The first release kept no record of stewards, so anyone who stepped down before the upgrade from it isn't marked.
 - Stewards are otherwise trusted. One who is made a member again has her entries back, even for an item whose claims she decided.
@@ -28,6 +29,7 @@ An *entrant* is someone who has entered, and is neither marked as having left no
 - An item with an open claim is never drawn or taken off the chart, and a return leaves no claim open. No item is ever deleted.
 - A draw gives every ready item to one of its entrants. An item is only won in a draw whose record lists it, and never before the 14th day after its notice. These go by the day that the draw records.
 - An item only gets its day of notice from a new notice that lists it as it then is. A notice never changes. A new title or kind ends an item's notice, and nothing else ends or moves it.
+- A claim's count of reopenings goes up by one each time that it's reopened, and never changes otherwise.
 - No change to a claim, such as rejecting it, adds, removes or alters an entry.
 - Once a claim is made, its words never change and it's never deleted, so a member has one claim on an item. An upheld claim's item is returned.
 - Someone who has a claim on an item, in any state, never changes its hidden detail.
@@ -43,6 +45,8 @@ The one exception is the sample, which a steward can load into an unused cupboar
 **Proved of giving notice:** it's refused unless a steward asks and some item in the cupboard has none. Just those items get it, dated today in the server's time zone, and its record has just their public listings. It's only tested that it's refused when the list has changed, or the mail settings are missing.
 
 **Proved of announcing a day:** it changes nothing but the day and the record of last calls. A last call lists, in order of number, just the items in the cupboard that have an entrant and whose wait will be over on that day, each with its real title and count of entrants. That list is the same whatever the claims and hidden details are. Before each try at mailing it, the server finds that its day is still the announced one. It's only tested that the day saved is the one that the steward chose, that a day is refused just when it has passed or her form is out of date, and that going back to a day doesn't revive an earlier mail.
+
+**Proved of a rejection's mail:** before each try, the server checks that it still stands. That this check drops just the rejections whose claims have been reopened since is only tested.
 
 **Proved of the draw:**
 - It's accepted exactly when a steward asks for the next one, not before any announced day, and some item is ready. It touches no other item's result, and its day is today in the server's time zone. Working out that day from the zone is only tested, and so is the day that a refusal names.
@@ -70,7 +74,7 @@ The compiler also checks that only `access.unseal` opens a secret, and that the 
 - No route tells an outsider a hidden detail, a claim's words or its claimant, even after a rejection or a draw, whom an item went back to, or anyone's email address. src/access.tests plays each scene twice with a different secret, and compares every route's replies.
 - The routes, the chart, the waits, the last calls, the desk's claims and the results agree with a plain model of the club, in src/model.tests. So do changes to an account, in src/people.tests.
 - The mail of a notice or a last call goes to the right people, one each, even after an outage or a restart, and reads the same whether or not an item is claimed. If the mail settings are missing, the steward is told that a last call went to nobody.
-- A winner, and a claimant whose claim is decided, get their own news once, through any refusal, outage or restart, and one refused address holds up no other. src/notices_model.tests compares that mail with a plain model.
+- A winner, and a claimant whose claim is decided, get their own news once, through any refusal, outage or restart, and one refused address holds up no other. A rejection is dropped if its claim is reopened first. src/notices_model.tests compares that mail with a plain model.
 - Only a steward lets someone in or changes a role. She doesn't decide a rival's claim while her own is open.
 - The steward is warned before she ends a notice, or takes off an item that's still waiting.
 - The desk marks the right claims, and shows the right address beside each name.

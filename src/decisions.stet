@@ -50,9 +50,9 @@ export mutation uphold(
 
   number = seen.value.number
   decide(edit db, access.steward(user), seen, claimant_id, was: [:open], becomes: :upheld)
-  notices.tell(edit tx, claimant_id, number, :upheld)
+  notices.tell(db, edit tx, claimant_id, number, :upheld)
   for (_, rival_id) in db.claims.all_with_key(it => it.open_on, number).keys() {
-    notices.tell(edit tx, rival_id, number, :rejected)
+    notices.tell(db, edit tx, rival_id, number, :rejected)
   }
 
   reject_open_claims(edit db.claims, number)
@@ -74,7 +74,7 @@ export mutation reject(
   }
 
   decide(edit db, access.steward(user), seen, claimant_id, was: [:open], becomes: :rejected)
-  notices.tell(edit tx, claimant_id, seen.value.number, :rejected)
+  notices.tell(db, edit tx, claimant_id, seen.value.number, :rejected)
 }
 
 // A member has only one claim on an item, so this is how a wrong rejection or withdrawal is mended.
@@ -105,6 +105,7 @@ fn decide(
   )
   if not was.has(decided.status) { fail calls.invalid("That claim is {decided.status.name}.") }
   decided.status = becomes
+  if becomes is :open { decided.times_reopened += 1 }
   db.claims.put((number, claimant_id), decided)
 }
 

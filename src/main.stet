@@ -38,7 +38,7 @@ fn main() {
     earlier_pages.remember(edit page, database.upload_folder().path)
     people.add_first_steward()
     people.record_earlier_stewards()
-    notices.retry_given_up()
+    notices.requeue()
 
     // Up to four cores serve requests. They share what's provided above, and each has its own
     // copy of anything that's created inside this call (stet doc SERVICE.cores).

@@ -1,6 +1,7 @@
 // Mails a member when they've won something, or their claim has been decided. Each notice is saved
 // with the change that caused it, and sent afterward, so a draw never waits for the mail.
 import json { Json }
+import logging
 import smtp
 import server/backend { Tx }
 import server/jobs
@@ -8,11 +9,12 @@ import server/mail
 import server/private_rows
 import server/rules
 import ./mail_settings { Mailer }
-import ./state { database }
+import ./state { State, database }
 
 pub type News = won | upheld | rejected
 
-data Notice { member_id: Text, number: Int, news: News }
+// `times_reopened` is that of the member's claim, as it was decided.
+data Notice { member_id: Text, number: Int, news: News, times_reopened: Int = 0 }
 
 Notice is Json { is_saved = true }
 
@@ -23,14 +25,36 @@ Notices is jobs.Queue {
   Value = Notice
 }
 
-pub fn tell(edit tx: Tx, member_id: Text, number: Int, news: News) {
-  Notices {}.add(edit tx, member_id, Notice { member_id, number, news })
+pub fn tell(db: State, edit tx: Tx, member_id: Text, number: Int, news: News) {
+  times_reopened = db.claims.get((number, member_id))?.times_reopened else 0
+  Notices {}.add(edit tx, member_id, Notice { member_id, number, news, times_reopened })
 }
 
-// Earlier releases gave up on this mail, and the store keeps what they gave up for 30 days.
-pub fn retry_given_up() {
-  if database.jobs().count_given_up(Notices {}) == 0 { return }
-  database.change(rules.no_caller(), (_, tx) => Notices {}.retry_all_now(edit tx))
+// A win and a return are final, but a rejection ends when its claim is reopened.
+fn is_standing(db: State, notice: Notice) -> Bool {
+  if notice.news is not :rejected { return true }
+  made = db.claims.get((notice.number, notice.member_id)) else panic("claims are never deleted")
+  made.status is :rejected and made.times_reopened == notice.times_reopened
+}
+
+// Queues each unsent notice afresh, and only once. An earlier release may have given some up, which
+// the store keeps for 30 days, or have left several rejections of one claim that look alike.
+pub fn requeue() {
+  if database.jobs().count(Notices {}) + database.jobs().count_given_up(Notices {}) == 0 { return }
+  database.change(rules.no_caller(), (_, tx) => {
+    Notices {}.retry_all_now(edit tx)
+    for member in tx.members.list().items {
+      var unsent = Set<Notice>()
+      while Notices {}.first_for(tx, member.id) is some(job) {
+        unsent.add(job.value)
+        Notices {}.cancel(edit tx, job)
+      }
+
+      for notice in unsent { Notices {}.add(edit tx, member.id, notice) }
+    }
+  }) catch e {
+    logging.warn("the unsent mail wasn't queued afresh, and stays as it was: {e}")
+  }
 }
 
 // Sends the notices until the server stops. account_mail.stet logs what's wrong with the settings.
@@ -51,6 +75,9 @@ pub fn send_all() {
 fn send(mailer: Mailer, site_url: Href, notice: Notice) {
   // No mail can quote a hidden detail or a claim.
   claim never uses private_rows.read_as
+  claim before mail.try_send_smtp_if(_, _, _, _, _, _) { last is_standing(_, notice) returned true }
+
+  if not is_standing(database.state(), notice) { return }
 
   // The sample's members have no accounts.
   member = database.members().get(notice.member_id) else return
@@ -64,7 +91,9 @@ fn send(mailer: Mailer, site_url: Href, notice: Notice) {
     text: "{wording(notice, item.title)}\n\n{link}\n",
   }
 
-  verdict = mail.try_send_smtp(mailer.relay, "", message)
+  // A relay may be slow to answer, so this asks again just before the mail can't be taken back.
+  verdict =
+    mail.try_send_smtp_if(mailer.relay, "", message, () => is_standing(database.state(), notice))
 
   // Disabling an account is how a steward stops the mail to a dead address.
   if verdict is :give_up(_, _) and database.members().get(member.id)?.disabled == true { return }

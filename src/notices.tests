@@ -108,3 +108,20 @@ test "an unsent rejection is dropped once its claim is reopened, even if that's 
     ]
   })
 }
+
+test "a rejection that a slow relay is already taking still comes before the news of the return" {
+  play(() => {
+    ((sue, _, bo), cap) = (new_club(), 1)
+    bo.send(Server.claims.make(cap, "A dent"))
+    since = checkpoint()
+    set_peer("smtp", :slow(5s))
+    reject_claim(sue, cap, "bo")
+    wait(1s)
+    reopen_claim(sue, cap, "bo")
+    uphold_claim(sue, cap, "bo")
+    wait(1h)
+    expect mail_to("bo", since) is [first, last]
+      and first.starts_with("The steward didn't accept")
+      and last.starts_with("Yours again")
+  })
+}

@@ -99,6 +99,15 @@ pub fn claimants_leave_details_alone(before: State, after: State, tx: Tx) -> Boo
   })
 }
 
+// The mail of a rejection has this count, so a reopening ends that mail for good.
+pub fn reopenings_are_counted(before: State, after: State) -> Bool {
+  after.claims.all_changes(before.claims, (_, old_claim, new_claim) => {
+    (some(was), some(now)) = (old_claim, new_claim) else return true
+    is_reopened = was.status is not :open and now.status is :open
+    now.times_reopened == was.times_reopened + if is_reopened { 1 } else { 0 }
+  })
+}
+
 // ## What's true of every row
 
 // `access.unseal` goes by a row's owner, so this decides who can read each secret.

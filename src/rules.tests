@@ -52,7 +52,15 @@ fn set_fate(edit db: State, number: Int, fate: Fate) {
 
 fn set_claim(edit db: State, number: Int, claimant: Text, status: ClaimStatus) {
   description = Private<Detail>.new(claimant, "A dent")
-  db.claims.put((number, claimant), Claim { description, made_at: long_ago, status })
+  was = db.claims.get((number, claimant))
+  is_reopened = was?.status is some(:rejected | :withdrawn) and status is :open
+  times_reopened = (was?.times_reopened else 0) + if is_reopened { 1 } else { 0 }
+  db.claims.put((number, claimant), Claim {
+    description,
+    made_at: long_ago,
+    status,
+    times_reopened,
+  })
 }
 
 fn decide(edit db: State, number: Int, claimant: Text, status: ClaimStatus) {
@@ -207,6 +215,17 @@ const claim_steps: [(Str, ClaimStatus, ClaimStatus)] = [
   ("bo", :open, :withdrawn),
   ("sue", :withdrawn, :open),
 ]
+
+test "a claim counts each time that it's reopened, and nothing else" {
+  var before = cupboard()
+  is_reopened = each(true, false)
+  if is_reopened { set_claim(edit before, 2, "bo", :rejected) }
+  count = each(-1, 0, 1, 2)
+  expect (count == if is_reopened { 1 } else { 0 }) == allows_in(before, "sue", db => {
+    set_claim(edit db, 2, "bo", if is_reopened { :open } else { :rejected })
+    _ = db.claims.update((2, "bo"), made => { made.times_reopened = count })
+  })
+}
 
 test "a claim's words and time never change" {
   (user_id, was, becomes) = each(claim_steps)

@@ -60,7 +60,13 @@ pub data LastCall { day: time.Date, items: List<CalledItem>, is_mailed: Bool }
 
 pub type ClaimStatus = open | upheld | rejected | withdrawn
 
-pub data Claim { description: Private<Detail>, made_at: Moment, status: ClaimStatus }
+// `times_reopened` tells one rejection from the next. Earlier releases didn't count.
+pub data Claim {
+  description: Private<Detail>,
+  made_at: Moment,
+  status: ClaimStatus,
+  times_reopened: Int = 0,
+}
 
 pub type Claims = store.Table<(Int, Text), Claim, store.InMemory, ClaimIndexes>
 
@@ -266,6 +272,12 @@ pub State is saved_state.Stored {
       rules.claims_keep_their_words(before, after),
     )
     proved require words_are_kept
+
+    reopenings_are_counted = tx.keeps_rule(
+      "a claim counts each time that it's reopened, and nothing else",
+      rules.reopenings_are_counted(before, after),
+    )
+    proved require reopenings_are_counted
 
     details_are_kept = tx.keeps_rule(
       "a claimant never changes that item's hidden detail",
