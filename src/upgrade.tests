@@ -9,7 +9,7 @@ import ./account { mailed_code, signed_in }
 import ./claims
 import ./helpers {
   announce_draw, case_on, day, entrant_names, give_full_notice, give_role, mail_to, news_for,
-  run_draw, texts, winner_of,
+  run_draw, set_relay, texts, winner_of,
 }
 import ./main { play_on, play_with, usual_settings }
 import ./reset
@@ -168,5 +168,26 @@ test "a rejection that the earlier release left unsent only goes if it stands, a
       "The steward didn't accept your claim on No. 2, Flask.",
       "Yours again: Cap. Ask the steward for No. 1.",
     ]
+  })
+}
+
+test "the desk lists the notices that the earlier release left unsent, until they go"
+    with test_tabs {
+  play_with_unsent_mail(() => {
+    since = checkpoint()
+    set_relay(:refuses_one(:bo, :no_such_user))
+    for _ in 0..each(1, 2) { start([]) }
+    wait(15m)
+    sue = back_again("steward")
+    desk = sue.open_tab("/desk?job=draw")
+    expect texts(desk, ".unsent li > *") == ["bo@example.com", "Notice of Jan 8, 2027"]
+    desk.close()
+
+    set_relay(:works)
+    wait(1h)
+    expect texts(sue.open_tab("/desk?job=draw"), ".unsent").is_empty()
+    expect ["ann", "bo", "cy"].map(
+      name => mail_to(name, since).count(body => body.contains("in the cupboard"))
+    ) == [1, 2, 1]
   })
 }
