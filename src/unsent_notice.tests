@@ -1,11 +1,13 @@
 // The desk's draw warns the steward while a notice's mail is unsent.
 import test_tabs { BrowserTab, css }
-import server/scenarios { becomes_true, checkpoint, kill, move_clock, start, wait }
-import ./helpers {
-  give_full_notice, give_notice, list_item, mail_to, new_club, news_for, set_relay, status_of,
-  texts, winner_of,
+import server/scenarios {
+  TestClient, becomes_true, checkpoint, kill, move_clock, set_peer, start, wait,
 }
-import ./main { play }
+import ./helpers {
+  Member, Relay, give_full_notice, give_notice, list_item, mail_to, new_club, news_for, set_relay,
+  status_of, texts, winner_of,
+}
+import ./main { play, usual_settings }
 import ./people { id_of }
 
 with scenarios, test_tabs
@@ -102,5 +104,67 @@ test "a question that gave no warning draws nothing, if mail has got stuck since
     expect question_warns(desk)
     desk.click("Draw now")
     expect winner_of(sue, cap) == "ann"
+  })
+}
+
+// ## Whatever has happened
+
+type Step =
+  | notice
+  | relay(Relay)
+  | stall
+  | set_disabled(Member, Bool)
+  | next_day
+  | restart(has_settings: Bool)
+
+type Steps = List<Step> where it.size <= 10
+
+fn take_step(sue: TestClient, step: Step) {
+  match step {
+    :notice => {
+      _ = list_item(sue, "Hat")
+      give_notice(sue) catch e { expect e.message == "This site can't send email yet." }
+    }
+    :relay(relay) => set_relay(relay)
+    :stall => set_peer("smtp", :stall, optional: true)
+    :set_disabled(member, is_disabled) =>
+      sue.send(Server.people.set_disabled(id_of(sue, member.name), is_disabled))
+    :next_day => move_clock(24h)
+    :restart(has_settings) => {
+      kill()
+      start(if has_settings { usual_settings() } else { ["MAIL_FROM="] })
+    }
+  }
+
+  wait(5s)
+}
+
+// Returns the day in March that a notice was given, going by its mail.
+fn day_of(mail: Str) -> Int {
+  first_draw_day = mail.cut_text("drawn from ").1?.cut(' ').0.to_int() else panic("not a notice")
+  first_draw_day - 14
+}
+
+// This asks the relay what was unsent, so it shares no bookkeeping with the server.
+test "the desk lists just the people who have a notice still to come" (relay: Relay, steps: Steps) {
+  set_time_limit(5m)
+  play(() => {
+    (sue, _, _) = new_club()
+    for step in [Step.relay(relay), :notice, :next_day] + steps { take_step(sue, step) }
+    take_step(sue, :relay(:down))
+    desk = sue.open_tab("/desk?job=draw")
+    (shown, since) = (unsent_on(desk), checkpoint())
+    desk.close()
+
+    for step in [Step.restart(true), :relay(:works)] { take_step(sue, step) }
+    wait(1h, jumps: 20)
+    var came_later = List<Text>()
+    for name in ["ann", "bo", "steward"] {
+      earliest = mail_to(name, since).map(mail => day_of(mail)).min() else continue
+      came_later.append(["{name}@example.com", "Notice of Mar {earliest}, 2027"])
+    }
+
+    expect shown == came_later
+    expect sue.open_tab("/desk?job=draw").count(css(".unsent")) == 0
   })
 }
