@@ -21,6 +21,7 @@ The draw and the claims:
 - Nobody can redraw a result. What became of an item is never changed or removed, and nor is its description or its day of notice.
 - No item is drawn before the 14th day after a notice that gave its present title and kind.
 - A notice is never backdated, except in the sample.
+- The desk never offers a draw without a warning while a notice's mail is unsent to someone who should get it.
 - A draw gives every free item whose wait is over, and that has an entrant, to one of its entrants.
 - Nobody wins in a draw that's run while they're a steward.
 - Nobody who has won this season beats an entrant who hasn't.
@@ -58,6 +59,7 @@ The last call, which is the mail about an announced draw:
 - A steward gives notice of every item in the cupboard that has none, all at once, after she's shown how many people will be mailed. It's refused if there are no such items, if the site's mail isn't set up, or if the list has changed since she saw it. A corrected title, kind, place or day found changes the list. A claim, an entry or a new member doesn't.
 - A notice is mailed to each member and steward alone, leaving out anyone who is disabled, is waiting to be let in or hasn't accepted their invitation. Someone who joins later doesn't get it, and nor does someone who is disabled before their mail has gone.
 - The mail gives each item's number, title, place and day found as they were at the notice, the first day that they can be drawn, and a link to the chart. A claimed item is listed like any other. A mail that can't be sent is tried until it goes.
+- While any notice's mail is unsent, for whatever reason, the desk's draw lists each address that's still to be mailed, with the day of its earliest unsent notice. It leaves out anyone who is disabled, and only stewards see it. The question before a draw warns of it too, and the steward may back out or go on. If her question had no warning and one is due by the time that she answers, nothing is drawn, and she can press again.
 - An item can be drawn from the start of the 14th day after its notice. Until then a draw leaves it and its entries alone, and doesn't report it as held over, even if it's claimed. Entering, claiming and returning never wait.
 - If every free item with an entrant is waiting, a draw is refused with the day that the first of them will be ready. If none of them has a notice, it says that they need one.
 - Changing an item's title or kind in any way ends its notice, even if it's changed back or its wait was over. The steward is warned first, and may back out. Its entries and claims stay. Other corrections keep the notice.

@@ -4,7 +4,7 @@ A members' lottery for a rowing club's unclaimed belongings, set like a newspape
 
 ## What it can't prevent
 
-- The 14 days count from the notice, and not from when its mail arrives. If the relay or the server is down, the mail goes later and owners have less time, or none. The desk doesn't show that, so after an outage, announce a later day for the draw. A crash just as the relay takes a mail can send it twice.
+- The 14 days count from the notice, and not from when its mail arrives. If the relay or the server is down, the mail goes later and owners have less time, or none. The desk's draw warns while that mail is unsent, though the steward may go on. The warning ends once the relay has taken the mail, however late, so after an outage, announce a later day for the draw. A crash just as the relay takes a mail can send it twice.
 - A last call may list an item that's on hold, since leaving it out would give the claim away. One that the relay is already taking as its day is moved still arrives.
 - A rejection that the relay is already taking as its claim is reopened still arrives.
 - One false claim can still hold an item over, if it's open when the draw is run. Its claimant can't make another on that item.
@@ -29,6 +29,7 @@ An *entrant* is someone who has entered, and is neither marked as having left no
 - An item with an open claim is never drawn or taken off the chart, and a return leaves no claim open. No item is ever deleted.
 - A draw gives every ready item to one of its entrants. An item is only won in a draw whose record lists it, and never before the 14th day after its notice. These go by the day that the draw records.
 - An item only gets its day of notice from a new notice that lists it as it then is. A notice never changes. A new title or kind ends an item's notice, and nothing else ends or moves it.
+- No signed-in caller, even a steward, takes a notice off the list of unsent ones.
 - A claim's count of reopenings goes up by one each time that it's reopened, and never changes otherwise.
 - No change to a claim, such as rejecting it, adds, removes or alters an entry.
 - Once a claim is made, its words never change and it's never deleted, so a member has one claim on an item. An upheld claim's item is returned.
@@ -44,12 +45,14 @@ The one exception is the sample, which a steward can load into an unused cupboar
 
 **Proved of giving notice:** it's refused unless a steward asks and some item in the cupboard has none. Just those items get it, dated today in the server's time zone, and its record has just their public listings. It's only tested that it's refused when the list has changed, or the mail settings are missing.
 
+**Proved of the desk's warning:** only a steward gets it, and it names just the people who are on the list of unsent notices and haven't left. It's only tested that this list follows the mail, and that each day shown is the earliest.
+
 **Proved of announcing a day:** it changes nothing but the day and the record of last calls. A last call lists, in order of number, just the items in the cupboard that have an entrant and whose wait will be over on that day, each with its real title and count of entrants. That list is the same whatever the claims and hidden details are. Before each try at mailing it, the server finds that its day is still the announced one. It's only tested that the day saved is the one that the steward chose, that a day is refused just when it has passed or her form is out of date, and that going back to a day doesn't revive an earlier mail.
 
 **Proved of a rejection's mail:** before each try, the server checks that it still stands. That this check drops just the rejections whose claims have been reopened since is only tested.
 
 **Proved of the draw:**
-- It's accepted exactly when a steward asks for the next one, not before any announced day, and some item is ready. It touches no other item's result, and its day is today in the server's time zone. Working out that day from the zone is only tested, and so is the day that a refusal names.
+- It's accepted exactly when a steward asks for the next one, not before any announced day, and some item is ready. While a notice is listed as unsent to anyone who hasn't left, her request also has to say that she was warned. It touches no other item's result, and its day is today in the server's time zone. Working out that day from the zone is only tested, and so is the day that a refusal names.
 - It reports an item as held over only if its wait is over.
 - Nobody on the list of stewards wins.
 - Nobody who has won this season, even earlier in the same draw, beats an entrant who hasn't. So someone who ends a draw with no win hasn't lost in it to a past winner, or to the same person twice.
@@ -76,7 +79,7 @@ The compiler also checks that only `access.unseal` opens a secret, and that the 
 - The mail of a notice or a last call goes to the right people, one each, even after an outage or a restart, and reads the same whether or not an item is claimed. If the mail settings are missing, the steward is told that a last call went to nobody.
 - A winner, and a claimant whose claim is decided, get their own news once, through any refusal, outage or restart, and one refused address holds up no other. A rejection is dropped if its claim is reopened first. src/notices_model.tests compares that mail with a plain model.
 - Only a steward lets someone in or changes a role. She doesn't decide a rival's claim while her own is open.
-- The steward is warned before she ends a notice, or takes off an item that's still waiting.
+- The steward is warned before she draws while a notice's mail is unsent, ends a notice, or takes off an item that's still waiting.
 - The desk marks the right claims, and shows the right address beside each name.
 - Data that the first release saved still opens, and comes under today's rules, and a day that was announced before there were last calls mails nobody, in src/upgrade.tests.
 - Equal chances, the order of a draw's turns, a claim, a promotion or a new title racing the draw, crashes, lost replies, outdated screens, what visitors and newcomers can see, dates, mail, and all that the page shows.
@@ -101,4 +104,4 @@ For a hosting service, run `stet release --verify --target x86_64-linux-gnu` and
 - DATA is the folder that it saves in, which has to be on a disk that lasts. After the first start, set DATA_THERE=1, so that it won't start empty if that disk is missing. Back it up with `out/backup --from FOLDER --to NEW_FOLDER`, and never with cp. Do that before an upgrade too: an earlier release won't start on a folder that this one has opened. Items from a release without notices have none, so nothing can be drawn until 14 days after a steward gives one.
 - ADMIN_EMAIL and ADMIN_PASSWORD add the first steward. Use an address that's hers, since its mail can reset the password. If no steward can sign in, a new address adds another.
 - TZ is the club's time zone, such as Europe/London, which says when each day begins.
-- SMTP is the mail relay's HOST:PORT, and SMTP_LOGIN is user:password@HOST if it needs a login. MAIL_FROM is the sender's address, and SITE_URL is where a mail's links lead. Without them, no notice can be given, so no real item can be drawn, and announcing a day mails nobody. The mail of a notice, a win or a decision is tried until the relay takes it, and so is a last call while its day stands. So if the log shows that an address is always refused, disable that account.
+- SMTP is the mail relay's HOST:PORT, and SMTP_LOGIN is user:password@HOST if it needs a login. MAIL_FROM is the sender's address, and SITE_URL is where a mail's links lead. Without them, no notice can be given, so no real item can be drawn, and announcing a day mails nobody. The mail of a notice, a win or a decision is tried until the relay takes it, and so is a last call while its day stands. So if the desk's draw or the log shows that an address is always refused, disable that account.

@@ -113,6 +113,10 @@ button.entered { color: var(--primary-text) }
 .notice { display: flex; flex-wrap: wrap; align-items: center; justify-content: space-between; gap: .75rem 1.5rem; padding: .9rem 1.1rem; border: 3px double }
 .notice p { margin: 0; font: 1.0625rem/1.35 var(--font-heading) }
 
+.unsent { display: block; margin-top: 1rem }
+.unsent p { margin: 0 }
+.unsent ul { max-width: 36rem }
+
 .briefs { display: grid; grid-template-columns: repeat(auto-fill, minmax(min(20rem, 100%), 1fr)); align-items: start; gap: 2rem; margin-top: 2rem }
 .pairs { display: grid; grid-template-columns: repeat(auto-fit, minmax(min(17rem, 100%), 1fr)); gap: 1rem 1.5rem }
 .pairs > .card { align-self: start }

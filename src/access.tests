@@ -35,7 +35,19 @@ test "each route keeps users apart" with scenarios {
   ])
 }
 
-// The test above lets a `:shared` route send anything. This one plays a scene twice, changing only
+// The test above says that it leaves this one out.
+test "a steward who has been disabled can't give notice" with scenarios {
+  play(() => {
+    (steward, (leaver, leaver_id)) = (signed_in("steward"), invited("ed", :steward))
+    _ = list_item(steward, "Flask")
+    giving = Server.fair_notice.give(Seen.of(leaver.send(Server.fair_notice.needed())))
+    steward.send(Server.people.set_disabled(leaver_id, true))
+    expect leaver.send(giving) fails e and e.kind is :signed_out
+    steward.send(giving)
+  })
+}
+
+// The first test lets a `:shared` route send anything. This one plays a scene twice, changing only
 // a secret, and fails if any route then sends an outsider something different.
 test "only a steward can tell what a member's email address is" with scenarios {
   set_time_limit(5m)

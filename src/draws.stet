@@ -12,14 +12,45 @@ import ./notices
 import ./state { Draw, Entrant, Outcome, State, Win }
 import ./terms { has_open_claim, is_entrant, is_ready, win_of }
 
-// `seen_number` is that of the draw which the steward thinks is next, so a screen that's behind
-// can't run a second one. The seed comes from the server, and she learns nothing of the result
-// until it's saved.
-export mutation run(_user: User, zone: ServerZone, seen_number: Seen<Int>) -> After<Drawing, ()> {
-  After(Drawing { seen_number, zone, seed: Random.bytes(8).load_le64(0) })
+pub data Unsent { key member_id: Text, earliest_day: time.Date }
+
+// Everyone who has a notice still to come, whom the steward is warned of before a draw.
+export query unsent_notices(user: User, db: State) -> List<Unsent> {
+  claim succeeds == terms.is_steward(user)
+  claim if succeeds {
+    every id: Text {
+      result.any(it => it.member_id == id) == terms.awaits_notice(db, id)
+    }
+  }
+
+  _ = access.steward(user)
+  var earliest = Map<Text, time.Date>()
+  to_send = db.notices_to_send()
+  for done, (id, number) in to_send {
+    invariant every member_id, _ in earliest { terms.awaits_notice(db, member_id) }
+    invariant every key in to_send[..done] { earliest.has(key.0) }
+
+    prove to_send.has((id, number)) and terms.is_still_to_send(db, id, number)
+    day = db.fair_notices.get(number)?.day else panic("notices are never deleted")
+    earliest[id] = min(day, earliest.get(id) else day)
+  }
+
+  earliest.map((member_id, earliest_day) => Unsent { member_id, earliest_day })
 }
 
-data Drawing { seen_number: Seen<Int>, zone: ServerZone, seed: u64 }
+// `seen_number` is that of the draw which the steward thinks is next, so a screen that's behind
+// can't run a second one. The seed comes from the server, and she learns nothing of the result
+// until it's saved. `was_warned` says that she has been told that a notice's mail is unsent.
+export mutation run(
+  _user: User,
+  zone: ServerZone,
+  seen_number: Seen<Int>,
+  was_warned: Bool = false,
+) -> After<Drawing, ()> {
+  After(Drawing { seen_number, was_warned, zone, seed: Random.bytes(8).load_le64(0) })
+}
+
+data Drawing { seen_number: Seen<Int>, was_warned: Bool, zone: ServerZone, seed: u64 }
 
 Drawing is backend.Change {
   // This is one transaction. So a claim is either saved before it, and holds its item, or comes
@@ -30,6 +61,7 @@ Drawing is backend.Change {
       == (terms.is_steward(user)
         and @seen_number.value == old db.next_draw()
         and (old db.draw_day else club_day) <= club_day
+        and (@was_warned or every id: Text { not terms.awaits_notice(old db, id) })
         and any number: Int { is_ready(old db, number, club_day) })
     claim if succeeds { db.draws.row(@seen_number.value)?.day == club_day }
 
@@ -44,8 +76,14 @@ Drawing is backend.Change {
       fail calls.invalid("The draw was announced for a later day. Change that to run it sooner.")
     }
 
+    needs_warning = not db.notices_to_send().is_empty()
     db.draw_day = none
     draw_free_items(edit db, edit tx, today, @seed)
+
+    // This comes last, so that she isn't invited to go on with a draw that would be refused anyway.
+    if needs_warning and not @was_warned {
+      fail calls.invalid("Nothing was drawn. A notice's mail is unsent, so read the warning first.")
+    }
   }
 }
 

@@ -73,7 +73,7 @@ Giving is backend.Change {
 
     today = @zone.to_local(tx.now).date
     start_waits(edit db.notice_days, items, today)
-    fair_notice_mail.tell_the_club(edit tx, db.next_notice())
+    fair_notice_mail.tell_the_club(edit db, edit tx, db.next_notice())
     db.fair_notices.insert(db.next_notice(), FairNotice { day: today, items })
   }
 }

@@ -3,10 +3,11 @@ import json { Json }
 import server/backend { Tx }
 import server/jobs
 import server/private_rows
+import server/rules
 import ../share/waiting
 import ./club_mail
 import ./mail_settings { Mailer }
-import ./state { FairNotice, database }
+import ./state { FairNotice, State, database }
 
 data Letter { member_id: Text, notice_number: Int }
 
@@ -19,17 +20,39 @@ Letters is jobs.Queue {
   Value = Letter
 }
 
-pub fn tell_the_club(edit tx: Tx, notice_number: Int) {
+pub fn tell_the_club(edit db: State, edit tx: Tx, notice_number: Int) {
   for member_id in club_mail.recipients(tx) {
     Letters {}.add(edit tx, member_id, Letter { member_id, notice_number })
+    db.unsent_notices.insert((member_id, notice_number), ())
   }
+}
+
+// Earlier releases kept no list of unsent notices, so their queue may have some that aren't on it.
+pub fn record_earlier_letters() {
+  if database.jobs().count(Letters {}) <= database.state().unsent_notices.size() { return }
+  database.change(rules.no_caller(), (db, tx) => {
+    var unread = copy tx
+    for member in tx.members.list().items {
+      while Letters {}.first_for(unread, member.id) is some(job) {
+        db.unsent_notices.put((member.id, job.value.notice_number), ())
+
+        // allow(lost-edit): a queue only shows each member's first job, so this empties a copy.
+        Letters {}.cancel(edit unread, job)
+      }
+    }
+  })
 }
 
 // Sends the mail until the server stops. account_mail.stet logs what's wrong with the settings.
 pub fn send_all() {
   (mailer, site_url) = (mail_settings.mailer(), mail_settings.site_url()) catch _ { return }
   options = club_mail.keep_trying()
-  Letters {}.run_calls(database, :one_peer, job => send(mailer, site_url, job), options: options)
+  Letters {}.run(database, :one_peer, job => send(mailer, site_url, job), finish, options: options)
+}
+
+// The relay has taken the mail, or its member has been disabled.
+fn finish(edit db: State, edit _tx: Tx, letter: Letter, _sent: ()) {
+  db.unsent_notices.remove((letter.member_id, letter.notice_number))
 }
 
 fn send(mailer: Mailer, site_url: Href, job: jobs.Job<Letter>) {

@@ -3,7 +3,7 @@ import calls { Edit, Seen }
 import test_tabs { BrowserTab, css }
 import time
 import server/scenarios {
-  Behavior, Checkpoint, PeerResponse, TestClient, move_clock, set_peer, set_peer_behavior,
+  Behavior, Checkpoint, PeerResponse, TestClient, move_clock, set_peer, set_peer_behavior, wait,
 }
 import ./account { joined, signed_in }
 import ./chart
@@ -80,10 +80,11 @@ pub fn give_notice(steward: TestClient) {
   steward.send(Server.fair_notice.give(Seen.of(steward.send(Server.fair_notice.needed()))))
 }
 
-// Gives notice, and skips to the day that those items can be drawn. A session lasts through two of
-// these, but not three.
+// Gives notice, lets its mail go, and skips to the day that those items can be drawn. A session
+// lasts through two of these, but not three.
 pub fn give_full_notice(steward: TestClient) {
   give_notice(steward)
+  wait(1s)
   move_clock(24h * 14)
 }
 
@@ -97,7 +98,10 @@ pub fn mail_to(name: Str, since: Checkpoint) -> List<Text> {
 
 // Returns the first line of each mail about a win or a decision, sorted.
 pub fn news_for(name: Str, since: Checkpoint) -> List<Text> {
-  mail_to(name, since).filter(body => body.contains("/card")).map(body => Text(body.lines()[0])).sorted()
+  mail_to(name, since)
+    .filter(body => body.contains("/card"))
+    .map(body => Text(body.lines()[0]))
+    .sorted()
 }
 
 // An empty `date` clears the announcement.

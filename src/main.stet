@@ -13,6 +13,7 @@ import server/http
 import server/private_rows
 import server/saved_state
 import ./access
+import ./fair_notice_mail
 import ./notices
 import ./people
 import ./privacy
@@ -38,6 +39,7 @@ fn main() {
     earlier_pages.remember(edit page, database.upload_folder().path)
     people.add_first_steward()
     people.record_earlier_stewards()
+    fair_notice_mail.record_earlier_letters()
     notices.requeue()
 
     // Up to four cores serve requests. They share what's provided above, and each has its own

@@ -8,7 +8,13 @@ pub fn play(scene: fn()) { play_on([], scene) }
 pub fn play_on(files: [(Str, [u8])], scene: fn()) { play_with(usual_settings(), files, scene) }
 
 pub fn play_with(settings: [Text], files: [(Str, [u8])], autostart: Bool = true, scene: fn()) {
-  scenarios.run(main, autostart: autostart, settings: settings.map(setting => setting[..]), files: files, scene)
+  scenarios.run(
+    main,
+    autostart: autostart,
+    settings: settings.map(setting => setting[..]),
+    files: files,
+    scene,
+  )
 }
 
 // Put any settings that the server needs here, as in "LIMIT=5".

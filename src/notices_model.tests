@@ -123,7 +123,6 @@ fn compare(steps: [Step]) {
   }
 
   give_full_notice(sue)
-  wait(1m)
   since = checkpoint()
   for step in steps + [Step.relay(:works)] {
     match step {

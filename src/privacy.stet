@@ -9,6 +9,7 @@ import ./account
 import ./chart
 import ./claims
 import ./decisions
+import ./draws
 import ./entries
 import ./fair_notice
 import ./handovers
@@ -111,6 +112,7 @@ pub type Query =
   | as_listed(number: Int)
   | can_load_sample
   | needing_notice
+  | unsent_notices
   | is_unmailed
 
 pub fn other_queries_keep_secrets(
@@ -135,6 +137,7 @@ pub fn other_queries_keep_secrets(
     :as_listed(number) => agree(first, second, db => items.as_listed(user, db, number))
     :can_load_sample => agree(first, second, db => sample.can_load(user, db))
     :needing_notice => agree(first, second, db => fair_notice.needed(user, db))
+    :unsent_notices => agree(first, second, db => draws.unsent_notices(user, db))
     :is_unmailed => agree(first, second, db => seasons.is_unmailed(user, db))
   }
 }

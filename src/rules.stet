@@ -186,6 +186,11 @@ pub fn notices_never_change(before: State, after: State) -> Bool {
   after.fair_notices.all_old_rows(before.fair_notices, _ => false)
 }
 
+// No signed-in caller can quiet the desk's warning, not even a steward. A job has no caller.
+pub fn notices_stay_unsent(before: State, after: State, tx: Tx) -> Bool {
+  after.unsent_notices.all_old_rows(before.unsent_notices, _ => tx.user_id == "")
+}
+
 pub fn notice_days_come_from_notices(before: State, after: State) -> Bool {
   new_notice = after.fair_notices.get(before.next_notice())
   after.notice_days.all_changes(before.notice_days, (number, old_day, new_day) => {

@@ -354,6 +354,13 @@ test "a notice isn't backdated, or changed afterward" {
   }))
 }
 
+test "nobody who is signed in takes a notice off the list of unsent ones" {
+  var before = cupboard()
+  before.unsent_notices.put(("bo", 1), ())
+  user_id = each("sue", "bo", "")
+  expect (user_id == "") == allows_in(before, user_id, db => db.unsent_notices.remove(("bo", 1)))
+}
+
 test "an item's day of notice is that of a new notice which lists it" {
   rule = "an item's day of notice"
   expect is_stopped_by(rule, db => db.notice_days.put(each(1, 6, 9), day_before(0)))

@@ -148,6 +148,9 @@ pub type State {
   // The day of each item's notice, by item. It has no row while it needs one.
   pub notice_days: store.Table<Int, time.Date> = store.Table(),
 
+  // Each notice whose mail is still to go, by member and notice, since a query can't read a queue.
+  pub unsent_notices: store.Table<(Text, Int), ()> = store.Table(),
+
   // One for each time that a day was announced or moved, by number, from 1.
   pub last_calls: store.Table<Int, LastCall> = store.Table(),
 }
@@ -175,6 +178,16 @@ pub fn State.wait_is_over(self, number: Int, today: time.Date) -> Bool {
 
   @notice_days.get(number) is some(day)
     and today.day_number() - day.day_number() >= waiting.days_to_answer
+}
+
+// Leaves out anyone who is disabled, since they won't be mailed.
+pub fn State.notices_to_send(self) -> List<(Text, Int)> {
+  // The desk and the draw both call this.
+  claim every id: Text, number: Int {
+    result.has((id, number)) == terms.is_still_to_send(self, id, number)
+  }
+
+  @unsent_notices.all().keys().filter(key => @people.get(key.0)?.has_left != true)
 }
 
 // Only a win in this season counts.
@@ -240,6 +253,7 @@ pub State is saved_state.Stored {
       former_stewards: _,
       fair_notices: _,
       notice_days: _,
+      unsent_notices: _,
       last_calls: _,
     } = after
 
@@ -341,6 +355,12 @@ pub State is saved_state.Stored {
     notices_stay =
       tx.keeps_rule("a notice never changes", rules.notices_never_change(before, after))
     proved require notices_stay
+
+    stays_unsent = tx.keeps_rule(
+      "a notice stays unsent until the server has dealt with its mail",
+      rules.notices_stay_unsent(before, after, tx),
+    )
+    proved require stays_unsent
 
     renaming_ends_it = tx.keeps_rule(
       "a new title or kind ends an item's notice, and nothing else does",

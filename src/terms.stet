@@ -51,6 +51,14 @@ pub spec fn needs_notice(db: State, number: Int) -> Bool {
   is_in_cupboard(db, number) and db.notice_days.row(number) is none
 }
 
+pub spec fn is_still_to_send(db: State, id: Text, notice_number: Int) -> Bool {
+  db.unsent_notices.row((id, notice_number)) is not none and db.people.row(id)?.has_left != true
+}
+
+pub spec fn awaits_notice(db: State, id: Text) -> Bool {
+  any notice_number: Int { is_still_to_send(db, id, notice_number) }
+}
+
 // It's the 14th day after the item's notice, or later.
 pub spec fn wait_is_over(db: State, number: Int, today: time.Date) -> Bool {
   db.notice_days.row(number) is some(day) and day.day_number() + 14 <= today.day_number()

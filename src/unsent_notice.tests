@@ -87,7 +87,6 @@ test "a question that gave no warning draws nothing, if mail has got stuck since
   play(() => {
     (sue, _, _) = new_club()
     give_full_notice(sue)
-    wait(1m)
     desk = sue.open_tab("/desk?job=draw")
     desk.click("Run the draw")
     expect not question_warns(desk)

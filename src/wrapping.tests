@@ -4,7 +4,8 @@ import server/scenarios
 import ./account { joined, signed_in }
 import ./claims
 import ./helpers {
-  give_full_notice, give_notice, list_item, listing, run_draw, take_name, uphold_claim, wanted_item,
+  give_full_notice, give_notice, list_item, listing, run_draw, set_relay, take_name, uphold_claim,
+  wanted_item,
 }
 import ./items { Listing }
 import ./main { play }
@@ -61,6 +62,7 @@ test "every screen fits, however long the names and addresses are" {
     // One of these is waiting for its day, and the other for notice.
     long = Listing { ..listing("W".repeat(60)), place: "Landing stage" }
     _ = sue.send(Server.items.add(long))
+    set_relay(:down)  // so that the desk lists the long address
     give_notice(sue)
     _ = sue.send(Server.items.add(Listing { ..long, place: "Slipway" }))
 

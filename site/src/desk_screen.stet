@@ -3,6 +3,7 @@ import widgets/dialog
 import widgets/tabs
 import ../../src/chart
 import ../../src/decisions
+import ../../src/draws
 import ../../src/fair_notice
 import ../../src/handovers
 import ../../src/people
@@ -33,6 +34,7 @@ view DeskScreen(edit job: Job = :claims) at "/desk" in Paper {
   live is_unmailed = await Server.seasons.is_unmailed()
   live parcels = await Server.handovers.list()
   live needing_notice = await Server.fair_notice.needed()
+  live unsent = await Server.draws.unsent_notices()
   live people_to_mail = await Server.fair_notice.people_to_mail()
   live can_load_sample = await Server.sample.can_load()
   live everyone = await Server.people.list()
@@ -60,7 +62,12 @@ view DeskScreen(edit job: Job = :claims) at "/desk" in Paper {
         people_to_mail={@people_to_mail}
         today={@dateline.today}
       />
-      :draw => <DrawPanel dateline={@dateline} lines={@lines}/>
+      :draw => <DrawPanel
+        dateline={@dateline}
+        lines={@lines}
+        unsent={@unsent}
+        addresses={@addresses}
+      />
       :handover => <HandoverPanel parcels={@parcels} addresses={@addresses}/>
       :calendar => <SeasonPanel dateline={@dateline} is_unmailed={@is_unmailed}/>
     }

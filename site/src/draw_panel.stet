@@ -5,11 +5,12 @@ import router
 import widgets/dialog
 import ../../share/waiting
 import ../../src/chart { Line }
-import ../../src/draws
+import ../../src/draws { Unsent }
 import ../../src/seasons { Dateline }
+import ./addresses { Addresses }
 import ./marks { ItemList }
 
-pub view DrawPanel(dateline: Dateline, lines: [Line]) {
+pub view DrawPanel(dateline: Dateline, lines: [Line], unsent: [Unsent], addresses: Addresses) {
   live number = dateline.next_draw
   live decision = calls.deciding_on(@number)
   live is_early = dateline.draw_day is some(day) and dateline.today < day
@@ -18,9 +19,11 @@ pub view DrawPanel(dateline: Dateline, lines: [Line]) {
   live going = @free.filter(line => line.entrant_count > 0)
 
   fn run() {
-    detail = "Every free item with an entrant gets a winner if its wait is over, and nobody can redraw it. Anything that's claimed before then is held over."
+    is_warned = not unsent.is_empty()
+    warning: Text = if is_warned { "{unsent_in_words(unsent)} " } else { "" }
+    detail: Text = "{warning}Every free item with an entrant gets a winner if its wait is over, and nobody can redraw it. Anything that's claimed before then is held over."
     if await dialog.confirm("Run draw No. {@number}?", detail: detail, accept: "Draw now") {
-      await Server.draws.run(@decision.seen)
+      await Server.draws.run(@decision.seen, was_warned: is_warned)
       router.push("/results")
     }
   }
@@ -41,6 +44,7 @@ pub view DrawPanel(dateline: Dateline, lines: [Line]) {
       "Run the draw"
     </button>
   </div>
+  <UnsentList unsent={unsent} addresses={addresses}/>
   <div class="briefs">
     <ItemList heading="Going into the draw" lines={@going}/>
     <WaitingList lines={lines.filter(line => line.is_waiting)}/>
@@ -61,6 +65,32 @@ fn why_nothing_is_ready(lines: [Line]) -> Text {
   earliest = wanted.filter_map(line => line.notice_day).min()
     else return "The free items with entrants need notice first."
   "The first free item with an entrant will be ready on {locale.date(waiting.first_draw_day(earliest))}."
+}
+
+fn unsent_in_words(unsent: [Unsent]) -> Text {
+  "Notice hasn't been mailed to {unsent.size.with_noun("person", "people")} yet, so an owner may not have heard."
+}
+
+view UnsentList(unsent: [Unsent], addresses: Addresses) {
+  live listed =
+    unsent.map(it => (addresses.get(it.member_id) else "A new member", it)).sorted_by(it => it.0)
+
+  if unsent.is_empty() { return }
+
+  <div class="unsent alert warning" role="alert">
+    <p>
+      <b>"{unsent_in_words(unsent)} "</b>
+      "The server keeps trying. If an address is dead, disable its account under People."
+    </p>
+    <ul class="agate">
+      for (address, person) in @listed key person.member_id {
+        <li>
+          <span>{address}</span>
+          <small>"Notice of {locale.date(person.earliest_day)}"</small>
+        </li>
+      }
+    </ul>
+  </div>
 }
 
 view WaitingList(lines: [Line]) {
