@@ -1,7 +1,8 @@
-import test_tabs { open_tab }
-import server/scenarios { TestClient, anonymous, becomes_true, checkpoint }
+import test_tabs { BrowserTab, css, open_tab }
+import server/scenarios { TestClient, anonymous, becomes_true, checkpoint, wait }
 import ./account { applied, join_by_form, mailed_code, signed_in }
-import ./helpers { texts }
+import ./helpers { give_role, new_club, texts }
+import ./items
 import ./main { play }
 import ./people
 import ./reset
@@ -73,6 +74,42 @@ test "a steward can disable another, even the first, but not herself" with scena
     ann.send(Server.people.set_disabled(id_of(ann, "steward"), true))
     expect first.send(Server.people.list()) fails e and e.kind is :signed_out
     expect ann.send(Server.people.set_disabled(ann_id, true)) fails e and e.kind is :forbidden
+  })
+}
+
+const stewards_powers =
+  "A steward sees every hidden detail and claim, and can demote any other, including you."
+
+fn role_shown(office: BrowserTab, name: Str) -> Text {
+  cells = texts(office, ".chart td")
+  copy cells[(cells.find("{name}@example.com") else panic("not listed")) + 1]
+}
+
+test "a disabled steward is shown as one, isn't enabled unasked, and can be made a member"
+    with scenarios, test_tabs {
+  play(() => {
+    (sue, _, _) = new_club()
+    give_role(sue, "bo", :steward)
+    for name in ["ann", "bo"] { sue.send(Server.people.set_disabled(id_of(sue, name), true)) }
+    office = sue.open_tab("/people")
+    expect role_shown(office, "bo") == "Disabled steward"
+      and role_shown(office, "ann") == "Disabled"
+
+    office.click("Enable bo@example.com")
+    expect office.is_visible(stewards_powers)
+    office.click("Cancel")
+    signing_in = Server.account.sign_in("bo@example.com", "a-password")
+    expect anonymous().send(signing_in) fails _
+    office.click("Make bo@example.com member")
+    expect role_shown(office, "bo") == "Disabled" and anonymous().send(signing_in) fails _
+
+    for name in ["ann", "bo"] {
+      wait(1s)
+      office.click("Enable {name}@example.com")
+      expect not office.is_visible(stewards_powers) and role_shown(office, name) == "Member"
+    }
+
+    expect signed_in("bo").send(Server.items.as_listed(1)) fails e and e.kind is :forbidden
   })
 }
 
