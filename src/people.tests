@@ -199,3 +199,38 @@ test "each change to an account changes only what it names" with scenarios {
     }
   })
 }
+
+// ## Whatever is pressed
+
+fn has_stewards_powers(steward: TestClient) -> Bool {
+  find_ann(steward) is some(ann) and ann.role is :steward and not ann.is_disabled
+}
+
+// It finds the row's buttons by itself. Another steward may get in first, with any other change.
+test "a press under People asks first just when it gives someone a steward's powers"
+    with scenarios, test_tabs {
+  set_time_limit(5m)
+  (role, is_disabled, is_invited) = (each(Role.all), each(false, true), each(false, true))
+  (button, rival) = (each(1..=3), each<AccountStep?>(none, AccountStep.give(:steward)))
+  play(() => {
+    sue = signed_in("steward")
+    if is_invited { take_step(sue, :invite) } else { _ = applied("ann") }
+    for step in [AccountStep.give(role), :set_disabled(is_disabled)] { take_step(sue, step) }
+    office = sue.open_tab("/people")
+    target = css("td button:nth-of-type({button})")
+    if office.count(target) == 0 { return }
+
+    office.set_network(:late_request(2s), optional: true)
+    office.click(target)
+    if rival is some(step) { take_step(sue, step) }
+    had_powers = has_stewards_powers(sue)
+    wait(5s)
+    expect had_powers or not has_stewards_powers(sue)
+
+    if office.count(css("dialog[open]")) == 0 { return }
+    expect office.is_visible(stewards_powers)
+    office.click(css("dialog[open] button.primary"))
+    wait(5s)
+    expect has_stewards_powers(sue) and (rival is not none or not had_powers)
+  })
+}
