@@ -45,6 +45,7 @@ The last call, which is the mail about an announced draw:
 - A steward sees a person's email address under People, beside their name on each claim and in the hand-over list, and as she confirms a return. That includes someone who has been disabled. The sample's members have no address.
 - A steward can't enter or claim, since she knows the hidden details and runs the draw. A member who becomes one keeps the answers they'd given, and may withdraw them. Beyond the rules here, stewards are trusted.
 - A former steward may claim. The desk marks each claim by anyone who is or has been a steward, whenever it was made, with "Has been a steward, and may have seen the detail". Only stewards see the mark.
+- A steward who is disabled keeps her role, and her row under People says "Disabled steward". She can be made a member while she stays disabled. Enabling her asks first, with the warning that making a steward gives, and enabling anyone else asks nothing.
 - Someone who is invited is a member once they accept. Inviting them again before that sends a new link, and keeps any role that they've been given.
 - An item's days unclaimed run from the day it was found until it leaves the cupboard, and don't stop while it's on hold.
 - Items are numbered from 1, and a number is never used again. An item can't have been found on a day that hasn't come. Days are those of the server's time zone.

@@ -79,7 +79,7 @@ The compiler also checks that only `access.unseal` opens a secret, and that the 
 - The mail of a notice or a last call goes to the right people, one each, even after an outage or a restart, and reads the same whether or not an item is claimed. If the mail settings are missing, the steward is told that a last call went to nobody.
 - A winner, and a claimant whose claim is decided, get their own news once, through any refusal, outage or restart, and one refused address holds up no other. A rejection is dropped if its claim is reopened first. src/notices_model.tests compares that mail with a plain model.
 - Only a steward lets someone in or changes a role. She doesn't decide a rival's claim while her own is open.
-- The steward is warned before she draws while a notice's mail is unsent, ends a notice, or takes off an item that's still waiting.
+- The steward is warned before she draws while a notice's mail is unsent, ends a notice, takes off an item that's still waiting, or makes or enables a steward.
 - The desk marks the right claims, and shows the right address beside each name.
 - Data that the first release saved still opens, and comes under today's rules, and a day that was announced before there were last calls mails nobody, in src/upgrade.tests.
 - Equal chances, the order of a draw's turns, a claim, a promotion or a new title racing the draw, crashes, lost replies, outdated screens, what visitors and newcomers can see, dates, mail, and all that the page shows.

@@ -318,7 +318,10 @@ fn compare(steps: [Step]) {
       }
       :leave_or_return(member) => {
         is_leaving = not club.away.has(member)
-        cast.steward.send(Server.people.set_disabled(cast.members[Int(member)].1, is_leaving))
+        id = cast.members[Int(member)].1
+        cast.steward.send(
+          Server.people.set_disabled(id, is_leaving, may_restore_steward: club.stewards.has(member))
+        )
         if is_leaving {
           club.away.push(member)
         } else {

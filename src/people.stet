@@ -113,16 +113,27 @@ export mutation set_role(staff: Staff, edit db: State, edit tx: Tx, id: Text, ro
 }
 
 // For someone who has left. They're signed out and can't sign in, and their rows stay.
+//
+// Enabling a steward is refused until the caller has said that it may give her powers back. The
+// page asks then, so it asks even about a role that its screen doesn't show yet.
 export mutation set_disabled(
   staff: Staff,
   edit db: State,
   edit tx: Tx,
   id: Text,
   is_disabled: Bool,
+  may_restore_steward: Bool = false,
 ) {
   if is_disabled {
     members.disable(edit tx, id, members.as_staff(staff), database)
   } else {
+    is_steward = tx.members.get(id) is some(member)
+      and member.disabled
+      and roles.with_rank(member.role) is :steward
+    if is_steward and not may_restore_steward {
+      fail calls.invalid("That would make them a steward again.").with_code("restores_steward")
+    }
+
     members.enable(edit tx, id, members.as_staff(staff), database)
   }
 

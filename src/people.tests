@@ -171,7 +171,8 @@ fn take_step(steward: TestClient, step: AccountStep) {
       }
     }
     :give(role) => _ = steward.post_call(Server.people.set_role(id, role))
-    :set_disabled(is_disabled) => _ = steward.post_call(Server.people.set_disabled(id, is_disabled))
+    :set_disabled(is_disabled) =>
+      _ = steward.post_call(Server.people.set_disabled(id, is_disabled, may_restore_steward: true))
     :withdraw => _ = steward.post_call(Server.people.withdraw(id))
   }
 }

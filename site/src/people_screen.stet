@@ -38,7 +38,7 @@ view PeopleScreen() at "/people" in Paper {
 }
 
 fn describe_role(person: Account) -> Str {
-  if person.is_disabled { return "Disabled" }
+  if person.is_disabled { return if person.role is :steward { "Disabled steward" } else { "Disabled" } }
   if person.is_invited { return "Invited" }
   match person.role {
     :waiting => "Waiting"
@@ -47,15 +47,28 @@ fn describe_role(person: Account) -> Str {
   }
 }
 
+const stewards_powers =
+  "A steward sees every hidden detail and claim, and can demote any other, including you."
+
 view Changes(person: Account) {
   live verb = if person.is_disabled { "Enable" } else { "Disable" }
 
+  fn toggle() {
+    await Server.people.set_disabled(person.id, not person.is_disabled) catch e {
+      if e.code != "restores_steward" { fail e }
+      question: Text = "Enable {person.name} as a steward?"
+      if await dialog.confirm(question, detail: stewards_powers, accept: "Enable as a steward") {
+        await Server.people.set_disabled(person.id, false, may_restore_steward: true)
+      }
+    }
+  }
+
   <div class="buttons">
-    if not person.is_disabled { <RoleButton person={person}/> }
+    if not person.is_disabled or person.role is :steward { <RoleButton person={person}/> }
     <button
       class="small ghost"
       aria-label="{@verb} {person.email}"
-      on.click={await Server.people.set_disabled(person.id, not person.is_disabled)}
+      on.click={await toggle()}
     >
       {@verb}
     </button>
@@ -73,10 +86,8 @@ view Changes(person: Account) {
 
 view RoleButton(person: Account) {
   fn promote() {
-    detail =
-      "A steward sees every hidden detail and claim, and can demote any other, including you."
     question: Text = "Make {person.name} a steward?"
-    if await dialog.confirm(question, detail: detail, accept: "Make them a steward") {
+    if await dialog.confirm(question, detail: stewards_powers, accept: "Make them a steward") {
       await Server.people.set_role(person.id, :steward)
     }
   }
