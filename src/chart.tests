@@ -3,7 +3,8 @@ import server/scenarios { TestClient, becomes_true, wait }
 import ./account { joined, signed_in }
 import ./claims
 import ./helpers {
-  entrant_names, give_full_notice, give_notice, give_role, list_item, run_draw, texts, wanted_item,
+  entrant_names, give_full_notice, give_notice, give_role, list_item, new_club, run_draw, texts,
+  wanted_item,
 }
 import ./main { play }
 
@@ -43,6 +44,14 @@ test "the chart has a bar for each item's days, and a dot for each entrant" {
 
     tab.type("Lost something?", "flask")
     expect becomes_true(2s, () => texts(tab, ".chart .title") == ["Flask"])
+  })
+}
+
+test "the search finds an item by its number as the chart and the mails print it" {
+  play(() => {
+    tab = new_club().1.open_tab("/")
+    tab.type("Lost something?", each("No. 3", "no. 3", "NO. 3", "3", "Bag"))
+    expect becomes_true(2s, () => texts(tab, ".chart .title") == ["Bag"])
   })
 }
 
