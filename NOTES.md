@@ -48,6 +48,7 @@ The last call, which is the mail about an announced draw:
 - A steward who is disabled keeps her role, and her row under People says "Disabled steward". She can be made a member while she stays disabled. Enabling her asks first, with the warning that making a steward gives, and enabling anyone else asks nothing.
 - Someone who is invited is a member once they accept. Inviting them again before that sends a new link, and keeps any role that they've been given.
 - An item's days unclaimed run from the day it was found until it leaves the cupboard, and don't stop while it's on hold.
+- The chart's search finds an item by its title, its place or its number, with or without "No.", in capitals or not. The search under People finds someone by the role that their row shows.
 - Items are numbered from 1, and a number is never used again. An item can't have been found on a day that hasn't come. Days are those of the server's time zone.
 - A member has at most one entry for an item, and may withdraw it until the item is drawn.
 - The entries of a steward, or of someone who has been disabled, don't count: they have no dot and can't win. The entries are kept, and count again once that person is an ordinary member. A steward sees hers as "Not counted", and may withdraw them. Past results stay as they were.

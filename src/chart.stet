@@ -16,6 +16,7 @@ pub type Status = free | on_hold | won | returned | removed
 // One line of the chart.
 pub data Line {
   key number: Int,
+  label: Text,  // The number as it's printed, since the search only reads fields.
   title: Text,
   kind: Kind,
   place: Text,
@@ -52,6 +53,7 @@ pub fn line_for(db: State, viewer: Viewer, number: Int, now: Moment, zone: Serve
   last_day = zone.to_local(db.outcomes.get(number)?.at else now).date
   Line {
     number,
+    label: "No. {number}",
     title,
     kind,
     place,

@@ -58,6 +58,7 @@ pub data Account {
   role: Role,
   is_invited: Bool,
   is_disabled: Bool,
+  standing: Text,  // Those three as they're printed, since the search only reads fields.
   may_change: Bool,
 }
 
@@ -71,8 +72,19 @@ export query list(staff: Staff) -> List<Account> {
     role: roles.with_rank(member.role),
     is_invited: member.invited,
     is_disabled: member.disabled,
+    standing: describe_standing(roles.with_rank(member.role), member.invited, member.disabled),
     may_change: member.id != staff.id,
   })
+}
+
+// The first row that matches wins.
+table describe_standing(role: Role, is_invited: Bool, is_disabled: Bool) -> Str {
+  :steward | _    | true => "Disabled steward"
+  _        | _    | true => "Disabled"
+  _        | true | _    => "Invited"
+  :waiting | _    | _    => "Waiting"
+  :member  | _    | _    => "Member"
+  :steward | _    | _    => "Steward"
 }
 
 // Adds a member, and mails them a link. Until they've used it, inviting them again sends a new one.

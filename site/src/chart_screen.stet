@@ -66,7 +66,7 @@ fn draw_notice(dateline: Dateline) -> Text {
 
 fn columns_for(lines: [Line]) -> List<Column> {
   var columns: List<Column> = [
-    column("number", "Item", cell_class: "wrap", also_shows: ["title", "place"]),
+    column("number", "Item", cell_class: "wrap", also_shows: ["label", "title", "place"]),
     column("days_unclaimed", "Days unclaimed", searchable: false),
     column("entrant_count", "Entrants", searchable: false),
   ]

@@ -11,7 +11,7 @@ pub view ItemName(line: Line) {
     <div>
       <a class="title" href="/items/{line.number}">{line.title}</a>
       <small>
-        "No. {line.number} · {line.place}"
+        "{line.label} · {line.place}"
         if line.status is :on_hold { <b class="stamp">"On hold"</b> }
       </small>
       if line.is_waiting { <small class="wait">{wait_in_words(line)}</small> }

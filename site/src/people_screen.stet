@@ -9,7 +9,7 @@ view PeopleScreen() at "/people" in Paper {
   live columns = [
     column("name", "Name"),
     column("email", "Email"),
-    column("role", "Role"),
+    column("role", "Role", also_shows: ["standing"]),
     data_table.actions_column("Changes", width: 300),
   ]
   live table = data_table.table(@everyone, person => person.id, @columns, default_sort: "role")
@@ -25,7 +25,7 @@ view PeopleScreen() at "/people" in Paper {
       <data_table.Table table={@table} label="People" class="chart">
         view cell(person, field) {
           match field {
-            "role" => "{describe_role(person)}"
+            "role" => "{person.standing}"
             "actions" => if person.may_change { <Changes person={person}/> }
             else => <span class="person">"{@table.cell_text(person, field)}"</span>
           }
@@ -35,16 +35,6 @@ view PeopleScreen() at "/people" in Paper {
     </div>
     <aside><InviteForm/></aside>
   </div>
-}
-
-fn describe_role(person: Account) -> Str {
-  if person.is_disabled { return if person.role is :steward { "Disabled steward" } else { "Disabled" } }
-  if person.is_invited { return "Invited" }
-  match person.role {
-    :waiting => "Waiting"
-    :member => "Member"
-    :steward => "Steward"
-  }
 }
 
 const stewards_powers =
