@@ -2,8 +2,8 @@ import test_tabs { css }
 import server/scenarios { checkpoint, kill, start, wait }
 import ./account { joined, signed_in }
 import ./helpers {
-  day, entrant_names, give_notice, give_role, list_item, listing, mail_to, notice_day, reject_claim,
-  status_of, texts, wanted_item,
+  day, entrant_names, give_notice, give_role, list_item, listing, mail_to, new_club, notice_day,
+  reject_claim, status_of, texts, wanted_item,
 }
 import ./main { play }
 import ./claims
@@ -27,6 +27,28 @@ test "an item may have been found today, but not tomorrow" {
     expect list_item(steward, "Cap", found_on: "2027-03-02") fails e
       and e.message == "That day hasn't come yet."
     expect list_item(steward, "Cap", found_on: "2027-03-01") == 1
+  })
+}
+
+const too_early = "Give a day from 1 January 2000 on."
+const not_one_line = "Keep it to one line, with no tabs or other control characters."
+
+test "nonsense is refused with its field, in a new listing or a correction, and nothing is saved" {
+  (bad, field, reason) = each(
+    (listing("Cap", found_on: "0026-12-01"), "found_on", too_early),
+    (listing("Cap", found_on: "1999-12-31"), "found_on", too_early),
+    (listing("Wool\nhat"), "title", not_one_line),
+    (Listing { ..listing("Cap"), place: "Do\u{0}ck" }, "place", not_one_line),
+  )
+  play(() => {
+    (sue, _, _) = new_club()
+    expect sue.send(Server.items.add(bad)) fails e and e.message == reason and e.field == field
+    correcting = Server.items.update(1, Edit.of(listing("Cap"), Listing { ..bad, detail: "Red" }))
+    expect sue.send(correcting) fails e and e.message == reason and e.field == field
+    expect sue.send(Server.items.as_listed(1)) == listing("Cap")
+
+    hat = Listing { ..listing("Inês's hat 🚣", found_on: "2000-01-01"), detail: "Red\nFrayed" }
+    expect sue.send(Server.items.add(hat)) == 4 and sue.send(Server.items.as_listed(4)) == hat
   })
 }
 
@@ -221,6 +243,26 @@ test "the steward lists an item, and is told of a date that can't be right" with
     expect tab.is_visible("Listed as No. 1. Write that on its tag.")
       and tab.value("What it is") == ""
     expect steward.send(Server.items.as_listed(1)) == Listing { ..listing("Flask"), kind: :flask }
+  })
+}
+
+test "the reason that a listing is refused is beside its field" with test_tabs {
+  (label, typed, reason) = each(
+    ("When it was found", "1999-12-31", too_early),
+    ("When it was found", "0026-12-01", "Enter the year in full."),  // Stet's form stops this one.
+    ("What it is", "Wool\that", not_one_line),
+    ("Where it was found", "Boat\tshed", not_one_line),
+  )
+  (screen, button) = each(("/desk?job=listing", "List it"), ("/items/1", "Save"))
+  play(() => {
+    (sue, _, _) = new_club()
+    tab = sue.open_tab(screen)
+    tab.type("Kind", "Flask or mug")
+    for other in ["What it is", "Where it was found", "Hidden detail"] { tab.type(other, "Red") }
+    tab.type(label, typed)
+    tab.click(button)
+    expect texts(tab, ".pairs > div").has("{label} {reason}")
+    expect sue.send(Server.chart.lines()).map(line => line.title) == ["Cap", "Flask", "Bag"]
   })
 }
 

@@ -3,7 +3,8 @@
 // - Ann won the cap while she was a steward, which she still is, and has entered for the flask.
 // - Cy was a steward, and is a member again.
 // - Ann, Bo and Cy have claimed the mug, in that order, and Bo has withdrawn.
-import test_tabs
+import calls { Edit }
+import test_tabs { css }
 import server/scenarios { TestClient, anonymous, checkpoint, kill, move_clock, start, wait }
 import ./account { mailed_code, signed_in }
 import ./claims
@@ -11,6 +12,7 @@ import ./helpers {
   announce_draw, case_on, day, entrant_names, give_full_notice, give_role, mail_to, news_for,
   run_draw, set_relay, texts, winner_of,
 }
+import ./items { Listing }
 import ./main { play_on, play_with, usual_settings }
 import ./reset
 import ./seasons
@@ -189,5 +191,37 @@ test "the desk lists the notices that the earlier release left unsent, until the
     expect ["ann", "bo", "cy"].map(
       name => mail_to(name, since).count(body => body.contains("in the cupboard"))
     ) == [1, 2, 1]
+  })
+}
+
+// This runs in Chromium, whose fields can't hold a line break.
+test "an item that was saved with nonsense is shown, can be corrected elsewhere, and is drawn"
+    with test_tabs {
+  set_time_limit(5m)
+  play_with_unsent_mail(() => {
+    start([])
+    (sue, hat) = (back_again("steward"), 5)
+    saved = sue.send(Server.items.as_listed(hat))
+    expect saved.title == "Old\nhat" and saved.found_on == day("0026-12-01")
+    desk = sue.open_tab("/")
+    expect desk.bounding_box(css(".title", text: "Old hat")).width > 0.0
+    desk.visit("/items/5")
+    desk.type("Where it was found", "Slipway")
+    desk.click("Save")
+    expect desk.is_visible("The listing has been saved.")
+    desk.close()
+    moved = Listing { ..saved, place: "Slipway" }
+    expect sue.send(Server.items.as_listed(hat)) == moved
+
+    for bad in [
+      Listing { ..moved, title: "Old\ncap" },
+      Listing { ..moved, found_on: day("0026-12-02") },
+    ] {
+      expect sue.send(Server.items.update(hat, Edit.of(moved, bad), may_end_notice: true)) fails _
+    }
+
+    move_clock(24h * 14)
+    run_draw(sue, 1)
+    expect winner_of(sue, hat) == "ann"
   })
 }
