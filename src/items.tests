@@ -1,4 +1,5 @@
 import test_tabs { css }
+import unicode
 import server/scenarios { checkpoint, kill, start, wait }
 import ./account { joined, signed_in }
 import ./helpers {
@@ -50,6 +51,17 @@ test "nonsense is refused with its field, in a new listing or a correction, and 
     hat = Listing { ..listing("Inês's hat 🚣", found_on: "2000-01-01"), detail: "Red\nFrayed" }
     expect sue.send(Server.items.add(hat)) == 4 and sue.send(Server.items.as_listed(4)) == hat
   })
+}
+
+// The rule shares `is_one_line` with the code, so this checks that against Unicode's own tables.
+test "just the control characters and line breaks are kept out of a title or a place" {
+  for code in 0..0x10000 {
+    character = Char.of(u32(code)) else continue
+    is_kept_out = ["Cc", "Zl", "Zp"].has(unicode.category(character).label)
+    expect state.is_one_line("A{character}cap") == not is_kept_out
+  }
+
+  expect state.is_one_line("Inês's hat 🚣\u{200d}♀\u{fe0f}")
 }
 
 test "an edit from a screen that's behind doesn't undo another" {

@@ -148,6 +148,17 @@ pub fn items_are_never_deleted(before: State, after: State) -> Bool {
     and after.details.all_changes(before.details, (_, _, detail) => detail is not none)
 }
 
+// A field that's left alone may be from before this rule.
+pub fn listings_make_sense(before: State, after: State) -> Bool {
+  after.items.all_new_values(before.items, it => it.title, title => state.is_one_line(title))
+    and after.items.all_new_values(before.items, it => it.place, place => state.is_one_line(place))
+    and after.items.all_new_values(
+      before.items,
+      it => it.found_on,
+      day => day.year >= state.first_found_year,
+    )
+}
+
 pub fn returns_follow_claims(before: State, after: State) -> Bool {
   after.outcomes.all_changes(before.outcomes, (number, _, outcome) => {
     owners = after.claims.all().under(number).values().count(made => made.status is :upheld)

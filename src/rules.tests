@@ -8,7 +8,7 @@ import ./state {
   Win,
 }
 
-const long_ago = Moment.epoch()
+const long_ago = Moment.epoch() + 24h * 365 * 40
 
 fn day_before(days: Int) -> time.Date { time.date(long_ago - 24h * days) }
 
@@ -165,6 +165,19 @@ test "only a steward lists or changes an item" {
   expect not allows("ann", db => db.items.put(9, flask()))
   expect not allows("ann", db => db.items.remove(1))
   expect not allows("ann", db => db.details.put(1, Private<Detail>.new("stewards", "A dent")))
+}
+
+test "a new title, place or found day has to make sense, and one that's left alone needn't" {
+  odd = each(
+    Item { ..flask(), title: "Steel\nflask" },
+    Item { ..flask(), place: "Do\u{0}ck" },
+    Item { ..flask(), found_on: time.date(Moment.epoch()) },
+  )
+  expect is_stopped_by("one line", db => db.items.put(each(6, 9), odd))
+
+  var before = cupboard()
+  before.items.put(6, odd)
+  expect allows_in(before, "sue", db => db.items.put(6, Item { ..odd, kind: :other }))
 }
 
 test "only a steward begins a season or announces a draw" {

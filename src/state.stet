@@ -31,6 +31,14 @@ pub type Title = Text
 pub type Place = Text
   where not it.is_blank() and it.char_count() <= 60, "Say where, in up to 60 characters."
 
+// Earlier releases saved titles, places and days that fail these, so the types can't require them.
+pub fn is_one_line(text: Str) -> Bool {
+  // Unicode has two line breaks that aren't control characters.
+  not (text.has_controls() or text.contains("\u{2028}") or text.contains("\u{2029}"))
+}
+
+pub const first_found_year = 2000
+
 // Something about an item that only its owner would know.
 pub type Detail = Text
   where not it.is_blank() and it.char_count() <= 500, "Describe it, in up to 500 characters."
@@ -310,6 +318,12 @@ pub State is saved_state.Stored {
       rules.held_items_stay(before, after),
     )
     proved require held_items_stay
+
+    listings_make_sense = tx.keeps_rule(
+      "a new title or place is one line, and a new found day is in 2000 or later",
+      rules.listings_make_sense(before, after),
+    )
+    proved require listings_make_sense
 
     items_stay =
       tx.keeps_rule("an item is never deleted", rules.items_are_never_deleted(before, after))
