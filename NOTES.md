@@ -49,7 +49,8 @@ The last call, which is the mail about an announced draw:
 - Someone who is invited is a member once they accept. Inviting them again before that sends a new link, and keeps any role that they've been given.
 - An item's days unclaimed run from the day it was found until it leaves the cupboard, and don't stop while it's on hold.
 - The chart's search finds an item by its title, its place or its number, with or without "No.", in capitals or not. The search under People finds someone by the role that their row shows.
-- Items are numbered from 1, and a number is never used again. An item can't have been found on a day that hasn't come. Days are those of the server's time zone.
+- Items are numbered from 1, and a number is never used again. Days are those of the server's time zone.
+- A listing is refused whole, with the reason beside the field, if its found day hasn't come or is before 1 January 2000, or if its title or place has a line break or any other control character, such as a tab. Invisible marks that join emoji or set a text's direction are allowed, and a hidden detail may have several lines. The same goes for a correction, but not for a field that it leaves alone. An item that an earlier release saved stays as it is, and can be drawn.
 - A member has at most one entry for an item, and may withdraw it until the item is drawn.
 - The entries of a steward, or of someone who has been disabled, don't count: they have no dot and can't win. The entries are kept, and count again once that person is an ordinary member. A steward sees hers as "Not counted", and may withdraw them. Past results stay as they were.
 - A member can't enter for an item while their claim on it is open. An entry that they already had stays.

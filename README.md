@@ -27,6 +27,7 @@ An *entrant* is someone who has entered, and is neither marked as having left no
 
 **Proved of every change that the server can save,** and checked again as each is saved:
 - An item with an open claim is never drawn or taken off the chart, and a return leaves no claim open. No item is ever deleted.
+- No item is given a title or place with a line break or another control character, or a found day before 2000.
 - A draw gives every ready item to one of its entrants. An item is only won in a draw whose record lists it, and never before the 14th day after its notice. These go by the day that the draw records.
 - An item only gets its day of notice from a new notice that lists it as it then is. A notice never changes. A new title or kind ends an item's notice, and nothing else ends or moves it.
 - No signed-in caller, even a steward, takes a notice off the list of unsent ones.

@@ -27,7 +27,7 @@ export mutation add(
 pub fn add_to_cupboard(edit db: State, listing: Listing, today: time.Date) -> Int {
   number = db.items.size() + 1
   if db.outcomes.has(number) { panic("items are never deleted") }
-  db.items.insert(number, public_part(listing, today))
+  db.items.insert(number, public_part(listing, saved: none, today: today))
   db.details.insert(number, Private(state.the_stewards, listing.detail))
   number
 }
@@ -56,7 +56,10 @@ export mutation update(
     db.details.put(number, Private(state.the_stewards, edited.detail))
   }
 
-  db.items.put(number, public_part(edited, today: zone.to_local(now).date))
+  db.items.put(
+    number,
+    public_part(edited, saved: db.items.get(number), today: zone.to_local(now).date),
+  )
   if (edited.title != saved.title or edited.kind != saved.kind) and db.notice_days.has(number) {
     if not may_end_notice {
       fail calls.invalid("A new title or kind would end this item's notice.")
@@ -86,11 +89,30 @@ fn saved_listing(db: State, viewer: Viewer, number: Int) -> Listing {
   Listing { title, kind, place, found_on, detail: access.hidden_detail(db, viewer, number) }
 }
 
-fn public_part(listing: Listing, today: time.Date) -> Item {
+// A correction isn't refused for a field that it leaves as it was `saved`.
+fn public_part(listing: Listing, saved: Item?, today: time.Date) -> Item {
   Listing { title, kind, place, found_on, detail: _ } = listing
-  if found_on > today {
+  if saved?.title != title { check_one_line(title, field: "title") }
+  if saved?.place != place { check_one_line(place, field: "place") }
+  if saved?.found_on != found_on { check_found_day(found_on, today) }
+  Item { title, kind, place, found_on }
+}
+
+fn check_one_line(text: Str, field: Str) {
+  if not state.is_one_line(text) {
+    fail calls.invalid(
+      "Keep it to one line, with no tabs or other control characters.",
+      field: field,
+    )
+  }
+}
+
+fn check_found_day(day: time.Date, today: time.Date) {
+  if day > today {
     fail calls.invalid("That day hasn't come yet.", field: "found_on")
   }
 
-  Item { title, kind, place, found_on }
+  if day.year < state.first_found_year {
+    fail calls.invalid("Give a day from 1 January {state.first_found_year} on.", field: "found_on")
+  }
 }

@@ -1,6 +1,6 @@
 import test_tabs { css }
 import unicode
-import server/scenarios { checkpoint, kill, start, wait }
+import server/scenarios { checkpoint, kill, move_clock, start, wait }
 import ./account { joined, signed_in }
 import ./helpers {
   day, entrant_names, give_notice, give_role, list_item, listing, mail_to, new_club, notice_day,
@@ -28,6 +28,17 @@ test "an item may have been found today, but not tomorrow" {
     expect list_item(steward, "Cap", found_on: "2027-03-02") fails e
       and e.message == "That day hasn't come yet."
     expect list_item(steward, "Cap", found_on: "2027-03-01") == 1
+  })
+}
+
+test "a correction isn't refused for a found day that the server's clock has gone back behind" {
+  play(() => {
+    steward = signed_in("steward")
+    (cap, was) =
+      (list_item(steward, "Cap", found_on: "2027-03-01"), listing("Cap", found_on: "2027-03-01"))
+    move_clock(-10h)
+    moved = Listing { ..was, place: "Slipway" }
+    expect steward.send(Server.items.update(cap, Edit.of(was, moved))) == moved
   })
 }
 
