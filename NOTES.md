@@ -1,7 +1,7 @@
 # Notes
 
 ## Open questions
-- Is it right that a last call lists a claimed item? The ticket asks for what's going into the draw, and an item on hold isn't. But leaving it out would tell the club that someone has claimed it, which only a steward and the claimant may know. So it's listed like any other, in a steward's copy too, and the mail says that the list may still change.
+There are none.
 
 ## Rules that must always hold
 Who may see and do what:
@@ -35,6 +35,7 @@ The mail about a win or a decision:
 The last call, which is the mail about an announced draw:
 - Nobody gets one unless a steward has announced the day that it gives.
 - It never lists an item that, as things stood, would still be waiting on that day.
+- It lists a claimed item like any other, in every copy, even a steward's or the claimant's.
 - Announcing a day changes no item's notice, and no entry.
 
 ## Other rules
