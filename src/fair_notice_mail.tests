@@ -2,6 +2,7 @@ import calls { Edit, Seen }
 import server/scenarios { Checkpoint, checkpoint, kill, set_peer, start, wait }
 import ./account { applied, joined, signed_in }
 import ./claims
+import ./draws
 import ./fair_notice
 import ./helpers { give_notice, list_item, listing, mail_to }
 import ./items { Listing }
@@ -107,6 +108,8 @@ test "a notice is saved once and with its mail, even if the server crashes or it
     _ = simulate(() => same_call.post_call(giving))
     same_call.send(giving)
     wait(1h)
+
+    expect sue.send(Server.draws.unsent_notices()).is_empty()
 
     // A crash can make a relay take one mail twice, and its id lets a mailbox hide the second.
     for name in ["steward", "ann"] {

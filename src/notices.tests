@@ -1,9 +1,10 @@
 import server/scenarios { Checkpoint, checkpoint, kill, last_as_reply, set_peer, start, wait }
 import ./account { joined, signed_in }
 import ./claims
+import ./decisions
 import ./helpers {
-  give_full_notice, list_item, mail_to, new_club, news_for, reject_claim, reopen_claim, run_draw,
-  uphold_claim, wanted_item,
+  case_on, give_full_notice, list_item, mail_to, new_club, news_for, reject_claim, reopen_claim,
+  run_draw, uphold_claim, wanted_item,
 }
 import ./main { play }
 import ./people { id_of }
@@ -123,5 +124,22 @@ test "a rejection that a slow relay is already taking still comes before the new
     expect mail_to("bo", since) is [first, last]
       and first.starts_with("The steward didn't accept")
       and last.starts_with("Yours again")
+  })
+}
+
+test "a return is never saved without its mail, even if the server crashes or its disk fails" {
+  set_time_limit(5m)
+  play(() => {
+    ((sue, ann, _), cap) = (new_club(), 1)
+    ann.send(Server.claims.make(cap, "A dent"))
+    returning = Server.decisions.uphold(case_on(sue, cap), id_of(sue, "ann"))
+    (same_call, since) = (sue.with_header("idempotency-key", "the-return"), checkpoint())
+    set_peer("smtp", :down)
+    _ = simulate(() => same_call.post_call(returning))
+    same_call.send(returning)
+    start([])
+    set_peer("smtp", :ok)
+    wait(15m, jumps: 15)
+    expect only_mail_to("ann", since) == "Yours again: Cap. Ask the steward for No. 1."
   })
 }
