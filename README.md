@@ -6,7 +6,7 @@ A members' lottery for a rowing club's unclaimed belongings, set like a newspape
 
 - The 14 days count from the notice, and not from when its mail arrives. If the relay or the server is down, the mail goes later and owners have less time, or none. The desk's draw warns while that mail is unsent, though the steward may go on. The warning ends once the relay has taken the mail, however late, so after an outage, announce a later day for the draw. A crash just as the relay takes a mail can send it twice.
 - A last call may list an item that's on hold, since leaving it out would give the claim away. One that the relay is already taking as its day is moved still arrives.
-- A rejection that the relay is already taking as its claim is reopened still arrives.
+- A rejection that the relay is already taking as its claim is reopened still arrives. News that an earlier release gave up on over 30 days before the upgrade is lost, and what's sent then may repeat a rejection that still stands.
 - One false claim can still hold an item over, if it's open when the draw is run. Its claimant can't make another on that item.
 - A former steward can claim with a detail that she read, so the desk marks her claims. The first release kept no record of stewards, so anyone who stepped down before the upgrade from it isn't marked.
 - Stewards are otherwise trusted. One who is made a member again has her entries back, even for an item whose claims she decided.
@@ -27,7 +27,7 @@ An *entrant* is someone who has entered, and is neither marked as having left no
 
 **Proved of every change that the server can save,** and checked again as each is saved:
 - An item with an open claim is never drawn or taken off the chart, and a return leaves no claim open. No item is ever deleted.
-- No item is given a title or place with a line break or another control character, or a found day before 2000.
+- No item is given a title or place with a line break or another control character, or a found day before 2000. Which characters those are is only tested, and so is that a correction isn't refused for a field that it leaves alone.
 - A draw gives every ready item to one of its entrants. An item is only won in a draw whose record lists it, and never before the 14th day after its notice. These go by the day that the draw records.
 - An item only gets its day of notice from a new notice that lists it as it then is. A notice never changes. A new title or kind ends an item's notice, and nothing else ends or moves it.
 - No signed-in caller, even a steward, takes a notice off the list of unsent ones.
@@ -81,8 +81,9 @@ The compiler also checks that only `access.unseal` opens a secret, and that the 
 - A winner, and a claimant whose claim is decided, get their own news once, through any refusal, outage or restart, and one refused address holds up no other. A rejection is dropped if its claim is reopened first. src/notices_model.tests compares that mail with a plain model.
 - Only a steward lets someone in or changes a role. She doesn't decide a rival's claim while her own is open.
 - The steward is warned before she draws while a notice's mail is unsent, ends a notice, takes off an item that's still waiting, or makes or enables a steward.
+- Each table's search finds a row by what its cells call it, in src/search.tests.
 - The desk marks the right claims, and shows the right address beside each name.
-- Data that the first release saved still opens, and comes under today's rules, and a day that was announced before there were last calls mails nobody, in src/upgrade.tests.
+- Data that the first release saved still opens, and comes under today's rules, and a day that was announced before there were last calls mails nobody. Mail that an earlier release left unsent is warned of, sent or dropped by today's rules, and an item that it saved with nonsense can be corrected and drawn. Those are in src/upgrade.tests.
 - Equal chances, the order of a draw's turns, a claim, a promotion or a new title racing the draw, crashes, lost replies, outdated screens, what visitors and newcomers can see, dates, mail, and all that the page shows.
 
 Nothing checks what the timing of a reply gives away, or what else its length does to someone who is watching the network.
@@ -90,7 +91,7 @@ Nothing checks what the timing of a reply gives away, or what else its length do
 ## Reading the code
 
 - src/state.stet has the data, src/rules.stet how it may change, and src/access.stet who may see and do what.
-- src/lottery.stet picks the winners, and src/draws.stet saves them. src/fair_notice.stet gives notice, and src/fair_notice_mail.stet mails it. src/seasons.stet announces a day, and src/last_call.stet mails that. Both mails go through src/club_mail.stet. src/notices.stet has the mail about a win or a decision. Most other files in src/ export one feature to the page, with its tests beside it.
+- src/lottery.stet picks the winners, and src/draws.stet saves them. src/fair_notice.stet gives notice, and src/fair_notice_mail.stet mails it and keeps the list of what's unsent. src/seasons.stet announces a day, and src/last_call.stet mails that. Both mails go through src/club_mail.stet. src/notices.stet has the mail about a win or a decision. Most other files in src/ export one feature to the page, with its tests beside it.
 - src/terms.stet defines the words that the claims use, straight from the rows. src/proofs/ has the lemmas.
 - site/src/ is the page, which starts in app.stet. marks.stet draws the dots and the bars.
 
@@ -102,7 +103,7 @@ Stet's pages are experimental, and `stet doc KNOWN.pages` lists their known bugs
 For a hosting service, run `stet release --verify --target x86_64-linux-gnu` and then `stet deploy docker`, which adds a Dockerfile and out/backup. Ship everything in out/, and give it these settings. `stet doc DEPLOY BACKUPS` has the rest.
 - HOST=0.0.0.0 serves other machines, and PORT is 8080 by default. HOSTS lists the names that people call it by, separated by commas, such as notes.example.com or a router's nas.lan or nas.fritz.box. The server refuses any other, apart from an address or a local name such as localhost.
 - STET_BEHIND_PROXY=https says that a proxy in front of it handles TLS. With no proxy, as on a local network, set it to `none`. Passwords and cookies then travel unencrypted. Don't let a proxy compress the server's replies, or their lengths could confirm a guess at a hidden detail.
-- DATA is the folder that it saves in, which has to be on a disk that lasts. After the first start, set DATA_THERE=1, so that it won't start empty if that disk is missing. Back it up with `out/backup --from FOLDER --to NEW_FOLDER`, and never with cp. Do that before an upgrade too: an earlier release won't start on a folder that this one has opened. Items from a release without notices have none, so nothing can be drawn until 14 days after a steward gives one.
+- DATA is the folder that it saves in, which has to be on a disk that lasts. After the first start, set DATA_THERE=1, so that it won't start empty if that disk is missing. Back it up with `out/backup --from FOLDER --to NEW_FOLDER`, and never with cp. Do that before an upgrade too: an earlier release won't start on a folder once this one has saved something that it doesn't know. Items from a release without notices have none, so nothing can be drawn until 14 days after a steward gives one.
 - ADMIN_EMAIL and ADMIN_PASSWORD add the first steward. Use an address that's hers, since its mail can reset the password. If no steward can sign in, a new address adds another.
 - TZ is the club's time zone, such as Europe/London, which says when each day begins.
 - SMTP is the mail relay's HOST:PORT, and SMTP_LOGIN is user:password@HOST if it needs a login. MAIL_FROM is the sender's address, and SITE_URL is where a mail's links lead. Without them, no notice can be given, so no real item can be drawn, and announcing a day mails nobody. The mail of a notice, a win or a decision is tried until the relay takes it, and so is a last call while its day stands. So if the desk's draw or the log shows that an address is always refused, disable that account.

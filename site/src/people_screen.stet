@@ -55,11 +55,7 @@ view Changes(person: Account) {
 
   <div class="buttons">
     if not person.is_disabled or person.role is :steward { <RoleButton person={person}/> }
-    <button
-      class="small ghost"
-      aria-label="{@verb} {person.email}"
-      on.click={await toggle()}
-    >
+    <button class="small ghost" aria-label="{@verb} {person.email}" on.click={await toggle()}>
       {@verb}
     </button>
     if person.is_invited {
