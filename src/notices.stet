@@ -37,16 +37,16 @@ fn is_standing(db: State, notice: Notice) -> Bool {
   made.status is :rejected and made.times_reopened == notice.times_reopened
 }
 
-// Queues each unsent notice afresh, and only once. An earlier release may have given some up, which
-// the store keeps for 30 days, or have left several rejections of one claim that look alike.
+// Queues afresh one copy of each unsent mail that still stands. An earlier release may have given
+// some up, which the store keeps for 30 days, and its rejections of one claim all look alike.
 pub fn requeue() {
   if database.jobs().count(Notices {}) + database.jobs().count_given_up(Notices {}) == 0 { return }
-  database.change(rules.no_caller(), (_, tx) => {
+  database.change(rules.no_caller(), (db, tx) => {
     Notices {}.retry_all_now(edit tx)
     for member in tx.members.list().items {
       var unsent = Set<Notice>()
       while Notices {}.first_for(tx, member.id) is some(job) {
-        unsent.add(job.value)
+        if is_standing(db, job.value) { unsent.add(job.value) }
         Notices {}.cancel(edit tx, job)
       }
 

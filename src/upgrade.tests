@@ -9,8 +9,8 @@ import server/scenarios { TestClient, anonymous, checkpoint, kill, move_clock, s
 import ./account { mailed_code, signed_in }
 import ./claims
 import ./helpers {
-  announce_draw, case_on, day, entrant_names, give_full_notice, give_role, mail_to, news_for,
-  run_draw, set_relay, texts, winner_of,
+  Refusal, announce_draw, case_on, day, entrant_names, give_full_notice, give_role, mail_to,
+  news_for, reject_claim, run_draw, set_relay, texts, winner_of,
 }
 import ./items { Listing }
 import ./main { play_on, play_with, usual_settings }
@@ -170,6 +170,18 @@ test "a rejection that the earlier release left unsent only goes if it stands, a
       "The steward didn't accept your claim on No. 2, Flask.",
       "Yours again: Cap. Ask the steward for No. 1.",
     ]
+  })
+}
+
+test "a claim that the earlier release reopened gets one rejection if it's now rejected again" {
+  play_with_unsent_mail(() => {
+    since = checkpoint()
+    set_relay(:refuses_one(:bo, each(Refusal.all)))
+    start([])
+    reject_claim(back_again("steward"), 3, "bo")
+    set_relay(:works)
+    wait(1h)
+    expect news_for("bo", since).count(news => news.contains("No. 3")) == 1
   })
 }
 
