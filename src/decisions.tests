@@ -212,7 +212,7 @@ test "a claim is marked exactly when its claimant has been a steward, before it 
         :promote => give_role(sue, "ann", :steward)
         :demote => give_role(sue, "ann", :member)
         :disable_and_enable => for is_disabled in [true, false] {
-          sue.send(Server.people.set_disabled(ann_id, is_disabled))
+          sue.send(Server.people.set_disabled(ann_id, is_disabled, may_restore_steward: true))
         }
       }
 
