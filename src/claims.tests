@@ -1,7 +1,9 @@
 import test_tabs
 import server/scenarios
 import ./account { joined, signed_in }
-import ./helpers { entrant_names, list_item, reject_claim, status_of, texts, wanted_item }
+import ./helpers {
+  entrant_names, give_role, list_item, new_club, reject_claim, status_of, texts, wanted_item,
+}
 import ./main { play }
 import ./entries
 import ./chart
@@ -103,5 +105,16 @@ test "a member's card has their own claims and entries, and warns them before th
       "You withdrew this claim.",
       "The steward didn't accept this claim. Speak to her if you're sure.",
     ]
+  })
+}
+
+test "a steward keeps the link to her card only if something is left on it" with test_tabs {
+  play(() => {
+    ((sue, ann, bo), flask) = (new_club(), 2)
+    bo.send(Server.claims.make(flask, "A dent"))
+    reject_claim(sue, flask, "bo")
+    for name in ["ann", "bo"] { give_role(sue, name, :steward) }
+    expect [sue, ann, bo].map(steward => steward.open_tab("/").is_visible("Your card"))
+      == [false, false, true]
   })
 }

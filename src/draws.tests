@@ -1,12 +1,13 @@
 import tasks
+import test_tabs
 import server/scenarios { kill, start, wait }
 import ./account { joined, signed_in }
 import ./claims
 import ./handovers
 import ./entries
 import ./helpers {
-  entrant_names, give_full_notice, give_role, list_item, reject_claim, run_draw, status_of,
-  uphold_claim, wanted_item, winner_of,
+  entrant_names, give_full_notice, give_role, list_item, new_club, reject_claim, run_draw,
+  status_of, uphold_claim, wanted_item, winner_of,
 }
 import ./main { play }
 import ./people { id_of }
@@ -187,5 +188,19 @@ test "each draw has luck of its own" {
     }
 
     expect winners.size == 2
+  })
+}
+
+test "the desk and the server each say in their own words that no free item has an entrant"
+    with test_tabs {
+  play(() => {
+    ((sue, _, bo), cap) = (new_club(), 1)
+    bo.send(Server.claims.make(cap, "A dent"))
+    give_full_notice(sue)
+    desk = sue.open_tab("/desk?job=draw")
+    expect desk.is_visible("Draw No. 1. No free item has an entrant yet.")
+    expect desk.is_disabled("Run the draw")
+    expect run_draw(sue, 1) fails e
+      and e.message == "There's nothing to draw, since no free item has an entrant."
   })
 }

@@ -249,6 +249,23 @@ test "the steward is warned before she takes off an item whose wait isn't over" 
   })
 }
 
+test "an item that's corrected while the steward is confirming isn't taken off" with test_tabs {
+  play(() => {
+    ((sue, _, _), bag) = (new_club(), 3)
+    desk = sue.open_tab("/items/{bag}")
+    desk.click("Take off the chart")
+    moved = Listing { ..listing("Bag"), place: "Slipway" }
+    _ = sue.send(Server.items.update(bag, Edit.of(listing("Bag"), moved)))
+
+    // The page stops her itself once it has had the change, and until then the server does.
+    (delay, words) = each((20s, "since you opened it"), (0s, "since you saw it"))
+    wait(delay)
+    desk.click("Take it off")
+    expect desk.screen().contains("this has changed {words}")
+    expect status_of(sue, bag) is :free
+  })
+}
+
 test "the steward lists an item, and is told of a date that can't be right" with test_tabs {
   play(() => {
     steward = signed_in("steward")

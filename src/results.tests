@@ -5,8 +5,8 @@ import ./account { joined, signed_in }
 import ./claims
 import ./entries
 import ./helpers {
-  give_full_notice, list_item, listing, reject_claim, run_draw, status_of, texts, uphold_claim,
-  wanted_item,
+  give_full_notice, list_item, listing, new_club, reject_claim, run_draw, status_of, take_name,
+  texts, uphold_claim, wanted_item,
 }
 import ./items
 import ./main { play }
@@ -105,6 +105,49 @@ test "the results say that an item went back to its owner, but not who that is" 
       == ["No draw has been run yet", "Back with their owners", "Flask"]
     tab.click("Flask")
     expect tab.is_visible("Returned to its owner.") and not tab.screen().contains("zelda")
+  })
+}
+
+test "just the eight latest returns are listed, newest first, though their owner's card has all" {
+  play(() => {
+    (sue, ann, bo) = new_club()
+    for number in 4..=9 { _ = list_item(sue, "Sock {number}") }
+    for number in 1..=9 { bo.send(Server.claims.make(number, "A dent")) }
+    for number in [9, 1, 2, 3, 4, 5, 6, 7, 8] {
+      uphold_claim(sue, number, "bo")
+      wait(1m)
+    }
+
+    expect texts(ann.open_tab("/results"), "aside :is(h2, small)") == [
+      "Back with their owners",
+      "No. 8",
+      "No. 7",
+      "No. 6",
+      "No. 5",
+      "No. 4",
+      "No. 3",
+      "No. 2",
+      "No. 1",
+    ]
+    card = bo.open_tab("/card")
+    expect texts(card, ".tally") == ["9"]
+    for number in 1..=9 {
+      expect card.screen().contains("Ask the steward for No. {number}.")
+    }
+  })
+}
+
+test "the results call the winner and the steward by their current names" {
+  play(() => {
+    (sue, ann, bo) = new_club()
+    give_full_notice(sue)
+    run_draw(sue, 1)
+    take_name(ann, "Ann Lee")
+    take_name(sue, "Sue Marsh")
+    tab = bo.open_tab("/results")
+    expect tab.is_visible("Cap goes to Ann Lee") and tab.screen().contains("Sue Marsh drew 1 item.")
+    tab.visit("/items/1")
+    expect tab.is_visible("Won by Ann Lee.")
   })
 }
 

@@ -1,7 +1,7 @@
 import test_tabs { css }
-import server/scenarios { wait }
+import server/scenarios { becomes_true, wait }
 import ./account { joined, signed_in }
-import ./helpers { day, give_full_notice, run_draw, texts, wanted_item }
+import ./helpers { day, give_full_notice, give_role, new_club, run_draw, texts, wanted_item }
 import ./main { play }
 
 with scenarios
@@ -71,6 +71,24 @@ test "a new season forgets who has won, and keeps the cupboard and the results" 
     expect texts(tab, ".dateline") == ["Summer · Monday, March 15, 2027"]
     tab.click("Results")
     expect tab.is_visible("No. 1, Opening season")
+  })
+}
+
+test "a season that another steward begins closes the question, and an old request is refused"
+    with test_tabs {
+  play(() => {
+    (sue, _, bo) = new_club()
+    give_role(sue, "bo", :steward)
+    desk = bo.open_tab("/desk?job=calendar")
+    desk.type("Name of the season", "Autumn")
+    desk.click("Begin the season")
+    expect desk.is_visible("Begin “Autumn”?")
+    sue.send(Server.seasons.begin(Seen.of(1), "Summer"))
+    expect becomes_true(20s, () => desk.count(css("dialog[open]")) == 0)
+    expect bo.send(Server.seasons.begin(Seen.of(1), "Autumn")) fails e
+      and e.message == "A new season has just begun."
+    dateline = bo.send(Server.seasons.dateline())
+    expect dateline.season == "Summer" and dateline.season_number == 2
   })
 }
 
