@@ -78,7 +78,7 @@ The compiler also checks that only `access.unseal` opens a secret, and that the 
 - No route tells an outsider a hidden detail, a claim's words or its claimant, even after a rejection or a draw, whom an item went back to, or anyone's email address. src/access.tests plays each scene twice with a different secret, and compares every route's replies.
 - The routes, the chart, the waits, the last calls, the desk's claims and the results agree with a plain model of the club, in src/model.tests. So do changes to an account, in src/people.tests.
 - The mail of a notice or a last call goes to the right people, one each, even after an outage or a restart, and reads the same whether or not an item is claimed. If the mail settings are missing, the steward is told that a last call went to nobody.
-- A winner, and a claimant whose claim is decided, get their own news once, through any refusal, outage or restart, and one refused address holds up no other. A rejection is dropped if its claim is reopened first. src/notices_model.tests compares that mail with a plain model.
+- A winner, and a claimant whose claim is decided, get their own news once, through any refusal, outage or restart, and one refused address holds up no other. A rejection is dropped if its claim is reopened first. src/news_model.tests compares that mail with a plain model.
 - Only a steward lets someone in or changes a role. She doesn't decide a rival's claim while her own is open.
 - The steward is warned before she draws while a notice's mail is unsent, ends a notice, takes off an item that's still waiting, or makes or enables a steward.
 - Each table's search finds a row by what its cells call it, in src/search.tests.
@@ -91,7 +91,7 @@ Nothing checks what the timing of a reply gives away, or what else its length do
 ## Reading the code
 
 - src/state.stet has the data, src/rules.stet how it may change, and src/access.stet who may see and do what.
-- src/lottery.stet picks the winners, and src/draws.stet saves them. src/fair_notice.stet gives notice, and src/fair_notice_mail.stet mails it and keeps the list of what's unsent. src/seasons.stet announces a day, and src/last_call.stet mails that. Both mails go through src/club_mail.stet. src/notices.stet has the mail about a win or a decision. Most other files in src/ export one feature to the page, with its tests beside it.
+- src/lottery.stet picks the winners, and src/draws.stet saves them. src/fair_notice.stet gives notice, and src/fair_notice_mail.stet mails it and keeps the list of what's unsent. src/seasons.stet announces a day, and src/last_call.stet mails that. Both mails go through src/club_mail.stet. src/news.stet has the news of a win or a decision. Most other files in src/ export one feature to the page, with its tests beside it.
 - src/terms.stet defines the words that the claims use, straight from the rows. src/proofs/ has the lemmas.
 - site/src/ is the page, which starts in app.stet. marks.stet draws the dots and the bars.
 

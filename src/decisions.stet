@@ -3,7 +3,7 @@ import calls { Seen }
 import server/backend { Tx, User }
 import ./access { Viewer }
 import ./account
-import ./notices
+import ./news
 import ./state { ClaimStatus, Kind, Outcome, State }
 import ./terms { claim_status }
 
@@ -50,9 +50,9 @@ export mutation uphold(
 
   number = seen.value.number
   decide(edit db, access.steward(user), seen, claimant_id, was: [:open], becomes: :upheld)
-  notices.tell(db, edit tx, claimant_id, number, :upheld)
+  news.tell(db, edit tx, claimant_id, number, :upheld)
   for (_, rival_id) in db.claims.all_with_key(it => it.open_on, number).keys() {
-    notices.tell(db, edit tx, rival_id, number, :rejected)
+    news.tell(db, edit tx, rival_id, number, :rejected)
   }
 
   reject_open_claims(edit db.claims, number)
@@ -74,7 +74,7 @@ export mutation reject(
   }
 
   decide(edit db, access.steward(user), seen, claimant_id, was: [:open], becomes: :rejected)
-  notices.tell(db, edit tx, claimant_id, seen.value.number, :rejected)
+  news.tell(db, edit tx, claimant_id, seen.value.number, :rejected)
 }
 
 // A member has only one claim on an item, so this is how a wrong rejection or withdrawal is mended.

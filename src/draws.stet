@@ -8,7 +8,7 @@ import ../share/waiting
 import ./access
 import ./entries
 import ./lottery { Lot }
-import ./notices
+import ./news
 import ./state { Draw, Entrant, Outcome, State, Win }
 import ./terms { has_open_claim, is_entrant, is_ready, win_of }
 
@@ -136,7 +136,7 @@ fn draw_free_items(edit db: State, edit tx: Tx, today: time.Date, seed: u64) {
   past_winners = db.winners_this_season()
   winners = lottery.draw(lots, past_winners, seed)
   award(edit db, lots, winners, at: tx.now)
-  for i, lot in lots { notices.tell(db, edit tx, winners[i], lot.number, :won) }
+  for i, lot in lots { news.tell(db, edit tx, winners[i], lot.number, :won) }
   spec drawn = lots.map(lot => lot.number)
   prove drawn.all_distinct(item => item)
   prove every item: Int { drawn.has(item) == is_ready(old db, item, today) }

@@ -14,7 +14,7 @@ import server/private_rows
 import server/saved_state
 import ./access
 import ./fair_notice_mail
-import ./notices
+import ./news
 import ./people
 import ./privacy
 import ./routes
@@ -40,7 +40,7 @@ fn main() {
     people.add_first_steward()
     people.record_earlier_stewards()
     fair_notice_mail.record_earlier_letters()
-    notices.requeue()
+    news.requeue()
 
     // Up to four cores serve requests. They share what's provided above, and each has its own
     // copy of anything that's created inside this call (stet doc SERVICE.cores).

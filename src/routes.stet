@@ -13,7 +13,7 @@ import ./fair_notice_mail
 import ./handovers
 import ./items
 import ./last_call
-import ./notices
+import ./news
 import ./people
 import ./reset
 import ./results
@@ -47,7 +47,7 @@ pub fn add(edit router: backend.Router) {
   backend.add_sign_out(edit router, database)
   router.background(() => account_mail.send_codes(database))
   router.background(() => account_mail.send_links(database))
-  router.background(() => notices.send_all())
+  router.background(() => news.send_all())
   router.background(() => fair_notice_mail.send_all())
   router.background(() => last_call.send_all())
 }
