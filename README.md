@@ -91,7 +91,7 @@ Nothing checks what the timing of a reply gives away, or what else its length do
 ## Reading the code
 
 - src/state.stet has the data, src/rules.stet how it may change, and src/access.stet who may see and do what.
-- src/lottery.stet picks the winners, and src/draws.stet saves them. src/fair_notice.stet gives notice, and src/fair_notice_mail.stet mails it and keeps the list of what's unsent. src/seasons.stet announces a day, and src/last_call.stet mails that. Both mails go through src/club_mail.stet. src/news.stet has the news of a win or a decision. Most other files in src/ export one feature to the page, with its tests beside it.
+- src/lottery.stet picks the winners, and src/draws.stet saves them. src/fair_notice.stet gives notice, and src/notice_mail.stet mails it and keeps the list of what's unsent. src/seasons.stet announces a day, and src/last_call.stet mails that. Both mails go through src/club_mail.stet. src/news.stet has the news of a win or a decision. Most other files in src/ export one feature to the page, with its tests beside it.
 - src/terms.stet defines the words that the claims use, straight from the rows. src/proofs/ has the lemmas.
 - site/src/ is the page, which starts in app.stet. marks.stet draws the dots and the bars.
 

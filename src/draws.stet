@@ -31,7 +31,7 @@ export query unsent_notices(user: User, db: State) -> List<Unsent> {
     invariant every key in to_send[..done] { earliest.has(key.0) }
 
     prove to_send.has((id, number)) and terms.is_still_to_send(db, id, number)
-    day = db.fair_notices.get(number)?.day else panic("notices are never deleted")
+    day = db.notices.get(number)?.day else panic("notices are never deleted")
     earliest[id] = min(day, earliest.get(id) else day)
   }
 

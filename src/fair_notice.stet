@@ -1,4 +1,5 @@
 // The steward tells the club what's in the cupboard, which starts each item's wait for a draw.
+// This file's name is in its routes' addresses, so renaming it would break open tabs and scripts.
 import calls { Seen }
 import time
 import server/backend { After, ServerZone, Staff, Tx, User }
@@ -6,8 +7,8 @@ import server/store
 import ./access
 import ./account_mail
 import ./club_mail
-import ./fair_notice_mail
-import ./state { FairNotice, Item, Kind, State, database }
+import ./notice_mail
+import ./state { Notice, Item, Kind, State, database }
 import ./terms { needs_notice }
 
 pub data NoticeLine { key number: Int, title: Text, kind: Kind, place: Text, found_on: time.Date }
@@ -58,7 +59,7 @@ Giving is backend.Change {
 
     // The mail is made from this record, so it doesn't depend on a hidden detail or a claim.
     claim if succeeds {
-      db.fair_notices.row(old db.next_notice()) is some(notice)
+      db.notices.row(old db.next_notice()) is some(notice)
         and notice.day == club_day
         and notice.items == items_needing_notice(old db)
     }
@@ -73,8 +74,8 @@ Giving is backend.Change {
 
     today = @zone.to_local(tx.now).date
     start_waits(edit db.notice_days, items, today)
-    fair_notice_mail.tell_the_club(edit db, edit tx, db.next_notice())
-    db.fair_notices.insert(db.next_notice(), FairNotice { day: today, items })
+    notice_mail.tell_the_club(edit db, edit tx, db.next_notice())
+    db.notices.insert(db.next_notice(), Notice { day: today, items })
   }
 }
 

@@ -13,7 +13,7 @@ import server/http
 import server/private_rows
 import server/saved_state
 import ./access
-import ./fair_notice_mail
+import ./notice_mail
 import ./news
 import ./people
 import ./privacy
@@ -39,7 +39,7 @@ fn main() {
     earlier_pages.remember(edit page, database.upload_folder().path)
     people.add_first_steward()
     people.record_earlier_stewards()
-    fair_notice_mail.record_earlier_letters()
+    notice_mail.record_earlier_letters()
     news.requeue()
 
     // Up to four cores serve requests. They share what's provided above, and each has its own

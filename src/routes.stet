@@ -9,7 +9,7 @@ import ./decisions
 import ./draws
 import ./entries
 import ./fair_notice
-import ./fair_notice_mail
+import ./notice_mail
 import ./handovers
 import ./items
 import ./last_call
@@ -48,7 +48,7 @@ pub fn add(edit router: backend.Router) {
   router.background(() => account_mail.send_codes(database))
   router.background(() => account_mail.send_links(database))
   router.background(() => news.send_all())
-  router.background(() => fair_notice_mail.send_all())
+  router.background(() => notice_mail.send_all())
   router.background(() => last_call.send_all())
 }
 

@@ -33,7 +33,7 @@ pub fn stewards_work_is_hers(before: State, after: State, tx: Tx) -> Bool {
     and after.outcomes.all_changes(before.outcomes, (_, _, _) => is_steward)
     and after.collected.all_changes(before.collected, (_, _, _) => is_steward)
     and after.draws.all_changes(before.draws, (_, _, _) => is_steward)
-    and after.fair_notices.all_changes(before.fair_notices, (_, _, _) => is_steward)
+    and after.notices.all_changes(before.notices, (_, _, _) => is_steward)
     and after.notice_days.all_changes(before.notice_days, (_, _, _) => is_steward)
     and after.last_calls.all_changes(before.last_calls, (_, _, _) => is_steward)
     and (is_steward or (after.season == before.season and after.draw_day == before.draw_day))
@@ -188,13 +188,13 @@ fn may_be_today(day: time.Date, tx: Tx) -> Bool {
 }
 
 pub fn notices_are_never_backdated(before: State, after: State, tx: Tx) -> Bool {
-  after.fair_notices.all_changes(before.fair_notices, (_, _, saved) => {
+  after.notices.all_changes(before.notices, (_, _, saved) => {
     saved is some(notice) and may_be_today(notice.day, tx)
   })
 }
 
 pub fn notices_never_change(before: State, after: State) -> Bool {
-  after.fair_notices.all_old_rows(before.fair_notices, _ => false)
+  after.notices.all_old_rows(before.notices, _ => false)
 }
 
 // No signed-in caller can quiet the desk's warning, not even a steward. A job has no caller.
@@ -203,14 +203,14 @@ pub fn notices_stay_unsent(before: State, after: State, tx: Tx) -> Bool {
 }
 
 pub fn notice_days_come_from_notices(before: State, after: State) -> Bool {
-  new_notice = after.fair_notices.get(before.next_notice())
+  new_notice = after.notices.get(before.next_notice())
   after.notice_days.all_changes(before.notice_days, (number, old_day, new_day) => {
     day = new_day else return true
     item = after.items.get(number) else return false
     is_sample_item = before.is_unused() and day == item.found_on
     is_sample_item
       or (old_day is none
-        and not before.fair_notices.has(before.next_notice())
+        and not before.notices.has(before.next_notice())
         and new_notice is some(notice)
         and notice.day == day
         and notice.items.has((number, item)))
@@ -253,7 +253,7 @@ pub fn last_calls_list_nothing_waiting(before: State, after: State) -> Bool {
 pub fn announcing_leaves_notices_and_entries(before: State, after: State) -> Bool {
   is_same_day = after.draw_day == before.draw_day
   after.notice_days.all_changes(before.notice_days, (_, _, _) => is_same_day)
-    and after.fair_notices.all_changes(before.fair_notices, (_, _, _) => is_same_day)
+    and after.notices.all_changes(before.notices, (_, _, _) => is_same_day)
     and after.entries.all_changes(before.entries, (_, _, _) => is_same_day)
 }
 

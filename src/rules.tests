@@ -4,8 +4,7 @@ import time
 import server/members
 import server/private_rows { Private }
 import ./state {
-  CalledItem, Claim, ClaimStatus, Detail, Draw, FairNotice, Fate, Item, LastCall, Outcome, Person,
-  Win,
+  CalledItem, Claim, ClaimStatus, Detail, Draw, Notice, Fate, Item, LastCall, Outcome, Person, Win,
 }
 
 const long_ago = Moment.epoch() + 24h * 365 * 40
@@ -345,9 +344,9 @@ test "a result is final" {
 
 // Gives notice of item 6, and dates it this many days ago.
 fn announce(edit db: State, item: Item = flask(), days_ago: Int = 0) {
-  notice = FairNotice { day: day_before(days_ago), items: [(6, item)] }
+  notice = Notice { day: day_before(days_ago), items: [(6, item)] }
   db.notice_days.put(6, notice.day)
-  db.fair_notices.put(1, notice)
+  db.notices.put(1, notice)
 }
 
 test "only a steward gives notice" {
@@ -360,8 +359,8 @@ test "a notice isn't backdated, or changed afterward" {
 
   var before = cupboard()
   announce(edit before)
-  expect not allows_in(before, "sue", db => db.fair_notices.remove(1))
-  expect not allows_in(before, "sue", db => db.fair_notices.put(1, FairNotice {
+  expect not allows_in(before, "sue", db => db.notices.remove(1))
+  expect not allows_in(before, "sue", db => db.notices.put(1, Notice {
     day: day_before(0),
     items: [],
   }))

@@ -54,7 +54,7 @@ pub data Item { title: Title, kind: Kind, place: Place, found_on: time.Date }
 // ## Notice
 
 // What the club was told of each item, by number. The mail may go later, when they have changed.
-pub data FairNotice { day: time.Date, items: List<(Int, Item)> }
+pub data Notice { day: time.Date, items: List<(Int, Item)> }
 
 // ## Last calls
 
@@ -151,7 +151,7 @@ pub type State {
   // Everyone who has been taken off that list, even if they're on it again.
   pub former_stewards: store.Table<Text, ()> = store.Table(),
 
-  pub fair_notices: store.Table<Int, FairNotice> = store.Table(),  // by number, from 1
+  pub notices: store.Table<Int, Notice> = store.Table(),  // by number, from 1
 
   // The day of each item's notice, by item. It has no row while it needs one.
   pub notice_days: store.Table<Int, time.Date> = store.Table(),
@@ -163,7 +163,8 @@ pub type State {
   pub last_calls: store.Table<Int, LastCall> = store.Table(),
 }
 
-pub State is store.Tables
+// The notices are saved under that name, so it has to stay.
+pub State is store.Tables { notices as "fair_notices" }
 
 // Returns the numbers of the items that haven't been won, returned or removed.
 pub fn State.in_cupboard(self) -> List<Int> {
@@ -219,7 +220,7 @@ pub fn State.has_been_steward(self, id: Text) -> Bool {
 
 pub fn State.next_draw(self) -> Int { @draws.size() + 1 }
 
-pub fn State.next_notice(self) -> Int { @fair_notices.size() + 1 }
+pub fn State.next_notice(self) -> Int { @notices.size() + 1 }
 
 pub fn State.next_last_call(self) -> Int { @last_calls.size() + 1 }
 
@@ -259,7 +260,7 @@ pub State is saved_state.Stored {
       draw_day: _,
       stewards: _,
       former_stewards: _,
-      fair_notices: _,
+      notices: _,
       notice_days: _,
       unsent_notices: _,
       last_calls: _,

@@ -7,7 +7,7 @@ import server/rules
 import ../share/waiting
 import ./club_mail
 import ./mail_settings { Mailer }
-import ./state { FairNotice, State, database }
+import ./state { Notice, State, database }
 
 data Letter { member_id: Text, notice_number: Int }
 
@@ -16,7 +16,7 @@ Letter is Json { is_saved = true }
 data Letters {}
 
 Letters is jobs.Queue {
-  name = "fair_notices"
+  name = "fair_notices"  // Unsent mail is saved under this name, so it has to stay.
   Value = Letter
 }
 
@@ -59,13 +59,13 @@ fn send(mailer: Mailer, site_url: Href, job: jobs.Job<Letter>) {
   // No mail can quote a hidden detail or a claim.
   claim never uses private_rows.read_as
 
-  notice = database.state().fair_notices.get(job.value.notice_number)
-    else panic("notices are never deleted")
+  notice =
+    database.state().notices.get(job.value.notice_number) else panic("notices are never deleted")
   text = wording(notice, link: "{site_url}/")
   club_mail.send(mailer, job.value.member_id, job.idempotency_key, "Is any of this yours?", text)
 }
 
-fn wording(notice: FairNotice, link: Href) -> Text {
+fn wording(notice: Notice, link: Href) -> Text {
   lines = notice.items.map(((number, item)) => {
     Text("No. {number}: {item.title} ({item.place}, found on {waiting.in_words(item.found_on)})")
   })
