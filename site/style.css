@@ -110,8 +110,8 @@ button.entered { color: var(--primary-text) }
 .facts { display: flex; flex-wrap: wrap; gap: .75rem 3rem; margin: 0; padding-block: .9rem; border-top: 2px solid; border-bottom: 1px solid }
 .facts dd { margin: 0; font: 700 1.5rem/1.3 var(--font-heading); overflow-wrap: anywhere }
 
-.notice { display: flex; flex-wrap: wrap; align-items: center; justify-content: space-between; gap: .75rem 1.5rem; padding: .9rem 1.1rem; border: 3px double }
-.notice p { margin: 0; font: 1.0625rem/1.35 var(--font-heading) }
+.callout { display: flex; flex-wrap: wrap; align-items: center; justify-content: space-between; gap: .75rem 1.5rem; padding: .9rem 1.1rem; border: 3px double }
+.callout p { margin: 0; font: 1.0625rem/1.35 var(--font-heading) }
 
 .unsent { display: block; margin-top: 1rem }
 .unsent p { margin: 0 }

@@ -77,7 +77,7 @@ fn wait_as_shown(reader: TestClient) -> List<Text> {
   tab = reader.open_tab("/")
   on_chart = texts(tab, ".wait")
   tab.click("Flask")
-  on_page = texts(tab, ".notice")
+  on_page = texts(tab, ".callout")
   tab.close()
   on_chart + on_page
 }

@@ -225,7 +225,7 @@ test "the desk lists what's waiting apart, and counts only what's ready" with te
 
 fn draw_on_desk(steward: TestClient) -> List<Text> {
   desk = steward.open_tab("/desk?job=draw")
-  shown = texts(desk, ".notice p, .briefs :is(h2, a, .wait)")
+  shown = texts(desk, ".callout p, .briefs :is(h2, a, .wait)")
   desk.close()
   shown
 }

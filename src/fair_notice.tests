@@ -125,7 +125,7 @@ test "the steward sees what needs notice and how many will be mailed, and may ba
     (flask, _) = (list_item(sue, "Flask", found_on: "2026-12-01"), list_item(sue, "Cap"))
     _ = (joined("bo"), applied("cy"))
     desk.reload()
-    expect texts(desk, "[role=tab] .tally, .notice p, .ledger b, .ledger small") == [
+    expect texts(desk, "[role=tab] .tally, .callout p, .ledger b, .ledger small") == [
       "2",
       "2 items need notice. 3 people will be mailed, and the wait for a draw will end on Mar 15, 2027.",
       "Flask",
@@ -141,7 +141,7 @@ test "the steward sees what needs notice and how many will be mailed, and may ba
     expect notice_day(ann, flask) is none
     desk.click("Give notice")
     desk.click("Mail the club")
-    expect texts(desk, "[role=tab] .tally, .notice p, .ledger b") == ["No item needs notice."]
+    expect texts(desk, "[role=tab] .tally, .callout p, .ledger b") == ["No item needs notice."]
     wait(1m)
     expect notice_day(ann, flask) == day("2027-03-01") and mail_to("ann", since).size == 1
   })

@@ -19,10 +19,10 @@ test "each member is told what's theirs to collect, until the steward ticks it o
     uphold_claim(steward, flask, "ann")
     give_full_notice(steward)
     run_draw(steward, 1)
-    expect texts(ann.open_tab("/card"), ".notice")
+    expect texts(ann.open_tab("/card"), ".callout")
       == ["Yours again: Flask. Ask the steward for No. 2."]
     card = bo.open_tab("/card")
-    expect texts(card, ".tally, .notice") == ["1", "You've won: Cap. Ask the steward for No. 1."]
+    expect texts(card, ".tally, .callout") == ["1", "You've won: Cap. Ask the steward for No. 1."]
 
     desk = steward.open_tab("/desk?job=handover")
     expect texts(desk, ".ledger bdi, .ledger small")
@@ -30,7 +30,7 @@ test "each member is told what's theirs to collect, until the steward ticks it o
     desk.click("Collected: Cap")
     expect texts(desk, ".tally") == ["1"]
     card.reload()
-    expect texts(card, ".tally, .notice").is_empty()
+    expect texts(card, ".tally, .callout").is_empty()
   })
 }
 

@@ -245,7 +245,7 @@ test "the steward is warned before she takes off an item whose wait isn't over" 
     expect desk.has_text(css("dialog"), "Its owner hasn't had full notice.")
       == (days_since_notice != 14)
     desk.click("Take it off")
-    expect status_of(sue, bag) is :removed and texts(desk, ".notice").is_empty()
+    expect status_of(sue, bag) is :removed and texts(desk, ".callout").is_empty()
   })
 }
 

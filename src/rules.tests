@@ -183,8 +183,8 @@ test "only a steward begins a season or announces a draw" {
   expect allows("sue", db => { db.season.number = 2 })
   expect not allows("ann", db => { db.season.number = 2 })
   expect not allows("ann", db => { db.draw_day = time.date(long_ago) })
-  expect allows("sue", db => call_draw(edit db))
-  expect not allows(each("ann", "mal"), db => call_draw(edit db))
+  expect allows("sue", db => announce_draw(edit db))
+  expect not allows(each("ann", "mal"), db => announce_draw(edit db))
 }
 
 test "only a member makes or withdraws their entry" {
@@ -343,22 +343,22 @@ test "a result is final" {
 }
 
 // Gives notice of item 6, and dates it this many days ago.
-fn announce(edit db: State, item: Item = flask(), days_ago: Int = 0) {
+fn give_notice(edit db: State, item: Item = flask(), days_ago: Int = 0) {
   notice = Notice { day: day_before(days_ago), items: [(6, item)] }
   db.notice_days.put(6, notice.day)
   db.notices.put(1, notice)
 }
 
 test "only a steward gives notice" {
-  expect allows("sue", db => announce(edit db))
-  expect not allows(each("ann", "mal"), db => announce(edit db))
+  expect allows("sue", db => give_notice(edit db))
+  expect not allows(each("ann", "mal"), db => give_notice(edit db))
 }
 
 test "a notice isn't backdated, or changed afterward" {
-  expect is_stopped_by("a notice is dated", db => announce(edit db, days_ago: each(2, 14, -2)))
+  expect is_stopped_by("a notice is dated", db => give_notice(edit db, days_ago: each(2, 14, -2)))
 
   var before = cupboard()
-  announce(edit before)
+  give_notice(edit before)
   expect not allows_in(before, "sue", db => db.notices.remove(1))
   expect not allows_in(before, "sue", db => db.notices.put(1, Notice {
     day: day_before(0),
@@ -376,9 +376,9 @@ test "nobody who is signed in takes a notice off the list of unsent ones" {
 test "an item's day of notice is that of a new notice which lists it" {
   rule = "an item's day of notice"
   expect is_stopped_by(rule, db => db.notice_days.put(each(1, 6, 9), day_before(0)))
-  expect is_stopped_by(rule, db => announce(edit db, item: Item { ..flask(), title: "Mug" }))
+  expect is_stopped_by(rule, db => give_notice(edit db, item: Item { ..flask(), title: "Mug" }))
   expect is_stopped_by(rule, db => {
-    announce(edit db)
+    give_notice(edit db)
     db.notice_days.put(6, day_before(14))
   })
 }
@@ -408,7 +408,7 @@ test "a new title or kind ends an item's notice, and nothing else does" {
 }
 
 // Announces a draw for this many days ago, with a last call that lists these items.
-fn call_draw(edit db: State, numbers: [Int] = [1, 2], days_ago: Int = 0) {
+fn announce_draw(edit db: State, numbers: [Int] = [1, 2], days_ago: Int = 0) {
   items = numbers.map(number => CalledItem { number, title: "Flask", entrant_count: 1 })
   db.draw_day = day_before(days_ago)
   db.last_calls.put(db.next_last_call(), LastCall {
@@ -422,37 +422,37 @@ test "a last call is made just when its day is announced, and never changes" {
   rule = "just when its day"
   expect is_stopped_by(rule, db => { db.draw_day = day_before(0) })
   expect is_stopped_by(rule, db => {
-    call_draw(edit db)
+    announce_draw(edit db)
     db.draw_day = each(none, some(day_before(-1)))
   })
 
   var before = cupboard()
-  call_draw(edit before)
-  expect allows_in(before, "sue", db => call_draw(edit db, days_ago: -1))
+  announce_draw(edit before)
+  expect allows_in(before, "sue", db => announce_draw(edit db, days_ago: -1))
   expect allows_in(before, "sue", db => { db.draw_day = none })
-  expect not allows_in(before, "sue", db => call_draw(edit db))
+  expect not allows_in(before, "sue", db => announce_draw(edit db))
   expect not allows_in(before, "sue", db => db.last_calls.remove(1))
   expect not allows_in(before, "sue", db => {
     db.last_calls.remove(1)
-    call_draw(edit db, days_ago: -1)
+    announce_draw(edit db, days_ago: -1)
   })
 }
 
 test "a last call lists no item that would still be waiting on its day" {
-  expect is_stopped_by("still be waiting", db => call_draw(edit db, numbers: [1, 6]))
-  expect is_stopped_by("still be waiting", db => call_draw(edit db, days_ago: 1))
+  expect is_stopped_by("still be waiting", db => announce_draw(edit db, numbers: [1, 6]))
+  expect is_stopped_by("still be waiting", db => announce_draw(edit db, days_ago: 1))
 }
 
 test "announcing a day changes no notice and no entry" {
   expect is_stopped_by("announcing a day", db => {
-    call_draw(edit db)
-    announce(edit db)
+    announce_draw(edit db)
+    give_notice(edit db)
   })
 
   var promoted = cupboard()
   promoted.entries.put((1, "sue"), long_ago)
   expect not allows_in(promoted, "sue", db => {
-    call_draw(edit db)
+    announce_draw(edit db)
     db.entries.remove((1, "sue"))
   })
 }

@@ -24,7 +24,7 @@ test "the sample has twelve items, and a draw leaves the claimed, the unwanted a
       and report.won.map(line => line.number).sorted() == [1, 2, 3, 4, 7, 8, 9, 11]
       and report.held_over.map(line => line.number) == [5, 6]
     tab.visit("/items/12")
-    expect texts(tab, ".notice") == ["Can be drawn from Mar 6, 2027"]
+    expect texts(tab, ".callout") == ["Can be drawn from Mar 6, 2027"]
     expect entrant_names(steward, 12) == ["Bea Okafor", "Tom Ashworth"]
   })
 }

@@ -21,13 +21,13 @@ test "the draw waits for the day that was announced, and can be run late" with t
     expect run_draw(steward, 1) fails e
       and e.message.starts_with("The draw was announced for a later day.")
 
-    for notice in [
+    for announcement in [
       "Next draw: Tuesday, March 16, 2027",
       "The draw is today",
       "The draw was due on Mar 16, and may be run at any time",
     ] {
       tab = ann.open_tab("/")
-      expect texts(tab, ".kicker") == [notice]
+      expect texts(tab, ".kicker") == [announcement]
       tab.close()
       wait(24h)
     }

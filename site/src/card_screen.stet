@@ -18,7 +18,7 @@ view CardScreen() at "/card" in Paper {
     <div class="stack">
       <h1>"Your card"</h1>
       for parcel in @parcels {
-        <div class="notice">
+        <div class="callout">
           <p>
             <b>"{if parcel.is_prize { "You've won" } else { "Yours again" }}: {parcel.title}. "</b>
             "Ask the steward for No. {parcel.number}."

@@ -38,7 +38,7 @@ view Headline(lines: [Line], dateline: Dateline) {
   live entry_count = lines.sum(line => line.entrant_count)
 
   <hgroup>
-    <p class="kicker">{draw_notice(dateline)}</p>
+    <p class="kicker">{announcement_in_words(dateline)}</p>
     if lines.max_by(line => line.days_unclaimed) is some(oldest) {
       <h1>
         "{lines.size.with_noun("item", "items")} in the cupboard, {@entry_count.with_noun("entry", "entries")} in the hat"
@@ -57,7 +57,7 @@ view Headline(lines: [Line], dateline: Dateline) {
   </hgroup>
 }
 
-fn draw_notice(dateline: Dateline) -> Text {
+fn announcement_in_words(dateline: Dateline) -> Text {
   day = dateline.draw_day else return "No day has been set for the next draw"
   if day > dateline.today { return "Next draw: {locale.date(day, :full)}" }
   if day == dateline.today { return "The draw is today" }

@@ -82,7 +82,7 @@ view SampleOffer() {
     }
   }
 
-  <div class="notice">
+  <div class="callout">
     <p>
       <b>"Just trying it out? "</b>
       "Fill the cupboard with twelve items, their entrants and three claims."

@@ -28,7 +28,7 @@ pub view DrawPanel(dateline: Dateline, lines: [Line], unsent: [Unsent], addresse
     }
   }
 
-  <div class="notice">
+  <div class="callout">
     <p>
       <b>"Draw No. {@number}. "</b>
       if @going.is_empty() {

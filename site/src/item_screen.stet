@@ -24,7 +24,7 @@ view ItemScreen(number: Int) at "/items/{number}" in Paper {
         <p>{standing(@line)}</p>
       </hgroup>
       if @line.is_waiting {
-        <div class="notice"><p><b>{marks.wait_in_words(@line)}</b></p></div>
+        <div class="callout"><p><b>{marks.wait_in_words(@line)}</b></p></div>
       }
       <dl class="facts">
         <div><dt>"Days unclaimed"</dt><dd>"{@line.days_unclaimed}"</dd></div>

@@ -21,7 +21,7 @@ pub view NoticePanel(lines: List<NoticeLine>, people_to_mail: Int, today: time.D
   }
 
   <div class="stack">
-    <div class="notice">
+    <div class="callout">
       if lines.is_empty() {
         <p>"No item needs notice."</p>
       } else {
