@@ -5,10 +5,10 @@ import time
 import server/backend { After, ServerZone, Staff, Tx, User }
 import server/store
 import ./access
-import ./account_mail
 import ./club_mail
+import ./mail_settings
 import ./notice_mail
-import ./state { Notice, Item, Kind, State, database }
+import ./state { Item, Kind, Notice, State, database }
 import ./terms { needs_notice }
 
 pub data NoticeLine { key number: Int, title: Text, kind: Kind, place: Text, found_on: time.Date }
@@ -30,7 +30,7 @@ export mutation give(
   seen: Seen<List<NoticeLine>>,
 ) -> After<Giving, ()> {
   _ = access.steward(user)
-  account_mail.check_can_send()
+  mail_settings.check_can_send()
   After(Giving { seen, zone })
 }
 

@@ -67,14 +67,13 @@ pub fn standing(db: State, call_number: Int) -> LastCall? {
   if call_number == db.last_calls.size() and db.draw_day == call.day { call } else { none }
 }
 
-// Sends the mail until the server stops. account_mail.stet logs what's wrong with the settings.
-pub fn send_all() {
-  (mailer, site_url) = (mail_settings.mailer(), mail_settings.site_url()) catch _ { return }
+// Sends the mail until the server stops.
+pub fn send_all(mailer: Mailer) {
   options = club_mail.keep_trying()
-  Letters {}.run_calls(database, :one_peer, job => send(mailer, site_url, job), options: options)
+  Letters {}.run_calls(database, :one_peer, job => send(mailer, job), options: options)
 }
 
-fn send(mailer: Mailer, site_url: Href, job: jobs.Job<Letter>) {
+fn send(mailer: Mailer, job: jobs.Job<Letter>) {
   // No mail can quote a hidden detail or a claim.
   claim never uses private_rows.read_as
   claim before club_mail.send(_, _, _, _, _) {
@@ -83,7 +82,7 @@ fn send(mailer: Mailer, site_url: Href, job: jobs.Job<Letter>) {
 
   call = standing(database.state(), job.value.call_number) else return
   subject: Text = "Last call for the draw on {waiting.in_words(call.day)}"
-  text = wording(call, link: "{site_url}/")
+  text = wording(call, link: "{mailer.site_url}/")
   club_mail.send(mailer, job.value.member_id, job.idempotency_key, subject, text)
 }
 

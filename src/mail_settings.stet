@@ -8,13 +8,20 @@
 //   place of HOSTS as well, pass it as `public_url` in `http.Config`.
 //
 // To have the server refuse to start without them, call `mailer` in main too.
+import calls
 import error
 import settings
 import smtp
 import web
 import server/mail
 
-pub type Mailer { pub readonly relay: mail.Relay, pub readonly sender: smtp.Address }
+pub type Mailer {
+  pub readonly relay: mail.Relay,
+  pub readonly sender: smtp.Address,
+
+  // Start a link with this, as in "{mailer.site_url}/items/{id}", which escapes the values.
+  pub readonly site_url: Href,
+}
 
 // Fails if a setting is missing or wrong, with a message that names it.
 pub fn mailer() -> Mailer {
@@ -23,11 +30,26 @@ pub fn mailer() -> Mailer {
   address = smtp.Address.parse(sender)
     else fail error.new(500, "mail: set MAIL_FROM to the sender's address, such as app@example.com")
 
-  Mailer { relay, sender: address }
+  Mailer { relay, sender: address, site_url: site_url() }
 }
 
-// Start a link with this, as in "{site_url}/items/{id}", which escapes the values.
-pub fn site_url() -> Href {
+// Does nothing if the settings won't do. `account_mail.send_links` logs why, once for all the mail.
+pub fn with_mailer(send_all: fn(Mailer)) {
+  send_all(mailer() catch _ { return })
+}
+
+// Keeps someone from waiting for a mail that can't come.
+pub fn check_can_send() {
+  _ = mailer() catch _ { fail calls.forbidden("This site can't send email yet.") }
+}
+
+// With no settings at all this is false, even where `mailer` would print the mail instead.
+pub fn is_set_up() -> Bool {
+  _ = mailer() catch _ { return false }
+  not has_no_settings()
+}
+
+fn site_url() -> Href {
   url = settings.url("SITE_URL") catch invalid { fail error.other("mail: {invalid}") }
   if url is some(public_url) { return "{public_url}" }
   if not prints_mail() {
@@ -37,12 +59,6 @@ pub fn site_url() -> Href {
   port = settings.port("PORT") catch invalid { fail error.other("mail: {invalid}") }
   base: Text = "http://127.0.0.1:{port else 8080}"
   web.join_url(base, "/")
-}
-
-// With no settings at all this is false, even where `mailer` would print the mail instead.
-pub fn is_set_up() -> Bool {
-  _ = (mailer(), site_url()) catch _ { return false }
-  not has_no_settings()
 }
 
 fn prints_mail() -> Bool { has_no_settings() or Env.get("SMTP") == "log" }

@@ -13,8 +13,8 @@ import server/http
 import server/private_rows
 import server/saved_state
 import ./access
-import ./notice_mail
 import ./news
+import ./notice_mail
 import ./people
 import ./privacy
 import ./routes

@@ -57,22 +57,15 @@ pub fn requeue() {
   }
 }
 
-// Sends the news until the server stops. account_mail.stet logs what's wrong with the settings.
-pub fn send_all() {
-  (mailer, site_url) = (mail_settings.mailer(), mail_settings.site_url()) catch _ { return }
-
+// Sends the news until the server stops.
+pub fn send_all(mailer: Mailer) {
   // Each member's mail is paced by itself, so however the relay treats one address, no other waits.
   // A large draw still mustn't open hundreds of connections.
   options = jobs.Options { give_up: :not_ever, max_concurrent: 32, max_concurrent_per_owner: 1 }
-  Letters {}.run_calls(
-    database,
-    :peer_per_owner,
-    job => send(mailer, site_url, job.value),
-    options: options,
-  )
+  Letters {}.run_calls(database, :peer_per_owner, job => send(mailer, job.value), options: options)
 }
 
-fn send(mailer: Mailer, site_url: Href, letter: Letter) {
+fn send(mailer: Mailer, letter: Letter) {
   // No mail can quote a hidden detail or a claim.
   claim never uses private_rows.read_as
   claim before mail.try_send_smtp_if(_, _, _, _, _, _) { last is_standing(_, letter) returned true }
@@ -83,7 +76,7 @@ fn send(mailer: Mailer, site_url: Href, letter: Letter) {
   member = database.members().get(letter.member_id) else return
   address = smtp.Address.parse_international(member.name) else return
   item = database.state().items.get(letter.number) else panic("items are never deleted")
-  link: Href = "{site_url}/card"
+  link: Href = "{mailer.site_url}/card"
   message = smtp.Mail {
     sender: smtp.Mailbox { name: "The Unclaimed Property Draw", address: mailer.sender },
     to: [smtp.Mailbox { name: "", address }],

@@ -43,11 +43,10 @@ pub fn record_earlier_letters() {
   })
 }
 
-// Sends the mail until the server stops. account_mail.stet logs what's wrong with the settings.
-pub fn send_all() {
-  (mailer, site_url) = (mail_settings.mailer(), mail_settings.site_url()) catch _ { return }
+// Sends the mail until the server stops.
+pub fn send_all(mailer: Mailer) {
   options = club_mail.keep_trying()
-  Letters {}.run(database, :one_peer, job => send(mailer, site_url, job), finish, options: options)
+  Letters {}.run(database, :one_peer, job => send(mailer, job), finish, options: options)
 }
 
 // The relay has taken the mail, or its member has been disabled.
@@ -55,13 +54,13 @@ fn finish(edit db: State, edit _tx: Tx, letter: Letter, _sent: ()) {
   db.unsent_notices.remove((letter.member_id, letter.notice_number))
 }
 
-fn send(mailer: Mailer, site_url: Href, job: jobs.Job<Letter>) {
+fn send(mailer: Mailer, job: jobs.Job<Letter>) {
   // No mail can quote a hidden detail or a claim.
   claim never uses private_rows.read_as
 
   notice =
     database.state().notices.get(job.value.notice_number) else panic("notices are never deleted")
-  text = wording(notice, link: "{site_url}/")
+  text = wording(notice, link: "{mailer.site_url}/")
   club_mail.send(mailer, job.value.member_id, job.idempotency_key, "Is any of this yours?", text)
 }
 

@@ -10,7 +10,7 @@ import server/members
 import server/password_reset
 import server/rules
 import ./account { UserName }
-import ./account_mail
+import ./mail_settings
 import ./roles { Role }
 import ./state { database, State }
 
@@ -91,7 +91,7 @@ table describe_standing(role: Role, is_invited: Bool, is_disabled: Bool) -> Str 
 // Checking the mail settings needs a port, which a transaction can't use. So this returns `After`,
 // and Invitation's `save` is the transaction.
 export mutation invite(_: Staff, name: UserName, email: Text) -> After<Invitation, ()> {
-  account_mail.check_can_send()
+  mail_settings.check_can_send()
   After(Invitation { name, email })
 }
 

@@ -9,11 +9,12 @@ import ./decisions
 import ./draws
 import ./entries
 import ./fair_notice
-import ./notice_mail
 import ./handovers
 import ./items
 import ./last_call
+import ./mail_settings { with_mailer }
 import ./news
+import ./notice_mail
 import ./people
 import ./reset
 import ./results
@@ -45,11 +46,11 @@ pub fn add(edit router: backend.Router) {
   sample.add_routes(edit router)
   seasons.add_routes(edit router)
   backend.add_sign_out(edit router, database)
-  router.background(() => account_mail.send_codes(database))
+  router.background(() => with_mailer(mailer => account_mail.send_codes(mailer, database)))
   router.background(() => account_mail.send_links(database))
-  router.background(() => news.send_all())
-  router.background(() => notice_mail.send_all())
-  router.background(() => last_call.send_all())
+  router.background(() => with_mailer(news.send_all))
+  router.background(() => with_mailer(notice_mail.send_all))
+  router.background(() => with_mailer(last_call.send_all))
 }
 
 // Says who sent each request.

@@ -4,7 +4,7 @@ import time
 import server/members
 import server/private_rows { Private }
 import ./state {
-  CalledItem, Claim, ClaimStatus, Detail, Draw, Notice, Fate, Item, LastCall, Outcome, Person, Win,
+  CalledItem, Claim, ClaimStatus, Detail, Draw, Fate, Item, LastCall, Notice, Outcome, Person, Win,
 }
 
 const long_ago = Moment.epoch() + 24h * 365 * 40
