@@ -20,7 +20,7 @@ export query needed(user: User, db: State) -> List<NoticeLine> {
 }
 
 export query people_to_mail(_: Staff) -> Int {
-  database.members().list().items.count(club_mail.is_mailed)
+  database.members().list().items.count(club_mail.is_in_club)
 }
 
 // Checking the mail settings needs a port, so Giving's `save` is the transaction.

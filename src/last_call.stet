@@ -6,7 +6,7 @@ import server/backend { Tx }
 import server/jobs
 import server/private_rows
 import ../share/waiting
-import ./club_mail
+import ./club_mail { Audience }
 import ./entries
 import ./mail_settings { Mailer }
 import ./state { CalledItem, LastCall, State, database }
@@ -33,7 +33,7 @@ pub fn make(edit db: State, edit tx: Tx, day: time.Date, can_mail: Bool) {
   })
 
   if not can_mail { return }
-  for member_id in club_mail.recipients(tx) {
+  for member_id in club_mail.whole_club(tx) {
     Letters {}.add(edit tx, member_id, Letter { member_id, call_number })
   }
 }
@@ -69,21 +69,21 @@ pub fn standing(db: State, call_number: Int) -> LastCall? {
 
 // Sends the mail until the server stops.
 pub fn send_all(mailer: Mailer) {
-  options = club_mail.keep_trying()
-  Letters {}.run_calls(database, :one_peer, job => send(mailer, job), options: options)
+  (pace, options) = (Audience.whole_club.pace, Audience.whole_club.options())
+  Letters {}.run_calls(database, pace, job => send(mailer, job), options: options)
 }
 
 fn send(mailer: Mailer, job: jobs.Job<Letter>) {
   // No mail can quote a hidden detail or a claim.
   claim never uses private_rows.read_as
-  claim before club_mail.send(_, _, _, _, _) {
+  claim before club_mail.send_copy(_, _, _, _, _) {
     last standing(_, job.value.call_number) returned some(_)
   }
 
   call = standing(database.state(), job.value.call_number) else return
   subject: Text = "Last call for the draw on {waiting.in_words(call.day)}"
   text = wording(call, link: "{mailer.site_url}/")
-  club_mail.send(mailer, job.value.member_id, job.idempotency_key, subject, text)
+  club_mail.send_copy(mailer, job.value.member_id, job.idempotency_key, subject, text)
 }
 
 fn wording(call: LastCall, link: Href) -> Text {

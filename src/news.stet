@@ -2,12 +2,12 @@
 // letter is saved with the change that caused it, and sent afterward, so a draw never waits for it.
 import json { Json }
 import logging
-import smtp
 import server/backend { Tx }
 import server/jobs
 import server/mail
 import server/private_rows
 import server/rules
+import ./club_mail { Audience }
 import ./mail_settings { Mailer }
 import ./state { State, database }
 
@@ -59,10 +59,8 @@ pub fn requeue() {
 
 // Sends the news until the server stops.
 pub fn send_all(mailer: Mailer) {
-  // Each member's mail is paced by itself, so however the relay treats one address, no other waits.
-  // A large draw still mustn't open hundreds of connections.
-  options = jobs.Options { give_up: :not_ever, max_concurrent: 32, max_concurrent_per_owner: 1 }
-  Letters {}.run_calls(database, :peer_per_owner, job => send(mailer, job.value), options: options)
+  (pace, options) = (Audience.one_member.pace, Audience.one_member.options())
+  Letters {}.run_calls(database, pace, job => send(mailer, job.value), options: options)
 }
 
 fn send(mailer: Mailer, letter: Letter) {
@@ -71,25 +69,21 @@ fn send(mailer: Mailer, letter: Letter) {
   claim before mail.try_send_smtp_if(_, _, _, _, _, _) { last is_standing(_, letter) returned true }
 
   if not is_standing(database.state(), letter) { return }
-
-  // The sample's members have no accounts.
-  member = database.members().get(letter.member_id) else return
-  address = smtp.Address.parse_international(member.name) else return
   item = database.state().items.get(letter.number) else panic("items are never deleted")
   link: Href = "{mailer.site_url}/card"
-  message = smtp.Mail {
-    sender: smtp.Mailbox { name: "The Unclaimed Property Draw", address: mailer.sender },
-    to: [smtp.Mailbox { name: "", address }],
-    subject: subject(letter.news),
-    text: "{wording(letter, item.title)}\n\n{link}\n",
-  }
+  text: Text = "{wording(letter, item.title)}\n\n{link}\n"
+  message = club_mail.envelope(mailer, :one_member, letter.member_id, subject(letter.news), text)
+    else return
 
   // A relay may be slow to answer, so this asks again just before the mail can't be taken back.
   verdict =
     mail.try_send_smtp_if(mailer.relay, "", message, () => is_standing(database.state(), letter))
 
   // Disabling an account is how a steward stops the mail to a dead address.
-  if verdict is :give_up(_, _) and database.members().get(member.id)?.disabled == true { return }
+  if verdict is :give_up(_, _) and database.members().get(letter.member_id)?.disabled == true {
+    return
+  }
+
   jobs.require_sent(verdict)
 }
 

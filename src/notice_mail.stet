@@ -5,7 +5,7 @@ import server/jobs
 import server/private_rows
 import server/rules
 import ../share/waiting
-import ./club_mail
+import ./club_mail { Audience }
 import ./mail_settings { Mailer }
 import ./state { Notice, State, database }
 
@@ -21,7 +21,7 @@ Letters is jobs.Queue {
 }
 
 pub fn tell_the_club(edit db: State, edit tx: Tx, notice_number: Int) {
-  for member_id in club_mail.recipients(tx) {
+  for member_id in club_mail.whole_club(tx) {
     Letters {}.add(edit tx, member_id, Letter { member_id, notice_number })
     db.unsent_notices.insert((member_id, notice_number), ())
   }
@@ -45,8 +45,8 @@ pub fn record_earlier_letters() {
 
 // Sends the mail until the server stops.
 pub fn send_all(mailer: Mailer) {
-  options = club_mail.keep_trying()
-  Letters {}.run(database, :one_peer, job => send(mailer, job), finish, options: options)
+  (pace, options) = (Audience.whole_club.pace, Audience.whole_club.options())
+  Letters {}.run(database, pace, job => send(mailer, job), finish, options: options)
 }
 
 // The relay has taken the mail, or its member has been disabled.
@@ -61,7 +61,13 @@ fn send(mailer: Mailer, job: jobs.Job<Letter>) {
   notice =
     database.state().notices.get(job.value.notice_number) else panic("notices are never deleted")
   text = wording(notice, link: "{mailer.site_url}/")
-  club_mail.send(mailer, job.value.member_id, job.idempotency_key, "Is any of this yours?", text)
+  club_mail.send_copy(
+    mailer,
+    job.value.member_id,
+    job.idempotency_key,
+    "Is any of this yours?",
+    text,
+  )
 }
 
 fn wording(notice: Notice, link: Href) -> Text {
