@@ -9,12 +9,12 @@ import ./access
 import ./entries
 import ./lottery { Lot }
 import ./news
+import ./notice_mail { Unsent }
 import ./state { Draw, Entrant, Outcome, State, Win }
 import ./terms { has_open_claim, is_entrant, is_ready, win_of }
 
-pub data Unsent { key member_id: Text, earliest_day: time.Date }
-
-// Everyone who has a notice still to come, whom the steward is warned of before a draw.
+// The warning that the steward gets before a draw. A query's address has its file's name in it, so
+// moving this one would break open tabs and scripts.
 export query unsent_notices(user: User, db: State) -> List<Unsent> {
   claim succeeds == terms.is_steward(user)
   claim if succeeds {
@@ -24,18 +24,7 @@ export query unsent_notices(user: User, db: State) -> List<Unsent> {
   }
 
   _ = access.steward(user)
-  var earliest = Map<Text, time.Date>()
-  to_send = db.notices_to_send()
-  for done, (id, number) in to_send {
-    invariant every member_id, _ in earliest { terms.awaits_notice(db, member_id) }
-    invariant every key in to_send[..done] { earliest.has(key.0) }
-
-    prove to_send.has((id, number)) and terms.is_still_to_send(db, id, number)
-    day = db.notices.get(number)?.day else panic("notices are never deleted")
-    earliest[id] = min(day, earliest.get(id) else day)
-  }
-
-  earliest.map((member_id, earliest_day) => Unsent { member_id, earliest_day })
+  notice_mail.unsent(db)
 }
 
 // `seen_number` is that of the draw which the steward thinks is next, so a screen that's behind

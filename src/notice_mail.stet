@@ -1,5 +1,7 @@
-// Mails a notice to the club. Each mail is saved with the notice, and sent afterward.
+// Mails a notice to the club, and keeps the list of whom it has yet to reach. Each mail is saved
+// with the notice, and sent afterward.
 import json { Json }
+import time
 import server/backend { Tx }
 import server/jobs
 import server/private_rows
@@ -8,6 +10,7 @@ import ../share/waiting
 import ./club_mail { Audience }
 import ./mail_settings { Mailer }
 import ./state { Notice, State, database }
+import ./terms
 
 data Letter { member_id: Text, notice_number: Int }
 
@@ -25,6 +28,33 @@ pub fn tell_the_club(edit db: State, edit tx: Tx, notice_number: Int) {
     Letters {}.add(edit tx, member_id, Letter { member_id, notice_number })
     db.unsent_notices.insert((member_id, notice_number), ())
   }
+}
+
+// The relay has taken the mail, or its member has been disabled.
+fn finish(edit db: State, edit _tx: Tx, letter: Letter, _sent: ()) {
+  db.unsent_notices.remove((letter.member_id, letter.notice_number))
+}
+
+pub data Unsent { key member_id: Text, earliest_day: time.Date }
+
+// Everyone who has a notice still to come.
+pub fn unsent(db: State) -> List<Unsent> {
+  claim every id: Text {
+    result.any(it => it.member_id == id) == terms.awaits_notice(db, id)
+  }
+
+  var earliest = Map<Text, time.Date>()
+  to_send = db.notices_to_send()
+  for done, (id, number) in to_send {
+    invariant every member_id, _ in earliest { terms.awaits_notice(db, member_id) }
+    invariant every key in to_send[..done] { earliest.has(key.0) }
+
+    prove to_send.has((id, number)) and terms.is_still_to_send(db, id, number)
+    day = db.notices.get(number)?.day else panic("notices are never deleted")
+    earliest[id] = min(day, earliest.get(id) else day)
+  }
+
+  earliest.map((member_id, earliest_day) => Unsent { member_id, earliest_day })
 }
 
 // Earlier releases kept no list of unsent notices, so their queue may have some that aren't on it.
@@ -47,11 +77,6 @@ pub fn record_earlier_letters() {
 pub fn send_all(mailer: Mailer) {
   (pace, options) = (Audience.whole_club.pace, Audience.whole_club.options())
   Letters {}.run(database, pace, job => send(mailer, job), finish, options: options)
-}
-
-// The relay has taken the mail, or its member has been disabled.
-fn finish(edit db: State, edit _tx: Tx, letter: Letter, _sent: ()) {
-  db.unsent_notices.remove((letter.member_id, letter.notice_number))
 }
 
 fn send(mailer: Mailer, job: jobs.Job<Letter>) {

@@ -5,7 +5,8 @@ import router
 import widgets/dialog
 import ../../share/waiting
 import ../../src/chart { Line }
-import ../../src/draws { Unsent }
+import ../../src/draws
+import ../../src/notice_mail { Unsent }
 import ../../src/seasons { Dateline }
 import ./addresses { Addresses }
 import ./marks { ItemList }
