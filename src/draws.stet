@@ -158,14 +158,11 @@ fn draw_free_items(edit db: State, edit tx: Tx, today: time.Date, seed: u64) {
 
 fn why_nothing_is_ready(db: State) -> Text {
   free = wanted_items(db).filter(number => not db.is_on_hold(number))
-  if free.is_empty() {
-    return "There's nothing to draw, since no free item has an entrant."
+  match waiting.obstacle(free.map(number => db.notice_days.get(number))) {
+    :no_entrants => "There's nothing to draw, since no free item has an entrant."
+    :no_notice => "Nothing can be drawn yet. The free items with entrants need notice first."
+    :waiting_until(day) => "Nothing can be drawn yet. The first free item with an entrant will be ready on {waiting.in_words(day)}."
   }
-
-  earliest = free.filter_map(number => db.notice_days.get(number)).min()
-    else return "Nothing can be drawn yet. The free items with entrants need notice first."
-  first_day = waiting.in_words(waiting.first_draw_day(earliest))
-  "Nothing can be drawn yet. The first free item with an entrant will be ready on {first_day}."
 }
 
 // Returns the items in the cupboard that have an entrant.

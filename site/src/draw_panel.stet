@@ -62,10 +62,11 @@ pub view DrawPanel(dateline: Dateline, lines: [Line], unsent: [Unsent], addresse
 
 fn why_nothing_is_ready(lines: [Line]) -> Text {
   wanted = lines.filter(line => line.status is :free and line.entrant_count > 0)
-  if wanted.is_empty() { return "No free item has an entrant yet." }
-  earliest = wanted.filter_map(line => line.notice_day).min()
-    else return "The free items with entrants need notice first."
-  "The first free item with an entrant will be ready on {locale.date(waiting.first_draw_day(earliest))}."
+  match waiting.obstacle(wanted.map(line => line.notice_day)) {
+    :no_entrants => "No free item has an entrant yet."
+    :no_notice => "The free items with entrants need notice first."
+    :waiting_until(day) => "The first free item with an entrant will be ready on {locale.date(day)}."
+  }
 }
 
 fn unsent_in_words(unsent: [Unsent]) -> Text {
