@@ -67,7 +67,7 @@ Drawing is backend.Change {
 
     needs_warning = not db.notices_to_send().is_empty()
     db.draw_day = none
-    draw_free_items(edit db, edit tx, today, @seed)
+    draw_ready_items(edit db, edit tx, today, @seed)
 
     // This comes last, so that she isn't invited to go on with a draw that would be refused anyway.
     if needs_warning and not @was_warned {
@@ -76,65 +76,31 @@ Drawing is backend.Change {
   }
 }
 
-fn draw_free_items(edit db: State, edit tx: Tx, today: time.Date, seed: u64) {
-  // A draw is only refused if there's nothing to give out.
+// terms.stet says what each of these claims means.
+fn draw_ready_items(edit db: State, edit tx: Tx, today: time.Date, seed: u64) {
   claim succeeds == any number: Int { is_ready(old db, number, today) }
-
-  // Every item that's ready goes to one of its entrants, and no other item goes at all.
-  claim if succeeds {
-    every number: Int {
-      if is_ready(old db, number, today) {
-        terms.went_to_an_entrant(old db, db, number)
-      } else {
-        identical(db.outcomes.row(number), (old db).outcomes.row(number))
-      }
-    }
-  }
-
-  // The draw's record and each win's say what really happened, and each win was fair.
+  claim if succeeds { terms.just_ready_items_went(old db, db, today) }
   claim if succeeds {
     db.draws.row(old db.next_draw()) is some(draw)
       and draw.at == old tx.now
       and draw.run_by == old tx.user_id
       and terms.is_true_record(old db, draw, today)
-      and every turn in 0..draw.drawn.size {
-        terms.is_true_win(old db, db, draw.drawn[..turn], draw.drawn[turn])
-          and terms.is_fair_win(old db, db, draw.drawn[..turn], draw.drawn[turn])
-      }
+      and terms.are_true_and_fair_turns(old db, db, draw.drawn)
   }
 
-  // The harm, whatever the order of the turns: someone is left with nothing, while what they asked
-  // for goes to a past winner, or two such things go to one person.
-  claim if succeeds {
-    every id: Text { not terms.was_passed_over(old db, db, today, id) }
-  }
-
-  // Another harm: an item goes to someone who could decide the claims on it.
-  claim if succeeds {
-    every number: Int {
-      if win_of(old db, number) is none and win_of(db, number) is some(win) {
-        (old db).stewards.row(win.winner) is none
-      }
-    }
-  }
+  // These two are harms that mustn't happen, whatever the order of the turns.
+  claim if succeeds { terms.nobody_was_passed_over(old db, db, today) }
+  claim if succeeds { terms.no_steward_won(old db, db) }
 
   lots = lots_to_draw(db, today)
   if lots.is_empty() { fail calls.invalid(why_nothing_is_ready(db)) }
-
-  number = db.next_draw()
+  held_over = items_to_hold_over(db, today)
   past_winners = db.winners_this_season()
   winners = lottery.draw(lots, past_winners, seed)
+
   award(edit db, lots, winners, at: tx.now)
   for i, lot in lots { news.tell(db, edit tx, winners[i], lot.number, :won) }
-  spec drawn = lots.map(lot => lot.number)
-  prove drawn.all_distinct(item => item)
-  prove every item: Int { drawn.has(item) == is_ready(old db, item, today) }
-  held_over = wanted_items(db).filter(item => db.wait_is_over(item, today))
-  prove every item: Int {
-    held_over.has(item) == terms.is_held_over(old db, item, today)
-  }
-
-  db.draws.insert(number, Draw {
+  db.draws.insert(db.next_draw(), Draw {
     season: db.season.name,
     at: tx.now,
     day: today,
@@ -143,33 +109,7 @@ fn draw_free_items(edit db: State, edit tx: Tx, today: time.Date, seed: u64) {
     held_over,
   })
 
-  prove are_awarded(old db, db, lots, winners, lots.size)
-  prove every turn in 0..lots.size {
-    terms.is_true_win(old db, db, drawn[..turn], drawn[turn])
-      and terms.is_fair_win(old db, db, drawn[..turn], drawn[turn])
-  } by {
-    win_is_true_and_fair(old db, db, today, lots, past_winners, winners, turn)
-  }
-
-  prove every id: Text { not terms.was_passed_over(old db, db, today, id) } by {
-    fair_turns_pass_nobody_over(old db, db, today, drawn, id)
-  }
-}
-
-fn why_nothing_is_ready(db: State) -> Text {
-  free = wanted_items(db).filter(number => not db.is_on_hold(number))
-  match waiting.obstacle(free.map(number => db.notice_days.get(number))) {
-    :no_entrants => "There's nothing to draw, since no free item has an entrant."
-    :no_notice => "Nothing can be drawn yet. The free items with entrants need notice first."
-    :waiting_until(day) => "Nothing can be drawn yet. The first free item with an entrant will be ready on {waiting.in_words(day)}."
-  }
-}
-
-// Returns the items in the cupboard that have an entrant.
-fn wanted_items(db: State) -> List<Int> {
-  claim every number: Int { result.has(number) == terms.is_wanted(db, number) }
-
-  db.in_cupboard().filter(number => entries.has_entrants(db, number))
+  proof draw_is_true_and_fair(old db, db, today, lots, past_winners, winners)
 }
 
 fn lots_to_draw(db: State, today: time.Date) -> List<Lot> {
@@ -200,6 +140,25 @@ fn lots_to_draw(db: State, today: time.Date) -> List<Lot> {
   }
 
   lottery.running_order(lots)
+}
+
+fn why_nothing_is_ready(db: State) -> Text {
+  free = db.in_cupboard()
+    .filter(number => not db.is_on_hold(number) and entries.has_entrants(db, number))
+  match waiting.obstacle(free.map(number => db.notice_days.get(number))) {
+    :no_entrants => "There's nothing to draw, since no free item has an entrant."
+    :no_notice => "Nothing can be drawn yet. The free items with entrants need notice first."
+    :waiting_until(day) => "Nothing can be drawn yet. The first free item with an entrant will be ready on {waiting.in_words(day)}."
+  }
+}
+
+// Returns the items that only a claim keeps out of the draw.
+fn items_to_hold_over(db: State, today: time.Date) -> List<Int> {
+  claim every number: Int { result.has(number) == terms.is_held_over(db, number, today) }
+
+  db.in_cupboard().filter(number => {
+    db.is_on_hold(number) and db.wait_is_over(number, today) and entries.has_entrants(db, number)
+  })
 }
 
 fn award(edit db: State, lots: [Lot], winners: [Text], at: Moment) {

@@ -100,6 +100,26 @@ pub spec fn went_to_an_entrant(before: State, after: State, number: Int) -> Bool
   win_of(after, number) is some(win) and is_entrant(before, number, win.winner)
 }
 
+// Every item that was ready went to one of its entrants, and no other item went at all.
+pub spec fn just_ready_items_went(before: State, after: State, today: time.Date) -> Bool {
+  every number: Int {
+    if is_ready(before, number, today) {
+      went_to_an_entrant(before, after, number)
+    } else {
+      identical(after.outcomes.row(number), before.outcomes.row(number))
+    }
+  }
+}
+
+// No item went to someone who could decide the claims on it.
+pub spec fn no_steward_won(before: State, after: State) -> Bool {
+  every number: Int {
+    if win_of(before, number) is none and win_of(after, number) is some(win) {
+      before.stewards.row(win.winner) is none
+    }
+  }
+}
+
 // Whether someone had won this season by the time that a draw had given out the `earlier` items.
 pub spec fn had_won(before: State, after: State, earlier: [Int], id: Text) -> Bool {
   has_won(before, id) or any number in earlier { win_of(after, number)?.winner == id }
@@ -122,6 +142,14 @@ pub spec fn is_true_win(before: State, after: State, earlier: [Int], number: Int
     }
 }
 
+// Each win's record says what really happened, and each win was fair at its turn.
+pub spec fn are_true_and_fair_turns(before: State, after: State, drawn: [Int]) -> Bool {
+  every turn in 0..drawn.size {
+    is_true_win(before, after, drawn[..turn], drawn[turn])
+      and is_fair_win(before, after, drawn[..turn], drawn[turn])
+  }
+}
+
 pub spec fn is_true_record(before: State, draw: Draw, today: time.Date) -> Bool {
   draw.season == before.season.name
     and draw.day == today
@@ -130,6 +158,10 @@ pub spec fn is_true_record(before: State, draw: Draw, today: time.Date) -> Bool 
       draw.drawn.has(number) == is_ready(before, number, today)
         and draw.held_over.has(number) == is_held_over(before, number, today)
     }
+}
+
+pub spec fn nobody_was_passed_over(before: State, after: State, today: time.Date) -> Bool {
+  every id: Text { not was_passed_over(before, after, today, id) }
 }
 
 // Someone still has nothing, though an item that they asked for went to a past winner, or to a

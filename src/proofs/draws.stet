@@ -22,6 +22,56 @@ spec fn are_awarded(before: State, after: State, lots: [Lot], winners: [Text], c
   }
 }
 
+proof fn draw_is_true_and_fair(
+  before: State,
+  after: State,
+  today: time.Date,
+  lots: [Lot],
+  past_winners: [Text],
+  winners: [Text],
+) {
+  spec drawn = lots.map(lot => lot.number)
+
+  require every lot in lots { is_lot_of(before, today, lot) }
+  require every number: Int {
+    if is_ready(before, number, today) {
+      any lot in lots { lot.number == number }
+    }
+  }
+
+  require lots.all_distinct(lot => lot.number), are_awarded(before, after, lots, winners, lots.size)
+  require every turn in 0..lots.size { lots[turn].entrants.has(winners[turn]) }
+  require every turn in 0..lots.size {
+    lottery.is_fair(lots[turn], winners[turn], past_winners + winners[..turn])
+  }
+
+  require every id: Text {
+    past_winners.has(id) == (before.people.row(id) is not none and terms.has_won(before, id))
+  }
+
+  require after.season.number == before.season.number
+  require every id: Text {
+    if terms.has_won(before, id) { terms.has_won(after, id) }
+  }
+
+  claim drawn.all_distinct(number => number)
+  claim every number: Int { drawn.has(number) == is_ready(before, number, today) }
+  claim terms.are_true_and_fair_turns(before, after, drawn)
+  claim terms.nobody_was_passed_over(before, after, today)
+
+  prove every number: Int { drawn.has(number) == is_ready(before, number, today) }
+  prove every turn in 0..lots.size {
+    terms.is_true_win(before, after, drawn[..turn], drawn[turn])
+      and terms.is_fair_win(before, after, drawn[..turn], drawn[turn])
+  } by {
+    win_is_true_and_fair(before, after, today, lots, past_winners, winners, turn)
+  }
+
+  prove every id: Text { not terms.was_passed_over(before, after, today, id) } by {
+    fair_turns_pass_nobody_over(before, after, today, drawn, id)
+  }
+}
+
 proof fn win_is_true_and_fair(
   before: State,
   after: State,
@@ -54,11 +104,7 @@ proof fn fair_turns_pass_nobody_over(
   id: Text,
 ) {
   require every number: Int { drawn.has(number) == is_ready(before, number, today) }
-  require every turn in 0..drawn.size {
-    terms.is_true_win(before, after, drawn[..turn], drawn[turn])
-      and terms.is_fair_win(before, after, drawn[..turn], drawn[turn])
-  }
-
+  require terms.are_true_and_fair_turns(before, after, drawn)
   require after.season.number == before.season.number
   require if terms.has_won(before, id) { terms.has_won(after, id) }
   claim not terms.was_passed_over(before, after, today, id)
