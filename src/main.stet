@@ -13,12 +13,11 @@ import server/http
 import server/private_rows
 import server/saved_state
 import ./access
-import ./news
-import ./notice_mail
 import ./people
 import ./privacy
 import ./routes
 import ./state { database }
+import ./upgrade
 
 // No other code can look inside a private row.
 claim never uses private_rows.read_as except [access.unseal]
@@ -38,9 +37,7 @@ fn main() {
     // After a deploy, a returning visitor then downloads only what has changed in the scripts.
     earlier_pages.remember(edit page, database.upload_folder().path)
     people.add_first_steward()
-    people.record_earlier_stewards()
-    notice_mail.record_earlier_letters()
-    news.requeue()
+    upgrade.run()
 
     // Up to four cores serve requests. They share what's provided above, and each has its own
     // copy of anything that's created inside this call (stet doc SERVICE.cores).

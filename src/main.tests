@@ -3,9 +3,7 @@ import server/scenarios
 import ./account { joined, signed_in }  // so that stet eval has them
 
 // Starts the server on an empty disk, and runs a scene.
-pub fn play(scene: fn()) { play_on([], scene) }
-
-pub fn play_on(files: [(Str, [u8])], scene: fn()) { play_with(usual_settings(), files, scene) }
+pub fn play(scene: fn()) { play_with(usual_settings(), [], scene) }
 
 pub fn play_with(settings: [Text], files: [(Str, [u8])], autostart: Bool = true, scene: fn()) {
   scenarios.run(

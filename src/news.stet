@@ -1,12 +1,10 @@
 // Mails a member the news that they've won something, or that their claim has been decided. Each
 // letter is saved with the change that caused it, and sent afterward, so a draw never waits for it.
 import json { Json }
-import logging
 import server/backend { Tx }
 import server/jobs
 import server/mail
 import server/private_rows
-import server/rules
 import ./club_mail { Audience }
 import ./mail_settings { Mailer }
 import ./state { State, database }
@@ -14,13 +12,13 @@ import ./state { State, database }
 pub type News = won | upheld | rejected
 
 // `times_reopened` is that of the member's claim, as it was decided.
-data Letter { member_id: Text, number: Int, news: News, times_reopened: Int = 0 }
+pub data Letter { member_id: Text, number: Int, news: News, times_reopened: Int = 0 }
 
-Letter is Json { is_saved = true }
+pub Letter is Json { is_saved = true }
 
-data Letters {}
+pub data Letters {}
 
-Letters is jobs.Queue {
+pub Letters is jobs.Queue {
   name = "notices"  // Unsent news is saved under this name, so it has to stay.
   Value = Letter
 }
@@ -31,30 +29,10 @@ pub fn tell(db: State, edit tx: Tx, member_id: Text, number: Int, news: News) {
 }
 
 // A win and a return are final, but a rejection ends when its claim is reopened.
-fn is_standing(db: State, letter: Letter) -> Bool {
+pub fn is_standing(db: State, letter: Letter) -> Bool {
   if letter.news is not :rejected { return true }
   made = db.claims.get((letter.number, letter.member_id)) else panic("claims are never deleted")
   made.status is :rejected and made.times_reopened == letter.times_reopened
-}
-
-// Queues afresh one copy of each unsent mail that still stands. An earlier release may have given
-// some up, which the store keeps for 30 days, and its rejections of one claim all look alike.
-pub fn requeue() {
-  if database.jobs().count(Letters {}) + database.jobs().count_given_up(Letters {}) == 0 { return }
-  database.change(rules.no_caller(), (db, tx) => {
-    Letters {}.retry_all_now(edit tx)
-    for member in tx.members.list().items {
-      var unsent = Set<Letter>()
-      while Letters {}.first_for(tx, member.id) is some(job) {
-        if is_standing(db, job.value) { unsent.add(job.value) }
-        Letters {}.cancel(edit tx, job)
-      }
-
-      for letter in unsent { Letters {}.add(edit tx, member.id, letter) }
-    }
-  }) catch e {
-    logging.warn("the unsent mail wasn't queued afresh, and stays as it was: {e}")
-  }
 }
 
 // Sends the news until the server stops.

@@ -5,20 +5,19 @@ import time
 import server/backend { Tx }
 import server/jobs
 import server/private_rows
-import server/rules
 import ../share/waiting
 import ./club_mail { Audience }
 import ./mail_settings { Mailer }
 import ./state { Notice, State, database }
 import ./terms
 
-data Letter { member_id: Text, notice_number: Int }
+pub data Letter { member_id: Text, notice_number: Int }
 
-Letter is Json { is_saved = true }
+pub Letter is Json { is_saved = true }
 
-data Letters {}
+pub data Letters {}
 
-Letters is jobs.Queue {
+pub Letters is jobs.Queue {
   name = "fair_notices"  // Unsent mail is saved under this name, so it has to stay.
   Value = Letter
 }
@@ -55,22 +54,6 @@ pub fn unsent(db: State) -> List<Unsent> {
   }
 
   earliest.map((member_id, earliest_day) => Unsent { member_id, earliest_day })
-}
-
-// Earlier releases kept no list of unsent notices, so their queue may have some that aren't on it.
-pub fn record_earlier_letters() {
-  if database.jobs().count(Letters {}) <= database.state().unsent_notices.size() { return }
-  database.change(rules.no_caller(), (db, tx) => {
-    var unread = copy tx
-    for member in tx.members.list().items {
-      while Letters {}.first_for(unread, member.id) is some(job) {
-        db.unsent_notices.put((member.id, job.value.notice_number), ())
-
-        // allow(lost-edit): a queue only shows each member's first job, so this empties a copy.
-        Letters {}.cancel(edit unread, job)
-      }
-    }
-  })
 }
 
 // Sends the mail until the server stops.

@@ -8,7 +8,6 @@ import fields
 import server/backend { After, Staff, Tx }
 import server/members
 import server/password_reset
-import server/rules
 import ./account { UserName }
 import ./mail_settings
 import ./roles { Role }
@@ -27,18 +26,6 @@ pub fn add_first_steward() {
       record_role(edit draft.state, first.id, :steward)
     },
   )
-}
-
-// The first release kept no list of stewards, so its data has some that aren't on it.
-pub fn record_earlier_stewards() {
-  unlisted = database.members().list().items.filter(member => {
-    roles.with_rank(member.role) is :steward and not database.state().stewards.has(member.id)
-  })
-
-  if unlisted.is_empty() { return }
-  database.change(rules.no_caller(), (db, _) => {
-    for member in unlisted { db.stewards.put(member.id, ()) }
-  })
 }
 
 // Call this wherever an account gains or loses a steward's role.

@@ -1,8 +1,5 @@
-// Starts the server on a data folder that the first release saved. Never make those files afresh,
-// since a later release can't write what they hold:
-// - Ann won the cap while she was a steward, which she still is, and has entered for the flask.
-// - Cy was a steward, and is a member again.
-// - Ann, Bo and Cy have claimed the mug, in that order, and Bo has withdrawn.
+// Starts the server on data folders that earlier releases saved. Never make those files afresh,
+// since a later release can't write what they hold.
 import calls { Edit }
 import test_tabs { css }
 import server/scenarios { TestClient, anonymous, checkpoint, kill, move_clock, start, wait }
@@ -13,25 +10,17 @@ import ./helpers {
   news_for, reject_claim, run_draw, set_relay, texts, winner_of,
 }
 import ./items { Listing }
-import ./main { play_on, play_with, usual_settings }
+import ./main { play_with, usual_settings }
 import ./reset
 import ./seasons
 
 with scenarios
 
-const cap = 1
-const flask = 2
-const mug = 3
-
-const snapshot: [u8] = embed "first_release/state.0"
-const journal: [u8] = embed "first_release/state.1"
-const journal_end: [u8] = embed "first_release/state.end"
-
-fn play_upgraded(scene: fn()) {
-  play_on(
-    [("data/state.0", snapshot), ("data/state.1", journal), ("data/state.end", journal_end)],
-    scene,
-  )
+// The scene has to start the server, so it can set the clock or the relay first.
+fn play_from(folder: [(Str, [u8])], scene: fn()) {
+  paths = folder.map(((name, _)) => Text("data/{name}"))
+  files = List.filled_by(folder.size, i => (paths[i][..], folder[i].1))
+  play_with(usual_settings(), files, autostart: false, scene)
 }
 
 // A scene hashes passwords in a cheaper way, so the saved ones have to be reset.
@@ -42,8 +31,20 @@ fn back_again(name: Str) -> TestClient {
   signed_in(name)
 }
 
+// ## From the first release, with layout 0001
+
+// - Ann won the cap while she was a steward, which she still is, and has entered for the flask.
+// - Cy was a steward, and is a member again.
+// - Ann, Bo and Cy have claimed the mug, in that order, and Bo has withdrawn.
+const first_release = embed "first_release/"
+
+const cap = 1
+const flask = 2
+const mug = 3
+
 test "someone who was already a steward keeps her win, and her entry stops counting" {
-  play_upgraded(() => {
+  play_from(first_release, () => {
+    start([])
     if each(false, true) {
       kill()
       start([])
@@ -59,7 +60,8 @@ test "someone who was already a steward keeps her win, and her entry stops count
 }
 
 test "a past result shows no notice, and what's in the cupboard needs one" with test_tabs {
-  play_upgraded(() => {
+  play_from(first_release, () => {
+    start([])
     sue = back_again("steward")
     give_role(sue, "ann", :member)
     tab = sue.open_tab("/results")
@@ -77,7 +79,8 @@ test "a past result shows no notice, and what's in the cupboard needs one" with 
 }
 
 test "a claim that was already withdrawn is its claimant's only one" {
-  play_upgraded(() => {
+  play_from(first_release, () => {
+    start([])
     bo = back_again("bo")
     expect bo.send(Server.claims.make(mug, "A dent")) fails e and e.kind is :forbidden
     expect bo.send(Server.claims.mine()).map(own => own.description) == ["A red lid"]
@@ -85,7 +88,8 @@ test "a claim that was already withdrawn is its claimant's only one" {
 }
 
 test "someone who was already a steward stays marked, though one who had stepped down isn't" {
-  play_upgraded(() => {
+  play_from(first_release, () => {
+    start([])
     sue = back_again("steward")
     give_role(sue, "ann", each(:steward, :member))
     expect case_on(sue, mug).value.statements
@@ -94,21 +98,14 @@ test "someone who was already a steward stays marked, though one who had stepped
   })
 }
 
-// ## From the release before last calls
+// ## From the release before last calls, with layout 0003
 
-// In this folder, which can't be made afresh either, the steward has announced 20 March 2027.
-const announced_snapshot: [u8] = embed "before_last_calls/state.0"
-const announced_journal: [u8] = embed "before_last_calls/state.1"
-const announced_journal_end: [u8] = embed "before_last_calls/state.end"
+// The steward has announced 20 March 2027.
+const before_last_calls = embed "before_last_calls/"
 
 test "a day that was already announced mails nobody, until it's moved" {
-  files: [(Str, [u8])] = [
-    ("data/state.0", announced_snapshot),
-    ("data/state.1", announced_journal),
-    ("data/state.end", announced_journal_end),
-  ]
-
-  play_on(files, () => {
+  play_from(before_last_calls, () => {
+    start([])
     since = checkpoint()
     sue = back_again("steward")
     expect sue.send(Server.seasons.dateline()).draw_day == day("2027-03-20")
@@ -123,27 +120,19 @@ test "a day that was already announced mails nobody, until it's moved" {
   })
 }
 
-// ## From the release that could lose mail
+// ## From the release that could lose mail, with layout 0004
 
-// This folder can't be made afresh either. Sue is its steward, and Ann, Bo and Cy are members.
+// Sue is the steward, and Ann, Bo and Cy are members.
 // - The relay refused Ann's "Yours again" for mug No. 4, which was then given up.
 // - A notice of 8 January 2027 is unsent to Bo, and one of 9 January to everyone.
 // - Bo's claims on cap No. 1, flask No. 2 and bag No. 3 were rejected and reopened. The cap was
 //   then returned to him, and his claim on the flask rejected again. None of that mail has gone.
 // - Ann has entered for No. 5, whose title is "Old\nhat", and which was found on 0026-12-01.
-const unsent_snapshot: [u8] = embed "with_unsent_mail/state.0"
-const unsent_journal: [u8] = embed "with_unsent_mail/state.1"
-const unsent_journal_end: [u8] = embed "with_unsent_mail/state.end"
+const with_unsent_mail = embed "with_unsent_mail/"
 
-// The scene begins on 10 January 2027, and has to start the server.
+// The scene begins on 10 January 2027, while the store still has the news that was given up.
 fn play_with_unsent_mail(scene: fn()) {
-  files: [(Str, [u8])] = [
-    ("data/state.0", unsent_snapshot),
-    ("data/state.1", unsent_journal),
-    ("data/state.end", unsent_journal_end),
-  ]
-
-  play_with(usual_settings(), files, autostart: false, () => {
+  play_from(with_unsent_mail, () => {
     move_clock(-24h * 50)
     scene()
   })

@@ -65,7 +65,8 @@ fn why_nothing_is_ready(lines: [Line]) -> Text {
   match waiting.obstacle(wanted.map(line => line.notice_day)) {
     :no_entrants => "No free item has an entrant yet."
     :no_notice => "The free items with entrants need notice first."
-    :waiting_until(day) => "The first free item with an entrant will be ready on {locale.date(day)}."
+    :waiting_until(day) =>
+      "The first free item with an entrant will be ready on {locale.date(day)}."
   }
 }
 
