@@ -1,6 +1,6 @@
 // The rules that every change has to follow. Each compares the data before a change with the data
 // after it, and starts from the rows that changed. `State.rules` and `State.invariants` enforce
-// them.
+// them in this order, and say which are proved.
 import time
 import server/saved_state { Tx }
 import ./entries
@@ -39,24 +39,6 @@ pub fn stewards_work_is_hers(before: State, after: State, tx: Tx) -> Bool {
     and (is_steward or (after.season == before.season and after.draw_day == before.draw_day))
 }
 
-pub fn stewards_follow_accounts(before: State, after: State, tx: Tx) -> Bool {
-  after.stewards.all_changes(before.stewards, (id, _, _) => is_listed_truly(after, tx, id))
-    and tx.members.new_roles().all(given => is_listed_truly(after, tx, given.id))
-}
-
-fn is_listed_truly(db: State, tx: Tx, id: Text) -> Bool {
-  db.stewards.has(id) == has_stewards_account(tx, id)
-}
-
-pub fn former_stewards_are_remembered(before: State, after: State) -> Bool {
-  after.stewards.all_changes(before.stewards, (id, _, listed) => {
-    listed is not none or after.former_stewards.has(id)
-  })
-    and after.former_stewards.all_changes(before.former_stewards, (id, _, remembered) => {
-      remembered is not none and before.stewards.has(id) and not after.stewards.has(id)
-    })
-}
-
 pub fn entries_are_own(before: State, after: State, tx: Tx) -> Bool {
   after.entries.all_changes(before.entries, (key, _, _) => acts_for(before, tx, key.1))
 }
@@ -71,6 +53,26 @@ pub fn only_members_take_part(before: State, after: State, tx: Tx) -> Bool {
       old_claim is not none or is_member or is_sample(before, tx, key.1)
     })
 }
+
+pub fn former_stewards_are_remembered(before: State, after: State) -> Bool {
+  after.stewards.all_changes(before.stewards, (id, _, listed) => {
+    listed is not none or after.former_stewards.has(id)
+  })
+    and after.former_stewards.all_changes(before.former_stewards, (id, _, remembered) => {
+      remembered is not none and before.stewards.has(id) and not after.stewards.has(id)
+    })
+}
+
+pub fn stewards_follow_accounts(before: State, after: State, tx: Tx) -> Bool {
+  after.stewards.all_changes(before.stewards, (id, _, _) => is_listed_truly(after, tx, id))
+    and tx.members.new_roles().all(given => is_listed_truly(after, tx, given.id))
+}
+
+fn is_listed_truly(db: State, tx: Tx, id: Text) -> Bool {
+  db.stewards.has(id) == has_stewards_account(tx, id)
+}
+
+// ## Claims
 
 pub fn claims_move_in_order(before: State, after: State, tx: Tx) -> Bool {
   after.claims.all_changes(before.claims, (key, old_claim, new_claim) => {
@@ -108,32 +110,14 @@ pub fn reopenings_are_counted(before: State, after: State) -> Bool {
   })
 }
 
-// ## What's true of every row
-
-// `access.unseal` goes by a row's owner, so this decides who can read each secret.
-pub fn secrets_have_their_owners(before: State, after: State) -> Bool {
-  after.details.all_new_values(before.details, it => it.owner, owner => owner == state.the_stewards)
-    and after.claims.all_changes(before.claims, (key, old_claim, new_claim) => {
-      owner = new_claim?.description.owner else return true
-      was_tested_before = old_claim?.description.owner == owner
-      was_tested_before or owner == key.1
-    })
-}
-
-pub fn upheld_claims_are_returned(before: State, after: State) -> Bool {
-  after.claims.all_changes(before.claims, (key, _, made) => {
-    made?.status != :upheld or after.outcomes.get(key.0)?.fate == :returned
-  })
-}
-
-// ## What the club is promised
-
 pub fn claims_leave_entries_intact(before: State, after: State) -> Bool {
   // The sample brings its entries and its claims together.
   entries_are_intact =
     after.entries.all_changes(before.entries, (_, entry, _) => entry is none and before.is_unused())
   after.claims.all_changes(before.claims, (_, _, _) => entries_are_intact)
 }
+
+// ## Items and results
 
 // Only a return may settle an item's claims in the same change that takes it out.
 pub fn held_items_stay(before: State, after: State) -> Bool {
@@ -159,13 +143,6 @@ pub fn listings_make_sense(before: State, after: State) -> Bool {
     )
 }
 
-pub fn returns_follow_claims(before: State, after: State) -> Bool {
-  after.outcomes.all_changes(before.outcomes, (number, _, outcome) => {
-    owners = after.claims.all().under(number).values().count(made => made.status is :upheld)
-    outcome?.fate != :returned or owners == 1
-  })
-}
-
 pub fn results_are_final(before: State, after: State) -> Bool {
   after.outcomes.all_old_rows(before.outcomes, _ => false)
     and after.draws.all_old_rows(before.draws, _ => false)
@@ -179,19 +156,14 @@ pub fn results_are_final(before: State, after: State) -> Bool {
     and after.claims.all_changes(before.claims, (key, _, _) => not before.outcomes.has(key.0))
 }
 
-// ## Notice
-
-// A rule isn't given the club's time zone, so it allows for any. The claims on giving notice and on
-// the draw have the exact day.
-fn may_be_today(day: time.Date, tx: Tx) -> Bool {
-  (day.day_number() - time.date(tx.now).day_number()).abs() <= 1
-}
-
-pub fn notices_are_never_backdated(before: State, after: State, tx: Tx) -> Bool {
-  after.notices.all_changes(before.notices, (_, _, saved) => {
-    saved is some(notice) and may_be_today(notice.day, tx)
+pub fn returns_follow_claims(before: State, after: State) -> Bool {
+  after.outcomes.all_changes(before.outcomes, (number, _, outcome) => {
+    owners = after.claims.all().under(number).values().count(made => made.status is :upheld)
+    outcome?.fate != :returned or owners == 1
   })
 }
+
+// ## Notice
 
 pub fn notices_never_change(before: State, after: State) -> Bool {
   after.notices.all_old_rows(before.notices, _ => false)
@@ -230,6 +202,18 @@ pub fn renaming_ends_notice(before: State, after: State) -> Bool {
 fn is_renamed(before: Item?, after: Item?) -> Bool {
   (some(was), some(now)) = (before, after) else return false
   now.title != was.title or now.kind != was.kind
+}
+
+pub fn notices_are_never_backdated(before: State, after: State, tx: Tx) -> Bool {
+  after.notices.all_changes(before.notices, (_, _, saved) => {
+    saved is some(notice) and may_be_today(notice.day, tx)
+  })
+}
+
+// A rule isn't given the club's time zone, so it allows for any. The claims on giving notice and on
+// the draw have the exact day.
+fn may_be_today(day: time.Date, tx: Tx) -> Bool {
+  (day.day_number() - time.date(tx.now).day_number()).abs() <= 1
 }
 
 // ## Announcing a draw
@@ -306,12 +290,9 @@ pub fn wins_wait_for_owners(before: State, after: State) -> Bool {
   })
 }
 
-// This asks the winner's account, and so doesn't depend on how the entrants were found.
-pub fn stewards_never_win(before: State, after: State, tx: Tx) -> Bool {
-  after.outcomes.all_changes(before.outcomes, (_, _, outcome) => {
-    some(:won(win)) = outcome?.fate else return true
-    not has_stewards_account(tx, win.winner)
-  })
+// Wins are counted by the season's number, so using one again would bring back old wins.
+pub fn seasons_move_forward(before: State, after: State) -> Bool {
+  after.season.number >= before.season.number
 }
 
 pub fn draws_are_truly_recorded(before: State, after: State, tx: Tx) -> Bool {
@@ -353,7 +334,28 @@ fn is_fair(win: Win) -> Bool {
   not winner.had_won or win.entrants.all(entrant => entrant.had_won)
 }
 
-// Wins are counted by the season's number, so using one again would bring back old wins.
-pub fn seasons_move_forward(before: State, after: State) -> Bool {
-  after.season.number >= before.season.number
+// This asks the winner's account, and so doesn't depend on how the entrants were found.
+pub fn stewards_never_win(before: State, after: State, tx: Tx) -> Bool {
+  after.outcomes.all_changes(before.outcomes, (_, _, outcome) => {
+    some(:won(win)) = outcome?.fate else return true
+    not has_stewards_account(tx, win.winner)
+  })
+}
+
+// ## What's true of every row
+
+// `access.unseal` goes by a row's owner, so this decides who can read each secret.
+pub fn secrets_have_their_owners(before: State, after: State) -> Bool {
+  after.details.all_new_values(before.details, it => it.owner, owner => owner == state.the_stewards)
+    and after.claims.all_changes(before.claims, (key, old_claim, new_claim) => {
+      owner = new_claim?.description.owner else return true
+      was_tested_before = old_claim?.description.owner == owner
+      was_tested_before or owner == key.1
+    })
+}
+
+pub fn upheld_claims_are_returned(before: State, after: State) -> Bool {
+  after.claims.all_changes(before.claims, (key, _, made) => {
+    made?.status != :upheld or after.outcomes.get(key.0)?.fate == :returned
+  })
 }

@@ -243,8 +243,12 @@ pub State is saved_state.Stored {
   keeps_jobs = true
   staff_role = Role.steward.rank()  // The lowest rank for an export that takes `Staff`.
 
-  // This runs after every change, and nothing is saved if a rule is broken. Each `proved require`
-  // also has the prover show that no mutation, job or sign-up can break that rule.
+  // This runs after every change, and nothing is saved if a rule is broken. A `keeps_rule` is also
+  // proved of every mutation, job and sign-up, by the `proved require` after it, which only works
+  // here and not in a helper. A `guard_rule` is only checked.
+  //
+  // The rules have the same names, headings and order in rules.stet and rules.tests, so
+  // `stet test src/rules.tests --only NAME` runs one's tests.
   fn rules(before: State, after: State, edit tx: saved_state.Tx) {
     // A new table won't compile until it's listed here. Give it a rule.
     State {
@@ -266,35 +270,57 @@ pub State is saved_state.Stored {
       last_calls: _,
     } = after
 
-    by_steward = tx.keeps_rule(
+    // ## Who may change what
+
+    stewards_work_is_hers = tx.keeps_rule(
       "only a steward runs the cupboard",
       rules.stewards_work_is_hers(before, after, tx),
     )
-    proved require by_steward
+    proved require stewards_work_is_hers
 
-    own_entries = tx.keeps_rule(
+    entries_are_own = tx.keeps_rule(
       "only a member makes or withdraws their entry",
       rules.entries_are_own(before, after, tx),
     )
-    proved require own_entries
+    proved require entries_are_own
 
-    by_members = tx.keeps_rule(
+    only_members_take_part = tx.keeps_rule(
       "neither a steward nor a newcomer enters or claims",
       rules.only_members_take_part(before, after, tx),
     )
-    proved require by_members
+    proved require only_members_take_part
 
-    claims_in_order = tx.keeps_rule(
+    former_stewards_are_remembered = tx.keeps_rule(
+      "just those who step down are remembered as former stewards, and for good",
+      rules.former_stewards_are_remembered(before, after),
+    )
+    proved require former_stewards_are_remembered
+
+    // Only checked.
+    tx.guard_rule(
+      "the list of stewards follows the accounts' roles",
+      rules.stewards_follow_accounts(before, after, tx),
+    )
+
+    // ## Claims
+
+    claims_move_in_order = tx.keeps_rule(
       "its claimant makes or withdraws a claim, and a different steward decides it",
       rules.claims_move_in_order(before, after, tx),
     )
-    proved require claims_in_order
+    proved require claims_move_in_order
 
-    words_are_kept = tx.keeps_rule(
+    claims_keep_their_words = tx.keeps_rule(
       "once a claim is made, its words never change",
       rules.claims_keep_their_words(before, after),
     )
-    proved require words_are_kept
+    proved require claims_keep_their_words
+
+    claimants_leave_details_alone = tx.keeps_rule(
+      "a claimant never changes that item's hidden detail",
+      rules.claimants_leave_details_alone(before, after, tx),
+    )
+    proved require claimants_leave_details_alone
 
     reopenings_are_counted = tx.keeps_rule(
       "a claim counts each time that it's reopened, and nothing else",
@@ -302,17 +328,13 @@ pub State is saved_state.Stored {
     )
     proved require reopenings_are_counted
 
-    details_are_kept = tx.keeps_rule(
-      "a claimant never changes that item's hidden detail",
-      rules.claimants_leave_details_alone(before, after, tx),
-    )
-    proved require details_are_kept
-
-    entries_intact = tx.keeps_rule(
+    claims_leave_entries_intact = tx.keeps_rule(
       "whatever happens to a claim, the entries stay as they were",
       rules.claims_leave_entries_intact(before, after),
     )
-    proved require entries_intact
+    proved require claims_leave_entries_intact
+
+    // ## Items and results
 
     held_items_stay = tx.keeps_rule(
       "an item with an open claim stays in the cupboard",
@@ -320,94 +342,101 @@ pub State is saved_state.Stored {
     )
     proved require held_items_stay
 
+    items_are_never_deleted =
+      tx.keeps_rule("an item is never deleted", rules.items_are_never_deleted(before, after))
+    proved require items_are_never_deleted
+
     listings_make_sense = tx.keeps_rule(
       "a new title or place is one line, and a new found day is in 2000 or later",
       rules.listings_make_sense(before, after),
     )
     proved require listings_make_sense
 
-    items_stay =
-      tx.keeps_rule("an item is never deleted", rules.items_are_never_deleted(before, after))
-    proved require items_stay
+    results_are_final = tx.keeps_rule("a result is final", rules.results_are_final(before, after))
+    proved require results_are_final
 
-    is_final = tx.keeps_rule("a result is final", rules.results_are_final(before, after))
-    proved require is_final
-
-    is_complete = tx.keeps_rule(
-      "a draw gives every free item that has an entrant, and has waited, to one of its entrants",
-      rules.draws_miss_nothing(before, after),
+    // Only checked.
+    tx.guard_rule(
+      "an item is returned to just one claimant",
+      rules.returns_follow_claims(before, after),
     )
-    proved require is_complete
 
-    wins_are_drawn = tx.keeps_rule(
-      "an item is only won in a draw whose record lists it",
-      rules.wins_come_from_draws(before, after),
-    )
-    proved require wins_are_drawn
+    // ## Notice
 
-    wins_have_waited = tx.keeps_rule(
-      "no item is drawn before the 14th day after its notice",
-      rules.wins_wait_for_owners(before, after),
-    )
-    proved require wins_have_waited
-
-    seasons_in_order =
-      tx.keeps_rule("a past season never comes back", rules.seasons_move_forward(before, after))
-    proved require seasons_in_order
-
-    are_remembered = tx.keeps_rule(
-      "just those who step down are remembered as former stewards, and for good",
-      rules.former_stewards_are_remembered(before, after),
-    )
-    proved require are_remembered
-
-    notices_are_true = tx.keeps_rule(
-      "an item's day of notice is that of a new notice which lists it",
-      rules.notice_days_come_from_notices(before, after),
-    )
-    proved require notices_are_true
-
-    notices_stay =
+    notices_never_change =
       tx.keeps_rule("a notice never changes", rules.notices_never_change(before, after))
-    proved require notices_stay
+    proved require notices_never_change
 
-    stays_unsent = tx.keeps_rule(
+    notices_stay_unsent = tx.keeps_rule(
       "a notice stays unsent until the server has dealt with its mail",
       rules.notices_stay_unsent(before, after, tx),
     )
-    proved require stays_unsent
+    proved require notices_stay_unsent
 
-    renaming_ends_it = tx.keeps_rule(
+    notice_days_come_from_notices = tx.keeps_rule(
+      "an item's day of notice is that of a new notice which lists it",
+      rules.notice_days_come_from_notices(before, after),
+    )
+    proved require notice_days_come_from_notices
+
+    renaming_ends_notice = tx.keeps_rule(
       "a new title or kind ends an item's notice, and nothing else does",
       rules.renaming_ends_notice(before, after),
     )
-    proved require renaming_ends_it
+    proved require renaming_ends_notice
 
-    calls_are_announced = tx.keeps_rule(
-      "a last call is made just when its day is announced, and never changes",
-      rules.last_calls_follow_announcements(before, after),
-    )
-    proved require calls_are_announced
-
-    called_items_have_waited = tx.keeps_rule(
-      "a last call lists no item that would still be waiting on its day",
-      rules.last_calls_list_nothing_waiting(before, after),
-    )
-    proved require called_items_have_waited
-
-    only_announces = tx.keeps_rule(
-      "announcing a day changes no notice and no entry",
-      rules.announcing_leaves_notices_and_entries(before, after),
-    )
-    proved require only_announces
-
-    // The claims on giving notice prove its exact day. This checks any other code's too.
+    // Only checked. The claims on giving notice prove its exact day, but not other code's.
     tx.guard_rule(
       "a notice is dated when it's given",
       rules.notices_are_never_backdated(before, after, tx),
     )
 
-    // The draw's own claims prove that it's fair and truly recorded. These check any other too.
+    // ## Announcing a draw
+
+    last_calls_follow_announcements = tx.keeps_rule(
+      "a last call is made just when its day is announced, and never changes",
+      rules.last_calls_follow_announcements(before, after),
+    )
+    proved require last_calls_follow_announcements
+
+    last_calls_list_nothing_waiting = tx.keeps_rule(
+      "a last call lists no item that would still be waiting on its day",
+      rules.last_calls_list_nothing_waiting(before, after),
+    )
+    proved require last_calls_list_nothing_waiting
+
+    announcing_leaves_notices_and_entries = tx.keeps_rule(
+      "announcing a day changes no notice and no entry",
+      rules.announcing_leaves_notices_and_entries(before, after),
+    )
+    proved require announcing_leaves_notices_and_entries
+
+    // ## The draw
+
+    draws_miss_nothing = tx.keeps_rule(
+      "a draw gives every free item that has an entrant, and has waited, to one of its entrants",
+      rules.draws_miss_nothing(before, after),
+    )
+    proved require draws_miss_nothing
+
+    wins_come_from_draws = tx.keeps_rule(
+      "an item is only won in a draw whose record lists it",
+      rules.wins_come_from_draws(before, after),
+    )
+    proved require wins_come_from_draws
+
+    wins_wait_for_owners = tx.keeps_rule(
+      "no item is drawn before the 14th day after its notice",
+      rules.wins_wait_for_owners(before, after),
+    )
+    proved require wins_wait_for_owners
+
+    seasons_move_forward =
+      tx.keeps_rule("a past season never comes back", rules.seasons_move_forward(before, after))
+    proved require seasons_move_forward
+
+    // Only checked. The draw's own claims prove that it's fair and truly recorded, and these cover
+    // other code.
     tx.guard_rule(
       "a draw's record says what happened",
       rules.draws_are_truly_recorded(before, after, tx),
@@ -422,30 +451,22 @@ pub State is saved_state.Stored {
       "nobody wins while they're a steward",
       rules.stewards_never_win(before, after, tx),
     )
-
-    tx.guard_rule(
-      "the list of stewards follows the accounts' roles",
-      rules.stewards_follow_accounts(before, after, tx),
-    )
-
-    tx.guard_rule(
-      "an item is returned to just one claimant",
-      rules.returns_follow_claims(before, after),
-    )
   }
 
   // These are proved and checked as the rules are. A new release also tests the rows that it finds.
   fn invariants(before: State, after: State, edit checks: saved_state.Checks) {
-    are_filed = checks.keeps_rule(
+    // ## What's true of every row
+
+    secrets_have_their_owners = checks.keeps_rule(
       "a claim is filed under its claimant, and a hidden detail under the stewards",
       rules.secrets_have_their_owners(before, after),
     )
-    proved require are_filed
+    proved require secrets_have_their_owners
 
-    are_returned = checks.keeps_rule(
+    upheld_claims_are_returned = checks.keeps_rule(
       "an upheld claim's item is returned",
       rules.upheld_claims_are_returned(before, after),
     )
-    proved require are_returned
+    proved require upheld_claims_are_returned
   }
 }
