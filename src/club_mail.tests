@@ -1,10 +1,11 @@
 // A notice, a last call and the news of a win or a decision, side by side.
-import server/scenarios { Checkpoint, checkpoint, kill, move_clock, start, wait }
+import server/scenarios { Checkpoint, checkpoint, kill, start, wait }
 import ./claims
 import ./helpers {
   announce_draw, give_full_notice, give_notice, list_item, new_club, reject_claim, run_draw,
-  set_relay, uphold_claim,
+  uphold_claim,
 }
+import ./mail_helpers { set_relay }
 import ./main { play }
 import ./people { id_of }
 

@@ -9,10 +9,11 @@ import ./claims
 import ./draws
 import ./entries
 import ./helpers {
-  day, entrant_names, give_full_notice, give_notice, list_item, listing, mail_to, next_draw,
-  notice_day, run_draw, status_of, texts, uphold_claim, wanted_item, winner_of,
+  day, entrant_names, give_full_notice, give_notice, list_item, listing, next_draw, notice_day,
+  run_draw, status_of, texts, uphold_claim, wanted_item, winner_of,
 }
 import ./items
+import ./mail_helpers { mail_to }
 import ./main { play, play_with, usual_settings }
 import ./results
 import ./seasons { Announcement }

@@ -4,8 +4,9 @@ import test_tabs { css }
 import server/scenarios { TestClient, checkpoint, kill, start, wait }
 import ./account { applied, joined, signed_in }
 import ./claims
-import ./helpers { day, give_notice, list_item, listing, mail_to, notice_day, texts, uphold_claim }
+import ./helpers { day, give_notice, list_item, listing, notice_day, texts, uphold_claim }
 import ./items { Listing }
+import ./mail_helpers { mail_to }
 import ./main { play, play_with, usual_settings }
 import ./people { invited }
 

@@ -1,10 +1,8 @@
-// What the scenes share. A scene starts on Monday 2027-03-01.
+// What the scenes share, apart from mail_helpers.tests. A scene starts on Monday 2027-03-01.
 import calls { Edit, Seen }
 import test_tabs { BrowserTab, css }
 import time
-import server/scenarios {
-  Behavior, Checkpoint, PeerResponse, TestClient, move_clock, set_peer, set_peer_behavior, wait,
-}
+import server/scenarios { TestClient, move_clock, wait }
 import ./account { joined, signed_in }
 import ./chart
 import ./decisions { Case }
@@ -92,18 +90,6 @@ pub fn notice_day(member: TestClient, number: Int) -> time.Date? {
   member.send(Server.chart.line(number)).notice_day
 }
 
-pub fn mail_to(name: Str, since: Checkpoint) -> List<Text> {
-  since.outgoing_calls("MAIL {name}@example.com").map(mail => copy mail.body)
-}
-
-// Returns the first line of each mail about a win or a decision, sorted.
-pub fn news_for(name: Str, since: Checkpoint) -> List<Text> {
-  mail_to(name, since)
-    .filter(body => body.contains("/card"))
-    .map(body => Text(body.lines()[0]))
-    .sorted()
-}
-
 // An empty `date` clears the announcement.
 pub fn announce_draw(steward: TestClient, date: Str) {
   was = Announcement { day: steward.send(Server.seasons.dateline()).draw_day }
@@ -122,40 +108,3 @@ pub fn winner_of(member: TestClient, number: Int) -> Text? {
 }
 
 pub fn texts(tab: BrowserTab, selector: Str) -> List<Text> { tab.texts(css(selector)) }
-
-// ## The relay
-
-pub type Member = ann | bo
-
-pub table Refusal | code: Int {
-  closing         | 421
-  later           | 451
-  needs_login     | 530
-  no_such_user    | 550
-  mailbox_full    | 552
-  as_spam         | 554
-}
-
-pub type Relay = works | down | refuses_all(Refusal) | refuses_one(Member, Refusal)
-
-pub fn Relay.takes(self, name: Str) -> Bool {
-  match self {
-    :works => true
-    :down | :refuses_all(_) => false
-    :refuses_one(member, _) => member.name != name
-  }
-}
-
-pub fn set_relay(relay: Relay) {
-  usual: PeerResponse = match relay {
-    :works | :refuses_one(_, _) => :ok
-    :down => :down
-    :refuses_all(refusal) => :status(refusal.code)
-  }
-
-  set_peer("smtp", usual, optional: true)
-  if relay is :refuses_one(member, refusal) {
-    refusing = Behavior { response: :status(refusal.code), path: "{member.name}@example.com" }
-    set_peer_behavior("smtp", refusing, optional: true)
-  }
-}

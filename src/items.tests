@@ -3,9 +3,10 @@ import unicode
 import server/scenarios { checkpoint, kill, move_clock, start, wait }
 import ./account { joined, signed_in }
 import ./helpers {
-  day, entrant_names, give_notice, give_role, list_item, listing, mail_to, new_club, notice_day,
+  day, entrant_names, give_notice, give_role, list_item, listing, new_club, notice_day,
   reject_claim, status_of, texts, wanted_item,
 }
+import ./mail_helpers { mail_to }
 import ./main { play }
 import ./claims
 import ./chart

@@ -1,13 +1,13 @@
 import calls { Edit }
 import tasks
 import test_tabs { css }
-import server/scenarios { Checkpoint, TestClient, checkpoint, kill, set_peer, start, wait }
+import server/scenarios { TestClient, checkpoint, kill, start, wait }
 import ./account { applied, joined, signed_in }
 import ./claims
 import ./helpers {
-  announce_draw, day, give_notice, list_item, mail_to, notice_day, run_draw, status_of, texts,
-  wanted_item,
+  announce_draw, day, give_notice, list_item, notice_day, run_draw, status_of, texts, wanted_item,
 }
+import ./mail_helpers { expect_mail, set_relay }
 import ./main { play, usual_settings }
 import ./people { id_of, invited }
 import ./seasons { Announcement }
@@ -48,13 +48,6 @@ fn letter(date: Str, lines: Str) -> Text {
     https://app.example/
 
     """
-}
-
-// Each of these people gets just these letters, and nobody else gets any.
-fn expect_mail(since: Checkpoint, names: [Str], letters: List<Text>) {
-  wait(1h)
-  for name in names { expect mail_to(name, since) == letters }
-  expect since.outgoing_calls("MAIL").size == names.size * letters.size
 }
 
 test "everyone gets one mail of their own, and the draw isn't bound by it" {
@@ -187,14 +180,14 @@ test "after an outage and a restart, only the latest day is mailed, with its lis
   play(() => {
     (sue, ann, _) = club()
     since = checkpoint()
-    set_peer("smtp", :down)
+    set_relay(:down)
     announce_draw(sue, "2027-03-20")
     announce_draw(sue, "2027-03-22")
     ann.send(Server.entries.withdraw(cap))
     kill()
     start([])
     wait(each(1m, 120h))
-    set_peer("smtp", :ok)
+    set_relay(:works)
     expect_mail(since, everyone, [letter("22 March 2027", flask_and_cap)])
   })
 }
@@ -204,11 +197,11 @@ test "a mail that's unsent is dropped once its day is cleared, by hand or by the
     (sue, _, _) = club()
     wait(24h * 14)
     since = checkpoint()
-    set_peer("smtp", :down)
+    set_relay(:down)
     announce_draw(sue, "2027-03-15")
     is_drawn = each(false, true)
     if is_drawn { run_draw(sue, 1) } else { announce_draw(sue, "") }
-    set_peer("smtp", :ok)
+    set_relay(:works)
     wait(1h)
     expect since.outgoing_calls("MAIL").map(mail => mail.body.starts_with("You've won"))
       == List.filled(if is_drawn { 2 } else { 0 }, true)
@@ -219,14 +212,14 @@ test "going back to a day doesn't bring back its dropped mail, and saving it aga
   play(() => {
     (sue, ann, _) = club()
     since = checkpoint()
-    set_peer("smtp", :down)
+    set_relay(:down)
     announce_draw(sue, "2027-03-20")
     between: Str = each("2027-03-22", "", "2027-03-20")
     announce_draw(sue, between)
     ann.send(Server.entries.withdraw(cap))
     announce_draw(sue, "2027-03-20")
     expect announce_draw(sue, "2027-02-28") fails _
-    set_peer("smtp", :ok)
+    set_relay(:works)
     lines: Str = if between == "2027-03-20" { flask_and_cap } else { "No. 1: Flask (2 entrants)" }
     expect_mail(since, everyone, [letter("20 March 2027", lines)])
   })
@@ -236,11 +229,11 @@ test "a late mail leaves out whoever has come or gone since" {
   play(() => {
     ((sue, _, _), _) = (club(), applied("cy"))
     since = checkpoint()
-    set_peer("smtp", :down)
+    set_relay(:down)
     announce_draw(sue, "2027-03-20")
     sue.send(Server.people.set_disabled(id_of(sue, "bo"), true))
     sue.send(Server.people.set_role(id_of(sue, "cy"), :member))
-    set_peer("smtp", :ok)
+    set_relay(:works)
     expect_mail(since, ["steward", "ann"], [letter("20 March 2027", flask_and_cap)])
   })
 }
@@ -332,7 +325,7 @@ test "an unsent mail outlasts missing settings, unless its day is moved meanwhil
   play(() => {
     (sue, _, _) = club()
     since = checkpoint()
-    set_peer("smtp", :down)
+    set_relay(:down)
     announce_draw(sue, "2027-03-20")
 
     // With none of the three, a test's build would print the mail, as `stet run` does.
@@ -341,7 +334,7 @@ test "an unsent mail outlasts missing settings, unless its day is moved meanwhil
     if is_moved { announce_draw(sue, "2027-03-22") }
     announce_draw(sue, "2027-03-20")
     expect sue.send(Server.seasons.is_unmailed()) == is_moved
-    set_peer("smtp", :ok)
+    set_relay(:works)
     restart_with_mail()
     expect_mail(
       since,

@@ -9,8 +9,9 @@ import ./decisions
 import ./draws
 import ./entries
 import ./fair_notice
-import ./helpers { announce_draw, give_role, list_item, mail_to, next_draw }
+import ./helpers { announce_draw, give_role, list_item, next_draw }
 import ./items
+import ./mail_helpers { mail_to }
 import ./main { play }
 import ./people { invited }
 import ./results

@@ -1,21 +1,18 @@
-import server/scenarios { Checkpoint, checkpoint, kill, last_as_reply, set_peer, start, wait }
+import server/scenarios { checkpoint, kill, start, wait }
 import ./account { joined, signed_in }
 import ./claims
 import ./decisions
 import ./helpers {
-  case_on, give_full_notice, list_item, mail_to, new_club, news_for, reject_claim, reopen_claim,
-  run_draw, uphold_claim, wanted_item,
+  case_on, give_full_notice, list_item, new_club, reject_claim, reopen_claim, run_draw,
+  uphold_claim, wanted_item,
 }
+import ./mail_helpers { Refusal, mail_to, news_for, set_relay, slow_relay }
 import ./main { play }
 import ./people { id_of }
 
 with scenarios
 
-fn only_mail_to(name: Str, since: Checkpoint) -> Text {
-  sent = since.outgoing_calls("MAIL {name}@example.com")
-  expect sent.size == 1
-  copy last_as_reply(sent).body.lines()[0]
-}
+fn letter(words: Str) -> Text { "{words}\n\nhttps://app.example/card\n" }
 
 test "a winner and each claimant are mailed their own news" {
   play(() => {
@@ -31,11 +28,12 @@ test "a winner and each claimant are mailed their own news" {
     wait(1m)
 
     for name in ["ann", "cy"] {
-      expect only_mail_to(name, since) == "The steward didn't accept your claim on No. 1, Flask."
+      expect mail_to(name, since)
+        == [letter("The steward didn't accept your claim on No. 1, Flask.")]
     }
 
-    expect only_mail_to("bo", since) == "Yours again: Flask. Ask the steward for No. 1."
-    expect only_mail_to("di", since) == "You've won: Cap. Ask the steward for No. 2."
+    expect mail_to("bo", since) == [letter("Yours again: Flask. Ask the steward for No. 1.")]
+    expect mail_to("di", since) == [letter("You've won: Cap. Ask the steward for No. 2.")]
   })
 }
 
@@ -44,12 +42,12 @@ test "an owner is told once the relay stops refusing, even if it worded that as 
     ((sue, ann, _), flask) = (new_club(), 2)
     ann.send(Server.claims.make(flask, "A dent"))
     since = checkpoint()
-    set_peer("smtp", :status(each(552, 550)))
+    set_relay(:refuses_all(each(Refusal.mailbox_full, :no_such_user)))
     uphold_claim(sue, flask, "ann")
     wait(2s)
-    set_peer("smtp", :ok)
+    set_relay(:works)
     wait(1h)
-    expect only_mail_to("ann", since) == "Yours again: Flask. Ask the steward for No. 2."
+    expect mail_to("ann", since) == [letter("Yours again: Flask. Ask the steward for No. 2.")]
   })
 }
 
@@ -60,16 +58,16 @@ test "a win and a rejection outlast a restart and five days without a relay" {
     bo.send(Server.claims.make(flask, "A dent"))
     wait(1m)
     since = checkpoint()
-    set_peer("smtp", :down)
+    set_relay(:down)
     reject_claim(sue, flask, "bo")
     run_draw(sue, 1)
     kill()
     start([])
     wait(120h)
-    set_peer("smtp", :ok)
+    set_relay(:works)
     wait(1h)
-    expect only_mail_to("ann", since) == "You've won: Cap. Ask the steward for No. 1."
-    expect only_mail_to("bo", since) == "The steward didn't accept your claim on No. 2, Flask."
+    expect mail_to("ann", since) == [letter("You've won: Cap. Ask the steward for No. 1.")]
+    expect mail_to("bo", since) == [letter("The steward didn't accept your claim on No. 2, Flask.")]
   })
 }
 
@@ -80,10 +78,10 @@ test "a disabled member is still mailed, through an outage too, until the relay 
     ann.send(Server.claims.make(flask, "A dent"))
     sue.send(Server.people.set_disabled(id_of(sue, "ann"), true))
     since = checkpoint()
-    set_peer("smtp", if is_refused { :status(550) } else { :down })
+    set_relay(if is_refused { :refuses_all(:no_such_user) } else { :down })
     uphold_claim(sue, flask, "ann")
     wait(120h)
-    set_peer("smtp", :ok)
+    set_relay(:works)
     wait(1h)
     expect mail_to("ann", since).size == if is_refused { 0 } else { 1 }
   })
@@ -94,13 +92,13 @@ test "an unsent rejection is dropped once its claim is reopened, even if that's 
     ((sue, _, bo), cap, flask, bag) = (new_club(), 1, 2, 3)
     for number in [cap, flask, bag] { bo.send(Server.claims.make(number, "A dent")) }
     since = checkpoint()
-    set_peer("smtp", :down)
+    set_relay(:down)
     for number in [cap, flask, bag] { reject_claim(sue, number, "bo") }
     wait(1m)
     for number in [cap, flask, bag] { reopen_claim(sue, number, "bo") }
     uphold_claim(sue, cap, "bo")
     reject_claim(sue, flask, "bo")
-    set_peer("smtp", :ok)
+    set_relay(:works)
     wait(1h)
     expect since.outgoing_calls("MAIL").size == 2
     expect news_for("bo", since) == [
@@ -115,7 +113,7 @@ test "a rejection that a slow relay is already taking still comes before the new
     ((sue, _, bo), cap) = (new_club(), 1)
     bo.send(Server.claims.make(cap, "A dent"))
     since = checkpoint()
-    set_peer("smtp", :slow(5s))
+    slow_relay(5s)
     reject_claim(sue, cap, "bo")
     wait(1s)
     reopen_claim(sue, cap, "bo")
@@ -134,12 +132,12 @@ test "a return is never saved without its mail, even if the server crashes or it
     ann.send(Server.claims.make(cap, "A dent"))
     returning = Server.decisions.uphold(case_on(sue, cap), id_of(sue, "ann"))
     (same_call, since) = (sue.with_header("idempotency-key", "the-return"), checkpoint())
-    set_peer("smtp", :down)
+    set_relay(:down)
     _ = simulate(() => same_call.post_call(returning))
     same_call.send(returning)
     start([])
-    set_peer("smtp", :ok)
+    set_relay(:works)
     wait(15m, jumps: 15)
-    expect only_mail_to("ann", since) == "Yours again: Cap. Ask the steward for No. 1."
+    expect mail_to("ann", since) == [letter("Yours again: Cap. Ask the steward for No. 1.")]
   })
 }

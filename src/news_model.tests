@@ -8,9 +8,8 @@ import ./claims
 import ./decisions
 import ./draws
 import ./entries
-import ./helpers {
-  Member, Relay, give_full_notice, new_club, news_for, next_draw, set_relay, winner_of,
-}
+import ./helpers { give_full_notice, new_club, next_draw, winner_of }
+import ./mail_helpers { Member, Refusal, Relay, news_for, set_relay }
 import ./main { play }
 import ./people { id_of }
 
@@ -131,7 +130,7 @@ fn compare(steps: [Step]) {
       }
       :draw => run_any_draw(sue, edit post)
       :relay(relay) => {
-        set_relay(relay)
+        set_relay(relay, optional: true)
         post.relay = relay
       }
       :restart => {
@@ -158,7 +157,7 @@ test "every member gets their news, whatever the relay does" (first: Relay, step
 
 test "one member's refused mail holds up nobody else's, and goes in the end" {
   steps: List<Step> = [
-    :relay(:refuses_one(:bo, each(helpers.Refusal.all))),
+    :relay(:refuses_one(:bo, each(Refusal.all))),
     :decide(:reject, :bo, :flask),
     :decide(:reject, :bo, :bag),
     :draw,

@@ -1,18 +1,31 @@
 import calls { Edit, Seen }
-import server/scenarios { Checkpoint, checkpoint, kill, set_peer, start, wait }
+import server/scenarios { checkpoint, kill, start, wait }
 import ./account { applied, joined, signed_in }
 import ./claims
 import ./draws
 import ./fair_notice
-import ./helpers { give_notice, list_item, listing, mail_to }
+import ./helpers { give_notice, list_item, listing }
 import ./items { Listing }
+import ./mail_helpers { expect_mail, set_relay }
 import ./main { play }
 import ./people { id_of, invited }
 
 with scenarios
 
-fn mail_counts(names: [Str], since: Checkpoint) -> List<Int> {
-  names.map(name => mail_to(name, since).size)
+const flask_line = "No. 1: Flask (Dock, found on 19 February 2027)"
+
+// The mail of a notice that's given on 1 March.
+fn letter(lines: Str) -> Text {
+  """
+    What follows is in the cupboard, and can be drawn from 15 March 2027:
+
+    {lines}
+
+    If something is yours, press "That's mine" beside it on the chart before that day.
+
+    https://app.example/
+
+    """
 }
 
 test "everyone gets one mail of their own, which lists the items and gives no secret away" {
@@ -25,24 +38,14 @@ test "everyone gets one mail of their own, which lists the items and gives no se
     since = checkpoint()
     give_notice(sue)
     expect give_notice(sue) fails _
-    wait(1h)
 
-    expect since.outgoing_calls("MAIL").size == 3
-    names = ["steward", "ann", "bo"]
+    names: [Str] = ["steward", "ann", "bo"]
+    expect_mail(since, names, [
+      letter(
+        "No. 1: Flask (Dock, found on 1 December 2026)\nNo. 2: Cap (Slipway, found on 19 February 2027)"
+      ),
+    ])
     for name in names {
-      expect mail_to(name, since) == [
-        """
-          What follows is in the cupboard, and can be drawn from 15 March 2027:
-
-          No. 1: Flask (Dock, found on 1 December 2026)
-          No. 2: Cap (Slipway, found on 19 February 2027)
-
-          If something is yours, press "That's mine" beside it on the chart before that day.
-
-          https://app.example/
-
-          """,
-      ]
       expect since.places_reached("{name}@example.com") == [:mail("{name}@example.com")]
     }
   })
@@ -65,16 +68,14 @@ test "just the club's members and stewards are mailed, even after an outage and 
     expect since.outgoing_calls("MAIL").is_empty()
 
     expect sue.send(Server.fair_notice.people_to_mail()) == 3
-    set_peer("smtp", :down)
+    set_relay(:down)
     give_notice(sue)
     kill()
     start([])
     wait(each(1m, 120h))
-    set_peer("smtp", :ok)
-    wait(1h)
-    expect mail_counts(["steward", "ed", "ann", "bo", "cy", "di"], since) == [1, 1, 1, 0, 0, 0]
-    expect mail_to("ann", since)[0].contains("15 March 2027:\n\nNo. 1: Flask")
-    expect mail_to("ann", since)[0].contains("No. 2: Cap")
+    set_relay(:works)
+    lines: Text = "{flask_line}\nNo. 2: Cap (Dock, found on 19 February 2027)"
+    expect_mail(since, ["steward", "ed", "ann"], [letter(lines)])
   })
 }
 
@@ -82,7 +83,7 @@ test "a late mail says what the notice said, and leaves out whoever has come or 
   play(() => {
     (sue, _, _, _) = (signed_in("steward"), joined("ann"), joined("bo"), applied("cy"))
     (flask, since) = (list_item(sue, "Flask"), checkpoint())
-    set_peer("smtp", :down)
+    set_relay(:down)
     give_notice(sue)
     moved = Listing { ..listing("Flask"), place: "Slipway" }
     _ = sue.send(Server.items.update(flask, Edit.of(listing("Flask"), moved)))
@@ -90,11 +91,8 @@ test "a late mail says what the notice said, and leaves out whoever has come or 
     sue.send(Server.people.set_disabled(id_of(sue, "bo"), true))
     sue.send(Server.people.set_role(id_of(sue, "cy"), :member))
     wait(1m)
-    set_peer("smtp", :ok)
-    wait(1h)
-    expect mail_counts(["steward", "ann", "bo", "cy"], since) == [1, 1, 0, 0]
-    expect mail_to("ann", since)[0]
-      .contains(":\n\nNo. 1: Flask (Dock, found on 19 February 2027)\n\nIf")
+    set_relay(:works)
+    expect_mail(since, ["steward", "ann"], [letter(flask_line)])
   })
 }
 

@@ -1,12 +1,8 @@
 // The desk's draw warns the steward while a notice's mail is unsent.
 import test_tabs { BrowserTab, css }
-import server/scenarios {
-  TestClient, becomes_true, checkpoint, kill, move_clock, set_peer, start, wait,
-}
-import ./helpers {
-  Member, Relay, give_full_notice, give_notice, list_item, mail_to, new_club, news_for, set_relay,
-  status_of, texts, winner_of,
-}
+import server/scenarios { TestClient, becomes_true, checkpoint, kill, move_clock, start, wait }
+import ./helpers { give_full_notice, give_notice, list_item, new_club, status_of, texts, winner_of }
+import ./mail_helpers { Member, Relay, mail_to, news_for, set_relay, stall_relay }
 import ./main { play, usual_settings }
 import ./people { id_of }
 
@@ -124,8 +120,8 @@ fn take_step(sue: TestClient, step: Step) {
       _ = list_item(sue, "Hat")
       give_notice(sue) catch e { expect e.message == "This site can't send email yet." }
     }
-    :relay(relay) => set_relay(relay)
-    :stall => set_peer("smtp", :stall, optional: true)
+    :relay(relay) => set_relay(relay, optional: true)
+    :stall => stall_relay()
     :set_disabled(member, is_disabled) =>
       sue.send(Server.people.set_disabled(id_of(sue, member.name), is_disabled))
     :next_day => move_clock(24h)

@@ -6,10 +6,11 @@ import server/scenarios { TestClient, anonymous, checkpoint, kill, move_clock, s
 import ./account { mailed_code, signed_in }
 import ./claims
 import ./helpers {
-  Refusal, announce_draw, case_on, day, entrant_names, give_full_notice, give_role, mail_to,
-  news_for, reject_claim, run_draw, set_relay, texts, winner_of,
+  announce_draw, case_on, day, entrant_names, give_full_notice, give_role, reject_claim, run_draw,
+  texts, winner_of,
 }
 import ./items { Listing }
+import ./mail_helpers { Refusal, mail_to, news_for, set_relay }
 import ./main { play_with, usual_settings }
 import ./reset
 import ./seasons
