@@ -2,12 +2,11 @@
 import server/scenarios { Checkpoint, checkpoint, kill, start, wait }
 import ./claims
 import ./helpers {
-  announce_draw, give_full_notice, give_notice, list_item, new_club, reject_claim, run_draw,
-  uphold_claim,
+  announce_draw, disable, give_full_notice, give_notice, list_item, new_club, reject_claim,
+  run_draw, uphold_claim,
 }
 import ./mail_helpers { set_relay }
 import ./main { play }
-import ./people { id_of }
 
 with scenarios
 
@@ -55,7 +54,7 @@ test "someone who is disabled during an outage gets their news, but no notice or
     announce_draw(sue, "2027-03-20")
     _ = list_item(sue, "Hat")
     give_notice(sue)
-    sue.send(Server.people.set_disabled(id_of(sue, "ann"), true))
+    disable(sue, "ann")
     kill()
     start([])
     wait(1h)

@@ -1,6 +1,5 @@
 // How a draw treats the items that are still waiting for their owners.
 import calls { Edit, Seen }
-import tasks
 import test_tabs
 import time
 import server/scenarios { TestClient, checkpoint, kill, start, wait }
@@ -10,7 +9,7 @@ import ./draws
 import ./entries
 import ./helpers {
   day, entrant_names, give_full_notice, give_notice, list_item, listing, next_draw, notice_day,
-  run_draw, status_of, texts, uphold_claim, wanted_item, winner_of,
+  play_race, race, run_draw, status_of, texts, uphold_claim, wanted_item, winner_of,
 }
 import ./items
 import ./mail_helpers { mail_to }
@@ -159,29 +158,19 @@ test "a return or a removal never waits, and the next notice leaves those items 
 }
 
 test "when a new title races the draw, the item is won by its old title or not at all" {
-  delays: [Duration] = [each(0ms, 1ms, 50ms), 0ms]
-  play(() => {
-    simulate(only: [], () => {
-      sue = signed_in("steward")
-      flask = wanted_item(sue, "Flask", [joined("ann")])
-      give_full_notice(sue)
-      renaming = Server.items.update(
-        flask,
-        Edit.of(listing("Flask"), listing("Jacket")),
-        may_end_notice: true,
-      )
-      replies = tasks.map_index(2, i => {
-        wait(delays[i])
-        if i == 0 { sue.post_call(renaming) } else { sue.post_call(Server.draws.run(Seen.of(1))) }
-      })
-
-      if replies[0].status() == 200 {
-        expect replies[1].contains(needs_notice) and status_of(sue, flask) is :free
-      } else {
-        expect replies[0].contains("has been won") and winner_of(sue, flask) == "ann"
-        expect sue.send(Server.items.as_listed(flask)).title == "Flask"
-      }
-    })
+  play_race(delay => {
+    sue = signed_in("steward")
+    flask = wanted_item(sue, "Flask", [joined("ann")])
+    give_full_notice(sue)
+    renaming =
+      Server.items.update(flask, Edit.of(listing("Flask"), listing("Jacket")), may_end_notice: true)
+    replies = race(delay, (sue, renaming), (sue, Server.draws.run(Seen.of(1))))
+    if replies[0].status() == 200 {
+      expect replies[1].contains(needs_notice) and status_of(sue, flask) is :free
+    } else {
+      expect replies[0].contains("has been won") and winner_of(sue, flask) == "ann"
+      expect sue.send(Server.items.as_listed(flask)).title == "Flask"
+    }
   })
 }
 

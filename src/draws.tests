@@ -1,13 +1,12 @@
-import tasks
 import test_tabs
-import server/scenarios { kill, start, wait }
+import server/scenarios { kill, start }
 import ./account { joined, signed_in }
 import ./claims
 import ./handovers
 import ./entries
 import ./helpers {
-  entrant_names, give_full_notice, give_role, list_item, new_club, reject_claim, run_draw,
-  status_of, uphold_claim, wanted_item, winner_of,
+  disable, entrant_names, give_full_notice, give_role, list_item, new_club, play_race, race,
+  reject_claim, run_draw, status_of, uphold_claim, wanted_item, winner_of,
 }
 import ./main { play }
 import ./people { id_of }
@@ -34,27 +33,17 @@ test "a draw gives out what's free and wanted, and a later one what has been put
 }
 
 test "when a claim races the draw, it either holds the item or is refused" {
-  delays: [Duration] = [each(0ms, 1ms, 50ms), 0ms]
-  play(() => {
-    simulate(only: [], () => {
-      (steward, ann, bo) = (signed_in("steward"), joined("ann"), joined("bo"))
-      flask = wanted_item(steward, "Flask", [ann])
-      give_full_notice(steward)
-      racers = [
-        (copy bo, Server.claims.make(flask, "A dent")),
-        (copy steward, Server.draws.run(Seen.of(1))),
-      ]
-      replies = tasks.map_index(2, i => {
-        wait(delays[i])
-        racers[i].0.post_call(racers[i].1)
-      })
-
-      if replies[0].status() == 200 {
-        expect status_of(bo, flask) is :on_hold and replies[1].contains("nothing to draw")
-      } else {
-        expect winner_of(bo, flask) == "ann" and replies[0].contains("has been won")
-      }
-    })
+  play_race(delay => {
+    (steward, ann, bo) = (signed_in("steward"), joined("ann"), joined("bo"))
+    flask = wanted_item(steward, "Flask", [ann])
+    give_full_notice(steward)
+    claiming = Server.claims.make(flask, "A dent")
+    replies = race(delay, (bo, claiming), (steward, Server.draws.run(Seen.of(1))))
+    if replies[0].status() == 200 {
+      expect status_of(bo, flask) is :on_hold and replies[1].contains("nothing to draw")
+    } else {
+      expect winner_of(bo, flask) == "ann" and replies[0].contains("has been won")
+    }
   })
 }
 
@@ -110,7 +99,7 @@ test "someone who has left the club can't win" {
   play(() => {
     steward = signed_in("steward")
     _ = wanted_item(steward, "Flask", [joined("ann")])
-    steward.send(Server.people.set_disabled(id_of(steward, "ann"), true))
+    disable(steward, "ann")
     give_full_notice(steward)
     expect run_draw(steward, 1) fails e and e.message.starts_with("There's nothing to draw")
   })
@@ -151,25 +140,18 @@ test "a steward's entry counts again once she's a member, and a later promotion 
 }
 
 test "when a promotion races the draw, she either wins as a member or isn't in it" {
-  delays: [Duration] = [each(0ms, 1ms, 50ms), 0ms]
-  play(() => {
-    simulate(only: [], () => {
-      sue = signed_in("steward")
-      flask = wanted_item(sue, "Flask", [joined("ann")])
-      give_full_notice(sue)
-      racers = [Server.people.set_role(id_of(sue, "ann"), :steward), Server.draws.run(Seen.of(1))]
-      replies = tasks.map_index(2, i => {
-        wait(delays[i])
-        sue.post_call(racers[i])
-      })
-
-      expect replies[0].status() == 200
-      if replies[1].status() == 200 {
-        expect winner_of(sue, flask) == "ann"
-      } else {
-        expect replies[1].contains("nothing to draw") and entrant_names(sue, flask).is_empty()
-      }
-    })
+  play_race(delay => {
+    sue = signed_in("steward")
+    flask = wanted_item(sue, "Flask", [joined("ann")])
+    give_full_notice(sue)
+    promoting = Server.people.set_role(id_of(sue, "ann"), :steward)
+    replies = race(delay, (sue, promoting), (sue, Server.draws.run(Seen.of(1))))
+    expect replies[0].status() == 200
+    if replies[1].status() == 200 {
+      expect winner_of(sue, flask) == "ann"
+    } else {
+      expect replies[1].contains("nothing to draw") and entrant_names(sue, flask).is_empty()
+    }
   })
 }
 

@@ -1,7 +1,7 @@
 import tasks
 import server/scenarios
 import ./account { applied, joined, signed_in }
-import ./helpers { entrant_names, list_item }
+import ./helpers { disable, enable, entrant_names, list_item }
 import ./main { play }
 import ./people { id_of }
 
@@ -42,9 +42,9 @@ test "an entry doesn't count while its member is disabled" {
     (flask, ann_id) = (list_item(steward, "Flask"), id_of(steward, "ann"))
     ann.send(Server.entries.enter(flask))
     expect steward.send(Server.people.set_role(ann_id, :waiting)) fails e and e.kind is :invalid
-    steward.send(Server.people.set_disabled(ann_id, true))
+    disable(steward, "ann")
     expect entrant_names(steward, flask).is_empty()
-    steward.send(Server.people.set_disabled(ann_id, false))
+    enable(steward, "ann")
     expect entrant_names(steward, flask) == ["ann"]
   })
 }

@@ -1,10 +1,11 @@
 import calls { Edit }
-import tasks
 import test_tabs { css }
 import server/scenarios { TestClient, checkpoint, kill, start, wait }
 import ./account { applied, joined, signed_in }
 import ./claims
-import ./helpers { day, give_notice, list_item, listing, notice_day, texts, uphold_claim }
+import ./helpers {
+  day, give_notice, list_item, listing, notice_day, play_race, race, texts, uphold_claim,
+}
 import ./items { Listing }
 import ./mail_helpers { mail_to }
 import ./main { play, play_with, usual_settings }
@@ -87,21 +88,14 @@ test "a notice is refused exactly when its list has changed since the steward sa
 }
 
 test "when two stewards give notice at once, one of them is refused" {
-  delays: [Duration] = [each(0ms, 1ms, 50ms), 0ms]
-  play(() => {
-    simulate(only: [], () => {
-      stewards = [signed_in("steward"), invited("ed", :steward).0]
-      (_, since) = (list_item(stewards[0], "Flask"), checkpoint())
-      giving = Server.fair_notice.give(Seen.of(stewards[0].send(Server.fair_notice.needed())))
-      replies = tasks.map_index(2, i => {
-        wait(delays[i])
-        stewards[i].post_call(giving)
-      })
-
-      expect replies.map(reply => reply.status()).sorted() == [200, 400]
-      wait(1m)
-      expect mail_to("steward", since).size == 1 and mail_to("ed", since).size == 1
-    })
+  play_race(delay => {
+    (sue, ed) = (signed_in("steward"), invited("ed", :steward).0)
+    (_, since) = (list_item(sue, "Flask"), checkpoint())
+    giving = Server.fair_notice.give(Seen.of(sue.send(Server.fair_notice.needed())))
+    replies = race(delay, (sue, giving), (ed, giving))
+    expect replies.map(reply => reply.status()).sorted() == [200, 400]
+    wait(1m)
+    expect mail_to("steward", since).size == 1 and mail_to("ed", since).size == 1
   })
 }
 

@@ -3,10 +3,10 @@ import server/scenarios { wait }
 import ./account { joined, signed_in }
 import ./claims
 import ./helpers {
-  give_full_notice, give_role, list_item, run_draw, take_name, texts, uphold_claim, wanted_item,
+  disable, give_full_notice, give_role, list_item, run_draw, take_name, texts, uphold_claim,
+  wanted_item,
 }
 import ./main { play }
-import ./people { id_of }
 import ./sample
 
 with scenarios
@@ -103,7 +103,7 @@ test "each claim and parcel has its own person's address, whatever becomes of th
     run_draw(sue, 1)
     match each(Later.all) {
       :nothing => {}
-      :disabled => sue.send(Server.people.set_disabled(id_of(sue, "tom2"), true))
+      :disabled => disable(sue, "tom2")
       :promoted => give_role(sue, "tom2", :steward)
       :renamed => take_name(tom2, "tom1@example.com")
     }

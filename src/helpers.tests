@@ -1,13 +1,15 @@
 // What the scenes share, apart from mail_helpers.tests. A scene starts on Monday 2027-03-01.
-import calls { Edit, Seen }
+import calls { Edit, ExportCall, Seen }
+import tasks
 import test_tabs { BrowserTab, css }
 import time
-import server/scenarios { TestClient, move_clock, wait }
+import server/scenarios { Reply, TestClient, move_clock, wait }
 import ./account { joined, signed_in }
 import ./chart
 import ./decisions { Case }
 import ./fair_notice
 import ./items { Listing }
+import ./main { play }
 import ./people { id_of }
 import ./roles { Role }
 import ./seasons { Announcement }
@@ -53,6 +55,14 @@ pub fn reopen_claim(steward: TestClient, number: Int, claimant: Str) {
 
 pub fn give_role(steward: TestClient, name: Str, role: Role) {
   steward.send(Server.people.set_role(id_of(steward, name), role))
+}
+
+pub fn disable(steward: TestClient, name: Str) {
+  steward.send(Server.people.set_disabled(id_of(steward, name), true))
+}
+
+pub fn enable(steward: TestClient, name: Str) {
+  steward.send(Server.people.set_disabled(id_of(steward, name), false))
 }
 
 pub fn take_name(member: TestClient, name: UserName) {
@@ -108,3 +118,23 @@ pub fn winner_of(member: TestClient, number: Int) -> Text? {
 }
 
 pub fn texts(tab: BrowserTab, selector: Str) -> List<Text> { tab.texts(css(selector)) }
+
+// ## Races
+
+// Plays a scene with its tasks in many orders, and with each `delay` for it to pass to `race`.
+pub fn play_race(scene: fn(Duration)) {
+  delay = each(0ms, 1ms, 50ms)
+  play(() => simulate(only: [], () => scene(delay)))
+}
+
+// Sends two calls at once, except that the first waits for `delay`. Returns their replies in order.
+pub fn race<A: Owned + Copy, B: Owned + Copy>(
+  delay: Duration,
+  first: (TestClient, ExportCall<A>),
+  second: (TestClient, ExportCall<B>),
+) -> List<Reply> {
+  tasks.map_index(2, i => {
+    wait(if i == 0 { delay } else { 0ms })
+    if i == 0 { first.0.post_call(first.1) } else { second.0.post_call(second.1) }
+  })
+}

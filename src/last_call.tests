@@ -1,15 +1,15 @@
 import calls { Edit }
-import tasks
 import test_tabs { css }
 import server/scenarios { TestClient, checkpoint, kill, start, wait }
 import ./account { applied, joined, signed_in }
 import ./claims
 import ./helpers {
-  announce_draw, day, give_notice, list_item, notice_day, run_draw, status_of, texts, wanted_item,
+  announce_draw, day, disable, give_notice, give_role, list_item, notice_day, play_race, race,
+  run_draw, status_of, texts, wanted_item,
 }
 import ./mail_helpers { expect_mail, set_relay }
 import ./main { play, usual_settings }
-import ./people { id_of, invited }
+import ./people { invited }
 import ./seasons { Announcement }
 
 with scenarios
@@ -123,7 +123,7 @@ test "an empty draw is mailed, but not a day that's saved again, cleared or refu
 test "just the club's members and stewards are mailed, and just its members are counted" {
   play(() => {
     (sue, _, _) = club()
-    sue.send(Server.people.set_disabled(id_of(sue, "bo"), true))
+    disable(sue, "bo")
     _ = applied("cy")
     sue.send(Server.people.invite("Di", "di@example.com"))
     wait(1m)
@@ -151,26 +151,24 @@ test "the mail reads the same whether or not an item is claimed" {
 }
 
 test "when two stewards announce at once, only the day that's saved is mailed, and only once" {
-  (delays, dates) = ([each(0ms, 1ms, 50ms), 0ms], ["2027-03-20", each("2027-03-20", "2027-03-22")])
-  play(() => {
-    simulate(only: [], () => {
-      stewards = [club().0, invited("ed", :steward).0]
-      since = checkpoint()
-      replies = tasks.map_index(2, i => {
-        wait(delays[i])
-        change = Edit.of(Announcement { day: none }, Announcement { day: day(dates[i]) })
-        stewards[i].post_call(Server.seasons.announce(change))
-      })
-
-      expect replies.map(reply => reply.status()).sorted() == [200, 400]
-      saved = day(dates[if replies[0].status() == 200 { 0 } else { 1 }])
-      expect stewards[0].send(Server.seasons.dateline()).draw_day == saved
-      expect_mail(
-        since,
-        ["steward", "ed", "ann", "bo"],
-        [letter("{saved.day} March 2027", flask_and_cap)],
+  dates = ["2027-03-20", each("2027-03-20", "2027-03-22")]
+  play_race(delay => {
+    (sue, ed) = (club().0, invited("ed", :steward).0)
+    since = checkpoint()
+    announcing = dates.map(
+      date => Server.seasons.announce(
+        Edit.of(Announcement { day: none }, Announcement { day: day(date) })
       )
-    })
+    )
+    replies = race(delay, (sue, announcing[0]), (ed, announcing[1]))
+    expect replies.map(reply => reply.status()).sorted() == [200, 400]
+    saved = day(dates[if replies[0].status() == 200 { 0 } else { 1 }])
+    expect sue.send(Server.seasons.dateline()).draw_day == saved
+    expect_mail(
+      since,
+      ["steward", "ed", "ann", "bo"],
+      [letter("{saved.day} March 2027", flask_and_cap)],
+    )
   })
 }
 
@@ -231,8 +229,8 @@ test "a late mail leaves out whoever has come or gone since" {
     since = checkpoint()
     set_relay(:down)
     announce_draw(sue, "2027-03-20")
-    sue.send(Server.people.set_disabled(id_of(sue, "bo"), true))
-    sue.send(Server.people.set_role(id_of(sue, "cy"), :member))
+    disable(sue, "bo")
+    give_role(sue, "cy", :member)
     set_relay(:works)
     expect_mail(since, ["steward", "ann"], [letter("20 March 2027", flask_and_cap)])
   })

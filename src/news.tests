@@ -3,7 +3,7 @@ import ./account { joined, signed_in }
 import ./claims
 import ./decisions
 import ./helpers {
-  case_on, give_full_notice, list_item, new_club, reject_claim, reopen_claim, run_draw,
+  case_on, disable, give_full_notice, list_item, new_club, reject_claim, reopen_claim, run_draw,
   uphold_claim, wanted_item,
 }
 import ./mail_helpers { Refusal, mail_to, news_for, set_relay, slow_relay }
@@ -76,7 +76,7 @@ test "a disabled member is still mailed, through an outage too, until the relay 
   play(() => {
     ((sue, ann, _), flask) = (new_club(), 2)
     ann.send(Server.claims.make(flask, "A dent"))
-    sue.send(Server.people.set_disabled(id_of(sue, "ann"), true))
+    disable(sue, "ann")
     since = checkpoint()
     set_relay(if is_refused { :refuses_all(:no_such_user) } else { :down })
     uphold_claim(sue, flask, "ann")

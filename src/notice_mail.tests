@@ -4,11 +4,11 @@ import ./account { applied, joined, signed_in }
 import ./claims
 import ./draws
 import ./fair_notice
-import ./helpers { give_notice, list_item, listing }
+import ./helpers { disable, give_notice, give_role, list_item, listing }
 import ./items { Listing }
 import ./mail_helpers { expect_mail, set_relay }
 import ./main { play }
-import ./people { id_of, invited }
+import ./people { invited }
 
 with scenarios
 
@@ -55,7 +55,7 @@ test "just the club's members and stewards are mailed, even after an outage and 
   play(() => {
     (sue, ed) = (signed_in("steward"), invited("ed", :steward).0)
     _ = (joined("ann"), joined("bo"), applied("cy"))
-    sue.send(Server.people.set_disabled(id_of(sue, "bo"), true))
+    disable(sue, "bo")
     sue.send(Server.people.invite("Di", "di@example.com"))
     _ = list_item(sue, "Flask")
     wait(1m)
@@ -88,8 +88,8 @@ test "a late mail says what the notice said, and leaves out whoever has come or 
     moved = Listing { ..listing("Flask"), place: "Slipway" }
     _ = sue.send(Server.items.update(flask, Edit.of(listing("Flask"), moved)))
     _ = list_item(sue, "Cap")
-    sue.send(Server.people.set_disabled(id_of(sue, "bo"), true))
-    sue.send(Server.people.set_role(id_of(sue, "cy"), :member))
+    disable(sue, "bo")
+    give_role(sue, "cy", :member)
     wait(1m)
     set_relay(:works)
     expect_mail(since, ["steward", "ann"], [letter(flask_line)])

@@ -1,7 +1,7 @@
 import test_tabs { BrowserTab, css, open_tab }
 import server/scenarios { TestClient, anonymous, becomes_true, checkpoint, wait }
 import ./account { applied, join_by_form, mailed_code, signed_in }
-import ./helpers { give_role, new_club, texts }
+import ./helpers { disable, give_role, new_club, texts }
 import ./items
 import ./main { play }
 import ./people
@@ -71,7 +71,7 @@ test "the steward invites someone, promotes and demotes them, and disables them"
 test "a steward can disable another, even the first, but not herself" with scenarios {
   play(() => {
     ((ann, ann_id), first) = (invited("ann", :steward), signed_in("steward"))
-    ann.send(Server.people.set_disabled(id_of(ann, "steward"), true))
+    disable(ann, "steward")
     expect first.send(Server.people.list()) fails e and e.kind is :signed_out
     expect ann.send(Server.people.set_disabled(ann_id, true)) fails e and e.kind is :forbidden
   })
@@ -90,7 +90,7 @@ test "a disabled steward is shown as one, isn't enabled unasked, and can be made
   play(() => {
     (sue, _, _) = new_club()
     give_role(sue, "bo", :steward)
-    for name in ["ann", "bo"] { sue.send(Server.people.set_disabled(id_of(sue, name), true)) }
+    for name in ["ann", "bo"] { disable(sue, name) }
     office = sue.open_tab("/people")
     expect role_shown(office, "bo") == "Disabled steward"
       and role_shown(office, "ann") == "Disabled"
@@ -118,7 +118,7 @@ test "sending a new link to an invited steward leaves her a steward" with scenar
     steward = signed_in("steward")
     since = checkpoint()
     steward.send(Server.people.invite("ann", "ann@example.com"))
-    steward.send(Server.people.set_role(id_of(steward, "ann"), :steward))
+    give_role(steward, "ann", :steward)
     _ = mailed_code("ann", since)  // She loses this one.
     (ann, _) = invited("ann")
     expect ann.send(Server.account.me()).role == :steward

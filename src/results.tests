@@ -5,12 +5,11 @@ import ./account { joined, signed_in }
 import ./claims
 import ./entries
 import ./helpers {
-  give_full_notice, list_item, listing, new_club, reject_claim, run_draw, status_of, take_name,
-  texts, uphold_claim, wanted_item,
+  disable, give_full_notice, list_item, listing, new_club, reject_claim, run_draw, status_of,
+  take_name, texts, uphold_claim, wanted_item,
 }
 import ./items
 import ./main { play }
-import ./people { id_of }
 import ./seasons
 
 with scenarios, test_tabs
@@ -201,7 +200,7 @@ test "a draw's results read the same whatever happens afterward" {
       :returned => uphold_claim(steward, flask, "bo")
       :removed => steward.send(Server.items.remove(flask, Seen.of(listing("Flask"))))
       :entry_withdrawn => ann.send(Server.entries.withdraw(flask))
-      :entrant_leaves => steward.send(Server.people.set_disabled(id_of(steward, "ann"), true))
+      :entrant_leaves => disable(steward, "ann")
       :entrant_promoted => helpers.give_role(steward, "ann", :steward)
       :new_season => steward.send(Server.seasons.begin(Seen.of(1), "Summer"))
     }

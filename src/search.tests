@@ -3,10 +3,10 @@
 import test_tabs { BrowserTab }
 import server/scenarios { wait }
 import ./account { applied, signed_in }
-import ./helpers { give_role, listing, texts }
+import ./helpers { disable, listing, texts }
 import ./items { Listing }
 import ./main { play }
-import ./people { id_of, invited }
+import ./people { invited }
 
 with scenarios, test_tabs
 
@@ -42,7 +42,7 @@ test "the search under People finds each person by their name, their address and
   play(() => {
     (sue, _) = (signed_in("steward"), applied("ann"))
     _ = (invited("bo"), invited("cy"), invited("di", :steward))
-    for name in ["cy", "di"] { sue.send(Server.people.set_disabled(id_of(sue, name), true)) }
+    for name in ["cy", "di"] { disable(sue, name) }
     sue.send(Server.people.invite("Edna", "ed@example.com"))
 
     tab = sue.open_tab("/people")

@@ -1,7 +1,9 @@
 // The desk's draw warns the steward while a notice's mail is unsent.
 import test_tabs { BrowserTab, css }
 import server/scenarios { TestClient, becomes_true, checkpoint, kill, move_clock, start, wait }
-import ./helpers { give_full_notice, give_notice, list_item, new_club, status_of, texts, winner_of }
+import ./helpers {
+  disable, enable, give_full_notice, give_notice, list_item, new_club, status_of, texts, winner_of,
+}
 import ./mail_helpers { Member, Relay, mail_to, news_for, set_relay, stall_relay }
 import ./main { play, usual_settings }
 import ./people { id_of }
@@ -74,7 +76,7 @@ test "one dead address is listed for the steward alone, stops no draw, and goes 
 
     desk.visit("/desk?job=draw")
     expect unsent_on(desk).size == 2
-    sue.send(Server.people.set_disabled(id_of(sue, "bo"), true))
+    disable(sue, "bo")
     expect becomes_true(3s, () => desk.count(css(".unsent")) == 0)
   })
 }
@@ -122,8 +124,11 @@ fn take_step(sue: TestClient, step: Step) {
     }
     :relay(relay) => set_relay(relay, optional: true)
     :stall => stall_relay()
-    :set_disabled(member, is_disabled) =>
-      sue.send(Server.people.set_disabled(id_of(sue, member.name), is_disabled))
+    :set_disabled(member, is_disabled) => if is_disabled {
+      disable(sue, member.name)
+    } else {
+      enable(sue, member.name)
+    }
     :next_day => move_clock(24h)
     :restart(has_settings) => {
       kill()

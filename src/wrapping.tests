@@ -4,10 +4,10 @@ import server/scenarios
 import ./account { joined, signed_in }
 import ./claims
 import ./helpers {
-  give_full_notice, give_notice, list_item, listing, run_draw, set_relay, take_name, uphold_claim,
-  wanted_item,
+  give_full_notice, give_notice, list_item, listing, run_draw, take_name, uphold_claim, wanted_item,
 }
 import ./items { Listing }
+import ./mail_helpers { set_relay }
 import ./main { play }
 
 with scenarios, test_tabs
