@@ -110,7 +110,7 @@ test "a member's card has their own claims and entries, and warns them before th
 
 test "a steward keeps the link to her card only if something is left on it" with test_tabs {
   play(() => {
-    ((sue, ann, bo), flask) = (new_club(), 2)
+    ((sue, ann, bo), flask) = (new_club(), helpers.flask)
     bo.send(Server.claims.make(flask, "A dent"))
     reject_claim(sue, flask, "bo")
     for name in ["ann", "bo"] { give_role(sue, name, :steward) }

@@ -2,8 +2,8 @@
 import server/scenarios { Checkpoint, checkpoint, kill, start, wait }
 import ./claims
 import ./helpers {
-  announce_draw, disable, give_full_notice, give_notice, list_item, new_club, reject_claim,
-  run_draw, uphold_claim,
+  announce_draw, bag, disable, flask, give_full_notice, give_notice, list_item, new_club,
+  reject_claim, run_draw, uphold_claim,
 }
 import ./mail_helpers { set_relay }
 import ./main { play }
@@ -27,7 +27,7 @@ fn outlines_for(name: Str, since: Checkpoint) -> List<Outline> {
 
 test "each kind of mail has its own subject and link, and they all have the same sender" {
   play(() => {
-    ((sue, _, bo), flask, bag) = (new_club(), 2, 3)
+    (sue, _, bo) = new_club()
     since = checkpoint()
     for number in [flask, bag] { bo.send(Server.claims.make(number, "A dent")) }
     give_full_notice(sue)

@@ -176,7 +176,7 @@ test "each draw has luck of its own" {
 test "the desk and the server each say in their own words that no free item has an entrant"
     with test_tabs {
   play(() => {
-    ((sue, _, bo), cap) = (new_club(), 1)
+    ((sue, _, bo), cap) = (new_club(), helpers.cap)
     bo.send(Server.claims.make(cap, "A dent"))
     give_full_notice(sue)
     desk = sue.open_tab("/desk?job=draw")

@@ -76,8 +76,12 @@ pub fn wanted_item(steward: TestClient, title: Title, entrants: [TestClient]) ->
   number
 }
 
-// Returns Sue, Ann and Bo. Sue has listed cap No. 1, flask No. 2 and bag No. 3, and Ann has entered
-// for the cap.
+// The numbers of `new_club`'s items.
+pub const cap = 1
+pub const flask = 2
+pub const bag = 3
+
+// Returns Sue, Ann and Bo. Sue has listed those three items, and Ann has entered for the cap.
 pub fn new_club() -> (TestClient, TestClient, TestClient) {
   (sue, ann, bo) = (signed_in("steward"), joined("ann"), joined("bo"))
   _ = (wanted_item(sue, "Cap", [copy ann]), list_item(sue, "Flask"), list_item(sue, "Bag"))

@@ -252,7 +252,7 @@ test "the steward is warned before she takes off an item whose wait isn't over" 
 
 test "an item that's corrected while the steward is confirming isn't taken off" with test_tabs {
   play(() => {
-    ((sue, _, _), bag) = (new_club(), 3)
+    ((sue, _, _), bag) = (new_club(), helpers.bag)
     desk = sue.open_tab("/items/{bag}")
     desk.click("Take off the chart")
     moved = Listing { ..listing("Bag"), place: "Slipway" }

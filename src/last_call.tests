@@ -4,8 +4,8 @@ import server/scenarios { TestClient, checkpoint, kill, start, wait }
 import ./account { applied, joined, signed_in }
 import ./claims
 import ./helpers {
-  announce_draw, day, disable, give_notice, give_role, list_item, notice_day, play_race, race,
-  run_draw, status_of, texts, wanted_item,
+  announce_draw, bag, cap, day, disable, flask, give_notice, give_role, new_club, notice_day,
+  play_race, race, run_draw, status_of, texts, wanted_item,
 }
 import ./mail_helpers { expect_mail, set_relay }
 import ./main { play, usual_settings }
@@ -14,18 +14,13 @@ import ./seasons { Announcement }
 
 with scenarios
 
-const flask = 1
-const cap = 2
-const bag = 3
-
 const everyone: [Str] = ["steward", "ann", "bo"]
-const flask_and_cap = "No. 1: Flask (2 entrants)\nNo. 2: Cap (1 entrant)"
+const cap_and_flask = "No. 1: Cap (1 entrant)\nNo. 2: Flask (2 entrants)"
 
-// Returns Sue, Ann and Bo, once the mail about their notice of 1 March has gone.
-fn club() -> (TestClient, TestClient, TestClient) {
-  (sue, ann, bo) = (signed_in("steward"), joined("ann"), joined("bo"))
-  _ = wanted_item(sue, "Flask", [copy ann, copy bo])
-  _ = (wanted_item(sue, "Cap", [copy ann]), list_item(sue, "Bag"))
+// A new club in which Ann and Bo have entered for the flask, once its notice of 1 March has gone.
+fn club_with_notice() -> (TestClient, TestClient, TestClient) {
+  (sue, ann, bo) = new_club()
+  for member in [copy ann, copy bo] { member.send(Server.entries.enter(flask)) }
   give_notice(sue)
   wait(1m)
   (sue, ann, bo)
@@ -52,10 +47,10 @@ fn letter(date: Str, lines: Str) -> Text {
 
 test "everyone gets one mail of their own, and the draw isn't bound by it" {
   play(() => {
-    (sue, _, bo) = club()
+    (sue, _, bo) = club_with_notice()
     since = checkpoint()
     announce_draw(sue, "2027-03-20")
-    expect_mail(since, everyone, [letter("20 March 2027", flask_and_cap)])
+    expect_mail(since, everyone, [letter("20 March 2027", cap_and_flask)])
     for name in everyone {
       expect since.places_reached("{name}@example.com") == [:mail("{name}@example.com")]
     }
@@ -76,7 +71,7 @@ test "everyone gets one mail of their own, and the draw isn't bound by it" {
 
 test "an item is listed only if its wait will be over, and moving the day mails everyone again" {
   play(() => {
-    (sue, _, bo) = club()
+    (sue, _, bo) = club_with_notice()
     wait(24h * 5)
     hat = wanted_item(sue, "Hat", [copy bo])
     give_notice(sue)
@@ -87,8 +82,8 @@ test "an item is listed only if its wait will be over, and moving the day mails 
     wait(1m)
     announce_draw(sue, "2027-03-20")
     expect_mail(since, everyone, [
-      letter("19 March 2027", flask_and_cap),
-      letter("20 March 2027", "{flask_and_cap}\nNo. 4: Hat (1 entrant)"),
+      letter("19 March 2027", cap_and_flask),
+      letter("20 March 2027", "{cap_and_flask}\nNo. 4: Hat (1 entrant)"),
     ])
 
     // A mailbox would hide a second mail that had the first one's id.
@@ -100,7 +95,7 @@ test "an item is listed only if its wait will be over, and moving the day mails 
 
 test "an empty draw is mailed, but not a day that's saved again, cleared or refused" {
   play(() => {
-    (sue, ann, _) = club()
+    (sue, ann, _) = club_with_notice()
     since = checkpoint()
     announce_draw(sue, "2027-03-14")
     expect_mail(since, everyone, [letter("14 March 2027", "")])
@@ -122,7 +117,7 @@ test "an empty draw is mailed, but not a day that's saved again, cleared or refu
 
 test "just the club's members and stewards are mailed, and just its members are counted" {
   play(() => {
-    (sue, _, _) = club()
+    (sue, _, _) = club_with_notice()
     disable(sue, "bo")
     _ = applied("cy")
     sue.send(Server.people.invite("Di", "di@example.com"))
@@ -132,28 +127,28 @@ test "just the club's members and stewards are mailed, and just its members are 
     expect_mail(
       since,
       ["steward", "ann"],
-      [letter("15 March 2027", "No. 1: Flask (1 entrant)\nNo. 2: Cap (1 entrant)")],
+      [letter("15 March 2027", "No. 1: Cap (1 entrant)\nNo. 2: Flask (1 entrant)")],
     )
   })
 }
 
 test "the mail reads the same whether or not an item is claimed" {
   play(() => {
-    (sue, _, bo) = club()
+    (sue, _, bo) = club_with_notice()
     for number in [flask, cap, bag] {
       if each(false, true) { bo.send(Server.claims.make(number, "Blue tape")) }
     }
 
     since = checkpoint()
     announce_draw(sue, "2027-03-20")
-    expect_mail(since, everyone, [letter("20 March 2027", flask_and_cap)])
+    expect_mail(since, everyone, [letter("20 March 2027", cap_and_flask)])
   })
 }
 
 test "when two stewards announce at once, only the day that's saved is mailed, and only once" {
   dates = ["2027-03-20", each("2027-03-20", "2027-03-22")]
   play_race(delay => {
-    (sue, ed) = (club().0, invited("ed", :steward).0)
+    (sue, ed) = (club_with_notice().0, invited("ed", :steward).0)
     since = checkpoint()
     announcing = dates.map(
       date => Server.seasons.announce(
@@ -167,7 +162,7 @@ test "when two stewards announce at once, only the day that's saved is mailed, a
     expect_mail(
       since,
       ["steward", "ed", "ann", "bo"],
-      [letter("{saved.day} March 2027", flask_and_cap)],
+      [letter("{saved.day} March 2027", cap_and_flask)],
     )
   })
 }
@@ -176,7 +171,7 @@ test "when two stewards announce at once, only the day that's saved is mailed, a
 
 test "after an outage and a restart, only the latest day is mailed, with its list as it was" {
   play(() => {
-    (sue, ann, _) = club()
+    (sue, ann, _) = club_with_notice()
     since = checkpoint()
     set_relay(:down)
     announce_draw(sue, "2027-03-20")
@@ -186,13 +181,13 @@ test "after an outage and a restart, only the latest day is mailed, with its lis
     start([])
     wait(each(1m, 120h))
     set_relay(:works)
-    expect_mail(since, everyone, [letter("22 March 2027", flask_and_cap)])
+    expect_mail(since, everyone, [letter("22 March 2027", cap_and_flask)])
   })
 }
 
 test "a mail that's unsent is dropped once its day is cleared, by hand or by the draw" {
   play(() => {
-    (sue, _, _) = club()
+    (sue, _, _) = club_with_notice()
     wait(24h * 14)
     since = checkpoint()
     set_relay(:down)
@@ -208,7 +203,7 @@ test "a mail that's unsent is dropped once its day is cleared, by hand or by the
 
 test "going back to a day doesn't bring back its dropped mail, and saving it again drops none" {
   play(() => {
-    (sue, ann, _) = club()
+    (sue, ann, _) = club_with_notice()
     since = checkpoint()
     set_relay(:down)
     announce_draw(sue, "2027-03-20")
@@ -218,21 +213,21 @@ test "going back to a day doesn't bring back its dropped mail, and saving it aga
     announce_draw(sue, "2027-03-20")
     expect announce_draw(sue, "2027-02-28") fails _
     set_relay(:works)
-    lines: Str = if between == "2027-03-20" { flask_and_cap } else { "No. 1: Flask (2 entrants)" }
+    lines: Str = if between == "2027-03-20" { cap_and_flask } else { "No. 2: Flask (2 entrants)" }
     expect_mail(since, everyone, [letter("20 March 2027", lines)])
   })
 }
 
 test "a late mail leaves out whoever has come or gone since" {
   play(() => {
-    ((sue, _, _), _) = (club(), applied("cy"))
+    ((sue, _, _), _) = (club_with_notice(), applied("cy"))
     since = checkpoint()
     set_relay(:down)
     announce_draw(sue, "2027-03-20")
     disable(sue, "bo")
     give_role(sue, "cy", :member)
     set_relay(:works)
-    expect_mail(since, ["steward", "ann"], [letter("20 March 2027", flask_and_cap)])
+    expect_mail(since, ["steward", "ann"], [letter("20 March 2027", cap_and_flask)])
   })
 }
 
@@ -271,7 +266,7 @@ fn restart_with_mail() {
 
 test "the form says beforehand that it will mail the club, and does" with test_tabs {
   play(() => {
-    desk = club().0.open_tab("/desk?job=calendar")
+    desk = club_with_notice().0.open_tab("/desk?job=calendar")
     expect desk.screen().contains("Announcing a day, or moving it, mails every member and steward")
     since = checkpoint()
     desk.type("Day of the draw", "2027-03-20")
@@ -282,14 +277,14 @@ test "the form says beforehand that it will mail the club, and does" with test_t
     wait(1m)
     desk.click("Announce it")
     desk.close()
-    expect_mail(since, everyone, [letter("20 March 2027", flask_and_cap)])
+    expect_mail(since, everyone, [letter("20 March 2027", cap_and_flask)])
   })
 }
 
 test "with no mail settings the day is announced, and the steward is told that nobody was mailed"
     with test_tabs {
   play(() => {
-    (sue, ann, _) = club()
+    (sue, ann, _) = club_with_notice()
     var desk = sue.open_tab("/desk?job=calendar"), since = checkpoint()
     restart_without(each("SMTP MAIL_FROM SITE_URL", "SMTP", "MAIL_FROM", "SITE_URL"))
     desk.type("Day of the draw", "2027-03-20")
@@ -314,14 +309,14 @@ test "with no mail settings the day is announced, and the steward is told that n
     expect_mail(
       since,
       everyone,
-      if is_moved { [letter("22 March 2027", flask_and_cap)] } else { [] },
+      if is_moved { [letter("22 March 2027", cap_and_flask)] } else { [] },
     )
   })
 }
 
 test "an unsent mail outlasts missing settings, unless its day is moved meanwhile" {
   play(() => {
-    (sue, _, _) = club()
+    (sue, _, _) = club_with_notice()
     since = checkpoint()
     set_relay(:down)
     announce_draw(sue, "2027-03-20")
@@ -337,7 +332,7 @@ test "an unsent mail outlasts missing settings, unless its day is moved meanwhil
     expect_mail(
       since,
       everyone,
-      if is_moved { [] } else { [letter("20 March 2027", flask_and_cap)] },
+      if is_moved { [] } else { [letter("20 March 2027", cap_and_flask)] },
     )
   })
 }

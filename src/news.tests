@@ -3,8 +3,8 @@ import ./account { joined, signed_in }
 import ./claims
 import ./decisions
 import ./helpers {
-  case_on, disable, give_full_notice, list_item, new_club, reject_claim, reopen_claim, run_draw,
-  uphold_claim, wanted_item,
+  bag, cap, case_on, disable, flask, give_full_notice, list_item, new_club, reject_claim,
+  reopen_claim, run_draw, uphold_claim, wanted_item,
 }
 import ./mail_helpers { Refusal, mail_to, news_for, set_relay, slow_relay }
 import ./main { play }
@@ -17,7 +17,7 @@ fn letter(words: Str) -> Text { "{words}\n\nhttps://app.example/card\n" }
 test "a winner and each claimant are mailed their own news" {
   play(() => {
     steward = signed_in("steward")
-    (flask, _) = (list_item(steward, "Flask"), wanted_item(steward, "Cap", [joined("di")]))
+    _ = (wanted_item(steward, "Cap", [joined("di")]), list_item(steward, "Flask"))
     for name in ["ann", "bo", "cy"] { joined(name).send(Server.claims.make(flask, "A dent")) }
     give_full_notice(steward)
     wait(1m)
@@ -29,17 +29,17 @@ test "a winner and each claimant are mailed their own news" {
 
     for name in ["ann", "cy"] {
       expect mail_to(name, since)
-        == [letter("The steward didn't accept your claim on No. 1, Flask.")]
+        == [letter("The steward didn't accept your claim on No. 2, Flask.")]
     }
 
-    expect mail_to("bo", since) == [letter("Yours again: Flask. Ask the steward for No. 1.")]
-    expect mail_to("di", since) == [letter("You've won: Cap. Ask the steward for No. 2.")]
+    expect mail_to("bo", since) == [letter("Yours again: Flask. Ask the steward for No. 2.")]
+    expect mail_to("di", since) == [letter("You've won: Cap. Ask the steward for No. 1.")]
   })
 }
 
 test "an owner is told once the relay stops refusing, even if it worded that as final" {
   play(() => {
-    ((sue, ann, _), flask) = (new_club(), 2)
+    (sue, ann, _) = new_club()
     ann.send(Server.claims.make(flask, "A dent"))
     since = checkpoint()
     set_relay(:refuses_all(each(Refusal.mailbox_full, :no_such_user)))
@@ -53,7 +53,7 @@ test "an owner is told once the relay stops refusing, even if it worded that as 
 
 test "a win and a rejection outlast a restart and five days without a relay" {
   play(() => {
-    ((sue, _, bo), flask) = (new_club(), 2)
+    (sue, _, bo) = new_club()
     give_full_notice(sue)
     bo.send(Server.claims.make(flask, "A dent"))
     wait(1m)
@@ -74,7 +74,7 @@ test "a win and a rejection outlast a restart and five days without a relay" {
 test "a disabled member is still mailed, through an outage too, until the relay refuses them" {
   is_refused = each(false, true)
   play(() => {
-    ((sue, ann, _), flask) = (new_club(), 2)
+    (sue, ann, _) = new_club()
     ann.send(Server.claims.make(flask, "A dent"))
     disable(sue, "ann")
     since = checkpoint()
@@ -89,7 +89,7 @@ test "a disabled member is still mailed, through an outage too, until the relay 
 
 test "an unsent rejection is dropped once its claim is reopened, even if that's rejected again" {
   play(() => {
-    ((sue, _, bo), cap, flask, bag) = (new_club(), 1, 2, 3)
+    (sue, _, bo) = new_club()
     for number in [cap, flask, bag] { bo.send(Server.claims.make(number, "A dent")) }
     since = checkpoint()
     set_relay(:down)
@@ -110,7 +110,7 @@ test "an unsent rejection is dropped once its claim is reopened, even if that's 
 
 test "a rejection that a slow relay is already taking still comes before the news of the return" {
   play(() => {
-    ((sue, _, bo), cap) = (new_club(), 1)
+    (sue, _, bo) = new_club()
     bo.send(Server.claims.make(cap, "A dent"))
     since = checkpoint()
     slow_relay(5s)
@@ -128,7 +128,7 @@ test "a rejection that a slow relay is already taking still comes before the new
 test "a return is never saved without its mail, even if the server crashes or its disk fails" {
   set_time_limit(5m)
   play(() => {
-    ((sue, ann, _), cap) = (new_club(), 1)
+    (sue, ann, _) = new_club()
     ann.send(Server.claims.make(cap, "A dent"))
     returning = Server.decisions.uphold(case_on(sue, cap), id_of(sue, "ann"))
     (same_call, since) = (sue.with_header("idempotency-key", "the-return"), checkpoint())

@@ -2,15 +2,14 @@
 import test_tabs { BrowserTab, css }
 import server/scenarios { TestClient, becomes_true, checkpoint, kill, move_clock, start, wait }
 import ./helpers {
-  disable, enable, give_full_notice, give_notice, list_item, new_club, status_of, texts, winner_of,
+  cap, disable, enable, give_full_notice, give_notice, list_item, new_club, status_of, texts,
+  winner_of,
 }
 import ./mail_helpers { Member, Relay, mail_to, news_for, set_relay, stall_relay }
 import ./main { play, usual_settings }
 import ./people { id_of }
 
 with scenarios, test_tabs
-
-const cap = 1
 
 // Each address, and then its day.
 fn unsent_on(desk: BrowserTab) -> List<Text> { texts(desk, ".unsent li > *") }
