@@ -11,7 +11,8 @@ import ./entries
 import ./fair_notice
 import ./handovers
 import ./helpers {
-  case_on, give_full_notice, list_item, listing, next_draw, run_draw, take_name, wanted_item,
+  case_on, disable, give_full_notice, list_item, listing, next_draw, run_draw, take_name,
+  wanted_item,
 }
 import ./items { Listing }
 import ./main { play }
@@ -35,13 +36,13 @@ test "each route keeps users apart" with scenarios {
   ])
 }
 
-// The test above says that it leaves this one out.
+// The test above tries this too, but only notes it if a change to the set-up stops it doing so.
 test "a steward who has been disabled can't give notice" with scenarios {
   play(() => {
-    (steward, (leaver, leaver_id)) = (signed_in("steward"), invited("ed", :steward))
+    (steward, leaver) = (signed_in("steward"), invited("ed", :steward).0)
     _ = list_item(steward, "Flask")
     giving = Server.fair_notice.give(Seen.of(leaver.send(Server.fair_notice.needed())))
-    steward.send(Server.people.set_disabled(leaver_id, true))
+    disable(steward, "ed")
     expect leaver.send(giving) fails e and e.kind is :signed_out
     steward.send(giving)
   })
@@ -337,7 +338,7 @@ fn set_up_users(name: Str) -> Customer {
   steward.send(Server.decisions.reject(case_on(steward, flask), claimant_id))
   steward.send(Server.decisions.reopen(case_on(steward, flask), claimant_id))
   give_full_notice(steward)
-  run_draw(steward, next_draw(steward))
+  run_draw_without_flag(steward)
   steward.send(Server.people.withdraw(invited_id))
   Customer {
     people: [user],
@@ -354,4 +355,14 @@ fn set_up_users(name: Str) -> Customer {
       (leaver, only_for_members),
     ],
   }
+}
+
+// If the draw's request has `was_warned`, whether true or false, the test counts it as part of
+// setting up the disabled steward. It then won't have her try anything earlier that only works
+// once, such as the notice. So this leaves that argument to its default.
+fn run_draw_without_flag(steward: TestClient) {
+  var drawing = Server.draws.run(Seen.of(next_draw(steward)))
+  drawing.body = drawing.body.replace(`,"was_warned":false`, "")
+  expect not drawing.body.contains("was_warned")
+  steward.send(drawing)
 }
