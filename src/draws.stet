@@ -143,13 +143,19 @@ fn lots_to_draw(db: State, today: time.Date) -> List<Lot> {
 }
 
 fn why_nothing_is_ready(db: State) -> Text {
-  free = db.in_cupboard()
-    .filter(number => not db.is_on_hold(number) and entries.has_entrants(db, number))
+  free = wanted_items(db).filter(number => not db.is_on_hold(number))
   match waiting.obstacle(free.map(number => db.notice_days.get(number))) {
     :no_entrants => "There's nothing to draw, since no free item has an entrant."
     :no_notice => "Nothing can be drawn yet. The free items with entrants need notice first."
     :waiting_until(day) => "Nothing can be drawn yet. The first free item with an entrant will be ready on {waiting.in_words(day)}."
   }
+}
+
+// Returns the items in the cupboard that have an entrant.
+fn wanted_items(db: State) -> List<Int> {
+  claim every number: Int { result.has(number) == terms.is_wanted(db, number) }
+
+  db.in_cupboard().filter(number => entries.has_entrants(db, number))
 }
 
 // Returns the items that only a claim keeps out of the draw.
